@@ -1,16 +1,54 @@
-// The accounts of drivers and production leads.
+// A production lead adds the accounts of drivers and other leads, and hands out their tokens.
 import json { Json }
 import sql { Row }
-import server/db
-import server/http { SignedIn }
+import server/auth
+import server/db { Page, Tx }
+import server/http { Created, SignedIn, Staff }
+import server/owned
 import server/row
 import server/verbs { Verbs }
 import ./access { Role }
 
-pub fn add_routes(edit router: http.Router<Text>) { router.read("GET /me", show_me) }
+pub fn add_routes(edit router: http.Router<Text>) {
+  router.read("GET /me", show_me)
+  router.read("GET /accounts", list_accounts)
+  router.change("POST /accounts", add_account)
+
+  // A token is never stored, so a retry can't be sent the same one. It gets a new one.
+  router.change("POST /accounts/:id/token", replace_token, key: :ignored)
+  router.change("DELETE /accounts/:id/token", revoke_token)
+}
 
 data Account is Json, Row { id: Int, name: Text, role: Role }
 
 fn show_me(user: SignedIn<Text>) -> Account {
   row.required(db.one<Account>("select * from {access.own_account(user)}"))
+}
+
+fn list_accounts(lead: Staff<Text>, paging: owned.Wanted<100>) -> Page<Account> {
+  db.page<Account>(access.all_accounts(lead), "id", paging.page())
+}
+
+pub type Name = Text where 1 <= it.char_count() <= 100
+pub data Added is Json, Row { id: Int }
+
+data NewAccount is Json { name: Name, role: Role }
+
+fn add_account(lead: Staff<Text>, edit tx: Tx, new: NewAccount) -> Created<Added> {
+  Created(row.required(tx.execute_one<Added>("""
+    insert into {access.all_accounts(lead)} (name, role) values ({new.name}, {new.role})
+    returning *
+    """)))
+}
+
+// The account's last token stops working.
+fn replace_token(lead: Staff<Text>, edit tx: Tx, id: Int) -> http.Response {
+  token = auth.new_token()
+  tx.must_change("update {access.all_accounts(lead)} set token_hash = {token.hash} where id = {id}")
+  http.json_with_token(201, "token", token)
+}
+
+// For someone who has left. The account stays, since their settlements refer to it.
+fn revoke_token(lead: Staff<Text>, edit tx: Tx, id: Int) {
+  tx.must_change("update {access.all_accounts(lead)} set token_hash = null where id = {id}")
 }

@@ -1,4 +1,5 @@
 // These tests run the real server beside an empty database, on a simulated network and clock.
+import json
 import keys { FakeKeys }
 import server/db { Schema }
 import server/scenarios { TestClient, anonymous, as_user }
@@ -22,10 +23,38 @@ fn lead() -> TestClient { with_token("admin", admin_token) }
 
 // ## Accounts
 
+data Driver { id: Int, client: TestClient }
+
+fn add_driver(name: Str) -> Driver {
+  body = json.object().put("name", name).put("role", "driver").finish()
+  id = lead().post("/accounts", body).int_at("id")
+  token = lead().post("/accounts/{id}/token", "").text_at("token")
+  Driver { id, client: with_token(name, token) }
+}
+
 test "the admin's token signs in a lead, and no other token does" {
   with_server(() => {
     expect lead().get("/me").text_at("role") == "lead"
     expect anonymous().get("/me").status() == 401
     expect with_token("stranger", "a guess").get("/me").status() == 401
+  })
+}
+
+test "only a lead hands out tokens, and a new token ends the last one" {
+  with_server(() => {
+    ana = add_driver("ana")
+    expect ana.client.get("/me").int_at("id") == ana.id
+    expect lead().get("/accounts").text_at("items.1.name") == "ana"
+    expect ana.client.post("/accounts/{ana.id}/token", "").status() == 403
+    expect lead().post("/accounts/{ana.id}/token", "").status() == 201
+    expect ana.client.get("/me").status() == 401
+  })
+}
+
+test "a driver whose token is revoked is shut out" {
+  with_server(() => {
+    ana = add_driver("ana")
+    expect lead().delete("/accounts/{ana.id}/token").status() == 204
+    expect ana.client.get("/me").status() == 401
   })
 }
