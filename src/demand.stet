@@ -1,0 +1,98 @@
+// Estimates a shop's demand from its past days, as the chance that each successive pack will sell.
+//
+// This is the Kaplan-Meier estimate, which is made for data in which some values are only minimums.
+// A day that left packs over says where demand ended. A sold-out day speaks for the packs that were
+// wanted, and says nothing against any further one.
+import time { TimeOfDay }
+
+// The most that one shop can be sent in a day. A pack is a kilo, so this is a tonne.
+pub const max_packs = 1_000
+pub type Packs = Int where 0 <= it <= max_packs
+
+// Chances are in millionths, so that every copy of the server makes exactly the same plan.
+pub const certain = 1_000_000
+pub type Chance = Int where 0 <= it <= certain
+
+// ## One day
+
+// `reach` is how many packs the shop could have sold, which only a sold-out day leaves open.
+pub data Day { sold: Packs, reach: Packs, is_sold_out: Bool }
+
+pub data Hours { opens: TimeOfDay, closes: TimeOfDay }
+
+// A shop that returns nothing has sold out, even if nobody noted when.
+pub fn observe(dropped: Packs, returned: Packs, ran_out_at: TimeOfDay?, hours: Hours) -> Day {
+  require returned <= dropped
+  claim result.sold == dropped - returned and result.is_sold_out == (returned == 0)
+  claim if returned > 0 { result.reach == result.sold }
+  claim if returned == 0 and dropped < max_packs { result.reach > dropped }
+
+  sold = dropped - returned
+  if returned > 0 { return Day { sold, reach: sold, is_sold_out: false } }
+
+  missed = max(missed_sales(sold, ran_out_at else hours.closes, hours), 1)
+  Day { sold, reach: min(sold + missed, max_packs), is_sold_out: true }
+}
+
+// What the shop would have sold by closing time at the same pace. An early rush says little about
+// the rest of the day, so this is never more than it did sell.
+fn missed_sales(sold: Packs, ran_out_at: TimeOfDay, hours: Hours) -> Packs {
+  stocked = ran_out_at.ms_since_midnight() - hours.opens.ms_since_midnight()
+  empty = hours.closes.ms_since_midnight() - ran_out_at.ms_since_midnight()
+  if empty <= 0 { 0 } else if empty >= stocked { sold } else { sold * empty / stocked }
+}
+
+// ## The forecast
+
+pub type Forecast { pub readonly chances: List<Chance> }
+  claim @chances.size <= max_packs
+
+  // A pack is never likelier to sell than one before it.
+  claim every i in 0..@chances.size {
+    every j in i..@chances.size { @chances[i] >= @chances[j] }
+  }
+
+// The chance that the shop sells at least this many packs.
+pub fn Forecast.chance_of(self, pack: Int) -> Chance {
+  require pack >= 1
+
+  if pack <= @chances.size { @chances[pack - 1] } else { 0 }
+}
+
+// The lead's first guess counts as one more day, until this many days have shown where demand ends.
+const days_to_outgrow_guess = 3
+
+pub fn forecast(days: [Day], first_guess: Packs) -> Forecast {
+  if days.count(day => not day.is_sold_out) >= days_to_outgrow_guess { return estimate(days) }
+
+  var with_guess: List<Day> = [Day { sold: first_guess, reach: first_guess, is_sold_out: true }]
+  with_guess.extend(days)
+  estimate(with_guess)
+}
+
+fn estimate(days: [Day]) -> Forecast {
+  var furthest = 0
+  for day in days { furthest = max(furthest, day.reach) }
+
+  var chances = List<Chance>(), chance: Chance = certain
+  for pack in 1..furthest + 1 {
+    // Of the days that got as far as the pack before, this share went on to want this one.
+    wanted = days.count(day => day.reach >= pack)
+    ended = days.count(day => not day.is_sold_out and day.sold == pack - 1)
+    chance = scale(chance, wanted, ended)
+
+    // Further than one pack past the shop's best day there's only its pace to go on, so the chance
+    // fades in a straight line. That one pack is spared, so that a shop that keeps selling out is
+    // sent more however thin the margin is.
+    if not days.any(day => day.sold >= pack - 1) { chance = scale(chance, furthest + 1 - pack, 1) }
+    chances.push(chance)
+  }
+
+  Forecast { chances }
+}
+
+fn scale(chance: Chance, kept: Size, lost: Size) -> Chance {
+  require kept > 0
+
+  chance * kept / (kept + lost)
+}

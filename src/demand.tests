@@ -1,0 +1,65 @@
+fn at(text: Str) -> TimeOfDay { TimeOfDay.parse(text) else panic("that's a time") }
+fn seven_to_seven() -> Hours { Hours { opens: at("07:00"), closes: at("19:00") } }
+
+fn left_over(sold: Packs) -> Day { observe(sold + 1, 1, none, seven_to_seven()) }
+fn ran_out(sold: Packs, when: Str) -> Day { observe(sold, 0, at(when), seven_to_seven()) }
+
+test "the earlier a shop ran out, the more it could have sold, up to twice as much" {
+  expect ran_out(20, "17:00").reach == 24
+  expect ran_out(20, "15:00").reach == 30
+  expect ran_out(20, each("13:00", "08:00", "07:00", "05:00")).reach == 40
+}
+
+test "a shop that returned nothing could have sold at least one more" {
+  expect ran_out(20, each("18:59", "19:00", "23:00")).reach == 21
+  expect observe(20, 0, none, seven_to_seven()) == Day { sold: 20, reach: 21, is_sold_out: true }
+  expect observe(0, 0, none, seven_to_seven()).reach == 1
+  expect ran_out(max_packs, "08:00").reach == max_packs
+}
+
+test "a shop with no past is expected to sell the first guess" {
+  expect forecast([], 3).chances == [certain, certain, certain]
+  expect forecast([], 0).chances.is_empty()
+}
+
+test "the first guess gives way after three days with packs left over" {
+  expect forecast([left_over(2)], 4).chances == [certain, certain, 500_000, 500_000]
+  expect forecast([left_over(2), left_over(2)], 4).chance_of(4) == 333_333
+  expect forecast([left_over(2), left_over(2), left_over(2)], 4).chances == [certain, certain]
+}
+
+test "a day that sold out on a short delivery says nothing against larger ones" {
+  usual = [left_over(10), left_over(20), left_over(30), left_over(40)]
+  expect forecast(usual + [ran_out(2, "08:00")], 0) == forecast(usual, 0)
+  expect forecast(usual + [left_over(2)], 0).chance_of(10) == 800_000
+}
+
+test "past a shop's best day, the chance fades as far as its pace reaches" {
+  chances = forecast([ran_out(4, "13:00")], 0).chances
+  expect chances[4..] == [certain, 750_000, 500_000, 250_000]
+}
+
+test "one slow day doesn't hold back a shop that usually runs out at noon" {
+  days = List.filled(7, ran_out(20, "12:00")) + [left_over(20)]
+  expect forecast(days, 0).chance_of(21) == 875_000
+}
+
+type Few = Int where 0 <= it <= 30
+
+test "with no sold-out day, a pack's chance is the share of days that sold it" (sales: List<Few>) {
+  if sales.size < 3 { return }
+  estimated = forecast(sales.map(sold => left_over(sold)), 50)
+  for pack in 1..=31 {
+    share = certain * sales.count(sold => sold >= pack) / sales.size
+
+    // Each pack's step rounds down by less than a millionth.
+    expect share - pack < estimated.chance_of(pack) <= share
+  }
+}
+
+test "selling out raises the estimate if anything" (days: List<Day>, sold: Few, guess: Few) {
+  sold_out = forecast(days + [ran_out(sold, "16:00")], guess)
+  for other in [forecast(days, guess), forecast(days + [left_over(sold)], guess)] {
+    for at, chance in other.chances { expect sold_out.chance_of(at + 1) >= chance }
+  }
+}
