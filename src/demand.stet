@@ -63,6 +63,10 @@ pub fn Forecast.chance_of(self, pack: Int) -> Chance {
 const days_to_outgrow_guess = 3
 
 pub fn forecast(days: [Day], first_guess: Packs) -> Forecast {
+  claim every pack in 1..max_packs + 1 {
+    result.chance_of(pack) == chance_by_rule(evidence(days, first_guess), pack)
+  }
+
   if days.count(day => not day.is_sold_out) >= days_to_outgrow_guess { return estimate(days) }
 
   var with_guess: List<Day> = [Day { sold: first_guess, reach: first_guess, is_sold_out: true }]
@@ -71,11 +75,20 @@ pub fn forecast(days: [Day], first_guess: Packs) -> Forecast {
 }
 
 fn estimate(days: [Day]) -> Forecast {
+  claim every pack in 1..max_packs + 1 { result.chance_of(pack) == chance_by_rule(days, pack) }
+
   var furthest = 0
-  for day in days { furthest = max(furthest, day.reach) }
+  for at, day in days {
+    invariant furthest == furthest_reach(days[..at])
+
+    furthest = max(furthest, day.reach)
+  }
 
   var chances = List<Chance>(), chance: Chance = certain
   for pack in 1..furthest + 1 {
+    invariant chances.size == pack - 1 and chance == chance_by_rule(days, pack - 1)
+    invariant every i in 0..chances.size { chances[i] == chance_by_rule(days, i + 1) }
+
     // Of the days that got as far as the pack before, this share went on to want this one.
     wanted = days.count(day => day.reach >= pack)
     ended = days.count(day => not day.is_sold_out and day.sold == pack - 1)
@@ -95,4 +108,96 @@ fn scale(chance: Chance, kept: Size, lost: Size) -> Chance {
   require kept > 0
 
   chance * kept / (kept + lost)
+}
+
+// ## Selling out never counts against a shop
+
+// Whatever a shop's past, one more sold-out day lowers the chance of no pack, however little the
+// shop had to sell that day.
+pub proof fn selling_out_never_lowers(days: [Day], sold_out: Day, first_guess: Packs, pack: Packs) {
+  require sold_out.is_sold_out and pack >= 1 and days.size < 1 << 40
+  claim forecast(days + [sold_out], first_guess).chance_of(pack)
+    >= forecast(days, first_guess).chance_of(pack)
+
+  prove evidence(days + [sold_out], first_guess) == evidence(days, first_guess) + [sold_out]
+
+  rule_never_lowers(evidence(days, first_guess), sold_out, pack)
+}
+
+// A pack that has sold is only doubted once a day that had packs left over sold fewer.
+pub proof fn only_leftovers_cast_doubt(days: [Day], first_guess: Packs, pack: Packs) {
+  require pack >= 1 and days.any(day => day.sold >= pack and day.reach >= pack)
+  require days.all(day => day.is_sold_out or day.sold >= pack)
+  claim forecast(days, first_guess).chance_of(pack) == certain
+
+  rule_is_certain(evidence(days, first_guess), pack)
+}
+
+spec fn evidence(days: [Day], first_guess: Packs) -> [Day] {
+  if days.count(day => not day.is_sold_out) >= days_to_outgrow_guess { return days }
+  [Day { sold: first_guess, reach: first_guess, is_sold_out: true }] + days
+}
+
+spec fn furthest_reach(days: [Day]) -> Int {
+  claim 0 <= result <= max_packs and every day in days { day.reach <= result }
+  claim result == 0 or any day in days { day.reach == result }
+
+  last = days.last() else return 0
+  max(furthest_reach(days[..days.size - 1]), last.reach)
+}
+
+spec fn scaled(chance: Int, kept: Int, lost: Int) -> Int {
+  if kept <= 0 or lost < 0 { 0 } else { chance * kept / (kept + lost) }
+}
+
+spec fn chance_by_rule(days: [Day], pack: Int) -> Int {
+  claim result >= 0
+
+  if pack <= 0 { return certain }
+  if pack > furthest_reach(days) { return 0 }
+
+  carried = scaled(
+    chance_by_rule(days, pack - 1),
+    days.count(day => day.reach >= pack),
+    days.count(day => not day.is_sold_out and day.sold == pack - 1),
+  )
+  if days.any(day => day.sold >= pack - 1) { return carried }
+  scaled(carried, furthest_reach(days) + 1 - pack, 1)
+}
+
+proof fn scaled_grows(chance: Int, kept: Int, more_chance: Int, more_kept: Int, lost: Int) {
+  require 0 <= chance <= more_chance and kept <= more_kept and lost >= 0
+  claim 0 <= scaled(chance, kept, lost) <= scaled(more_chance, more_kept, lost) <= more_chance
+}
+
+proof fn rule_never_lowers(days: [Day], sold_out: Day, pack: Int) {
+  require sold_out.is_sold_out
+  claim chance_by_rule(days + [sold_out], pack) >= chance_by_rule(days, pack)
+
+  if 0 < pack <= furthest_reach(days) {
+    more = days + [sold_out]
+    rule_never_lowers(days, sold_out, pack - 1)
+
+    (chance, more_chance) = (chance_by_rule(days, pack - 1), chance_by_rule(more, pack - 1))
+    wanted = days.count(day => day.reach >= pack)
+    more_wanted = more.count(day => day.reach >= pack)
+    ended = days.count(day => not day.is_sold_out and day.sold == pack - 1)
+    prove more.count(day => not day.is_sold_out and day.sold == pack - 1) == ended
+    scaled_grows(chance, wanted, more_chance, more_wanted, ended)
+    scaled_grows(
+      scaled(chance, wanted, ended),
+      furthest_reach(days) + 1 - pack,
+      scaled(more_chance, more_wanted, ended),
+      furthest_reach(more) + 1 - pack,
+      1,
+    )
+  }
+}
+
+proof fn rule_is_certain(days: [Day], pack: Int) {
+  require days.any(day => day.sold >= pack and day.reach >= pack)
+  require days.all(day => day.is_sold_out or day.sold >= pack)
+  claim chance_by_rule(days, pack) == certain
+
+  if pack > 0 { rule_is_certain(days, pack - 1) }
 }
