@@ -1,0 +1,110 @@
+// Divides the packs that there are among the shops: standing orders first, and then each pack
+// where it's likeliest to sell.
+import ./demand { Forecast, Packs, certain }
+
+// One shop on one day. Its forecast counts from the first pack, so it includes the standing order.
+pub data Need { standing: Packs, forecast: Forecast }
+
+// Packs are handed out by rank, from the highest down. A pack's rank is its chance of selling,
+// except that a standing order's packs rank above even a certain sale.
+const standing_rank = certain + 1
+
+// How many of the shop's packs have at least this rank.
+pub fn Need.packs_from(self, rank: Int) -> Packs {
+  require rank >= 1
+  claim if rank > standing_rank { result == 0 } else { result >= @standing }
+  claim if rank == standing_rank { result == @standing }
+  claim every pack in @standing + 1..result + 1 { @forecast.chance_of(pack) >= rank }
+  claim every pack in result + 1..demand.max_packs + 2 { @forecast.chance_of(pack) < rank }
+
+  if rank > standing_rank { return 0 }
+  max(@standing, @forecast.chances.partition_point(chance => chance >= rank))
+}
+
+fn total_from(needs: [Need], rank: Int) -> Int {
+  require rank >= 1
+
+  needs.sum(need => need.packs_from(rank))
+}
+
+// Returns each shop's delivery. A pack that has no chance anywhere stays at the factory.
+pub fn divide(needs: [Need], supply: Size) -> List<Packs> {
+  claim result.size == needs.size
+
+  // No pack is promised that wasn't made, and none is held back that a shop might sell.
+  claim result.sum() <= supply
+  claim if result.sum() < supply {
+    every i, need in needs {
+      result[i] >= need.standing and need.forecast.chance_of(result[i] + 1) == 0
+    }
+  }
+
+  // Standing orders are filled if they can be, and nobody gets extra while one is short.
+  claim if supply >= needs.sum(need => need.standing) {
+    every i, need in needs { result[i] >= need.standing }
+  }
+
+  claim if supply <= needs.sum(need => need.standing) {
+    every i, need in needs { result[i] <= need.standing }
+  }
+
+  // An extra pack might sell where it is, and wouldn't be likelier to at any other shop.
+  claim every i, need in needs {
+    if result[i] > need.standing {
+      need.forecast.chance_of(result[i]) > 0 and every j, other in needs {
+        need.forecast.chance_of(result[i]) >= other.forecast.chance_of(result[j] + 1)
+      }
+    }
+  }
+
+  if total_from(needs, 1) <= supply { return needs.map(need => need.packs_from(1)) }
+
+  // Search for the rank at which the supply runs out.
+  var short = 1, filled = standing_rank + 1
+  while filled - short > 1 {
+    invariant 1 <= short < filled <= standing_rank + 1
+    invariant total_from(needs, filled) <= supply < total_from(needs, short)
+
+    middle = (short + filled) / 2
+    if total_from(needs, middle) <= supply { filled = middle } else { short = middle }
+  }
+
+  top_up(needs, short, supply)
+}
+
+// Gives each shop its packs that rank above `rank`. Those at that rank are tied, and there aren't
+// enough for them all, so each shop gets the same share of its own, to within a pack.
+fn top_up(needs: [Need], rank: Int, supply: Size) -> List<Packs> {
+  proved require 1 <= rank <= standing_rank
+  proved require total_from(needs, rank + 1) <= supply < total_from(needs, rank)
+  claim result.size == needs.size and result.sum() == supply
+  claim every i, need in needs {
+    need.packs_from(rank + 1) <= result[i] <= need.packs_from(rank)
+  }
+
+  above = total_from(needs, rank + 1)
+  (left, tied) = (supply - above, total_from(needs, rank) - above)
+
+  // What one shop's share is rounded down by is carried to the next, so no pack is lost.
+  var deliveries = List<Packs>(), carried = 0
+  spec var shared_out = 0
+  spec var tied_so_far = 0
+  for at, need in needs {
+    invariant deliveries.size == at and 0 <= carried < tied
+    invariant shared_out == deliveries.sum() - total_from(needs[..at], rank + 1)
+    invariant tied_so_far == total_from(needs[..at], rank) - total_from(needs[..at], rank + 1)
+    invariant shared_out * tied + carried == left * tied_so_far
+    invariant every i in 0..at {
+      needs[i].packs_from(rank + 1) <= deliveries[i] <= needs[i].packs_from(rank)
+    }
+
+    sure = need.packs_from(rank + 1)
+    due = left * (need.packs_from(rank) - sure) + carried
+    deliveries.push(sure + due / tied)
+    carried = due % tied
+    spec shared_out += due / tied
+    spec tied_so_far += need.packs_from(rank) - sure
+  }
+
+  deliveries
+}
