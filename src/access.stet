@@ -50,3 +50,10 @@ pub fn own_account(user: SignedIn<Text>) -> sql.Rows<Accounts> { Accounts.readab
 pub fn all_accounts(lead: Staff<Text>) -> sql.Writable<Accounts, sql.Everyone> {
   Accounts.whole().for_staff(lead)
 }
+
+pub type TermsTable {}
+TermsTable is tables.Unowned { name = "terms" }
+
+pub fn terms(lead: Staff<Text>) -> sql.Writable<TermsTable, sql.Everyone> {
+  TermsTable.whole().for_staff(lead)
+}

@@ -21,5 +21,17 @@ pub Migrations is db.Schema {
         insert into account (name, role) values ('admin', 'lead')
         """,
     ),
+    db.step(
+      "create_terms",
+      """
+        create table terms (
+          is_only_row boolean primary key default true check (is_only_row),
+          price numeric(7, 2) not null,
+          cost numeric(7, 2) not null,
+          stale_value numeric(7, 2) not null,
+          packs_per_batch integer not null,
+          max_batches integer not null)
+        """,
+    ),
   ]
 }

@@ -58,3 +58,24 @@ test "a driver whose token is revoked is shut out" {
     expect ana.client.get("/me").status() == 401
   })
 }
+
+// ## Terms
+
+// A sale earns 8 and a stale pack loses 12, so a pack needs better than a 60% chance.
+const usual_terms: Str =
+  `{"price":22.00,"cost":14.00,"stale_value":2.00,"packs_per_batch":10,"max_batches":50}`
+
+fn set_terms(body: Str = usual_terms) { expect lead().put("/terms", body).status() == 200 }
+
+test "the terms are replaced whole, and have to leave a profit" {
+  with_server(() => {
+    expect lead().get("/terms").status() == 404
+    set_terms(usual_terms.replace("22.00", "30"))
+    set_terms()
+    for (good, bad) in [("22.00", "14"), (":2.00", ":15"), ("22.00", "22.001"), (":10", ":0")] {
+      expect lead().put("/terms", usual_terms.replace(good, bad)).status() == 400
+    }
+
+    expect lead().get("/terms").body == usual_terms
+  })
+}
