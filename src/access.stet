@@ -57,3 +57,10 @@ TermsTable is tables.Unowned { name = "terms" }
 pub fn terms(lead: Staff<Text>) -> sql.Writable<TermsTable, sql.Everyone> {
   TermsTable.whole().for_staff(lead)
 }
+
+pub type Shops {}
+Shops is tables.Unowned { name = "shop" }
+
+pub fn shops(lead: Staff<Text>) -> sql.Writable<Shops, sql.Everyone> {
+  Shops.whole().for_staff(lead)
+}

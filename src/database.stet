@@ -33,5 +33,27 @@ pub Migrations is db.Schema {
           max_batches integer not null)
         """,
     ),
+    db.step(
+      "create_shop",
+      """
+        create table shop (
+          id bigserial primary key,
+          name text not null,
+          driver_id bigint not null references account,
+          position integer not null,
+          opens time not null,
+          closes time not null check (opens < closes),
+          first_guess integer not null,
+          monday integer not null,
+          tuesday integer not null,
+          wednesday integer not null,
+          thursday integer not null,
+          friday integer not null,
+          saturday integer not null,
+          sunday integer not null,
+          closed_on text[] not null,
+          is_active boolean not null)
+        """,
+    ),
   ]
 }

@@ -79,3 +79,51 @@ test "the terms are replaced whole, and have to leave a profit" {
     expect lead().get("/terms").body == usual_terms
   })
 }
+
+// ## Shops
+
+// It's open from 07:00 to 19:00, and has this standing order on Mondays.
+fn shop_body(name: Str, driver_id: Int, first_guess: Int, standing: Int = 0) -> Text {
+  json.object()
+    .put("name", name)
+    .put("driver_id", driver_id)
+    .put("opens", "07:00")
+    .put("closes", "19:00")
+    .put("first_guess", first_guess)
+    .object("standing_orders", json.object().put("monday", standing))
+    .finish()
+}
+
+fn add_shop(driver: Driver, first_guess: Int, standing: Int = 0, name: Str = "La Esquina") -> Int {
+  lead().post("/shops", shop_body(name, driver.id, first_guess, standing)).int_at("id")
+}
+
+fn change_shop(id: Int, body: Str) { expect lead().patch("/shops/{id}", body).status() == 204 }
+
+test "a change to a shop keeps the fields that it leaves out" {
+  with_server(() => {
+    id = add_shop(add_driver("ana"), first_guess: 20, standing: 5)
+    change_shop(id, `{"standing_orders":{"friday":8},"closed_on":["sunday"]}`)
+
+    shop = lead().get("/shops/{id}")
+    expect shop.int_at("standing_orders.monday") == 5 and shop.int_at("standing_orders.friday") == 8
+    expect shop.text_at("closed_on.0") == "sunday" and shop.int_at("first_guess") == 20
+    expect lead().get("/shops").text_at("items.0.name") == "La Esquina"
+  })
+}
+
+test "a shop that makes no sense is refused" {
+  with_server(() => {
+    expect lead().post("/shops", shop_body("Nobody's", 99, 20)).status() == 400
+    id = add_shop(add_driver("ana"), first_guess: 20, standing: 5)
+    for body in [
+      `{"closes":"07:00"}`,
+      `{"closed_on":["monday"]}`,
+      `{"driver_id":99}`,
+      `{"first_guess":1001}`,
+      `{"standing_orders":{"monday":-1}}`,
+    ] {
+      expect lead().patch("/shops/{id}", body).status() == 400
+    }
+  })
+}
