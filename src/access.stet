@@ -64,3 +64,28 @@ Shops is tables.Unowned { name = "shop" }
 pub fn shops(lead: Staff<Text>) -> sql.Writable<Shops, sql.Everyone> {
   Shops.whole().for_staff(lead)
 }
+
+pub type Plans {}
+Plans is tables.Unowned { name = "plan" }
+
+pub fn plans(lead: Staff<Text>) -> sql.Writable<Plans, sql.Everyone> {
+  Plans.whole().for_staff(lead)
+}
+
+pub type Trips {}
+
+Trips is tables.Shared {
+  name = "trip"
+  fixed = ["day", "driver_id"]
+}
+
+pub fn all_trips(_: Staff<Text>) -> sql.Writable<Trips, sql.Everyone> { Trips.rows() }
+
+pub type Stops {}
+
+Stops is tables.Shared {
+  name = "stop"
+  fixed = ["day", "driver_id"]
+}
+
+pub fn all_stops(_: Staff<Text>) -> sql.Writable<Stops, sql.Everyone> { Stops.rows() }

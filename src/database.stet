@@ -55,5 +55,35 @@ pub Migrations is db.Schema {
           is_active boolean not null)
         """,
     ),
+    db.step(
+      "create_plan",
+      """
+        create table plan (
+          day date primary key,
+          price numeric(7, 2) not null,
+          cost numeric(7, 2) not null,
+          stale_value numeric(7, 2) not null,
+          packs_per_batch integer not null,
+          max_batches integer not null,
+          packs_wanted integer not null,
+          batches integer not null);
+        create table trip (
+          day date not null references plan on delete cascade,
+          driver_id bigint not null references account,
+          primary key (day, driver_id));
+        create table stop (
+          day date not null,
+          shop_id bigint not null references shop,
+          driver_id bigint not null,
+          position integer not null,
+          opens time not null,
+          closes time not null,
+          standing integer not null,
+          planned integer not null,
+          primary key (day, shop_id),
+          foreign key (day, driver_id) references trip on delete cascade);
+        create index stop_by_trip on stop (day, driver_id)
+        """,
+    ),
   ]
 }

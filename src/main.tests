@@ -2,7 +2,7 @@
 import json
 import keys { FakeKeys }
 import server/db { Schema }
-import server/scenarios { TestClient, anonymous, as_user }
+import server/scenarios { Reply, TestClient, anonymous, as_user }
 import server/test_db
 
 with scenarios
@@ -125,5 +125,52 @@ test "a shop that makes no sense is refused" {
     ] {
       expect lead().patch("/shops/{id}", body).status() == 400
     }
+  })
+}
+
+// ## Plans
+
+// A scene's clock starts on this day, at 03:00 in Mexico City.
+const monday: Str = "2027-03-01"
+const tuesday: Str = "2027-03-02"
+
+fn plan(day: Str = monday) -> Reply { lead().put("/days/{day}/plan", "") }
+
+test "a plan gives the lead a batch count, and each driver's share of it" {
+  with_server(() => {
+    expect plan().text_at("code") == "no_terms"
+    set_terms()
+    (ana, beto) = (add_driver("ana"), add_driver("beto"))
+    _ = [add_shop(ana, 12), add_shop(ana, 10), add_shop(beto, first_guess: 5, standing: 16)]
+    expect lead().get("/days/{monday}/plan").status() == 404
+
+    made = plan()
+    expect made.int_at("packs_wanted") == 38 and made.int_at("batches") == 4
+    expect made.int_at("packs") == 40 and made.int_at("spare") == 2
+    expect made.int_at("loads.0.packs") == 22 and made.int_at("loads.1.packs") == 16
+    expect lead().get("/days/{monday}/plan").body == made.body
+    expect plan(tuesday).int_at("packs_wanted") == 27
+  })
+}
+
+test "planning again leaves out shops that are now closed or inactive" {
+  with_server(() => {
+    set_terms()
+    ana = add_driver("ana")
+    (first, second) = (add_shop(ana, 10), add_shop(ana, 20))
+    expect plan().int_at("batches") == 3
+    change_shop(first, `{"closed_on":["monday"]}`)
+    expect plan().int_at("batches") == 2 and plan(tuesday).int_at("batches") == 3
+    change_shop(second, `{"is_active":false}`)
+    expect plan().int_at("batches") == 0 and plan().int_at("loads.size") == 0
+    expect plan("0000-01-01").status() == 404
+  })
+}
+
+test "a factory that can't fill the standing orders is told by how much" {
+  with_server(() => {
+    set_terms()
+    _ = add_shop(add_driver("ana"), first_guess: 0, standing: 520)
+    expect plan().int_at("batches") == 50 and plan().int_at("standing_short") == 20
   })
 }

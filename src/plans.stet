@@ -1,0 +1,133 @@
+// A day's plan: how many batches to bake, and how their packs are divided among the shops.
+import error
+import json { Json }
+import sql { Row }
+import time { Date, TimeOfDay }
+import server/db { Tx }
+import server/http { Staff }
+import server/verbs { Verbs }
+import ./access
+import ./baking { Batches, Terms }
+import ./calendar { Workday }
+import ./demand { Packs }
+import ./division { Need }
+import ./shops { Shop }
+
+pub fn add_routes(edit router: http.Router<Text>) {
+  router.query("GET /days/:day/plan", show_plan)
+
+  // The largest plan weighs five million packs.
+  router.with(http.Options { cpu: 10s }, group => group.change("PUT /days/:day/plan", make_plan))
+}
+
+// ## Making a plan
+
+data Plan is Row { day: Date, terms: Terms, packs_wanted: Int, batches: Batches }
+
+// How many packs there are to divide.
+fn Plan.supply(self) -> Size { @batches * @terms.packs_per_batch }
+
+// One driver's route on one day.
+data Trip is Row { day: Date, driver_id: Int }
+
+// A stop keeps its own copy of the shop's details, so that changing a shop doesn't rewrite its
+// past.
+data Stop is Row {
+  day: Date,
+  shop_id: Int,
+  driver_id: Int,
+  position: Int,
+  opens: TimeOfDay,
+  closes: TimeOfDay,
+  standing: Packs,
+  planned: Packs,
+}
+
+// Replaces any plan that the day already has.
+fn make_plan(lead: Staff<Text>, edit tx: Tx, day: Workday) -> Summary {
+  terms = tx.one<Terms>("select * from {access.terms(lead)}")
+    else fail error.conflict("set the terms first", code: "no_terms")
+
+  weekday = shops.weekday_of(day)
+  open_shops = tx.all<Shop>("""
+    select * from {access.shops(lead)}
+    where is_active and not {weekday} = any(closed_on) order by id
+    """)
+  needs = open_shops.map(shop => Need {
+    standing: shop.details.value.standing_orders.on(weekday),
+    forecast: demand.forecast([], shop.details.value.first_guess),
+  })
+
+  plan = Plan {
+    day,
+    terms,
+    packs_wanted: baking.packs_wanted(needs, terms),
+    batches: baking.batches_for(needs, terms),
+  }
+
+  deliveries = division.divide(needs, plan.supply())
+  stops = List.filled_by(needs.size, at => new_stop(day, open_shops[at], deliveries[at]))
+  replace_plan(lead, edit tx, plan, stops)
+  show_plan(lead, edit tx, day)
+}
+
+fn new_stop(day: Date, shop: Shop, planned: Packs) -> Stop {
+  details = shop.details.value
+  Stop {
+    day,
+    shop_id: shop.id,
+    driver_id: details.driver_id,
+    position: details.position,
+    opens: details.opens,
+    closes: details.closes,
+    standing: details.standing_orders.on(shops.weekday_of(day)),
+    planned,
+  }
+}
+
+fn replace_plan(lead: Staff<Text>, edit tx: Tx, plan: Plan, stops: [Stop]) {
+  tx.execute("delete from {access.plans(lead)} where day = {plan.day}")  // and its trips and stops
+  tx.insert(access.plans(lead), plan)
+
+  drivers = Set.of(stops.map(stop => stop.driver_id))
+  trips = drivers.map(driver_id => Trip { day: plan.day, driver_id })
+  _ = tx.insert_all(access.all_trips(lead), trips)
+  _ = tx.insert_all(access.all_stops(lead), stops)
+}
+
+// ## Showing a plan
+
+data Summary is Json {
+  batches: Int,
+  packs_per_batch: Int,
+  packs_wanted: Int,    // What would be baked if dough came by the pack, and there were no limit.
+  packs: Int,           // What there is to divide.
+  spare: Int,           // Packs that no shop has a chance of selling, which stay at the factory.
+  standing_short: Int,  // Packs of standing orders that aren't filled.
+  loads: List<Load>,
+}
+
+data Load is Json, Row { driver_id: Int, packs: Int, standing_short: Int }
+
+fn find_plan(lead: Staff<Text>, edit tx: Tx, day: Date) -> Plan? {
+  tx.one<Plan>("select * from {access.plans(lead)} where day = {day}")
+}
+
+fn show_plan(lead: Staff<Text>, edit tx: Tx, day: Workday) -> Summary {
+  plan = error.found(find_plan(lead, edit tx, day))
+  loads = tx.all<Load>("""
+    select driver_id, sum(planned) as packs, sum(greatest(standing - planned, 0)) as standing_short
+    from {access.all_stops(lead)} where day = {day}
+    group by driver_id order by driver_id
+    """)
+
+  Summary {
+    batches: plan.batches,
+    packs_per_batch: plan.terms.packs_per_batch,
+    packs_wanted: plan.packs_wanted,
+    packs: plan.supply(),
+    spare: plan.supply() - loads.sum(load => load.packs),
+    standing_short: loads.sum(load => load.standing_short),
+    loads,
+  }
+}
