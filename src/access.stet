@@ -1,12 +1,15 @@
 // Who is calling, and which rows they may reach. A statement takes each table from one of these
 // functions, so a handler can't forget the caller's condition.
 
+import error
 import json { Json }
 import keys
 import sql { Row }
 import server/auth
-import server/http { SignedIn, Staff }
+import server/http { MaybeStaff, SignedIn, Staff }
 import server/tables
+import server/verbs
+import ./calendar { Workday }
 
 // ## Callers
 
@@ -36,6 +39,24 @@ pub fn sign_in(request: http.SignInRequest, admin_token: keys.Key) -> auth.SignI
   })
 }
 
+// A caller who may act on this driver's day, which is the driver or any lead.
+pub check OnTrip { pub day: Workday, pub driver_id: Int }
+
+pub data TripPath { day: Workday, driver_id: Int }
+
+pub OnTrip is verbs.Caller<Text> {
+  checks = ["driver of the trip, or lead"]
+
+  fn admit(take by: MaybeStaff<Text>, given: TripPath, edit _tx: verbs.NoDatabase) -> OnTrip {
+    if by.staff is none and by.caller.id != "{given.driver_id}" { fail error.forbidden() }
+    OnTrip { day: given.day, driver_id: given.driver_id }
+  }
+}
+
+pub fn lead_on_trip(_: Staff<Text>, day: Workday, driver_id: Int) -> OnTrip {
+  OnTrip { day, driver_id }
+}
+
 // ## Tables
 
 pub type Accounts {}
@@ -59,10 +80,15 @@ pub fn terms(lead: Staff<Text>) -> sql.Writable<TermsTable, sql.Everyone> {
 }
 
 pub type Shops {}
-Shops is tables.Unowned { name = "shop" }
+Shops is tables.Shared { name = "shop" }
 
-pub fn shops(lead: Staff<Text>) -> sql.Writable<Shops, sql.Everyone> {
-  Shops.whole().for_staff(lead)
+pub fn shops(_: Staff<Text>) -> sql.Writable<Shops, sql.Everyone> { Shops.rows() }
+
+pub data ShopName is Row { id: Int, name: Text }
+
+// A load sheet needs its shops' names, even if one has since moved to another driver.
+pub fn shop_names(on: OnTrip) -> sql.Rows<ShopName> {
+  "select id, name from {Shops.rows()} where id in (select shop_id from {stops(on)})"
 }
 
 pub type Plans {}
@@ -81,6 +107,10 @@ Trips is tables.Shared {
 
 pub fn all_trips(_: Staff<Text>) -> sql.Writable<Trips, sql.Everyone> { Trips.rows() }
 
+pub fn trip(on: OnTrip) -> sql.Writable<Trips, sql.Everyone> {
+  Trips.rows().where("day = {on.day} and driver_id = {on.driver_id}")
+}
+
 pub type Stops {}
 
 Stops is tables.Shared {
@@ -89,3 +119,7 @@ Stops is tables.Shared {
 }
 
 pub fn all_stops(_: Staff<Text>) -> sql.Writable<Stops, sql.Everyone> { Stops.rows() }
+
+pub fn stops(on: OnTrip) -> sql.Writable<Stops, sql.Everyone> {
+  Stops.rows().where("day = {on.day} and driver_id = {on.driver_id}")
+}

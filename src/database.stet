@@ -1,5 +1,6 @@
 // The tables. Every statement in the program is checked against them.
 import server/db
+import server/db_rules
 import server/idempotency_sql
 
 pub type Migrations {}
@@ -83,6 +84,17 @@ pub Migrations is db.Schema {
           primary key (day, shop_id),
           foreign key (day, driver_id) references trip on delete cascade);
         create index stop_by_trip on stop (day, driver_id)
+        """,
+    ),
+    db.step("add_load", "alter table trip add loaded integer"),
+    db_rules.on_delete("loaded_trip_stays", "trip", "old.loaded is null"),
+    db_rules.on_update(
+      "loaded_sheet_is_final",
+      "stop",
+      """
+        new.planned = old.planned or not exists (
+          select 1 from trip
+          where trip.day = new.day and trip.driver_id = new.driver_id and trip.loaded is not null)
         """,
     ),
   ]

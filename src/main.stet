@@ -11,16 +11,19 @@ import server/db { Db }
 import server/http
 import ./access { Role }
 import ./accounts
+import ./calendar
 import ./database
 import ./plans
 import ./shops
 import ./terms
+import ./trips
 
 fn add_routes(edit router: http.Router<Text>) {
   accounts.add_routes(edit router)
   terms.add_routes(edit router)
   shops.add_routes(edit router)
   plans.add_routes(edit router)
+  trips.add_routes(edit router)
   router.health("/healthz", () => true)
 }
 
@@ -34,6 +37,7 @@ fn main() {
     fail config.invalid("ADMIN_TOKEN", "it's under 16 bytes, so it could be guessed")
   }
 
+  factory_zone = calendar.zone_from_settings()
   http_config = http.Config { max_body: 65_536, staff_role: Int(Role.lead) }
 
   // Check the settings first, since a migration can't be undone.
@@ -47,7 +51,7 @@ fn main() {
   // Up to four cores serve requests. They share what's created above, and the database's
   // connections.
   cores.each(config.core_count(port), _ => {
-    with Db = opened {
+    with Db = opened, settings.Given = settings.give(factory_zone) {
       http.serve(
         host,
         port,

@@ -1,8 +1,9 @@
 // These tests run the real server beside an empty database, on a simulated network and clock.
 import json
 import keys { FakeKeys }
+import tasks
 import server/db { Schema }
-import server/scenarios { Reply, TestClient, anonymous, as_user }
+import server/scenarios { Reply, TestClient, anonymous, as_user, move_clock }
 import server/test_db
 
 with scenarios
@@ -172,5 +173,77 @@ test "a factory that can't fill the standing orders is told by how much" {
     set_terms()
     _ = add_shop(add_driver("ana"), first_guess: 0, standing: 520)
     expect plan().int_at("batches") == 50 and plan().int_at("standing_short") == 20
+  })
+}
+
+// ## Load sheets
+
+fn Driver.path(self, rest: Str, day: Str = monday) -> Text { "/days/{day}/drivers/{@id}/{rest}" }
+fn Driver.sheet(self, day: Str = monday) -> Reply { @client.get(@path("sheet", day)) }
+
+fn packs_body(packs: Int) -> Text { json.object().put("packs", packs).finish() }
+
+fn Driver.load(self, packs: Int, day: Str = monday) -> Reply {
+  @client.put(@path("load", day), packs_body(packs))
+}
+
+test "a load sheet lists a driver's own shops, in the order of the route" {
+  with_server(() => {
+    set_terms()
+    (ana, beto) = (add_driver("ana"), add_driver("beto"))
+    change_shop(add_shop(ana, 12, name: "Lupita"), `{"position":2}`)
+    _ = [add_shop(ana, 8, standing: 5, name: "El Sol"), add_shop(beto, 10)]
+    expect ana.sheet().status() == 404
+
+    _ = plan()
+    sheet = ana.sheet()
+    expect sheet.int_at("packs") == 20 and sheet.int_at("stops.size") == 2
+    expect sheet.text_at("stops.0.name") == "El Sol" and sheet.int_at("stops.0.standing") == 5
+    expect sheet.text_at("stops.1.name") == "Lupita" and sheet.int_at("stops.1.planned") == 12
+    expect lead().get(ana.path("sheet")).body == sheet.body
+    expect beto.client.get(ana.path("sheet")).status() == 403
+  })
+}
+
+test "a driver signs for just what the sheet says, and then the plan can't be replaced" {
+  with_server(() => {
+    set_terms()
+    ana = add_driver("ana")
+    _ = add_shop(ana, 20)
+    _ = plan()
+    expect ana.load(19).text_at("code") == "wrong_load"
+    expect ana.load(20).status() == 204 and ana.load(20).status() == 204
+    expect plan().text_at("code") == "already_loaded"
+
+    expect ana.client.delete(ana.path("load")).status() == 403
+    expect lead().delete(ana.path("load")).status() == 204
+    expect plan().status() == 200
+  })
+}
+
+test "tomorrow's van can't be loaded until midnight at the factory" {
+  with_server(() => {
+    set_terms()
+    ana = add_driver("ana")
+    _ = add_shop(ana, 20)
+    _ = plan(tuesday)
+    move_clock(20h + 50m)
+    expect ana.load(20, tuesday).text_at("code") == "too_early"
+    move_clock(20m)
+    expect ana.load(20, tuesday).status() == 204
+  })
+}
+
+test "when a van is loaded as the plan is replaced, only one of the two happens" {
+  with_server(() => {
+    set_terms()
+    ana = add_driver("ana")
+    shop = add_shop(ana, 20)
+    _ = plan()
+    change_shop(shop, `{"first_guess":30}`)
+
+    (loaded, planned) = simulate(only: [], () => tasks.all(() => ana.load(20), () => plan()))
+    outcome = (loaded.status(), planned.status(), ana.sheet().int_at("packs"))
+    expect outcome == (204, 409, 20) or outcome == (409, 200, 30)
   })
 }

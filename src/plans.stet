@@ -43,8 +43,12 @@ data Stop is Row {
   planned: Packs,
 }
 
-// Replaces any plan that the day already has.
+// Replaces any plan that the day already has, until the first van is loaded.
 fn make_plan(lead: Staff<Text>, edit tx: Tx, day: Workday) -> Summary {
+  if loads_on(lead, edit tx, day).any(load => load.is_loaded) {
+    fail error.conflict("a van is already loaded", code: "already_loaded")
+  }
+
   terms = tx.one<Terms>("select * from {access.terms(lead)}")
     else fail error.conflict("set the terms first", code: "no_terms")
 
@@ -107,7 +111,16 @@ data Summary is Json {
   loads: List<Load>,
 }
 
-data Load is Json, Row { driver_id: Int, packs: Int, standing_short: Int }
+data Load is Json, Row { driver_id: Int, packs: Int, standing_short: Int, is_loaded: Bool }
+
+fn loads_on(lead: Staff<Text>, edit tx: Tx, day: Date) -> List<Load> {
+  tx.all<Load>("""
+    select driver_id, sum(planned) as packs, sum(greatest(standing - planned, 0)) as standing_short,
+      loaded is not null as is_loaded
+    from {access.all_stops(lead)} join {access.all_trips(lead)} using (day, driver_id)
+    where day = {day} group by driver_id, loaded order by driver_id
+    """)
+}
 
 fn find_plan(lead: Staff<Text>, edit tx: Tx, day: Date) -> Plan? {
   tx.one<Plan>("select * from {access.plans(lead)} where day = {day}")
@@ -115,12 +128,7 @@ fn find_plan(lead: Staff<Text>, edit tx: Tx, day: Date) -> Plan? {
 
 fn show_plan(lead: Staff<Text>, edit tx: Tx, day: Workday) -> Summary {
   plan = error.found(find_plan(lead, edit tx, day))
-  loads = tx.all<Load>("""
-    select driver_id, sum(planned) as packs, sum(greatest(standing - planned, 0)) as standing_short
-    from {access.all_stops(lead)} where day = {day}
-    group by driver_id order by driver_id
-    """)
-
+  loads = loads_on(lead, edit tx, day)
   Summary {
     batches: plan.batches,
     packs_per_batch: plan.terms.packs_per_batch,

@@ -1,0 +1,67 @@
+// A trip is one driver's route on one day. It starts with a load sheet, which the driver signs for.
+import error
+import json { Json }
+import sql { Row }
+import server/db { Tx }
+import server/http { Staff }
+import server/verbs { Verbs }
+import ./access { OnTrip }
+import ./calendar { Workday }
+import ./demand { Packs }
+
+pub fn add_routes(edit router: http.Router<Text>) {
+  router.query("GET /days/:day/drivers/:driver_id/sheet", show_sheet)
+  router.change("PUT /days/:day/drivers/:driver_id/load", load_van)
+  router.change("DELETE /days/:day/drivers/:driver_id/load", unload_van)
+}
+
+pub data Trip is Row { loaded: Size? }
+
+pub fn find(on: OnTrip, edit tx: Tx) -> Trip {
+  error.found(tx.one<Trip>("select * from {access.trip(on)}"))
+}
+
+// ## The load sheet
+
+data Sheet { packs: Int, is_loaded: Bool, stops: List<Stop> }
+Sheet is Json
+
+data Stop is Row { shop_id: Int, name: Text, planned: Packs, standing: Packs }
+Stop is Json
+
+fn show_sheet(on: OnTrip, edit tx: Tx) -> Sheet {
+  trip = find(on, edit tx)
+  stops = tx.all<Stop>("""
+    select stop.*, shop.name from {access.stops(on)} join {access.shop_names(on)} shop
+      on shop.id = shop_id
+    order by position, shop_id
+    """)
+  Sheet { packs: stops.sum(stop => stop.planned), is_loaded: trip.loaded is not none, stops }
+}
+
+// ## Loading
+
+data Count is Json { packs: Size }
+
+// The driver says how many packs they took, so a sheet that has changed since they read it can't
+// become their load unnoticed.
+fn load_van(on: OnTrip, edit tx: Tx, count: Count) {
+  sheet = show_sheet(on, edit tx)
+  if on.day > calendar.today() {
+    fail error.conflict("that day hasn't begun", code: "too_early")
+  }
+
+  if count.packs != sheet.packs {
+    fail error.conflict("the load sheet has {sheet.packs} packs", code: "wrong_load")
+  }
+
+  if not sheet.is_loaded {
+    tx.must_change("update {access.trip(on)} set loaded = {count.packs}")
+  }
+}
+
+// For a van that was signed for by mistake, or that can't leave after all.
+fn unload_van(lead: Staff<Text>, edit tx: Tx, day: Workday, driver_id: Int) {
+  on = access.lead_on_trip(lead, day, driver_id)
+  tx.must_change("update {access.trip(on)} set loaded = null")
+}
