@@ -97,5 +97,18 @@ pub Migrations is db.Schema {
           where trip.day = new.day and trip.driver_id = new.driver_id and trip.loaded is not null)
         """,
     ),
+    db.step(
+      "add_visits",
+      """
+        alter table stop
+          add dropped integer check (dropped >= 0),
+          add returned integer,
+          add ran_out_at time,
+          add constraint returns_were_dropped
+            check (returned is null or dropped is not null and returned between 0 and dropped),
+          add constraint ran_out_with_nothing_left
+            check (ran_out_at is null or returned is not distinct from 0)
+        """,
+    ),
   ]
 }

@@ -17,6 +17,7 @@ import ./plans
 import ./shops
 import ./terms
 import ./trips
+import ./visits
 
 fn add_routes(edit router: http.Router<Text>) {
   accounts.add_routes(edit router)
@@ -24,6 +25,7 @@ fn add_routes(edit router: http.Router<Text>) {
   shops.add_routes(edit router)
   plans.add_routes(edit router)
   trips.add_routes(edit router)
+  visits.add_routes(edit router)
   router.health("/healthz", () => true)
 }
 

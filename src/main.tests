@@ -247,3 +247,78 @@ test "when a van is loaded as the plan is replaced, only one of the two happens"
     expect outcome == (204, 409, 20) or outcome == (409, 200, 30)
   })
 }
+
+// ## Drops and returns
+
+fn Driver.drop(self, shop: Int, packs: Int, day: Str = monday) -> Reply {
+  @client.put(@path("drops/{shop}", day), packs_body(packs))
+}
+
+fn Driver.collect(
+  self,
+  shop: Int,
+  packs: Int,
+  ran_out_at: Str? = none,
+  day: Str = monday,
+) -> Reply {
+  var body = json.object().put("packs", packs)
+  if ran_out_at is some(when) { body = body.put("ran_out_at", when) }
+  @client.put(@path("returns/{shop}", day), body.finish())
+}
+
+// Ana's van is loaded with 30 packs, of which 20 are for the first shop and 10 for the second.
+fn set_off() -> (Driver, Int, Int) {
+  set_terms()
+  ana = add_driver("ana")
+  (first, second) = (add_shop(ana, 20), add_shop(ana, 10))
+  _ = plan()
+  expect ana.load(30).status() == 204
+  (ana, first, second)
+}
+
+test "drops, returns and the time a shop ran out are shown on the sheet" {
+  with_server(() => {
+    (ana, first, second) = set_off()
+    expect ana.drop(first, 18).status() == 204 and ana.drop(second, 12).status() == 204
+    expect ana.collect(first, 3).status() == 204 and ana.collect(second, 0, "14:30").status() == 204
+
+    sheet = ana.sheet()
+    expect sheet.int_at("stops.0.dropped") == 18 and sheet.int_at("stops.0.returned") == 3
+    expect sheet.text_at("stops.1.ran_out_at") == "14:30:00"
+  })
+}
+
+test "a record that can't be true is refused" {
+  with_server(() => {
+    (ana, first, _) = set_off()
+    expect ana.collect(first, 0).text_at("code") == "no_drop"
+    expect ana.drop(first, -1).status() == 400 and ana.drop(99, 5).status() == 404
+    _ = ana.drop(first, 18)
+    expect ana.collect(first, 19).text_at("code") == "more_than_dropped"
+    expect ana.collect(first, 1, "14:30").status() == 400
+
+    _ = plan(tuesday)
+    expect ana.drop(first, 5, tuesday).text_at("code") == "not_loaded"
+  })
+}
+
+test "a repeated drop keeps its returns, and a changed one clears them" {
+  with_server(() => {
+    (ana, first, _) = set_off()
+    _ = [ana.drop(first, 18), ana.collect(first, 3), ana.drop(first, 18)]
+    expect ana.sheet().int_at("stops.0.returned") == 3
+    expect ana.drop(first, 2).status() == 204
+    expect ana.sheet().json_at("stops.0.returned") == "null"
+  })
+}
+
+test "a van can't be unloaded while any of its packs are at a shop" {
+  with_server(() => {
+    (ana, first, _) = set_off()
+    _ = ana.drop(first, 18)
+    expect lead().delete(ana.path("load")).text_at("code") == "under_way"
+    _ = ana.drop(first, 0)
+    expect lead().delete(ana.path("load")).status() == 204
+    expect ana.sheet().json_at("stops.0.dropped") == "null"
+  })
+}

@@ -2,6 +2,7 @@
 import error
 import json { Json }
 import sql { Row }
+import time { TimeOfDay }
 import server/db { Tx }
 import server/http { Staff }
 import server/verbs { Verbs }
@@ -21,13 +22,32 @@ pub fn find(on: OnTrip, edit tx: Tx) -> Trip {
   error.found(tx.one<Trip>("select * from {access.trip(on)}"))
 }
 
+// For a trip on which something is to be recorded.
+pub fn find_under_way(on: OnTrip, edit tx: Tx) -> Trip {
+  trip = find(on, edit tx)
+  if trip.loaded is none {
+    fail error.conflict("sign for the load first", code: "not_loaded")
+  }
+
+  trip
+}
+
 // ## The load sheet
 
 data Sheet { packs: Int, is_loaded: Bool, stops: List<Stop> }
 Sheet is Json
 
-data Stop is Row { shop_id: Int, name: Text, planned: Packs, standing: Packs }
-Stop is Json
+data Stop is Row {
+  shop_id: Int,
+  name: Text,
+  planned: Packs,
+  standing: Packs,
+  dropped: Packs?,
+  returned: Packs?,
+  ran_out_at: TimeOfDay?,
+}
+
+Stop is Json { writes_null = true }
 
 fn show_sheet(on: OnTrip, edit tx: Tx) -> Sheet {
   trip = find(on, edit tx)
@@ -63,5 +83,10 @@ fn load_van(on: OnTrip, edit tx: Tx, count: Count) {
 // For a van that was signed for by mistake, or that can't leave after all.
 fn unload_van(lead: Staff<Text>, edit tx: Tx, day: Workday, driver_id: Int) {
   on = access.lead_on_trip(lead, day, driver_id)
+  if show_sheet(on, edit tx).stops.any(stop => stop.dropped is some(packs) and packs > 0) {
+    fail error.conflict("packs have already left the van", code: "under_way")
+  }
+
+  tx.execute("update {access.stops(on)} set dropped = null, returned = null, ran_out_at = null")
   tx.must_change("update {access.trip(on)} set loaded = null")
 }
