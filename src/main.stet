@@ -13,6 +13,7 @@ import ./access { Role }
 import ./accounts
 import ./calendar
 import ./database
+import ./history
 import ./plans
 import ./shops
 import ./terms
@@ -26,6 +27,7 @@ fn add_routes(edit router: http.Router<Text>) {
   plans.add_routes(edit router)
   trips.add_routes(edit router)
   visits.add_routes(edit router)
+  history.add_routes(edit router)
   router.health("/healthz", () => true)
 }
 

@@ -2,6 +2,7 @@
 import json
 import keys { FakeKeys }
 import tasks
+import time
 import server/db { Schema }
 import server/scenarios { Reply, TestClient, anonymous, as_user, move_clock }
 import server/test_db
@@ -320,5 +321,80 @@ test "a van can't be unloaded while any of its packs are at a shop" {
     _ = ana.drop(first, 0)
     expect lead().delete(ana.path("load")).status() == 204
     expect ana.sheet().json_at("stops.0.dropped") == "null"
+  })
+}
+
+// ## History
+
+fn days_before_monday(days: Int) -> Text {
+  "{time.Date.parse(monday)?.plus_days(-days) else panic("that's a date")}"
+}
+
+// Records a past day at the driver's only shop.
+fn Driver.work(self, shop: Int, days_ago: Int, dropped: Int, returned: Int?, at: Str? = none) {
+  day = days_before_monday(days_ago)
+  expect @load(plan(day).int_at("loads.0.packs"), day).status() == 204
+  expect @drop(shop, dropped, day).status() == 204
+  if returned is some(packs) { expect @collect(shop, packs, at, day).status() == 204 }
+}
+
+// With batches of one pack, a plan sends just what's wanted.
+fn one_shop(first_guess: Int) -> (Driver, Int) {
+  set_terms(usual_terms.replace(":10", ":1"))
+  ana = add_driver("ana")
+  (ana, add_shop(ana, first_guess))
+}
+
+test "stale returns lower a shop's delivery on that weekday alone" {
+  with_server(() => {
+    (ana, shop) = one_shop(first_guess: 30)
+    for week, returned in [10, 14, 12] { ana.work(shop, 7 * (week + 1), 30, returned) }
+    expect plan().int_at("loads.0.packs") == 18
+    expect plan(tuesday).int_at("loads.0.packs") == 30
+
+    forecast = lead().get("/shops/{shop}/forecast/{monday}")
+    expect forecast.int_at("past_days.0.sold") == 18 and forecast.int_at("chances.size") == 20
+    expect forecast.json_at("chances.17") == "0.666666"
+  })
+}
+
+test "a shop that sold out is sent more, and more still if it ran out early" {
+  with_server(() => {
+    (ana, shop) = one_shop(first_guess: 20)
+    ana.work(shop, 7, 20, 0)
+    expect plan().int_at("loads.0.packs") == 21
+
+    // That's judged by the hours that it kept on the day.
+    _ = ana.collect(shop, 0, "13:00", days_before_monday(7))
+    change_shop(shop, `{"closes":"13:00"}`)
+    expect plan().int_at("loads.0.packs") == 28
+  })
+}
+
+test "a shop that sold out of a short delivery isn't cut back" {
+  with_server(() => {
+    (ana, shop) = one_shop(first_guess: 30)
+    ana.work(shop, 7, 4, 0, "08:00")
+    expect plan().int_at("loads.0.packs") == 30
+  })
+}
+
+test "a forecast leaves out old days, its own day, missed stops and drops with no returns yet" {
+  with_server(() => {
+    (ana, shop) = one_shop(first_guess: 30)
+    for days_ago in [91, 84, 0] { ana.work(shop, days_ago, 30, 29 - days_ago / 7) }
+    ana.work(shop, 14, 30, none)
+    _ = plan(days_before_monday(7))
+    expect lead().get("/shops/{shop}/forecast/{monday}").json_at("past_days")
+      == `[{"sold":13,"reach":13,"is_sold_out":false}]`
+  })
+}
+
+test "a shop that was sent nothing is tried again" {
+  with_server(() => {
+    (_, shop) = one_shop(first_guess: 0)
+    expect plan(days_before_monday(7)).int_at("loads.0.packs") == 0
+    expect plan().int_at("loads.0.packs") == 1
+    expect lead().get("/shops/{shop + 1}/forecast/{monday}").status() == 404
   })
 }

@@ -11,6 +11,7 @@ import ./baking { Batches, Terms }
 import ./calendar { Workday }
 import ./demand { Packs }
 import ./division { Need }
+import ./history
 import ./shops { Shop }
 
 pub fn add_routes(edit router: http.Router<Text>) {
@@ -57,9 +58,10 @@ fn make_plan(lead: Staff<Text>, edit tx: Tx, day: Workday) -> Summary {
     select * from {access.shops(lead)}
     where is_active and not {weekday} = any(closed_on) order by id
     """)
+  past = history.before(lead, edit tx, day, open_shops.map(shop => shop.id))
   needs = open_shops.map(shop => Need {
     standing: shop.details.value.standing_orders.on(weekday),
-    forecast: demand.forecast([], shop.details.value.first_guess),
+    forecast: past.forecast(shop.id, shop.details.value.first_guess),
   })
 
   plan = Plan {

@@ -1,0 +1,77 @@
+// Feeds what the drivers recorded into each shop's forecast, by weekday.
+import error
+import json { Json }
+import sql { Row }
+import time { Date, TimeOfDay }
+import server/db { Tx }
+import server/http { Staff }
+import server/verbs { Verbs }
+import ./access
+import ./calendar { Workday }
+import ./demand { Day, Forecast, Hours, Packs }
+import ./shops { Shop }
+
+pub fn add_routes(edit router: http.Router<Text>) {
+  router.query("GET /shops/:id/forecast/:day", show_forecast)
+}
+
+// Enough for a spread of good and bad days, and few enough to follow the seasons.
+const weeks_remembered = 12
+
+// Some shops' past days on one weekday.
+pub type History { days_by_shop: Map<Int, List<Day>> }
+
+pub fn History.forecast(self, shop_id: Int, first_guess: Packs) -> Forecast {
+  days = @days_by_shop.get(shop_id) else return demand.forecast([], first_guess)
+  demand.forecast(days, first_guess)
+}
+
+data Visit is Row {
+  shop_id: Int,
+  dropped: Packs,
+  returned: Packs,
+  ran_out_at: TimeOfDay?,
+  opens: TimeOfDay,
+  closes: TimeOfDay,
+}
+
+// A drop whose returns aren't in yet says nothing, and nor does a stop that was missed. A shop that
+// was given no packs counts as sold out at none, so that it isn't written off for good.
+pub fn before(lead: Staff<Text>, edit tx: Tx, day: Workday, shop_ids: [Int]) -> History {
+  days = List.filled_by(weeks_remembered, week => {
+    day.plus_days(-7 * (week + 1)) else panic("a workday is long after the first date")
+  })
+
+  visits = tx.all<Visit>("""
+    select shop_id, coalesce(dropped, 0) as dropped, coalesce(returned, 0) as returned, ran_out_at,
+      opens, closes
+    from {access.all_stops(lead)}
+    where day = any({days}::date[]) and shop_id = any({shop_ids})
+      and (returned is not null or coalesce(dropped, planned) = 0)
+    order by day
+    """)
+
+  var days_by_shop = Map<Int, List<Day>>()
+  for visit in visits {
+    hours = Hours { opens: visit.opens, closes: visit.closes }
+    observed = demand.observe(visit.dropped, visit.returned, visit.ran_out_at, hours)
+    days_by_shop.get_or_insert(visit.shop_id, []).push(observed)
+  }
+
+  History { days_by_shop }
+}
+
+type Fraction = Decimal(6)
+
+// The first chance is that of selling one pack, the next of selling two, and so on.
+data Explained is Json { past_days: List<Day>, chances: List<Fraction> }
+
+fn show_forecast(lead: Staff<Text>, edit tx: Tx, id: Int, day: Workday) -> Explained {
+  shop = error.found(tx.find<Shop>(access.shops(lead), id))
+  history = before(lead, edit tx, day, [id])
+  forecast = history.forecast(id, shop.details.value.first_guess)
+  Explained {
+    past_days: history.days_by_shop.get(id) else [],
+    chances: forecast.chances.map(chance => Fraction.units(chance)),
+  }
+}
