@@ -110,5 +110,6 @@ pub Migrations is db.Schema {
             check (ran_out_at is null or returned is not distinct from 0)
         """,
     ),
+    db.step("add_production", "alter table plan add produced integer"),
   ]
 }

@@ -398,3 +398,80 @@ test "a shop that was sent nothing is tried again" {
     expect lead().get("/shops/{shop + 1}/forecast/{monday}").status() == 404
   })
 }
+
+// ## Short production
+
+fn produce(packs: Int) -> Reply { lead().put("/days/{monday}/production", packs_body(packs)) }
+
+fn Driver.planned(self) -> List<Int> {
+  sheet = @sheet()
+  List.filled_by(sheet.int_at("stops.size"), at => sheet.int_at("stops.{at}.planned"))
+}
+
+// Ana's shop should sell 20. Beto has standing orders of 15 and 5, and the second should sell 15.
+fn two_routes() -> (Driver, Driver) {
+  set_terms()
+  (ana, beto) = (add_driver("ana"), add_driver("beto"))
+  _ = [add_shop(ana, 20), add_shop(beto, 0, standing: 15), add_shop(beto, 15, standing: 5)]
+  expect produce(50).status() == 404
+  expect plan().int_at("packs") == 50
+  (ana, beto)
+}
+
+test "when production falls short, standing orders are filled first" {
+  with_server(() => {
+    (ana, beto) = two_routes()
+    expect produce(35).int_at("standing_short") == 0
+    expect ana.planned() == [10] and beto.planned() == [15, 10]
+    expect produce(12).int_at("standing_short") == 8
+    expect ana.planned() == [0] and beto.planned() == [9, 3]
+
+    expect plan().int_at("packs") == 12 and beto.planned() == [9, 3]
+    expect produce(60).int_at("spare") == 10
+    expect ana.planned() == [20] and beto.planned() == [15, 15]
+  })
+}
+
+test "in a shortage, a shop with a poor record gives way to one that always sells" {
+  with_server(() => {
+    (ana, erratic) = one_shop(first_guess: 20)
+    for week, returned in [1, 1, 16] { ana.work(erratic, 7 * (week + 1), 21, returned) }
+    _ = add_shop(ana, 20)
+    _ = plan()
+    expect ana.planned() == [20, 20]
+    _ = produce(27)
+    expect ana.planned() == [7, 20]
+  })
+}
+
+test "a shortage leaves a loaded van alone, until it's unloaded" {
+  with_server(() => {
+    (ana, beto) = two_routes()
+    _ = ana.load(20)
+    expect produce(19).text_at("code") == "already_loaded"
+    expect produce(32).int_at("standing_short") == 8
+    expect ana.planned() == [20] and beto.planned() == [9, 3]
+    expect beto.load(30).text_at("code") == "wrong_load"
+
+    expect lead().delete(ana.path("load")).status() == 204
+    expect ana.planned() == [8] and beto.planned() == [15, 9]
+  })
+}
+
+test "vans that load while a shortage is reported never take more than was made" {
+  with_server(() => {
+    (ana, beto) = two_routes()
+    (by_ana, by_beto, shortage) = simulate(only: [], () => {
+      tasks.all(() => ana.load(20), () => beto.load(30), () => produce(35))
+    })
+
+    sheets = (ana.sheet().int_at("packs"), beto.sheet().int_at("packs"))
+    outcome = (by_ana.status(), by_beto.status(), shortage.status(), sheets)
+    expect [
+      (409, 409, 200, (10, 25)),
+      (204, 409, 200, (20, 15)),
+      (409, 204, 200, (5, 30)),
+      (204, 204, 409, (20, 30)),
+    ].has(outcome)
+  })
+}

@@ -14,19 +14,23 @@ import ./division { Need }
 import ./history
 import ./shops { Shop }
 
+// The largest plan weighs five million packs.
+pub const dividing = http.Options { cpu: 10s }
+
 pub fn add_routes(edit router: http.Router<Text>) {
   router.query("GET /days/:day/plan", show_plan)
-
-  // The largest plan weighs five million packs.
-  router.with(http.Options { cpu: 10s }, group => group.change("PUT /days/:day/plan", make_plan))
+  router.with(dividing, group => {
+    group.change("PUT /days/:day/plan", make_plan)
+    group.change("PUT /days/:day/production", record_production)
+  })
 }
 
 // ## Making a plan
 
-data Plan is Row { day: Date, terms: Terms, packs_wanted: Int, batches: Batches }
+data Plan is Row { day: Date, terms: Terms, packs_wanted: Int, batches: Batches, produced: Size? }
 
 // How many packs there are to divide.
-fn Plan.supply(self) -> Size { @batches * @terms.packs_per_batch }
+fn Plan.supply(self) -> Size { @produced else (@batches * @terms.packs_per_batch) }
 
 // One driver's route on one day.
 data Trip is Row { day: Date, driver_id: Int }
@@ -69,6 +73,7 @@ fn make_plan(lead: Staff<Text>, edit tx: Tx, day: Workday) -> Summary {
     terms,
     packs_wanted: baking.packs_wanted(needs, terms),
     batches: baking.batches_for(needs, terms),
+    produced: find_plan(lead, edit tx, day)?.produced,  // Planning again doesn't make more packs.
   }
 
   deliveries = division.divide(needs, plan.supply())
@@ -101,12 +106,55 @@ fn replace_plan(lead: Staff<Text>, edit tx: Tx, plan: Plan, stops: [Stop]) {
   _ = tx.insert_all(access.all_stops(lead), stops)
 }
 
+// ## When production isn't as planned
+
+type Produced = Int where 0 <= it <= 100_000_000
+data Production is Json { packs: Produced }
+
+// The count is the day's total, including what's already on vans.
+fn record_production(lead: Staff<Text>, edit tx: Tx, day: Workday, made: Production) -> Summary {
+  tx.must_change("update {access.plans(lead)} set produced = {made.packs} where day = {day}")
+  divide_again(lead, edit tx, day)
+  show_plan(lead, edit tx, day)
+}
+
+data Waiting is Row { stop: Stop, first_guess: Packs }
+
+// Loaded vans keep what they have. The rest is divided among the other vans' shops.
+pub fn divide_again(lead: Staff<Text>, edit tx: Tx, day: Workday) {
+  plan = error.found(find_plan(lead, edit tx, day))
+  gone = loads_on(lead, edit tx, day).filter(load => load.is_loaded).sum(load => load.packs)
+  left = Size.of(plan.supply() - gone)
+    else fail error.conflict("{gone} packs are already on vans", code: "already_loaded")
+
+  waiting = tx.all<Waiting>("""
+    select stop.*, shop.first_guess
+    from {access.all_stops(lead)}
+      join {access.all_trips(lead)} using (day, driver_id)
+      join {access.shops(lead)} on shop.id = shop_id
+    where day = {day} and loaded is null order by shop_id
+    """)
+  past = history.before(lead, edit tx, day, waiting.map(row => row.stop.shop_id))
+  needs = waiting.map(row => Need {
+    standing: row.stop.standing,
+    forecast: past.forecast(row.stop.shop_id, row.first_guess),
+  })
+
+  deliveries = division.divide(needs, left)
+  _ = tx.insert_all(
+    access.all_stops(lead),
+    List.filled_by(waiting.size, at => Stop { ..waiting[at].stop, planned: deliveries[at] }),
+    on_conflict: "(day, shop_id) do update set planned = excluded.planned",
+  )
+}
+
 // ## Showing a plan
 
 data Summary is Json {
   batches: Int,
   packs_per_batch: Int,
   packs_wanted: Int,    // What would be baked if dough came by the pack, and there were no limit.
+  produced: Int?,       // What the lead has said was made.
   packs: Int,           // What there is to divide.
   spare: Int,           // Packs that no shop has a chance of selling, which stay at the factory.
   standing_short: Int,  // Packs of standing orders that aren't filled.
@@ -135,6 +183,7 @@ fn show_plan(lead: Staff<Text>, edit tx: Tx, day: Workday) -> Summary {
     batches: plan.batches,
     packs_per_batch: plan.terms.packs_per_batch,
     packs_wanted: plan.packs_wanted,
+    produced: plan.produced,
     packs: plan.supply(),
     spare: plan.supply() - loads.sum(load => load.packs),
     standing_short: loads.sum(load => load.standing_short),

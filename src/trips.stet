@@ -9,11 +9,14 @@ import server/verbs { Verbs }
 import ./access { OnTrip }
 import ./calendar { Workday }
 import ./demand { Packs }
+import ./plans
 
 pub fn add_routes(edit router: http.Router<Text>) {
   router.query("GET /days/:day/drivers/:driver_id/sheet", show_sheet)
   router.change("PUT /days/:day/drivers/:driver_id/load", load_van)
-  router.change("DELETE /days/:day/drivers/:driver_id/load", unload_van)
+  router.with(plans.dividing, group => {
+    group.change("DELETE /days/:day/drivers/:driver_id/load", unload_van)
+  })
 }
 
 pub data Trip is Row { loaded: Size? }
@@ -89,4 +92,7 @@ fn unload_van(lead: Staff<Text>, edit tx: Tx, day: Workday, driver_id: Int) {
 
   tx.execute("update {access.stops(on)} set dropped = null, returned = null, ran_out_at = null")
   tx.must_change("update {access.trip(on)} set loaded = null")
+
+  // Its packs may be needed for standing orders that were cut while it was loaded.
+  plans.divide_again(lead, edit tx, day)
 }
