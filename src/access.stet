@@ -123,3 +123,14 @@ pub fn all_stops(_: Staff<Text>) -> sql.Writable<Stops, sql.Everyone> { Stops.ro
 pub fn stops(on: OnTrip) -> sql.Writable<Stops, sql.Everyone> {
   Stops.rows().where("day = {on.day} and driver_id = {on.driver_id}")
 }
+
+pub type Losses {}
+
+Losses is tables.Shared {
+  name = "loss"
+  fixed = ["day", "driver_id"]
+}
+
+pub fn losses(on: OnTrip) -> sql.Writable<Losses, sql.Everyone> {
+  Losses.rows().restrict_to("day = {on.day} and driver_id = {on.driver_id}")
+}

@@ -111,5 +111,18 @@ pub Migrations is db.Schema {
         """,
     ),
     db.step("add_production", "alter table plan add produced integer"),
+    db.step(
+      "create_loss",
+      """
+        create table loss (
+          id bigserial primary key,
+          day date not null,
+          driver_id bigint not null,
+          packs integer not null check (packs > 0),
+          reason text not null,
+          foreign key (day, driver_id) references trip);
+        create index loss_by_trip on loss (day, driver_id)
+        """,
+    ),
   ]
 }

@@ -14,6 +14,7 @@ import ./accounts
 import ./calendar
 import ./database
 import ./history
+import ./losses
 import ./plans
 import ./shops
 import ./terms
@@ -28,6 +29,7 @@ fn add_routes(edit router: http.Router<Text>) {
   trips.add_routes(edit router)
   visits.add_routes(edit router)
   history.add_routes(edit router)
+  losses.add_routes(edit router)
   router.health("/healthz", () => true)
 }
 

@@ -475,3 +475,36 @@ test "vans that load while a shortage is reported never take more than was made"
     ].has(outcome)
   })
 }
+
+// ## Losses
+
+fn Driver.lose(self, packs: Int, reason: Str = "crushed") -> Reply {
+  @client.post(@path("losses"), json.object().put("packs", packs).put("reason", reason).finish())
+}
+
+fn losses_saved() -> Int { test_db.rows("select id from loss").size }
+
+test "a loss needs packs and a reason, and only its own driver can withdraw it" {
+  with_server(() => {
+    (ana, beto) = two_routes()
+    expect ana.lose(2).text_at("code") == "not_loaded"
+    _ = [ana.load(20), beto.load(30)]
+    expect ana.lose(0).status() == 400 and ana.lose(2, " ").status() == 400
+
+    id = ana.lose(2).int_at("id")
+    expect lead().delete(ana.path("load")).text_at("code") == "under_way"
+    expect beto.client.delete(beto.path("losses/{id}")).status() == 404
+    expect ana.client.delete(ana.path("losses/{id}")).status() == 204
+    expect losses_saved() == 0
+  })
+}
+
+test "a retry doesn't declare a loss twice, even if a reply is lost" {
+  with_server(() => {
+    (ana, _, _) = set_off()
+    retrying = Driver { ..ana, client: ana.client.with_header("idempotency-key", "k") }
+    _ = simulate(only: [:lost_reply], () => retrying.lose(2))
+    expect retrying.lose(2).status() == 201
+    expect losses_saved() == 1
+  })
+}

@@ -9,6 +9,7 @@ import server/verbs { Verbs }
 import ./access { OnTrip }
 import ./calendar { Workday }
 import ./demand { Packs }
+import ./losses
 import ./plans
 
 pub fn add_routes(edit router: http.Router<Text>) {
@@ -86,7 +87,8 @@ fn load_van(on: OnTrip, edit tx: Tx, count: Count) {
 // For a van that was signed for by mistake, or that can't leave after all.
 fn unload_van(lead: Staff<Text>, edit tx: Tx, day: Workday, driver_id: Int) {
   on = access.lead_on_trip(lead, day, driver_id)
-  if show_sheet(on, edit tx).stops.any(stop => stop.dropped is some(packs) and packs > 0) {
+  has_drops = show_sheet(on, edit tx).stops.any(stop => stop.dropped is some(packs) and packs > 0)
+  if has_drops or not losses.declared(on, edit tx).is_empty() {
     fail error.conflict("packs have already left the van", code: "under_way")
   }
 

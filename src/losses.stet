@@ -1,0 +1,47 @@
+// Packs that a driver declares as lost on the way, such as those that were crushed or got wet.
+import error
+import json { Json }
+import sql { Row }
+import server/db { Tx }
+import server/http { Created }
+import server/row
+import server/verbs { Verbs }
+import ./access { OnTrip }
+import ./accounts { Added }
+import ./trips
+
+pub fn add_routes(edit router: http.Router<Text>) {
+  router.change("POST /days/:day/drivers/:driver_id/losses", declare_loss)
+  router.change("DELETE /days/:day/drivers/:driver_id/losses/:id", withdraw_loss)
+}
+
+const max_losses_per_trip = 100
+
+// The upper limit is the largest load that there can be.
+pub type Lost = Int where 1 <= it <= 5_000_000
+type Reason = Text where not it.is_blank() and it.char_count() <= 200
+
+pub data Loss is Json, Row { id: Int, packs: Lost, reason: Text }
+
+pub fn declared(on: OnTrip, edit tx: Tx) -> List<Loss> {
+  tx.all<Loss>("select * from {access.losses(on)} order by id")
+}
+
+data NewLoss is Json { packs: Lost, reason: Reason }
+
+fn declare_loss(on: OnTrip, edit tx: Tx, new: NewLoss) -> Created<Added> {
+  _ = trips.find_under_way(on, edit tx)
+  if declared(on, edit tx).size >= max_losses_per_trip {
+    fail error.conflict("a trip can have {max_losses_per_trip} losses", code: "too_many_losses")
+  }
+
+  Created(row.required(tx.execute_one<Added>("""
+    insert into {access.losses(on)} (day, driver_id, packs, reason)
+    values ({on.day}, {on.driver_id}, {new.packs}, {new.reason}) returning *
+    """)))
+}
+
+fn withdraw_loss(on: OnTrip, edit tx: Tx, id: Int) {
+  _ = trips.find_under_way(on, edit tx)
+  tx.must_change("delete from {access.losses(on)} where id = {id}")
+}
