@@ -9,6 +9,7 @@ import server/auth
 import server/http { MaybeStaff, SignedIn, Staff }
 import server/tables
 import server/verbs
+import ./baking { PackPrice }
 import ./calendar { Workday }
 
 // ## Callers
@@ -92,10 +93,15 @@ pub fn shop_names(on: OnTrip) -> sql.Rows<ShopName> {
 }
 
 pub type Plans {}
-Plans is tables.Unowned { name = "plan" }
+Plans is tables.Shared { name = "plan" }
 
-pub fn plans(lead: Staff<Text>) -> sql.Writable<Plans, sql.Everyone> {
-  Plans.whole().for_staff(lead)
+pub fn plans(_: Staff<Text>) -> sql.Writable<Plans, sql.Everyone> { Plans.rows() }
+
+pub data Price is Row { price: PackPrice }
+
+// A driver may know the day's price, but not the factory's costs.
+pub fn price(on: OnTrip) -> sql.Rows<Price> {
+  "select price from {Plans.rows()} where day = {on.day}"
 }
 
 pub type Trips {}

@@ -30,7 +30,7 @@ pub fn declared(on: OnTrip, edit tx: Tx) -> List<Loss> {
 data NewLoss is Json { packs: Lost, reason: Reason }
 
 fn declare_loss(on: OnTrip, edit tx: Tx, new: NewLoss) -> Created<Added> {
-  _ = trips.find_under_way(on, edit tx)
+  trips.check_under_way(on, edit tx)
   if declared(on, edit tx).size >= max_losses_per_trip {
     fail error.conflict("a trip can have {max_losses_per_trip} losses", code: "too_many_losses")
   }
@@ -42,6 +42,6 @@ fn declare_loss(on: OnTrip, edit tx: Tx, new: NewLoss) -> Created<Added> {
 }
 
 fn withdraw_loss(on: OnTrip, edit tx: Tx, id: Int) {
-  _ = trips.find_under_way(on, edit tx)
+  trips.check_under_way(on, edit tx)
   tx.must_change("delete from {access.losses(on)} where id = {id}")
 }

@@ -13,6 +13,7 @@ import ./access { Role }
 import ./accounts
 import ./calendar
 import ./database
+import ./evenings
 import ./history
 import ./losses
 import ./plans
@@ -30,6 +31,7 @@ fn add_routes(edit router: http.Router<Text>) {
   visits.add_routes(edit router)
   history.add_routes(edit router)
   losses.add_routes(edit router)
+  evenings.add_routes(edit router)
   router.health("/healthz", () => true)
 }
 

@@ -508,3 +508,45 @@ test "a retry doesn't declare a loss twice, even if a reply is lost" {
     expect losses_saved() == 1
   })
 }
+
+// ## Settlements
+
+fn Driver.settlement(self) -> Reply { @client.get(@path("settlement")) }
+
+// Its load, sales, returns, losses and gap.
+fn totals(settlement: Reply) -> List<Int> {
+  names: List<Text> = ["load", "sales", "returns", "losses", "gap"]
+  names.map(name => settlement.int_at(name))
+}
+
+test "a settlement accounts for the load as the day goes on" {
+  with_server(() => {
+    (ana, first, second) = set_off()
+    _ = ana.drop(first, 18)
+    morning = ana.settlement()
+    expect totals(morning) == [30, 0, 0, 0, 30]
+    expect morning.json_at("awaiting_returns") == "[{first}]"
+    expect morning.json_at("not_visited") == "[{second}]"
+
+    _ = [ana.drop(second, 9), ana.lose(2, "fell in a puddle")]
+    _ = [ana.collect(first, 3), ana.collect(second, 0, "16:00")]
+    evening = ana.settlement()
+    expect totals(evening) == [30, 24, 3, 2, 1]
+    expect evening.json_at("amount_due") == "528.00" and evening.json_at("gap_value") == "22.00"
+    expect evening.text_at("declared_losses.0.reason") == "fell in a puddle"
+
+    _ = ana.lose(4)
+    expect totals(ana.settlement()) == [30, 24, 3, 6, -3]
+  })
+}
+
+test "a settlement keeps its price and its shops when those change later" {
+  with_server(() => {
+    (ana, first, _) = set_off()
+    _ = [ana.drop(first, 20), ana.collect(first, 5)]
+    before = ana.settlement().body
+    set_terms(usual_terms.replace("22.00", "30"))
+    change_shop(first, json.object().put("driver_id", add_driver("beto").id).finish())
+    expect ana.settlement().body == before
+  })
+}

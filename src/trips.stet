@@ -22,26 +22,23 @@ pub fn add_routes(edit router: http.Router<Text>) {
 
 pub data Trip is Row { loaded: Size? }
 
+pub fn Trip.load(self) -> Size {
+  @loaded else fail error.conflict("sign for the load first", code: "not_loaded")
+}
+
 pub fn find(on: OnTrip, edit tx: Tx) -> Trip {
   error.found(tx.one<Trip>("select * from {access.trip(on)}"))
 }
 
-// For a trip on which something is to be recorded.
-pub fn find_under_way(on: OnTrip, edit tx: Tx) -> Trip {
-  trip = find(on, edit tx)
-  if trip.loaded is none {
-    fail error.conflict("sign for the load first", code: "not_loaded")
-  }
-
-  trip
-}
+// Fails unless something may be recorded on this trip.
+pub fn check_under_way(on: OnTrip, edit tx: Tx) { _ = find(on, edit tx).load() }
 
 // ## The load sheet
 
 data Sheet { packs: Int, is_loaded: Bool, stops: List<Stop> }
 Sheet is Json
 
-data Stop is Row {
+pub data Stop is Row {
   shop_id: Int,
   name: Text,
   planned: Packs,
@@ -53,14 +50,19 @@ data Stop is Row {
 
 Stop is Json { writes_null = true }
 
-fn show_sheet(on: OnTrip, edit tx: Tx) -> Sheet {
-  trip = find(on, edit tx)
-  stops = tx.all<Stop>("""
-    select stop.*, shop.name from {access.stops(on)} join {access.shop_names(on)} shop
-      on shop.id = shop_id
+// In the order of the route.
+pub fn stops(on: OnTrip, edit tx: Tx) -> List<Stop> {
+  tx.all<Stop>("""
+    select stop.*, shop.name
+    from {access.stops(on)} join {access.shop_names(on)} shop on shop.id = shop_id
     order by position, shop_id
     """)
-  Sheet { packs: stops.sum(stop => stop.planned), is_loaded: trip.loaded is not none, stops }
+}
+
+fn show_sheet(on: OnTrip, edit tx: Tx) -> Sheet {
+  is_loaded = find(on, edit tx).loaded is not none
+  route = stops(on, edit tx)
+  Sheet { packs: route.sum(stop => stop.planned), is_loaded, stops: route }
 }
 
 // ## Loading
@@ -87,7 +89,7 @@ fn load_van(on: OnTrip, edit tx: Tx, count: Count) {
 // For a van that was signed for by mistake, or that can't leave after all.
 fn unload_van(lead: Staff<Text>, edit tx: Tx, day: Workday, driver_id: Int) {
   on = access.lead_on_trip(lead, day, driver_id)
-  has_drops = show_sheet(on, edit tx).stops.any(stop => stop.dropped is some(packs) and packs > 0)
+  has_drops = stops(on, edit tx).any(stop => stop.dropped is some(packs) and packs > 0)
   if has_drops or not losses.declared(on, edit tx).is_empty() {
     fail error.conflict("packs have already left the van", code: "under_way")
   }

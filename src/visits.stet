@@ -18,7 +18,7 @@ pub fn add_routes(edit router: http.Router<Text>) {
 data Visit is Row { dropped: Packs? }
 
 fn find_visit(on: OnTrip, edit tx: Tx, shop_id: Int) -> Visit {
-  _ = trips.find_under_way(on, edit tx)
+  trips.check_under_way(on, edit tx)
   error.found(tx.one<Visit>("select * from {access.stops(on)} where shop_id = {shop_id}"))
 }
 
