@@ -17,5 +17,5 @@ SPEC.md is a brief, so these are decisions that the owner may want to change.
 3. The packs that are left go where they're likeliest to sell, and the load sheets never promise packs that weren't made.
 4. I'm told to bake the number of batches that's expected to earn most, and enough for the standing orders if the factory can.
 5. My load equals my sales, returns and declared losses, and any gap is shown exactly, whether I'm short or over.
-6. My load sheet doesn't change once my van is loaded, and my settlement doesn't change once I'm checked in.
+6. My load sheet doesn't change once my van is loaded, and my settlement doesn't change once I'm checked in, unless a lead undoes that step.
 7. No other driver can see or change my day.

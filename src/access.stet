@@ -7,6 +7,7 @@ import keys
 import sql { Row }
 import server/auth
 import server/http { MaybeStaff, SignedIn, Staff }
+import server/row_ids
 import server/tables
 import server/verbs
 import ./baking { PackPrice }
@@ -135,6 +136,11 @@ pub type Losses {}
 Losses is tables.Shared {
   name = "loss"
   fixed = ["day", "driver_id"]
+}
+
+pub Losses is row_ids.Table {
+  Key = Int
+  fn column() -> row_ids.Column { Losses.whole().ids_in("id") }
 }
 
 pub fn losses(on: OnTrip) -> sql.Writable<Losses, sql.Everyone> {

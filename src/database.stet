@@ -124,5 +124,37 @@ pub Migrations is db.Schema {
         create index loss_by_trip on loss (day, driver_id)
         """,
     ),
+    db.step(
+      "add_check_in",
+      "alter table trip add counted integer check (counted is null or loaded is not null)",
+    ),
+    db_rules.on_update(
+      "settled_stop_is_final",
+      "stop",
+      """
+        not exists (
+          select 1 from trip
+          where trip.day = old.day and trip.driver_id = old.driver_id and trip.counted is not null)
+        """,
+    ),
+    db_rules.on_insert(
+      "settled_trip_gains_no_loss",
+      "loss",
+      """
+        not exists (
+          select 1 from trip
+          where trip.day = new.day and trip.driver_id = new.driver_id and trip.counted is not null)
+        """,
+    ),
+    db_rules.on_delete(
+      "settled_loss_stays",
+      "loss",
+      """
+        not exists (
+          select 1 from trip
+          where trip.day = old.day and trip.driver_id = old.driver_id and trip.counted is not null)
+        """,
+    ),
+    db_rules.on_update("loss_is_never_edited", "loss", "false"),
   ]
 }

@@ -5,6 +5,7 @@ import sql { Row }
 import server/db { Tx }
 import server/http { Created }
 import server/row
+import server/row_ids { Id }
 import server/verbs { Verbs }
 import ./access { OnTrip }
 import ./accounts { Added }
@@ -17,11 +18,10 @@ pub fn add_routes(edit router: http.Router<Text>) {
 
 const max_losses_per_trip = 100
 
-// The upper limit is the largest load that there can be.
-pub type Lost = Int where 1 <= it <= 5_000_000
+pub type Lost = trips.VanPacks where it >= 1
 type Reason = Text where not it.is_blank() and it.char_count() <= 200
 
-pub data Loss is Json, Row { id: Int, packs: Lost, reason: Text }
+pub data Loss is Json, Row { id: Id<access.Losses>, packs: Lost, reason: Text }
 
 pub fn declared(on: OnTrip, edit tx: Tx) -> List<Loss> {
   tx.all<Loss>("select * from {access.losses(on)} order by id")

@@ -1,6 +1,7 @@
 // These tests run the real server beside an empty database, on a simulated network and clock.
 import json
 import keys { FakeKeys }
+import sql
 import tasks
 import time
 import server/db { Schema }
@@ -548,5 +549,89 @@ test "a settlement keeps its price and its shops when those change later" {
     set_terms(usual_terms.replace("22.00", "30"))
     change_shop(first, json.object().put("driver_id", add_driver("beto").id).finish())
     expect ana.settlement().body == before
+  })
+}
+
+// ## Checking in
+
+fn Driver.check_in(self, packs: Int) -> Reply { lead().put(@path("check-in"), packs_body(packs)) }
+
+test "the lead's count includes undelivered packs, and shows up overstated returns" {
+  with_server(() => {
+    (ana, first, _) = set_off()
+    _ = ana.drop(first, 20)
+    expect ana.check_in(10).text_at("code") == "awaiting_returns"
+    _ = ana.collect(first, 8)
+    expect ana.client.put(ana.path("check-in"), packs_body(18)).status() == 403
+
+    // Ten packs never left the van and eight are said to be stale, but only fifteen are there.
+    settled = ana.check_in(15)
+    expect totals(settled) == [30, 12, 15, 0, 3] and settled.int_at("stale") == 8
+    expect settled.json_at("is_final") == "true"
+    expect ana.settlement().body == settled.body and ana.check_in(15).body == settled.body
+  })
+}
+
+test "nothing changes a final settlement, until a lead reopens it" {
+  with_server(() => {
+    (ana, first, second) = set_off()
+    _ = [ana.drop(first, 20), ana.collect(first, 8)]
+    loss = ana.lose(1).int_at("id")
+    settled = ana.check_in(17).body
+    for refused in [
+      ana.drop(second, 5),
+      ana.collect(first, 9),
+      ana.lose(1),
+      ana.client.delete(ana.path("losses/{loss}")),
+      ana.check_in(16),
+      lead().delete(ana.path("load")),
+    ] {
+      expect refused.text_at("code") == "checked_in"
+    }
+
+    expect produce(40).status() == 200 and plan().status() == 409
+    expect ana.client.delete(ana.path("check-in")).status() == 403
+    expect ana.settlement().body == settled
+
+    expect lead().delete(ana.path("check-in")).status() == 204
+    expect ana.collect(first, 9).status() == 204
+    expect totals(ana.check_in(18)) == [30, 11, 18, 1, 0]
+  })
+}
+
+test "what's recorded during a check-in is either in the settlement or refused" {
+  with_server(() => {
+    (ana, first, _) = set_off()
+    _ = [ana.drop(first, 20), ana.collect(first, 8)]
+    (lost, collected, settled) = simulate(only: [], () => {
+      tasks.all(() => ana.lose(2), () => ana.collect(first, 5), () => ana.check_in(15))
+    })
+
+    expect settled.body == ana.settlement().body
+    expect [(201, 2), (409, 0)].has((lost.status(), settled.int_at("losses")))
+    expect [(204, 15), (409, 12)].has((collected.status(), settled.int_at("sales")))
+  })
+}
+
+fn is_refused(statement: sql.Statement) -> Bool {
+  with db.Pool = db.new_pool(), db.Db = test_db.of_scene() {
+    db.transaction(tx => tx.execute(statement)) catch _ { return true }
+  }
+
+  false
+}
+
+test "the database itself keeps a loaded sheet and a final settlement as they are" {
+  with_server(() => {
+    (ana, first, _) = set_off()
+    _ = [ana.drop(first, 20), ana.collect(first, 8), ana.lose(1)]
+    expect is_refused("update stop set planned = 1")
+    expect is_refused("update stop set returned = 21 where dropped = 20")
+    expect not is_refused("update stop set returned = 7 where dropped = 20")
+
+    _ = ana.check_in(17)
+    expect is_refused("update stop set returned = 6 where dropped = 20")
+    expect is_refused("insert into loss select 9, day, driver_id, packs, reason from loss")
+    expect is_refused("update loss set packs = 2") and is_refused("delete from loss")
   })
 }

@@ -20,9 +20,13 @@ pub fn add_routes(edit router: http.Router<Text>) {
   })
 }
 
-pub data Trip is Row { loaded: Size? }
+// The upper limit is the largest load that there can be.
+pub type VanPacks = Int where 0 <= it <= 5_000_000
 
-pub fn Trip.load(self) -> Size {
+// `counted` is what came back, once a lead has checked the driver in.
+pub data Trip is Row { loaded: VanPacks?, counted: VanPacks? }
+
+pub fn Trip.load(self) -> VanPacks {
   @loaded else fail error.conflict("sign for the load first", code: "not_loaded")
 }
 
@@ -31,7 +35,13 @@ pub fn find(on: OnTrip, edit tx: Tx) -> Trip {
 }
 
 // Fails unless something may be recorded on this trip.
-pub fn check_under_way(on: OnTrip, edit tx: Tx) { _ = find(on, edit tx).load() }
+pub fn check_under_way(on: OnTrip, edit tx: Tx) {
+  trip = find(on, edit tx)
+  _ = trip.load()
+  if trip.counted is not none {
+    fail error.conflict("the settlement is final", code: "checked_in")
+  }
+}
 
 // ## The load sheet
 
@@ -67,7 +77,7 @@ fn show_sheet(on: OnTrip, edit tx: Tx) -> Sheet {
 
 // ## Loading
 
-data Count is Json { packs: Size }
+pub data Count is Json { packs: VanPacks }
 
 // The driver says how many packs they took, so a sheet that has changed since they read it can't
 // become their load unnoticed.
@@ -89,6 +99,9 @@ fn load_van(on: OnTrip, edit tx: Tx, count: Count) {
 // For a van that was signed for by mistake, or that can't leave after all.
 fn unload_van(lead: Staff<Text>, edit tx: Tx, day: Workday, driver_id: Int) {
   on = access.lead_on_trip(lead, day, driver_id)
+  if find(on, edit tx).loaded is none { return }
+  check_under_way(on, edit tx)
+
   has_drops = stops(on, edit tx).any(stop => stop.dropped is some(packs) and packs > 0)
   if has_drops or not losses.declared(on, edit tx).is_empty() {
     fail error.conflict("packs have already left the van", code: "under_way")
