@@ -4,7 +4,9 @@ import keys { FakeKeys }
 import sql
 import tasks
 import time
+import server/access_test { Customer }
 import server/db { Schema }
+import server/request_search
 import server/scenarios { Reply, TestClient, anonymous, as_user, move_clock }
 import server/test_db
 
@@ -634,4 +636,50 @@ test "the database itself keeps a loaded sheet and a final settlement as they ar
     expect is_refused("insert into loss select 9, day, driver_id, packs, reason from loss")
     expect is_refused("update loss set packs = 2") and is_refused("delete from loss")
   })
+}
+
+// ## Every route
+
+// Each driver gets a day of their own, since a day can't be planned again once a van is loaded.
+fn set_up_driver(name: Str) -> Customer {
+  set_terms()
+  driver = add_driver(name)
+  shop = add_shop(driver, first_guess: 3, standing: 2, name: "Abarrotes {name}")
+  other =
+    shop_body("Super {name}", driver.id, 1).trim_suffix("}") + `,"closed_on":["monday","tuesday"]}`
+  change_shop(lead().post("/shops", other).int_at("id"), `{"closed_on":["sunday","monday"]}`)
+
+  day = days_before_monday(driver.id)
+  _ = [plan(day), lead().put("/days/{day}/production", packs_body(20))]
+  _ = driver.load(driver.sheet(day).int_at("packs"), day)
+  _ = [driver.drop(shop, 2, day), driver.collect(shop, 0, "12:00", day)]
+
+  loss = json.object().put("packs", 1).put("reason", "{name} dropped it").finish()
+  _ = driver.client.post(driver.path("losses", day), loss)
+  _ = lead().put(driver.path("check-in", day), packs_body(0))
+  _ = lead().delete(driver.path("check-in", day))
+  Customer {
+    people: [driver.client],
+    staff: [lead()],
+    staff_only: [
+      "/accounts/*",
+      "/terms",
+      "/shops/*",
+      "/days/:day/plan",
+      "/days/:day/production",
+      "/days/:day/drivers/:driver_id/check-in",
+      "DELETE /days/:day/drivers/:driver_id/load",
+    ],
+  }
+}
+
+// This finds each route by itself, including any that's added later.
+test "each route keeps drivers apart, and out of the lead's work" {
+  set_time_limit(5m)
+  access_test.run(with_server, set_up_driver)
+}
+
+test "no run of requests breaks a rule of the database or gets a 500" (seed: request_search.Seed) {
+  set_time_limit(5m)
+  request_search.run(with_server, seed, set_up_driver)
 }
