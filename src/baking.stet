@@ -35,6 +35,7 @@ pub fn Terms.break_even(self) -> Int {
 
 // What would be baked if dough came by the pack: the standing orders, and every pack that pays.
 pub fn packs_wanted(needs: [Need], terms: Terms) -> Int {
+  claim result == needs.sum(need => need.packs_from(terms.break_even()))
   claim result >= needs.sum(need => need.standing) >= 0
 
   least = terms.break_even()

@@ -24,7 +24,7 @@ pub data Hours { opens: TimeOfDay, closes: TimeOfDay }
 pub fn observe(dropped: Packs, returned: Packs, ran_out_at: TimeOfDay?, hours: Hours) -> Day {
   require returned <= dropped
   claim result.sold == dropped - returned and result.is_sold_out == (returned == 0)
-  claim if returned > 0 { result.reach == result.sold }
+  claim if returned > 0 { result.reach == result.sold } else { result.reach >= result.sold }
   claim if returned == 0 and dropped < max_packs { result.reach > dropped }
 
   sold = dropped - returned
