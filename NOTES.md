@@ -7,15 +7,31 @@ SPEC.md is a brief, so these are decisions that the owner may want to change.
 - **Is a pack a kilo?** The brief speaks of both. Here there's one product, a pack of one kilo, at one price for every shop.
 - **Is a standing order a firm sale?** Here it's the least that a shop is sent. The shop may get more, and may return any of it. A plan counts on its selling, so batches are baked for it whatever the shop's record says.
 - **Who goes short when even the standing orders can't be filled?** Here they're all cut in proportion, to within a pack.
+- **What if production falls short after a van is loaded?** Here that van keeps its load, even if a standing order on another route then goes short. If it hasn't left, the lead can unload it, and everything is divided again.
 - **When do stale packs come back?** Here they count against the day they were dropped. If they're only collected the next morning, that day's settlement stays open until then.
 - **Who pays for a gap or a declared loss?** The settlement shows both, and charges neither. The amount due is for sales alone.
 
 ## Rules that must always hold
 
 1. Selling out never counts against my shop: a sold-out day is a minimum for demand, and can only raise the estimate.
-2. Nobody gets an extra pack while my standing order is short.
+2. Nobody gets an extra pack while my standing order is short, apart from what was already loaded on a van.
 3. The packs that are left go where they're likeliest to sell, and the load sheets never promise packs that weren't made.
 4. I'm told to bake the number of batches that's expected to earn most, and enough for the standing orders if the factory can.
 5. My load equals my sales, returns and declared losses, and any gap is shown exactly, whether I'm short or over.
 6. My load sheet doesn't change once my van is loaded, and my settlement doesn't change once I'm checked in, unless a lead undoes that step.
 7. No other driver can see or change my day.
+
+## Other rules
+
+- There's one factory. Nothing is planned until a lead asks for it.
+- Any day from 1900 on can be planned, so paper records can be entered through the usual routes. A van can't be loaded before its day begins at the factory.
+- A day can't be planned again once a van is loaded. Until then, planning again takes up new terms and shops, and keeps any production that was reported.
+- A plan keeps the terms, and each shop's driver, hours and standing order, as they were when it was made.
+- A shop's driver may be any account, even a lead's. Revoking a token doesn't reassign that driver's shops, and a lead can record a trip for its driver.
+- A shop opens and closes within one calendar day, and can't have a standing order on a weekday when it's closed.
+- A van can only be unloaded if it has no drops and no losses.
+- A drop has to be at a shop on the driver's sheet, but needn't match the sheet or fit in the load. It's the day's total for that shop, and changing it clears the shop's returns.
+- A shop that returns nothing has sold out, at closing time if no time is given. One that was given no packs has sold out at none, so it's tried again later.
+- A missed stop, or a drop with no returns recorded, says nothing about demand.
+- A driver can't be checked in while a drop has no returns recorded. Until they're recorded, its packs are in the gap. A missed stop doesn't hold up a check-in.
+- The limits are 5,000 active shops, 1,000 packs for a shop in a day, 100 losses on a trip, 10,000 pesos for a pack, 10,000 packs in a batch and 10,000 batches.

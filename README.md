@@ -1,3 +1,88 @@
 # Tortillas for Tomorrow's Route
 
-An HTTP service on Postgres that sets each shop's daily tortilla delivery from past drops and stale returns, allowing for the days it sold out.
+An HTTP service on Postgres that sets each shop's daily tortilla delivery from past drops and stale returns, allowing for the days it sold out. The production lead gets a batch count, and each driver gets a load sheet and an evening settlement. A pack is one kilo, and money is in pesos.
+
+## Running it
+
+It needs an empty database on Postgres 14 or later, and makes its own tables.
+
+    stet build
+    export ADMIN_TOKEN=$(openssl rand -hex 16)    # signs in the first lead
+    DATABASE_URL=postgres://user:password@localhost/tortillas tmp/main
+
+It listens on 127.0.0.1:8080, unless you set `HOST` and `PORT`. `TIME_ZONE` is the factory's, and is America/Mexico_City by default. Any number of copies can share the database.
+
+## A day
+
+    api() { curl -s -X "$1" "127.0.0.1:8080$2" -H "Authorization: Bearer $ADMIN_TOKEN" ${3:+--json "$3"}; echo; }
+
+    # Once: the factory's terms, a driver (account 2) and a shop (shop 1).
+    api PUT /terms '{"price":22, "cost":14, "stale_value":2, "packs_per_batch":10, "max_batches":50}'
+    api POST /accounts '{"name":"Ana", "role":"driver"}'
+    api POST /accounts/2/token
+    api POST /shops '{"name":"Lupita", "driver_id":2, "opens":"07:00", "closes":"19:00",
+                      "first_guess":30, "standing_orders":{"monday":10}, "closed_on":["sunday"]}'
+
+    # The evening before, the plan asks for 3 batches. In the morning only 24 packs come out.
+    api PUT /days/2027-01-04/plan
+    api PUT /days/2027-01-04/production '{"packs":24}'
+
+    # Ana can send these with her own token.
+    trip=/days/2027-01-04/drivers/2
+    api GET $trip/sheet
+    api PUT $trip/load '{"packs":24}'
+    api PUT $trip/drops/1 '{"packs":21}'
+    api POST $trip/losses '{"packs":2, "reason":"crushed"}'
+    api PUT $trip/returns/1 '{"packs":0, "ran_out_at":"13:00"}'
+
+    # The lead finds the van empty: load 24, sales 21, returns 0, losses 2, and a gap of 1.
+    api PUT $trip/check-in '{"packs":0}'
+
+    # The shop ran out at one o'clock, so next Monday 35 packs are worth baking.
+    api PUT /days/2027-01-11/plan
+
+## Routes
+
+Every route but `GET /healthz` needs a bearer token. TRIP stands for `/days/:day/drivers/:driver_id`. A refusal is JSON with an `error`, and a 409 also has a `code`. To retry a POST safely, send an `idempotency-key` header. Lists take `limit` and `after`.
+
+| Who | Route | What it does |
+|-|-|-|
+| Anyone signed in | `GET /me` | Gives their `id`, `name` and `role` |
+| Lead | `GET`, `POST /accounts` | A `role` is `driver` or `lead` |
+| Lead | `POST`, `DELETE /accounts/:id/token` | Replaces or revokes a token |
+| Lead | `GET`, `PUT /terms` | Prices are per pack. `stale_value` is what a stale one still fetches |
+| Lead | `GET`, `POST /shops`; `GET`, `PATCH /shops/:id` | A shop also has a `position` on its route, and `is_active` |
+| Lead | `GET /shops/:id/forecast/:day` | Its past days on that weekday, and the chance of selling each successive pack |
+| Lead | `GET`, `PUT /days/:day/plan` | The batch count and each driver's load. `PUT` makes the plan, or makes it again |
+| Lead | `PUT /days/:day/production` | Says how many packs were made in all, and divides those |
+| Driver or lead | `GET TRIP/sheet` | The load sheet, with what's been recorded at each shop |
+| Driver or lead | `PUT TRIP/load` | Signs for the sheet's packs, which fixes the sheet |
+| Driver or lead | `PUT TRIP/drops/:shop_id`, `PUT TRIP/returns/:shop_id` | Records or corrects a drop, or its returns |
+| Driver or lead | `POST TRIP/losses`, `DELETE TRIP/losses/:id` | Declares or withdraws a loss |
+| Driver or lead | `GET TRIP/settlement` | Load, sales, returns, losses, the gap and the amount due |
+| Lead | `PUT TRIP/check-in` | Counts the packs that came back on the van, which makes the settlement final |
+| Lead | `DELETE TRIP/load`, `DELETE TRIP/check-in` | Undoes that step |
+
+## How it decides
+
+- **Demand** (src/demand.stet). A shop's last twelve weeks on the same weekday give the chance that each successive pack sells, by the Kaplan-Meier estimate. A day with returns shows where demand ended. A sold-out day is only a minimum, which is raised by the pace at which the shop ran out, to at most twice what it sold. The lead's `first_guess` counts as one more such day until three days have had returns.
+- **Batches** (src/baking.stet). A pack is wanted if its chance × (price − cost) is more than its chance of going stale × (cost − stale value). A last batch that's only partly wanted is baked if it's expected to pay, or if a standing order needs it.
+- **Division** (src/division.stet). Standing orders come first, and then the likeliest packs. Shops that tie share in proportion. Packs that no shop might sell stay at the factory as `spare`.
+- **Settlement** (src/settlement.stet). The gap is load − sales − returns − losses. Sales are drops less the shops' returns. Returns are what the lead counted off the van, stale or undelivered, and until then the driver's own records.
+
+## What's proved, and what's only tested
+
+These are proved of the four modules above, for every input:
+
+- Adding a sold-out day to a shop's past never lowers the chance of any pack. A pack that has sold before is taken as certain, unless a day with returns sold fewer.
+- A division never hands out more packs than it's given, and holds none back that a shop has a chance of selling. It fills every standing order if there are enough packs, and otherwise gives nobody extra. No extra pack would be likelier to sell at another shop.
+- The batch count is within the factory's limit. Unless it's at that limit, it covers the standing orders and is less than a batch away from the packs that are wanted. The break-even chance is exact.
+- A settlement's load equals its sales, returns, losses and gap, and each of those is worked out exactly from the records that it's given. The amount due is the price times the sales.
+
+These are only tested:
+
+- That the right rows reach those modules and their answers are saved and shown, including which twelve days count. An old day that drops out can lower an estimate.
+- That the batch count is expected to earn most, that cuts are in proportion, and that deliveries find a simulated shop's demand. Nothing has been tried on a real factory's records.
+- That a loaded sheet and a final settlement don't change, even when requests race. The database also checks each write, and refuses to update such a sheet's amounts or such a settlement's drops and returns, or to change its losses.
+- That a driver reaches only their own trips.
+- The largest day, of 5,000 shops that each want 1,000 packs. Planning it takes about a second.
