@@ -119,8 +119,6 @@ pub proof fn selling_out_never_lowers(days: [Day], sold_out: Day, first_guess: P
   claim forecast(days + [sold_out], first_guess).chance_of(pack)
     >= forecast(days, first_guess).chance_of(pack)
 
-  prove evidence(days + [sold_out], first_guess) == evidence(days, first_guess) + [sold_out]
-
   rule_never_lowers(evidence(days, first_guess), sold_out, pack)
 }
 
