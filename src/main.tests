@@ -681,5 +681,5 @@ test "each route keeps drivers apart, and out of the lead's work" {
 
 test "no run of requests breaks a rule of the database or gets a 500" (seed: request_search.Seed) {
   set_time_limit(5m)
-  request_search.run(with_server, seed, set_up_driver)
+  request_search.run(with_server, seed, set_up_driver, requests: 100)
 }
