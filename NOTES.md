@@ -1,16 +1,5 @@
 # Notes
 
-## Open questions
-
-SPEC.md is a brief, so these are decisions that the owner may want to change.
-
-- **Is a pack a kilo?** The brief speaks of both. Here there's one product, a pack of one kilo, at one price for every shop.
-- **Is a standing order a firm sale?** Here it's the least that a shop is sent. The shop may get more, and may return any of it. A plan counts on its selling, so batches are baked for it whatever the shop's record says.
-- **Who goes short when even the standing orders can't be filled?** Here they're all cut in proportion, to within a pack.
-- **What if production falls short after a van is loaded?** Here that van keeps its load, even if a standing order on another route then goes short. If it hasn't left, the lead can unload it, and everything is divided again.
-- **When do stale packs come back?** Here they count against the day they were dropped. If they're only collected the next morning, that day's settlement stays open until then.
-- **Who pays for a gap or a declared loss?** The settlement shows both, and charges neither. The amount due is for sales alone.
-
 ## Rules that must always hold
 
 1. Selling out never counts against my shop: a sold-out day is a minimum for demand, and can only raise the estimate.
@@ -24,6 +13,12 @@ SPEC.md is a brief, so these are decisions that the owner may want to change.
 ## Other rules
 
 - There's one factory. Nothing is planned until a lead asks for it.
+- There's one product, a pack of one kilo, at one price for every shop.
+- A standing order is the least that a shop is sent. The shop may get more, and may return any of it. A plan counts on its selling, so batches are baked for it whatever the shop's record says.
+- When even the standing orders can't be filled, they're all cut in proportion, to within a pack.
+- If production falls short after a van is loaded, that van keeps its load, even if a standing order on another route then goes short. If it hasn't left, the lead can unload it, and everything is divided again.
+- Stale packs count against the day they were dropped. If they're only collected the next morning, that day's settlement stays open until then.
+- A settlement shows a gap and declared losses, and charges neither. The amount due is for sales alone.
 - Any day from 1900 on can be planned, so paper records can be entered through the usual routes. A van can't be loaded before its day begins at the factory.
 - A day can't be planned again once a van is loaded. Until then, planning again takes up new terms and shops, and keeps any production that was reported.
 - A plan keeps the terms, and each shop's driver, hours and standing order, as they were when it was made.
