@@ -9,6 +9,7 @@ import server/db { Schema }
 import server/request_search
 import server/scenarios { Reply, TestClient, anonymous, as_user, move_clock }
 import server/test_db
+import ./demand { certain }
 
 with scenarios
 
@@ -335,7 +336,10 @@ fn days_before_monday(days: Int) -> Text {
 
 // Records a past day at the driver's only shop.
 fn Driver.work(self, shop: Int, days_ago: Int, dropped: Int, returned: Int?, at: Str? = none) {
-  day = days_before_monday(days_ago)
+  @work_on(days_before_monday(days_ago), shop, dropped, returned, at)
+}
+
+fn Driver.work_on(self, day: Str, shop: Int, dropped: Int, returned: Int?, at: Str? = none) {
   expect @load(plan(day).int_at("loads.0.packs"), day).status() == 204
   expect @drop(shop, dropped, day).status() == 204
   if returned is some(packs) { expect @collect(shop, packs, at, day).status() == 204 }
@@ -399,6 +403,106 @@ test "a shop that was sent nothing is tried again" {
     expect plan(days_before_monday(7)).int_at("loads.0.packs") == 0
     expect plan().int_at("loads.0.packs") == 1
     expect lead().get("/shops/{shop + 1}/forecast/{monday}").status() == 404
+  })
+}
+
+// ## Outgrowing the first guess
+
+// A shop with a first guess of 60. It's given 25 packs on each Monday from 2026-01-05, and returns
+// these many.
+fn shop_that_returned(returns: [Int]) -> (Driver, Int) {
+  set_terms(usual_terms.replace(":10", ":1").replace(":50", ":500"))
+  ana = add_driver("ana")
+  shop = add_shop(ana, first_guess: 60)
+  for week, returned in returns {
+    day = time.Date.parse("2026-01-05")?.plus_days(7 * week) else panic("that's a date")
+    ana.work_on("{day}", shop, 25, returned)
+  }
+
+  (ana, shop)
+}
+
+// The last of them is 2026-03-30.
+const thirteen_mondays: List<Int> = [2, 2, 2, 0, 0, 0, 0, 0, 0, 0, 0, 0, 0]
+
+fn forecast_of(shop: Int, day: Str) -> Reply { lead().get("/shops/{shop}/forecast/{day}") }
+fn wanted_on(day: Str) -> Int { plan(day).int_at("packs_wanted") }
+
+type Fraction = Decimal(6)
+
+// In millionths.
+fn chances_in(forecast: Reply) -> List<Int> {
+  json.decode<List<Fraction>>(forecast.json_at("chances")).map(chance => chance.units)
+}
+
+test "the first guess doesn't come back when a day with returns is over twelve weeks old" {
+  with_server(() => {
+    (_, shop) = shop_that_returned(thirteen_mondays)
+    for first_guess in [60, 0, 1000] {
+      change_shop(shop, json.object().put("first_guess", first_guess).finish())
+      expect wanted_on("2026-04-06") == 26
+
+      forecast = forecast_of(shop, "2026-04-06")
+      expect forecast.int_at("past_days.size") == 12
+      expect chances_in(forecast) == List.filled(23, certain) + List.filled(3, 833_333)
+    }
+  })
+}
+
+test "packs to spare aren't sent on the strength of an outgrown guess" {
+  with_server(() => {
+    (ana, _) = shop_that_returned(thirteen_mondays)
+    _ = plan("2026-04-06")
+    expect lead().put("/days/2026-04-06/production", packs_body(40)).int_at("spare") == 14
+    expect ana.sheet("2026-04-06").int_at("packs") == 26
+  })
+}
+
+test "the first guess still counts on other weekdays, and up to the third day with returns" {
+  with_server(() => {
+    (_, shop) = shop_that_returned(thirteen_mondays)
+    expect wanted_on("2026-04-07") == 60
+    expect chances_in(forecast_of(shop, "2026-01-19"))
+      == List.filled(23, certain) + List.filled(37, 333_333)
+  })
+}
+
+test "a shop with no recent returns goes by what it sold on its latest day with some" {
+  with_server(() => {
+    (ana, shop) = shop_that_returned([2, 2, 5])
+    expect wanted_on("2026-06-01") == 20
+
+    forecast = forecast_of(shop, "2026-06-01")
+    expect forecast.int_at("past_days.size") == 0
+    expect chances_in(forecast) == List.filled(20, certain)
+
+    ana.work_on("2026-05-25", shop, 4, 0, "08:00")
+    expect wanted_on("2026-06-01") == 20
+  })
+}
+
+test "two days with returns don't outgrow the first guess, however old they are" {
+  with_server(() => {
+    _ = shop_that_returned([2, 2])
+    expect wanted_on("2026-06-01") == 60
+  })
+}
+
+test "a corrected record counts as it now stands, once the day is planned or divided again" {
+  with_server(() => {
+    (ana, shop) = shop_that_returned([2, 2, 5])
+    expect wanted_on("2026-06-01") == 20
+
+    _ = ana.collect(shop, 0, day: "2026-01-05")
+    expect ana.sheet("2026-06-01").int_at("packs") == 20
+    expect wanted_on("2026-06-01") == 60
+
+    _ = [ana.collect(shop, 1, day: "2026-01-05"), ana.collect(shop, 7, day: "2026-01-19")]
+    expect ana.sheet("2026-06-01").int_at("packs") == 60
+    expect lead().put("/days/2026-06-01/production", packs_body(60)).int_at("spare") == 42
+
+    _ = ana.drop(shop, 24, "2026-01-12")  // This clears that day's returns.
+    expect wanted_on("2026-06-01") == 60
   })
 }
 
