@@ -9,7 +9,7 @@ import server/db { Schema }
 import server/request_search
 import server/scenarios { Reply, TestClient, anonymous, as_user, move_clock }
 import server/test_db
-import ./demand { certain }
+import ./demand { Day, certain }
 
 with scenarios
 
@@ -503,6 +503,94 @@ test "a corrected record counts as it now stands, once the day is planned or div
 
     _ = ana.drop(shop, 24, "2026-01-12")  // This clears that day's returns.
     expect wanted_on("2026-06-01") == 60
+  })
+}
+
+// ## Any record
+
+type Few = Int where 1 <= it <= 30
+type Outcome = missed | no_returns_yet(Few) | sold_out(Few) | one_returned_of(Few)
+
+// How many days before `monday` a shop's outcomes are, oldest first. All are Mondays but 99 and 90.
+const days_drawn = [3640, 700, 182, 105, 99, 98, 91, 90, 84, 7]
+
+data DrawnShop { first_guess: Few, outcomes: [Outcome; 10] }
+
+// The days with returns or a sell-out on the same weekday as a day, from `least` to `most` weeks
+// before it.
+fn DrawnShop.days_before(self, days_ago: Int, least: Int, most: Int) -> List<Day> {
+  var days = List<Day>()
+  for at, outcome in @outcomes {
+    earlier_by = days_drawn[at] - days_ago
+    if earlier_by % 7 != 0 or not (least <= earlier_by / 7 <= most) { continue }
+    match outcome {
+      :missed | :no_returns_yet(_) => {}
+      :sold_out(sold) => days.push(Day { sold, reach: sold + 1, is_sold_out: true })
+      :one_returned_of(dropped) => {
+        days.push(Day { sold: dropped - 1, reach: dropped - 1, is_sold_out: false })
+      }
+    }
+  }
+
+  days
+}
+
+// A shop is forecast like a new one that has just its last twelve weeks, and this first guess.
+fn DrawnShop.guess_on(self, days_ago: Int) -> demand.Packs {
+  with_returns = @days_before(days_ago, 1, 1000).filter(day => not day.is_sold_out)
+  if with_returns.size < 3 { return @first_guess }
+  if @days_before(days_ago, 1, 12).any(day => not day.is_sold_out) { return 0 }
+  with_returns[with_returns.size - 1].sold
+}
+
+fn DrawnShop.chances_on(self, days_ago: Int) -> List<Int> {
+  forecast = demand.forecast(@days_before(days_ago, 1, 12), @guess_on(days_ago))
+  forecast.chances.map(chance => Int(chance))
+}
+
+fn Driver.record(self, day: Str, shop: Int, outcome: Outcome) {
+  replies: List<Reply> = match outcome {
+    :missed => []
+    :no_returns_yet(packs) => [@drop(shop, packs, day)]
+    :sold_out(packs) => [@drop(shop, packs, day), @collect(shop, 0, day: day)]
+    :one_returned_of(packs) => [@drop(shop, packs, day), @collect(shop, 1, day: day)]
+  }
+
+  expect replies.all(reply => reply.status() == 204)
+}
+
+test "forecasts, plans and divisions follow from a whole record" (drawn: [DrawnShop; 3]) {
+  set_time_limit(5m)
+  with_server(() => {
+    set_terms()
+    ana = add_driver("ana")
+
+    // With a standing order no stop is planned at none, which would count as selling out.
+    ids = drawn.map(shop => add_shop(ana, shop.first_guess))
+    for id in ids {
+      change_shop(id, `{"standing_orders":{"sunday":1,"monday":1,"tuesday":1}}`)
+    }
+
+    for at, days_ago in days_drawn {
+      day = days_before_monday(days_ago)
+      expect ana.load(plan(day).int_at("loads.0.packs"), day).status() == 204
+      for place, shop in drawn { ana.record(day, ids[place], shop.outcomes[at]) }
+    }
+
+    for place, shop in drawn {
+      for days_ago in [105, 91, 7, 0, -1, -7, -84] {
+        forecast = forecast_of(ids[place], days_before_monday(days_ago))
+        expect chances_in(forecast) == shop.chances_on(days_ago)
+        expect forecast.int_at("past_days.size") == shop.days_before(days_ago, 1, 12).size
+      }
+    }
+
+    // With packs to spare, a shop is sent every one that it might sell.
+    chances = drawn.map(shop => shop.chances_on(0))
+    wanted = chances.sum(packs => max(packs.count(chance => chance > 600_000), 1))
+    expect wanted_on(monday) == wanted
+    _ = produce(100)
+    expect ana.planned() == chances.map(packs => max(packs.count(chance => chance > 0), 1))
   })
 }
 
