@@ -1,5 +1,9 @@
 # Notes
 
+## Open questions
+
+- **Should a sold-out day that's over twelve weeks old raise the number that stands in for the first guess?** Here it doesn't, since only the latest day with returns counts. Say a shop's third Monday with returns sold 5, on the next it sold out of 25, and then it shut for three months. It's sent 5 when it reopens, just as if that last Monday had no record. Had it returned one of the 25, it would be sent 24. Rule 1 is read as allowing that, because the sold-out day lowered nothing.
+
 ## Rules that must always hold
 
 1. Selling out never counts against my shop: a sold-out day is a minimum for demand, and can only raise the estimate.
@@ -9,6 +13,7 @@
 5. My load equals my sales, returns and declared losses, and any gap is shown exactly, whether I'm short or over.
 6. My load sheet doesn't change once my van is loaded, and my settlement doesn't change once I'm checked in, unless a lead undoes that step.
 7. No other driver can see or change my day.
+8. Once my shop has had returns on three Mondays, changing its first guess changes nothing about a later Monday. The same goes for each other weekday.
 
 ## Other rules
 

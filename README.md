@@ -65,7 +65,10 @@ Every route but `GET /healthz` needs a bearer token. TRIP stands for `/days/:day
 
 ## How it decides
 
-- **Demand** (src/demand.stet). A shop's last twelve weeks on the same weekday give the chance that each successive pack sells, by the Kaplan-Meier estimate. A day with returns shows where demand ended. A sold-out day is only a minimum, which is raised by the pace at which the shop ran out, to at most twice what it sold. The lead's `first_guess` counts as one more such day until three days have had returns.
+- **Demand** (src/demand.stet). A shop's last twelve weeks on the same weekday give the chance that each successive pack sells, by the Kaplan-Meier estimate. A day with returns shows where demand ended. A sold-out day is only a minimum, which is raised by the pace at which the shop ran out, to at most twice what it sold.
+- **The first guess** (src/demand.stet, src/history.stet). The lead's `first_guess` counts as one more sold-out day, until the shop has had returns on three days of that weekday, however long ago. From then on it has no effect on that weekday's forecasts, plans or divisions. Only days before the one being planned count, as their records now stand.
+  - Such a shop may have no day with returns in its last twelve weeks, because it was shut or always sold out. Then, and only then, what it sold on its latest earlier day with returns on that weekday counts just as a first guess would. That number isn't listed in the forecast's `past_days`.
+  - Otherwise a forecast goes by the last twelve weeks alone. A plan that's already made stays as it is until it's made or divided again.
 - **Batches** (src/baking.stet). A pack is wanted if its chance × (price − cost) is more than its chance of going stale × (cost − stale value). A last batch that's only partly wanted is baked if it's expected to pay, or if a standing order needs it.
 - **Division** (src/division.stet). Standing orders come first, and then the likeliest packs. Shops that tie share in proportion. Packs that no shop might sell stay at the factory as `spare`.
 - **Settlement** (src/settlement.stet). The gap is load − sales − returns − losses. Sales are drops less the shops' returns. Returns are what the lead counted off the van, stale or undelivered, and until then the driver's own records.

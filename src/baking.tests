@@ -71,14 +71,17 @@ test "no batch count that fills the standing orders earns more" (
   }
 }
 
-// Plans each of a shop's Mondays from the twelve before it, and returns the deliveries. Its
+// Plans each of a shop's Mondays from those before it, and returns the deliveries. Its
 // customers want `wanted[week]` packs, evenly from 07:00 to 19:00.
 fn deliveries_for(wanted: [Int], first_guess: Packs) -> List<Int> {
   opens = time.TimeOfDay.from_ms_since_midnight(7h.ms())
   hours = demand.Hours { opens, closes: opens.plus(12h) }
   var days = List<demand.Day>(), deliveries = List<Int>()
   for packs in wanted {
-    need = Need { standing: 0, forecast: demand.forecast(days.last_items(12), first_guess) }
+    recent = days.last_items(12)
+    older = days[..days.size - recent.size].filter(day => not day.is_sold_out)
+    older_sales = older.reversed().map(day => day.sold)
+    need = Need { standing: 0, forecast: demand.forecast(recent, older_sales, first_guess) }
     dropped = packs_wanted([need], usual(1))
     ran_out_at = opens.plus(12h * min(dropped, packs) / packs)
     days.push(demand.observe(dropped, max(dropped - packs, 0), ran_out_at, hours))

@@ -60,16 +60,23 @@ pub fn Forecast.chance_of(self, pack: Int) -> Chance {
 }
 
 // The lead's first guess counts as one more day, until this many days have shown where demand ends.
-const days_to_outgrow_guess = 3
+pub const days_to_outgrow_guess = 3
 
-pub fn forecast(days: [Day], first_guess: Packs) -> Forecast {
+// `days` are the recent ones. `older_sales` is what the shop sold on its days with returns before
+// those, latest first. Only the latest `days_to_outgrow_guess` of them are needed.
+pub fn forecast(days: [Day], older_sales: [Packs], first_guess: Packs) -> Forecast {
   claim every pack in 1..max_packs + 1 {
-    result.chance_of(pack) == chance_by_rule(evidence(days, first_guess), pack)
+    result.chance_of(pack) == chance_by_rule(evidence(days, older_sales, first_guess), pack)
   }
 
-  if days.count(day => not day.is_sold_out) >= days_to_outgrow_guess { return estimate(days) }
+  with_returns = days.count(day => not day.is_sold_out)
+  is_outgrown = with_returns + older_sales.size >= days_to_outgrow_guess
+  if is_outgrown and with_returns > 0 { return estimate(days) }
 
-  var with_guess: List<Day> = [Day { sold: first_guess, reach: first_guess, is_sold_out: true }]
+  // If no recent day shows where demand ends, the latest one that did takes an outgrown guess's
+  // place.
+  guess = if is_outgrown { older_sales[0] } else { first_guess }
+  var with_guess: List<Day> = [Day { sold: guess, reach: guess, is_sold_out: true }]
   with_guess.extend(days)
   estimate(with_guess)
 }
@@ -114,26 +121,42 @@ fn scale(chance: Chance, kept: Size, lost: Size) -> Chance {
 
 // Whatever a shop's past, one more sold-out day lowers the chance of no pack, however little the
 // shop had to sell that day.
-pub proof fn selling_out_never_lowers(days: [Day], sold_out: Day, first_guess: Packs, pack: Packs) {
+pub proof fn selling_out_never_lowers(
+  days: [Day],
+  sold_out: Day,
+  older_sales: [Packs],
+  first_guess: Packs,
+  pack: Packs,
+) {
   require sold_out.is_sold_out and pack >= 1 and days.size < 1 << 40
-  claim forecast(days + [sold_out], first_guess).chance_of(pack)
-    >= forecast(days, first_guess).chance_of(pack)
+  claim forecast(days + [sold_out], older_sales, first_guess).chance_of(pack)
+    >= forecast(days, older_sales, first_guess).chance_of(pack)
 
-  rule_never_lowers(evidence(days, first_guess), sold_out, pack)
+  rule_never_lowers(evidence(days, older_sales, first_guess), sold_out, pack)
 }
 
 // A pack that has sold is only doubted once a day that had packs left over sold fewer.
-pub proof fn only_leftovers_cast_doubt(days: [Day], first_guess: Packs, pack: Packs) {
+pub proof fn only_leftovers_cast_doubt(
+  days: [Day],
+  older_sales: [Packs],
+  first_guess: Packs,
+  pack: Packs,
+) {
   require pack >= 1 and days.any(day => day.sold >= pack and day.reach >= pack)
   require days.all(day => day.is_sold_out or day.sold >= pack)
-  claim forecast(days, first_guess).chance_of(pack) == certain
+  claim forecast(days, older_sales, first_guess).chance_of(pack) == certain
 
-  rule_is_certain(evidence(days, first_guess), pack)
+  rule_is_certain(evidence(days, older_sales, first_guess), pack)
 }
 
-spec fn evidence(days: [Day], first_guess: Packs) -> [Day] {
-  if days.count(day => not day.is_sold_out) >= days_to_outgrow_guess { return days }
-  [Day { sold: first_guess, reach: first_guess, is_sold_out: true }] + days
+spec fn evidence(days: [Day], older_sales: [Packs], first_guess: Packs) -> [Day] {
+  if days.count(day => not day.is_sold_out) + older_sales.size < days_to_outgrow_guess {
+    return [Day { sold: first_guess, reach: first_guess, is_sold_out: true }] + days
+  }
+
+  if days.any(day => not day.is_sold_out) { return days }
+  latest = older_sales.first() else return days
+  [Day { sold: latest, reach: latest, is_sold_out: true }] + days
 }
 
 spec fn furthest_reach(days: [Day]) -> Int {

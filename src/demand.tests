@@ -18,37 +18,45 @@ test "a shop that returned nothing could have sold at least one more" {
 }
 
 test "a shop with no past is expected to sell the first guess" {
-  expect forecast([], 3).chances == [certain, certain, certain]
-  expect forecast([], 0).chances.is_empty()
+  expect forecast([], [], 3).chances == [certain, certain, certain]
+  expect forecast([], [], 0).chances.is_empty()
 }
 
 test "the first guess gives way after three days with packs left over" {
-  expect forecast([left_over(2)], 4).chances == [certain, certain, 500_000, 500_000]
-  expect forecast([left_over(2), left_over(2)], 4).chance_of(4) == 333_333
-  expect forecast([left_over(2), left_over(2), left_over(2)], 4).chances == [certain, certain]
+  expect forecast([left_over(2)], [], 4).chances == [certain, certain, 500_000, 500_000]
+  expect forecast([left_over(2), left_over(2)], [], 4).chance_of(4) == 333_333
+  expect forecast([left_over(2), left_over(2), left_over(2)], [], 4).chances == [certain, certain]
+}
+
+test "older days with returns outgrow the guess too, but only stand in if no recent day has any" {
+  expect forecast([], [2, 1], 4).chances.size == 4
+  expect forecast([], [2, 1, 3], 4).chances == [certain, certain]
+  expect forecast([ran_out(1, "19:00")], [3, 1, 1], 9).chances == [certain, certain, certain]
+  expect forecast([left_over(1)], [3], 4).chances.size == 4
+  expect forecast([left_over(1)], [3, 3], 4).chances == [certain]
 }
 
 test "a day that sold out on a short delivery says nothing against larger ones" {
   usual = [left_over(10), left_over(20), left_over(30), left_over(40)]
-  expect forecast(usual + [ran_out(2, "08:00")], 0) == forecast(usual, 0)
-  expect forecast(usual + [left_over(2)], 0).chance_of(10) == 800_000
+  expect forecast(usual + [ran_out(2, "08:00")], [], 0) == forecast(usual, [], 0)
+  expect forecast(usual + [left_over(2)], [], 0).chance_of(10) == 800_000
 }
 
 test "past a shop's best day, the chance fades as far as its pace reaches" {
-  chances = forecast([ran_out(4, "13:00")], 0).chances
+  chances = forecast([ran_out(4, "13:00")], [], 0).chances
   expect chances[4..] == [certain, 750_000, 500_000, 250_000]
 }
 
 test "one slow day doesn't hold back a shop that usually runs out at noon" {
   days = List.filled(7, ran_out(20, "12:00")) + [left_over(20)]
-  expect forecast(days, 0).chance_of(21) == 875_000
+  expect forecast(days, [], 0).chance_of(21) == 875_000
 }
 
 type Few = Int where 0 <= it <= 30
 
 test "with no sold-out day, a pack's chance is the share of days that sold it" (sales: List<Few>) {
   if sales.size < 3 { return }
-  estimated = forecast(sales.map(sold => left_over(sold)), 50)
+  estimated = forecast(sales.map(sold => left_over(sold)), [], 50)
   for pack in 1..=31 {
     share = certain * sales.count(sold => sold >= pack) / sales.size
 
@@ -57,9 +65,17 @@ test "with no sold-out day, a pack's chance is the share of days that sold it" (
   }
 }
 
-test "selling out raises the estimate if anything" (days: List<Day>, sold: Few, guess: Few) {
-  sold_out = forecast(days + [ran_out(sold, "16:00")], guess)
-  for other in [forecast(days, guess), forecast(days + [left_over(sold)], guess)] {
+test "selling out raises the estimate if anything" (
+  days: List<Day>,
+  older_sales: List<Packs>,
+  sold: Few,
+  guess: Few,
+) {
+  sold_out = forecast(days + [ran_out(sold, "16:00")], older_sales, guess)
+  for other in [
+    forecast(days, older_sales, guess),
+    forecast(days + [left_over(sold)], older_sales, guess),
+  ] {
     for at, chance in other.chances { expect sold_out.chance_of(at + 1) >= chance }
   }
 }

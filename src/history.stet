@@ -19,11 +19,12 @@ pub fn add_routes(edit router: http.Router<Text>) {
 const weeks_remembered = 12
 
 // Some shops' past days on one weekday.
-pub type History { days_by_shop: Map<Int, List<Day>> }
+pub type History { days_by_shop: Map<Int, List<Day>>, older_sales_by_shop: Map<Int, List<Packs>> }
 
 pub fn History.forecast(self, shop_id: Int, first_guess: Packs) -> Forecast {
-  days = @days_by_shop.get(shop_id) else return demand.forecast([], first_guess)
-  demand.forecast(days, first_guess)
+  days = @days_by_shop.get(shop_id) else []
+  older_sales = @older_sales_by_shop.get(shop_id) else []
+  demand.forecast(days, older_sales, first_guess)
 }
 
 data Visit is Row {
@@ -58,7 +59,34 @@ pub fn before(lead: Staff<Text>, edit tx: Tx, day: Workday, shop_ids: [Int]) -> 
     days_by_shop.get_or_insert(visit.shop_id, []).push(observed)
   }
 
-  History { days_by_shop }
+  oldest = days[weeks_remembered - 1]
+  History { days_by_shop, older_sales_by_shop: sales_before(lead, edit tx, oldest, shop_ids) }
+}
+
+data Sales is Row { shop_id: Int, sold: Packs }
+
+// What each shop sold on its last few days with returns on this weekday, however long ago, latest
+// first.
+fn sales_before(
+  lead: Staff<Text>,
+  edit tx: Tx,
+  day: Date,
+  shop_ids: [Int],
+) -> Map<Int, List<Packs>> {
+  rows = tx.all<Sales>("""
+    select shop_id, sold
+    from unnest({shop_ids}::bigint[]) wanted (id), lateral (
+      select shop_id, day, dropped - returned as sold
+      from {access.all_stops(lead)}
+      where shop_id = wanted.id and extract(isodow from day) = {day.weekday()} and day < {day}
+        and returned > 0
+      order by day desc limit {demand.days_to_outgrow_guess}) latest
+    order by day desc
+    """)
+
+  var by_shop = Map<Int, List<Packs>>()
+  for row in rows { by_shop.get_or_insert(row.shop_id, []).push(row.sold) }
+  by_shop
 }
 
 type Fraction = Decimal(6)

@@ -544,7 +544,7 @@ fn DrawnShop.guess_on(self, days_ago: Int) -> demand.Packs {
 }
 
 fn DrawnShop.chances_on(self, days_ago: Int) -> List<Int> {
-  forecast = demand.forecast(@days_before(days_ago, 1, 12), @guess_on(days_ago))
+  forecast = demand.forecast(@days_before(days_ago, 1, 12), [], @guess_on(days_ago))
   forecast.chances.map(chance => Int(chance))
 }
 

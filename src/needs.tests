@@ -5,7 +5,7 @@ import ./division { Need }
 // A shop that had packs left over each day, having sold these many.
 pub fn shop(standing: Packs, sales: [Packs]) -> Need {
   days = sales.map(sold => Day { sold, reach: sold, is_sold_out: false })
-  Need { standing, forecast: demand.forecast(days, 0) }
+  Need { standing, forecast: demand.forecast(days, [], 0) }
 }
 
 // With small numbers, generated shops often tie.
@@ -20,5 +20,5 @@ pub fn SmallShop.need(self) -> Need {
     is_sold_out: day.missed is not none,
   })
 
-  Need { standing: @standing, forecast: demand.forecast(days, @first_guess) }
+  Need { standing: @standing, forecast: demand.forecast(days, [], @first_guess) }
 }
