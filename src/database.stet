@@ -156,5 +156,13 @@ pub Migrations is db.Schema {
         """,
     ),
     db_rules.on_update("loss_is_never_edited", "loss", "false"),
+    // Finds a shop's latest days with returns on a weekday, without reading the rest of its record.
+    db.step(
+      "index_days_with_returns",
+      """
+        create index concurrently if not exists stop_with_returns
+          on stop (shop_id, extract(isodow from day), day) where returned > 0
+        """,
+    ),
   ]
 }

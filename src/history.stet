@@ -66,7 +66,7 @@ pub fn before(lead: Staff<Text>, edit tx: Tx, day: Workday, shop_ids: [Int]) -> 
 data Sales is Row { shop_id: Int, sold: Packs }
 
 // What each shop sold on its last few days with returns on this weekday, however long ago, latest
-// first.
+// first. The conditions have to match the index stop_with_returns, or a long record is slow.
 fn sales_before(
   lead: Staff<Text>,
   edit tx: Tx,

@@ -1,7 +1,7 @@
 #!/usr/bin/env python3
 """Runs the largest day that the limits allow through the built program.
 
-That's 5,000 shops of up to 1,000 packs, each with twelve weeks of history. One driver has most of
+That's 5,000 shops of up to 1,000 packs, each with two years of Mondays. One driver has most of
 them, and the other drivers all work at once.
 """
 import json
@@ -15,6 +15,8 @@ from concurrent.futures import ThreadPoolExecutor
 ADMIN = "a long token for this script"
 DAY = "2024-06-03"
 SHOPS = 5000
+WEEKS = 104
+FEW_SECONDS = 10  # This leaves room for a slow machine.
 SMALL_ROUTES = 16
 SHOPS_PER_SMALL_ROUTE = 10
 opener = urllib.request.build_opener(urllib.request.ProxyHandler({}))
@@ -36,7 +38,9 @@ def call(method, path, body=None, token=ADMIN, status=200):
 def timed(method, path, body=None):
     start = time.monotonic()
     reply = call(method, path, body)
-    print(f"{method} {path}: {time.monotonic() - start:.2f} s")
+    seconds = time.monotonic() - start
+    print(f"{method} {path}: {seconds:.2f} s")
+    assert seconds < FEW_SECONDS, (method, path, seconds)
     return reply
 
 
@@ -55,7 +59,10 @@ def add_driver(name):
 
 
 def add_shops_with_history(big, first_small):
-    """Goes straight to the database, since this would take 125,000 requests."""
+    """Goes straight to the database, since this would take a million requests.
+
+    One shop in forty has always sold out, so it has no day with returns to be found.
+    """
     statements = f"""
         insert into shop (name, driver_id, position, opens, closes, first_guess, monday, tuesday,
             wednesday, thursday, friday, saturday, sunday, closed_on, is_active)
@@ -66,7 +73,8 @@ def add_shops_with_history(big, first_small):
           from generate_series(0, {SHOPS - 1}) n;
         insert into plan (day, price, cost, stale_value, packs_per_batch, max_batches,
             packs_wanted, batches)
-          select date '{DAY}' - 7 * week, 22, 14, 2, 1, 1, 1, 1 from generate_series(1, 12) week;
+          select date '{DAY}' - 7 * week, 22, 14, 2, 1, 1, 1, 1
+          from generate_series(1, {WEEKS}) week;
         insert into trip (day, driver_id, loaded) select day, {big}, 0 from plan;
         insert into stop (day, shop_id, driver_id, position, opens, closes, standing, planned,
             dropped, returned)
