@@ -117,6 +117,33 @@ fn scale(chance: Chance, kept: Size, lost: Size) -> Chance {
   chance * kept / (kept + lost)
 }
 
+// ## A shop outgrows its first guess
+
+// After three days with returns, whether recent or older, the first guess changes nothing.
+pub proof fn outgrown_guess_is_ignored(
+  days: [Day],
+  older_sales: [Packs],
+  guess: Packs,
+  other_guess: Packs,
+  pack: Packs,
+) {
+  require days.count(day => not day.is_sold_out) + older_sales.size >= 3 and pack >= 1
+  claim forecast(days, older_sales, guess).chance_of(pack)
+    == forecast(days, older_sales, other_guess).chance_of(pack)
+}
+
+// Such a shop is given no chance of selling a pack that its own record doesn't reach.
+pub proof fn record_bounds_the_forecast(
+  days: [Day],
+  older_sales: [Packs],
+  first_guess: Packs,
+  pack: Packs,
+) {
+  require days.count(day => not day.is_sold_out) + older_sales.size >= 3 and pack >= 1
+  require days.all(day => day.reach < pack) and older_sales.all(sold => sold < pack)
+  claim forecast(days, older_sales, first_guess).chance_of(pack) == 0
+}
+
 // ## Selling out never counts against a shop
 
 // Whatever a shop's past, one more sold-out day lowers the chance of no pack, however little the

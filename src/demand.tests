@@ -79,3 +79,15 @@ test "selling out raises the estimate if anything" (
     for at, chance in other.chances { expect sold_out.chance_of(at + 1) >= chance }
   }
 }
+
+test "a shop that keeps selling out loses nothing when its last day with returns grows old" (
+  sell_outs: List<Few>,
+  sold: Few,
+  older_sales: [Packs; 2],
+  guess: Packs,
+) {
+  days = sell_outs.map(packs => ran_out(packs, "16:00"))
+  earlier = forecast([left_over(sold)] + days, older_sales, guess)
+  later = forecast(days, [sold, older_sales[0], older_sales[1]], guess)
+  for at, chance in earlier.chances { expect later.chance_of(at + 1) >= chance }
+}
