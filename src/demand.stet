@@ -17,6 +17,7 @@ pub type Chance = Int where 0 <= it <= certain
 
 // `reach` is how many packs the shop could have sold, which only a sold-out day leaves open.
 pub data Day { sold: Packs, reach: Packs, is_sold_out: Bool }
+  where sold <= reach and (is_sold_out or reach == sold)
 
 pub data Hours { opens: TimeOfDay, closes: TimeOfDay }
 
@@ -26,6 +27,16 @@ pub fn observe(dropped: Packs, returned: Packs, ran_out_at: TimeOfDay?, hours: H
   claim result.sold == dropped - returned and result.is_sold_out == (returned == 0)
   claim if returned > 0 { result.reach == result.sold } else { result.reach >= result.sold }
   claim if returned == 0 and dropped < max_packs { result.reach > dropped }
+
+  // However early a shop ran out, it's never taken to want over twice what it sold, or one pack if
+  // it had none. With no time, or none of the day left, it's tried with just one more.
+  claim result.reach <= max(2 * dropped, 1)
+  claim if (ran_out_at else hours.closes) >= hours.closes { result.reach <= dropped + 1 }
+
+  // Within those limits, the reach is what a whole day at the same pace would sell.
+  claim if returned == 0 and ran_out_at is some(when) and when < hours.closes {
+    result.reach == min(max(whole_day_sales(dropped, when, hours), dropped + 1), max_packs)
+  }
 
   sold = dropped - returned
   if returned > 0 { return Day { sold, reach: sold, is_sold_out: false } }
@@ -37,9 +48,27 @@ pub fn observe(dropped: Packs, returned: Packs, ran_out_at: TimeOfDay?, hours: H
 // What the shop would have sold by closing time at the same pace. An early rush says little about
 // the rest of the day, so this is never more than it did sell.
 fn missed_sales(sold: Packs, ran_out_at: TimeOfDay, hours: Hours) -> Packs {
+  claim result <= sold
+  claim if ran_out_at >= hours.closes {
+    result == 0
+  } else {
+    sold + result == whole_day_sales(sold, ran_out_at, hours)
+  }
+
   stocked = ran_out_at.ms_since_midnight() - hours.opens.ms_since_midnight()
   empty = hours.closes.ms_since_midnight() - ran_out_at.ms_since_midnight()
+  prove if stocked > 0 and empty > 0 {
+    sold * (stocked + empty) / stocked == sold + sold * empty / stocked
+  }
+
   if empty <= 0 { 0 } else if empty >= stocked { sold } else { sold * empty / stocked }
+}
+
+// A shop that ran out in the first half of its day counts as if it had lasted until the middle.
+spec fn whole_day_sales(sold: Int, ran_out_at: TimeOfDay, hours: Hours) -> Int {
+  open_for = hours.closes.ms_since_midnight() - hours.opens.ms_since_midnight()
+  lasted = ran_out_at.ms_since_midnight() - hours.opens.ms_since_midnight()
+  if lasted <= 0 or 2 * lasted <= open_for { 2 * sold } else { sold * open_for / lasted }
 }
 
 // ## The forecast
@@ -162,6 +191,17 @@ pub proof fn selling_out_never_lowers(
   rule_never_lowers(evidence(days, older_sales, first_guess), sold_out, pack)
 }
 
+// Nor does it count against a shop that it ran out sooner.
+pub proof fn running_out_sooner_reaches_further(
+  dropped: Packs,
+  sooner: TimeOfDay,
+  later: TimeOfDay,
+  hours: Hours,
+) {
+  require sooner <= later
+  claim observe(dropped, 0, sooner, hours).reach >= observe(dropped, 0, later, hours).reach
+}
+
 // A pack that has sold is only doubted once a day that had packs left over sold fewer.
 pub proof fn only_leftovers_cast_doubt(
   days: [Day],
@@ -169,7 +209,7 @@ pub proof fn only_leftovers_cast_doubt(
   first_guess: Packs,
   pack: Packs,
 ) {
-  require pack >= 1 and days.any(day => day.sold >= pack and day.reach >= pack)
+  require pack >= 1 and days.any(day => day.sold >= pack)
   require days.all(day => day.is_sold_out or day.sold >= pack)
   claim forecast(days, older_sales, first_guess).chance_of(pack) == certain
 
@@ -243,7 +283,7 @@ proof fn rule_never_lowers(days: [Day], sold_out: Day, pack: Int) {
 }
 
 proof fn rule_is_certain(days: [Day], pack: Int) {
-  require days.any(day => day.sold >= pack and day.reach >= pack)
+  require days.any(day => day.sold >= pack)
   require days.all(day => day.is_sold_out or day.sold >= pack)
   claim chance_by_rule(days, pack) == certain
 
