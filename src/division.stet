@@ -2,6 +2,8 @@
 // where it's likeliest to sell.
 import ./demand { Forecast, Packs, certain }
 
+part proofs/division
+
 // One shop on one day. Its forecast counts from the first pack, so it includes the standing order.
 pub data Need { standing: Packs, forecast: Forecast }
 
@@ -57,9 +59,20 @@ pub fn divide(needs: [Need], supply: Size) -> List<Packs> {
     }
   }
 
-  if total_from(needs, 1) <= supply { return needs.map(need => need.packs_from(1)) }
+  // All of a shop's packs that rank above the cutoff are sent, and none that ranks below it.
+  claim is_cut_at(needs, supply, result, cutoff(needs, supply))
 
-  // Search for the rank at which the supply runs out.
+  rank = cutoff(needs, supply)
+  if rank == 0 { needs.map(need => need.packs_from(1)) } else { top_up(needs, rank, supply) }
+}
+
+// The rank at which the supply runs out, or 0 if there's enough for every pack that might sell.
+fn cutoff(needs: [Need], supply: Size) -> Int {
+  claim 0 <= result <= standing_rank and total_from(needs, result + 1) <= supply
+  claim result == 0 or supply < total_from(needs, result)
+
+  if total_from(needs, 1) <= supply { return 0 }
+
   var short = 1, filled = standing_rank + 1
   while filled - short > 1 {
     invariant 1 <= short < filled <= standing_rank + 1
@@ -69,7 +82,7 @@ pub fn divide(needs: [Need], supply: Size) -> List<Packs> {
     if total_from(needs, middle) <= supply { filled = middle } else { short = middle }
   }
 
-  top_up(needs, short, supply)
+  short
 }
 
 // Gives each shop its packs that rank above `rank`. Those at that rank are tied, and there aren't
@@ -107,4 +120,40 @@ fn top_up(needs: [Need], rank: Int, supply: Size) -> List<Packs> {
   }
 
   deliveries
+}
+
+spec fn is_cut_at(needs: [Need], supply: Int, deliveries: [Packs], rank: Int) -> Bool {
+  deliveries.size == needs.size
+    and 0 <= rank <= standing_rank
+    and (rank == 0 or deliveries.sum() == supply)
+    and every i, need in needs {
+      need.packs_from(rank + 1) <= deliveries[i] <= need.packs_from(max(rank, 1))
+    }
+}
+
+// ## No other deliveries would sell more
+
+// What a shop is expected to sell of these many packs, in millionths of a pack. A standing order is
+// taken to be a certain sale.
+pub spec fn Need.sales_of(self, packs: Int) -> Int {
+  if packs <= 0 or packs > demand.max_packs { return 0 }
+  @sales_of(packs - 1) + if packs <= @standing { certain } else { @forecast.chance_of(packs) }
+}
+
+// The same for all of the shops together.
+pub spec fn sales(needs: [Need], deliveries: [Packs]) -> Int {
+  sales_at_first(needs.size, needs, deliveries)
+}
+
+pub spec fn sales_at_first(shops: Int, needs: [Need], deliveries: [Packs]) -> Int {
+  if shops <= 0 or shops > min(needs.size, deliveries.size) { return 0 }
+  sales_at_first(shops - 1, needs, deliveries) + needs[shops - 1].sales_of(deliveries[shops - 1])
+}
+
+// However else the packs were handed out, no more of them would be expected to sell.
+pub proof fn division_sells_most(needs: [Need], supply: Size, others: [Packs]) {
+  require others.size == needs.size and others.sum() <= supply
+  claim sales(needs, others) <= sales(needs, divide(needs, supply))
+
+  cut_sells_most(needs, supply, divide(needs, supply), cutoff(needs, supply), others, supply)
 }
