@@ -7,6 +7,9 @@ part proofs/division
 // One shop on one day. Its forecast counts from the first pack, so it includes the standing order.
 pub data Need { standing: Packs, forecast: Forecast }
 
+// The most that can be made in a day is the most batches, of the largest size.
+pub type Supply = Int where 0 <= it <= 100_000_000
+
 // Packs are handed out by rank, from the highest down. A pack's rank is its chance of selling,
 // except that a standing order's packs rank above even a certain sale.
 const standing_rank = certain + 1
@@ -30,7 +33,9 @@ fn total_from(needs: [Need], rank: Int) -> Int {
 }
 
 // Returns each shop's delivery. A pack that has no chance anywhere stays at the factory.
-pub fn divide(needs: [Need], supply: Size) -> List<Packs> {
+pub fn divide(needs: [Need], supply: Supply) -> List<Packs> {
+  claim never panics
+  claim terminates
   claim result.size == needs.size
 
   // No pack is promised that wasn't made, and none is held back that a shop might sell.
@@ -67,7 +72,7 @@ pub fn divide(needs: [Need], supply: Size) -> List<Packs> {
 }
 
 // The rank at which the supply runs out, or 0 if there's enough for every pack that might sell.
-fn cutoff(needs: [Need], supply: Size) -> Int {
+fn cutoff(needs: [Need], supply: Supply) -> Int {
   claim 0 <= result <= standing_rank and total_from(needs, result + 1) <= supply
   claim result == 0 or supply < total_from(needs, result)
 
@@ -87,7 +92,7 @@ fn cutoff(needs: [Need], supply: Size) -> Int {
 
 // Gives each shop its packs that rank above `rank`. Those at that rank are tied, and there aren't
 // enough for them all, so each shop gets the same share of its own, to within a pack.
-fn top_up(needs: [Need], rank: Int, supply: Size) -> List<Packs> {
+fn top_up(needs: [Need], rank: Int, supply: Supply) -> List<Packs> {
   proved require 1 <= rank <= standing_rank
   proved require total_from(needs, rank + 1) <= supply < total_from(needs, rank)
   claim result.size == needs.size and result.sum() == supply
@@ -151,7 +156,7 @@ pub spec fn sales_at_first(shops: Int, needs: [Need], deliveries: [Packs]) -> In
 }
 
 // However else the packs were handed out, no more of them would be expected to sell.
-pub proof fn division_sells_most(needs: [Need], supply: Size, others: [Packs]) {
+pub proof fn division_sells_most(needs: [Need], supply: Supply, others: [Packs]) {
   require others.size == needs.size and others.sum() <= supply
   claim sales(needs, others) <= sales(needs, divide(needs, supply))
 

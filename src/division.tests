@@ -25,11 +25,11 @@ test "packs that no shop would sell stay at the factory" {
   expect divide([], 100).is_empty()
 }
 
-type Supply = Int where 0 <= it <= 80
+type SmallSupply = Int where 0 <= it <= 80
 
 test "a standing order is cut by its share, within a pack" (
   shops: List<SmallShop>,
-  supply: Supply,
+  supply: SmallSupply,
 ) {
   ordered = shops.sum(each_shop => each_shop.standing)
   if supply >= ordered { return }
@@ -50,7 +50,10 @@ fn ranks(all: [Need], deliveries: [Int]) -> List<Int> {
   found.sorted().reversed()
 }
 
-test "the packs that are sent are the best of them all" (shops: List<SmallShop>, supply: Supply) {
+test "the packs that are sent are the best of them all" (
+  shops: List<SmallShop>,
+  supply: SmallSupply,
+) {
   all = shops.map(small => small.need())
   best = ranks(all, all.map(_ => 20)).filter(rank => rank > 0)
   expect ranks(all, divide(all, supply).map(packs => Int(packs))) == best.first_items(supply)

@@ -10,7 +10,7 @@ import ./access
 import ./baking { Batches, Terms }
 import ./calendar { Workday }
 import ./demand { Packs }
-import ./division { Need }
+import ./division { Need, Supply }
 import ./history
 import ./shops { Shop }
 
@@ -27,10 +27,10 @@ pub fn add_routes(edit router: http.Router<Text>) {
 
 // ## Making a plan
 
-data Plan is Row { day: Date, terms: Terms, packs_wanted: Int, batches: Batches, produced: Size? }
+data Plan is Row { day: Date, terms: Terms, packs_wanted: Int, batches: Batches, produced: Supply? }
 
 // How many packs there are to divide.
-fn Plan.supply(self) -> Size { @produced else (@batches * @terms.packs_per_batch) }
+fn Plan.supply(self) -> Supply { @produced else (@batches * @terms.packs_per_batch) }
 
 // One driver's route on one day.
 data Trip is Row { day: Date, driver_id: Int }
@@ -108,8 +108,7 @@ fn replace_plan(lead: Staff<Text>, edit tx: Tx, plan: Plan, stops: [Stop]) {
 
 // ## When production isn't as planned
 
-type Produced = Int where 0 <= it <= 100_000_000
-data Production is Json { packs: Produced }
+data Production is Json { packs: Supply }
 
 // The count is the day's total, including what's already on vans.
 fn record_production(lead: Staff<Text>, edit tx: Tx, day: Workday, made: Production) -> Summary {
@@ -124,7 +123,7 @@ data Waiting is Row { stop: Stop, first_guess: Packs }
 pub fn divide_again(lead: Staff<Text>, edit tx: Tx, day: Workday) {
   plan = error.found(find_plan(lead, edit tx, day))
   gone = loads_on(lead, edit tx, day).filter(load => load.is_loaded).sum(load => load.packs)
-  left = Size.of(plan.supply() - gone)
+  left = Supply.of(plan.supply() - gone)
     else fail error.conflict("{gone} packs are already on vans", code: "already_loaded")
 
   waiting = tx.all<Waiting>("""
