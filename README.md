@@ -78,7 +78,7 @@ Every route but `GET /healthz` needs a bearer token. TRIP stands for `/days/:day
 These are proved of the four modules above, for every input:
 
 - A sold-out day reaches what a whole day at the same pace would sell, but at least one pack more than it sold, and otherwise at most twice as many, within the limit of 1,000. Running out sooner never reaches less. No day reaches less than it sold.
-- Adding a sold-out day to a shop's last twelve weeks never lowers the chance of any pack. A pack that has sold in those weeks is taken as certain, unless one of their days with returns sold fewer.
+- Adding a sold-out day anywhere in a shop's last twelve weeks never lowers the chance of any pack. A pack that has sold in those weeks is taken as certain, unless one of their days with returns sold fewer.
 - Once a forecast is given three days with returns, recent or older, the first guess changes the chance of no pack, and a pack beyond the reach of the shop's own record has no chance.
 - A division never hands out more packs than it's given, and holds none back that a shop has a chance of selling. It fills every standing order if there are enough packs, and otherwise gives nobody extra. No extra pack would be likelier to sell at another shop, and no other way of handing out the packs is expected to sell more, counting standing orders as certain sales.
 - The batch count is within the factory's limit. Unless it's at that limit, it covers the standing orders and is less than a batch away from the packs that are wanted. The break-even chance is exact.

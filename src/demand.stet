@@ -175,20 +175,25 @@ pub proof fn record_bounds_the_forecast(
 
 // ## Selling out never counts against a shop
 
-// Whatever a shop's past, one more sold-out day lowers the chance of no pack, however little the
-// shop had to sell that day.
+// Whatever a shop's past, one more sold-out day lowers the chance of no pack, in whichever week it
+// falls and however little the shop had to sell.
 pub proof fn selling_out_never_lowers(
-  days: [Day],
+  earlier: [Day],
   sold_out: Day,
+  later: [Day],
   older_sales: [Packs],
   first_guess: Packs,
   pack: Packs,
 ) {
-  require sold_out.is_sold_out and pack >= 1 and days.size < 1 << 40
-  claim forecast(days + [sold_out], older_sales, first_guess).chance_of(pack)
-    >= forecast(days, older_sales, first_guess).chance_of(pack)
+  require sold_out.is_sold_out and pack >= 1 and earlier.size + later.size < 1 << 40
+  claim forecast(earlier + [sold_out] + later, older_sales, first_guess).chance_of(pack)
+    >= forecast(earlier + later, older_sales, first_guess).chance_of(pack)
 
-  rule_never_lowers(evidence(days, older_sales, first_guess), sold_out, pack)
+  guess = guess_for(earlier + later, older_sales, first_guess)
+  prove guess_for(earlier + [sold_out] + later, older_sales, first_guess) == guess
+  prove guess + (earlier + later) == guess + earlier + later
+  prove guess + (earlier + [sold_out] + later) == guess + earlier + [sold_out] + later
+  rule_never_lowers(guess + earlier, sold_out, later, pack)
 }
 
 // Nor does it count against a shop that it ran out sooner.
@@ -217,13 +222,18 @@ pub proof fn only_leftovers_cast_doubt(
 }
 
 spec fn evidence(days: [Day], older_sales: [Packs], first_guess: Packs) -> [Day] {
+  guess_for(days, older_sales, first_guess) + days
+}
+
+// The day that stands for the first guess, or for what has taken its place, if there is one.
+spec fn guess_for(days: [Day], older_sales: [Packs], first_guess: Packs) -> [Day] {
   if days.count(day => not day.is_sold_out) + older_sales.size < days_to_outgrow_guess {
-    return [Day { sold: first_guess, reach: first_guess, is_sold_out: true }] + days
+    return [Day { sold: first_guess, reach: first_guess, is_sold_out: true }]
   }
 
-  if days.any(day => not day.is_sold_out) { return days }
-  latest = older_sales.first() else return days
-  [Day { sold: latest, reach: latest, is_sold_out: true }] + days
+  if days.count(day => not day.is_sold_out) > 0 { return [] }
+  latest = older_sales.first() else return []
+  [Day { sold: latest, reach: latest, is_sold_out: true }]
 }
 
 spec fn furthest_reach(days: [Day]) -> Int {
@@ -258,13 +268,16 @@ proof fn scaled_grows(chance: Int, kept: Int, more_chance: Int, more_kept: Int, 
   claim 0 <= scaled(chance, kept, lost) <= scaled(more_chance, more_kept, lost) <= more_chance
 }
 
-proof fn rule_never_lowers(days: [Day], sold_out: Day, pack: Int) {
+proof fn rule_never_lowers(earlier: [Day], sold_out: Day, later: [Day], pack: Int) {
   require sold_out.is_sold_out
-  claim chance_by_rule(days + [sold_out], pack) >= chance_by_rule(days, pack)
+  claim chance_by_rule(earlier + [sold_out] + later, pack) >= chance_by_rule(earlier + later, pack)
 
+  (days, more) = (earlier + later, earlier + [sold_out] + later)
   if 0 < pack <= furthest_reach(days) {
-    more = days + [sold_out]
-    rule_never_lowers(days, sold_out, pack - 1)
+    rule_never_lowers(earlier, sold_out, later, pack - 1)
+    prove every day in days { more.has(day) }
+    prove furthest_reach(more) >= furthest_reach(days)
+    prove if days.any(day => day.sold >= pack - 1) { more.any(day => day.sold >= pack - 1) }
 
     (chance, more_chance) = (chance_by_rule(days, pack - 1), chance_by_rule(more, pack - 1))
     wanted = days.count(day => day.reach >= pack)
