@@ -80,7 +80,7 @@ These are proved of the four modules above, for every input:
 - A sold-out day reaches what a whole day at the same pace would sell, but at least one pack more than it sold, and otherwise at most twice as many, within the limit of 1,000. Running out sooner never reaches less. No day reaches less than it sold.
 - Adding a sold-out day anywhere in a shop's last twelve weeks never lowers the chance of any pack. A pack that has sold in those weeks is taken as certain, unless one of their days with returns sold fewer.
 - Once a forecast is given three days with returns, recent or older, the first guess changes the chance of no pack, and a pack beyond the reach of the shop's own record has no chance.
-- A division never hands out more packs than it's given, and holds none back that a shop has a chance of selling. It fills every standing order if there are enough packs, and otherwise gives nobody extra. No extra pack would be likelier to sell at another shop, and no other way of handing out the packs is expected to sell more, counting standing orders as certain sales.
+- A division never hands out more packs than it's given, and holds none back that a shop has a chance of selling. It fills every standing order if there are enough packs, and otherwise cuts them all in proportion, to within a pack, and gives nobody extra. No extra pack would be likelier to sell at another shop, and no other way of handing out the packs is expected to sell more, counting standing orders as certain sales.
 - The batch count is within the factory's limit. Unless it's at that limit, it covers the standing orders and is less than a batch away from the packs that are wanted. The break-even chance is exact.
 - By the forecasts, no other count within that limit is expected to earn more, however its packs are handed out, unless it shorts standing orders that the factory could fill.
 - A settlement's load equals its sales, returns, losses and gap, and each of those is worked out exactly from the records that it's given. The amount due is the price times the sales.
@@ -88,7 +88,7 @@ These are proved of the four modules above, for every input:
 These are only tested:
 
 - That the right rows reach those modules and their answers are saved and shown, including which twelve days count, and finding the older days with returns. An old day that drops out can lower an estimate.
-- That cuts are in proportion, and that deliveries find a simulated shop's demand. Nothing has been tried on a real factory's records.
+- That shops whose extra packs tie share in proportion, and that deliveries find a simulated shop's demand. Nothing has been tried on a real factory's records.
 - That a loaded sheet and a final settlement don't change, even when requests race. The database also checks each write, and refuses to update such a sheet's amounts or such a settlement's drops and returns, or to change its losses.
 - That a driver reaches only their own trips.
 - The largest day, of 5,000 shops that each want 1,000 packs and have two years of Mondays. Planning it takes about a second.

@@ -55,6 +55,12 @@ pub fn divide(needs: [Need], supply: Supply) -> List<Packs> {
     every i, need in needs { result[i] <= need.standing }
   }
 
+  // If they can't all be filled, each gets its share of what there is, to within a pack.
+  spec ordered = needs.sum(need => need.standing)
+  claim if supply < ordered {
+    every i, need in needs { is_share(result[i], need.standing, supply, ordered) }
+  }
+
   // An extra pack might sell where it is, and wouldn't be likelier to at any other shop.
   claim every i, need in needs {
     if result[i] > need.standing {
@@ -68,6 +74,8 @@ pub fn divide(needs: [Need], supply: Supply) -> List<Packs> {
   claim is_cut_at(needs, supply, result, cutoff(needs, supply))
 
   rank = cutoff(needs, supply)
+  prove total_from(needs, standing_rank) == ordered and total_from(needs, standing_rank + 1) == 0
+  prove if supply < ordered { rank == standing_rank }
   if rank == 0 { needs.map(need => need.packs_from(1)) } else { top_up(needs, rank, supply) }
 }
 
@@ -100,6 +108,16 @@ fn top_up(needs: [Need], rank: Int, supply: Supply) -> List<Packs> {
     need.packs_from(rank + 1) <= result[i] <= need.packs_from(rank)
   }
 
+  spec sure_total = total_from(needs, rank + 1)
+  claim every i, need in needs {
+    is_share(
+      result[i] - need.packs_from(rank + 1),
+      need.packs_from(rank) - need.packs_from(rank + 1),
+      supply - sure_total,
+      total_from(needs, rank) - sure_total,
+    )
+  }
+
   above = total_from(needs, rank + 1)
   (left, tied) = (supply - above, total_from(needs, rank) - above)
 
@@ -116,15 +134,34 @@ fn top_up(needs: [Need], rank: Int, supply: Supply) -> List<Packs> {
       needs[i].packs_from(rank + 1) <= deliveries[i] <= needs[i].packs_from(rank)
     }
 
+    invariant every i in 0..at {
+      is_share(
+        deliveries[i] - needs[i].packs_from(rank + 1),
+        needs[i].packs_from(rank) - needs[i].packs_from(rank + 1),
+        left,
+        tied,
+      )
+    }
+
     sure = need.packs_from(rank + 1)
     due = left * (need.packs_from(rank) - sure) + carried
+    proof carrying_keeps_share(need.packs_from(rank) - sure, left, tied, carried)
     deliveries.push(sure + due / tied)
     carried = due % tied
     spec shared_out += due / tied
     spec tied_so_far += need.packs_from(rank) - sure
   }
 
+  prove tied_so_far == tied
+  proof nothing_is_carried_over(shared_out, left, tied, carried)
   deliveries
+}
+
+// Whether `given` is less than a pack away from `wanted` × `supply` / `all_wanted`.
+spec fn is_share(given: Int, wanted: Int, supply: Int, all_wanted: Int) -> Bool {
+  opaque
+
+  -all_wanted < given * all_wanted - wanted * supply < all_wanted
 }
 
 spec fn is_cut_at(needs: [Need], supply: Int, deliveries: [Packs], rank: Int) -> Bool {

@@ -102,3 +102,15 @@ proof fn none_to_spare(shops: Int, needs: [Need], deliveries: [Packs], rank: Int
 
   if shops > 0 { none_to_spare(shops - 1, needs, deliveries, rank) }
 }
+
+// ## Sharing out tied packs
+
+proof fn carrying_keeps_share(wanted: Int, left: Int, tied: Int, carried: Int) {
+  require wanted >= 0 and left >= 0 and 0 <= carried < tied
+  claim is_share((left * wanted + carried) / tied, wanted, left, tied)
+}
+
+proof fn nothing_is_carried_over(shared_out: Int, left: Int, tied: Int, carried: Int) {
+  require 0 <= carried < tied and shared_out * tied + carried == left * tied
+  claim shared_out == left
+}
