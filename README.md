@@ -85,6 +85,11 @@ These are proved of the four modules above, for every input:
 - By the forecasts, no other count within that limit is expected to earn more, however its packs are handed out, unless it shorts standing orders that the factory could fill.
 - A settlement's load equals its sales, returns, losses and gap, and each of those is worked out exactly from the records that it's given. The amount due is the price times the sales.
 
+The database checks these at each commit, and rolls back a change that would break one:
+
+- A day's sheets add up to no more than was made, or than its batches hold until production is reported.
+- A signed load equals its sheet's total.
+
 These are only tested:
 
 - That the right rows reach those modules and their answers are saved and shown, including which twelve days count, and finding the older days with returns. An old day that drops out can lower an estimate.

@@ -164,5 +164,22 @@ pub Migrations is db.Schema {
           on stop (shop_id, extract(isodow from day), day) where returned > 0
         """,
     ),
+    db_rules.always(
+      "sheets_fit_what_was_made",
+      "plan",
+      """
+        (select coalesce(sum(planned), 0) from stop where stop.day = plan.day)
+          <= coalesce(produced, batches * packs_per_batch)
+        """,
+    ),
+    db_rules.always(
+      "load_is_its_sheet",
+      "trip",
+      """
+        loaded is null or loaded = (
+          select coalesce(sum(planned), 0) from stop
+          where stop.day = trip.day and stop.driver_id = trip.driver_id)
+        """,
+    ),
   ]
 }

@@ -807,26 +807,72 @@ test "what's recorded during a check-in is either in the settlement or refused" 
   })
 }
 
-fn is_refused(statement: sql.Statement) -> Bool {
+// ## The database's own rules
+
+// Why the database refused the statement, or none if it was committed.
+fn refusal(statement: sql.Statement) -> Text? {
   with db.Pool = db.new_pool(), db.Db = test_db.of_scene() {
-    db.transaction(tx => tx.execute(statement)) catch _ { return true }
+    db.transaction(tx => tx.execute(statement)) catch e { return "{e.detail()}" }
   }
 
-  false
+  none
+}
+
+// It names the rule, since a statement could be refused for some other reason.
+fn expect_to_break(rule: Str, statement: sql.Statement) {
+  why = refusal(statement) else "it was committed"
+  expect why.contains(rule)
 }
 
 test "the database itself keeps a loaded sheet and a final settlement as they are" {
   with_server(() => {
     (ana, first, _) = set_off()
     _ = [ana.drop(first, 20), ana.collect(first, 8), ana.lose(1)]
-    expect is_refused("update stop set planned = 1")
-    expect is_refused("update stop set returned = 21 where dropped = 20")
-    expect not is_refused("update stop set returned = 7 where dropped = 20")
+    expect refusal("update stop set planned = 1") is not none
+    expect_to_break("loaded_sheet_is_final", "update stop set planned = 30 - planned")
+    expect_to_break("returns_were_dropped", "update stop set returned = 21 where dropped = 20")
+    expect refusal("update stop set returned = 7 where dropped = 20") is none
 
     _ = ana.check_in(17)
-    expect is_refused("update stop set returned = 6 where dropped = 20")
-    expect is_refused("insert into loss select 9, day, driver_id, packs, reason from loss")
-    expect is_refused("update loss set packs = 2") and is_refused("delete from loss")
+    expect_to_break("settled_stop_is_final", "update stop set returned = 6 where dropped = 20")
+    expect_to_break(
+      "settled_trip_gains_no_loss",
+      "insert into loss select 9, day, driver_id, packs, reason from loss",
+    )
+    expect_to_break("loss_is_never_edited", "update loss set packs = 2")
+    expect_to_break("settled_loss_stays", "delete from loss")
+  })
+}
+
+test "the database itself keeps a day's sheets within its batches, or else within what was made" {
+  with_server(() => {
+    _ = two_routes()
+    rule = "sheets_fit_what_was_made"
+    expect_to_break(rule, "update stop set planned = 21 where standing = 0")
+    expect_to_break(rule, "update plan set batches = 4")
+    expect_to_break(rule, "update plan set produced = 49")
+    expect refusal("update plan set produced = 51") is none
+    expect refusal("update stop set planned = 21 where standing = 0") is none
+    expect_to_break(rule, "update stop set planned = 22 where standing = 0")
+
+    // Another day's packs are no help.
+    _ = [plan(tuesday), lead().put("/days/{tuesday}/production", packs_body(500))]
+    expect_to_break(rule, "update plan set produced = 50 where produced = 51")
+  })
+}
+
+test "the database itself keeps a signed load equal to its sheet" {
+  with_server(() => {
+    (ana, beto) = two_routes()
+    rule = "load_is_its_sheet"
+    for packs in [19, 21] {
+      expect_to_break(rule, "update trip set loaded = {packs} where driver_id = {ana.id}")
+    }
+
+    expect refusal("update trip set loaded = 20 where driver_id = {ana.id}") is none
+    expect_to_break(rule, "delete from stop where driver_id = {ana.id}")
+    expect_to_break(rule, "update stop set driver_id = {ana.id} where standing = 5")
+    expect_to_break(rule, "update stop set driver_id = {beto.id} where standing = 0")
   })
 }
 

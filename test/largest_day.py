@@ -73,9 +73,9 @@ def add_shops_with_history(big, first_small):
           from generate_series(0, {SHOPS - 1}) n;
         insert into plan (day, price, cost, stale_value, packs_per_batch, max_batches,
             packs_wanted, batches)
-          select date '{DAY}' - 7 * week, 22, 14, 2, 1, 1, 1, 1
+          select date '{DAY}' - 7 * week, 22, 14, 2, 1000, {SHOPS}, {SHOPS * 1000}, {SHOPS}
           from generate_series(1, {WEEKS}) week;
-        insert into trip (day, driver_id, loaded) select day, {big}, 0 from plan;
+        insert into trip (day, driver_id, loaded) select day, {big}, {SHOPS * 1000} from plan;
         insert into stop (day, shop_id, driver_id, position, opens, closes, standing, planned,
             dropped, returned)
           select day, id, {big}, 0, opens, closes, 0, 1000, 1000,
