@@ -88,12 +88,13 @@ These are proved of the four modules above, for every input:
 The database checks these at each commit, and rolls back a change that would break one:
 
 - A day's sheets add up to no more than was made, or than its batches hold until production is reported.
-- A signed load equals its sheet's total.
+- A signed load equals its sheet's total, and no stop's packs on that sheet are changed.
+- A final settlement's count, drops, returns and price aren't updated, and it neither gains nor loses a loss.
 
 These are only tested:
 
 - That the right rows reach those modules and their answers are saved and shown, including which twelve days count, and finding the older days with returns. An old day that drops out can lower an estimate.
 - That shops whose extra packs tie share in proportion, and that deliveries find a simulated shop's demand. Nothing has been tried on a real factory's records.
-- That a loaded sheet and a final settlement don't change, even when requests race. The database also checks each write, and refuses to update such a sheet's amounts or such a settlement's drops and returns, or to change its losses.
+- That a loaded sheet and a final settlement don't change, even when requests race.
 - That a driver reaches only their own trips.
 - The largest day, of 5,000 shops that each want 1,000 packs and have two years of Mondays. Planning it takes about a second.

@@ -181,5 +181,11 @@ pub Migrations is db.Schema {
           where stop.day = trip.day and stop.driver_id = trip.driver_id)
         """,
     ),
+    db_rules.on_update(
+      "count_is_final",
+      "trip",
+      "old.counted is null or new.counted is null or new.counted = old.counted",
+    ),
+    db_rules.on_update("price_is_final", "plan", "new.price = old.price"),
   ]
 }

@@ -844,6 +844,18 @@ test "the database itself keeps a loaded sheet and a final settlement as they ar
   })
 }
 
+test "the database itself keeps the count and the price of a final settlement" {
+  with_server(() => {
+    (ana, _, _) = set_off()
+    expect_to_break("loaded_trip_stays", "delete from plan")
+    _ = ana.check_in(30)
+    expect_to_break("count_is_final", "update trip set counted = 29")
+    expect_to_break("price_is_final", "update plan set price = 23")
+    expect refusal("update trip set counted = null") is none
+    expect refusal("update trip set counted = 29") is none
+  })
+}
+
 test "the database itself keeps a day's sheets within its batches, or else within what was made" {
   with_server(() => {
     _ = two_routes()
@@ -873,6 +885,28 @@ test "the database itself keeps a signed load equal to its sheet" {
     expect_to_break(rule, "delete from stop where driver_id = {ana.id}")
     expect_to_break(rule, "update stop set driver_id = {ana.id} where standing = 5")
     expect_to_break(rule, "update stop set driver_id = {beto.id} where standing = 0")
+  })
+}
+
+// A day with a final settlement, and a shortage that one van was loaded ahead of.
+const day_in_progress: Sql = """
+  insert into account (name, role) values ('ana', 'driver'), ('beto', 'driver');
+  insert into shop values
+    (1, 'Lupita', 2, 0, '07:00', '19:00', 20, 0, 0, 0, 0, 0, 0, 0, '\{}', true),
+    (2, 'El Sol', 3, 0, '07:00', '19:00', 0, 15, 0, 0, 0, 0, 0, 0, '\{}', true);
+  insert into plan values ('2027-03-01', 22, 14, 2, 10, 50, 35, 4, 32);
+  insert into trip values ('2027-03-01', 2, 20, null), ('2027-03-01', 3, null, null);
+  insert into stop values
+    ('2027-03-01', 1, 2, 0, '07:00', '19:00', 0, 20, 20, 3, null),
+    ('2027-03-01', 2, 3, 0, '07:00', '19:00', 15, 12, null, null, null);
+  update trip set counted = 3 where driver_id = 2
+  """
+
+test "the rules on sheets and loads can be added to a database that's in use" {
+  test_db.run(main, database.Migrations.steps[..18], inserts: [day_in_progress], () => {
+    expect totals(lead().get("/days/{monday}/drivers/2/settlement")) == [20, 17, 3, 0, 0]
+    expect produce(34).int_at("standing_short") == 1
+    expect_to_break("sheets_fit_what_was_made", "update plan set produced = 33")
   })
 }
 
