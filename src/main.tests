@@ -1,6 +1,7 @@
 // These tests run the real server beside an empty database, on a simulated network and clock.
 import json
 import keys { FakeKeys }
+import random
 import sql
 import tasks
 import time
@@ -10,6 +11,8 @@ import server/request_search
 import server/scenarios { Reply, TestClient, anonymous, as_user, move_clock }
 import server/test_db
 import ./demand { Day, certain }
+import ./factory { Answer, Factory, Step, View }
+import ./baking
 
 with scenarios
 
@@ -804,6 +807,165 @@ test "what's recorded during a check-in is either in the settlement or refused" 
     expect settled.body == ana.settlement().body
     expect [(201, 2), (409, 0)].has((lost.status(), settled.int_at("losses")))
     expect [(204, 15), (409, 12)].has((collected.status(), settled.int_at("sales")))
+  })
+}
+
+// ## Any day
+
+// The drivers, by the numbers of their vans in the model.
+data Fleet { drivers: List<Driver> }
+
+// Gives the server the model's terms, drivers and shops.
+fn open_factory(model: Factory) -> Fleet {
+  set_terms(json.encode(model.terms))
+  drivers = List.filled_by(factory.vans, van => add_driver("driver {van}"))
+  for place, shop in model.shops {
+    id = add_shop(drivers[shop.van], shop.first_guess, shop.standing)
+    hours = factory.hours_at(place)
+    change_shop(id, json.object().put("opens", hours.opens).put("closes", hours.closes).finish())
+  }
+
+  Fleet { drivers }
+}
+
+fn Fleet.send(self, step: Step, day: Str = monday) -> Answer {
+  reply = match step {
+    :plan => plan(day)
+    :produce(packs) => produce(packs)
+    :set_price(pesos) => {
+      terms = json.decode<baking.Terms>(lead().get("/terms").body)
+      lead().put("/terms", json.encode(baking.Terms {
+        ..terms,
+        price: baking.Pesos.units(100 * pesos),
+      }))
+    }
+    :change_shop(place, van, standing) => {
+      orders = json.object().put("monday", standing)
+      changes = json.object().put("driver_id", @drivers[van].id).object("standing_orders", orders)
+      lead().patch("/shops/{place + 1}", changes.finish())
+    }
+    :load(van, packs) => @drivers[van].load(packs, day)
+    :unload(van) => lead().delete(@drivers[van].path("load"))
+    :drop(van, place, packs) => @drivers[van].drop(place + 1, packs, day)
+    :collect(van, place, packs, at) => {
+      if at is some(when) {
+        @drivers[van].collect(place + 1, packs, "{when}", day)
+      } else {
+        @drivers[van].collect(place + 1, packs, day: day)
+      }
+    }
+    :lose(van, packs) => @drivers[van].lose(packs)
+    :withdraw_oldest(van) => @drivers[van].withdraw_oldest()
+    :check_in(van, packs) => @drivers[van].check_in(packs)
+    :reopen(van) => lead().delete(@drivers[van].path("check-in"))
+  }
+
+  match reply.status() {
+    200..=299 => :done
+    404 => :not_found
+    else => Answer.from_name(reply.text_at("code")) else panic("{reply.body} isn't in the model")
+  }
+}
+
+fn Driver.withdraw_oldest(self) -> Reply {
+  shown = @settlement()
+  has_one = shown.status() == 200 and shown.int_at("declared_losses.size") > 0
+  id = if has_one { shown.int_at("declared_losses.0.id") } else { 0 }
+  @client.delete(@path("losses/{id}"))
+}
+
+// What the lead and each driver are shown.
+fn Fleet.view(self) -> View {
+  var sheets = List<factory.Sheet?>(), settlements = List<factory.Settlement?>()
+  for driver in @drivers {
+    (sheet, settlement) = (driver.sheet(), driver.settlement())
+    sheets.push(if sheet.status() == 404 { none } else { json.decode<factory.Sheet>(sheet.body) })
+    settlements.push(match settlement.status() {
+      404 | 409 => none
+      else => json.decode<factory.Settlement>(settlement.body)
+    })
+  }
+
+  summary = json.decode<factory.PlanView>(lead().get("/days/{monday}/plan").body)
+  View { plan: summary, sheets, settlements }
+}
+
+// Has every shop visited on each of the last three Mondays.
+fn Fleet.work_past_weeks(self, edit model: Factory, edit rng: random.Rng) {
+  for days_ago in [21, 14, 7] {
+    day = days_before_monday(days_ago)
+    var then = copy model
+    expect @send(:plan, day) == then.apply(:plan)
+    for place, shop in copy model.shops {
+      load = Step.load(shop.van, then.packs_on(shop.van))
+      for step in [load] + factory.draw_visit(edit rng, shop.van, place) {
+        expect @send(step, day) == :done and then.apply(step) == :done
+      }
+
+      model.shops[place].past.push(then.stops[place].as_day(place) else panic("it was visited"))
+    }
+  }
+}
+
+// These are the rules of NOTES.md as a driver or a shop would notice them, without the model.
+fn expect_no_harm(before: View, step: Step, after: View) {
+  sheets = after.sheets.filter_map(sheet => sheet)
+  waiting = sheets.filter(sheet => not sheet.is_loaded).flat_map(sheet => sheet.stops)
+  expect sheets.sum(sheet => sheet.stops.sum(line => line.planned)) <= after.plan.packs
+  if waiting.any(line => line.planned < line.standing) {
+    expect after.plan.spare == 0 and waiting.all(line => line.planned <= line.standing)
+  }
+
+  for van in 0..factory.vans {
+    if before.sheets[van] is some(sheet) and sheet.is_loaded and step != :unload(van) {
+      expect after.sheets[van]?.stops.map(line => (line.shop_id, line.planned))
+        == sheet.stops.map(line => (line.shop_id, line.planned))
+    }
+
+    if before.settlements[van] is some(settled) and settled.is_final and step != :reopen(van) {
+      expect after.settlements[van] == settled
+    }
+
+    if after.settlements[van] is some(shown) {
+      expect shown.load == shown.sales + shown.returns + shown.losses + shown.gap
+      expect after.sheets[van]?.packs == shown.load
+    }
+  }
+}
+
+// Takes each step on the server and in the model, and compares all that they then show.
+fn Fleet.play(self, edit model: Factory, steps: [Step]) {
+  for step in steps {
+    before = model.view()
+    expect (step, @send(step)) == (step, model.apply(step))
+    after = @view()
+    expect_no_harm(before, step, after)
+    expect (step, after) == (step, model.view())
+  }
+}
+
+data PastDays is json.Json { past_days: List<Day> }
+
+test "a day of shortages, loads, visits and check-ins agrees with a plain model" (seed: u64) {
+  set_time_limit(5m)
+  with_server(() => {
+    var rng = random.new(seed)
+    var model = factory.draw_factory(edit rng)
+    fleet = open_factory(model)
+    fleet.work_past_weeks(edit model, edit rng)
+    fleet.play(edit model, [:plan])
+    for _ in 0..factory.morning_steps {
+      fleet.play(edit model, [model.draw_morning_step(edit rng)])
+    }
+
+    for _ in 0..factory.later_steps { fleet.play(edit model, model.draw_later_steps(edit rng)) }
+
+    // The day then counts toward next Monday's forecasts.
+    for place, shop in model.shops {
+      var days = copy shop.past
+      if model.stops[place].as_day(place) is some(day) { days.push(day) }
+      expect json.decode<PastDays>(forecast_of(place + 1, "2027-03-08").body).past_days == days
+    }
   })
 }
 

@@ -1,0 +1,400 @@
+// A plain model of one Monday at a factory with three vans, written from README.md and NOTES.md.
+// It uses the proved forecast, batch count and division, and has its own version of all that's
+// between those and a reply.
+import json { Json }
+import random { Rng }
+import time { TimeOfDay }
+import ./baking { Pesos, Terms }
+import ./demand { Day, Hours, Packs }
+import ./division { Need }
+
+pub const vans = 3
+pub const places = 5
+
+// A shop is known by its place in the list, and a van by its number.
+pub data Shop { van: Int, standing: Packs, first_guess: Packs, past: List<Day> = [] }
+
+pub data Stop {
+  van: Int,
+  standing: Packs,
+  planned: Packs = 0,
+  dropped: Packs? = none,
+  returned: Packs? = none,
+  ran_out_at: TimeOfDay? = none,
+}
+
+pub data Trip { is_loaded: Bool = false, losses: List<Int> = [], counted: Int? = none }
+
+pub data Factory {
+  terms: Terms,
+  shops: List<Shop>,
+  planned_under: Terms,
+  batches: Int = 0,
+  produced: Int? = none,
+  stops: List<Stop> = [],  // One for each shop.
+  trips: List<Trip> = List.filled(vans, Trip {}),
+}
+
+pub type Step =
+  | plan
+  | produce(Int)
+  | set_price(Int)
+  | change_shop(place: Int, van: Int, standing: Packs)
+  | load(van: Int, packs: Int)
+  | unload(van: Int)
+  | drop(van: Int, place: Int, packs: Packs)
+  | collect(van: Int, place: Int, packs: Packs, ran_out_at: TimeOfDay?)
+  | lose(van: Int, packs: Int)
+  | withdraw_oldest(van: Int)
+  | check_in(van: Int, packs: Int)
+  | reopen(van: Int)
+
+pub type Answer =
+  | done
+  | not_found
+  | already_loaded
+  | wrong_load
+  | not_loaded
+  | under_way
+  | no_drop
+  | more_than_dropped
+  | awaiting_returns
+  | checked_in
+
+fn hour(number: Int) -> TimeOfDay { TimeOfDay.from_ms_since_midnight(number * 1h.ms()) }
+
+// Each shop has its own, so that using another's would show.
+pub fn hours_at(place: Int) -> Hours { Hours { opens: hour(5 + place), closes: hour(21 - place) } }
+
+// ## Taking a step
+
+pub fn Factory.apply(edit self, step: Step) -> Answer {
+  match step {
+    :plan => @plan()
+    :produce(packs) => @produce(packs)
+    :set_price(pesos) => {
+      @terms = Terms { ..@terms, price: Pesos.units(100 * pesos) }
+      :done
+    }
+    :change_shop(place, van, standing) => {
+      @shops[place].van = van
+      @shops[place].standing = standing
+      :done
+    }
+    :load(van, packs) => @load(van, packs)
+    :unload(van) => @unload(van)
+    :drop(van, place, packs) => @refusal_at(van, place) else @drop(place, packs)
+    :collect(van, place, packs, at) => @refusal_at(van, place) else @collect(place, packs, at)
+    :lose(van, packs) => @refusal_on(van) else @lose(van, packs)
+    :withdraw_oldest(van) => @refusal_on(van) else @withdraw_oldest(van)
+    :check_in(van, packs) => @check_in(van, packs)
+    :reopen(van) => @reopen(van)
+  }
+}
+
+fn Factory.route(self, van: Int) -> List<Stop> { @stops.filter(stop => stop.van == van) }
+pub fn Factory.packs_on(self, van: Int) -> Int { @route(van).sum(stop => Int(stop.planned)) }
+fn Factory.supply(self) -> Int { @produced else (@batches * @planned_under.packs_per_batch) }
+
+fn Factory.on_vans(self) -> Int {
+  @stops.filter(stop => @trips[stop.van].is_loaded).sum(stop => Int(stop.planned))
+}
+
+fn Factory.needs(self, at: [Int]) -> List<Need> {
+  at.map(place => Need {
+    standing: @stops[place].standing,
+    forecast: demand.forecast(@shops[place].past, [], @shops[place].first_guess),
+  })
+}
+
+fn Factory.waiting(self) -> List<Int> {
+  List.filled_by(places, place => place).filter(place => not @trips[@stops[place].van].is_loaded)
+}
+
+fn Factory.divide(edit self) {
+  waiting = @waiting()
+  deliveries = division.divide(@needs(waiting), @supply() - @on_vans())
+  for at, place in waiting { @stops[place].planned = deliveries[at] }
+}
+
+fn Factory.plan(edit self) -> Answer {
+  if @trips.any(trip => trip.is_loaded) { return :already_loaded }
+  @planned_under = @terms
+  @stops = @shops.map(shop => Stop { van: shop.van, standing: shop.standing })
+  @batches = baking.batches_for(@needs(@waiting()), @terms)
+  @divide()
+  :done
+}
+
+fn Factory.produce(edit self, packs: Int) -> Answer {
+  if packs < @on_vans() { return :already_loaded }
+  @produced = packs
+  @divide()
+  :done
+}
+
+fn Factory.load(edit self, van: Int, packs: Int) -> Answer {
+  if @route(van).is_empty() { return :not_found }
+  if packs != @packs_on(van) { return :wrong_load }
+  @trips[van].is_loaded = true
+  :done
+}
+
+fn Factory.unload(edit self, van: Int) -> Answer {
+  if @refusal_on(van) is some(refusal) {
+    return if refusal == :not_loaded { :done } else { refusal }
+  }
+
+  if not @trips[van].losses.is_empty() or @route(van).any(stop => (stop.dropped else 0) > 0) {
+    return :under_way
+  }
+
+  @trips[van] = Trip {}
+  for edit stop in @stops {
+    if stop.van == van { stop = Stop { van, standing: stop.standing } }
+  }
+
+  @divide()
+  :done
+}
+
+// Why nothing can be recorded on this van's trip.
+fn Factory.refusal_on(self, van: Int) -> Answer? {
+  if @route(van).is_empty() { return :not_found }
+  if not @trips[van].is_loaded { return :not_loaded }
+  if @trips[van].counted is none { none } else { :checked_in }
+}
+
+fn Factory.refusal_at(self, van: Int, place: Int) -> Answer? {
+  if @refusal_on(van) is some(refusal) { return refusal }
+  if @stops[place].van == van { none } else { :not_found }
+}
+
+fn Factory.drop(edit self, place: Int, packs: Packs) -> Answer {
+  edit stop = @stops[place]
+  if stop.dropped != packs {
+    stop = Stop { ..stop, dropped: packs, returned: none, ran_out_at: none }
+  }
+
+  :done
+}
+
+fn Factory.collect(edit self, place: Int, packs: Packs, ran_out_at: TimeOfDay?) -> Answer {
+  edit stop = @stops[place]
+  if packs > (stop.dropped else return :no_drop) { return :more_than_dropped }
+  stop = Stop { ..stop, returned: packs, ran_out_at }
+  :done
+}
+
+fn Factory.lose(edit self, van: Int, packs: Int) -> Answer {
+  @trips[van].losses.push(packs)
+  :done
+}
+
+fn Factory.withdraw_oldest(edit self, van: Int) -> Answer {
+  if @trips[van].losses.is_empty() { return :not_found }
+  _ = @trips[van].losses.remove(0)
+  :done
+}
+
+fn Factory.check_in(edit self, van: Int, packs: Int) -> Answer {
+  if @trips[van].counted == packs { return :done }
+  if @refusal_on(van) is some(refusal) { return refusal }
+  if @route(van).any(stop => (stop.dropped else 0) > 0 and stop.returned is none) {
+    return :awaiting_returns
+  }
+
+  @trips[van].counted = packs
+  :done
+}
+
+fn Factory.reopen(edit self, van: Int) -> Answer {
+  if @route(van).is_empty() { return :not_found }
+  @trips[van].counted = none
+  :done
+}
+
+// ## What the routes show
+
+// A van has no sheet if it has no shops, and no settlement until it's loaded.
+pub data View { plan: PlanView, sheets: List<Sheet?>, settlements: List<Settlement?> }
+pub data PlanView is Json { batches: Int, packs: Int, spare: Int, standing_short: Int }
+pub data Sheet is Json { packs: Int, is_loaded: Bool, stops: List<Line> }
+
+pub data Line {
+  shop_id: Int,
+  standing: Int,
+  planned: Int,
+  dropped: Packs?,
+  returned: Packs?,
+  ran_out_at: TimeOfDay?,
+}
+
+pub data Settlement is Json {
+  is_final: Bool,
+  load: Int,
+  sales: Int,
+  returns: Int,
+  losses: Int,
+  gap: Int,
+  stale: Int,
+  amount_due: Pesos,
+  gap_value: Pesos,
+  awaiting_returns: List<Int>,
+  not_visited: List<Int>,
+  declared_losses: List<Loss>,
+}
+
+pub data Loss { packs: Int }
+
+pub fn Factory.view(self) -> View {
+  plan = PlanView {
+    batches: @batches,
+    packs: @supply(),
+    spare: @supply() - @stops.sum(stop => Int(stop.planned)),
+    standing_short: @stops.sum(stop => max(stop.standing - stop.planned, 0)),
+  }
+
+  sheets = List.filled_by(vans, van => @sheet(van))
+  View { plan, sheets, settlements: List.filled_by(vans, van => @settlement(van)) }
+}
+
+// The first shop that's added gets the id 1.
+fn Factory.sheet(self, van: Int) -> Sheet? {
+  var stops = List<Line>()
+  for place, stop in @stops {
+    Stop { van: _, standing, planned, dropped, returned, ran_out_at } = stop
+    if stop.van != van { continue }
+    stops.push(Line { shop_id: place + 1, standing, planned, dropped, returned, ran_out_at })
+  }
+
+  if stops.is_empty() { return none }
+  Sheet { packs: @packs_on(van), is_loaded: @trips[van].is_loaded, stops }
+}
+
+fn Factory.settlement(self, van: Int) -> Settlement? {
+  (trip, sheet) = (@trips[van], try @sheet(van))
+  if not trip.is_loaded { return none }
+
+  (collected, open) = (
+    sheet.stops.filter(line => line.returned is not none),
+    sheet.stops.filter(line => line.returned is none),
+  )
+  stale = collected.sum(line => Int(line.returned else 0))
+  sales = collected.sum(line => Int(line.dropped else 0)) - stale
+  returns = trip.counted else stale
+  gap = sheet.packs - sales - returns - trip.losses.sum()
+  Settlement {
+    is_final: trip.counted is not none,
+    load: sheet.packs,
+    sales,
+    returns,
+    losses: trip.losses.sum(),
+    gap,
+    stale,
+    amount_due: @planned_under.price * sales,
+    gap_value: @planned_under.price * gap,
+    awaiting_returns: open.filter(line => (line.dropped else 0) > 0).map(line => line.shop_id),
+    not_visited: open
+      .filter(line => line.dropped is none and line.planned > 0)
+      .map(line => line.shop_id),
+    declared_losses: trip.losses.map(packs => Loss { packs }),
+  }
+}
+
+// The day as it counts toward later forecasts, if it does.
+pub fn Stop.as_day(self, place: Int) -> Day? {
+  if (@dropped else @planned) == 0 { return demand.observe(0, 0, none, hours_at(place)) }
+  demand.observe(try @dropped, try @returned, @ran_out_at, hours_at(place))
+}
+
+// ## Drawing a day
+
+pub const morning_steps = 12
+pub const later_steps = 20
+
+// Its shops have no past yet, and nothing is planned.
+pub fn draw_factory(edit rng: Rng) -> Factory {
+  (packs_per_batch, max_batches) = (1 + rng.below(8), 3 + rng.below(20))
+  terms = Terms { price: 22, cost: 14, stale_value: 2, packs_per_batch, max_batches }
+  shops = List.filled_by(places, place => Shop {
+    van: place % vans,
+    standing: rng.below(2) * rng.below(9),
+    first_guess: rng.below(12),
+  })
+
+  Factory { terms, shops, planned_under: terms }
+}
+
+// A drop, and what came back from it. Half of the shops sell out, at any hour or at none.
+pub fn draw_visit(edit rng: Rng, van: Int, place: Int) -> List<Step> {
+  dropped = rng.below(13)
+  returned = rng.below(2) * rng.below(dropped + 1)
+  ran_out_at: TimeOfDay? = if returned == 0 and rng.below(4) > 0 {
+    hour(rng.below(24))
+  } else {
+    none
+  }
+
+  [:drop(van, place, dropped), :collect(van, place, returned, ran_out_at)]
+}
+
+// The lead's and the loaders' work. Most counts leave too few packs for the vans that are waiting.
+pub fn Factory.draw_morning_step(self, edit rng: Rng) -> Step {
+  van = rng.below(vans)
+  match rng.below(16) {
+    0..=4 => :produce(max(@on_vans() - 1, 0) + rng.below(8 * @waiting().size + 2))
+    5..=8 => :load(van, @packs_on(van))
+    9 => :load(van, rng.below(12))
+    10..=11 => :unload(van)
+    12..=13 => :plan
+    14 => :change_shop(rng.below(places), van, rng.below(9))
+    else => :set_price(15 + rng.below(30))
+  }
+}
+
+// Mostly what a driver would do next, but also steps that are out of order or at the wrong shop.
+pub fn Factory.draw_later_steps(self, edit rng: Rng) -> List<Step> {
+  place = rng.below(places)
+  van = if rng.below(10) > 0 { @stops[place].van } else { rng.below(vans) }
+  match rng.below(16) {
+    0..=4 => [Step.load(van, @packs_on(van))] + draw_visit(edit rng, van, place)
+    5 => [:drop(van, place, rng.below(13))]
+    6 => [:collect(van, place, rng.below(6), none)]
+    7..=8 => [:lose(van, 1 + rng.below(4))]
+    9 => [:withdraw_oldest(van)]
+    10..=11 => [:check_in(van, rng.below(6))]
+    12 => [:reopen(van)]
+    else => [@draw_morning_step(edit rng)]
+  }
+}
+
+// Otherwise a change to the draws could leave the server's test with little but refusals.
+test "drawn days often divide a shortage around a loaded van, and reach a final settlement" {
+  var shortages = 0, settled = 0, answers = Set<Answer>()
+  for seed in 0..50 {
+    var rng = random.new(seed)
+    var model = draw_factory(edit rng)
+    _ = model.apply(:plan)
+    for _ in 0..morning_steps {
+      step = model.draw_morning_step(edit rng)
+      answer = model.apply(step)
+      answers.add(answer)
+      is_short =
+        model.waiting().any(place => model.stops[place].planned < model.stops[place].standing)
+      if step is :produce(_) and answer == :done and model.on_vans() > 0 and is_short {
+        shortages += 1
+      }
+    }
+
+    for _ in 0..later_steps {
+      for step in model.draw_later_steps(edit rng) { answers.add(model.apply(step)) }
+    }
+
+    settled += model.view().settlements
+      .count(shown => shown is some(day) and day.is_final and day.sales > 0)
+  }
+
+  expect shortages >= 15 and settled >= 15
+  expect Answer.all.all(answer => answers.has(answer))
+}
