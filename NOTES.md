@@ -2,6 +2,7 @@
 
 ## Open questions
 
+- **Should late packs be held for a van that was loaded short?** Here they aren't. Say 12 packs come out, and Beto loads them for standing orders of 20. Then 18 more come out, and Ana's shop, which has no standing order, gets all 18. Rules 2 and 6 pull apart there, since Beto's sheet can't change, and holding 8 packs back would leave them to go stale if he has left. Rule 2's exception is read as covering a loaded van's own shops. The plan still shows `standing_short`, and if the lead unloads Beto before Ana loads, his orders are filled first.
 - **Should a sold-out day that's over twelve weeks old raise the number that stands in for the first guess?** Here it doesn't, since only the latest day with returns counts. Say a shop's third Monday with returns sold 5, on the next it sold out of 25, and then it shut for three months. It's sent 5 when it reopens, just as if that last Monday had no record. Had it returned one of the 25, it would be sent 24. Rule 1 is read as allowing that, because the sold-out day lowered nothing.
 
 ## Rules that must always hold

@@ -656,6 +656,18 @@ test "a shortage leaves a loaded van alone, until it's unloaded" {
   })
 }
 
+test "a van that's loaded short gets none of a late batch, until it's unloaded" {
+  with_server(() => {
+    (ana, beto) = two_routes()
+    _ = [produce(12), beto.load(12)]
+    expect produce(30).int_at("standing_short") == 8
+    expect ana.planned() == [18] and beto.planned() == [9, 3]
+
+    expect lead().delete(beto.path("load")).status() == 204
+    expect ana.planned() == [6] and beto.planned() == [15, 9]
+  })
+}
+
 test "vans that load while a shortage is reported never take more than was made" {
   with_server(() => {
     (ana, beto) = two_routes()
