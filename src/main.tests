@@ -8,7 +8,7 @@ import time
 import server/access_test { Customer }
 import server/db { Schema }
 import server/request_search
-import server/scenarios { Reply, TestClient, anonymous, as_user, move_clock }
+import server/scenarios { Reply, TestClient, anonymous, as_user, move_clock, wait }
 import server/test_db
 import ./demand { Day, certain }
 import ./factory { Answer, Factory, Step, View }
@@ -242,7 +242,18 @@ test "tomorrow's van can't be loaded until midnight at the factory" {
   })
 }
 
-test "when a van is loaded as the plan is replaced, only one of the two happens" {
+// How many milliseconds late a racing request is sent, up to about as long as one takes. With these
+// as its input, a test gets a new order of tasks in each run, and not just a few in all.
+type Delay = Int where 0 <= it <= 80
+
+fn after<T>(delay: Delay, send: fn() -> T) -> T {
+  wait(Duration.from_ms(delay))
+  send()
+}
+
+test "when a van is loaded as the plan is replaced, only one of the two happens" (
+  delays: [Delay; 2],
+) {
   with_server(() => {
     set_terms()
     ana = add_driver("ana")
@@ -250,7 +261,10 @@ test "when a van is loaded as the plan is replaced, only one of the two happens"
     _ = plan()
     change_shop(shop, `{"first_guess":30}`)
 
-    (loaded, planned) = simulate(only: [], () => tasks.all(() => ana.load(20), () => plan()))
+    (loaded, planned) = simulate(only: [], () => {
+      tasks.all(() => after(delays[0], () => ana.load(20)), () => after(delays[1], () => plan()))
+    })
+
     outcome = (loaded.status(), planned.status(), ana.sheet().int_at("packs"))
     expect outcome == (204, 409, 20) or outcome == (409, 200, 30)
   })
@@ -668,11 +682,17 @@ test "a van that's loaded short gets none of a late batch, until it's unloaded" 
   })
 }
 
-test "vans that load while a shortage is reported never take more than was made" {
+test "vans that load while a shortage is reported never take more than was made" (
+  delays: [Delay; 3],
+) {
   with_server(() => {
     (ana, beto) = two_routes()
     (by_ana, by_beto, shortage) = simulate(only: [], () => {
-      tasks.all(() => ana.load(20), () => beto.load(30), () => produce(35))
+      tasks.all(
+        () => after(delays[0], () => ana.load(20)),
+        () => after(delays[1], () => beto.load(30)),
+        () => after(delays[2], () => produce(35)),
+      )
     })
 
     sheets = (ana.sheet().int_at("packs"), beto.sheet().int_at("packs"))
@@ -808,12 +828,18 @@ test "nothing changes a final settlement, until a lead reopens it" {
   })
 }
 
-test "what's recorded during a check-in is either in the settlement or refused" {
+test "what's recorded during a check-in is either in the settlement or refused" (
+  delays: [Delay; 3],
+) {
   with_server(() => {
     (ana, first, _) = set_off()
     _ = [ana.drop(first, 20), ana.collect(first, 8)]
     (lost, collected, settled) = simulate(only: [], () => {
-      tasks.all(() => ana.lose(2), () => ana.collect(first, 5), () => ana.check_in(15))
+      tasks.all(
+        () => after(delays[0], () => ana.lose(2)),
+        () => after(delays[1], () => ana.collect(first, 5)),
+        () => after(delays[2], () => ana.check_in(15)),
+      )
     })
 
     expect settled.body == ana.settlement().body
