@@ -398,3 +398,46 @@ test "drawn days often divide a shortage around a loaded van, and reach a final 
   expect shortages >= 15 and settled >= 15
   expect Answer.all.all(answer => answers.has(answer))
 }
+
+// ## Races
+
+// Up to three steps that would each change something if it came first. Most are about one van, so
+// that they get in each other's way.
+pub fn Factory.draw_race(self, edit rng: Rng) -> List<Step> {
+  place = rng.below(places)
+  (van, other) = (@stops[place].van, rng.below(vans))
+  var steps: List<Step> = [
+    :plan,
+    :produce(@on_vans() + rng.below(20)),
+    :load(van, @packs_on(van)),
+    :load(other, @packs_on(other)),
+    :unload(van),
+    :drop(van, place, 1 + rng.below(12)),
+    :collect(van, place, rng.below(2), none),
+    :lose(van, 1 + rng.below(4)),
+    :withdraw_oldest(van),
+    :check_in(van, rng.below(6)),
+    :reopen(van),
+  ]
+
+  rng.shuffle(edit steps)
+  steps.filter(step => @is_changed_by(step)).first_items(3)
+}
+
+fn Factory.is_changed_by(self, step: Step) -> Bool {
+  var changed = copy self
+  changed.apply(step) == :done and changed != self
+}
+
+// The model after the steps, if taking them one at a time in some order gets the same answers and
+// ends with the same view.
+pub fn Factory.explain(self, answered: [(Step, Answer)], shown: View) -> Factory? {
+  if answered.is_empty() and @view() == shown { return self }
+  for first, (step, answer) in answered {
+    var next = copy self, rest = copy answered
+    _ = rest.remove(first)
+    if next.apply(step) == answer and next.explain(rest, shown) is some(last) { return last }
+  }
+
+  none
+}

@@ -1007,6 +1007,27 @@ test "a day of shortages, loads, visits and check-ins agrees with a plain model"
   })
 }
 
+test "requests that race act as if they came one at a time" (seed: u64) {
+  set_time_limit(5m)
+  with_server(() => {
+    var rng = random.new(seed)
+    var model = factory.draw_factory(edit rng)
+    fleet = open_factory(model)
+
+    // The shop's change gives planning again something to do.
+    for step in [Step.plan, :change_shop(0, 1, 9)] { expect fleet.send(step) == model.apply(step) }
+    simulate(only: [], () => {
+      for _ in 0..8 {
+        racers = model.draw_race(edit rng).map(step => (step, rng.below(30)))
+        answered =
+          tasks.map(racers, ((step, delay)) => (step, after(delay, () => fleet.send(step))))
+        shown = fleet.view()
+        model = model.explain(answered, shown) else panic("no order explains {answered}")
+      }
+    })
+  })
+}
+
 // ## The database's own rules
 
 // Why the database refused the statement, or none if it was committed.
