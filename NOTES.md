@@ -24,6 +24,7 @@
 - When even the standing orders can't be filled, they're all cut in proportion, to within a pack.
 - If production falls short after a van is loaded, that van keeps its load, even if a standing order on another route then goes short. If it hasn't left, the lead can unload it, and everything is divided again.
 - Stale packs count against the day they were dropped. If they're only collected the next morning, that day's settlement stays open until then.
+- A loss's id is random, so that it says nothing of other drivers' losses. A settlement lists them oldest first.
 - A settlement shows a gap and declared losses, and charges neither. The amount due is for sales alone.
 - Any day from 1900 on can be planned, so paper records can be entered through the usual routes. A van can't be loaded before its day begins at the factory.
 - A day can't be planned again once a van is loaded. Until then, planning again takes up new terms and shops, and keeps any production that was reported.

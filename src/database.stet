@@ -187,5 +187,13 @@ pub Migrations is db.Schema {
       "old.counted is null or new.counted is null or new.counted = old.counted",
     ),
     db_rules.on_update("price_is_final", "plan", "new.price = old.price"),
+    // A loss's id is random from here on, so the counter that gave it only says which came first.
+    db.step(
+      "add_loss_order",
+      """
+        alter table loss add entered bigint;
+        alter table loss alter entered set default nextval('loss_id_seq')
+        """,
+    ),
   ]
 }

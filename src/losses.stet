@@ -1,4 +1,5 @@
 // Packs that a driver declares as lost on the way, such as those that were crushed or got wet.
+import clock
 import error
 import json { Json }
 import sql { Row }
@@ -23,9 +24,14 @@ type Reason = Text where not it.is_blank() and it.char_count() <= 200
 
 pub data Loss is Json, Row { id: Id<access.Losses>, packs: Lost, reason: Text }
 
+// Oldest first. A loss from before ids were random has only its id to go by.
 pub fn declared(on: OnTrip, edit tx: Tx) -> List<Loss> {
-  tx.all<Loss>("select * from {access.losses(on)} order by id")
+  tx.all<Loss>("select * from {access.losses(on)} order by coalesce(entered, id)")
 }
+
+// Ids from a counter would tell a driver how many losses the others had declared. These have
+// fifteen digits, which any reader of JSON keeps exact.
+fn new_id() -> Int { 100_000_000_000_000 + clock.random_id(900_000_000_000_000) }
 
 data NewLoss is Json { packs: Lost, reason: Reason }
 
@@ -36,8 +42,8 @@ fn declare_loss(on: OnTrip, edit tx: Tx, new: NewLoss) -> Created<Added> {
   }
 
   Created(row.required(tx.execute_one<Added>("""
-    insert into {access.losses(on)} (day, driver_id, packs, reason)
-    values ({on.day}, {on.driver_id}, {new.packs}, {new.reason}) returning *
+    insert into {access.losses(on)} (id, day, driver_id, packs, reason)
+    values ({new_id()}, {on.day}, {on.driver_id}, {new.packs}, {new.reason}) returning *
     """)))
 }
 

@@ -10,6 +10,7 @@ import server/db { Schema }
 import server/request_search
 import server/scenarios { Reply, TestClient, anonymous, as_user, move_clock, wait }
 import server/test_db
+import server/two_worlds
 import ./demand { Day, certain }
 import ./factory { Answer, Factory, Step, View }
 import ./baking
@@ -1131,6 +1132,22 @@ test "the rules on sheets and loads can be added to a database that's in use" {
   })
 }
 
+test "losses from before their ids were random keep those ids, and stay first" {
+  old_losses: Sql = """
+    update trip set counted = null;
+    insert into loss (day, driver_id, packs, reason)
+      values ('2027-03-01', 2, 1, 'wet'), ('2027-03-01', 2, 2, 'torn')
+    """
+  test_db.run(main, database.Migrations.steps[..18], inserts: [day_in_progress, old_losses], () => {
+    ana = Driver { id: 2, client: lead() }
+    for packs in 3..=8 { _ = ana.lose(packs) }
+    expect lead().delete(ana.path("losses/2")).status() == 204
+
+    shown = json.decode<factory.Settlement>(ana.settlement().body)
+    expect shown.declared_losses.map(loss => loss.packs) == [1, 3, 4, 5, 6, 7, 8]
+  })
+}
+
 // ## Every route
 
 // Each driver gets a day of their own, since a day can't be planned again once a van is loaded.
@@ -1170,6 +1187,53 @@ fn set_up_driver(name: Str) -> Customer {
 test "each route keeps drivers apart, and out of the lead's work" {
   set_time_limit(5m)
   access_test.run(with_server, set_up_driver)
+}
+
+// Searching these would take minutes. The test above shows that a driver is refused the lead's, and
+// the scene below sends the rest itself. A route that's added later is searched.
+const known_writes: [Str] = [
+  "POST /accounts",
+  "POST /accounts/:id/token",
+  "DELETE /accounts/:id/token",
+  "PUT /terms",
+  "POST /shops",
+  "PATCH /shops/:id",
+  "PUT /days/:day/plan",
+  "PUT /days/:day/production",
+  "PUT /days/:day/drivers/:driver_id/load",
+  "DELETE /days/:day/drivers/:driver_id/load",
+  "PUT /days/:day/drivers/:driver_id/drops/:shop_id",
+  "PUT /days/:day/drivers/:driver_id/returns/:shop_id",
+  "POST /days/:day/drivers/:driver_id/losses",
+  "DELETE /days/:day/drivers/:driver_id/losses/:id",
+  "PUT /days/:day/drivers/:driver_id/check-in",
+  "DELETE /days/:day/drivers/:driver_id/check-in",
+]
+
+test "a driver can't tell what another has loaded, dropped, collected, lost or settled" {
+  set_time_limit(5m)
+  two_worlds.run(with_server, except: known_writes, worlds => {
+    (ana, beto) = two_routes()
+    _ = [beto.load(30), beto.drop(2, 15)]
+    settled = worlds.secretly(owner: ana.client, outsiders: [beto.client], () => {
+      _ = [
+        ana.load(20),
+        ana.drop(1, 18),
+        ana.collect(1, 0, "15:00"),
+        ana.lose(2, "fell in a puddle"),
+      ]
+      ana.check_in(0)
+    })
+
+    // Beto tries each write on his own trip and on Ana's, with her shop and her loss and with his.
+    for trip in [beto, Driver { ..ana, client: beto.client }] {
+      _ = [trip.load(19), trip.load(20), trip.lose(1), trip.withdraw_oldest()]
+      _ = beto.client.delete(trip.path("losses/{settled.int_at("declared_losses.0.id")}"))
+      for shop in [1, 2] {
+        _ = [trip.collect(shop, 19), trip.drop(shop, 5), trip.collect(shop, 3)]
+      }
+    }
+  })
 }
 
 test "no run of requests breaks a rule of the database or gets a 500" (seed: request_search.Seed) {
