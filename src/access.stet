@@ -50,6 +50,11 @@ pub OnTrip is verbs.Caller<Text> {
   checks = ["driver of the trip, or lead"]
 
   fn admit(take by: MaybeStaff<Text>, given: TripPath, edit _tx: verbs.NoDatabase) -> OnTrip {
+    claim succeeds == ((old by).staff is not none or (old by).caller.id == "{given.driver_id}")
+    claim if succeeds {
+      result.day == given.day and result.driver_id == given.driver_id
+    }
+
     if by.staff is none and by.caller.id != "{given.driver_id}" { fail error.forbidden() }
     OnTrip { day: given.day, driver_id: given.driver_id }
   }
