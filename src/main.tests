@@ -1159,6 +1159,9 @@ fn set_up_driver(name: Str) -> Customer {
     shop_body("Super {name}", driver.id, 1).trim_suffix("}") + `,"closed_on":["monday","tuesday"]}`
   change_shop(lead().post("/shops", other).int_at("id"), `{"closed_on":["sunday","monday"]}`)
 
+  // No van is loaded on this one, so a search can still plan it again.
+  _ = plan(days_before_monday(-driver.id))
+
   day = days_before_monday(driver.id)
   _ = [plan(day), lead().put("/days/{day}/production", packs_body(20))]
   _ = driver.load(driver.sheet(day).int_at("packs"), day)
