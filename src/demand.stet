@@ -57,10 +57,6 @@ fn missed_sales(sold: Packs, ran_out_at: TimeOfDay, hours: Hours) -> Packs {
 
   stocked = ran_out_at.ms_since_midnight() - hours.opens.ms_since_midnight()
   empty = hours.closes.ms_since_midnight() - ran_out_at.ms_since_midnight()
-  prove if stocked > 0 and empty > 0 {
-    sold * (stocked + empty) / stocked == sold + sold * empty / stocked
-  }
-
   if empty <= 0 { 0 } else if empty >= stocked { sold } else { sold * empty / stocked }
 }
 
@@ -191,8 +187,6 @@ pub proof fn selling_out_never_lowers(
 
   guess = guess_for(earlier + later, older_sales, first_guess)
   prove guess_for(earlier + [sold_out] + later, older_sales, first_guess) == guess
-  prove guess + (earlier + later) == guess + earlier + later
-  prove guess + (earlier + [sold_out] + later) == guess + earlier + [sold_out] + later
   rule_never_lowers(guess + earlier, sold_out, later, pack)
 }
 
@@ -275,9 +269,6 @@ proof fn rule_never_lowers(earlier: [Day], sold_out: Day, later: [Day], pack: In
   (days, more) = (earlier + later, earlier + [sold_out] + later)
   if 0 < pack <= furthest_reach(days) {
     rule_never_lowers(earlier, sold_out, later, pack - 1)
-    prove every day in days { more.has(day) }
-    prove furthest_reach(more) >= furthest_reach(days)
-    prove if days.any(day => day.sold >= pack - 1) { more.any(day => day.sold >= pack - 1) }
 
     (chance, more_chance) = (chance_by_rule(days, pack - 1), chance_by_rule(more, pack - 1))
     wanted = days.count(day => day.reach >= pack)

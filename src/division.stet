@@ -88,8 +88,8 @@ fn cutoff(needs: [Need], supply: Supply) -> Int {
 
   var short = 1, filled = standing_rank + 1
   while filled - short > 1 {
-    invariant 1 <= short < filled <= standing_rank + 1
-    invariant total_from(needs, filled) <= supply < total_from(needs, short)
+    // There's enough for the packs from one rank up, and too little for those from the other.
+    invariant 1 <= short < filled and total_from(needs, filled) <= supply < total_from(needs, short)
 
     middle = (short + filled) / 2
     if total_from(needs, middle) <= supply { filled = middle } else { short = middle }

@@ -41,7 +41,5 @@ proof fn change_does_not_pay(terms: Terms, chance: Int, more_sales: Int, more_pa
 
   claim more_sales * margin <= more_packs * loss
 
-  prove more_sales * margin <= chance * more_packs * margin
   prove (chance >= terms.break_even()) == (chance * margin > loss)
-  prove more_packs * (chance * margin - loss) <= 0
 }

@@ -59,7 +59,6 @@ pub proof fn more_gains_little(
   claim sales(needs, others) <= sales(needs, divide(needs, supply)) + (least - 1) * (more - supply)
 
   rank = cutoff(needs, supply)
-  if rank >= least { total_falls(needs, least, rank) }
   prove min(rank, certain) == rank and rank <= least - 1
   prove rank * (more - supply) <= (least - 1) * (more - supply)
   cut_sells_most(needs, supply, divide(needs, supply), rank, others, more)
@@ -80,27 +79,10 @@ pub proof fn fewer_loses_much(
   (cut, rank) = (divide(needs, supply), cutoff(needs, supply))
   if rank < least {
     prove every i, need in needs { need.packs_from(least) <= cut[i] }
-    none_to_spare(needs.size, needs, cut, least)
     prove is_cut_at(needs, supply, cut, least)
   }
 
   cut_sells_most(needs, supply, cut, max(rank, least), others, fewer)
-}
-
-proof fn total_falls(needs: [Need], rank: Int, higher: Int) {
-  require 1 <= rank <= higher <= standing_rank + 1
-  claim total_from(needs, higher) <= total_from(needs, rank)
-}
-
-proof fn none_to_spare(shops: Int, needs: [Need], deliveries: [Packs], rank: Int) {
-  require 1 <= rank <= certain and 0 <= shops <= needs.size == deliveries.size
-  require every i, need in needs { need.packs_from(rank) <= deliveries[i] }
-  claim deliveries[..shops].sum() >= total_from(needs[..shops], rank)
-  claim if deliveries[..shops].sum() == total_from(needs[..shops], rank) {
-    every i in 0..shops { deliveries[i] == needs[i].packs_from(rank) }
-  }
-
-  if shops > 0 { none_to_spare(shops - 1, needs, deliveries, rank) }
 }
 
 // ## Sharing out tied packs
