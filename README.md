@@ -75,26 +75,32 @@ Every route but `GET /healthz` needs a bearer token. TRIP stands for `/days/:day
 
 ## What's proved, and what's only tested
 
-These are proved of the four modules above, for every input:
+These are proved of the four modules above, for every input. A proof stops at its function, so it doesn't cover which rows are fetched for it, or how its answer is saved and shown.
 
-- A sold-out day reaches what a whole day at the same pace would sell, but at least one pack more than it sold, and otherwise at most twice as many, within the limit of 1,000. Running out sooner never reaches less. No day reaches less than it sold.
+- A sold-out day reaches what a whole day at the same pace would sell, up to twice what it sold. It always reaches at least one more pack, short of the limit of 1,000. Running out sooner never reaches less, and no day reaches less than it sold.
 - Adding a sold-out day anywhere in a shop's last twelve weeks never lowers the chance of any pack. A pack that has sold in those weeks is taken as certain, unless one of their days with returns sold fewer.
 - Once a forecast is given three days with returns, recent or older, the first guess changes the chance of no pack, and a pack beyond the reach of the shop's own record has no chance.
-- A division never hands out more packs than it's given, and holds none back that a shop has a chance of selling. It fills every standing order if there are enough packs, and otherwise cuts them all in proportion, to within a pack, and gives nobody extra. No extra pack would be likelier to sell at another shop, and no other way of handing out the packs is expected to sell more, counting standing orders as certain sales.
+- A division never hands out more packs than it's given, and holds none back that a shop has a chance of selling. It fills every standing order if there are enough packs. Otherwise it cuts them all in proportion, to within a pack, and gives nobody extra.
+- No extra pack would be likelier to sell at another shop, and no other way of handing out the packs is expected to sell more.
 - The batch count is within the factory's limit. Unless it's at that limit, it covers the standing orders and is less than a batch away from the packs that are wanted. The break-even chance is exact.
-- By the forecasts, no other count within that limit is expected to earn more, however its packs are handed out, unless it shorts standing orders that the factory could fill.
+- No other count within that limit is expected to earn more, however its packs are handed out, unless it shorts standing orders that the factory could fill.
 - A settlement's load equals its sales, returns, losses and gap, and each of those is worked out exactly from the records that it's given. The amount due is the price times the sales.
 
-The database checks these at each commit, and rolls back a change that would break one:
+"Expected" there goes by the forecasts, with a standing order counted as a certain sale. Nothing proves that a forecast matches what a shop will really sell.
+
+It's also proved that the check on a driver's routes (src/access.stet) lets in that driver and any lead, and nobody else.
+
+These aren't proved, but the database checks them at each commit, and rolls back a change that would break one:
 
 - A day's sheets add up to no more than was made, or than its batches hold until production is reported.
-- A signed load equals its sheet's total, and no stop's packs on that sheet are changed.
-- A final settlement's count, drops, returns and price aren't updated, and it neither gains nor loses a loss.
+- A signed load equals its sheet's total, and the amounts on that sheet aren't updated.
+- A final settlement's count, drops, returns and price aren't updated, and its losses don't change.
 
 These are only tested:
 
-- That the right rows reach those modules and their answers are saved and shown, including which twelve days count, and finding the older days with returns. An old day that drops out can lower an estimate.
+- That the right rows reach those modules and their answers are saved and shown. Drawn days with three vans, shortages around loaded ones, times of running out, losses and check-ins are compared with a plain model (src/factory.tests) after each request. That's also what shows that standing orders come first among the vans that are still waiting.
+- Which twelve days count, and finding the older days with returns. An old day that drops out can lower an estimate.
 - That shops whose extra packs tie share in proportion, and that deliveries find a simulated shop's demand. Nothing has been tried on a real factory's records.
-- That a loaded sheet and a final settlement don't change, even when requests race.
-- That a driver reaches only their own trips.
+- That requests which race act as if they came one at a time, so a loaded sheet and a final settlement don't change. A thorough run tries each race in about 200 orders, on one copy of the server.
+- That a token signs in the right person, that a driver reaches only their own trips, and that nothing they're sent about a day shows what another has recorded on it. Their sheet does depend on what other vans have loaded, once a shortage is divided.
 - The largest day, of 5,000 shops that each want 1,000 packs and have two years of Mondays. Planning it takes about a second.
