@@ -12,6 +12,8 @@ It needs an empty database on Postgres 14 or later, and makes its own tables.
 
 It listens on 127.0.0.1:8080, unless you set `HOST` and `PORT`. `TIME_ZONE` is the factory's, and is America/Mexico_City by default. Any number of copies can share the database.
 
+The first start that adds the rules on sheets and loads reads every stored stop, which took 22 s for 3.6 million. With a record that large, stop the older copies first, since a migration gives up if it keeps their writes waiting.
+
 ## A day
 
     api() { curl -s -X "$1" "127.0.0.1:8080$2" -H "Authorization: Bearer $ADMIN_TOKEN" ${3:+--json "$3"}; echo; }
