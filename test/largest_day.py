@@ -4,58 +4,15 @@
 That's 5,000 shops of up to 1,000 packs, each with two years of Mondays. One driver has most of
 them, and the other drivers all work at once.
 """
-import json
-import os
-import subprocess
-import time
-import urllib.error
-import urllib.request
 from concurrent.futures import ThreadPoolExecutor
 
-ADMIN = "a long token for this script"
+from api import add_driver, call, running_server, sql, timed
+
 DAY = "2024-06-03"
 SHOPS = 5000
 WEEKS = 104
-FEW_SECONDS = 10  # This leaves room for a slow machine.
 SMALL_ROUTES = 16
 SHOPS_PER_SMALL_ROUTE = 10
-opener = urllib.request.build_opener(urllib.request.ProxyHandler({}))
-
-
-def call(method, path, body=None, token=ADMIN, status=200):
-    headers = {"Authorization": f"Bearer {token}", "Content-Type": "application/json"}
-    data = None if body is None else json.dumps(body).encode()
-    request = urllib.request.Request(os.environ["URL"] + path, data, headers, method=method)
-    try:
-        reply = opener.open(request, timeout=60)
-    except urllib.error.HTTPError as refusal:
-        reply = refusal
-    text = reply.read()
-    assert reply.status == status, (method, path, reply.status, text)
-    return json.loads(text) if text else None
-
-
-def timed(method, path, body=None):
-    start = time.monotonic()
-    reply = call(method, path, body)
-    seconds = time.monotonic() - start
-    print(f"{method} {path}: {seconds:.2f} s")
-    assert seconds < FEW_SECONDS, (method, path, seconds)
-    return reply
-
-
-def wait_until_up():
-    for _ in range(300):
-        try:
-            return call("GET", "/me")
-        except OSError:
-            time.sleep(0.1)
-    raise TimeoutError("the server didn't start")
-
-
-def add_driver(name):
-    driver = call("POST", "/accounts", {"name": name, "role": "driver"}, status=201)["id"]
-    return driver, call("POST", f"/accounts/{driver}/token", status=201)["token"]
 
 
 def add_shops_with_history(big, first_small):
@@ -63,7 +20,7 @@ def add_shops_with_history(big, first_small):
 
     One shop in forty has always sold out, so it has no day with returns to be found.
     """
-    statements = f"""
+    sql(f"""
         insert into shop (name, driver_id, position, opens, closes, first_guess, monday, tuesday,
             wednesday, thursday, friday, saturday, sunday, closed_on, is_active)
           select repeat('ñ', 100),
@@ -81,11 +38,7 @@ def add_shops_with_history(big, first_small):
           select day, id, {big}, 0, opens, closes, 0, 1000, 1000,
             (id + extract(doy from day)::int) % 5 * (id % 40)
           from plan, shop;
-        """
-    subprocess.run(
-        ["psql", "-Xq", "-v", "ON_ERROR_STOP=1", os.environ["DATABASE_URL"], "-c", statements],
-        check=True,
-    )
+        """)
 
 
 def work_the_route(driver, token):
@@ -140,10 +93,5 @@ def run_the_day():
     assert settled["gap_value"] == settled["gap"] * terms["price"]
 
 
-server = subprocess.Popen([os.environ["PROGRAM"]], env={**os.environ, "ADMIN_TOKEN": ADMIN})
-try:
-    wait_until_up()
+with running_server():
     run_the_day()
-finally:
-    server.terminate()
-    server.wait()
