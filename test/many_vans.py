@@ -1,0 +1,79 @@
+#!/usr/bin/env python3
+"""Runs a day of 5,000 shops on many vans through the built program.
+
+Postgres plans a statement by the statistics that it last gathered, and with a long record those are
+days or weeks old. So it takes the day that's being worked to have one trip and one stop.
+"""
+import threading
+from concurrent.futures import ThreadPoolExecutor
+
+from api import call, running_server, sql
+
+SHOPS = 5000
+LAST_WEEK, DAY, TOMORROW = "2024-05-27", "2024-06-03", "2024-06-04"
+FIRST_DRIVER = 2
+
+
+def open_factory(vans):
+    """Shares the shops among the vans, with one past day that's all that the statistics know of."""
+    terms = {"price": 22, "cost": 14, "stale_value": 2, "packs_per_batch": 100, "max_batches": 5000}
+    call("PUT", "/terms", terms)
+    sql(f"""
+        alter table trip set (autovacuum_enabled = false);
+        alter table stop set (autovacuum_enabled = false);
+        insert into account (name, role) select 'driver', 'driver' from generate_series(1, {vans});
+        insert into shop (name, driver_id, position, opens, closes, first_guess, monday, tuesday,
+            wednesday, thursday, friday, saturday, sunday, closed_on, is_active)
+          select 'shop', {FIRST_DRIVER} + n % {vans}, n, '07:00', '19:00', 30, n % 3 * 5,
+            0, 0, 0, 0, 0, 0, '{{}}', true
+          from generate_series(0, {SHOPS - 1}) n;
+        insert into plan (day, price, cost, stale_value, packs_per_batch, max_batches,
+            packs_wanted, batches)
+          values ('{LAST_WEEK}', 22, 14, 2, 100, 5000, {30 * SHOPS}, 5000);
+        insert into trip (day, driver_id, loaded)
+          select '{LAST_WEEK}', driver_id, 30 * count(*) from shop group by driver_id;
+        insert into stop (day, shop_id, driver_id, position, opens, closes, standing, planned,
+            dropped, returned)
+          select '{LAST_WEEK}', id, driver_id, position, opens, closes, monday, 30, 30, id % 4
+          from shop;
+        analyze account, shop, plan, trip, stop;
+        """)
+
+
+def load(driver):
+    """Returns the trip's path and its first shop."""
+    trip = f"/days/{DAY}/drivers/{driver}"
+    sheet = call("GET", f"{trip}/sheet")
+    call("PUT", f"{trip}/load", {"packs": sheet["packs"]}, status=204)
+    return trip, sheet["stops"][0]["shop_id"]
+
+
+def keep_recording(trip, shop, is_done):
+    packs = 0
+    while not is_done.wait(0.1):
+        packs = packs % 30 + 1
+        call("PUT", f"{trip}/drops/{shop}", {"packs": packs}, status=204)
+
+
+def lead_works_while_drivers_record():
+    """Each drop can make the lead's transaction start again, so a slow one would never finish."""
+    open_factory(vans=1000)
+    call("PUT", f"/days/{DAY}/plan")
+    under_way = [load(FIRST_DRIVER + van) for van in range(8)]
+    is_done = threading.Event()
+    with ThreadPoolExecutor(len(under_way)) as pool:
+        drivers = [pool.submit(keep_recording, *van, is_done) for van in under_way]
+        try:
+            for packs in [60_000, 90_000]:
+                short = call("PUT", f"/days/{DAY}/production", {"packs": packs})
+                assert sum(load["packs"] for load in short["loads"]) == packs
+                assert short["standing_short"] == 0
+                assert len(call("PUT", f"/days/{TOMORROW}/plan")["loads"]) == 1000
+        finally:
+            is_done.set()
+    for driver in drivers:
+        driver.result()
+
+
+with running_server():
+    lead_works_while_drivers_record()
