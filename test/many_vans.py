@@ -5,6 +5,7 @@ Postgres plans a statement by the statistics that it last gathered, and with a l
 days or weeks old. So it takes the day that's being worked to have one trip and one stop.
 """
 import threading
+import time
 from concurrent.futures import ThreadPoolExecutor
 
 from api import call, running_server, sql
@@ -12,6 +13,7 @@ from api import call, running_server, sql
 SHOPS = 5000
 LAST_WEEK, DAY, TOMORROW = "2024-05-27", "2024-06-03", "2024-06-04"
 FIRST_DRIVER = 2
+MOST_ROWS_PER_SHOP = 500  # For all of a day's requests together.
 
 
 def open_factory(vans):
@@ -74,6 +76,52 @@ def lead_works_while_drivers_record():
     for driver in drivers:
         driver.result()
 
+
+def send_each_of_a_days_requests(vans):
+    open_factory(vans)
+    day = f"/days/{DAY}"
+    for method in ["PUT", "PUT", "GET"]:
+        assert len(call(method, f"{day}/plan")["loads"]) == vans
+    call("PUT", f"{day}/production", {"packs": 60_000})
+    trip, _ = load(FIRST_DRIVER)
+    call("DELETE", f"{trip}/load", status=204)
+    trip, shop = load(FIRST_DRIVER)
+    call("PUT", f"{day}/production", {"packs": 90_000})
+    call("PUT", f"{trip}/drops/{shop}", {"packs": 5}, status=204)
+    call("PUT", f"{trip}/returns/{shop}", {"packs": 1}, status=204)
+    loss = call("POST", f"{trip}/losses", {"packs": 1, "reason": "crushed"}, status=201)["id"]
+    call("DELETE", f"{trip}/losses/{loss}", status=204)
+    call("GET", f"{trip}/settlement")
+    call("PUT", f"{trip}/check-in", {"packs": 1})
+    call("DELETE", f"{trip}/check-in", status=204)
+    call("GET", f"/shops/{shop}/forecast/{DAY}")
+
+
+def rows_read():
+    """Unlike a time, this is the same on any machine. A connection reports its count as it ends."""
+    others = """
+        select count(*) from pg_stat_activity
+        where datname = current_database() and usename = user and pid <> pg_backend_pid()
+        """
+    while sql(others) != "0":
+        time.sleep(0.1)
+    return int(sql("""
+        select (select sum(seq_tup_read) from pg_stat_user_tables)
+          + (select sum(idx_tup_read) from pg_stat_user_indexes)
+        """))
+
+
+def work_is_in_proportion_to_the_shops(vans):
+    with running_server():
+        send_each_of_a_days_requests(vans)
+    per_shop = rows_read() // SHOPS
+    print(f"{vans} vans: {per_shop} rows read for each shop")
+    assert 0 < per_shop <= MOST_ROWS_PER_SHOP, (vans, per_shop)
+
+
+for fleet in [1, 200, SHOPS]:
+    work_is_in_proportion_to_the_shops(fleet)
+    sql("set client_min_messages = warning; drop schema public cascade; create schema public")
 
 with running_server():
     lead_works_while_drivers_record()
