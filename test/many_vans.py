@@ -119,7 +119,7 @@ def work_is_in_proportion_to_the_shops(vans):
     assert 0 < per_shop <= MOST_ROWS_PER_SHOP, (vans, per_shop)
 
 
-for fleet in [1, 200, SHOPS]:
+for fleet in [1, 1000, SHOPS]:
     work_is_in_proportion_to_the_shops(fleet)
     sql("set client_min_messages = warning; drop schema public cascade; create schema public")
 
