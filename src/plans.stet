@@ -50,7 +50,7 @@ data Stop is Row {
 
 // Replaces any plan that the day already has, until the first van is loaded.
 fn make_plan(lead: Staff<Text>, edit tx: Tx, day: Workday) -> Summary {
-  if loads_on(lead, edit tx, day).any(load => load.is_loaded) {
+  if not loaded_vans(lead, edit tx, day).is_empty() {
     fail error.conflict("a van is already loaded", code: "already_loaded")
   }
 
@@ -117,22 +117,22 @@ fn record_production(lead: Staff<Text>, edit tx: Tx, day: Workday, made: Product
   show_plan(lead, edit tx, day)
 }
 
-data Waiting is Row { stop: Stop, first_guess: Packs }
+data StopWithGuess is Row { stop: Stop, first_guess: Packs }
 
 // Loaded vans keep what they have. The rest is divided among the other vans' shops.
 pub fn divide_again(lead: Staff<Text>, edit tx: Tx, day: Workday) {
   plan = error.found(find_plan(lead, edit tx, day))
-  gone = loads_on(lead, edit tx, day).filter(load => load.is_loaded).sum(load => load.packs)
+  loaded = loaded_vans(lead, edit tx, day)
+  gone = loaded.values().sum()
   left = Supply.of(plan.supply() - gone)
     else fail error.conflict("{gone} packs are already on vans", code: "already_loaded")
 
-  waiting = tx.all<Waiting>("""
+  stops = tx.all<StopWithGuess>("""
     select stop.*, shop.first_guess
-    from {access.all_stops(lead)}
-      join {access.all_trips(lead)} using (day, driver_id)
-      join {access.shops(lead)} on shop.id = shop_id
-    where day = {day} and loaded is null order by shop_id
+    from {access.all_stops(lead)} join {access.shops(lead)} on shop.id = shop_id
+    where day = {day} order by shop_id
     """)
+  waiting = stops.filter(row => not loaded.has(row.stop.driver_id))
   past = history.before(lead, edit tx, day, waiting.map(row => row.stop.shop_id))
   needs = waiting.map(row => Need {
     standing: row.stop.standing,
@@ -160,15 +160,32 @@ data Summary is Json {
   loads: List<Load>,
 }
 
-data Load is Json, Row { driver_id: Int, packs: Int, standing_short: Int, is_loaded: Bool }
+data Load is Json { driver_id: Int, packs: Int, standing_short: Int, is_loaded: Bool }
+data SheetTotals is Row { driver_id: Int, packs: Int, standing_short: Int }
 
 fn loads_on(lead: Staff<Text>, edit tx: Tx, day: Date) -> List<Load> {
-  tx.all<Load>("""
-    select driver_id, sum(planned) as packs, sum(greatest(standing - planned, 0)) as standing_short,
-      loaded is not null as is_loaded
-    from {access.all_stops(lead)} join {access.all_trips(lead)} using (day, driver_id)
-    where day = {day} group by driver_id, loaded order by driver_id
+  loaded = loaded_vans(lead, edit tx, day)
+  sheets = tx.all<SheetTotals>("""
+    select driver_id, sum(planned) as packs, sum(greatest(standing - planned, 0)) as standing_short
+    from {access.all_stops(lead)} where day = {day} group by driver_id order by driver_id
     """)
+  sheets.map(sheet => Load {
+    driver_id: sheet.driver_id,
+    packs: sheet.packs,
+    standing_short: sheet.standing_short,
+    is_loaded: loaded.has(sheet.driver_id),
+  })
+}
+
+data LoadedVan is Row { driver_id: Int, loaded: Int }
+
+// The packs that each driver has signed for. Don't join a day's trips to its stops in SQL. Postgres
+// has no statistics on a new day, expects one of each, and reads all of the stops for every trip.
+fn loaded_vans(lead: Staff<Text>, edit tx: Tx, day: Date) -> Map<Int, Int> {
+  vans = tx.all<LoadedVan>("""
+    select driver_id, loaded from {access.all_trips(lead)} where day = {day} and loaded is not null
+    """)
+  Map.of(vans, van => (van.driver_id, van.loaded))
 }
 
 fn find_plan(lead: Staff<Text>, edit tx: Tx, day: Date) -> Plan? {
