@@ -7,6 +7,7 @@ days or weeks old. So it takes the day that's being worked to have one trip and 
 import threading
 import time
 from concurrent.futures import ThreadPoolExecutor
+from contextlib import contextmanager
 
 from api import call, running_server, sql
 
@@ -16,7 +17,7 @@ FIRST_DRIVER = 2
 MOST_ROWS_PER_SHOP = 500  # For all of a day's requests together.
 
 
-def open_factory(vans):
+def open_factory(vans, shops=SHOPS):
     """Shares the shops among the vans, with one past day that's all that the statistics know of."""
     terms = {"price": 22, "cost": 14, "stale_value": 2, "packs_per_batch": 100, "max_batches": 5000}
     call("PUT", "/terms", terms)
@@ -28,10 +29,10 @@ def open_factory(vans):
             wednesday, thursday, friday, saturday, sunday, closed_on, is_active)
           select 'shop', {FIRST_DRIVER} + n % {vans}, n, '07:00', '19:00', 30, n % 3 * 5,
             0, 0, 0, 0, 0, 0, '{{}}', true
-          from generate_series(0, {SHOPS - 1}) n;
+          from generate_series(0, {shops - 1}) n;
         insert into plan (day, price, cost, stale_value, packs_per_batch, max_batches,
             packs_wanted, batches)
-          values ('{LAST_WEEK}', 22, 14, 2, 100, 5000, {30 * SHOPS}, 5000);
+          values ('{LAST_WEEK}', 22, 14, 2, 100, 5000, {30 * shops}, 5000);
         insert into trip (day, driver_id, loaded)
           select '{LAST_WEEK}', driver_id, 30 * count(*) from shop group by driver_id;
         insert into stop (day, shop_id, driver_id, position, opens, closes, standing, planned,
@@ -57,24 +58,42 @@ def keep_recording(trip, shop, is_done):
         call("PUT", f"{trip}/drops/{shop}", {"packs": packs}, status=204)
 
 
-def lead_works_while_drivers_record():
-    """Each drop can make the lead's transaction start again, so a slow one would never finish."""
-    open_factory(vans=1000)
+@contextmanager
+def drivers_recording():
+    """Each drop can make the lead's transaction start again, so a slow one might never finish."""
     call("PUT", f"/days/{DAY}/plan")
     under_way = [load(FIRST_DRIVER + van) for van in range(8)]
     is_done = threading.Event()
     with ThreadPoolExecutor(len(under_way)) as pool:
         drivers = [pool.submit(keep_recording, *van, is_done) for van in under_way]
         try:
-            for packs in [60_000, 90_000]:
-                short = call("PUT", f"/days/{DAY}/production", {"packs": packs})
-                assert sum(load["packs"] for load in short["loads"]) == packs
-                assert short["standing_short"] == 0
-                assert len(call("PUT", f"/days/{TOMORROW}/plan")["loads"]) == 1000
+            yield
         finally:
             is_done.set()
     for driver in drivers:
         driver.result()
+
+
+def lead_works_while_drivers_record():
+    open_factory(vans=1000)
+    with drivers_recording():
+        for packs in [60_000, 90_000]:
+            short = call("PUT", f"/days/{DAY}/production", {"packs": packs})
+            assert sum(load["packs"] for load in short["loads"]) == packs
+            assert short["standing_short"] == 0
+            assert len(call("PUT", f"/days/{TOMORROW}/plan")["loads"]) == 1000
+
+
+def slow_division_gets_its_turn():
+    """A sleep makes a small day take as long as the largest can, on any machine."""
+    open_factory(vans=500, shops=1000)
+    sql("""
+        create function dawdle() returns trigger language plpgsql
+          as 'begin perform pg_sleep(2.5); return null; end';
+        create trigger dawdle after update on plan execute function dawdle()
+        """)
+    with drivers_recording():
+        assert call("PUT", f"/days/{DAY}/production", {"packs": 500})["packs"] == 500
 
 
 def send_each_of_a_days_requests(vans):
@@ -119,9 +138,15 @@ def work_is_in_proportion_to_the_shops(vans):
     assert 0 < per_shop <= MOST_ROWS_PER_SHOP, (vans, per_shop)
 
 
-for fleet in [1, 1000, SHOPS]:
-    work_is_in_proportion_to_the_shops(fleet)
+def empty_database():
     sql("set client_min_messages = warning; drop schema public cascade; create schema public")
 
-with running_server():
-    lead_works_while_drivers_record()
+
+for fleet in [1, 1000, SHOPS]:
+    work_is_in_proportion_to_the_shops(fleet)
+    empty_database()
+
+for scene in [lead_works_while_drivers_record, slow_division_gets_its_turn]:
+    with running_server():
+        scene()
+    empty_database()
