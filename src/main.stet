@@ -54,6 +54,10 @@ fn main() {
   // Transactions behave as if they ran one at a time, across all copies of the server. So what a
   // handler has checked is still true when it commits.
   var opened = db.open_from_settings(db.all_serializable())
+
+  // A plan that keeps conflicting with the drivers' writes is run alone, but only if it takes less
+  // than this. The largest can take longer than the default of 2 s.
+  opened.max_write_pause = 10s
   opened.migrate<database.Migrations>()
 
   // Up to four cores serve requests. They share what's created above, and the database's
