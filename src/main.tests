@@ -230,6 +230,21 @@ test "a driver signs for just what the sheet says, and then the plan can't be re
   })
 }
 
+test "a sheet keeps the name that a shop had when the day was planned" {
+  with_server(() => {
+    set_terms()
+    ana = add_driver("ana")
+    shop = add_shop(ana, 20, name: "Lupita")
+    _ = plan()
+    expect ana.load(20).status() == 204
+
+    change_shop(shop, `{"name":"El Sol"}`)
+    expect ana.sheet().text_at("stops.0.name") == "Lupita"
+    _ = plan(tuesday)
+    expect ana.sheet(tuesday).text_at("stops.0.name") == "El Sol"
+  })
+}
+
 test "tomorrow's van can't be loaded until midnight at the factory" {
   with_server(() => {
     set_terms()
