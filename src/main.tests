@@ -844,6 +844,29 @@ test "nothing changes a final settlement, until a lead reopens it" {
   })
 }
 
+test "no change to a shop or the terms shows on a loaded sheet or a final settlement" (
+  drawn: shops.Details,
+  terms: baking.Terms,
+) {
+  with_server(() => {
+    (ana, first, _) = set_off()
+    _ = [ana.drop(first, 20), ana.collect(first, 0, "13:00"), ana.check_in(10)]
+    before = (ana.sheet().body, ana.settlement().body)
+
+    // Each field is sent alone, since one that clashes with the shop's others is refused.
+    details = shops.Details { ..drawn, driver_id: add_driver("beto").id }
+    fields = json.parse(json.encode(details))
+    for field in fields.root().entries() {
+      _ = lead().patch("/shops/{first}", "\{{json.quote(field.name)}:{field.value.json()}}")
+    }
+
+    expect lead().get("/shops/{first}").int_at("driver_id") == details.driver_id
+    set_terms(json.encode(terms))
+    expect produce(40).status() == 200
+    expect (ana.sheet().body, ana.settlement().body) == before
+  })
+}
+
 test "what's recorded during a check-in is either in the settlement or refused" (
   delays: [Delay; 3],
 ) {
