@@ -28,7 +28,7 @@
 - A settlement shows a gap and declared losses, and charges neither. The amount due is for sales alone.
 - Any day from 1900 on can be planned, so paper records can be entered through the usual routes. A van can't be loaded before its day begins at the factory.
 - A day can't be planned again once a van is loaded. Until then, planning again takes up new terms and shops, and keeps any production that was reported.
-- A plan keeps the terms, and each shop's driver, hours and standing order, as they were when it was made. A sheet shows a shop's current name, even once it's loaded.
+- A plan keeps the terms, and each shop's name, driver, place on the route, hours and standing order, as they were when it was made.
 - A shop's driver may be any account, even a lead's. Revoking a token doesn't reassign that driver's shops, and a lead can record a trip for its driver.
 - A shop opens and closes within one calendar day, and can't have a standing order on a weekday when it's closed.
 - A van can only be unloaded if it has no drops and no losses.

@@ -12,6 +12,7 @@ import server/tables
 import server/verbs
 import ./baking { PackPrice }
 import ./calendar { Workday }
+import ./trips
 
 // ## Callers
 
@@ -91,13 +92,6 @@ Shops is tables.Shared { name = "shop" }
 
 pub fn shops(_: Staff<Text>) -> sql.Writable<Shops, sql.Everyone> { Shops.rows() }
 
-pub data ShopName is Row { id: Int, name: Text }
-
-// A load sheet needs its shops' names, even if one has since moved to another driver.
-pub fn shop_names(on: OnTrip) -> sql.Rows<ShopName> {
-  "select id, name from {Shops.rows()} where id in (select shop_id from {stops(on)})"
-}
-
 pub type Plans {}
 Plans is tables.Shared { name = "plan" }
 
@@ -134,6 +128,19 @@ pub fn all_stops(_: Staff<Text>) -> sql.Writable<Stops, sql.Everyone> { Stops.ro
 
 pub fn stops(on: OnTrip) -> sql.Writable<Stops, sql.Everyone> {
   Stops.rows().where("day = {on.day} and driver_id = {on.driver_id}")
+}
+
+pub data SheetLine is Row { stop: trips.Stop, position: Int }
+
+// A trip's stops, each with a name. Only one from before stops kept their own needs its shop's.
+pub fn sheet_lines(on: OnTrip) -> sql.Rows<SheetLine> {
+  """
+    select shop_id, position, planned, standing, dropped, returned, ran_out_at,
+      coalesce(name, (
+        select coalesce(shop.former_name, shop.name) from {Shops.rows()}
+        where shop.id = stop.shop_id)) as name
+    from {stops(on)}
+    """
 }
 
 pub type Losses {}

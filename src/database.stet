@@ -195,5 +195,12 @@ pub Migrations is db.Schema {
         alter table loss alter entered set default nextval('loss_id_seq')
         """,
     ),
+    // A stop keeps its shop's name from here on. Earlier stops are too many to fill in, and those
+    // that are settled can't be updated, so each shop keeps the name that they showed.
+    db.step("add_stop_name", "alter table stop add name text"),
+    db.step(
+      "add_shop_former_name",
+      "alter table shop add former_name text; update shop set former_name = name",
+    ),
   ]
 }

@@ -1170,6 +1170,15 @@ test "the rules on sheets and loads can be added to a database that's in use" {
   })
 }
 
+test "a sheet from before stops kept a name goes on showing the one that it did" {
+  test_db.run(main, database.Migrations.steps[..18], inserts: [day_in_progress], () => {
+    for shop in [1, 2] { change_shop(shop, `{"name":"La Nueva"}`) }
+    expect produce(34).status() == 200
+    expect lead().get("/days/{monday}/drivers/2/sheet").text_at("stops.0.name") == "Lupita"
+    expect lead().get("/days/{monday}/drivers/3/sheet").text_at("stops.0.name") == "El Sol"
+  })
+}
+
 test "losses from before their ids were random keep those ids, and stay first" {
   old_losses: Sql = """
     update trip set counted = null;

@@ -85,7 +85,7 @@ fn add_shop(lead: Staff<Text>, edit tx: Tx, details: Details) -> Created<Added> 
   Created(Added { id })
 }
 
-// A plan that's already made keeps the shop's old driver, hours and standing order.
+// A plan that's already made keeps the shop's old name, driver, hours and standing order.
 fn change_shop(lead: Staff<Text>, edit tx: Tx, id: Int, patch: http.Patch<Details>) {
   shop = error.found(tx.find<Shop>(access.shops(lead), id))
   details = patch.applied_to(shop.details.value)

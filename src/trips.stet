@@ -62,11 +62,7 @@ Stop is Json { writes_null = true }
 
 // In the order of the route.
 pub fn stops(on: OnTrip, edit tx: Tx) -> List<Stop> {
-  tx.all<Stop>("""
-    select stop.*, shop.name
-    from {access.stops(on)} join {access.shop_names(on)} shop on shop.id = shop_id
-    order by position, shop_id
-    """)
+  tx.all<Stop>("select * from {access.sheet_lines(on)} line order by position, shop_id")
 }
 
 fn show_sheet(on: OnTrip, edit tx: Tx) -> Sheet {
