@@ -95,7 +95,7 @@ It's also proved that the check on a driver's routes (src/access.stet) lets in t
 These aren't proved, but the database checks them at each commit, and rolls back a change that would break one:
 
 - A day's sheets add up to no more than was made, or than its batches hold until production is reported.
-- A signed load equals its sheet's total, and the amounts on that sheet aren't updated.
+- A signed load equals its sheet's total, and the packs planned on that sheet aren't updated. Nor is any stop's shop, name, place on the route, hours or standing order.
 - A final settlement's count, drops, returns and price aren't updated, and its losses don't change.
 
 These are only tested:

@@ -202,5 +202,14 @@ pub Migrations is db.Schema {
       "add_shop_former_name",
       "alter table shop add former_name text; update shop set former_name = name",
     ),
+    db_rules.on_update(
+      "stop_keeps_its_details",
+      "stop",
+      """
+        new.shop_id = old.shop_id and new.name is not distinct from old.name
+          and new.position = old.position and new.opens = old.opens and new.closes = old.closes
+          and new.standing = old.standing
+        """,
+    ),
   ]
 }

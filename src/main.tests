@@ -1104,6 +1104,21 @@ test "the database itself keeps a loaded sheet and a final settlement as they ar
   })
 }
 
+test "the database itself keeps what a stop copied from its shop" {
+  with_server(() => {
+    (ana, _, _) = set_off()
+    other = add_shop(ana, 5)
+    rule = "stop_keeps_its_details"
+    expect_to_break(rule, "update stop set shop_id = {other} where planned = 20")
+    expect_to_break(rule, "update stop set name = 'El Sol'")
+    expect_to_break(rule, "update stop set name = null")
+    expect_to_break(rule, "update stop set position = 1")
+    expect_to_break(rule, "update stop set opens = '08:00'")
+    expect_to_break(rule, "update stop set closes = '18:00'")
+    expect_to_break(rule, "update stop set standing = 1")
+  })
+}
+
 test "the database itself keeps the count and the price of a final settlement" {
   with_server(() => {
     (ana, _, _) = set_off()
