@@ -69,6 +69,14 @@ test "a driver whose token is revoked is shut out" {
   })
 }
 
+test "a lead isn't told that the admin's token was revoked or replaced, since it's a setting" {
+  with_server(() => {
+    expect lead().delete("/accounts/1/token").status() == 409
+    expect lead().post("/accounts/1/token", "").text_at("code") == "admin_account"
+    expect lead().get("/me").int_at("id") == 1
+  })
+}
+
 // ## Terms
 
 // A sale earns 8 and a stale pack loses 12, so a pack needs better than a 60% chance.
