@@ -77,6 +77,43 @@ test "a lead isn't told that the admin's token was revoked or replaced, since it
   })
 }
 
+// The admin, a driver and another lead.
+type AccountId = Int where 1 <= it <= 3
+data TokenChange { account: AccountId, is_replaced: Bool }
+data Issued { account: Int, token: Text, is_live: Bool = true }
+
+test "a token works until a lead is told that it has ended, and never after" (
+  changes: [TokenChange; 6],
+) {
+  with_server(() => {
+    for body in [`{"name":"ana","role":"driver"}`, `{"name":"luz","role":"lead"}`] {
+      expect lead().post("/accounts", body).status() == 201
+    }
+
+    var issued: List<Issued> = [Issued { account: 1, token: admin_token }]
+    for change in changes {
+      path = "/accounts/{change.account}/token"
+      reply = if change.is_replaced { lead().post(path, "") } else { lead().delete(path) }
+      if reply.status() < 300 {
+        for edit earlier in issued {
+          if earlier.account == change.account { earlier.is_live = false }
+        }
+
+        if change.is_replaced {
+          issued.push(Issued { account: change.account, token: reply.text_at("token") })
+        }
+      } else {
+        expect change.account == 1
+      }
+
+      for held in issued {
+        me = with_token("holder", held.token).get("/me")
+        expect if held.is_live { me.int_at("id") == held.account } else { me.status() == 401 }
+      }
+    }
+  })
+}
+
 // ## Terms
 
 // A sale earns 8 and a stale pack loses 12, so a pack needs better than a 60% chance.
