@@ -51,7 +51,7 @@ Every route but `GET /healthz` needs a bearer token. TRIP stands for `/days/:day
 |-|-|-|
 | Anyone signed in | `GET /me` | Gives their `id`, `name` and `role` |
 | Lead | `GET`, `POST /accounts` | A `role` is `driver` or `lead` |
-| Lead | `POST`, `DELETE /accounts/:id/token` | Replaces or revokes a token |
+| Lead | `POST`, `DELETE /accounts/:id/token` | Replaces or revokes a token. Account 1 is refused, since its only token is `ADMIN_TOKEN` |
 | Lead | `GET`, `PUT /terms` | Prices are per pack. `stale_value` is what a stale one still fetches |
 | Lead | `GET`, `POST /shops`; `GET`, `PATCH /shops/:id` | A shop also has a `position` on its route, and `is_active` |
 | Lead | `GET /shops/:id/forecast/:day` | Its past days on that weekday, and the chance of selling each successive pack |

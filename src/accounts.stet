@@ -1,4 +1,5 @@
 // A production lead adds the accounts of drivers and other leads, and hands out their tokens.
+import error
 import json { Json }
 import sql { Row }
 import server/auth
@@ -43,6 +44,7 @@ fn add_account(lead: Staff<Text>, edit tx: Tx, new: NewAccount) -> Created<Added
 
 // The account's last token stops working.
 fn replace_token(lead: Staff<Text>, edit tx: Tx, id: Int) -> http.Response {
+  check_not_admin(id)
   token = auth.new_token()
   tx.must_change("update {access.all_accounts(lead)} set token_hash = {token.hash} where id = {id}")
   http.json_with_token(201, "token", token)
@@ -50,5 +52,13 @@ fn replace_token(lead: Staff<Text>, edit tx: Tx, id: Int) -> http.Response {
 
 // For someone who has left. The account stays, since their settlements refer to it.
 fn revoke_token(lead: Staff<Text>, edit tx: Tx, id: Int) {
+  check_not_admin(id)
   tx.must_change("update {access.all_accounts(lead)} set token_hash = null where id = {id}")
+}
+
+// No request can end the admin's token, and a second one would go unnoticed.
+fn check_not_admin(id: Int) {
+  if id == access.admin_id {
+    fail error.conflict("the admin's token is the setting ADMIN_TOKEN", code: "admin_account")
+  }
 }

@@ -211,5 +211,13 @@ pub Migrations is db.Schema {
           and new.standing = old.standing
         """,
     ),
+    db.step(
+      "admin_has_no_stored_token",
+      """
+        update account set token_hash = null where id = 1;
+        alter table account
+          add constraint admin_has_no_stored_token check (id <> 1 or token_hash is null)
+        """,
+    ),
   ]
 }

@@ -1239,6 +1239,15 @@ test "a sheet from before stops kept a name goes on showing the one that it did"
   })
 }
 
+test "a second token that was once stored for the admin is ended, and can't come back" {
+  store_one: Sql = "update account set token_hash = sha256('a second token')"
+  test_db.run(main, database.Migrations.steps[..18], inserts: [store_one], () => {
+    expect test_db.rows("select id from account where token_hash is not null").is_empty()
+    expect with_token("leaver", "a second token").get("/me").status() == 401
+    expect_to_break("admin_has_no_stored_token", "update account set token_hash = sha256('more')")
+  })
+}
+
 test "losses from before their ids were random keep those ids, and stay first" {
   old_losses: Sql = """
     update trip set counted = null;
