@@ -20,6 +20,12 @@ test "shops that are equally sure to sell share a shortage" {
   expect divide([shop(0, [20, 20, 20]), shop(0, [40, 40, 40])], 30) == [10, 20]
 }
 
+test "shops tie by their chances, whatever records those came from" {
+  // Each has sold 43 on half of its days, and never anything between 3 and that.
+  shops = [shop(0, [1, 2, 3, 43, 43, 43]), shop(0, [3, 3, 3, 43, 43, 43])]
+  expect divide(shops, 46) == [23, 23]
+}
+
 test "packs that no shop would sell stay at the factory" {
   expect divide([shop(7, [5, 5, 5]), shop(0, [1, 2, 3])], 100) == [7, 3]
   expect divide([], 100).is_empty()
