@@ -58,10 +58,34 @@ test "with no sold-out day, a pack's chance is the share of days that sold it" (
   if sales.size < 3 { return }
   estimated = forecast(sales.map(sold => left_over(sold)), [], 50)
   for pack in 1..=31 {
-    share = certain * sales.count(sold => sold >= pack) / sales.size
+    expect estimated.chance_of(pack) == certain * sales.count(sold => sold >= pack) / sales.size
+  }
+}
 
-    // Each pack's step rounds down by less than a millionth.
-    expect share - pack < estimated.chance_of(pack) <= share
+data DrawnDay { sold: Few, missed: Few? }
+
+// So shops whose chances are equal as fractions tie, however different their records are.
+test "a chance is its exact fraction, rounded down just once" (drawn: [DrawnDay; 6]) {
+  days = drawn.map(day => Day {
+    sold: day.sold,
+    reach: day.sold + (day.missed else 0),
+    is_sold_out: day.missed is not none,
+  })
+
+  (best, furthest) =
+    (days.map(day => day.sold).max() else 0, days.map(day => day.reach).max() else 0)
+  estimated = estimate(days)
+  var above = 1, below = 1
+  for pack in 1..=furthest {
+    ended = days.count(day => not day.is_sold_out and day.sold == pack - 1)
+    if ended > 0 {
+      went_on = days.count(day => day.reach >= pack)
+      above *= went_on
+      below *= went_on + ended
+    }
+
+    (unfaded, span) = if pack > best { (furthest + 1 - pack, furthest - best) } else { (1, 1) }
+    expect estimated.chance_of(pack) == certain * above * unfaded / (below * span)
   }
 }
 
