@@ -106,6 +106,15 @@ pub fn forecast(days: [Day], older_sales: [Packs], first_guess: Packs) -> Foreca
   estimate(with_guess)
 }
 
+// Each pack's chance is worked out from the one before, so it's carried in much finer units.
+// Otherwise rounding would add up, and shops with the same chance wouldn't tie.
+const fine_per_millionth = 100_000_000
+const fine_certain = certain * fine_per_millionth
+type FineChance = Int where 0 <= it <= fine_certain
+
+// A pack is scaled twice at most, and each time loses less than one fine unit.
+const most_rounded_off = 2 * max_packs
+
 fn estimate(days: [Day]) -> Forecast {
   claim every pack in 1..max_packs + 1 { result.chance_of(pack) == chance_by_rule(days, pack) }
 
@@ -116,9 +125,9 @@ fn estimate(days: [Day]) -> Forecast {
     furthest = max(furthest, day.reach)
   }
 
-  var chances = List<Chance>(), chance: Chance = certain
+  var chances = List<Chance>(), chance: FineChance = fine_certain
   for pack in 1..furthest + 1 {
-    invariant chances.size == pack - 1 and chance == chance_by_rule(days, pack - 1)
+    invariant chances.size == pack - 1 and chance == fine_by_rule(days, pack - 1)
     invariant every i in 0..chances.size { chances[i] == chance_by_rule(days, i + 1) }
 
     // Of the days that got as far as the pack before, this share went on to want this one.
@@ -130,13 +139,13 @@ fn estimate(days: [Day]) -> Forecast {
     // fades in a straight line. That one pack is spared, so that a shop that keeps selling out is
     // sent more however thin the margin is.
     if not days.any(day => day.sold >= pack - 1) { chance = scale(chance, furthest + 1 - pack, 1) }
-    chances.push(chance)
+    chances.push((chance + most_rounded_off) / fine_per_millionth)
   }
 
   Forecast { chances }
 }
 
-fn scale(chance: Chance, kept: Size, lost: Size) -> Chance {
+fn scale(chance: FineChance, kept: Size, lost: Size) -> FineChance {
   require kept > 0
 
   chance * kept / (kept + lost)
@@ -243,13 +252,17 @@ spec fn scaled(chance: Int, kept: Int, lost: Int) -> Int {
 }
 
 spec fn chance_by_rule(days: [Day], pack: Int) -> Int {
+  (fine_by_rule(days, pack) + most_rounded_off) / fine_per_millionth
+}
+
+spec fn fine_by_rule(days: [Day], pack: Int) -> Int {
   claim result >= 0
 
-  if pack <= 0 { return certain }
+  if pack <= 0 { return fine_certain }
   if pack > furthest_reach(days) { return 0 }
 
   carried = scaled(
-    chance_by_rule(days, pack - 1),
+    fine_by_rule(days, pack - 1),
     days.count(day => day.reach >= pack),
     days.count(day => not day.is_sold_out and day.sold == pack - 1),
   )
@@ -264,13 +277,13 @@ proof fn scaled_grows(chance: Int, kept: Int, more_chance: Int, more_kept: Int, 
 
 proof fn rule_never_lowers(earlier: [Day], sold_out: Day, later: [Day], pack: Int) {
   require sold_out.is_sold_out
-  claim chance_by_rule(earlier + [sold_out] + later, pack) >= chance_by_rule(earlier + later, pack)
+  claim fine_by_rule(earlier + [sold_out] + later, pack) >= fine_by_rule(earlier + later, pack)
 
   (days, more) = (earlier + later, earlier + [sold_out] + later)
   if 0 < pack <= furthest_reach(days) {
     rule_never_lowers(earlier, sold_out, later, pack - 1)
 
-    (chance, more_chance) = (chance_by_rule(days, pack - 1), chance_by_rule(more, pack - 1))
+    (chance, more_chance) = (fine_by_rule(days, pack - 1), fine_by_rule(more, pack - 1))
     wanted = days.count(day => day.reach >= pack)
     more_wanted = more.count(day => day.reach >= pack)
     ended = days.count(day => not day.is_sold_out and day.sold == pack - 1)
@@ -289,7 +302,7 @@ proof fn rule_never_lowers(earlier: [Day], sold_out: Day, later: [Day], pack: In
 proof fn rule_is_certain(days: [Day], pack: Int) {
   require days.any(day => day.sold >= pack)
   require days.all(day => day.is_sold_out or day.sold >= pack)
-  claim chance_by_rule(days, pack) == certain
+  claim fine_by_rule(days, pack) == fine_certain
 
   if pack > 0 { rule_is_certain(days, pack - 1) }
 }
