@@ -1285,6 +1285,8 @@ fn set_up_driver(name: Str) -> Customer {
 
   loss = json.object().put("packs", 1).put("reason", "{name} dropped it").finish()
   _ = driver.client.post(driver.path("losses", day), loss)
+  mistake = driver.client.post(driver.path("losses", day), loss).int_at("id")
+  _ = driver.client.delete(driver.path("losses/{mistake}", day))
   _ = lead().put(driver.path("check-in", day), packs_body(0))
   _ = lead().delete(driver.path("check-in", day))
   Customer {
