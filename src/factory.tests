@@ -218,7 +218,16 @@ fn Factory.reopen(edit self, van: Int) -> Answer {
 
 // A van has no sheet if it has no shops, and no settlement until it's loaded.
 pub data View { plan: PlanView, sheets: List<Sheet?>, settlements: List<Settlement?> }
-pub data PlanView is Json { batches: Int, packs: Int, spare: Int, standing_short: Int }
+
+pub data PlanView is Json {
+  batches: Int,
+  packs: Int,
+  spare: Int,
+  standing_short: Int,
+  loads: List<Load>,
+}
+
+pub data Load { packs: Int, standing_short: Int, is_loaded: Bool }
 pub data Sheet is Json { packs: Int, is_loaded: Bool, stops: List<Line> }
 
 pub data Line {
@@ -248,14 +257,19 @@ pub data Settlement is Json {
 pub data Loss { packs: Int }
 
 pub fn Factory.view(self) -> View {
+  sheets = List.filled_by(vans, van => @sheet(van))
   plan = PlanView {
     batches: @batches,
     packs: @supply(),
     spare: @supply() - @stops.sum(stop => Int(stop.planned)),
     standing_short: @stops.sum(stop => max(stop.standing - stop.planned, 0)),
+    loads: sheets.filter_map(sheet => sheet).map(sheet => Load {
+      packs: sheet.packs,
+      standing_short: sheet.stops.sum(line => max(line.standing - line.planned, 0)),
+      is_loaded: sheet.is_loaded,
+    }),
   }
 
-  sheets = List.filled_by(vans, van => @sheet(van))
   View { plan, sheets, settlements: List.filled_by(vans, van => @settlement(van)) }
 }
 

@@ -61,6 +61,16 @@ test "only a lead hands out tokens, and a new token ends the last one" {
   })
 }
 
+test "another lead can do a lead's work, and act on a driver's trip" {
+  with_server(() => {
+    (ana, first, _) = set_off()
+    id = lead().post("/accounts", `{"name":"luz","role":"lead"}`).int_at("id")
+    luz = with_token("luz", lead().post("/accounts/{id}/token", "").text_at("token"))
+    expect luz.put("/days/{tuesday}/plan", "").status() == 200
+    expect luz.put(ana.path("drops/{first}"), packs_body(5)).status() == 204
+  })
+}
+
 test "a driver whose token is revoked is shut out" {
   with_server(() => {
     ana = add_driver("ana")
@@ -581,6 +591,37 @@ test "a corrected record counts as it now stands, once the day is planned or div
 
     _ = ana.drop(shop, 24, "2026-01-12")  // This clears that day's returns.
     expect wanted_on("2026-06-01") == 60
+  })
+}
+
+// ## Every weekday
+
+const weekdays: [Str] = [
+  "monday", "tuesday", "wednesday", "thursday", "friday", "saturday", "sunday",
+]
+
+test "each weekday has its own standing order, closed shops and older days with returns" {
+  with_server(() => {
+    (ana, shop) = one_shop(first_guess: 45)
+    for at, _ in weekdays {
+      for week in 20..23 { ana.work(shop, 7 * week - at, 30, returned: 1 + at) }
+    }
+
+    for at, weekday in weekdays {
+      day = days_before_monday(-at)
+      expect wanted_on(day) == 29 - at
+
+      order = json.object().put(weekday, 40 + at)
+      change_shop(shop, json.object().object("standing_orders", order).finish())
+      expect wanted_on(day) == 40 + at
+    }
+
+    change_shop(shop, `{"is_active":false}`)
+    other = add_shop(ana, 7)
+    for at, weekday in weekdays {
+      change_shop(other, "\{\"closed_on\":[\"{weekday}\"]}")
+      expect wanted_on(days_before_monday(-at)) == 0
+    }
   })
 }
 
