@@ -2,8 +2,11 @@
 
 ## Open questions
 
-- **Should late packs be held for a van that was loaded short?** Here they aren't. Say 12 packs come out, and Beto loads them for standing orders of 20. Then 18 more come out, and Ana's shop, which has no standing order, gets all 18. Rules 2 and 6 pull apart there, since Beto's sheet can't change, and holding 8 packs back would leave them to go stale if he has left. Rule 2's exception is read as covering a loaded van's own shops. The plan still shows `standing_short`, and if the lead unloads Beto before Ana loads, his orders are filled first.
+- **Should late packs be held for a van that was loaded short?** Here they aren't. Say 12 packs come out, and Beto loads them for standing orders of 20. Then 18 more come out, and Ana's shop, which has no standing order, gets all 18. Rules 2 and 6 pull apart there, since Beto's sheet can't change, and holding 8 packs back would leave them to go stale if he has left. So rule 2 isn't kept there as it's written, and its exception is read as covering a loaded van's own shops. The plan still shows `standing_short`, and if the lead unloads Beto before Ana loads, his orders are filled first.
 - **Should a sold-out day that's over twelve weeks old raise the number that stands in for the first guess?** Here it doesn't, since only the latest day with returns counts. Say a shop's third Monday with returns sold 5, on the next it sold out of 25, and then it shut for three months. It's sent 5 when it reopens, just as if that last Monday had no record. Had it returned one of the 25, it would be sent 24. Rule 1 is read as allowing that, because the sold-out day lowered nothing.
+- **Should signing for a load check each shop's amount?** Here it checks only the total. Say Ana prints a sheet of 20 and 10, and the lead plans again and gets 10 and 20. She can still sign for 30, and isn't told. The alternative is that she sends back a version of the sheet that she read.
+- **Should a time of running out be refused if the shop was shut then?** Here it's accepted. A time before opening counts as the earliest sell-out, so 02:00 typed for 14:00 doubles that day's reach, and one after closing counts as closing time.
+- **Should a signed-in caller's requests be limited?** Here they aren't. Each write with a new `idempotency-key` is kept for a day, so one driver's token could store some gigabytes until a lead revokes it.
 
 ## Rules that must always hold
 
@@ -36,4 +39,6 @@
 - A shop that returns nothing has sold out, at closing time if no time is given. One that was given no packs has sold out at none, so it's tried again later.
 - A missed stop, or a drop with no returns recorded, says nothing about demand.
 - A driver can't be checked in while a drop has no returns recorded. Until they're recorded, its packs are in the gap. A missed stop doesn't hold up a check-in.
+- When a plan or a division keeps conflicting with drivers' writes, those wait while it runs alone, for up to ten seconds. One that takes longer than that can be refused with 503.
+- `GET /healthz` says only that the server is up. It answers 200 while the database is down, and other requests then get 503.
 - The limits are 5,000 active shops, 1,000 packs for a shop in a day, 100 losses on a trip, 10,000 pesos for a pack, 10,000 packs in a batch and 10,000 batches.

@@ -77,7 +77,7 @@ Every route but `GET /healthz` needs a bearer token. TRIP stands for `/days/:day
 
 ## What's proved, and what's only tested
 
-These are proved of the four modules above, for every input. A proof stops at its function, so it doesn't cover which rows are fetched for it, or how its answer is saved and shown.
+These are proved of the four modules above, for every input on which they give an answer. Only the division is proved to always give one. A proof stops at its function, so it doesn't cover which rows are fetched for it, or how its answer is saved and shown.
 
 - A sold-out day reaches what a whole day at the same pace would sell, up to twice what it sold. It always reaches at least one more pack, short of the limit of 1,000. Running out sooner never reaches less, and no day reaches less than it sold.
 - Adding a sold-out day anywhere in a shop's last twelve weeks never lowers the chance of any pack. A pack that has sold in those weeks is taken as certain, unless one of their days with returns sold fewer.
@@ -102,7 +102,10 @@ These are only tested:
 
 - That the right rows reach those modules and their answers are saved and shown. Drawn days with three vans, shortages around loaded ones, times of running out, losses and check-ins are compared with a plain model (src/factory.tests) after each request. That's also what shows that standing orders come first among the vans that are still waiting.
 - Which twelve days count, and finding the older days with returns. An old day that drops out can lower an estimate.
-- That shops whose extra packs tie share in proportion, and that deliveries find a simulated shop's demand. Nothing has been tried on a real factory's records.
+- That each chance is its exact fraction rounded down to a millionth, so shops with equal chances tie, and that those share in proportion.
+- That deliveries find a simulated shop's demand. Nothing has been tried on a real factory's records.
 - That requests which race act as if they came one at a time, so a loaded sheet and a final settlement don't change. A thorough run tries each race in about 200 orders, on one copy of the server.
-- That a token signs in the right person, that a driver reaches only their own trips, and that nothing they're sent about a day shows what another has recorded on it. Their sheet does depend on what other vans have loaded, once a shortage is divided.
+- That no change to a shop or the terms shows on a loaded sheet or a final settlement.
+- That a token signs in the right person until it's replaced or revoked, that a driver reaches only their own trips, and that nothing they're sent about a day shows what another has recorded on it. Their sheet does depend on what other vans have loaded, once a shortage is divided.
 - The largest day, of 5,000 shops that each want 1,000 packs and have two years of Mondays. Planning it takes about a second.
+- That the rows a day's requests read don't grow with the number of vans, up to 5,000, and that a lead can plan and divide while drivers record. Each drop can make that start again, so with a large fleet at work it takes some seconds.

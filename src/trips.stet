@@ -75,8 +75,8 @@ fn show_sheet(on: OnTrip, edit tx: Tx) -> Sheet {
 
 pub data Count is Json { packs: VanPacks }
 
-// The driver says how many packs they took, so a sheet that has changed since they read it can't
-// become their load unnoticed.
+// The driver says how many packs they took, so a total that has changed since they read the sheet
+// can't become their load unnoticed. Its shops' amounts may have changed within that total.
 fn load_van(on: OnTrip, edit tx: Tx, count: Count) {
   sheet = show_sheet(on, edit tx)
   if on.day > calendar.today() {
