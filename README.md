@@ -102,7 +102,7 @@ These are only tested:
 
 - That the right rows reach those modules and their answers are saved and shown. Drawn days with three vans, shortages around loaded ones, times of running out, losses and check-ins are compared with a plain model (src/factory.tests) after each request. That's also what shows that standing orders come first among the vans that are still waiting.
 - Which twelve days count, and finding the older days with returns. An old day that drops out can lower an estimate.
-- That each chance is its exact fraction rounded down to a millionth, so shops with equal chances tie, and that those share in proportion.
+- That each chance is its exact fraction rounded down to a millionth, on short drawn records, so shops with equal chances tie, and that those share in proportion.
 - That deliveries find a simulated shop's demand. Nothing has been tried on a real factory's records.
 - That requests which race act as if they came one at a time, so a loaded sheet and a final settlement don't change. A thorough run tries each race in about 200 orders, on one copy of the server.
 - That no change to a shop or the terms shows on a loaded sheet or a final settlement.
