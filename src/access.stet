@@ -136,7 +136,7 @@ pub data SheetLine is Row { stop: trips.Stop, position: Int }
 pub fn sheet_lines(on: OnTrip) -> sql.Rows<SheetLine> {
   """
     select shop_id, position, planned, standing, dropped, returned, ran_out_at,
-      coalesce(name, (
+      coalesce(shop_name, (
         select coalesce(shop.former_name, shop.name) from {Shops.rows()}
         where shop.id = stop.shop_id)) as name
     from {stops(on)}

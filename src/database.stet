@@ -197,7 +197,7 @@ pub Migrations is db.Schema {
     ),
     // A stop keeps its shop's name from here on. Earlier stops are too many to fill in, and those
     // that are settled can't be updated, so each shop keeps the name that they showed.
-    db.step("add_stop_name", "alter table stop add name text"),
+    db.step("add_stop_name", "alter table stop add shop_name text"),
     db.step(
       "add_shop_former_name",
       "alter table shop add former_name text; update shop set former_name = name",
@@ -206,7 +206,7 @@ pub Migrations is db.Schema {
       "stop_keeps_its_details",
       "stop",
       """
-        new.shop_id = old.shop_id and new.name is not distinct from old.name
+        new.shop_id = old.shop_id and new.shop_name is not distinct from old.shop_name
           and new.position = old.position and new.opens = old.opens and new.closes = old.closes
           and new.standing = old.standing
         """,

@@ -1196,8 +1196,8 @@ test "the database itself keeps what a stop copied from its shop" {
     other = add_shop(ana, 5)
     rule = "stop_keeps_its_details"
     expect_to_break(rule, "update stop set shop_id = {other} where planned = 20")
-    expect_to_break(rule, "update stop set name = 'El Sol'")
-    expect_to_break(rule, "update stop set name = null")
+    expect_to_break(rule, "update stop set shop_name = 'El Sol'")
+    expect_to_break(rule, "update stop set shop_name = null")
     expect_to_break(rule, "update stop set position = 1")
     expect_to_break(rule, "update stop set opens = '08:00'")
     expect_to_break(rule, "update stop set closes = '18:00'")

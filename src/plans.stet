@@ -40,7 +40,7 @@ data Trip is Row { day: Date, driver_id: Int }
 data Stop is Row {
   day: Date,
   shop_id: Int,
-  name: Text?,  // It's none on a stop from before they kept one.
+  shop_name: Text?,  // It's none on a stop from before they kept one.
   driver_id: Int,
   position: Int,
   opens: TimeOfDay,
@@ -88,7 +88,7 @@ fn new_stop(day: Date, shop: Shop, planned: Packs) -> Stop {
   Stop {
     day,
     shop_id: shop.id,
-    name: details.name,
+    shop_name: details.name,
     driver_id: details.driver_id,
     position: details.position,
     opens: details.opens,
