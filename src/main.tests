@@ -496,18 +496,22 @@ test "a shop that was sent nothing is tried again" {
 
 // ## Outgrowing the first guess
 
-// A shop with a first guess of 60. It's given 25 packs on each Monday from 2026-01-05, and returns
-// these many.
-fn shop_that_returned(returns: [Int]) -> (Driver, Int) {
+// A shop's drops and returns on each Monday from 2026-01-05.
+fn shop_with_record(first_guess: Int, record: [(Int, Int)]) -> (Driver, Int) {
   set_terms(usual_terms.replace(":10", ":1").replace(":50", ":500"))
   ana = add_driver("ana")
-  shop = add_shop(ana, first_guess: 60)
-  for week, returned in returns {
+  shop = add_shop(ana, first_guess)
+  for week, (dropped, returned) in record {
     day = time.Date.parse("2026-01-05")?.plus_days(7 * week) else panic("that's a date")
-    ana.work_on("{day}", shop, 25, returned)
+    ana.work_on("{day}", shop, dropped, returned)
   }
 
   (ana, shop)
+}
+
+// It's given 25 packs each time.
+fn shop_that_returned(returns: [Int]) -> (Driver, Int) {
+  shop_with_record(first_guess: 60, returns.map(returned => (25, returned)))
 }
 
 // The last of them is 2026-03-30.
@@ -591,6 +595,64 @@ test "a corrected record counts as it now stands, once the day is planned or div
 
     _ = ana.drop(shop, 24, "2026-01-12")  // This clears that day's returns.
     expect wanted_on("2026-06-01") == 60
+  })
+}
+
+// ## Selling out long ago
+
+// It sold 5 on each of three Mondays, and on the fourth it had sold out of 25 by eight o'clock.
+fn shop_that_sold_out_and_shut() -> (Driver, Int) {
+  (ana, shop) = shop_with_record(first_guess: 10, [(25, 20), (25, 20), (25, 20)])
+  ana.work_on("2026-01-26", shop, 25, 0, "08:00")
+  (ana, shop)
+}
+
+test "a shop that sold out and then shut for a season reopens on what it sold" {
+  with_server(() => {
+    (_, shop) = shop_that_sold_out_and_shut()
+    for first_guess in [10, 1000] {
+      change_shop(shop, json.object().put("first_guess", first_guess).finish())
+      expect wanted_on("2026-06-01") == 25
+
+      forecast = forecast_of(shop, "2026-06-01")
+      expect forecast.int_at("past_days.size") == 0
+      expect chances_in(forecast) == List.filled(25, certain)
+    }
+  })
+}
+
+test "until the first guess is outgrown, the larger of it and an old sell-out counts" {
+  with_server(() => {
+    (_, shop) = shop_with_record(first_guess: 10, [(25, 20), (25, 20), (25, 0)])
+    expect wanted_on("2026-06-01") == 25
+    change_shop(shop, `{"first_guess":60}`)
+    expect wanted_on("2026-06-01") == 60
+  })
+}
+
+test "the best old day counts, but none from before the latest one with returns" {
+  with_server(() => {
+    _ = shop_with_record(first_guess: 10, [(40, 0), (25, 20), (25, 20), (25, 20), (12, 0), (8, 0)])
+    expect wanted_on("2026-06-01") == 12
+  })
+}
+
+test "every old day counts for a shop that never had returns" {
+  with_server(() => {
+    _ = shop_with_record(first_guess: 10, [(18, 0), (14, 0)])
+    expect wanted_on("2026-06-01") == 18
+  })
+}
+
+test "an old sell-out counts until a recent day has returns" {
+  with_server(() => {
+    (ana, shop) = shop_that_sold_out_and_shut()
+    ana.work_on("2026-05-25", shop, 4, 0)
+    expect wanted_on("2026-06-01") == 25
+
+    _ = [ana.drop(shop, 9, "2026-05-25"), ana.collect(shop, 2, day: "2026-05-25")]
+    expect ana.sheet("2026-06-01").int_at("packs") == 25
+    expect wanted_on("2026-06-01") == 7
   })
 }
 
