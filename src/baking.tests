@@ -79,9 +79,9 @@ fn deliveries_for(wanted: [Int], first_guess: Packs) -> List<Int> {
   var days = List<demand.Day>(), deliveries = List<Int>()
   for packs in wanted {
     recent = days.last_items(12)
-    older = days[..days.size - recent.size].filter(day => not day.is_sold_out)
-    older_sales = older.reversed().map(day => day.sold)
-    need = Need { standing: 0, forecast: demand.forecast(recent, older_sales, first_guess) }
+    older = days[..days.size - recent.size].reversed()
+      .map(day => demand.OlderDay { sold: day.sold, is_sold_out: day.is_sold_out })
+    need = Need { standing: 0, forecast: demand.forecast(recent, older, first_guess) }
     dropped = packs_wanted([need], usual(1))
     ran_out_at = opens.plus(12h * min(dropped, packs) / packs)
     days.push(demand.observe(dropped, max(dropped - packs, 0), ran_out_at, hours))

@@ -87,20 +87,22 @@ pub fn Forecast.chance_of(self, pack: Int) -> Chance {
 // The lead's first guess counts as one more day, until this many days have shown where demand ends.
 pub const days_to_outgrow_guess = 3
 
-// `days` are the recent ones. `older_sales` is what the shop sold on its days with returns before
-// those, latest first. Only the latest `days_to_outgrow_guess` of them are needed.
-pub fn forecast(days: [Day], older_sales: [Packs], first_guess: Packs) -> Forecast {
+// A day from before the recent ones, which goes by packs sold whatever the time of running out.
+pub data OlderDay { sold: Packs, is_sold_out: Bool }
+
+// `days` are the recent ones, and `older` are those before them, latest first.
+pub fn forecast(days: [Day], older: [OlderDay], first_guess: Packs) -> Forecast {
   claim every pack in 1..max_packs + 1 {
-    result.chance_of(pack) == chance_by_rule(evidence(days, older_sales, first_guess), pack)
+    result.chance_of(pack) == chance_by_rule(evidence(days, older, first_guess), pack)
   }
 
   with_returns = days.count(day => not day.is_sold_out)
-  is_outgrown = with_returns + older_sales.size >= days_to_outgrow_guess
+  is_outgrown = with_returns + older.count(day => not day.is_sold_out) >= days_to_outgrow_guess
   if is_outgrown and with_returns > 0 { return estimate(days) }
 
   // If no recent day shows where demand ends, the latest one that did takes an outgrown guess's
   // place.
-  guess = if is_outgrown { older_sales[0] } else { first_guess }
+  guess = if is_outgrown { older.filter(day => not day.is_sold_out)[0].sold } else { first_guess }
   var with_guess: List<Day> = [Day { sold: guess, reach: guess, is_sold_out: true }]
   with_guess.extend(days)
   estimate(with_guess)
@@ -156,26 +158,28 @@ fn scale(chance: FineChance, kept: Size, lost: Size) -> FineChance {
 // After three days with returns, whether recent or older, the first guess changes nothing.
 pub proof fn outgrown_guess_is_ignored(
   days: [Day],
-  older_sales: [Packs],
+  older: [OlderDay],
   guess: Packs,
   other_guess: Packs,
   pack: Packs,
 ) {
-  require days.count(day => not day.is_sold_out) + older_sales.size >= 3 and pack >= 1
-  claim forecast(days, older_sales, guess).chance_of(pack)
-    == forecast(days, older_sales, other_guess).chance_of(pack)
+  require days.count(day => not day.is_sold_out) + older.count(day => not day.is_sold_out) >= 3
+    and pack >= 1
+  claim forecast(days, older, guess).chance_of(pack)
+    == forecast(days, older, other_guess).chance_of(pack)
 }
 
 // Such a shop is given no chance of selling a pack that its own record doesn't reach.
 pub proof fn record_bounds_the_forecast(
   days: [Day],
-  older_sales: [Packs],
+  older: [OlderDay],
   first_guess: Packs,
   pack: Packs,
 ) {
-  require days.count(day => not day.is_sold_out) + older_sales.size >= 3 and pack >= 1
-  require days.all(day => day.reach < pack) and older_sales.all(sold => sold < pack)
-  claim forecast(days, older_sales, first_guess).chance_of(pack) == 0
+  require days.count(day => not day.is_sold_out) + older.count(day => not day.is_sold_out) >= 3
+    and pack >= 1
+  require days.all(day => day.reach < pack) and older.all(day => day.sold < pack)
+  claim forecast(days, older, first_guess).chance_of(pack) == 0
 }
 
 // ## Selling out never counts against a shop
@@ -186,17 +190,66 @@ pub proof fn selling_out_never_lowers(
   earlier: [Day],
   sold_out: Day,
   later: [Day],
-  older_sales: [Packs],
+  older: [OlderDay],
   first_guess: Packs,
   pack: Packs,
 ) {
   require sold_out.is_sold_out and pack >= 1 and earlier.size + later.size < 1 << 40
-  claim forecast(earlier + [sold_out] + later, older_sales, first_guess).chance_of(pack)
-    >= forecast(earlier + later, older_sales, first_guess).chance_of(pack)
+  claim forecast(earlier + [sold_out] + later, older, first_guess).chance_of(pack)
+    >= forecast(earlier + later, older, first_guess).chance_of(pack)
 
-  guess = guess_for(earlier + later, older_sales, first_guess)
-  prove guess_for(earlier + [sold_out] + later, older_sales, first_guess) == guess
+  guess = guess_for(earlier + later, older, first_guess)
+  prove guess_for(earlier + [sold_out] + later, older, first_guess) == guess
   rule_never_lowers(guess + earlier, sold_out, later, pack)
+}
+
+// Nor would any pack be likelier to sell if the shop had returned some of that drop.
+pub proof fn selling_out_is_no_worse_than_returns(
+  earlier: [Day],
+  sold_out: Day,
+  with_returns: Day,
+  later: [Day],
+  older: [OlderDay],
+  first_guess: Packs,
+  pack: Packs,
+) {
+  require sold_out.is_sold_out
+    and not with_returns.is_sold_out
+    and with_returns.sold < sold_out.sold
+  require pack >= 1 and earlier.size + later.size < 1 << 40
+  claim forecast(earlier + [sold_out] + later, older, first_guess).chance_of(pack)
+    >= forecast(earlier + [with_returns] + later, older, first_guess).chance_of(pack)
+}
+
+// Both of those hold however long ago the day was.
+pub proof fn selling_out_long_ago_never_lowers(
+  days: [Day],
+  later: [OlderDay],
+  sold_out: OlderDay,
+  earlier: [OlderDay],
+  first_guess: Packs,
+  pack: Packs,
+) {
+  require sold_out.is_sold_out and pack >= 1 and earlier.size + later.size < 1 << 40
+  claim forecast(days, later + [sold_out] + earlier, first_guess).chance_of(pack)
+    >= forecast(days, later + earlier, first_guess).chance_of(pack)
+}
+
+pub proof fn selling_out_long_ago_is_no_worse_than_returns(
+  days: [Day],
+  later: [OlderDay],
+  sold_out: OlderDay,
+  with_returns: OlderDay,
+  earlier: [OlderDay],
+  first_guess: Packs,
+  pack: Packs,
+) {
+  require sold_out.is_sold_out
+    and not with_returns.is_sold_out
+    and with_returns.sold < sold_out.sold
+  require pack >= 1 and earlier.size + later.size < 1 << 40
+  claim forecast(days, later + [sold_out] + earlier, first_guess).chance_of(pack)
+    >= forecast(days, later + [with_returns] + earlier, first_guess).chance_of(pack)
 }
 
 // Nor does it count against a shop that it ran out sooner.
@@ -213,29 +266,30 @@ pub proof fn running_out_sooner_reaches_further(
 // A pack that has sold is only doubted once a day that had packs left over sold fewer.
 pub proof fn only_leftovers_cast_doubt(
   days: [Day],
-  older_sales: [Packs],
+  older: [OlderDay],
   first_guess: Packs,
   pack: Packs,
 ) {
   require pack >= 1 and days.any(day => day.sold >= pack)
   require days.all(day => day.is_sold_out or day.sold >= pack)
-  claim forecast(days, older_sales, first_guess).chance_of(pack) == certain
+  claim forecast(days, older, first_guess).chance_of(pack) == certain
 
-  rule_is_certain(evidence(days, older_sales, first_guess), pack)
+  rule_is_certain(evidence(days, older, first_guess), pack)
 }
 
-spec fn evidence(days: [Day], older_sales: [Packs], first_guess: Packs) -> [Day] {
-  guess_for(days, older_sales, first_guess) + days
+spec fn evidence(days: [Day], older: [OlderDay], first_guess: Packs) -> [Day] {
+  guess_for(days, older, first_guess) + days
 }
 
 // The day that stands for the first guess, or for what has taken its place, if there is one.
-spec fn guess_for(days: [Day], older_sales: [Packs], first_guess: Packs) -> [Day] {
-  if days.count(day => not day.is_sold_out) + older_sales.size < days_to_outgrow_guess {
+spec fn guess_for(days: [Day], older: [OlderDay], first_guess: Packs) -> [Day] {
+  if days.count(day => not day.is_sold_out) + older.count(day => not day.is_sold_out)
+      < days_to_outgrow_guess {
     return [Day { sold: first_guess, reach: first_guess, is_sold_out: true }]
   }
 
   if days.count(day => not day.is_sold_out) > 0 { return [] }
-  latest = older_sales.first() else return []
+  latest = older.filter(day => not day.is_sold_out).first()?.sold else return []
   [Day { sold: latest, reach: latest, is_sold_out: true }]
 }
 

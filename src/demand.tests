@@ -4,6 +4,10 @@ fn seven_to_seven() -> Hours { Hours { opens: at("07:00"), closes: at("19:00") }
 fn left_over(sold: Packs) -> Day { observe(sold + 1, 1, none, seven_to_seven()) }
 fn ran_out(sold: Packs, when: Str) -> Day { observe(sold, 0, at(when), seven_to_seven()) }
 
+fn with_returns(sales: [Packs]) -> List<OlderDay> {
+  sales.map(sold => OlderDay { sold, is_sold_out: false })
+}
+
 test "the earlier a shop ran out, the more it could have sold, up to twice as much" {
   expect ran_out(20, "17:00").reach == 24
   expect ran_out(20, "15:00").reach == 30
@@ -29,11 +33,12 @@ test "the first guess gives way after three days with packs left over" {
 }
 
 test "older days with returns outgrow the guess too, but only stand in if no recent day has any" {
-  expect forecast([], [2, 1], 4).chances.size == 4
-  expect forecast([], [2, 1, 3], 4).chances == [certain, certain]
-  expect forecast([ran_out(1, "19:00")], [3, 1, 1], 9).chances == [certain, certain, certain]
-  expect forecast([left_over(1)], [3], 4).chances.size == 4
-  expect forecast([left_over(1)], [3, 3], 4).chances == [certain]
+  expect forecast([], with_returns([2, 1]), 4).chances.size == 4
+  expect forecast([], with_returns([2, 1, 3]), 4).chances == [certain, certain]
+  expect forecast([ran_out(1, "19:00")], with_returns([3, 1, 1]), 9).chances
+    == [certain, certain, certain]
+  expect forecast([left_over(1)], with_returns([3]), 4).chances.size == 4
+  expect forecast([left_over(1)], with_returns([3, 3]), 4).chances == [certain]
 }
 
 test "a day that sold out on a short delivery says nothing against larger ones" {
@@ -91,15 +96,12 @@ test "a chance is its exact fraction, rounded down just once" (drawn: [DrawnDay;
 
 test "selling out raises the estimate if anything" (
   days: List<Day>,
-  older_sales: List<Packs>,
+  older: List<OlderDay>,
   sold: Few,
   guess: Few,
 ) {
-  sold_out = forecast(days + [ran_out(sold, "16:00")], older_sales, guess)
-  for other in [
-    forecast(days, older_sales, guess),
-    forecast(days + [left_over(sold)], older_sales, guess),
-  ] {
+  sold_out = forecast(days + [ran_out(sold, "16:00")], older, guess)
+  for other in [forecast(days, older, guess), forecast(days + [left_over(sold)], older, guess)] {
     for at, chance in other.chances { expect sold_out.chance_of(at + 1) >= chance }
   }
 }
@@ -111,7 +113,7 @@ test "a shop that keeps selling out loses nothing when its last day with returns
   guess: Packs,
 ) {
   days = sell_outs.map(packs => ran_out(packs, "16:00"))
-  earlier = forecast([left_over(sold)] + days, older_sales, guess)
-  later = forecast(days, [sold, older_sales[0], older_sales[1]], guess)
+  earlier = forecast([left_over(sold)] + days, with_returns(older_sales), guess)
+  later = forecast(days, with_returns([sold, older_sales[0], older_sales[1]]), guess)
   for at, chance in earlier.chances { expect later.chance_of(at + 1) >= chance }
 }

@@ -8,7 +8,7 @@ import server/http { Staff }
 import server/verbs { Verbs }
 import ./access
 import ./calendar { Workday }
-import ./demand { Day, Forecast, Hours, Packs }
+import ./demand { Day, Forecast, Hours, OlderDay, Packs }
 import ./shops { Shop }
 
 pub fn add_routes(edit router: http.Router<Text>) {
@@ -19,12 +19,12 @@ pub fn add_routes(edit router: http.Router<Text>) {
 const weeks_remembered = 12
 
 // Some shops' past days on one weekday.
-pub type History { days_by_shop: Map<Int, List<Day>>, older_sales_by_shop: Map<Int, List<Packs>> }
+pub type History { days_by_shop: Map<Int, List<Day>>, older_by_shop: Map<Int, List<OlderDay>> }
 
 pub fn History.forecast(self, shop_id: Int, first_guess: Packs) -> Forecast {
   days = @days_by_shop.get(shop_id) else []
-  older_sales = @older_sales_by_shop.get(shop_id) else []
-  demand.forecast(days, older_sales, first_guess)
+  older = @older_by_shop.get(shop_id) else []
+  demand.forecast(days, older, first_guess)
 }
 
 data Visit is Row {
@@ -60,7 +60,7 @@ pub fn before(lead: Staff<Text>, edit tx: Tx, day: Workday, shop_ids: [Int]) -> 
   }
 
   oldest = days[weeks_remembered - 1]
-  History { days_by_shop, older_sales_by_shop: sales_before(lead, edit tx, oldest, shop_ids) }
+  History { days_by_shop, older_by_shop: sales_before(lead, edit tx, oldest, shop_ids) }
 }
 
 data Sales is Row { shop_id: Int, sold: Packs }
@@ -72,7 +72,7 @@ fn sales_before(
   edit tx: Tx,
   day: Date,
   shop_ids: [Int],
-) -> Map<Int, List<Packs>> {
+) -> Map<Int, List<OlderDay>> {
   rows = tx.all<Sales>("""
     select shop_id, sold
     from unnest({shop_ids}::bigint[]) wanted (id), lateral (
@@ -84,8 +84,11 @@ fn sales_before(
     order by day desc
     """)
 
-  var by_shop = Map<Int, List<Packs>>()
-  for row in rows { by_shop.get_or_insert(row.shop_id, []).push(row.sold) }
+  var by_shop = Map<Int, List<OlderDay>>()
+  for row in rows {
+    by_shop.get_or_insert(row.shop_id, []).push(OlderDay { sold: row.sold, is_sold_out: false })
+  }
+
   by_shop
 }
 

@@ -718,10 +718,13 @@ fn DrawnShop.days_before(self, days_ago: Int, least: Int, most: Int) -> List<Day
 
 // A shop is forecast like a new one that has just its last twelve weeks, and this first guess.
 fn DrawnShop.guess_on(self, days_ago: Int) -> demand.Packs {
-  with_returns = @days_before(days_ago, 1, 1000).filter(day => not day.is_sold_out)
-  if with_returns.size < 3 { return @first_guess }
-  if @days_before(days_ago, 1, 12).any(day => not day.is_sold_out) { return 0 }
-  with_returns[with_returns.size - 1].sold
+  is_outgrown = @days_before(days_ago, 1, 1000).count(day => not day.is_sold_out) >= 3
+  guess = if is_outgrown { 0 } else { @first_guess }
+  if @days_before(days_ago, 1, 12).any(day => not day.is_sold_out) { return guess }
+
+  older = @days_before(days_ago, 13, 1000)
+  from = older.find_last_where(day => not day.is_sold_out) else 0
+  max(guess, older[from..].map(day => day.sold).max() else 0)
 }
 
 fn DrawnShop.chances_on(self, days_ago: Int) -> List<Int> {
@@ -740,24 +743,30 @@ fn Driver.record(self, day: Str, shop: Int, outcome: Outcome) {
   expect replies.all(reply => reply.status() == 204)
 }
 
+// Adds the shops to one driver's route, and enters their records.
+fn enter_records(drawn: [DrawnShop]) -> (Driver, List<Int>) {
+  set_terms()
+  ana = add_driver("ana")
+
+  // With a standing order no stop is planned at none, which would count as selling out.
+  ids = drawn.map(shop => add_shop(ana, shop.first_guess))
+  for id in ids {
+    change_shop(id, `{"standing_orders":{"sunday":1,"monday":1,"tuesday":1}}`)
+  }
+
+  for at, days_ago in days_drawn {
+    day = days_before_monday(days_ago)
+    expect ana.load(plan(day).int_at("loads.0.packs"), day).status() == 204
+    for place, shop in drawn { ana.record(day, ids[place], shop.outcomes[at]) }
+  }
+
+  (ana, ids)
+}
+
 test "forecasts, plans and divisions follow from a whole record" (drawn: [DrawnShop; 3]) {
   set_time_limit(5m)
   with_server(() => {
-    set_terms()
-    ana = add_driver("ana")
-
-    // With a standing order no stop is planned at none, which would count as selling out.
-    ids = drawn.map(shop => add_shop(ana, shop.first_guess))
-    for id in ids {
-      change_shop(id, `{"standing_orders":{"sunday":1,"monday":1,"tuesday":1}}`)
-    }
-
-    for at, days_ago in days_drawn {
-      day = days_before_monday(days_ago)
-      expect ana.load(plan(day).int_at("loads.0.packs"), day).status() == 204
-      for place, shop in drawn { ana.record(day, ids[place], shop.outcomes[at]) }
-    }
-
+    (ana, ids) = enter_records(drawn)
     for place, shop in drawn {
       for days_ago in [105, 91, 7, 0, -1, -7, -84] {
         forecast = forecast_of(ids[place], days_before_monday(days_ago))
@@ -772,6 +781,33 @@ test "forecasts, plans and divisions follow from a whole record" (drawn: [DrawnS
     expect wanted_on(monday) == wanted
     _ = produce(100)
     expect ana.planned() == chances.map(packs => max(packs.count(chance => chance > 0), 1))
+  })
+}
+
+type DayDrawn = Int where 0 <= it < 10
+
+// Three shops have the same record, apart from one day. This doesn't use the model above.
+test "however long ago a shop sold out, it's no worse off than with returns or no record" (
+  shop: DrawnShop,
+  changed: DayDrawn,
+  dropped: Few,
+) {
+  set_time_limit(5m)
+  with_server(() => {
+    outcomes: List<Outcome> = [:sold_out(dropped), :one_returned_of(dropped), :missed]
+    (_, ids) = enter_records(outcomes.map(outcome => {
+      var other = copy shop
+      other.outcomes[changed] = outcome
+      other
+    }))
+
+    for days_ago in [105, 91, 7, 0, -1, -7, -84] {
+      chances = ids.map(id => chances_in(forecast_of(id, days_before_monday(days_ago))))
+      for other in chances[1..] {
+        expect chances[0].size >= other.size
+        for at, chance in other { expect chances[0][at] >= chance }
+      }
+    }
   })
 }
 
