@@ -3,14 +3,13 @@
 ## Open questions
 
 - **Should late packs be held for a van that was loaded short?** Here they aren't. Say 12 packs come out, and Beto loads them for standing orders of 20. Then 18 more come out, and Ana's shop, which has no standing order, gets all 18. Rules 2 and 6 pull apart there, since Beto's sheet can't change, and holding 8 packs back would leave them to go stale if he has left. So rule 2 isn't kept there as it's written, and its exception is read as covering a loaded van's own shops. The plan still shows `standing_short`, and if the lead unloads Beto before Ana loads, his orders are filled first.
-- **Should a sold-out day that's over twelve weeks old raise the number that stands in for the first guess?** Here it doesn't, since only the latest day with returns counts. Say a shop's third Monday with returns sold 5, on the next it sold out of 25, and then it shut for three months. It's sent 5 when it reopens, just as if that last Monday had no record. Had it returned one of the 25, it would be sent 24. Rule 1 is read as allowing that, because the sold-out day lowered nothing.
 - **Should signing for a load check each shop's amount?** Here it checks only the total. Say Ana prints a sheet of 20 and 10, and the lead plans again and gets 10 and 20. She can still sign for 30, and isn't told. The alternative is that she sends back a version of the sheet that she read.
 - **Should a time of running out be refused if the shop was shut then?** Here it's accepted. A time before opening counts as the earliest sell-out, so 02:00 typed for 14:00 doubles that day's reach, and one after closing counts as closing time.
 - **Should a signed-in caller's requests be limited?** Here they aren't. Each write with a new `idempotency-key` is kept for a day, so one driver's token could store some gigabytes until a lead revokes it.
 
 ## Rules that must always hold
 
-1. Selling out never counts against my shop: a sold-out day is a minimum for demand, and can only raise the estimate.
+1. Selling out never counts against my shop: a sold-out day is a minimum for demand, and can only raise the estimate. However long ago it was, a day on which my shop sold out never leaves any pack less likely to sell than if I'd returned some of that same drop, or than if the day had no record.
 2. Nobody gets an extra pack while my standing order is short, apart from what was already loaded on a van.
 3. The packs that are left go where they're likeliest to sell, and the load sheets never promise packs that weren't made.
 4. I'm told to bake the number of batches that's expected to earn most, and enough for the standing orders if the factory can.

@@ -12,7 +12,7 @@ It needs an empty database on Postgres 14 or later, and makes its own tables.
 
 It listens on 127.0.0.1:8080, unless you set `HOST` and `PORT`. `TIME_ZONE` is the factory's, and is America/Mexico_City by default. Any number of copies can share the database.
 
-The first start that adds the rules on sheets and loads reads every stored stop, which took 22 s for 3.6 million. With a record that large, stop the older copies first, since a migration gives up if it keeps their writes waiting.
+The first start that adds the rules on sheets and loads reads every stored stop, which took 22 s for 3.6 million. With a record that large, stop the older copies first, since a migration gives up if it keeps their writes waiting. Indexing the sold-out days took 5 s for as many, and older copies can go on serving meanwhile.
 
 ## A day
 
@@ -69,8 +69,10 @@ Every route but `GET /healthz` needs a bearer token. TRIP stands for `/days/:day
 
 - **Demand** (src/demand.stet). A shop's last twelve weeks on the same weekday give the chance that each successive pack sells, by the Kaplan-Meier estimate. A day with returns shows where demand ended. A sold-out day is only a minimum, which is raised by the pace at which the shop ran out, to at most twice what it sold.
 - **The first guess** (src/demand.stet, src/history.stet). The lead's `first_guess` counts as one more sold-out day, until the shop has had returns on three days of that weekday, however long ago. From then on it has no effect on that weekday's forecasts, plans or divisions. Only days before the one being planned count, as their records now stand.
-  - Such a shop may have no day with returns in its last twelve weeks, because it was shut or always sold out. Then, and only then, what it sold on its latest earlier day with returns on that weekday counts just as a first guess would. That number isn't listed in the forecast's `past_days`.
-  - Otherwise a forecast goes by the last twelve weeks alone. A plan that's already made stays as it is until it's made or divided again.
+- **Older days** (the same two files). A shop may have no day with returns in its last twelve weeks on a weekday, because it was shut or always sold out. Then, and only then, what it sold on its older days counts.
+  - They're taken from the latest one with returns onward, that one included, or all of them if none had returns. The most that it sold on any of them counts just as a first guess would, whatever the time of running out.
+  - If the first guess isn't outgrown yet, only the larger of the two counts. Neither is listed in the forecast's `past_days`.
+  - A plan that's already made stays as it is until it's made or divided again.
 - **Batches** (src/baking.stet). A pack is wanted if its chance × (price − cost) is more than its chance of going stale × (cost − stale value). A last batch that's only partly wanted is baked if it's expected to pay, or if a standing order needs it.
 - **Division** (src/division.stet). Standing orders come first, and then the likeliest packs. Shops that tie share in proportion. Packs that no shop might sell stay at the factory as `spare`.
 - **Settlement** (src/settlement.stet). The gap is load − sales − returns − losses. Sales are drops less the shops' returns. Returns are what the lead counted off the van, stale or undelivered, and until then the driver's own records.
@@ -80,7 +82,8 @@ Every route but `GET /healthz` needs a bearer token. TRIP stands for `/days/:day
 These are proved of the four modules above, for every input on which they give an answer. Only the division is proved to always give one. A proof stops at its function, so it doesn't cover which rows are fetched for it, or how its answer is saved and shown.
 
 - A sold-out day reaches what a whole day at the same pace would sell, up to twice what it sold. It always reaches at least one more pack, short of the limit of 1,000. Running out sooner never reaches less, and no day reaches less than it sold.
-- Adding a sold-out day anywhere in a shop's last twelve weeks never lowers the chance of any pack. A pack that has sold in those weeks is taken as certain, unless one of their days with returns sold fewer.
+- A sold-out day, recent or older, never leaves any pack less likely to sell than if the shop had returned some of that drop, or than if the day had no record.
+- A pack that has sold in a shop's last twelve weeks is taken as certain, unless one of their days with returns sold fewer. So is one that sold on an older day, if no later day had returns.
 - Once a forecast is given three days with returns, recent or older, the first guess changes the chance of no pack, and a pack beyond the reach of the shop's own record has no chance.
 - A division never hands out more packs than it's given, and holds none back that a shop has a chance of selling. It fills every standing order if there are enough packs. Otherwise it cuts them all in proportion, to within a pack, and gives nobody extra.
 - No extra pack would be likelier to sell at another shop, and no other way of handing out the packs is expected to sell more.
@@ -101,11 +104,11 @@ These aren't proved, but the database checks them at each commit, and rolls back
 These are only tested:
 
 - That the right rows reach those modules and their answers are saved and shown. Drawn days with three vans, shortages around loaded ones, times of running out, losses and check-ins are compared with a plain model (src/factory.tests) after each request. That's also what shows that standing orders come first among the vans that are still waiting.
-- Which twelve days count, and finding the older days with returns. An old day that drops out can lower an estimate.
+- Which twelve days count, and finding the few older days that matter. Drawn records of up to ten years are compared with a plain model, and with the same record but for one sold-out day. An estimate can still fall as a day grows older than twelve weeks.
 - That each chance is its exact fraction rounded down to a millionth, on short drawn records, so shops with equal chances tie, and that those share in proportion.
 - That deliveries find a simulated shop's demand. Nothing has been tried on a real factory's records.
 - That requests which race act as if they came one at a time, so a loaded sheet and a final settlement don't change. A thorough run tries each race in about 200 orders, on one copy of the server.
 - That no change to a shop or the terms shows on a loaded sheet or a final settlement.
 - That a token signs in the right person until it's replaced or revoked, that a driver reaches only their own trips, and that nothing they're sent about a day shows what another has recorded on it. Their sheet does depend on what other vans have loaded, once a shortage is divided.
-- The largest day, of 5,000 shops that each want 1,000 packs and have two years of Mondays. Planning it takes about a second.
+- The largest day, of 5,000 shops that each want 1,000 packs and have two years of Mondays. Planning it takes about a second, even if every shop has always sold out.
 - That the rows a day's requests read don't grow with the number of vans, up to 5,000, and that a lead can plan and divide while drivers record. Each drop can make that start again, so with a large fleet at work it takes some seconds.

@@ -219,5 +219,13 @@ pub Migrations is db.Schema {
           add constraint admin_has_no_stored_token check (id <> 1 or token_hash is null)
         """,
     ),
+    // Finds a shop's sold-out days on a weekday, since its latest day with returns.
+    db.step(
+      "index_sold_out_days",
+      """
+        create index concurrently if not exists stop_sold_out
+          on stop (shop_id, extract(isodow from day), day) where returned = 0
+        """,
+    ),
   ]
 }

@@ -90,7 +90,8 @@ pub const days_to_outgrow_guess = 3
 // A day from before the recent ones, which goes by packs sold whatever the time of running out.
 pub data OlderDay { sold: Packs, is_sold_out: Bool }
 
-// `days` are the recent ones, and `older` are those before them, latest first.
+// `days` are the recent ones, and `older` are those before them, latest first. Of those, only the
+// latest `days_to_outgrow_guess` with returns are needed, and the best sold-out day since.
 pub fn forecast(days: [Day], older: [OlderDay], first_guess: Packs) -> Forecast {
   claim every pack in 1..max_packs + 1 {
     result.chance_of(pack) == chance_by_rule(evidence(days, older, first_guess), pack)
@@ -100,12 +101,29 @@ pub fn forecast(days: [Day], older: [OlderDay], first_guess: Packs) -> Forecast 
   is_outgrown = with_returns + older.count(day => not day.is_sold_out) >= days_to_outgrow_guess
   if is_outgrown and with_returns > 0 { return estimate(days) }
 
-  // If no recent day shows where demand ends, the latest one that did takes an outgrown guess's
-  // place.
-  guess = if is_outgrown { older.filter(day => not day.is_sold_out)[0].sold } else { first_guess }
+  // If no recent day shows where demand ends, the older ones count as a guess too.
+  guess = max(
+    if is_outgrown { 0 } else { first_guess },
+    if with_returns > 0 { 0 } else { best_since_returns(older) },
+  )
   var with_guess: List<Day> = [Day { sold: guess, reach: guess, is_sold_out: true }]
   with_guess.extend(days)
   estimate(with_guess)
+}
+
+// The most that was sold from the latest day with returns onward, or on any day if none had some.
+fn best_since_returns(older: [OlderDay]) -> Packs {
+  claim result == best_by_rule(older)
+
+  var best: Packs = 0
+  for at, day in older {
+    invariant max(best, best_by_rule(older[at..])) == best_by_rule(older)
+
+    best = max(best, day.sold)
+    if not day.is_sold_out { break }
+  }
+
+  best
 }
 
 // Each pack's chance is worked out from the one before, so it's carried in much finer units.
@@ -200,7 +218,7 @@ pub proof fn selling_out_never_lowers(
 
   guess = guess_for(earlier + later, older, first_guess)
   prove guess_for(earlier + [sold_out] + later, older, first_guess) == guess
-  rule_never_lowers(guess + earlier, sold_out, later, pack)
+  rule_never_lowers(guess + earlier, [], sold_out, later, pack)
 }
 
 // Nor would any pack be likelier to sell if the shop had returned some of that drop.
@@ -219,6 +237,12 @@ pub proof fn selling_out_is_no_worse_than_returns(
   require pack >= 1 and earlier.size + later.size < 1 << 40
   claim forecast(earlier + [sold_out] + later, older, first_guess).chance_of(pack)
     >= forecast(earlier + [with_returns] + later, older, first_guess).chance_of(pack)
+
+  (days, worse_days) = (earlier + [sold_out] + later, earlier + [with_returns] + later)
+  (guess, worse_guess) =
+    (guess_for(days, older, first_guess), guess_for(worse_days, older, first_guess))
+  rule_never_lowers(worse_guess + earlier, [with_returns], sold_out, later, pack)
+  larger_guess_never_lowers(worse_guess, guess, days, pack)
 }
 
 // Both of those hold however long ago the day was.
@@ -233,6 +257,14 @@ pub proof fn selling_out_long_ago_never_lowers(
   require sold_out.is_sold_out and pack >= 1 and earlier.size + later.size < 1 << 40
   claim forecast(days, later + [sold_out] + earlier, first_guess).chance_of(pack)
     >= forecast(days, later + earlier, first_guess).chance_of(pack)
+
+  best_never_falls(later, [], sold_out, earlier)
+  larger_guess_never_lowers(
+    guess_for(days, later + earlier, first_guess),
+    guess_for(days, later + [sold_out] + earlier, first_guess),
+    days,
+    pack,
+  )
 }
 
 pub proof fn selling_out_long_ago_is_no_worse_than_returns(
@@ -250,6 +282,14 @@ pub proof fn selling_out_long_ago_is_no_worse_than_returns(
   require pack >= 1 and earlier.size + later.size < 1 << 40
   claim forecast(days, later + [sold_out] + earlier, first_guess).chance_of(pack)
     >= forecast(days, later + [with_returns] + earlier, first_guess).chance_of(pack)
+
+  best_never_falls(later, [with_returns], sold_out, earlier)
+  larger_guess_never_lowers(
+    guess_for(days, later + [with_returns] + earlier, first_guess),
+    guess_for(days, later + [sold_out] + earlier, first_guess),
+    days,
+    pack,
+  )
 }
 
 // Nor does it count against a shop that it ran out sooner.
@@ -261,6 +301,22 @@ pub proof fn running_out_sooner_reaches_further(
 ) {
   require sooner <= later
   claim observe(dropped, 0, sooner, hours).reach >= observe(dropped, 0, later, hours).reach
+}
+
+// A shop that has had no returns since an older day is certain to sell what it sold then.
+pub proof fn old_sales_stand_until_returns(
+  days: [Day],
+  older: [OlderDay],
+  at: Size,
+  first_guess: Packs,
+  pack: Packs,
+) {
+  require at < older.size and 1 <= pack <= older[at].sold
+  require days.all(day => day.is_sold_out) and older[..at].all(day => day.is_sold_out)
+  claim forecast(days, older, first_guess).chance_of(pack) == certain
+
+  best_covers(older, at)
+  rule_is_certain(evidence(days, older, first_guess), pack)
 }
 
 // A pack that has sold is only doubted once a day that had packs left over sold fewer.
@@ -281,16 +337,25 @@ spec fn evidence(days: [Day], older: [OlderDay], first_guess: Packs) -> [Day] {
   guess_for(days, older, first_guess) + days
 }
 
-// The day that stands for the first guess, or for what has taken its place, if there is one.
+// The day that stands for the first guess or the older days, if either counts.
 spec fn guess_for(days: [Day], older: [OlderDay], first_guess: Packs) -> [Day] {
-  if days.count(day => not day.is_sold_out) + older.count(day => not day.is_sold_out)
-      < days_to_outgrow_guess {
-    return [Day { sold: first_guess, reach: first_guess, is_sold_out: true }]
+  recent_returns = days.count(day => not day.is_sold_out)
+  is_outgrown = recent_returns + older.count(day => not day.is_sold_out) >= days_to_outgrow_guess
+  match (is_outgrown, recent_returns > 0) {
+    (true, true) => []
+    (true, false) => [as_guess(best_by_rule(older))]
+    (false, true) => [as_guess(first_guess)]
+    (false, false) => [as_guess(max(first_guess, best_by_rule(older)))]
   }
+}
 
-  if days.count(day => not day.is_sold_out) > 0 { return [] }
-  latest = older.filter(day => not day.is_sold_out).first()?.sold else return []
-  [Day { sold: latest, reach: latest, is_sold_out: true }]
+spec fn as_guess(packs: Packs) -> Day { Day { sold: packs, reach: packs, is_sold_out: true } }
+
+spec fn best_by_rule(older: [OlderDay]) -> Packs {
+  claim result == 0 or any day in older { day.sold == result }
+
+  latest = older.first() else return 0
+  if latest.is_sold_out { max(latest.sold, best_by_rule(older[1..])) } else { latest.sold }
 }
 
 spec fn furthest_reach(days: [Day]) -> Int {
@@ -324,33 +389,72 @@ spec fn fine_by_rule(days: [Day], pack: Int) -> Int {
   scaled(carried, furthest_reach(days) + 1 - pack, 1)
 }
 
-proof fn scaled_grows(chance: Int, kept: Int, more_chance: Int, more_kept: Int, lost: Int) {
-  require 0 <= chance <= more_chance and kept <= more_kept and lost >= 0
-  claim 0 <= scaled(chance, kept, lost) <= scaled(more_chance, more_kept, lost) <= more_chance
+proof fn scaled_grows(
+  chance: Int,
+  kept: Int,
+  lost: Int,
+  more_chance: Int,
+  more_kept: Int,
+  less_lost: Int,
+) {
+  require 0 <= chance <= more_chance and kept <= more_kept and 0 <= less_lost <= lost
+  claim 0 <= scaled(chance, kept, lost) <= scaled(more_chance, more_kept, less_lost) <= more_chance
 }
 
-proof fn rule_never_lowers(earlier: [Day], sold_out: Day, later: [Day], pack: Int) {
-  require sold_out.is_sold_out
-  claim fine_by_rule(earlier + [sold_out] + later, pack) >= fine_by_rule(earlier + later, pack)
+// `worse` is the day that the sold-out one replaces, if there is one.
+proof fn rule_never_lowers(earlier: [Day], worse: [Day], sold_out: Day, later: [Day], pack: Int) {
+  require sold_out.is_sold_out and worse.size <= 1 and worse.all(day => day.reach <= sold_out.sold)
+  claim fine_by_rule(earlier + [sold_out] + later, pack)
+    >= fine_by_rule(earlier + worse + later, pack)
 
-  (days, more) = (earlier + later, earlier + [sold_out] + later)
+  (days, more) = (earlier + worse + later, earlier + [sold_out] + later)
   if 0 < pack <= furthest_reach(days) {
-    rule_never_lowers(earlier, sold_out, later, pack - 1)
+    rule_never_lowers(earlier, worse, sold_out, later, pack - 1)
 
     (chance, more_chance) = (fine_by_rule(days, pack - 1), fine_by_rule(more, pack - 1))
     wanted = days.count(day => day.reach >= pack)
     more_wanted = more.count(day => day.reach >= pack)
     ended = days.count(day => not day.is_sold_out and day.sold == pack - 1)
-    prove more.count(day => not day.is_sold_out and day.sold == pack - 1) == ended
-    scaled_grows(chance, wanted, more_chance, more_wanted, ended)
+    less_ended = more.count(day => not day.is_sold_out and day.sold == pack - 1)
+    prove less_ended <= ended and more_wanted >= wanted
+    prove furthest_reach(more) >= furthest_reach(days)
+    scaled_grows(chance, wanted, ended, more_chance, more_wanted, less_ended)
     scaled_grows(
       scaled(chance, wanted, ended),
       furthest_reach(days) + 1 - pack,
-      scaled(more_chance, more_wanted, ended),
+      1,
+      scaled(more_chance, more_wanted, less_ended),
       furthest_reach(more) + 1 - pack,
       1,
     )
   }
+}
+
+proof fn larger_guess_never_lowers(smaller: [Day], larger: [Day], days: [Day], pack: Int) {
+  require smaller.size <= larger.size <= 1
+  require larger.all(day => day.is_sold_out and smaller.all(other => other.reach <= day.sold))
+  claim fine_by_rule(larger + days, pack) >= fine_by_rule(smaller + days, pack)
+
+  if larger.first() is some(guess) { rule_never_lowers([], smaller, guess, days, pack) }
+}
+
+proof fn best_never_falls(
+  later: [OlderDay],
+  worse: [OlderDay],
+  sold_out: OlderDay,
+  earlier: [OlderDay],
+) {
+  require sold_out.is_sold_out and worse.size <= 1 and worse.all(day => day.sold <= sold_out.sold)
+  claim best_by_rule(later + [sold_out] + earlier) >= best_by_rule(later + worse + earlier)
+
+  if not later.is_empty() { best_never_falls(later[1..], worse, sold_out, earlier) }
+}
+
+proof fn best_covers(older: [OlderDay], at: Size) {
+  require at < older.size and older[..at].all(day => day.is_sold_out)
+  claim best_by_rule(older) >= older[at].sold
+
+  if at > 0 { best_covers(older[1..], at - 1) }
 }
 
 proof fn rule_is_certain(days: [Day], pack: Int) {

@@ -60,33 +60,41 @@ pub fn before(lead: Staff<Text>, edit tx: Tx, day: Workday, shop_ids: [Int]) -> 
   }
 
   oldest = days[weeks_remembered - 1]
-  History { days_by_shop, older_by_shop: sales_before(lead, edit tx, oldest, shop_ids) }
+  History { days_by_shop, older_by_shop: older_days(lead, edit tx, oldest, shop_ids) }
 }
 
-data Sales is Row { shop_id: Int, sold: Packs }
+data Sales is Row { shop_id: Int, sold: Packs, is_sold_out: Bool }
 
-// What each shop sold on its last few days with returns on this weekday, however long ago, latest
-// first. The conditions have to match the index stop_with_returns, or a long record is slow.
-fn sales_before(
+// Each shop's last few days with returns on this weekday, however long ago, and the best day on
+// which it has sold out since the last of them. They come latest first. The conditions have to
+// match the indexes stop_with_returns and stop_sold_out, or a long record is slow.
+fn older_days(
   lead: Staff<Text>,
   edit tx: Tx,
   day: Date,
   shop_ids: [Int],
 ) -> Map<Int, List<OlderDay>> {
   rows = tx.all<Sales>("""
-    select shop_id, sold
+    select shop_id, dropped - returned as sold, returned = 0 as is_sold_out
     from unnest({shop_ids}::bigint[]) wanted (id), lateral (
-      select shop_id, day, dropped - returned as sold
-      from {access.all_stops(lead)}
-      where shop_id = wanted.id and extract(isodow from day) = {day.weekday()} and day < {day}
-        and returned > 0
-      order by day desc limit {demand.days_to_outgrow_guess}) latest
+      with with_returns as (
+        select shop_id, day, dropped, returned from {access.all_stops(lead)}
+        where shop_id = wanted.id and extract(isodow from day) = {day.weekday()} and day < {day}
+          and returned > 0
+        order by day desc limit {demand.days_to_outgrow_guess})
+      select * from with_returns
+      union all (
+        select shop_id, day, dropped, returned from {access.all_stops(lead)}
+        where shop_id = wanted.id and extract(isodow from day) = {day.weekday()} and day < {day}
+          and returned = 0 and day > (select coalesce(max(day), '-infinity') from with_returns)
+        order by dropped desc limit 1)) older
     order by day desc
     """)
 
   var by_shop = Map<Int, List<OlderDay>>()
   for row in rows {
-    by_shop.get_or_insert(row.shop_id, []).push(OlderDay { sold: row.sold, is_sold_out: false })
+    older = OlderDay { sold: row.sold, is_sold_out: row.is_sold_out }
+    by_shop.get_or_insert(row.shop_id, []).push(older)
   }
 
   by_shop

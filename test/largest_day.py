@@ -13,13 +13,18 @@ SHOPS = 5000
 WEEKS = 104
 SMALL_ROUTES = 16
 SHOPS_PER_SMALL_ROUTE = 10
+TERMS = {"price": 10000, "cost": 6000, "stale_value": 0}
 
 
-def add_shops_with_history(big, first_small):
-    """Goes straight to the database, since this would take a million requests.
+def open_factory(dropped, returned):
+    """Takes each past visit's packs as SQL, and returns the big route's driver and the others.
 
-    One shop in forty has always sold out, so it has no day with returns to be found.
+    The shops and visits go straight to the database, since they would take a million requests.
     """
+    call("PUT", "/terms", {**TERMS, "packs_per_batch": 9999, "max_batches": 10000})
+    big, _ = add_driver("big")
+    small = [add_driver(f"driver {n}") for n in range(SMALL_ROUTES)]
+    first_small = small[0][0]
     sql(f"""
         insert into shop (name, driver_id, position, opens, closes, first_guess, monday, tuesday,
             wednesday, thursday, friday, saturday, sunday, closed_on, is_active)
@@ -35,10 +40,10 @@ def add_shops_with_history(big, first_small):
         insert into trip (day, driver_id, loaded) select day, {big}, {SHOPS * 1000} from plan;
         insert into stop (day, shop_id, driver_id, position, opens, closes, standing, planned,
             dropped, returned)
-          select day, id, {big}, 0, opens, closes, 0, 1000, 1000,
-            (id + extract(doy from day)::int) % 5 * (id % 40)
+          select day, id, {big}, 0, opens, closes, 0, 1000, {dropped}, {returned}
           from plan, shop;
         """)
+    return big, small
 
 
 def work_the_route(driver, token):
@@ -58,11 +63,8 @@ def work_the_route(driver, token):
 
 
 def run_the_day():
-    terms = {"price": 10000, "cost": 6000, "stale_value": 0}
-    call("PUT", "/terms", {**terms, "packs_per_batch": 9999, "max_batches": 10000})
-    big, _ = add_driver("big")
-    small = [add_driver(f"driver {n}") for n in range(SMALL_ROUTES)]
-    add_shops_with_history(big, small[0][0])
+    # One shop in forty has always sold out, so it has no day with returns to be found.
+    big, small = open_factory(1000, "(id + extract(doy from day)::int) % 5 * (id % 40)")
 
     shop = {"name": "x", "driver_id": big, "opens": "07:00", "closes": "19:00", "first_guess": 1}
     assert call("POST", "/shops", shop, status=409)["code"] == "too_many_shops"
@@ -90,8 +92,9 @@ def run_the_day():
 
     settled = timed("PUT", f"{trip}/check-in", {"packs": 5_000_000})
     assert settled["gap"] == load - 505_000_000
-    assert settled["gap_value"] == settled["gap"] * terms["price"]
+    assert settled["gap_value"] == settled["gap"] * TERMS["price"]
 
 
-with running_server():
-    run_the_day()
+if __name__ == "__main__":
+    with running_server():
+        run_the_day()
