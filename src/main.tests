@@ -656,6 +656,57 @@ test "an old sell-out counts until a recent day has returns" {
   })
 }
 
+// ## The time of running out
+
+const first_monday: Str = "2026-01-05"
+
+// It's open from 07:00 to 19:00, and had sold its 20 packs by 14:00.
+fn shop_that_ran_out() -> (Driver, Int) {
+  (ana, shop) = shop_with_record(first_guess: 10, [])
+  ana.work_on(first_monday, shop, 20, 0, "14:00")
+  (ana, shop)
+}
+
+fn expect_one_day_reaching(shop: Int, reach: Int) {
+  expect json.decode<PastDays>(forecast_of(shop, "2026-01-12").body).past_days
+    == [Day { sold: 20, reach, is_sold_out: true }]
+}
+
+test "a shop can't run out before it opens" {
+  with_server(() => {
+    (ana, shop) = shop_that_ran_out()
+    for when in ["02:00", "06:59", "06:59:59.999"] {
+      refused = ana.collect(shop, 0, when, first_monday)
+      expect refused.status() == 400 and refused.text_at("error").contains("07:00")
+    }
+
+    expect ana.sheet(first_monday).text_at("stops.0.ran_out_at") == "14:00:00"
+    expect_one_day_reaching(shop, 34)
+  })
+}
+
+test "a shop can run out as it opens, or after it closes" {
+  with_server(() => {
+    (ana, shop) = shop_that_ran_out()
+    for (when, reach) in [("07:00", 40), ("21:00", 21)] {
+      expect ana.collect(shop, 0, when, first_monday).status() == 204
+      expect_one_day_reaching(shop, reach)
+    }
+  })
+}
+
+test "a time of running out goes by the hours that the day's plan kept" {
+  with_server(() => {
+    (ana, shop) = shop_that_ran_out()
+    change_shop(shop, `{"opens":"05:00"}`)
+    refused = ana.collect(shop, 0, "06:00", first_monday)
+    expect refused.status() == 400 and refused.text_at("error").contains("07:00")
+
+    change_shop(shop, `{"opens":"09:00"}`)
+    expect ana.collect(shop, 0, "08:00", first_monday).status() == 204
+  })
+}
+
 // ## Every weekday
 
 const weekdays: [Str] = [
@@ -1400,6 +1451,22 @@ test "losses from before their ids were random keep those ids, and stay first" {
 
     shown = json.decode<factory.Settlement>(ana.settlement().body)
     expect shown.declared_losses.map(loss => loss.packs) == [1, 3, 4, 5, 6, 7, 8]
+  })
+}
+
+test "a time before opening that's already stored still shows and counts, and can be corrected" {
+  too_early: Sql = """
+    update trip set counted = null;
+    update stop set returned = 0, ran_out_at = '02:00' where shop_id = 1
+    """
+  test_db.run(main, database.Migrations.steps[..18], inserts: [day_in_progress, too_early], () => {
+    ana = Driver { id: 2, client: lead() }
+    expect produce(34).status() == 200 and ana.drop(1, 20).status() == 204
+    expect ana.sheet().text_at("stops.0.ran_out_at") == "02:00:00"
+    expect forecast_of(1, "2027-03-08").int_at("past_days.0.reach") == 40
+
+    expect ana.collect(1, 0, "14:00").status() == 204
+    expect forecast_of(1, "2027-03-08").int_at("past_days.0.reach") == 34
   })
 }
 
