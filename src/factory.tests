@@ -58,6 +58,7 @@ pub type Answer =
   | under_way
   | no_drop
   | more_than_dropped
+  | before_opening
   | awaiting_returns
   | checked_in
 
@@ -182,6 +183,7 @@ fn Factory.drop(edit self, place: Int, packs: Packs) -> Answer {
 fn Factory.collect(edit self, place: Int, packs: Packs, ran_out_at: TimeOfDay?) -> Answer {
   edit stop = @stops[place]
   if packs > (stop.dropped else return :no_drop) { return :more_than_dropped }
+  if ran_out_at is some(when) and when < hours_at(place).opens { return :before_opening }
   stop = Stop { ..stop, returned: packs, ran_out_at }
   :done
 }

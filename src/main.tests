@@ -1174,6 +1174,7 @@ fn Fleet.send(self, step: Step, day: Str = monday) -> Answer {
 
   match reply.status() {
     200..=299 => :done
+    400 => :before_opening  // The steps have nothing else wrong with them.
     404 => :not_found
     else => Answer.from_name(reply.text_at("code")) else panic("{reply.body} isn't in the model")
   }
@@ -1211,10 +1212,11 @@ fn Fleet.work_past_weeks(self, edit model: Factory, edit rng: random.Rng) {
     for place, shop in copy model.shops {
       load = Step.load(shop.van, then.packs_on(shop.van))
       for step in [load] + factory.draw_visit(edit rng, shop.van, place) {
-        expect @send(step, day) == :done and then.apply(step) == :done
+        answer = then.apply(step)
+        expect @send(step, day) == answer and answer is :done | :before_opening
       }
 
-      model.shops[place].past.push(then.stops[place].as_day(place) else panic("it was visited"))
+      if then.stops[place].as_day(place) is some(past) { model.shops[place].past.push(past) }
     }
   }
 }
@@ -1226,6 +1228,10 @@ fn expect_no_harm(before: View, step: Step, after: View) {
   expect sheets.sum(sheet => sheet.stops.sum(line => line.planned)) <= after.plan.packs
   if waiting.any(line => line.planned < line.standing) {
     expect after.plan.spare == 0 and waiting.all(line => line.planned <= line.standing)
+  }
+
+  for line in sheets.flat_map(sheet => sheet.stops) {
+    if line.ran_out_at is some(when) { expect when >= factory.hours_at(line.shop_id - 1).opens }
   }
 
   for van in 0..factory.vans {
