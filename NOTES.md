@@ -4,7 +4,6 @@
 
 - **Should late packs be held for a van that was loaded short?** Here they aren't. Say 12 packs come out, and Beto loads them for standing orders of 20. Then 18 more come out, and Ana's shop, which has no standing order, gets all 18. Rules 2 and 6 pull apart there, since Beto's sheet can't change, and holding 8 packs back would leave them to go stale if he has left. So rule 2 isn't kept there as it's written, and its exception is read as covering a loaded van's own shops. The plan still shows `standing_short`, and if the lead unloads Beto before Ana loads, his orders are filled first.
 - **Should signing for a load check each shop's amount?** Here it checks only the total. Say Ana prints a sheet of 20 and 10, and the lead plans again and gets 10 and 20. She can still sign for 30, and isn't told. The alternative is that she sends back a version of the sheet that she read.
-- **Should a time of running out be refused if the shop was shut then?** Here it's accepted. A time before opening counts as the earliest sell-out, so 02:00 typed for 14:00 doubles that day's reach, and one after closing counts as closing time.
 - **Should a signed-in caller's requests be limited?** Here they aren't. Each write with a new `idempotency-key` is kept for a day, so one driver's token could store some gigabytes until a lead revokes it.
 
 ## Rules that must always hold
@@ -36,6 +35,8 @@
 - A van can only be unloaded if it has no drops and no losses.
 - A drop has to be at a shop on the driver's sheet, but needn't match the sheet or fit in the load. It's the day's total for that shop, and changing it clears the shop's returns.
 - A shop that returns nothing has sold out, at closing time if no time is given. One that was given no packs has sold out at none, so it's tried again later.
+- A time of running out that's before the shop opens, by the hours that the day's plan kept, gets 400 and an error that gives the opening time. A request that would get 404 or 409 anyway gets that. The opening time itself is accepted, and so is a time after closing, which counts as closing time.
+- A time before opening that's already stored still shows, and counts as the opening time does. Sending it again is refused.
 - A missed stop, or a drop with no returns recorded, says nothing about demand.
 - A driver can't be checked in while a drop has no returns recorded. Until they're recorded, its packs are in the gap. A missed stop doesn't hold up a check-in.
 - When a plan or a division keeps conflicting with drivers' writes, those wait while it runs alone, for up to ten seconds. One that takes longer than that can be refused with 503.

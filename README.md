@@ -59,7 +59,7 @@ Every route but `GET /healthz` needs a bearer token. TRIP stands for `/days/:day
 | Lead | `PUT /days/:day/production` | Says how many packs were made in all, and divides those |
 | Driver or lead | `GET TRIP/sheet` | The load sheet, with what's been recorded at each shop |
 | Driver or lead | `PUT TRIP/load` | Signs for the sheet's packs, which fixes the sheet |
-| Driver or lead | `PUT TRIP/drops/:shop_id`, `PUT TRIP/returns/:shop_id` | Records or corrects a drop, or its returns |
+| Driver or lead | `PUT TRIP/drops/:shop_id`, `PUT TRIP/returns/:shop_id` | Records or corrects a drop, or its returns. A `ran_out_at` can't be before the shop opens |
 | Driver or lead | `POST TRIP/losses`, `DELETE TRIP/losses/:id` | Declares or withdraws a loss |
 | Driver or lead | `GET TRIP/settlement` | Load, sales, returns, losses, the gap and the amount due |
 | Lead | `PUT TRIP/check-in` | Counts the packs that came back on the van, which makes the settlement final |
@@ -108,6 +108,7 @@ These are only tested:
 - That each chance is its exact fraction rounded down to a millionth, on short drawn records, so shops with equal chances tie, and that those share in proportion.
 - That deliveries find a simulated shop's demand. Nothing has been tried on a real factory's records.
 - That requests which race act as if they came one at a time, so a loaded sheet and a final settlement don't change. A thorough run tries each race in about 200 orders, on one copy of the server.
+- That a time of running out is refused if it's before the shop opened on that day.
 - That no change to a shop or the terms shows on a loaded sheet or a final settlement.
 - That a token signs in the right person until it's replaced or revoked, that a driver reaches only their own trips, and that nothing they're sent about a day shows what another has recorded on it. Their sheet does depend on what other vans have loaded, once a shortage is divided.
 - The largest day, of 5,000 shops that each want 1,000 packs and have two years of Mondays. Planning it takes about a second, even if every shop has always sold out.

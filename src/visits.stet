@@ -15,7 +15,7 @@ pub fn add_routes(edit router: http.Router<Text>) {
   router.change("PUT /days/:day/drivers/:driver_id/returns/:shop_id", record_returns)
 }
 
-data Visit is Row { dropped: Packs? }
+data Visit is Row { dropped: Packs?, opens: TimeOfDay }
 
 fn find_visit(on: OnTrip, edit tx: Tx, shop_id: Int) -> Visit {
   trips.check_under_way(on, edit tx)
@@ -42,10 +42,17 @@ fn record_returns(on: OnTrip, edit tx: Tx, shop_id: Int, returns: Returns) {
     "a shop that ran out has nothing to return",
   )
 
-  dropped = find_visit(on, edit tx, shop_id).dropped
-    else fail error.conflict("record the drop first", code: "no_drop")
+  visit = find_visit(on, edit tx, shop_id)
+  dropped = visit.dropped else fail error.conflict("record the drop first", code: "no_drop")
   if returns.packs > dropped {
     fail error.conflict("only {dropped} packs were dropped", code: "more_than_dropped")
+  }
+
+  // A time after closing is accepted, since shops do stay open late.
+  if returns.ran_out_at is some(when) and when < visit.opens {
+    fail error.bad_request(
+      "the shop can't have run out before it opened at {in_words(visit.opens)}"
+    )
   }
 
   tx.must_change("""
@@ -53,3 +60,13 @@ fn record_returns(on: OnTrip, edit tx: Tx, shop_id: Int, returns: Returns) {
     where shop_id = {shop_id}
     """)
 }
+
+// As JSON shows a time. An error's sentence takes numbers, but no TimeOfDay or text.
+fn in_words(at: TimeOfDay) -> error.Sentence {
+  whole: error.Sentence = "{two_digits(at.hour)}:{two_digits(at.minute)}:{two_digits(at.second)}"
+  if at.ms == 0 { whole } else { "{whole}.{at.ms / 100}{two_digits(at.ms % 100)}" }
+}
+
+fn two_digits(number: Int) -> error.Sentence { "{number / 10}{number % 10}" }
+
+test "an error shows a time as a sheet does" (at: TimeOfDay) { expect "{in_words(at)}" == "{at}" }
