@@ -1,15 +1,9 @@
 # Notes
 
-## Open questions
-
-- **Should late packs be held for a van that was loaded short?** Here they aren't. Say 12 packs come out, and Beto loads them for standing orders of 20. Then 18 more come out, and Ana's shop, which has no standing order, gets all 18. Rules 2 and 6 pull apart there, since Beto's sheet can't change, and holding 8 packs back would leave them to go stale if he has left. So rule 2 isn't kept there as it's written, and its exception is read as covering a loaded van's own shops. The plan still shows `standing_short`, and if the lead unloads Beto before Ana loads, his orders are filled first.
-- **Should signing for a load check each shop's amount?** Here it checks only the total. Say Ana prints a sheet of 20 and 10, and the lead plans again and gets 10 and 20. She can still sign for 30, and isn't told. The alternative is that she sends back a version of the sheet that she read.
-- **Should a signed-in caller's requests be limited?** Here they aren't. Each write with a new `idempotency-key` is kept for a day, so one driver's token could store some gigabytes until a lead revokes it.
-
 ## Rules that must always hold
 
 1. Selling out never counts against my shop: a sold-out day is a minimum for demand, and can only raise the estimate. However long ago it was, a day on which my shop sold out never leaves any pack less likely to sell than if I'd returned some of that same drop, or than if the day had no record.
-2. Nobody gets an extra pack while my standing order is short, apart from what was already loaded on a van.
+2. No waiting van gets an extra pack while a standing order on a waiting van is short. A van is waiting until it's loaded.
 3. The packs that are left go where they're likeliest to sell, and the load sheets never promise packs that weren't made.
 4. I'm told to bake the number of batches that's expected to earn most, and enough for the standing orders if the factory can.
 5. My load equals my sales, returns and declared losses, and any gap is shown exactly, whether I'm short or over.
@@ -24,6 +18,8 @@
 - A standing order is the least that a shop is sent. The shop may get more, and may return any of it. A plan counts on its selling, so batches are baked for it whatever the shop's record says.
 - When even the standing orders can't be filled, they're all cut in proportion, to within a pack.
 - If production falls short after a van is loaded, that van keeps its load, even if a standing order on another route then goes short. If it hasn't left, the lead can unload it, and everything is divided again.
+- Late packs aren't held for a van that's already loaded, since they'd go stale. They can go to other vans as extras, and the plan still shows the loaded van's shortfall.
+- Signing for a load checks only the total, and not each shop's amount.
 - Stale packs count against the day they were dropped. If they're only collected the next morning, that day's settlement stays open until then.
 - A loss's id is random, so that it says nothing of other drivers' losses. A settlement lists them oldest first.
 - A settlement shows a gap and declared losses, and charges neither. The amount due is for sales alone.
@@ -40,5 +36,6 @@
 - A missed stop, or a drop with no returns recorded, says nothing about demand.
 - A driver can't be checked in while a drop has no returns recorded. Until they're recorded, its packs are in the gap. A missed stop doesn't hold up a check-in.
 - When a plan or a division keeps conflicting with drivers' writes, those wait while it runs alone, for up to ten seconds. One that takes longer than that can be refused with 503.
+- Callers aren't rate limited. The remedy for one who sends too much is to revoke their token.
 - `GET /healthz` says only that the server is up. It answers 200 while the database is down, and other requests then get 503.
 - The limits are 5,000 active shops, 1,000 packs for a shop in a day, 100 losses on a trip, 10,000 pesos for a pack, 10,000 packs in a batch and 10,000 batches.

@@ -58,12 +58,16 @@ Every route but `GET /healthz` needs a bearer token. TRIP stands for `/days/:day
 | Lead | `GET`, `PUT /days/:day/plan` | The batch count and each driver's load. `PUT` makes the plan, or makes it again |
 | Lead | `PUT /days/:day/production` | Says how many packs were made in all, and divides those |
 | Driver or lead | `GET TRIP/sheet` | The load sheet, with what's been recorded at each shop |
-| Driver or lead | `PUT TRIP/load` | Signs for the sheet's packs, which fixes the sheet |
+| Driver or lead | `PUT TRIP/load` | Signs for the sheet's total, which fixes the sheet |
 | Driver or lead | `PUT TRIP/drops/:shop_id`, `PUT TRIP/returns/:shop_id` | Records or corrects a drop, or its returns. A `ran_out_at` can't be before the shop opens |
 | Driver or lead | `POST TRIP/losses`, `DELETE TRIP/losses/:id` | Declares or withdraws a loss |
 | Driver or lead | `GET TRIP/settlement` | Load, sales, returns, losses, the gap and the amount due |
 | Lead | `PUT TRIP/check-in` | Counts the packs that came back on the van, which makes the settlement final |
 | Lead | `DELETE TRIP/load`, `DELETE TRIP/check-in` | Undoes that step |
+
+Signing for a load checks only the total. The shops' amounts can change until then, even when the total doesn't, so a driver delivers from the sheet as it reads after signing.
+
+Callers aren't rate limited. Each write with a new `idempotency-key` is kept for a day, so one token could store some gigabytes. The remedy is to revoke that token, or for account 1, to restart with a new `ADMIN_TOKEN`.
 
 ## How it decides
 
@@ -74,7 +78,7 @@ Every route but `GET /healthz` needs a bearer token. TRIP stands for `/days/:day
   - If the first guess isn't outgrown yet, only the larger of the two counts. Neither is listed in the forecast's `past_days`.
   - A plan that's already made stays as it is until it's made or divided again.
 - **Batches** (src/baking.stet). A pack is wanted if its chance × (price − cost) is more than its chance of going stale × (cost − stale value). A last batch that's only partly wanted is baked if it's expected to pay, or if a standing order needs it.
-- **Division** (src/division.stet). Standing orders come first, and then the likeliest packs. Shops that tie share in proportion. Packs that no shop might sell stay at the factory as `spare`.
+- **Division** (src/division.stet). Standing orders come first, and then the likeliest packs. Shops that tie share in proportion. Packs that no shop might sell stay at the factory as `spare`. A loaded van keeps what it has, so late packs go only to the vans that are waiting.
 - **Settlement** (src/settlement.stet). The gap is load − sales − returns − losses. Sales are drops less the shops' returns. Returns are what the lead counted off the van, stale or undelivered, and until then the driver's own records.
 
 ## What's proved, and what's only tested

@@ -285,6 +285,21 @@ test "a driver signs for just what the sheet says, and then the plan can't be re
   })
 }
 
+test "signing checks only the total, and fixes the shops' amounts as they then are" {
+  with_server(() => {
+    set_terms()
+    ana = add_driver("ana")
+    (first, second) = (add_shop(ana, 20), add_shop(ana, 10))
+    _ = plan()
+    expect ana.planned() == [20, 10]
+
+    change_shop(first, `{"first_guess":10}`)
+    change_shop(second, `{"first_guess":20}`)
+    _ = plan()
+    expect ana.load(30).status() == 204 and ana.planned() == [10, 20]
+  })
+}
+
 test "a sheet keeps the name that a shop had when the day was planned" {
   with_server(() => {
     set_terms()
