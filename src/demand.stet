@@ -91,7 +91,7 @@ pub const days_to_outgrow_guess = 3
 pub data OlderDay { sold: Packs, is_sold_out: Bool }
 
 // `days` are the recent ones, and `older` are those before them, latest first. Of those, only the
-// latest `days_to_outgrow_guess` with returns are needed, and the best sold-out day since.
+// latest `days_to_outgrow_guess` with returns are needed, and the best sold-out day after them.
 pub fn forecast(days: [Day], older: [OlderDay], first_guess: Packs) -> Forecast {
   claim every pack in 1..max_packs + 1 {
     result.chance_of(pack) == chance_by_rule(evidence(days, older, first_guess), pack)
@@ -315,7 +315,6 @@ pub proof fn old_sales_stand_until_returns(
   require days.all(day => day.is_sold_out) and older[..at].all(day => day.is_sold_out)
   claim forecast(days, older, first_guess).chance_of(pack) == certain
 
-  best_covers(older, at)
   rule_is_certain(evidence(days, older, first_guess), pack)
 }
 
@@ -448,13 +447,6 @@ proof fn best_never_falls(
   claim best_by_rule(later + [sold_out] + earlier) >= best_by_rule(later + worse + earlier)
 
   if not later.is_empty() { best_never_falls(later[1..], worse, sold_out, earlier) }
-}
-
-proof fn best_covers(older: [OlderDay], at: Size) {
-  require at < older.size and older[..at].all(day => day.is_sold_out)
-  claim best_by_rule(older) >= older[at].sold
-
-  if at > 0 { best_covers(older[1..], at - 1) }
 }
 
 proof fn rule_is_certain(days: [Day], pack: Int) {
