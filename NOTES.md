@@ -2,14 +2,17 @@
 
 ## Rules that must always hold
 
-1. Selling out never counts against my shop: a sold-out day is a minimum for demand, and can only raise the estimate. However long ago it was, a day on which my shop sold out never leaves any pack less likely to sell than if I'd returned some of that same drop, or than if the day had no record.
-2. No waiting van gets an extra pack while a standing order on a waiting van is short. A van is waiting until it's loaded.
+1. Selling out never counts against my shop: a sold-out day that isn't marked is a minimum for demand, and can only raise the estimate. However long ago it was, a day on which my shop sold out never leaves any pack less likely to sell than if I'd returned some of that same drop, or than if the day had no record.
+2. No waiting van gets an extra pack while an order or a standing order on a waiting van is short. A van is waiting until it's loaded.
 3. The packs that are left go where they're likeliest to sell, and the load sheets never promise packs that weren't made.
-4. I'm told to bake the number of batches that's expected to earn most, and enough for the standing orders if the factory can.
+4. I'm told to bake the number of batches that's expected to earn most, and enough for the orders and standing orders if the factory can.
 5. My load equals my sales, returns and declared losses, and any gap is shown exactly, whether I'm short or over.
 6. My load sheet doesn't change once my van is loaded, and my settlement doesn't change once I'm checked in, unless a lead undoes that step.
 7. No other driver can see or change my day.
-8. Once my shop has had returns on three Mondays, changing its first guess changes nothing about a later Monday. The same goes for each other weekday.
+8. Once my shop has had returns on three Mondays that aren't marked, changing its first guess changes nothing about a later Monday. The same goes for each other weekday.
+9. Nothing recorded at my shop on a holiday, or under its own mark, changes any forecast.
+
+A day is marked for a shop if it's now a holiday, or now has that shop's own mark.
 
 ## Other rules
 
@@ -26,6 +29,13 @@
 - Any day from 1900 on can be planned, so paper records can be entered through the usual routes. A van can't be loaded before its day begins at the factory.
 - A day can't be planned again once a van is loaded. Until then, planning again takes up new terms and shops, and keeps any production that was reported.
 - A plan keeps the terms, and each shop's name, driver, place on the route, hours and standing order, as they were when it was made.
+- A plan also keeps the date's marks, and whether each shop was closed on that weekday. Dividing again uses those, but sets past days aside by their marks as they now stand.
+- A date can still be marked once a van is loaded, but that only reaches its sheets if the vans are unloaded and the day is planned again.
+- `marks_changed` compares all of the date's marks, even an inactive shop's, or one that would change no delivery. A plan from before there were marks kept none.
+- Setting or removing a mark gets 204. Removing one for an unknown shop gets 404. So does a date that can't be read or is before 1900, as on every other route.
+- A shop's mark with no percent leaves it the holiday's. The list of marks leaves out a percent that wasn't given.
+- An order is on top of the shop's trade and its weekly standing order. It's added to that standing order, and the sum counts as one in every rule here.
+- A shop that's closed, by its mark or on that weekday, is on the sheet only if it has an order, and is sent no more than that. An inactive shop can be marked, but is never planned.
 - A shop's driver may be any account, even a lead's. Revoking a token doesn't reassign that driver's shops, and a lead can record a trip for its driver.
 - A shop opens and closes within one calendar day, and can't have a standing order on a weekday when it's closed.
 - A van can only be unloaded if it has no drops and no losses.
@@ -38,4 +48,4 @@
 - When a plan or a division keeps conflicting with drivers' writes, those wait while it runs alone, for up to ten seconds. One that takes longer than that can be refused with 503.
 - Callers aren't rate limited. The remedy for one who sends too much is to revoke their token.
 - `GET /healthz` says only that the server is up. It answers 200 while the database is down, and other requests then get 503.
-- The limits are 5,000 active shops, 1,000 packs for a shop in a day, 100 losses on a trip, 10,000 pesos for a pack, 10,000 packs in a batch and 10,000 batches.
+- The limits are 5,000 active shops, 1,000 packs for a shop in a day, with any order, a percent of 1 to 500, 100 losses on a trip, 10,000 pesos for a pack, 10,000 packs in a batch and 10,000 batches.
