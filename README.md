@@ -55,6 +55,9 @@ Every route but `GET /healthz` needs a bearer token. TRIP stands for `/days/:day
 | Lead | `GET`, `PUT /terms` | Prices are per pack. `stale_value` is what a stale one still fetches |
 | Lead | `GET`, `POST /shops`; `GET`, `PATCH /shops/:id` | A shop also has a `position` on its route, and `is_active` |
 | Lead | `GET /shops/:id/forecast/:day` | Its past days on that weekday, and the chance of selling each successive pack |
+| Lead | `PUT`, `DELETE /days/:day/holiday` | Marks the date for every shop, with a `percent` of the usual trade, or removes that mark |
+| Lead | `PUT`, `DELETE /days/:day/marks/:shop_id` | Replaces or removes one shop's mark. It may have `is_closed`, an `order` of packs and its own `percent`. Even `{}` is a mark |
+| Lead | `GET /days/:day/marks` | Any `holiday_percent`, and the marked `shops` by rising id |
 | Lead | `GET`, `PUT /days/:day/plan` | The batch count and each driver's load. `PUT` makes the plan, or makes it again |
 | Lead | `PUT /days/:day/production` | Says how many packs were made in all, and divides those |
 | Driver or lead | `GET TRIP/sheet` | The load sheet, with what's been recorded at each shop |

@@ -92,6 +92,16 @@ Shops is tables.Shared { name = "shop" }
 
 pub fn shops(_: Staff<Text>) -> sql.Writable<Shops, sql.Everyone> { Shops.rows() }
 
+pub type Holidays {}
+Holidays is tables.Shared { name = "holiday" }
+
+pub fn holidays(_: Staff<Text>) -> sql.Writable<Holidays, sql.Everyone> { Holidays.rows() }
+
+pub type Marks {}
+Marks is tables.Shared { name = "mark" }
+
+pub fn marks(_: Staff<Text>) -> sql.Writable<Marks, sql.Everyone> { Marks.rows() }
+
 pub type Plans {}
 Plans is tables.Shared { name = "plan" }
 

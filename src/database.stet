@@ -227,5 +227,20 @@ pub Migrations is db.Schema {
           on stop (shop_id, extract(isodow from day), day) where returned = 0
         """,
     ),
+    db.step(
+      "create_marks",
+      """
+        create table holiday (
+          day date primary key,
+          percent integer not null);
+        create table mark (
+          day date not null,
+          shop_id bigint not null references shop,
+          is_closed boolean not null,
+          ordered integer not null,
+          percent integer,
+          primary key (day, shop_id))
+        """,
+    ),
   ]
 }

@@ -13,6 +13,9 @@ pub type Packs = Int where 0 <= it <= max_packs
 pub const certain = 1_000_000
 pub type Chance = Int where 0 <= it <= certain
 
+// How a day's trade compares with the usual.
+pub type Percent = Int where 1 <= it <= 500
+
 // ## One day
 
 // `reach` is how many packs the shop could have sold, which only a sold-out day leaves open.

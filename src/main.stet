@@ -16,6 +16,7 @@ import ./database
 import ./evenings
 import ./history
 import ./losses
+import ./marks
 import ./plans
 import ./shops
 import ./terms
@@ -26,6 +27,7 @@ fn add_routes(edit router: http.Router<Text>) {
   accounts.add_routes(edit router)
   terms.add_routes(edit router)
   shops.add_routes(edit router)
+  marks.add_routes(edit router)
   plans.add_routes(edit router)
   trips.add_routes(edit router)
   visits.add_routes(edit router)

@@ -722,6 +722,110 @@ test "a time of running out goes by the hours that the day's plan kept" {
   })
 }
 
+// ## Marks
+
+// Shop A has a first guess of 20. B has one of 10 and a Monday standing order of 8, and is closed
+// on Sundays.
+fn shops_a_and_b() -> (Driver, Int, Int) {
+  set_terms(usual_terms.replace(":10", ":1").replace(":50", ":5000"))
+  ana = add_driver("ana")
+  (a, b) = (add_shop(ana, 20), add_shop(ana, 10, standing: 8))
+  change_shop(b, `{"closed_on":["sunday"]}`)
+  (ana, a, b)
+}
+
+fn set_holiday(percent: Int, day: Str = first_monday) {
+  body = json.object().put("percent", percent).finish()
+  expect lead().put("/days/{day}/holiday", body).status() == 204
+}
+
+fn remove_holiday(day: Str = first_monday) {
+  expect lead().delete("/days/{day}/holiday").status() == 204
+}
+
+fn set_mark(shop: Int, body: Str, day: Str = first_monday) {
+  expect lead().put("/days/{day}/marks/{shop}", body).status() == 204
+}
+
+fn remove_mark(shop: Int, day: Str = first_monday) {
+  expect lead().delete("/days/{day}/marks/{shop}").status() == 204
+}
+
+fn marks_on(day: Str = first_monday) -> Reply { lead().get("/days/{day}/marks") }
+
+test "a date's marks are listed by shop, and each replaces the last one whole" {
+  with_server(() => {
+    (_, a, b) = shops_a_and_b()
+    set_holiday(1)
+    set_holiday(500)
+    set_mark(b, `{"is_closed":true,"order":1000,"percent":150}`)
+    set_mark(a, `{"is_closed":true,"order":5,"percent":50}`)
+    set_mark(a, `{}`)
+
+    listed = marks_on()
+    expect listed.int_at("holiday_percent") == 500 and listed.int_at("shops.size") == 2
+    expect listed.json_at("shops.0") == `{"shop_id":1,"is_closed":false,"order":0}`
+    expect listed.json_at("shops.1") == `{"shop_id":2,"is_closed":true,"order":1000,"percent":150}`
+    expect marks_on("2026-01-12").body == `{"shops":[]}`
+  })
+}
+
+test "removing a mark leaves the others, and succeeds if there was none" {
+  with_server(() => {
+    (_, a, b) = shops_a_and_b()
+    for day in [first_monday, monday] {
+      set_holiday(50, day)
+      for shop in [a, b] { set_mark(shop, `{}`, day) }
+    }
+
+    other_date = marks_on(monday).body
+    for _ in 0..2 {
+      remove_holiday()
+      remove_mark(a)
+      expect marks_on().body == `{"shops":[{"shop_id":2,"is_closed":false,"order":0}]}`
+    }
+
+    expect marks_on(monday).body == other_date
+  })
+}
+
+test "a mark that's out of range, for an unknown shop or from a driver is refused" {
+  with_server(() => {
+    (ana, a, b) = shops_a_and_b()
+    set_mark(a, `{"order":990}`)
+    set_mark(b, `{"order":995}`)
+    before = marks_on().body
+
+    day = "/days/{first_monday}"
+    for body in [
+      `{"percent":0}`,
+      `{"percent":501}`,
+      `{"percent":50.5}`,
+      `{"order":-1}`,
+      `{"order":1001}`,
+    ] {
+      expect lead().put("{day}/holiday", body).status() == 400
+      expect lead().put("{day}/marks/{a}", body).status() == 400
+    }
+
+    expect lead().put("{day}/holiday", `{}`).status() == 400
+    expect lead().put("{day}/marks/99", `{}`).status() == 404
+    expect lead().delete("{day}/marks/99").status() == 404
+    for refused in [
+      ana.client.get("{day}/marks"),
+      ana.client.put("{day}/holiday", `{"percent":50}`),
+      ana.client.delete("{day}/holiday"),
+      ana.client.put("{day}/marks/{a}", `{}`),
+      ana.client.delete("{day}/marks/{a}"),
+    ] {
+      expect refused.status() == 403
+    }
+
+    expect marks_on().body == before
+    expect marks_on().int_at("shops.0.order") == 990 and marks_on().int_at("shops.1.order") == 995
+  })
+}
+
 // ## Every weekday
 
 const weekdays: [Str] = [
@@ -1506,6 +1610,10 @@ fn set_up_driver(name: Str) -> Customer {
   _ = plan(days_before_monday(-driver.id))
 
   day = days_before_monday(driver.id)
+  remove_holiday(day)
+  remove_mark(shop, day)
+  set_holiday(150, day)
+  set_mark(shop, `{"order":2,"percent":200}`, day)
   _ = [plan(day), lead().put("/days/{day}/production", packs_body(20))]
   _ = driver.load(driver.sheet(day).int_at("packs"), day)
   _ = [driver.drop(shop, 2, day), driver.collect(shop, 0, "12:00", day)]
@@ -1523,6 +1631,8 @@ fn set_up_driver(name: Str) -> Customer {
       "/accounts/*",
       "/terms",
       "/shops/*",
+      "/days/:day/holiday",
+      "/days/:day/marks/*",
       "/days/:day/plan",
       "/days/:day/production",
       "/days/:day/drivers/:driver_id/check-in",
@@ -1546,6 +1656,10 @@ const known_writes: [Str] = [
   "PUT /terms",
   "POST /shops",
   "PATCH /shops/:id",
+  "PUT /days/:day/holiday",
+  "DELETE /days/:day/holiday",
+  "PUT /days/:day/marks/:shop_id",
+  "DELETE /days/:day/marks/:shop_id",
   "PUT /days/:day/plan",
   "PUT /days/:day/production",
   "PUT /days/:day/drivers/:driver_id/load",

@@ -1,0 +1,10 @@
+// What a holiday, a closing or an order means for one shop's day.
+import json { Json }
+import sql { Row }
+import ./demand { Packs, Percent }
+
+// What the lead has said about one shop on one date. Even an empty one sets that day's record
+// aside.
+pub data Mark { is_closed: Bool = false, order: Packs = 0, percent: Percent? = none }
+pub Mark is Json
+pub Mark is Row { order as "ordered" }
