@@ -1607,15 +1607,19 @@ fn set_up_driver(name: Str) -> Customer {
   change_shop(lead().post("/shops", other).int_at("id"), `{"closed_on":["sunday","monday"]}`)
 
   // No van is loaded on this one, so a search can still plan it again.
-  _ = plan(days_before_monday(-driver.id))
+  unloaded = days_before_monday(-driver.id)
+  set_holiday(50, unloaded)
+  set_mark(shop, `{"is_closed":true,"order":1}`, unloaded)
+  _ = plan(unloaded)
+  remove_holiday(unloaded)
+  remove_mark(shop, unloaded)
 
   day = days_before_monday(driver.id)
-  remove_holiday(day)
-  remove_mark(shop, day)
   set_holiday(150, day)
   set_mark(shop, `{"order":2,"percent":200}`, day)
   _ = [plan(day), lead().put("/days/{day}/production", packs_body(20))]
-  _ = driver.load(driver.sheet(day).int_at("packs"), day)
+  packs = driver.sheet(day).int_at("packs")
+  _ = [driver.load(packs, day), lead().delete(driver.path("load", day)), driver.load(packs, day)]
   _ = [driver.drop(shop, 2, day), driver.collect(shop, 0, "12:00", day)]
 
   loss = json.object().put("packs", 1).put("reason", "{name} dropped it").finish()
