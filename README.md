@@ -80,6 +80,7 @@ Callers aren't rate limited. Each write with a new `idempotency-key` is kept for
   - They're taken from the latest one with returns onward, that one included, or all of them if none had returns. The most that it sold on any of them counts just as a first guess would, whatever the time of running out.
   - If the first guess isn't outgrown yet, only the larger of the two counts. Neither is listed in the forecast's `past_days`.
   - A plan that's already made stays as it is until it's made or divided again.
+- **Marked days** (src/history.stet). A holiday, or a date with the shop's own mark, counts as if that shop had no record on it: not in `past_days`, toward outgrowing the first guess or among the older days. The twelve weeks don't stretch to replace it. This goes by the marks as they now stand, so marking last week's storm sets it aside, and unmarking it brings it back.
 - **Batches** (src/baking.stet). A pack is wanted if its chance × (price − cost) is more than its chance of going stale × (cost − stale value). A last batch that's only partly wanted is baked if it's expected to pay, or if a standing order needs it.
 - **Division** (src/division.stet). Standing orders come first, and then the likeliest packs. Shops that tie share in proportion. Packs that no shop might sell stay at the factory as `spare`. A loaded van keeps what it has, so late packs go only to the vans that are waiting.
 - **Settlement** (src/settlement.stet). The gap is load − sales − returns − losses. Sales are drops less the shops' returns. Returns are what the lead counted off the van, stale or undelivered, and until then the driver's own records.

@@ -242,5 +242,10 @@ pub Migrations is db.Schema {
           primary key (day, shop_id))
         """,
     ),
+    // Finds a shop's marked days on a weekday.
+    db.step(
+      "index_marks_by_shop",
+      "create index mark_by_shop on mark (shop_id, extract(isodow from day), day)",
+    ),
   ]
 }

@@ -826,17 +826,53 @@ test "a mark that's out of range, for an unknown shop or from a driver is refuse
   })
 }
 
+// ## Setting marked days aside
+
+test "a holiday isn't a past day, and doesn't help to outgrow the first guess" {
+  with_server(() => {
+    (_, shop) = shop_that_returned([5, 5, 5])
+    set_holiday(100, "2026-01-19")
+    forecast = forecast_of(shop, "2026-01-26")
+    expect forecast.int_at("past_days.size") == 2
+    expect chances_in(forecast) == List.filled(20, certain) + List.filled(40, 333_333)
+
+    remove_holiday("2026-01-19")
+    restored = forecast_of(shop, "2026-01-26")
+    expect restored.int_at("past_days.size") == 3
+    expect chances_in(restored) == List.filled(20, certain)
+  })
+}
+
+test "a party isn't learned as usual trade, next week or months later, until it's unmarked" {
+  with_server(() => {
+    (ana, a, _) = shops_a_and_b()
+    set_mark(a, `{"order":80}`)
+    ana.work_on(first_monday, a, 100, 0)
+    for day in ["2026-01-12", "2026-06-01"] {
+      forecast = forecast_of(a, day)
+      expect forecast.int_at("past_days.size") == 0
+      expect chances_in(forecast) == List.filled(20, certain)
+    }
+
+    remove_mark(a)
+    expect chances_in(forecast_of(a, "2026-06-01")) == List.filled(100, certain)
+  })
+}
+
 // ## Every weekday
 
 const weekdays: [Str] = [
   "monday", "tuesday", "wednesday", "thursday", "friday", "saturday", "sunday",
 ]
 
-test "each weekday has its own standing order, closed shops and older days with returns" {
+test "each weekday has its own standing order, closed shops, older days with returns and marks" {
   with_server(() => {
     (ana, shop) = one_shop(first_guess: 45)
     for at, _ in weekdays {
       for week in 20..23 { ana.work(shop, 7 * week - at, 30, returned: 1 + at) }
+      for week in [18, 19] { ana.work(shop, 7 * week - at, 30, returned: 20) }
+      set_holiday(100, days_before_monday(7 * 18 - at))
+      set_mark(shop, `{}`, days_before_monday(7 * 19 - at))
     }
 
     for at, weekday in weekdays {
@@ -978,6 +1014,52 @@ test "however long ago a shop sold out, it's no worse off than with returns or n
         for at, chance in other { expect chances[0][at] >= chance }
       }
     }
+  })
+}
+
+// Which of the drawn days are holidays, and which have one shop's own mark.
+data DrawnMarks { holidays: [DayDrawn; 2], own: [DayDrawn; 3] }
+
+fn DrawnShop.without(self, days: [DayDrawn]) -> DrawnShop {
+  var rest = copy self
+  for at in days { rest.outcomes[at] = :missed }
+  rest
+}
+
+// The first two shops are marked, and their records differ only on marked days. The third has the
+// first one's record, and no marks of its own.
+test "a marked day counts as no record, whatever was recorded, until it's unmarked" (
+  shop: DrawnShop,
+  marked: DrawnMarks,
+  others: [Outcome; 10],
+) {
+  set_time_limit(5m)
+  with_server(() => {
+    set_aside = copy marked.holidays[..] + marked.own[..]
+    var twin = copy shop
+    for at in set_aside { twin.outcomes[at] = others[at] }
+    (_, ids) = enter_records([copy shop, twin, copy shop])
+
+    for at in marked.holidays { set_holiday(100, days_before_monday(days_drawn[at])) }
+    for at in marked.own {
+      for id in ids[..2] { set_mark(id, `{}`, days_before_monday(days_drawn[at])) }
+    }
+
+    for days_ago in [105, 91, 7, 0, -1, -7, -84] {
+      forecasts = ids.map(id => forecast_of(id, days_before_monday(days_ago)))
+      expect forecasts[0].body == forecasts[1].body
+      for (place, model) in [(0, shop.without(set_aside)), (2, shop.without(marked.holidays))] {
+        expect chances_in(forecasts[place]) == model.chances_on(days_ago)
+        expect forecasts[place].int_at("past_days.size") == model.days_before(days_ago, 1, 12).size
+      }
+    }
+
+    for at in set_aside {
+      remove_holiday(days_before_monday(days_drawn[at]))
+      remove_mark(ids[0], days_before_monday(days_drawn[at]))
+    }
+
+    expect chances_in(forecast_of(ids[0], monday)) == shop.chances_on(0)
   })
 }
 
