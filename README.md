@@ -54,7 +54,7 @@ Every route but `GET /healthz` needs a bearer token. TRIP stands for `/days/:day
 | Lead | `POST`, `DELETE /accounts/:id/token` | Replaces or revokes a token. Account 1 is refused, since its only token is `ADMIN_TOKEN` |
 | Lead | `GET`, `PUT /terms` | Prices are per pack. `stale_value` is what a stale one still fetches |
 | Lead | `GET`, `POST /shops`; `GET`, `PATCH /shops/:id` | A shop also has a `position` on its route, and `is_active` |
-| Lead | `GET /shops/:id/forecast/:day` | Its past days on that weekday, and the chance of selling each successive pack |
+| Lead | `GET /shops/:id/forecast/:day` | Its past days on that weekday, and the chance of selling each successive pack. That's scaled by the date's percent as it now stands, and ignores orders and closings |
 | Lead | `PUT`, `DELETE /days/:day/holiday` | Marks the date for every shop, with a `percent` of the usual trade, or removes that mark |
 | Lead | `PUT`, `DELETE /days/:day/marks/:shop_id` | Replaces or removes one shop's mark. It may have `is_closed`, an `order` of packs and its own `percent`. Even `{}` is a mark |
 | Lead | `GET /days/:day/marks` | Any `holiday_percent`, and the marked `shops` by rising id |
@@ -81,6 +81,7 @@ Callers aren't rate limited. Each write with a new `idempotency-key` is kept for
   - If the first guess isn't outgrown yet, only the larger of the two counts. Neither is listed in the forecast's `past_days`.
   - A plan that's already made stays as it is until it's made or divided again.
 - **Marked days** (src/history.stet). A holiday, or a date with the shop's own mark, counts as if that shop had no record on it: not in `past_days`, toward outgrowing the first guess or among the older days. The twelve weeks don't stretch to replace it. This goes by the marks as they now stand, so marking last week's storm sets it aside, and unmarking it brings it back.
+- **A percent** (src/occasions.stet, src/demand.stet). A shop's own replaces the holiday's, and with neither it's 100. Pack k gets the usual chance of pack k × 100 ÷ percent, rounded up.
 - **Batches** (src/baking.stet). A pack is wanted if its chance × (price − cost) is more than its chance of going stale × (cost − stale value). A last batch that's only partly wanted is baked if it's expected to pay, or if a standing order needs it.
 - **Division** (src/division.stet). Standing orders come first, and then the likeliest packs. Shops that tie share in proportion. Packs that no shop might sell stay at the factory as `spare`. A loaded van keeps what it has, so late packs go only to the vans that are waiting.
 - **Settlement** (src/settlement.stet). The gap is load − sales − returns − losses. Sales are drops less the shops' returns. Returns are what the lead counted off the van, stale or undelivered, and until then the driver's own records.

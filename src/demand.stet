@@ -87,6 +87,17 @@ pub fn Forecast.chance_of(self, pack: Int) -> Chance {
   if pack <= @chances.size { @chances[pack - 1] } else { 0 }
 }
 
+// The same shop on a day with this much of its usual trade.
+pub fn Forecast.at_percent(take self, percent: Percent) -> Forecast {
+  claim every pack in 1..max_packs + 1 {
+    result.chance_of(pack) == (old self).chance_of((pack * 100 + percent - 1) / percent)
+  }
+
+  if percent == 100 { return self }
+  size = min(@chances.size * percent / 100, max_packs)
+  Forecast { chances: List.filled_by(size, at => @chance_of(((at + 1) * 100).ceil_div(percent))) }
+}
+
 // The lead's first guess counts as one more day, until this many days have shown where demand ends.
 pub const days_to_outgrow_guess = 3
 

@@ -9,6 +9,8 @@ import server/verbs { Verbs }
 import ./access
 import ./calendar { Workday }
 import ./demand { Day, Forecast, Hours, OlderDay, Packs }
+import ./marks
+import ./occasions
 import ./shops { Shop }
 
 pub fn add_routes(edit router: http.Router<Text>) {
@@ -132,10 +134,13 @@ type Fraction = Decimal(6)
 // The first chance is that of selling one pack, the next of selling two, and so on.
 data Explained is Json { past_days: List<Day>, chances: List<Fraction> }
 
+// It's of the shop's own trade, so it goes by the date's percent, and not by an order or a closing.
 fn show_forecast(lead: Staff<Text>, edit tx: Tx, id: Int, day: Workday) -> Explained {
   shop = error.found(tx.find<Shop>(access.shops(lead), id))
   history = before(lead, edit tx, day, [id])
-  forecast = history.forecast(id, shop.details.value.first_guess)
+  marked = marks.on(lead, edit tx, day)
+  percent = occasions.percent_for(marked.of_shop(id), marked.holiday_percent)
+  forecast = history.forecast(id, shop.details.value.first_guess).at_percent(percent)
   Explained {
     past_days: history.days_by_shop.get(id) else [],
     chances: forecast.chances.map(chance => Fraction.units(chance)),

@@ -859,6 +859,40 @@ test "a party isn't learned as usual trade, next week or months later, until it'
   })
 }
 
+// ## Forecasting a marked date
+
+test "a holiday scales a forecast, and a settled day can be set aside without changing it" {
+  with_server(() => {
+    (ana, shop) = shop_with_record(first_guess: 20, [(25, 5), (25, 5), (25, 5), (25, 20)])
+    (storm, day) = ("2026-01-26", "2026-02-02")
+    expect lead().put(ana.path("check-in", storm), packs_body(20)).status() == 200
+    expect chances_in(forecast_of(shop, day)) == List.filled(5, certain) + List.filled(15, 750_000)
+
+    set_holiday(50, day)
+    expect chances_in(forecast_of(shop, day)) == List.filled(2, certain) + List.filled(8, 750_000)
+
+    before = (ana.sheet(storm).body, ana.client.get(ana.path("settlement", storm)).body)
+    set_mark(shop, `{}`, storm)
+    forecast = forecast_of(shop, day)
+    expect forecast.int_at("past_days.size") == 3
+    expect chances_in(forecast) == List.filled(10, certain)
+    expect (ana.sheet(storm).body, ana.client.get(ana.path("settlement", storm)).body) == before
+  })
+}
+
+test "a forecast goes by a shop's own percent if it has one, and ignores orders and closings" {
+  with_server(() => {
+    (_, a, b) = shops_a_and_b()
+    set_holiday(50)
+    set_mark(b, `{"is_closed":true,"order":30,"percent":150}`)
+    expect chances_in(forecast_of(a, first_monday)) == List.filled(10, certain)
+    expect chances_in(forecast_of(b, first_monday)) == List.filled(15, certain)
+
+    set_mark(b, `{"is_closed":true,"order":30}`)
+    expect chances_in(forecast_of(b, first_monday)) == List.filled(5, certain)
+  })
+}
+
 // ## Every weekday
 
 const weekdays: [Str] = [

@@ -36,6 +36,11 @@ pub fn on(lead: Staff<Text>, edit tx: Tx, day: Workday) -> Marks {
   }
 }
 
+pub fn Marks.of_shop(self, shop_id: Int) -> Mark? {
+  found = try @shops.get(@shops.partition_point(shop => shop.shop_id < shop_id))
+  if found.shop_id == shop_id { found.mark.value } else { none }
+}
+
 data Holiday is Json { percent: Percent }
 
 fn set_holiday(lead: Staff<Text>, edit tx: Tx, day: Workday, holiday: Holiday) {

@@ -8,3 +8,8 @@ import ./demand { Packs, Percent }
 pub data Mark { is_closed: Bool = false, order: Packs = 0, percent: Percent? = none }
 pub Mark is Json
 pub Mark is Row { order as "ordered" }
+
+// How much of its usual trade a shop is expected to have.
+pub fn percent_for(mark: Mark?, holiday_percent: Percent?) -> Percent {
+  mark?.percent else holiday_percent else 100
+}
