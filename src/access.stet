@@ -145,7 +145,7 @@ pub data SheetLine is Row { stop: trips.Stop, position: Int }
 // A trip's stops, each with a name. Only one from before stops kept their own needs its shop's.
 pub fn sheet_lines(on: OnTrip) -> sql.Rows<SheetLine> {
   """
-    select shop_id, position, planned, standing, dropped, returned, ran_out_at,
+    select shop_id, position, planned, standing, ordered, dropped, returned, ran_out_at,
       coalesce(shop_name, (
         select coalesce(shop.former_name, shop.name) from {Shops.rows()}
         where shop.id = stop.shop_id)) as name

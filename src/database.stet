@@ -247,5 +247,20 @@ pub Migrations is db.Schema {
       "index_marks_by_shop",
       "create index mark_by_shop on mark (shop_id, extract(isodow from day), day)",
     ),
+    // The defaults are an ordinary day's, so no stored stop is rewritten.
+    db.step(
+      "add_stop_occasion",
+      """
+        alter table stop
+          add is_closed boolean not null default false,
+          add ordered integer not null default 0,
+          add percent integer not null default 100
+        """,
+    ),
+    db_rules.on_update(
+      "stop_keeps_its_occasion",
+      "stop",
+      "new.is_closed = old.is_closed and new.ordered = old.ordered and new.percent = old.percent",
+    ),
   ]
 }

@@ -98,6 +98,22 @@ pub fn Forecast.at_percent(take self, percent: Percent) -> Forecast {
   Forecast { chances: List.filled_by(size, at => @chance_of(((at + 1) * 100).ceil_div(percent))) }
 }
 
+// The same shop with an order, whose packs are certain to sell and come ahead of its own trade.
+pub fn Forecast.after_order(take self, order: Packs) -> Forecast {
+  claim every pack in 1..max_packs + 1 {
+    result.chance_of(pack)
+      == if pack <= order { certain } else { (old self).chance_of(pack - order) }
+  }
+
+  if order == 0 { return self }
+  size = min(order + @chances.size, max_packs)
+  Forecast {
+    chances: List.filled_by(size, at => if at < order { certain } else { @chances[at - order] }),
+  }
+}
+
+pub fn no_trade() -> Forecast { Forecast { chances: [] } }
+
 // The lead's first guess counts as one more day, until this many days have shown where demand ends.
 pub const days_to_outgrow_guess = 3
 

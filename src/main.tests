@@ -893,6 +893,113 @@ test "a forecast goes by a shop's own percent if it has one, and ignores orders 
   })
 }
 
+// ## Planning a marked date
+
+// Each stop's `planned`, `standing` and `order`.
+fn Driver.lines(self, day: Str = first_monday) -> List<(Int, Int, Int)> {
+  sheet = @sheet(day)
+  List.filled_by(
+    sheet.int_at("stops.size"),
+    at => (
+      sheet.int_at("stops.{at}.planned"),
+      sheet.int_at("stops.{at}.standing"),
+      sheet.int_at("stops.{at}.order"),
+    ),
+  )
+}
+
+test "a holiday scales each shop's trade but no standing order, unless a shop has its own percent" {
+  with_server(() => {
+    (ana, a, _) = shops_a_and_b()
+    set_holiday(50)
+    expect wanted_on(first_monday) == 18 and ana.planned(first_monday) == [10, 8]
+    set_holiday(33)
+    expect wanted_on(first_monday) == 14 and ana.planned(first_monday) == [6, 8]
+    set_holiday(50)
+    set_mark(a, `{"percent":150}`)
+    expect wanted_on(first_monday) == 38 and ana.planned(first_monday) == [30, 8]
+    set_mark(a, `{"order":30}`)
+    expect wanted_on(first_monday) == 48 and ana.planned(first_monday) == [40, 8]
+  })
+}
+
+test "a closed shop is only on the sheet for its order, and is sent no more than that" {
+  with_server(() => {
+    (ana, _, b) = shops_a_and_b()
+    set_mark(b, `{"is_closed":true}`)
+    expect wanted_on(first_monday) == 20 and ana.lines() == [(20, 0, 0)]
+
+    set_mark(b, `{"is_closed":true,"order":15}`)
+    expect wanted_on(first_monday) == 35 and ana.lines() == [(20, 0, 0), (15, 15, 15)]
+    expect produce(100, first_monday).int_at("spare") == 65
+  })
+}
+
+test "so is a shop that's always closed on that weekday, by what the plan kept" {
+  with_server(() => {
+    (ana, _, b) = shops_a_and_b()
+    sunday = "2026-01-04"
+    set_mark(b, `{"percent":200}`, sunday)
+    expect wanted_on(sunday) == 20 and ana.planned(sunday) == [20]
+
+    set_mark(b, `{"order":12}`, sunday)
+    expect wanted_on(sunday) == 32 and ana.planned(sunday) == [20, 12]
+    change_shop(b, `{"closed_on":[]}`)
+    expect produce(100, sunday).int_at("spare") == 68
+  })
+}
+
+test "an inactive shop isn't planned, even with an order" {
+  with_server(() => {
+    (ana, _, b) = shops_a_and_b()
+    change_shop(b, `{"is_active":false}`)
+    set_mark(b, `{"order":12}`)
+    expect wanted_on(first_monday) == 20 and ana.planned(first_monday) == [20]
+  })
+}
+
+test "an order comes on top of a shop's trade, and is filled and cut as a standing order is" {
+  with_server(() => {
+    (ana, a, _) = shops_a_and_b()
+    set_mark(a, `{"order":30}`)
+    expect wanted_on(first_monday) == 60 and ana.lines() == [(50, 30, 30), (10, 8, 0)]
+    expect produce(49, first_monday).int_at("standing_short") == 0
+    expect ana.planned(first_monday) == [40, 9]
+    expect produce(19, first_monday).int_at("standing_short") == 19
+    expect ana.planned(first_monday) == [15, 4]
+  })
+}
+
+test "a shop's standing sum and its delivery are cut off at 1,000 packs" {
+  with_server(() => {
+    (ana, a, b) = shops_a_and_b()
+    set_mark(a, `{"order":990}`)
+    set_mark(b, `{"order":995}`)
+    expect wanted_on(first_monday) == 2000
+    expect ana.lines() == [(1000, 990, 990), (1000, 1000, 995)]
+  })
+}
+
+test "dividing again goes by the marks that the plan kept, and by past days' marks as they stand" {
+  with_server(() => {
+    (ana, a, b) = shops_a_and_b()
+    ana.work_on(first_monday, a, 40, 0)
+    day = "2026-01-12"
+    set_holiday(50, day)
+    set_mark(b, `{"is_closed":true,"order":3}`, day)
+    _ = plan(day)
+
+    remove_holiday(day)
+    remove_mark(b, day)
+    expect produce(100, day).status() == 200 and ana.lines(day) == [(20, 0, 0), (3, 3, 3)]
+
+    set_mark(a, `{}`)
+    expect ana.load(23, day).status() == 204
+    expect lead().delete(ana.path("load", day)).status() == 204
+    expect ana.lines(day) == [(10, 0, 0), (3, 3, 3)]
+  })
+}
+
 // ## Every weekday
 
 const weekdays: [Str] = [
@@ -1099,10 +1206,12 @@ test "a marked day counts as no record, whatever was recorded, until it's unmark
 
 // ## Short production
 
-fn produce(packs: Int) -> Reply { lead().put("/days/{monday}/production", packs_body(packs)) }
+fn produce(packs: Int, day: Str = monday) -> Reply {
+  lead().put("/days/{day}/production", packs_body(packs))
+}
 
-fn Driver.planned(self) -> List<Int> {
-  sheet = @sheet()
+fn Driver.planned(self, day: Str = monday) -> List<Int> {
+  sheet = @sheet(day)
   List.filled_by(sheet.int_at("stops.size"), at => sheet.int_at("stops.{at}.planned"))
 }
 
@@ -1592,6 +1701,9 @@ test "the database itself keeps what a stop copied from its shop" {
     expect_to_break(rule, "update stop set opens = '08:00'")
     expect_to_break(rule, "update stop set closes = '18:00'")
     expect_to_break(rule, "update stop set standing = 1")
+    expect_to_break("stop_keeps_its_occasion", "update stop set is_closed = true")
+    expect_to_break("stop_keeps_its_occasion", "update stop set ordered = 1")
+    expect_to_break("stop_keeps_its_occasion", "update stop set percent = 50")
   })
 }
 

@@ -12,6 +12,8 @@ import ./calendar { Workday }
 import ./demand { Packs }
 import ./division { Need, Supply }
 import ./history
+import ./marks { Marks }
+import ./occasions { Occasion }
 import ./shops { Shop }
 
 // The largest plan weighs five million packs.
@@ -35,8 +37,8 @@ fn Plan.supply(self) -> Supply { @produced else (@batches * @terms.packs_per_bat
 // One driver's route on one day.
 data Trip is Row { day: Date, driver_id: Int }
 
-// A stop keeps its own copy of the shop's details, so that changing a shop doesn't rewrite its
-// past.
+// A stop keeps its own copy of the shop's details and of what the date's marks meant for it, so
+// that changing those doesn't rewrite its past.
 data Stop is Row {
   day: Date,
   shop_id: Int,
@@ -45,8 +47,23 @@ data Stop is Row {
   position: Int,
   opens: TimeOfDay,
   closes: TimeOfDay,
-  standing: Packs,
+  occasion: Occasion,
+  standing: Packs,  // This includes any order.
   planned: Packs,
+}
+
+data StopWithGuess is Row { stop: Stop, first_guess: Packs }
+
+fn needs_of(lead: Staff<Text>, edit tx: Tx, day: Workday, stops: [StopWithGuess]) -> List<Need> {
+  past = history.before(lead, edit tx, day, stops.map(row => row.stop.shop_id))
+  stops.map(row => Need {
+    standing: row.stop.standing,
+    forecast: row.stop.occasion.forecast(past.forecast(row.stop.shop_id, row.first_guess)),
+  })
+}
+
+fn with_deliveries(stops: [StopWithGuess], deliveries: [Packs]) -> List<Stop> {
+  List.filled_by(stops.size, at => Stop { ..stops[at].stop, planned: deliveries[at] })
 }
 
 // Replaces any plan that the day already has, until the first van is loaded.
@@ -58,17 +75,10 @@ fn make_plan(lead: Staff<Text>, edit tx: Tx, day: Workday) -> Summary {
   terms = tx.one<Terms>("select * from {access.terms(lead)}")
     else fail error.conflict("set the terms first", code: "no_terms")
 
-  weekday = shops.weekday_of(day)
-  open_shops = tx.all<Shop>("""
-    select * from {access.shops(lead)}
-    where is_active and not {weekday} = any(closed_on) order by id
-    """)
-  past = history.before(lead, edit tx, day, open_shops.map(shop => shop.id))
-  needs = open_shops.map(shop => Need {
-    standing: shop.details.value.standing_orders.on(weekday),
-    forecast: past.forecast(shop.id, shop.details.value.first_guess),
-  })
-
+  marked = marks.on(lead, edit tx, day)
+  active = tx.all<Shop>("select * from {access.shops(lead)} where is_active order by id")
+  stops = active.filter_map(shop => new_stop(day, shop, marked))
+  needs = needs_of(lead, edit tx, day, stops)
   plan = Plan {
     day,
     terms,
@@ -78,14 +88,21 @@ fn make_plan(lead: Staff<Text>, edit tx: Tx, day: Workday) -> Summary {
   }
 
   deliveries = division.divide(needs, plan.supply())
-  stops = List.filled_by(needs.size, at => new_stop(day, open_shops[at], deliveries[at]))
-  replace_plan(lead, edit tx, plan, stops)
+  replace_plan(lead, edit tx, plan, with_deliveries(stops, deliveries))
   show_plan(lead, edit tx, day)
 }
 
-fn new_stop(day: Date, shop: Shop, planned: Packs) -> Stop {
-  details = shop.details.value
-  Stop {
+// It has no packs yet. A shop that's closed gets no stop, unless it has an order.
+fn new_stop(day: Date, shop: Shop, marked: Marks) -> StopWithGuess? {
+  (details, weekday) = (shop.details.value, shops.weekday_of(day))
+  occasion = occasions.occasion_for(
+    marked.of_shop(shop.id),
+    marked.holiday_percent,
+    is_closed_weekly: details.closed_on.has(weekday),
+  )
+  if not occasion.is_on_sheet() { return none }
+
+  stop = Stop {
     day,
     shop_id: shop.id,
     shop_name: details.name,
@@ -93,9 +110,12 @@ fn new_stop(day: Date, shop: Shop, planned: Packs) -> Stop {
     position: details.position,
     opens: details.opens,
     closes: details.closes,
-    standing: details.standing_orders.on(shops.weekday_of(day)),
-    planned,
+    occasion,
+    standing: occasion.standing(details.standing_orders.on(weekday)),
+    planned: 0,
   }
+
+  StopWithGuess { stop, first_guess: details.first_guess }
 }
 
 fn replace_plan(lead: Staff<Text>, edit tx: Tx, plan: Plan, stops: [Stop]) {
@@ -119,8 +139,6 @@ fn record_production(lead: Staff<Text>, edit tx: Tx, day: Workday, made: Product
   show_plan(lead, edit tx, day)
 }
 
-data StopWithGuess is Row { stop: Stop, first_guess: Packs }
-
 // Loaded vans keep what they have. The rest is divided among the other vans' shops.
 pub fn divide_again(lead: Staff<Text>, edit tx: Tx, day: Workday) {
   plan = error.found(find_plan(lead, edit tx, day))
@@ -135,16 +153,10 @@ pub fn divide_again(lead: Staff<Text>, edit tx: Tx, day: Workday) {
     where day = {day} order by shop_id
     """)
   waiting = stops.filter(row => not loaded.has(row.stop.driver_id))
-  past = history.before(lead, edit tx, day, waiting.map(row => row.stop.shop_id))
-  needs = waiting.map(row => Need {
-    standing: row.stop.standing,
-    forecast: past.forecast(row.stop.shop_id, row.first_guess),
-  })
-
-  deliveries = division.divide(needs, left)
+  deliveries = division.divide(needs_of(lead, edit tx, day, waiting), left)
   _ = tx.insert_all(
     access.all_stops(lead),
-    List.filled_by(waiting.size, at => Stop { ..waiting[at].stop, planned: deliveries[at] }),
+    with_deliveries(waiting, deliveries),
     on_conflict: "(day, shop_id) do update set planned = excluded.planned",
   )
 }
@@ -158,7 +170,7 @@ data Summary is Json {
   produced: Int?,       // What the lead has said was made.
   packs: Int,           // What there is to divide.
   spare: Int,           // Packs that no shop has a chance of selling, which stay at the factory.
-  standing_short: Int,  // Packs of standing orders that aren't filled.
+  standing_short: Int,  // Packs of orders and standing orders that aren't filled.
   loads: List<Load>,
 }
 

@@ -48,16 +48,18 @@ pub fn check_under_way(on: OnTrip, edit tx: Tx) {
 data Sheet { packs: Int, is_loaded: Bool, stops: List<Stop> }
 Sheet is Json
 
-pub data Stop is Row {
+pub data Stop {
   shop_id: Int,
   name: Text,
   planned: Packs,
-  standing: Packs,
+  standing: Packs,  // This includes the order.
+  order: Packs,
   dropped: Packs?,
   returned: Packs?,
   ran_out_at: TimeOfDay?,
 }
 
+pub Stop is Row { order as "ordered" }
 Stop is Json { writes_null = true }
 
 // In the order of the route.
