@@ -58,7 +58,7 @@ Every route but `GET /healthz` needs a bearer token. TRIP stands for `/days/:day
 | Lead | `PUT`, `DELETE /days/:day/holiday` | Marks the date for every shop, with a `percent` of the usual trade, or removes that mark |
 | Lead | `PUT`, `DELETE /days/:day/marks/:shop_id` | Replaces or removes one shop's mark. It may have `is_closed`, an `order` of packs and its own `percent`. Even `{}` is a mark |
 | Lead | `GET /days/:day/marks` | Any `holiday_percent`, and the marked `shops` by rising id |
-| Lead | `GET`, `PUT /days/:day/plan` | The batch count and each driver's load. `PUT` makes the plan, or makes it again |
+| Lead | `GET`, `PUT /days/:day/plan` | The batch count and each driver's load. `PUT` makes the plan, or makes it again. `marks_changed` is true while the date's marks differ from the ones that it kept |
 | Lead | `PUT /days/:day/production` | Says how many packs were made in all, and divides those |
 | Driver or lead | `GET TRIP/sheet` | The load sheet, with what's been recorded at each shop. A line's `standing` includes its `order` |
 | Driver or lead | `PUT TRIP/load` | Signs for the sheet's total, which fixes the sheet |
@@ -84,6 +84,7 @@ Callers aren't rate limited. Each write with a new `idempotency-key` is kept for
 - **A percent** (src/occasions.stet, src/demand.stet). A shop's own replaces the holiday's, and with neither it's 100. Pack k gets the usual chance of pack k × 100 ÷ percent, rounded up.
 - **An order** (the same two files). Its packs are certain to sell, and come ahead of the shop's own scaled trade. It's added to that day's standing order, and the sum is baked for, filled and cut as one. Neither is scaled. A shop's chances, that sum and its delivery are each cut off at 1,000 packs.
 - **A closing** (src/occasions.stet). A closed shop has no trade and no weekly standing order. It's on the sheet only if it has an order, and is sent no more than that. So is one that's always closed on that weekday.
+- **Changing a mark** (src/plans.stet). A plan keeps its date's marks, and dividing again uses those. Planning again takes up the new ones.
 - **Batches** (src/baking.stet). A pack is wanted if its chance × (price − cost) is more than its chance of going stale × (cost − stale value). A last batch that's only partly wanted is baked if it's expected to pay, or if a standing order needs it.
 - **Division** (src/division.stet). Standing orders come first, and then the likeliest packs. Shops that tie share in proportion. Packs that no shop might sell stay at the factory as `spare`. A loaded van keeps what it has, so late packs go only to the vans that are waiting.
 - **Settlement** (src/settlement.stet). The gap is load − sales − returns − losses. Sales are drops less the shops' returns. Returns are what the lead counted off the van, stale or undelivered, and until then the driver's own records.

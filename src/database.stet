@@ -262,5 +262,9 @@ pub Migrations is db.Schema {
       "stop",
       "new.is_closed = old.is_closed and new.ordered = old.ordered and new.percent = old.percent",
     ),
+    db.step(
+      "add_plan_marks",
+      "alter table plan add marks jsonb not null default '\{\"shops\":[]}'",
+    ),
   ]
 }

@@ -1000,6 +1000,55 @@ test "dividing again goes by the marks that the plan kept, and by past days' mar
   })
 }
 
+fn marks_changed(day: Str = first_monday) -> Bool {
+  json.decode<Bool>(lead().get("/days/{day}/plan").json_at("marks_changed"))
+}
+
+test "a plan says that its marks have changed, and only takes them up when it's made again" {
+  with_server(() => {
+    (ana, a, _) = shops_a_and_b()
+    set_mark(a, `{"order":30}`)
+    expect plan(first_monday).json_at("marks_changed") == "false"
+    set_mark(a, `{"order":5}`)
+    expect marks_changed()
+    expect produce(60, first_monday).json_at("marks_changed") == "true"
+    expect ana.planned(first_monday) == [50, 10]
+
+    again = plan(first_monday)
+    expect again.int_at("packs_wanted") == 35 and ana.planned(first_monday) == [25, 10]
+    expect again.int_at("spare") == 25 and again.json_at("marks_changed") == "false"
+  })
+}
+
+test "any difference in the date's marks counts as a change, but only while it lasts" {
+  with_server(() => {
+    (ana, a, b) = shops_a_and_b()
+    inactive = add_shop(ana, 5)
+    change_shop(inactive, `{"is_active":false}`)
+    set_mark(b, `{"is_closed":true}`)
+    _ = plan(first_monday)
+    set_holiday(50, monday)
+    expect not marks_changed()
+
+    set_holiday(100)
+    expect marks_changed()
+    remove_holiday()
+    for shop in [a, inactive] {
+      set_mark(shop, `{}`)
+      expect marks_changed()
+      remove_mark(shop)
+      expect not marks_changed()
+    }
+
+    set_mark(b, `{"is_closed":true,"percent":100}`)
+    expect marks_changed()
+    remove_mark(b)
+    expect marks_changed()
+    set_mark(b, `{"is_closed":true}`)
+    expect not marks_changed()
+  })
+}
+
 // ## Every weekday
 
 const weekdays: [Str] = [
@@ -1779,6 +1828,15 @@ test "a sheet from before stops kept a name goes on showing the one that it did"
     expect produce(34).status() == 200
     expect lead().get("/days/{monday}/drivers/2/sheet").text_at("stops.0.name") == "Lupita"
     expect lead().get("/days/{monday}/drivers/3/sheet").text_at("stops.0.name") == "El Sol"
+  })
+}
+
+test "a plan from before there were marks kept none, and is divided as an ordinary day" {
+  test_db.run(main, database.Migrations.steps[..18], inserts: [day_in_progress], () => {
+    expect not marks_changed(monday)
+    set_mark(2, `{"is_closed":true,"order":3}`, monday)
+    expect marks_changed(monday) and produce(40).int_at("spare") == 5
+    expect Driver { id: 3, client: lead() }.lines(monday) == [(15, 15, 0)]
   })
 }
 

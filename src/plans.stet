@@ -29,7 +29,14 @@ pub fn add_routes(edit router: http.Router<Text>) {
 
 // ## Making a plan
 
-data Plan is Row { day: Date, terms: Terms, packs_wanted: Int, batches: Batches, produced: Supply? }
+data Plan is Row {
+  day: Date,
+  terms: Terms,
+  marks: json.AsText<Marks>,  // As they were when it was made, even those of shops with no stop.
+  packs_wanted: Int,
+  batches: Batches,
+  produced: Supply?,
+}
 
 // How many packs there are to divide.
 fn Plan.supply(self) -> Supply { @produced else (@batches * @terms.packs_per_batch) }
@@ -82,6 +89,7 @@ fn make_plan(lead: Staff<Text>, edit tx: Tx, day: Workday) -> Summary {
   plan = Plan {
     day,
     terms,
+    marks: json.AsText(marked),
     packs_wanted: baking.packs_wanted(needs, terms),
     batches: baking.batches_for(needs, terms),
     produced: find_plan(lead, edit tx, day)?.produced,  // Planning again doesn't make more packs.
@@ -171,6 +179,7 @@ data Summary is Json {
   packs: Int,           // What there is to divide.
   spare: Int,           // Packs that no shop has a chance of selling, which stay at the factory.
   standing_short: Int,  // Packs of orders and standing orders that aren't filled.
+  marks_changed: Bool,  // The date's marks are no longer the ones that the plan kept.
   loads: List<Load>,
 }
 
@@ -217,6 +226,7 @@ fn show_plan(lead: Staff<Text>, edit tx: Tx, day: Workday) -> Summary {
     packs: plan.supply(),
     spare: plan.supply() - loads.sum(load => load.packs),
     standing_short: loads.sum(load => load.standing_short),
+    marks_changed: marks.on(lead, edit tx, day) != plan.marks.value,
     loads,
   }
 }
