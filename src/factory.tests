@@ -1,11 +1,11 @@
 // A plain model of one Monday at a factory with three vans, written from README.md and NOTES.md.
-// It uses the proved forecast, batch count and division, and has its own version of all that's
-// between those and a reply.
+// It uses the proved forecast, its scaling and shifting, the batch count and the division, and has
+// its own version of all that's between those and a reply.
 import json { Json }
 import random { Rng }
 import time { TimeOfDay }
 import ./baking { Pesos, Terms }
-import ./demand { Day, Hours, Packs }
+import ./demand { Day, Hours, Packs, Percent }
 import ./division { Need }
 
 pub const vans = 3
@@ -14,9 +14,14 @@ pub const places = 5
 // A shop is known by its place in the list, and a van by its number.
 pub data Shop { van: Int, standing: Packs, first_guess: Packs, past: List<Day> = [] }
 
+pub data Mark is Json { is_closed: Bool = false, order: Packs = 0, percent: Percent? = none }
+pub data Marks { holiday: Percent? = none, shops: List<Mark?> = List.filled(places, none) }
+
 pub data Stop {
   van: Int,
+  is_on_sheet: Bool,
   standing: Packs,
+  order: Packs,
   planned: Packs = 0,
   dropped: Packs? = none,
   returned: Packs? = none,
@@ -29,6 +34,8 @@ pub data Factory {
   terms: Terms,
   shops: List<Shop>,
   planned_under: Terms,
+  marks: Marks = Marks {},
+  kept_marks: Marks = Marks {},
   batches: Int = 0,
   produced: Int? = none,
   stops: List<Stop> = [],  // One for each shop.
@@ -40,6 +47,8 @@ pub type Step =
   | produce(Int)
   | set_price(Int)
   | change_shop(place: Int, van: Int, standing: Packs)
+  | mark_holiday(Percent?)
+  | mark_shop(place: Int, mark: Mark?)
   | load(van: Int, packs: Int)
   | unload(van: Int)
   | drop(van: Int, place: Int, packs: Packs)
@@ -82,6 +91,14 @@ pub fn Factory.apply(edit self, step: Step) -> Answer {
       @shops[place].standing = standing
       :done
     }
+    :mark_holiday(percent) => {
+      @marks.holiday = percent
+      :done
+    }
+    :mark_shop(place, mark) => {
+      @marks.shops[place] = mark
+      :done
+    }
     :load(van, packs) => @load(van, packs)
     :unload(van) => @unload(van)
     :drop(van, place, packs) => @refusal_at(van, place) else @drop(place, packs)
@@ -93,7 +110,10 @@ pub fn Factory.apply(edit self, step: Step) -> Answer {
   }
 }
 
-fn Factory.route(self, van: Int) -> List<Stop> { @stops.filter(stop => stop.van == van) }
+fn Factory.route(self, van: Int) -> List<Stop> {
+  @stops.filter(stop => stop.is_on_sheet and stop.van == van)
+}
+
 pub fn Factory.packs_on(self, van: Int) -> Int { @route(van).sum(stop => Int(stop.planned)) }
 fn Factory.supply(self) -> Int { @produced else (@batches * @planned_under.packs_per_batch) }
 
@@ -102,9 +122,16 @@ fn Factory.on_vans(self) -> Int {
 }
 
 fn Factory.needs(self, at: [Int]) -> List<Need> {
-  at.map(place => Need {
-    standing: @stops[place].standing,
-    forecast: demand.forecast(@shops[place].past, [], @shops[place].first_guess),
+  at.map(place => {
+    (shop, mark) = (@shops[place], @kept_marks.shops[place] else Mark {})
+    usual = if mark.is_closed {
+      demand.forecast([], [], 0)
+    } else {
+      demand.forecast(shop.past, [], shop.first_guess)
+    }
+
+    scaled = usual.at_percent(mark.percent else @kept_marks.holiday else 100)
+    Need { standing: @stops[place].standing, forecast: scaled.after_order(mark.order) }
   })
 }
 
@@ -121,7 +148,17 @@ fn Factory.divide(edit self) {
 fn Factory.plan(edit self) -> Answer {
   if @trips.any(trip => trip.is_loaded) { return :already_loaded }
   @planned_under = @terms
-  @stops = @shops.map(shop => Stop { van: shop.van, standing: shop.standing })
+  @kept_marks = @marks
+  @stops = List.filled_by(places, place => {
+    (shop, mark) = (@shops[place], @marks.shops[place] else Mark {})
+    Stop {
+      van: shop.van,
+      is_on_sheet: mark.order > 0 or not mark.is_closed,
+      standing: mark.order + if mark.is_closed { 0 } else { shop.standing },
+      order: mark.order,
+    }
+  })
+
   @batches = baking.batches_for(@needs(@waiting()), @terms)
   @divide()
   :done
@@ -152,7 +189,9 @@ fn Factory.unload(edit self, van: Int) -> Answer {
 
   @trips[van] = Trip {}
   for edit stop in @stops {
-    if stop.van == van { stop = Stop { van, standing: stop.standing } }
+    if stop.van == van {
+      stop = Stop { ..stop, dropped: none, returned: none, ran_out_at: none }
+    }
   }
 
   @divide()
@@ -168,7 +207,7 @@ fn Factory.refusal_on(self, van: Int) -> Answer? {
 
 fn Factory.refusal_at(self, van: Int, place: Int) -> Answer? {
   if @refusal_on(van) is some(refusal) { return refusal }
-  if @stops[place].van == van { none } else { :not_found }
+  if @stops[place].is_on_sheet and @stops[place].van == van { none } else { :not_found }
 }
 
 fn Factory.drop(edit self, place: Int, packs: Packs) -> Answer {
@@ -226,6 +265,7 @@ pub data PlanView is Json {
   packs: Int,
   spare: Int,
   standing_short: Int,
+  marks_changed: Bool,
   loads: List<Load>,
 }
 
@@ -235,6 +275,7 @@ pub data Sheet is Json { packs: Int, is_loaded: Bool, stops: List<Line> }
 pub data Line {
   shop_id: Int,
   standing: Int,
+  order: Int,
   planned: Int,
   dropped: Packs?,
   returned: Packs?,
@@ -265,6 +306,7 @@ pub fn Factory.view(self) -> View {
     packs: @supply(),
     spare: @supply() - @stops.sum(stop => Int(stop.planned)),
     standing_short: @stops.sum(stop => max(stop.standing - stop.planned, 0)),
+    marks_changed: @marks != @kept_marks,
     loads: sheets.filter_map(sheet => sheet).map(sheet => Load {
       packs: sheet.packs,
       standing_short: sheet.stops.sum(line => max(line.standing - line.planned, 0)),
@@ -279,9 +321,9 @@ pub fn Factory.view(self) -> View {
 fn Factory.sheet(self, van: Int) -> Sheet? {
   var stops = List<Line>()
   for place, stop in @stops {
-    Stop { van: _, standing, planned, dropped, returned, ran_out_at } = stop
-    if stop.van != van { continue }
-    stops.push(Line { shop_id: place + 1, standing, planned, dropped, returned, ran_out_at })
+    Stop { van: _, is_on_sheet, standing, order, planned, dropped, returned, ran_out_at } = stop
+    if stop.van != van or not is_on_sheet { continue }
+    stops.push(Line { shop_id: place + 1, standing, order, planned, dropped, returned, ran_out_at })
   }
 
   if stops.is_empty() { return none }
@@ -319,9 +361,14 @@ fn Factory.settlement(self, van: Int) -> Settlement? {
 }
 
 // The day as it counts toward later forecasts, if it does.
-pub fn Stop.as_day(self, place: Int) -> Day? {
-  if (@dropped else @planned) == 0 { return demand.observe(0, 0, none, hours_at(place)) }
-  demand.observe(try @dropped, try @returned, @ran_out_at, hours_at(place))
+pub fn Factory.as_day(self, place: Int) -> Day? {
+  stop = @stops[place]
+  if not stop.is_on_sheet or @marks.holiday is not none or @marks.shops[place] is not none {
+    return none
+  }
+
+  if (stop.dropped else stop.planned) == 0 { return demand.observe(0, 0, none, hours_at(place)) }
+  demand.observe(try stop.dropped, try stop.returned, stop.ran_out_at, hours_at(place))
 }
 
 // ## Drawing a day
@@ -355,16 +402,33 @@ pub fn draw_visit(edit rng: Rng, van: Int, place: Int) -> List<Step> {
   [:drop(van, place, dropped), :collect(van, place, returned, ran_out_at)]
 }
 
+// It may also take a mark away.
+fn draw_mark(edit rng: Rng) -> Step {
+  percent: Percent? = if rng.below(2) == 0 { 1 + rng.below(250) } else { none }
+  mark = Mark { is_closed: rng.below(3) == 0, order: rng.below(2) * rng.below(12), percent }
+  match rng.below(6) {
+    0 => :mark_holiday(percent)
+    1 => :mark_shop(rng.below(places), none)
+    else => :mark_shop(rng.below(places), mark)
+  }
+}
+
+// Those that are made before the day is first planned.
+pub fn draw_first_marks(edit rng: Rng) -> List<Step> {
+  List.filled_by(rng.below(5), _ => draw_mark(edit rng))
+}
+
 // The lead's and the loaders' work. Most counts leave too few packs for the vans that are waiting.
 pub fn Factory.draw_morning_step(self, edit rng: Rng) -> Step {
   van = rng.below(vans)
-  match rng.below(16) {
+  match rng.below(18) {
     0..=4 => :produce(max(@on_vans() - 1, 0) + rng.below(8 * @waiting().size + 2))
     5..=8 => :load(van, @packs_on(van))
     9 => :load(van, rng.below(12))
     10..=11 => :unload(van)
     12..=13 => :plan
     14 => :change_shop(rng.below(places), van, rng.below(9))
+    15..=16 => draw_mark(edit rng)
     else => :set_price(15 + rng.below(30))
   }
 }
@@ -387,11 +451,11 @@ pub fn Factory.draw_later_steps(self, edit rng: Rng) -> List<Step> {
 
 // Otherwise a change to the draws could leave the server's test with little but refusals.
 test "drawn days often divide a shortage around a loaded van, and reach a final settlement" {
-  var shortages = 0, settled = 0, answers = Set<Answer>()
+  var shortages = 0, short_orders = 0, outdated = 0, settled = 0, answers = Set<Answer>()
   for seed in 0..50 {
     var rng = random.new(seed)
     var model = draw_factory(edit rng)
-    _ = model.apply(:plan)
+    for step in draw_first_marks(edit rng) + [Step.plan] { _ = model.apply(step) }
     for _ in 0..morning_steps {
       step = model.draw_morning_step(edit rng)
       answer = model.apply(step)
@@ -400,6 +464,11 @@ test "drawn days often divide a shortage around a loaded van, and reach a final 
         model.waiting().any(place => model.stops[place].planned < model.stops[place].standing)
       if step is :produce(_) and answer == :done and model.on_vans() > 0 and is_short {
         shortages += 1
+      }
+
+      if step is :produce(_) and answer == :done {
+        if model.stops.any(stop => stop.planned < stop.order) { short_orders += 1 }
+        if model.marks != model.kept_marks { outdated += 1 }
       }
     }
 
@@ -412,6 +481,7 @@ test "drawn days often divide a shortage around a loaded van, and reach a final 
   }
 
   expect shortages >= 15 and settled >= 15
+  expect short_orders >= 15 and outdated >= 15
   expect Answer.all.all(answer => answers.has(answer))
 }
 
@@ -425,6 +495,7 @@ pub fn Factory.draw_race(self, edit rng: Rng) -> List<Step> {
   var steps: List<Step> = [
     :plan,
     :produce(@on_vans() + rng.below(20)),
+    :mark_shop(place, Mark { order: rng.below(12) }),
     :load(van, @packs_on(van)),
     :load(other, @packs_on(other)),
     :unload(van),

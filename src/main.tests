@@ -1549,6 +1549,12 @@ fn Fleet.send(self, step: Step, day: Str = monday) -> Answer {
       changes = json.object().put("driver_id", @drivers[van].id).object("standing_orders", orders)
       lead().patch("/shops/{place + 1}", changes.finish())
     }
+    :mark_holiday(none) => lead().delete("/days/{day}/holiday")
+    :mark_holiday(some(percent)) => {
+      lead().put("/days/{day}/holiday", json.object().put("percent", percent).finish())
+    }
+    :mark_shop(place, none) => lead().delete("/days/{day}/marks/{place + 1}")
+    :mark_shop(place, some(mark)) => lead().put("/days/{day}/marks/{place + 1}", json.encode(mark))
     :load(van, packs) => @drivers[van].load(packs, day)
     :unload(van) => lead().delete(@drivers[van].path("load"))
     :drop(van, place, packs) => @drivers[van].drop(place + 1, packs, day)
@@ -1609,7 +1615,7 @@ fn Fleet.work_past_weeks(self, edit model: Factory, edit rng: random.Rng) {
         expect @send(step, day) == answer and answer is :done | :before_opening
       }
 
-      if then.stops[place].as_day(place) is some(past) { model.shops[place].past.push(past) }
+      if then.as_day(place) is some(past) { model.shops[place].past.push(past) }
     }
   }
 }
@@ -1619,7 +1625,7 @@ fn expect_no_harm(before: View, step: Step, after: View) {
   sheets = after.sheets.filter_map(sheet => sheet)
   waiting = sheets.filter(sheet => not sheet.is_loaded).flat_map(sheet => sheet.stops)
   expect sheets.sum(sheet => sheet.stops.sum(line => line.planned)) <= after.plan.packs
-  if waiting.any(line => line.planned < line.standing) {
+  if waiting.any(line => line.planned < max(line.standing, line.order)) {
     expect after.plan.spare == 0 and waiting.all(line => line.planned <= line.standing)
   }
 
@@ -1629,8 +1635,8 @@ fn expect_no_harm(before: View, step: Step, after: View) {
 
   for van in 0..factory.vans {
     if before.sheets[van] is some(sheet) and sheet.is_loaded and step != :unload(van) {
-      expect after.sheets[van]?.stops.map(line => (line.shop_id, line.planned))
-        == sheet.stops.map(line => (line.shop_id, line.planned))
+      expect after.sheets[van]?.stops.map(line => (line.shop_id, line.planned, line.order))
+        == sheet.stops.map(line => (line.shop_id, line.planned, line.order))
     }
 
     if before.settlements[van] is some(settled) and settled.is_final and step != :reopen(van) {
@@ -1657,13 +1663,16 @@ fn Fleet.play(self, edit model: Factory, steps: [Step]) {
 
 data PastDays is json.Json { past_days: List<Day> }
 
-test "a day of shortages, loads, visits and check-ins agrees with a plain model" (seed: u64) {
+test "a day of marks, shortages, loads, visits and check-ins agrees with a plain model" (
+  seed: u64,
+) {
   set_time_limit(5m)
   with_server(() => {
     var rng = random.new(seed)
     var model = factory.draw_factory(edit rng)
     fleet = open_factory(model)
     fleet.work_past_weeks(edit model, edit rng)
+    for step in factory.draw_first_marks(edit rng) { expect fleet.send(step) == model.apply(step) }
     fleet.play(edit model, [:plan])
     for _ in 0..factory.morning_steps {
       fleet.play(edit model, [model.draw_morning_step(edit rng)])
@@ -1674,7 +1683,7 @@ test "a day of shortages, loads, visits and check-ins agrees with a plain model"
     // The day then counts toward next Monday's forecasts.
     for place, shop in model.shops {
       var days = copy shop.past
-      if model.stops[place].as_day(place) is some(day) { days.push(day) }
+      if model.as_day(place) is some(day) { days.push(day) }
       expect json.decode<PastDays>(forecast_of(place + 1, "2027-03-08").body).past_days == days
     }
   })
@@ -1900,12 +1909,21 @@ fn set_up_driver(name: Str) -> Customer {
   remove_holiday(unloaded)
   remove_mark(shop, unloaded)
 
+  // On this one the van has dropped nothing, so a search can still unload it.
+  early = days_before_monday(10 + driver.id)
+  _ = plan(early)
+  packs = driver.sheet(early).int_at("packs")
+  _ = [
+    driver.load(packs, early),
+    lead().delete(driver.path("load", early)),
+    driver.load(packs, early),
+  ]
+
   day = days_before_monday(driver.id)
   set_holiday(150, day)
   set_mark(shop, `{"order":2,"percent":200}`, day)
   _ = [plan(day), lead().put("/days/{day}/production", packs_body(20))]
-  packs = driver.sheet(day).int_at("packs")
-  _ = [driver.load(packs, day), lead().delete(driver.path("load", day)), driver.load(packs, day)]
+  _ = driver.load(driver.sheet(day).int_at("packs"), day)
   _ = [driver.drop(shop, 2, day), driver.collect(shop, 0, "12:00", day)]
 
   loss = json.object().put("packs", 1).put("reason", "{name} dropped it").finish()
