@@ -21,8 +21,8 @@ pub fn percent_for(mark: Mark?, holiday_percent: Percent?) -> Percent {
   mark?.percent else holiday_percent else 100
 }
 
-// All that bears on one shop's day, apart from its usual trade. An ordinary day has the defaults.
-pub data Occasion { is_closed: Bool = false, order: Packs = 0, percent: Percent = 100 }
+// All that bears on one shop's day, apart from its usual trade.
+pub data Occasion { is_closed: Bool, order: Packs, percent: Percent }
 pub Occasion is Row { order as "ordered" }
 
 pub fn occasion_for(mark: Mark?, holiday_percent: Percent?, is_closed_weekly: Bool) -> Occasion {
