@@ -14,6 +14,8 @@ It listens on 127.0.0.1:8080, unless you set `HOST` and `PORT`. `TIME_ZONE` is t
 
 The first start that adds the rules on sheets and loads reads every stored stop, which took 22 s for 3.6 million. With a record that large, stop the older copies first, since a migration gives up if it keeps their writes waiting. Indexing the sold-out days took 5 s for as many, and older copies can go on serving meanwhile.
 
+A copy from before there were marks ignores them when it plans, divides or forecasts, so replace every copy before marking a date.
+
 ## A day
 
     api() { curl -s -X "$1" "127.0.0.1:8080$2" -H "Authorization: Bearer $ADMIN_TOKEN" ${3:+--json "$3"}; echo; }
@@ -42,6 +44,11 @@ The first start that adds the rules on sheets and loads reads every stored stop,
 
     # The shop ran out at one o'clock, so next Monday 35 packs are worth baking.
     api PUT /days/2027-01-11/plan
+
+    # The Monday after that is a holiday with half the usual trade, and the shop has a party.
+    api PUT /days/2027-01-18/holiday '{"percent":50}'
+    api PUT /days/2027-01-18/marks/1 '{"order":40}'
+    api PUT /days/2027-01-18/plan
 
 ## Routes
 
@@ -91,37 +98,41 @@ Callers aren't rate limited. Each write with a new `idempotency-key` is kept for
 
 ## What's proved, and what's only tested
 
-These are proved of the four modules above, for every input on which they give an answer. Only the division is proved to always give one. A proof stops at its function, so it doesn't cover which rows are fetched for it, or how its answer is saved and shown.
+These are proved of the demand, occasions, baking, division and settlement modules, for every input on which they give an answer. Only the division is proved to always give one. A proof stops at its function, so it doesn't cover which rows are fetched for it, or how its answer is saved and shown.
 
 - A sold-out day reaches what a whole day at the same pace would sell, up to twice what it sold. It always reaches at least one more pack, short of the limit of 1,000. Running out sooner never reaches less, and no day reaches less than it sold.
 - A sold-out day, recent or older, never leaves any pack less likely to sell than if the shop had returned some of that drop, or than if the day had no record.
 - A pack that has sold in a shop's last twelve weeks is taken as certain, unless one of their days with returns sold fewer. So is one that sold on an older day, if no later day had returns.
 - Once a forecast is given three days with returns, recent or older, the first guess changes the chance of no pack, and a pack beyond the reach of the shop's own record has no chance.
+- A shop's own percent replaces the holiday's. Each of a marked day's 1,000 packs has just the chance that the percent, the order and any closing give it.
+- No shop in a division gets an extra pack, and none is held back, while one's order is short. A closed shop is sent no more than its order, however many packs there are.
 - A division never hands out more packs than it's given, and holds none back that a shop has a chance of selling. It fills every standing order if there are enough packs. Otherwise it cuts them all in proportion, to within a pack, and gives nobody extra.
 - No extra pack would be likelier to sell at another shop, and no other way of handing out the packs is expected to sell more.
 - The batch count is within the factory's limit. Unless it's at that limit, it covers the standing orders and is less than a batch away from the packs that are wanted. The break-even chance is exact.
 - No other count within that limit is expected to earn more, however its packs are handed out, unless it shorts standing orders that the factory could fill.
 - A settlement's load equals its sales, returns, losses and gap, and each of those is worked out exactly from the records that it's given. The amount due is the price times the sales.
 
-"Expected" there goes by the forecasts, with a standing order counted as a certain sale. Nothing proves that a forecast matches what a shop will really sell.
+"Expected" there goes by the forecasts, with a standing order counted as a certain sale. A standing order there includes any order. Nothing proves that a forecast matches what a shop will really sell.
 
 It's also proved that the check on a driver's routes (src/access.stet) lets in that driver and any lead, and nobody else.
 
 These aren't proved, but the database checks them at each commit, and rolls back a change that would break one:
 
 - A day's sheets add up to no more than was made, or than its batches hold until production is reported.
-- A signed load equals its sheet's total, and the packs planned on that sheet aren't updated. Nor is any stop's shop, name, place on the route, hours or standing order.
+- A signed load equals its sheet's total, and the packs planned on that sheet aren't updated. Nor is any stop's shop, name, place on the route, hours, standing order, order, percent or closing.
 - A final settlement's count, drops, returns and price aren't updated, and its losses don't change.
 
 These are only tested:
 
-- That the right rows reach those modules and their answers are saved and shown. Drawn days with three vans, shortages around loaded ones, times of running out, losses and check-ins are compared with a plain model (src/factory.tests) after each request. That's also what shows that standing orders come first among the vans that are still waiting.
+- That the right rows reach those modules and their answers are saved and shown. Drawn days with three vans, marks, shortages around loaded ones, times of running out, losses and check-ins are compared with a plain model (src/factory.tests) after each request. That's also what shows that orders and standing orders come first among the vans that are still waiting.
 - Which twelve days count, and finding the few older days that matter. Drawn records of up to ten years are compared with a plain model, and with the same record but for one sold-out day. An estimate can still fall as a day grows older than twelve weeks.
+- That nothing recorded on a marked day changes a forecast. Drawn records that differ only on marked days get the same forecasts, which are those of the model without those days.
+- Finding each shop's mark, adding its order to its standing order, which closed shops are on a sheet, that dividing again uses the marks that the plan kept, and `marks_changed`.
 - That each chance is its exact fraction rounded down to a millionth, on short drawn records, so shops with equal chances tie, and that those share in proportion.
 - That deliveries find a simulated shop's demand. Nothing has been tried on a real factory's records.
 - That requests which race act as if they came one at a time, so a loaded sheet and a final settlement don't change. A thorough run tries each race in about 200 orders, on one copy of the server.
 - That a time of running out is refused if it's before the shop opened on that day.
 - That no change to a shop or the terms shows on a loaded sheet or a final settlement.
 - That a token signs in the right person until it's replaced or revoked, that a driver reaches only their own trips, and that nothing they're sent about a day shows what another has recorded on it. Their sheet does depend on what other vans have loaded, once a shortage is divided.
-- The largest day, of 5,000 shops that each want 1,000 packs and have two years of Mondays. Planning it takes about a second, even if every shop has always sold out.
+- The largest day, of 5,000 shops that each want 1,000 packs and have two years of Mondays. Planning it takes about a second, even if every shop has always sold out, and about two if every shop is marked on all of those days.
 - That the rows a day's requests read don't grow with the number of vans, up to 5,000, and that a lead can plan and divide while drivers record. Each drop can make that start again, so with a large fleet at work it takes some seconds.
