@@ -1,5 +1,9 @@
 # Notes
 
+## Open question
+
+Should a lead be able to hand over a stop once a van is loaded, as when a driver falls ill on the road? The ticket on handovers doesn't mention loaded vans, and rule 6 says that their sheets don't change. So it's refused until the van is unloaded, and a van that has dropped packs can't be unloaded.
+
 ## Rules that must always hold
 
 1. Selling out never counts against my shop: a sold-out day that isn't marked is a minimum for demand, and can only raise the estimate. However long ago it was, a day on which my shop sold out never leaves any pack less likely to sell than if I'd returned some of that same drop, or than if the day had no record.
@@ -11,6 +15,8 @@
 7. No other driver can see or change my day.
 8. Once my shop has had returns on three Mondays that aren't marked, changing its first guess changes nothing about a later Monday. The same goes for each other weekday.
 9. Nothing recorded at my shop on a holiday, or under its own mark, changes any forecast.
+10. A handover changes no shop's packs, and leaves every stop on exactly one sheet.
+11. A handover changes neither the shop's own driver nor any other date's sheets.
 
 A day is marked for a shop if it's now a holiday, or now has that shop's own mark.
 
@@ -28,7 +34,11 @@ A day is marked for a shop if it's now a holiday, or now has that shop's own mar
 - A settlement shows a gap and declared losses, and charges neither. The amount due is for sales alone.
 - Any day from 1900 on can be planned, so paper records can be entered through the usual routes. A van can't be loaded before its day begins at the factory.
 - A day can't be planned again once a van is loaded. Until then, planning again takes up new terms and shops, and keeps any production that was reported.
-- A plan keeps the terms, and each shop's name, driver, place on the route, hours and standing order, as they were when it was made.
+- A plan keeps the terms, and each shop's name, driver, place on the route, hours and standing order, as they were when it was made. Only a handover changes a stop's driver.
+- A lead can hand a stop to any account, for that date. Dividing again keeps the handover, and planning again starts from each shop's own driver. It isn't a mark.
+- A driver whose last stop is handed over has no sheet, settlement or place among the plan's `loads` that day.
+- A handover from or to a loaded van gets 409 `already_loaded`, even if the stop has no packs. One to the driver who already has the stop succeeds, even after loading or checking in.
+- A handover of a stop that isn't on the plan gets 404 even if its `driver_id` isn't an account, and that 400 comes before the 409.
 - A plan also keeps the date's marks, and whether each shop was closed on that weekday. Dividing again uses those, but sets past days aside by their marks as they now stand.
 - A date can still be marked once a van is loaded, but that only reaches its sheets if the vans are unloaded and the day is planned again.
 - `marks_changed` compares all of the date's marks, even an inactive shop's, or one that would change no delivery. A plan from before there were marks kept none.
