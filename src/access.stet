@@ -131,13 +131,14 @@ pub type Stops {}
 
 Stops is tables.Shared {
   name = "stop"
-  fixed = ["day", "driver_id"]
+  fixed = ["day"]
 }
 
 pub fn all_stops(_: Staff<Text>) -> sql.Writable<Stops, sql.Everyone> { Stops.rows() }
 
+// A write to these can't move one off the trip, so only a lead can hand a stop over.
 pub fn stops(on: OnTrip) -> sql.Writable<Stops, sql.Everyone> {
-  Stops.rows().where("day = {on.day} and driver_id = {on.driver_id}")
+  Stops.rows().restrict_to("day = {on.day} and driver_id = {on.driver_id}")
 }
 
 pub data SheetLine is Row { stop: trips.Stop, position: Int }

@@ -42,6 +42,12 @@ fn add_account(lead: Staff<Text>, edit tx: Tx, new: NewAccount) -> Created<Added
     """)))
 }
 
+// Any account can drive, even a lead's.
+pub fn check_driver_id(lead: Staff<Text>, edit tx: Tx, driver_id: Int) {
+  driver = tx.find<Added>(access.all_accounts(lead), driver_id)
+  _ = error.check_field("driver_id", driver, "isn't an account")
+}
+
 // The account's last token stops working.
 fn replace_token(lead: Staff<Text>, edit tx: Tx, id: Int) -> http.Response {
   check_not_admin(id)

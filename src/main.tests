@@ -1385,7 +1385,7 @@ test "a retry doesn't declare a loss twice, even if a reply is lost" {
 
 // ## Settlements
 
-fn Driver.settlement(self) -> Reply { @client.get(@path("settlement")) }
+fn Driver.settlement(self, day: Str = monday) -> Reply { @client.get(@path("settlement", day)) }
 
 // Its load, sales, returns, losses and gap.
 fn totals(settlement: Reply) -> List<Int> {
@@ -1427,7 +1427,9 @@ test "a settlement keeps its price and its shops when those change later" {
 
 // ## Checking in
 
-fn Driver.check_in(self, packs: Int) -> Reply { lead().put(@path("check-in"), packs_body(packs)) }
+fn Driver.check_in(self, packs: Int, day: Str = monday) -> Reply {
+  lead().put(@path("check-in", day), packs_body(packs))
+}
 
 test "the lead's count includes undelivered packs, and shows up overstated returns" {
   with_server(() => {
@@ -1512,6 +1514,211 @@ test "what's recorded during a check-in is either in the settlement or refused" 
     expect settled.body == ana.settlement().body
     expect [(201, 2), (409, 0)].has((lost.status(), settled.int_at("losses")))
     expect [(204, 15), (409, 12)].has((collected.status(), settled.int_at("sales")))
+  })
+}
+
+// ## Handovers
+
+fn driver_body(driver_id: Int) -> Text { json.object().put("driver_id", driver_id).finish() }
+
+fn hand_over(shop: Int, driver_id: Int, day: Str = first_monday) -> Reply {
+  lead().put("/days/{day}/stops/{shop}", driver_body(driver_id))
+}
+
+// The ids that `three_drivers` gives its shops.
+const shop_a = 1
+const shop_b = 2
+const shop_c = 3
+
+// The first Monday is planned. Ana has 20 packs for A and 10 for B, whose standing order is 8. Beto
+// has 30 for C, whose position is between theirs. Caro has no shops.
+fn three_drivers() -> (Driver, Driver, Driver) {
+  set_terms(usual_terms.replace(":10", ":1").replace(":50", ":500"))
+  (ana, beto, caro) = (add_driver("ana"), add_driver("beto"), add_driver("caro"))
+  change_shop(add_shop(ana, 20, name: "A"), `{"position":1}`)
+  change_shop(add_shop(ana, 10, standing: 8, name: "B"), `{"position":3}`)
+  change_shop(add_shop(beto, 30, name: "C"), `{"position":2}`)
+  expect loads_in(plan(first_monday)) == [(ana.id, 30), (beto.id, 30)]
+  (ana, beto, caro)
+}
+
+// Each driver's id and packs.
+fn loads_in(summary: Reply) -> List<(Int, Int)> {
+  List.filled_by(summary.int_at("loads.size"), at => {
+    (summary.int_at("loads.{at}.driver_id"), summary.int_at("loads.{at}.packs"))
+  })
+}
+
+// Each stop's shop and packs.
+fn Driver.route(self, day: Str = first_monday) -> List<(Int, Int)> {
+  sheet = @sheet(day)
+  List.filled_by(sheet.int_at("stops.size"), at => {
+    (sheet.int_at("stops.{at}.shop_id"), sheet.int_at("stops.{at}.planned"))
+  })
+}
+
+fn plan_and_sheets(drivers: [Driver], day: Str = first_monday) -> List<Text> {
+  replies = drivers.map(driver => driver.sheet(day)) + [lead().get("/days/{day}/plan")]
+  replies.map(reply => "{reply.status()} {reply.body}")
+}
+
+test "a stop goes to another driver's sheet as it is, and can be handed back" {
+  with_server(() => {
+    (ana, beto, _) = three_drivers()
+    (at_first, line) = (plan_and_sheets([ana, beto]), ana.sheet(first_monday).json_at("stops.1"))
+
+    handed = hand_over(shop_b, beto.id)
+    expect handed.status() == 200 and handed.body == lead().get("/days/{first_monday}/plan").body
+    expect handed.int_at("batches") == 60 and handed.json_at("marks_changed") == "false"
+    expect loads_in(handed) == [(ana.id, 20), (beto.id, 40)]
+    expect beto.route() == [(shop_c, 30), (shop_b, 10)] and ana.route() == [(shop_a, 20)]
+    expect beto.sheet(first_monday).int_at("stops.1.standing") == 8
+    expect beto.sheet(first_monday).json_at("stops.1") == line
+    expect hand_over(shop_b, beto.id).body == handed.body
+
+    expect hand_over(shop_b, ana.id).status() == 200
+    expect plan_and_sheets([ana, beto]) == at_first
+  })
+}
+
+test "a driver has a sheet from their first stop, until their last is handed over" {
+  with_server(() => {
+    (ana, beto, caro) = three_drivers()
+    _ = hand_over(shop_a, beto.id)
+    expect beto.route() == [(shop_a, 20), (shop_c, 30)]
+
+    _ = hand_over(shop_a, caro.id)
+    expect loads_in(hand_over(shop_b, caro.id)) == [(beto.id, 30), (caro.id, 30)]
+    expect caro.route() == [(shop_a, 20), (shop_b, 10)]
+    expect ana.sheet(first_monday).status() == 404 and ana.settlement(first_monday).status() == 404
+    expect ana.load(0, first_monday).status() == 404
+
+    // A lead's account will do too.
+    expect loads_in(hand_over(shop_c, access.admin_id)) == [(access.admin_id, 30), (caro.id, 30)]
+  })
+}
+
+test "a stop that's handed over goes by the position that the plan kept, and then by its id" {
+  with_server(() => {
+    (_, beto, _) = three_drivers()
+    change_shop(shop_b, `{"position":2}`)
+    _ = hand_over(shop_b, beto.id)
+    expect beto.route() == [(shop_c, 30), (shop_b, 10)]
+
+    _ = [plan(first_monday), hand_over(shop_b, beto.id)]
+    expect beto.route() == [(shop_b, 10), (shop_c, 30)]
+  })
+}
+
+test "a handover divides nothing again, and leaves the marks as changed as they were" {
+  with_server(() => {
+    (ana, beto, _) = three_drivers()
+    change_shop(shop_a, `{"first_guess":5}`)
+    set_mark(shop_a, `{"order":4}`)
+    handed = hand_over(shop_a, beto.id)
+    expect loads_in(handed) == [(ana.id, 10), (beto.id, 50)]
+    expect handed.json_at("marks_changed") == "true"
+  })
+}
+
+test "dividing again keeps a handover" {
+  with_server(() => {
+    (ana, beto, _) = three_drivers()
+    _ = hand_over(shop_b, beto.id)
+    expect loads_in(produce(34, first_monday)) == [(ana.id, 10), (beto.id, 24)]
+    expect beto.route() == [(shop_c, 15), (shop_b, 9)]
+
+    short = produce(5, first_monday)
+    expect loads_in(short) == [(ana.id, 0), (beto.id, 5)]
+    expect short.int_at("loads.1.standing_short") == 3
+  })
+}
+
+test "a handover is for one date's plan, and leaves the shop its own driver" {
+  with_server(() => {
+    (ana, beto, _) = three_drivers()
+    _ = plan("2026-01-06")
+    next_day = plan_and_sheets([ana, beto], "2026-01-06")
+    _ = [hand_over(shop_a, beto.id), hand_over(shop_b, beto.id)]
+    expect lead().get("/shops/{shop_b}").int_at("driver_id") == ana.id
+    expect plan_and_sheets([ana, beto], "2026-01-06") == next_day
+    expect ana.sheet(first_monday).status() == 404
+
+    for day in ["2026-01-12", first_monday] {
+      _ = plan(day)
+      expect ana.route(day) == [(shop_a, 20), (shop_b, 10)] and beto.route(day) == [(shop_c, 30)]
+    }
+  })
+}
+
+test "the new driver signs and answers for a stop, and its record counts as usual" {
+  with_server(() => {
+    (ana, beto, _) = three_drivers()
+    day = first_monday
+    _ = hand_over(shop_b, beto.id)
+    expect beto.load(30, day).text_at("code") == "wrong_load" and beto.load(40, day).status() == 204
+    _ = [beto.drop(shop_c, 30, day), beto.collect(shop_c, 0, day: day)]
+    _ = [beto.drop(shop_b, 10, day), beto.collect(shop_b, 4, day: day)]
+
+    settled = beto.check_in(4, day)
+    expect totals(settled) == [40, 36, 4, 0, 0] and settled.json_at("amount_due") == "792.00"
+    expect json.decode<PastDays>(forecast_of(shop_b, "2026-01-12").body).past_days
+      == [Day { sold: 6, reach: 6, is_sold_out: false }]
+    expect ana.load(20, day).status() == 204 and ana.drop(shop_b, 10, day).status() == 404
+  })
+}
+
+test "a handover with no stop, to no account or by a driver is refused" {
+  with_server(() => {
+    (ana, beto, caro) = three_drivers()
+    at_first = plan_and_sheets([ana, beto, caro])
+    expect hand_over(shop_b, beto.id, "2026-01-06").status() == 404
+    expect hand_over(add_shop(ana, 5), beto.id).status() == 404
+    expect hand_over(99, 999_999).status() == 404
+
+    path = "/days/{first_monday}/stops/{shop_b}"
+    for body in [`{}`, `{"driver_id":null}`, `{"driver_id":999999}`] {
+      expect lead().put(path, body).status() == 400
+    }
+
+    for driver in [ana, beto] {
+      expect driver.client.put(path, driver_body(beto.id)).status() == 403
+    }
+
+    expect plan_and_sheets([ana, beto, caro]) == at_first
+  })
+}
+
+// With only 5 packs made, neither A nor C has any, so moving one would change no van's total.
+test "a loaded van neither loses nor gains a stop, even one with no packs, until it's unloaded" {
+  with_server(() => {
+    (ana, beto, caro) = three_drivers()
+    _ = produce(each(60, 5), first_monday)
+    expect ana.load(ana.sheet(first_monday).int_at("packs"), first_monday).status() == 204
+    before = plan_and_sheets([ana, beto, caro])
+    for (shop, driver_id) in [(shop_a, beto.id), (shop_a, caro.id), (shop_c, ana.id)] {
+      refused = hand_over(shop, driver_id)
+      expect refused.status() == 409 and refused.text_at("code") == "already_loaded"
+    }
+
+    expect hand_over(shop_a, 999_999).status() == 400
+    expect plan_and_sheets([ana, beto, caro]) == before
+    expect hand_over(shop_c, caro.id).status() == 200
+
+    expect lead().delete(ana.path("load", first_monday)).status() == 204
+    expect hand_over(shop_a, caro.id).status() == 200
+    expect caro.route().map(line => line.0) == [shop_a, shop_c]
+  })
+}
+
+test "handing a stop to the driver who has it succeeds, even after loading and checking in" {
+  with_server(() => {
+    (ana, first, _) = set_off()
+    expect hand_over(first, ana.id, monday).status() == 200
+    settled = ana.check_in(30).body
+    expect hand_over(first, ana.id, monday).status() == 200
+    expect hand_over(first, access.admin_id, monday).text_at("code") == "already_loaded"
+    expect ana.settlement().body == settled
   })
 }
 
@@ -1906,6 +2113,7 @@ fn set_up_driver(name: Str) -> Customer {
   set_holiday(50, unloaded)
   set_mark(shop, `{"is_closed":true,"order":1}`, unloaded)
   _ = plan(unloaded)
+  _ = [hand_over(shop, access.admin_id, unloaded), hand_over(shop, driver.id, unloaded)]
   remove_holiday(unloaded)
   remove_mark(shop, unloaded)
 
@@ -1943,6 +2151,7 @@ fn set_up_driver(name: Str) -> Customer {
       "/days/:day/marks/*",
       "/days/:day/plan",
       "/days/:day/production",
+      "/days/:day/stops/:shop_id",
       "/days/:day/drivers/:driver_id/check-in",
       "DELETE /days/:day/drivers/:driver_id/load",
     ],

@@ -7,6 +7,7 @@ import server/db { Tx }
 import server/http { Staff }
 import server/verbs { Verbs }
 import ./access
+import ./accounts
 import ./baking { Batches, Terms }
 import ./calendar { Workday }
 import ./demand { Packs }
@@ -21,6 +22,7 @@ pub const dividing = http.Options { cpu: 10s }
 
 pub fn add_routes(edit router: http.Router<Text>) {
   router.query("GET /days/:day/plan", show_plan)
+  router.change("PUT /days/:day/stops/:shop_id", hand_over)
   router.with(dividing, group => {
     group.change("PUT /days/:day/plan", make_plan)
     group.change("PUT /days/:day/production", record_production)
@@ -167,6 +169,43 @@ pub fn divide_again(lead: Staff<Text>, edit tx: Tx, day: Workday) {
     with_deliveries(waiting, deliveries),
     on_conflict: "(day, shop_id) do update set planned = excluded.planned",
   )
+}
+
+// ## Handing a stop to another driver
+
+data Handover is Json { driver_id: Int }
+
+// The stop goes over as it is, and nothing is divided again.
+fn hand_over(lead: Staff<Text>, edit tx: Tx, day: Workday, shop_id: Int, to: Handover) -> Summary {
+  from = error.found(
+    tx.one<Int>(
+      "select driver_id from {access.all_stops(lead)} where day = {day} and shop_id = {shop_id}"
+    )
+  )
+  accounts.check_driver_id(lead, edit tx, to.driver_id)
+  if from == to.driver_id { return show_plan(lead, edit tx, day) }
+
+  // Both sheets would change, even if the stop has no packs.
+  loaded = loaded_vans(lead, edit tx, day)
+  if loaded.has(from) or loaded.has(to.driver_id) {
+    fail error.conflict("one of the two vans is already loaded", code: "already_loaded")
+  }
+
+  tx.execute("""
+    insert into {access.all_trips(lead)} (day, driver_id) values ({day}, {to.driver_id})
+    on conflict (day, driver_id) do nothing
+    """)
+  tx.must_change("""
+    update {access.all_stops(lead)} set driver_id = {to.driver_id}
+    where day = {day} and shop_id = {shop_id}
+    """)
+
+  // A driver with no stops left has no trip.
+  tx.execute("""
+    delete from {access.all_trips(lead)} where day = {day} and driver_id = {from} and not exists (
+      select 1 from {access.all_stops(lead)} where stop.day = {day} and stop.driver_id = {from})
+    """)
+  show_plan(lead, edit tx, day)
 }
 
 // ## Showing a plan

@@ -104,8 +104,7 @@ fn check_details(lead: Staff<Text>, edit tx: Tx, details: Details) {
     "a shop can't have a standing order on a day when it's closed",
   )
 
-  driver = tx.find<Added>(access.all_accounts(lead), details.driver_id)
-  _ = error.check_field("driver_id", driver, "isn't an account")
+  accounts.check_driver_id(lead, edit tx, details.driver_id)
 }
 
 fn check_room_for_another(lead: Staff<Text>, edit tx: Tx) {
