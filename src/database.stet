@@ -266,5 +266,16 @@ pub Migrations is db.Schema {
       "add_plan_marks",
       "alter table plan add marks jsonb not null default '\{\"shops\":[]}'",
     ),
+    // load_is_its_sheet would miss a stop with no packs, or two equal stops that trade vans.
+    db_rules.on_update(
+      "loaded_van_keeps_its_stops",
+      "stop",
+      """
+        new.driver_id = old.driver_id or not exists (
+          select 1 from trip
+          where trip.day = new.day and trip.driver_id in (old.driver_id, new.driver_id)
+            and trip.loaded is not null)
+        """,
+    ),
   ]
 }

@@ -2016,6 +2016,20 @@ test "the database itself keeps a signed load equal to its sheet" {
   })
 }
 
+test "the database itself keeps a stop with no packs from leaving or joining a loaded van" {
+  with_server(() => {
+    (ana, beto, _) = three_drivers()
+    _ = produce(5, first_monday)
+    expect refusal("update stop set driver_id = {beto.id} where shop_id = {shop_a}") is none
+    expect refusal("update stop set driver_id = {ana.id} where shop_id = {shop_a}") is none
+
+    expect ana.load(5, first_monday).status() == 204
+    rule = "loaded_van_keeps_its_stops"
+    expect_to_break(rule, "update stop set driver_id = {beto.id} where shop_id = {shop_a}")
+    expect_to_break(rule, "update stop set driver_id = {ana.id} where shop_id = {shop_c}")
+  })
+}
+
 // A day with a final settlement, and a shortage that one van was loaded ahead of.
 const day_in_progress: Sql = """
   insert into account (name, role) values ('ana', 'driver'), ('beto', 'driver');
@@ -2044,6 +2058,14 @@ test "a sheet from before stops kept a name goes on showing the one that it did"
     expect produce(34).status() == 200
     expect lead().get("/days/{monday}/drivers/2/sheet").text_at("stops.0.name") == "Lupita"
     expect lead().get("/days/{monday}/drivers/3/sheet").text_at("stops.0.name") == "El Sol"
+  })
+}
+
+test "a stop from before they kept a name can be handed over, and shows the same one" {
+  test_db.run(main, database.Migrations.steps[..18], inserts: [day_in_progress], () => {
+    change_shop(2, `{"name":"La Nueva"}`)
+    expect loads_in(hand_over(2, access.admin_id, monday)) == [(access.admin_id, 12), (2, 20)]
+    expect lead().get("/days/{monday}/drivers/1/sheet").text_at("stops.0.name") == "El Sol"
   })
 }
 
