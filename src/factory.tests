@@ -49,6 +49,7 @@ pub type Step =
   | change_shop(place: Int, van: Int, standing: Packs)
   | mark_holiday(Percent?)
   | mark_shop(place: Int, mark: Mark?)
+  | hand_over(place: Int, van: Int)
   | load(van: Int, packs: Int)
   | unload(van: Int)
   | drop(van: Int, place: Int, packs: Packs)
@@ -99,6 +100,7 @@ pub fn Factory.apply(edit self, step: Step) -> Answer {
       @marks.shops[place] = mark
       :done
     }
+    :hand_over(place, van) => @hand_over(place, van)
     :load(van, packs) => @load(van, packs)
     :unload(van) => @unload(van)
     :drop(van, place, packs) => @refusal_at(van, place) else @drop(place, packs)
@@ -168,6 +170,14 @@ fn Factory.produce(edit self, packs: Int) -> Answer {
   if packs < @on_vans() { return :already_loaded }
   @produced = packs
   @divide()
+  :done
+}
+
+fn Factory.hand_over(edit self, place: Int, van: Int) -> Answer {
+  if not @stops[place].is_on_sheet { return :not_found }
+  if @stops[place].van == van { return :done }
+  if @trips[@stops[place].van].is_loaded or @trips[van].is_loaded { return :already_loaded }
+  @stops[place].van = van
   :done
 }
 
@@ -373,7 +383,7 @@ pub fn Factory.as_day(self, place: Int) -> Day? {
 
 // ## Drawing a day
 
-pub const morning_steps = 12
+pub const morning_steps = 15
 pub const later_steps = 20
 
 // Its shops have no past yet, and nothing is planned.
@@ -421,7 +431,7 @@ pub fn draw_first_marks(edit rng: Rng) -> List<Step> {
 // The lead's and the loaders' work. Most counts leave too few packs for the vans that are waiting.
 pub fn Factory.draw_morning_step(self, edit rng: Rng) -> Step {
   van = rng.below(vans)
-  match rng.below(18) {
+  match rng.below(22) {
     0..=4 => :produce(max(@on_vans() - 1, 0) + rng.below(8 * @waiting().size + 2))
     5..=8 => :load(van, @packs_on(van))
     9 => :load(van, rng.below(12))
@@ -429,6 +439,7 @@ pub fn Factory.draw_morning_step(self, edit rng: Rng) -> Step {
     12..=13 => :plan
     14 => :change_shop(rng.below(places), van, rng.below(9))
     15..=16 => draw_mark(edit rng)
+    17..=20 => :hand_over(rng.below(places), van)
     else => :set_price(15 + rng.below(30))
   }
 }
@@ -452,6 +463,7 @@ pub fn Factory.draw_later_steps(self, edit rng: Rng) -> List<Step> {
 // Otherwise a change to the draws could leave the server's test with little but refusals.
 test "drawn days often divide a shortage around a loaded van, and reach a final settlement" {
   var shortages = 0, short_orders = 0, outdated = 0, settled = 0, answers = Set<Answer>()
+  var handed = 0, held_back = 0
   for seed in 0..50 {
     var rng = random.new(seed)
     var model = draw_factory(edit rng)
@@ -470,6 +482,11 @@ test "drawn days often divide a shortage around a loaded van, and reach a final 
         if model.stops.any(stop => stop.planned < stop.order) { short_orders += 1 }
         if model.marks != model.kept_marks { outdated += 1 }
       }
+
+      if step is :hand_over(place, van) {
+        if answer == :done and van != model.shops[place].van { handed += 1 }
+        if answer == :already_loaded { held_back += 1 }
+      }
     }
 
     for _ in 0..later_steps {
@@ -482,6 +499,7 @@ test "drawn days often divide a shortage around a loaded van, and reach a final 
 
   expect shortages >= 15 and settled >= 15
   expect short_orders >= 15 and outdated >= 15
+  expect handed >= 15 and held_back >= 15
   expect Answer.all.all(answer => answers.has(answer))
 }
 
@@ -496,6 +514,8 @@ pub fn Factory.draw_race(self, edit rng: Rng) -> List<Step> {
     :plan,
     :produce(@on_vans() + rng.below(20)),
     :mark_shop(place, Mark { order: rng.below(12) }),
+    :hand_over(place, other),
+    :hand_over(rng.below(places), van),
     :load(van, @packs_on(van)),
     :load(other, @packs_on(other)),
     :unload(van),

@@ -1722,6 +1722,40 @@ test "handing a stop to the driver who has it succeeds, even after loading and c
   })
 }
 
+test "a van that's loaded during a handover has the sheet that was signed for" (
+  delays: [Delay; 2],
+) {
+  with_server(() => {
+    (ana, beto, _) = three_drivers()
+    (handed, loaded) = simulate(only: [], () => {
+      tasks.all(
+        () => after(delays[0], () => hand_over(shop_b, beto.id)),
+        () => after(delays[1], () => beto.load(30, first_monday)),
+      )
+    })
+
+    outcome = (handed.status(), loaded.status(), ana.route().size, beto.route().size)
+    expect outcome == (200, 409, 1, 2) or outcome == (409, 204, 2, 1)
+  })
+}
+
+test "a driver whose last two stops are handed over at once is left with no sheet" (
+  delays: [Delay; 2],
+) {
+  with_server(() => {
+    (ana, _, caro) = three_drivers()
+    (first, second) = simulate(only: [], () => {
+      tasks.all(
+        () => after(delays[0], () => hand_over(shop_a, caro.id)),
+        () => after(delays[1], () => hand_over(shop_b, caro.id)),
+      )
+    })
+
+    expect first.status() == 200 and second.status() == 200
+    expect ana.sheet(first_monday).status() == 404 and caro.route() == [(shop_a, 20), (shop_b, 10)]
+  })
+}
+
 // ## Any day
 
 // The drivers, by the numbers of their vans in the model.
@@ -1762,6 +1796,7 @@ fn Fleet.send(self, step: Step, day: Str = monday) -> Answer {
     }
     :mark_shop(place, none) => lead().delete("/days/{day}/marks/{place + 1}")
     :mark_shop(place, some(mark)) => lead().put("/days/{day}/marks/{place + 1}", json.encode(mark))
+    :hand_over(place, van) => hand_over(place + 1, @drivers[van].id, day)
     :load(van, packs) => @drivers[van].load(packs, day)
     :unload(van) => lead().delete(@drivers[van].path("load"))
     :drop(van, place, packs) => @drivers[van].drop(place + 1, packs, day)
@@ -1827,6 +1862,14 @@ fn Fleet.work_past_weeks(self, edit model: Factory, edit rng: random.Rng) {
   }
 }
 
+// The lines of all the sheets, by shop.
+fn all_lines(shown: View) -> List<factory.Line> {
+  shown.sheets
+    .filter_map(sheet => sheet)
+    .flat_map(sheet => sheet.stops)
+    .sorted_by(line => line.shop_id)
+}
+
 // These are the rules of NOTES.md as a driver or a shop would notice them, without the model.
 fn expect_no_harm(before: View, step: Step, after: View) {
   sheets = after.sheets.filter_map(sheet => sheet)
@@ -1838,6 +1881,10 @@ fn expect_no_harm(before: View, step: Step, after: View) {
 
   for line in sheets.flat_map(sheet => sheet.stops) {
     if line.ran_out_at is some(when) { expect when >= factory.hours_at(line.shop_id - 1).opens }
+  }
+
+  if step is :hand_over(_, _) {
+    expect all_lines(after) == all_lines(before) and after.plan.batches == before.plan.batches
   }
 
   for van in 0..factory.vans {
@@ -1870,7 +1917,7 @@ fn Fleet.play(self, edit model: Factory, steps: [Step]) {
 
 data PastDays is json.Json { past_days: List<Day> }
 
-test "a day of marks, shortages, loads, visits and check-ins agrees with a plain model" (
+test "a day of marks, handovers, shortages, loads, visits and check-ins agrees with a plain model" (
   seed: u64,
 ) {
   set_time_limit(5m)

@@ -77,6 +77,11 @@ def run_the_day():
     assert sum(load["packs"] for load in short["loads"]) == 1_000_001, short
     assert short["standing_short"] == 0, short
 
+    # The last shop is on the big route, and goes to an account with no sheet and back.
+    stop = f"/days/{DAY}/stops/{SHOPS}"
+    assert len(timed("PUT", stop, {"driver_id": 1})["loads"]) == len(short["loads"]) + 1
+    assert timed("PUT", stop, {"driver_id": big}) == short
+
     with ThreadPoolExecutor(SMALL_ROUTES) as pool:
         list(pool.map(lambda driver: work_the_route(*driver), small))
 

@@ -83,6 +83,12 @@ def lead_works_while_drivers_record():
             assert short["standing_short"] == 0
             assert len(call("PUT", f"/days/{TOMORROW}/plan")["loads"]) == 1000
 
+        # These shops are on vans that are still waiting.
+        for shop in range(101, 111):
+            handed = call("PUT", f"/days/{DAY}/stops/{shop}", {"driver_id": 1})
+            assert sum(load["packs"] for load in handed["loads"]) == 90_000
+        assert len(call("GET", f"/days/{DAY}/drivers/1/sheet")["stops"]) == 10
+
 
 def slow_division_gets_its_turn():
     """A sleep makes a small day take as long as the largest can, on any machine."""
@@ -102,6 +108,8 @@ def send_each_of_a_days_requests(vans):
     for method in ["PUT", "PUT", "GET"]:
         assert len(call(method, f"{day}/plan")["loads"]) == vans
     call("PUT", f"{day}/production", {"packs": 60_000})
+    for driver in [1, FIRST_DRIVER]:
+        call("PUT", f"{day}/stops/1", {"driver_id": driver})
     trip, _ = load(FIRST_DRIVER)
     call("DELETE", f"{trip}/load", status=204)
     trip, shop = load(FIRST_DRIVER)
