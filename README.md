@@ -67,6 +67,7 @@ Every route but `GET /healthz` needs a bearer token. TRIP stands for `/days/:day
 | Lead | `GET /days/:day/marks` | Any `holiday_percent`, and the marked `shops` by rising id |
 | Lead | `GET`, `PUT /days/:day/plan` | The batch count and each driver's load. `PUT` makes the plan, or makes it again. `marks_changed` is true while the date's marks differ from the ones that it kept |
 | Lead | `PUT /days/:day/production` | Says how many packs were made in all, and divides those |
+| Lead | `PUT /days/:day/stops/:shop_id` | Hands that shop's stop to the account `driver_id`, for that date only, and gives the plan. Neither van can be loaded |
 | Driver or lead | `GET TRIP/sheet` | The load sheet, with what's been recorded at each shop. A line's `standing` includes its `order` |
 | Driver or lead | `PUT TRIP/load` | Signs for the sheet's total, which fixes the sheet |
 | Driver or lead | `PUT TRIP/drops/:shop_id`, `PUT TRIP/returns/:shop_id` | Records or corrects a drop, or its returns. A `ran_out_at` can't be before the shop opens |
@@ -94,6 +95,7 @@ Callers aren't rate limited. Each write with a new `idempotency-key` is kept for
 - **Changing a mark** (src/plans.stet). A plan keeps its date's marks, and dividing again uses those. Planning again takes up the new ones.
 - **Batches** (src/baking.stet). A pack is wanted if its chance × (price − cost) is more than its chance of going stale × (cost − stale value). A last batch that's only partly wanted is baked if it's expected to pay, or if a standing order needs it.
 - **Division** (src/division.stet). Standing orders come first, and then the likeliest packs. Shops that tie share in proportion. Packs that no shop might sell stay at the factory as `spare`. A loaded van keeps what it has, so late packs go only to the vans that are waiting.
+- **A handover** (src/plans.stet). The stop goes to the other sheet as it is, and nothing is divided again. Dividing again keeps the handover, and planning again undoes it. If either van is loaded, it gets 409 `already_loaded`. Unload that van first, which does divide the day again.
 - **Settlement** (src/settlement.stet). The gap is load − sales − returns − losses. Sales are drops less the shops' returns. Returns are what the lead counted off the van, stale or undelivered, and until then the driver's own records.
 
 ## What's proved, and what's only tested
@@ -120,14 +122,16 @@ These aren't proved, but the database checks them at each commit, and rolls back
 
 - A day's sheets add up to no more than was made, or than its batches hold until production is reported.
 - A signed load equals its sheet's total, and the packs planned on that sheet aren't updated. Nor is any stop's shop, name, place on the route, hours, standing order, order, percent or closing.
+- No stop moves from or to a loaded van, even one with no packs.
 - A final settlement's count, drops, returns and price aren't updated, and its losses don't change.
 
 These are only tested:
 
-- That the right rows reach those modules and their answers are saved and shown. Drawn days with three vans, marks, shortages around loaded ones, times of running out, losses and check-ins are compared with a plain model (src/factory.tests) after each request. That's also what shows that orders and standing orders come first among the vans that are still waiting.
+- That the right rows reach those modules and their answers are saved and shown. Drawn days with three vans, marks, handovers, shortages around loaded ones, times of running out, losses and check-ins are compared with a plain model (src/factory.tests) after each request. That's also what shows that orders and standing orders come first among the vans that are still waiting.
 - Which twelve days count, and finding the few older days that matter. Drawn records of up to ten years are compared with a plain model, and with the same record but for one sold-out day. An estimate can still fall as a day grows older than twelve weeks.
 - That nothing recorded on a marked day changes a forecast. Drawn records that differ only on marked days get the same forecasts, which are those of the model without those days.
 - Finding each shop's mark, adding its order to its standing order, which closed shops are on a sheet, that dividing again uses the marks that the plan kept, and `marks_changed`.
+- That a handover changes no shop's packs, leaves every stop on exactly one sheet, and changes neither the shop's own driver nor another date's sheets.
 - That each chance is its exact fraction rounded down to a millionth, on short drawn records, so shops with equal chances tie, and that those share in proportion.
 - That deliveries find a simulated shop's demand. Nothing has been tried on a real factory's records.
 - That requests which race act as if they came one at a time, so a loaded sheet and a final settlement don't change. A thorough run tries each race in about 200 orders, on one copy of the server.
@@ -135,4 +139,4 @@ These are only tested:
 - That no change to a shop or the terms shows on a loaded sheet or a final settlement.
 - That a token signs in the right person until it's replaced or revoked, that a driver reaches only their own trips, and that nothing they're sent about a day shows what another has recorded on it. Their sheet does depend on what other vans have loaded, once a shortage is divided.
 - The largest day, of 5,000 shops that each want 1,000 packs and have two years of Mondays. Planning it takes about a second, even if every shop has always sold out, and about two if every shop is marked on all of those days.
-- That the rows a day's requests read don't grow with the number of vans, up to 5,000, and that a lead can plan and divide while drivers record. Each drop can make that start again, so with a large fleet at work it takes some seconds.
+- That the rows a day's requests read don't grow with the number of vans, up to 5,000, and that a lead can plan, divide and hand over stops while drivers record. Each drop can make that start again, so with a large fleet at work it takes some seconds.
