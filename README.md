@@ -100,37 +100,56 @@ Callers aren't rate limited. Each write with a new `idempotency-key` is kept for
 
 ## What's proved, and what's only tested
 
-These are proved of the demand, occasions, baking, division and settlement modules, for every input on which they give an answer. Only the division is proved to always give one. A proof stops at its function, so it doesn't cover which rows are fetched for it, or how its answer is saved and shown.
+The proofs cover the calculations, for every input on which they give an answer. Only dividing the packs is proved to always give one. Fetching the right records for a calculation, and saving and showing its answer, are only tested.
 
-- A sold-out day reaches what a whole day at the same pace would sell, up to twice what it sold. It always reaches at least one more pack, short of the limit of 1,000. Running out sooner never reaches less, and no day reaches less than it sold.
+**Forecasts.** These rules are about a shop's usual trade on one weekday, before any percent, order or closing. Marked days don't count, and "recent" means in the last twelve weeks.
+
+- A recent sold-out day counts as demand for what a whole day at that pace would sell, up to twice what it sold. It always counts for at least one pack more than it sold, within the limit of 1,000. Running out sooner never counts for less.
 - A sold-out day, recent or older, never leaves any pack less likely to sell than if the shop had returned some of that drop, or than if the day had no record.
-- A pack that has sold in a shop's last twelve weeks is taken as certain, unless one of their days with returns sold fewer. So is one that sold on an older day, if no later day had returns.
-- Once a forecast is given three days with returns, recent or older, the first guess changes the chance of no pack, and a pack beyond the reach of the shop's own record has no chance.
-- A shop's own percent replaces the holiday's. Each of a marked day's 1,000 packs has just the chance that the percent, the order and any closing give it.
-- No shop in a division gets an extra pack, and none is held back, while one's order is short. A closed shop is sent no more than its order, however many packs there are.
-- A division never hands out more packs than it's given, and holds none back that a shop has a chance of selling. It fills every standing order if there are enough packs. Otherwise it cuts them all in proportion, to within a pack, and gives nobody extra.
-- No extra pack would be likelier to sell at another shop, and no other way of handing out the packs is expected to sell more.
-- The batch count is within the factory's limit. Unless it's at that limit, it covers the standing orders and is less than a batch away from the packs that are wanted. The break-even chance is exact.
+- If a shop sold some number of packs on a recent day, it's taken as certain to sell that many again, unless it sold fewer on a recent day with returns. What it sold on an older day is taken as certain too, if no later day had returns.
+- After three days with returns, recent or older, the first guess changes nothing, and no pack beyond the demand in the shop's own record has any chance of selling.
+
+**Marks.** It's only tested that the percent, order and closing in these rules are the ones that the lead had marked when the day was planned.
+
+- A shop's own percent replaces the holiday's.
+- A percent, an order and a closing change each pack's chance just as "How it decides" says.
+- A closed shop is sent no more than its order, however many packs there are.
+
+**Dividing the packs.** These rules cover only the vans that aren't loaded yet, and the packs that are left for them. So a loaded van can be short while another gets extras, or the other way round. An extra is a pack beyond a shop's standing order. From here on, a standing order includes any order for that date, and adding the two is only tested.
+
+- No more packs are handed out than there are, and none stays at the factory that a shop has a chance of selling.
+- Every standing order is filled if there are enough packs. Otherwise they're all cut in proportion, to within a pack, no shop gets an extra, and no pack stays at the factory.
+- No extra would be likelier to sell at another shop, and no other way of handing out the packs is expected to sell more.
+
+**Batches.**
+
+- The batch count is within the factory's limit. Unless it's at that limit, it covers the standing orders and is less than a batch away from the packs that are wanted. Those are the standing orders, and every other pack that's expected to make money.
 - No other count within that limit is expected to earn more, however its packs are handed out, unless it shorts standing orders that the factory could fill.
-- A settlement's load equals its sales, returns, losses and gap, and each of those is worked out exactly from the records that it's given. The amount due is the price times the sales.
 
-"Expected" there goes by the forecasts, with a standing order counted as a certain sale. A standing order there includes any order. Nothing proves that a forecast matches what a shop will really sell.
+"Expected" goes by the forecasts, with a standing order counted as a certain sale. Nothing proves that a forecast is close to what a shop will really sell, and one unusual day that isn't marked can throw it far off for months. REVIEWS.md has two examples.
 
-It's also proved that the check on a driver's routes (src/access.stet) lets in that driver and any lead, and nobody else.
+**Settlements.** A drop only counts here once its returns are recorded.
+
+- The load equals the sales, returns, losses and gap together, and each is worked out exactly from the records. The amount due is the price times the sales.
+
+**Access.**
+
+- The check on a driver's routes lets in that driver and any lead, and nobody else. Working out who the caller is, and keeping drivers out of the lead's routes, are only tested.
 
 These aren't proved, but the database checks them at each commit, and rolls back a change that would break one:
 
 - A day's sheets add up to no more than was made, or than its batches hold until production is reported.
-- A signed load equals its sheet's total, and the packs planned on that sheet aren't updated. Nor is any stop's shop, name, place on the route, hours, standing order, order, percent or closing.
+- A signed load equals its sheet's total, and the packs planned on that sheet aren't updated.
+- A stop's shop, name, place on the route, hours, standing order, order, percent and closing aren't updated. Planning the day again replaces its stops.
 - No stop moves from or to a loaded van, even one with no packs.
 - A final settlement's count, drops, returns and price aren't updated, and its losses don't change.
 
 These are only tested:
 
-- That the right rows reach those modules and their answers are saved and shown. Drawn days with three vans, marks, handovers, shortages around loaded ones, times of running out, losses and check-ins are compared with a plain model (src/factory.tests) after each request. That's also what shows that orders and standing orders come first among the vans that are still waiting.
+- That the right records reach the calculations, and their answers are saved and shown. Drawn days with three vans, marks, handovers, shortages around loaded ones, times of running out, losses and check-ins are compared with a plain model (src/factory.tests) after each request. That's also what shows that orders and standing orders come first among the vans that are still waiting.
 - Which twelve days count, and finding the few older days that matter. Drawn records of up to ten years are compared with a plain model, and with the same record but for one sold-out day. An estimate can still fall as a day grows older than twelve weeks.
 - That nothing recorded on a marked day changes a forecast. Drawn records that differ only on marked days get the same forecasts, which are those of the model without those days.
-- Finding each shop's mark, adding its order to its standing order, which closed shops are on a sheet, that dividing again uses the marks that the plan kept, and `marks_changed`.
+- Finding each shop's mark and taking its percent, order and closing from it, adding its order to its standing order, which closed shops are on a sheet, that dividing again uses the marks that the plan kept, and `marks_changed`.
 - That a handover changes no shop's packs, leaves every stop on exactly one sheet, and changes neither the shop's own driver nor another date's sheets.
 - That each chance is its exact fraction rounded down to a millionth, on short drawn records, so shops with equal chances tie, and that those share in proportion.
 - That deliveries find a simulated shop's demand. Nothing has been tried on a real factory's records.
