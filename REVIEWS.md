@@ -1,5 +1,52 @@
 # Reviews
 
+## 2027-01-07, a second look
+
+One bug was found, by following factories for a year with batches of more than one pack. Everything went through the built program, on Postgres. The price is 22, the cost 14 and the stale value 2 throughout.
+
+### Bug: a factory whose shops always sell out is never told to bake another batch
+
+In each case `max_batches` is 50, and the shops open from 07:00 to 19:00 and have no standing orders or marks. Each Monday from 2024-01-01 is planned, loaded and dropped just as its sheet says. Customers come evenly through the day, and the returns and any `ran_out_at` are recorded.
+
+| Case | Packs to a batch | Input | What the program did |
+|-|-|-|-|
+| A | 50 | Five shops have a first guess of 10 and want 20. All run out at 13:00 | 1 batch on all 52 Mondays. It's the same if they want 60 and run out at 09:00 |
+| B | 10 | One shop has a first guess of 30. It wants 30 for twelve Mondays, 5 for six, and then 30 again | It's sent 10 on all of the next 52 Mondays, and runs out at 11:00 on each |
+| C | 50 | Ten shops have a first guess of 30. They want 30 for twelve Mondays, 2 for twelve, and then 30 again | 0 batches on all of the next 52 Mondays. No shop is sent a pack again |
+| D | 50 | Ten shops have a first guess of 30 and want 60. All return nothing, and no time is given | 6 batches on all 52 Mondays |
+
+**The right answer** is a count that rises, within some weeks, to what the shops sell: 2, 3, 6 and 12 batches. Instead A and D earn half of what they could, B a third and C nothing, for as long as they were followed. In C and D that's 2,400 pesos lost each Monday.
+
+- SPEC.md says that the service allows for the days a shop sold out, and treats each as a minimum for demand. Here a year of them changes nothing, so what was sent acts as a maximum.
+- README.md says that a sold-out day is a minimum "raised by the pace at which the shop ran out", and "counts as demand for what a whole day at that pace would sell". In A, all twelve of a shop's `past_days` have a `reach` of 20, and none has returns. Yet its 20th pack gets a chance of 0.1, and `packs_wanted` is 70, not 100. Neither README.md nor NOTES.md gives a rule for that discount, though src/demand.tests expects it.
+- NOTES.md says that a shop that was given no packs is "tried again later". In C none is.
+- README.md lists "that deliveries find a simulated shop's demand" as tested. With one pack to a batch they do: A gets there on its 5th Monday and D on its 31st, and B and C on the 16th and 11th after trade comes back.
+
+The count is the best one by the program's own forecasts, so no claim is broken. It's counted as a bug since no owner would want it, and it never puts itself right.
+
+- The lead's usual remedies do little. In B and C, raising the first guesses to 60 changes nothing. In C, reporting 350 packs made puts 20 on the sheets and leaves 330 `spare`.
+- It doesn't need steady demand. A stayed at 1 batch with demand drawn from 20 to 40, and D at 6 with demand drawn from 40 to 80.
+- It's milder in a larger factory that records times. With them, D rises to 11 batches by its 5th Monday, and stays there.
+
+### What else was tried
+
+None of this found a fault.
+
+- Whole days of 8 to 1,000 vans, with up to 200 drivers working at once. No request was refused, and the slowest took 3.9 s.
+- 30 Mondays with the database's connections cut 527 times, and each 503 retried. Every plan and settlement matched a run with no cuts, and no loss was declared twice.
+- Upgrading from the first release and from the one before handovers, with the old copy still planning and dividing. Also a dump and restore, and a database with another date style and time zone.
+- Races across two copies for the 100th loss and the 5,000th shop, and a token revoked on one copy and used on the other.
+- Growing from 3 shops to 5,000 without a restart, where a plan took 2 s at most, and repeating a plan of 5,000 vans under its idempotency key.
+- No shops, no batches allowed, a cost of 0, a margin of one centavo, partial and null changes to a shop, and empty bodies.
+
+### For the owner to decide
+
+These follow the written rules. Ana has shop A with 20 packs and B with 10 (8 standing), and Beto has C with 30, with one pack to a batch.
+
+1. **A plan doesn't show that its shops or terms have changed.** After planning, C is made inactive, B's standing order rises to 25 and the price to 24. The plan reads just as before, and dividing again still sends C 30. Beto is settled at 22, and planning again gets 409 by then. Should a plan flag these, as it does marks?
+2. **A shop with an order every week is never learned.** A new shop has a first guess of 50, sells 20, and is marked with an order of 5 each Monday. It's sent 55 and returns 30 on all of 20 Mondays, since every one is set aside. Should an order alone set a day aside?
+3. **A driver can write off a whole load.** Beto loads 30, visits no shop and declares 30 lost. He's checked in with a gap of 0 and nothing due. The settlement lists the loss and the missed shop, but puts no value on losses.
+
 ## 2027-01-07, after handovers
 
 No bug was found. The program did what SPEC.md, README.md and NOTES.md say in everything tried, but some of those rules can hurt a user, and are listed below for the owner.
