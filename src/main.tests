@@ -1363,6 +1363,17 @@ test "a shop that a slow spell left with one batch gets the others back" {
   })
 }
 
+test "a shop soon recovers from one bad day on reopening" {
+  set_time_limit(5m)
+  with_server(() => {
+    var route = open_route(packs_per_batch: 1, shops: 1, first_guess: 40, has_times: false)
+    _ = route.follow(mondays: 12, wanted: 40)
+    route.week += 13
+    back = route.follow(mondays: 1, wanted: 0) + route.follow(mondays: 19, wanted: 40)
+    expect (back[1..].map(day => day.sent).max() else 0) >= 36
+  })
+}
+
 // ## Short production
 
 fn produce(packs: Int, day: Str = monday) -> Reply {
