@@ -230,6 +230,22 @@ pub proof fn record_bounds_the_forecast(
   claim forecast(days, older, first_guess).chance_of(pack) == 0
 }
 
+// ## A shop that keeps selling out is tried with more
+
+// After twelve sell-outs running, it's all but sure to be thought to want half as much again, and
+// at least twelve packs more. That's so even if it was sent nothing, and with no times recorded.
+pub proof fn steady_selling_out_is_not_a_ceiling(
+  days: [Day],
+  older: [OlderDay],
+  first_guess: Packs,
+  sold: Packs,
+  pack: Packs,
+) {
+  require days.size == 12 and days.all(day => day.is_sold_out and day.sold >= sold)
+  require 1 <= pack <= sold + max(sold / 2, 12)
+  claim forecast(days, older, first_guess).chance_of(pack) > 900_000
+}
+
 // ## Selling out never counts against a shop
 
 // Whatever a shop's past, one more sold-out day lowers the chance of no pack, in whichever week it
