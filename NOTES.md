@@ -17,6 +17,7 @@ Should a lead be able to hand over a stop once a van is loaded, as when a driver
 9. Nothing recorded at my shop on a holiday, or under its own mark, changes any forecast.
 10. A handover changes no shop's packs, and leaves every stop on exactly one sheet.
 11. A handover changes neither the shop's own driver nor any other date's sheets.
+12. If my shop keeps selling out, or keeps being sent nothing, it's tried with more, within the bound that README.md gives, whether or not times are recorded.
 
 A day is marked for a shop if it's now a holiday, or now has that shop's own mark.
 
@@ -50,7 +51,7 @@ A day is marked for a shop if it's now a holiday, or now has that shop's own mar
 - A shop opens and closes within one calendar day, and can't have a standing order on a weekday when it's closed.
 - A van can only be unloaded if it has no drops and no losses.
 - A drop has to be at a shop on the driver's sheet, but needn't match the sheet or fit in the load. It's the day's total for that shop, and changing it clears the shop's returns.
-- A shop that returns nothing has sold out, at closing time if no time is given. One that was given no packs has sold out at none, so it's tried again later.
+- A shop that returns nothing has sold out, at closing time if no time is given. One that was given no packs has sold out at none, so it's tried again once a batch for it is expected to pay.
 - A time of running out that's before the shop opens, by the hours that the day's plan kept, gets 400 and an error that gives the opening time. A request that would get 404 or 409 anyway gets that. The opening time itself is accepted, and so is a time after closing, which counts as closing time.
 - A time before opening that's already stored still shows, and counts as the opening time does. Sending it again is refused.
 - A missed stop, or a drop with no returns recorded, says nothing about demand.

@@ -83,6 +83,11 @@ Callers aren't rate limited. Each write with a new `idempotency-key` is kept for
 ## How it decides
 
 - **Demand** (src/demand.stet). A shop's last twelve weeks on the same weekday give the chance that each successive pack sells, by the Kaplan-Meier estimate. A day with returns shows where demand ended. A sold-out day is only a minimum, which is raised by the pace at which the shop ran out, to at most twice what it sold.
+- **Fading** (src/demand.stet). Further than one pack past a shop's best day there's only its pace to go on, so the chance fades in a straight line, to nothing just past the furthest that any day reaches.
+- **Trials** (src/trials.stet). A shop's run is its recorded days in those twelve weeks since the last one with returns. All of them sold out, and so did a day on which it was sent nothing. Once a run has three days, the shop is tried with more, with or without times.
+  - Each day of the run backs what it sold, plus a 24th of that for every day in the run, or a pack for every day if that's more. That comes to at most half as much again, or twelve packs more. If its pace reaches further, it backs that.
+  - If the twelve weeks have days with returns, a day only backs as far past its sales as those are past the most that was sold on one of them. Selling out of 33 after selling 30 with returns backs no more than 36. So a trial that finds no more trade isn't repeated for twelve weeks.
+  - A pack that n days back has a chance of at least n ÷ (n + 1), provided that n is two or more.
 - **The first guess** (src/demand.stet, src/history.stet). The lead's `first_guess` counts as one more sold-out day, until the shop has had returns on three days of that weekday, however long ago. From then on it has no effect on that weekday's forecasts, plans or divisions. Only days before the one being planned count, as their records now stand.
 - **Older days** (the same two files). A shop may have no day with returns in its last twelve weeks on a weekday, because it was shut or always sold out. Then, and only then, what it sold on its older days counts.
   - They're taken from the latest one with returns onward, that one included, or all of them if none had returns. The most that it sold on any of them counts just as a first guess would, whatever the time of running out.
@@ -98,6 +103,12 @@ Callers aren't rate limited. Each write with a new `idempotency-key` is kept for
 - **A handover** (src/plans.stet). The stop goes to the other sheet as it is, and nothing is divided again. Dividing again keeps the handover, and planning again undoes it. If either van is loaded, it gets 409 `already_loaded`. Unload that van first, which does divide the day again.
 - **Settlement** (src/settlement.stet). The gap is load − sales − returns − losses. Sales are drops less the shops' returns. Returns are what the lead counted off the van, stale or undelivered, and until then the driver's own records.
 
+### Limits of these rules
+
+- **A batch can be too large to be worth trying.** A trial is only baked if it's expected to pay, and its chance is at most 12 in 13. At a price of 22, a cost of 14 and a stale value of 2, the packs on trial have to fill about two thirds of a batch. So with 50 to a batch, two shops that are sent nothing stay that way, as does one that sells out of 50 with no times. Recording times, a smaller batch or a standing order can get past that.
+- **A very thin margin gets no trial,** once a pack needs better than 12 chances in 13 to pay. A shop that sells out is then only tried with one pack more.
+- **Trials cost something.** Shops that want exactly the whole batches that they're sent are tried about every thirteen weeks. That costs ten shops of 30 about 5% of their earnings, with 50 to a batch, and smaller shops a larger share.
+
 ## What's proved, and what's only tested
 
 The proofs cover the calculations, for every input on which they give an answer. Only dividing the packs is proved to always give one. Fetching the right records for a calculation, and saving and showing its answer, are only tested.
@@ -107,7 +118,8 @@ The proofs cover the calculations, for every input on which they give an answer.
 - A recent sold-out day counts as demand for what a whole day at that pace would sell, up to twice what it sold. It always counts for at least one pack more than it sold, within the limit of 1,000. Running out sooner never counts for less.
 - A sold-out day, recent or older, never leaves any pack less likely to sell than if the shop had returned some of that drop, or than if the day had no record.
 - If a shop sold some number of packs on a recent day, it's taken as certain to sell that many again, unless it sold fewer on a recent day with returns. What it sold on an older day is taken as certain too, if no later day had returns.
-- After three days with returns, recent or older, the first guess changes nothing, and no pack beyond the demand in the shop's own record has any chance of selling.
+- After three days with returns, recent or older, the first guess changes nothing, and no pack beyond the demand in the shop's own record has any chance of selling, unless its last three recent days sold out. Even then, none has that's also more than half as much again as its best recent day sold, and more than twelve packs past that day.
+- A shop that sold out of at least some number on all twelve recent days has better than a 90% chance of selling half as much again, and of selling twelve more, within the limit of 1,000.
 
 **Marks.** It's only tested that the percent, order and closing in these rules are the ones that the lead had marked when the day was planned.
 
@@ -152,7 +164,7 @@ These are only tested:
 - Finding each shop's mark and taking its percent, order and closing from it, adding its order to its standing order, which closed shops are on a sheet, that dividing again uses the marks that the plan kept, and `marks_changed`.
 - That a handover changes no shop's packs, leaves every stop on exactly one sheet, and changes neither the shop's own driver nor another date's sheets.
 - That each chance is its exact fraction rounded down to a millionth, on short drawn records, so shops with equal chances tie, and that those share in proportion.
-- That deliveries find a simulated shop's demand. Nothing has been tried on a real factory's records.
+- That deliveries find simulated shops' demand, to within a batch, after slow spells, breaks and bad days, with times and without, and with batches of up to 15 packs for each shop. Also that shops whose trade varies lose under 2% by trials. Nothing has been tried on a real factory's records.
 - That requests which race act as if they came one at a time, so a loaded sheet and a final settlement don't change. A thorough run tries each race in about 200 orders, on one copy of the server.
 - That a time of running out is refused if it's before the shop opened on that day.
 - That no change to a shop or the terms shows on a loaded sheet or a final settlement.

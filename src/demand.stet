@@ -4,6 +4,7 @@
 // A day that left packs over says where demand ended. A sold-out day speaks for the packs that were
 // wanted, and says nothing against any further one.
 import time { TimeOfDay }
+import ./trials
 
 // The most that one shop can be sent in a day. A pack is a kilo, so this is a tonne.
 pub const max_packs = 1_000
@@ -112,6 +113,15 @@ pub fn Forecast.after_order(take self, order: Packs) -> Forecast {
   }
 }
 
+fn Forecast.or_better(self, other: Forecast) -> Forecast {
+  claim every pack in 1..max_packs + 1 {
+    result.chance_of(pack) == max(@chance_of(pack), other.chance_of(pack))
+  }
+
+  size = max(@chances.size, other.chances.size)
+  Forecast { chances: List.filled_by(size, at => max(@chance_of(at + 1), other.chance_of(at + 1))) }
+}
+
 pub fn no_trade() -> Forecast { Forecast { chances: [] } }
 
 // The lead's first guess counts as one more day, until this many days have shown where demand ends.
@@ -123,6 +133,17 @@ pub data OlderDay { sold: Packs, is_sold_out: Bool }
 // `days` are the recent ones, and `older` are those before them, latest first. Of those, only the
 // latest `days_to_outgrow_guess` with returns are needed, and the best sold-out day after them.
 pub fn forecast(days: [Day], older: [OlderDay], first_guess: Packs) -> Forecast {
+  claim every pack in 1..max_packs + 1 {
+    result.chance_of(pack) == max(
+      chance_by_rule(evidence(days, older, first_guess), pack),
+      trials.chance_by_rule(days, pack),
+    )
+  }
+
+  by_record(days, older, first_guess).or_better(Forecast { chances: trials.chances(days) })
+}
+
+fn by_record(days: [Day], older: [OlderDay], first_guess: Packs) -> Forecast {
   claim every pack in 1..max_packs + 1 {
     result.chance_of(pack) == chance_by_rule(evidence(days, older, first_guess), pack)
   }
@@ -217,7 +238,9 @@ pub proof fn outgrown_guess_is_ignored(
     == forecast(days, older, other_guess).chance_of(pack)
 }
 
-// Such a shop is given no chance of selling a pack that its own record doesn't reach.
+// Such a shop is given no chance of selling a pack that its own record doesn't reach. Only after
+// three sell-outs running is it tried with more, and then with at most half as much again as it
+// sold, or twelve packs more.
 pub proof fn record_bounds_the_forecast(
   days: [Day],
   older: [OlderDay],
@@ -227,7 +250,12 @@ pub proof fn record_bounds_the_forecast(
   require days.count(day => not day.is_sold_out) + older.count(day => not day.is_sold_out) >= 3
     and pack >= 1
   require days.all(day => day.reach < pack) and older.all(day => day.sold < pack)
+  require days.size < 3
+    or days[days.size - 3..].any(day => not day.is_sold_out)
+    or days.all(day => day.sold + max(day.sold / 2, 12) < pack)
   claim forecast(days, older, first_guess).chance_of(pack) == 0
+
+  trials.trial_is_bounded(days, pack)
 }
 
 // ## A shop that keeps selling out is tried with more
@@ -265,6 +293,7 @@ pub proof fn selling_out_never_lowers(
   guess = guess_for(earlier + later, older, first_guess)
   prove guess_for(earlier + [sold_out] + later, older, first_guess) == guess
   rule_never_lowers(guess + earlier, [], sold_out, later, pack)
+  trials.selling_out_never_lowers(earlier, [], sold_out, later, pack)
 }
 
 // Nor would any pack be likelier to sell if the shop had returned some of that drop.
@@ -289,6 +318,7 @@ pub proof fn selling_out_is_no_worse_than_returns(
     (guess_for(days, older, first_guess), guess_for(worse_days, older, first_guess))
   rule_never_lowers(worse_guess + earlier, [with_returns], sold_out, later, pack)
   larger_guess_never_lowers(worse_guess, guess, days, pack)
+  trials.selling_out_never_lowers(earlier, [with_returns], sold_out, later, pack)
 }
 
 // Both of those hold however long ago the day was.

@@ -547,11 +547,11 @@ test "the first guess doesn't come back when a day with returns is over twelve w
     (_, shop) = shop_that_returned(thirteen_mondays)
     for first_guess in [60, 0, 1000] {
       change_shop(shop, json.object().put("first_guess", first_guess).finish())
-      expect wanted_on("2026-04-06") == 26
+      expect wanted_on("2026-04-06") == 27
 
       forecast = forecast_of(shop, "2026-04-06")
       expect forecast.int_at("past_days.size") == 12
-      expect chances_in(forecast) == List.filled(23, certain) + List.filled(3, 833_333)
+      expect chances_in(forecast) == List.filled(23, certain) + List.filled(4, 909_090)
     }
   })
 }
@@ -560,8 +560,8 @@ test "packs to spare aren't sent on the strength of an outgrown guess" {
   with_server(() => {
     (ana, _) = shop_that_returned(thirteen_mondays)
     _ = plan("2026-04-06")
-    expect lead().put("/days/2026-04-06/production", packs_body(40)).int_at("spare") == 14
-    expect ana.sheet("2026-04-06").int_at("packs") == 26
+    expect lead().put("/days/2026-04-06/production", packs_body(40)).int_at("spare") == 13
+    expect ana.sheet("2026-04-06").int_at("packs") == 27
   })
 }
 
