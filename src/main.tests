@@ -1374,6 +1374,31 @@ test "a shop soon recovers from one bad day on reopening" {
   })
 }
 
+test "one huge day is sent again at most once" {
+  with_server(() => {
+    var route = open_route(packs_per_batch: 1, shops: 1, first_guess: 30, has_times: true)
+    _ = route.follow(mondays: 12, wanted: 30)
+    day = route.next_monday()
+    route.driver.work_on(day, route.shops[0], dropped: 300, returned: 0)
+    expect route.follow(mondays: 16, wanted: 30).count(later => later.sent > 45) <= 1
+  })
+}
+
+test "a first guess that came back mostly stale isn't sent again" {
+  with_server(() => {
+    var route = open_route(packs_per_batch: 1, shops: 1, first_guess: 100, has_times: true)
+    sent = route.follow(mondays: 13, wanted: 30).map(day => day.sent)
+    expect sent[0] == 100 and sent[1..].all(packs => packs <= 45)
+  })
+}
+
+test "nor is it once that day is over twelve weeks old" {
+  with_server(() => {
+    _ = shop_with_record(first_guess: 100, [(100, 70)])
+    expect wanted_on("2026-06-01") == 30
+  })
+}
+
 // ## Short production
 
 fn produce(packs: Int, day: Str = monday) -> Reply {
