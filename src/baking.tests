@@ -80,7 +80,7 @@ fn deliveries_for(wanted: [Int], first_guess: Packs) -> List<Int> {
   for packs in wanted {
     recent = days.last_items(12)
     older = days[..days.size - recent.size].reversed()
-      .map(day => demand.OlderDay { sold: day.sold, is_sold_out: day.is_sold_out })
+      .map(day => demand.OlderDay { sold: day.sold, returned: day.returned })
     need = Need { standing: 0, forecast: demand.forecast(recent, older, first_guess) }
     dropped = packs_wanted([need], usual(1))
     ran_out_at = opens.plus(12h * min(dropped, packs) / packs)

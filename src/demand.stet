@@ -20,15 +20,17 @@ pub type Percent = Int where 1 <= it <= 500
 // ## One day
 
 // `reach` is how many packs the shop could have sold, which only a sold-out day leaves open.
-pub data Day { sold: Packs, reach: Packs, is_sold_out: Bool }
-  where sold <= reach and (is_sold_out or reach == sold)
+pub data Day { sold: Packs, reach: Packs, returned: Packs }
+  where sold <= reach and (returned == 0 or reach == sold)
+
+// A shop that returns nothing has sold out, even if nobody noted when.
+pub fn Day.is_sold_out(self) -> Bool { @returned == 0 }
 
 pub data Hours { opens: TimeOfDay, closes: TimeOfDay }
 
-// A shop that returns nothing has sold out, even if nobody noted when.
 pub fn observe(dropped: Packs, returned: Packs, ran_out_at: TimeOfDay?, hours: Hours) -> Day {
   require returned <= dropped
-  claim result.sold == dropped - returned and result.is_sold_out == (returned == 0)
+  claim result.sold == dropped - returned and result.returned == returned
   claim if returned > 0 { result.reach == result.sold } else { result.reach >= result.sold }
   claim if returned == 0 and dropped < max_packs { result.reach > dropped }
 
@@ -43,10 +45,10 @@ pub fn observe(dropped: Packs, returned: Packs, ran_out_at: TimeOfDay?, hours: H
   }
 
   sold = dropped - returned
-  if returned > 0 { return Day { sold, reach: sold, is_sold_out: false } }
+  if returned > 0 { return Day { sold, reach: sold, returned } }
 
   missed = max(missed_sales(sold, ran_out_at else hours.closes, hours), 1)
-  Day { sold, reach: min(sold + missed, max_packs), is_sold_out: true }
+  Day { sold, reach: min(sold + missed, max_packs), returned: 0 }
 }
 
 // What the shop would have sold by closing time at the same pace. An early rush says little about
@@ -128,7 +130,9 @@ pub fn no_trade() -> Forecast { Forecast { chances: [] } }
 pub const days_to_outgrow_guess = 3
 
 // A day from before the recent ones, which goes by packs sold whatever the time of running out.
-pub data OlderDay { sold: Packs, is_sold_out: Bool }
+pub data OlderDay { sold: Packs, returned: Packs }
+
+fn OlderDay.is_sold_out(self) -> Bool { @returned == 0 }
 
 // `days` are the recent ones, and `older` are those before them, latest first. Of those, only the
 // latest `days_to_outgrow_guess` with returns are needed, and the best sold-out day after them.
@@ -148,8 +152,8 @@ fn by_record(days: [Day], older: [OlderDay], first_guess: Packs) -> Forecast {
     result.chance_of(pack) == chance_by_rule(evidence(days, older, first_guess), pack)
   }
 
-  with_returns = days.count(day => not day.is_sold_out)
-  is_outgrown = with_returns + older.count(day => not day.is_sold_out) >= days_to_outgrow_guess
+  with_returns = days.count(day => not day.is_sold_out())
+  is_outgrown = with_returns + older.count(day => not day.is_sold_out()) >= days_to_outgrow_guess
   if is_outgrown and with_returns > 0 { return estimate(days) }
 
   // If no recent day shows where demand ends, the older ones count as a guess too.
@@ -157,7 +161,7 @@ fn by_record(days: [Day], older: [OlderDay], first_guess: Packs) -> Forecast {
     if is_outgrown { 0 } else { first_guess },
     if with_returns > 0 { 0 } else { best_since_returns(older) },
   )
-  var with_guess: List<Day> = [Day { sold: guess, reach: guess, is_sold_out: true }]
+  var with_guess: List<Day> = [Day { sold: guess, reach: guess, returned: 0 }]
   with_guess.extend(days)
   estimate(with_guess)
 }
@@ -171,7 +175,7 @@ fn best_since_returns(older: [OlderDay]) -> Packs {
     invariant max(best, best_by_rule(older[at..])) == best_by_rule(older)
 
     best = max(best, day.sold)
-    if not day.is_sold_out { break }
+    if not day.is_sold_out() { break }
   }
 
   best
@@ -203,7 +207,7 @@ fn estimate(days: [Day]) -> Forecast {
 
     // Of the days that got as far as the pack before, this share went on to want this one.
     wanted = days.count(day => day.reach >= pack)
-    ended = days.count(day => not day.is_sold_out and day.sold == pack - 1)
+    ended = days.count(day => not day.is_sold_out() and day.sold == pack - 1)
     chance = scale(chance, wanted, ended)
 
     // Further than one pack past the shop's best day there's only its pace to go on, so the chance
@@ -232,7 +236,7 @@ pub proof fn outgrown_guess_is_ignored(
   other_guess: Packs,
   pack: Packs,
 ) {
-  require days.count(day => not day.is_sold_out) + older.count(day => not day.is_sold_out) >= 3
+  require days.count(day => not day.is_sold_out()) + older.count(day => not day.is_sold_out()) >= 3
     and pack >= 1
   claim forecast(days, older, guess).chance_of(pack)
     == forecast(days, older, other_guess).chance_of(pack)
@@ -247,11 +251,11 @@ pub proof fn record_bounds_the_forecast(
   first_guess: Packs,
   pack: Packs,
 ) {
-  require days.count(day => not day.is_sold_out) + older.count(day => not day.is_sold_out) >= 3
+  require days.count(day => not day.is_sold_out()) + older.count(day => not day.is_sold_out()) >= 3
     and pack >= 1
   require days.all(day => day.reach < pack) and older.all(day => day.sold < pack)
   require days.size < 3
-    or days[days.size - 3..].any(day => not day.is_sold_out)
+    or days[days.size - 3..].any(day => not day.is_sold_out())
     or days.all(day => day.sold + max(day.sold / 2, 12) < pack)
   claim forecast(days, older, first_guess).chance_of(pack) == 0
 
@@ -269,7 +273,7 @@ pub proof fn steady_selling_out_is_not_a_ceiling(
   sold: Packs,
   pack: Packs,
 ) {
-  require days.size == 12 and days.all(day => day.is_sold_out and day.sold >= sold)
+  require days.size == 12 and days.all(day => day.is_sold_out() and day.sold >= sold)
   require 1 <= pack <= sold + max(sold / 2, 12)
   claim forecast(days, older, first_guess).chance_of(pack) > 900_000
 }
@@ -286,7 +290,7 @@ pub proof fn selling_out_never_lowers(
   first_guess: Packs,
   pack: Packs,
 ) {
-  require sold_out.is_sold_out and pack >= 1 and earlier.size + later.size < 1 << 40
+  require sold_out.is_sold_out() and pack >= 1 and earlier.size + later.size < 1 << 40
   claim forecast(earlier + [sold_out] + later, older, first_guess).chance_of(pack)
     >= forecast(earlier + later, older, first_guess).chance_of(pack)
 
@@ -306,8 +310,8 @@ pub proof fn selling_out_is_no_worse_than_returns(
   first_guess: Packs,
   pack: Packs,
 ) {
-  require sold_out.is_sold_out
-    and not with_returns.is_sold_out
+  require sold_out.is_sold_out()
+    and not with_returns.is_sold_out()
     and with_returns.sold < sold_out.sold
   require pack >= 1 and earlier.size + later.size < 1 << 40
   claim forecast(earlier + [sold_out] + later, older, first_guess).chance_of(pack)
@@ -330,7 +334,7 @@ pub proof fn selling_out_long_ago_never_lowers(
   first_guess: Packs,
   pack: Packs,
 ) {
-  require sold_out.is_sold_out and pack >= 1 and earlier.size + later.size < 1 << 40
+  require sold_out.is_sold_out() and pack >= 1 and earlier.size + later.size < 1 << 40
   claim forecast(days, later + [sold_out] + earlier, first_guess).chance_of(pack)
     >= forecast(days, later + earlier, first_guess).chance_of(pack)
 
@@ -352,8 +356,8 @@ pub proof fn selling_out_long_ago_is_no_worse_than_returns(
   first_guess: Packs,
   pack: Packs,
 ) {
-  require sold_out.is_sold_out
-    and not with_returns.is_sold_out
+  require sold_out.is_sold_out()
+    and not with_returns.is_sold_out()
     and with_returns.sold < sold_out.sold
   require pack >= 1 and earlier.size + later.size < 1 << 40
   claim forecast(days, later + [sold_out] + earlier, first_guess).chance_of(pack)
@@ -388,7 +392,7 @@ pub proof fn old_sales_stand_until_returns(
   pack: Packs,
 ) {
   require at < older.size and 1 <= pack <= older[at].sold
-  require days.all(day => day.is_sold_out) and older[..at].all(day => day.is_sold_out)
+  require days.all(day => day.is_sold_out()) and older[..at].all(day => day.is_sold_out())
   claim forecast(days, older, first_guess).chance_of(pack) == certain
 
   rule_is_certain(evidence(days, older, first_guess), pack)
@@ -402,7 +406,7 @@ pub proof fn only_leftovers_cast_doubt(
   pack: Packs,
 ) {
   require pack >= 1 and days.any(day => day.sold >= pack)
-  require days.all(day => day.is_sold_out or day.sold >= pack)
+  require days.all(day => day.is_sold_out() or day.sold >= pack)
   claim forecast(days, older, first_guess).chance_of(pack) == certain
 
   rule_is_certain(evidence(days, older, first_guess), pack)
@@ -414,8 +418,8 @@ spec fn evidence(days: [Day], older: [OlderDay], first_guess: Packs) -> [Day] {
 
 // The day that stands for the first guess or the older days, if either counts.
 spec fn guess_for(days: [Day], older: [OlderDay], first_guess: Packs) -> [Day] {
-  recent_returns = days.count(day => not day.is_sold_out)
-  is_outgrown = recent_returns + older.count(day => not day.is_sold_out) >= days_to_outgrow_guess
+  recent_returns = days.count(day => not day.is_sold_out())
+  is_outgrown = recent_returns + older.count(day => not day.is_sold_out()) >= days_to_outgrow_guess
   match (is_outgrown, recent_returns > 0) {
     (true, true) => []
     (true, false) => [as_guess(best_by_rule(older))]
@@ -424,13 +428,13 @@ spec fn guess_for(days: [Day], older: [OlderDay], first_guess: Packs) -> [Day] {
   }
 }
 
-spec fn as_guess(packs: Packs) -> Day { Day { sold: packs, reach: packs, is_sold_out: true } }
+spec fn as_guess(packs: Packs) -> Day { Day { sold: packs, reach: packs, returned: 0 } }
 
 spec fn best_by_rule(older: [OlderDay]) -> Packs {
   claim result == 0 or any day in older { day.sold == result }
 
   latest = older.first() else return 0
-  if latest.is_sold_out { max(latest.sold, best_by_rule(older[1..])) } else { latest.sold }
+  if latest.is_sold_out() { max(latest.sold, best_by_rule(older[1..])) } else { latest.sold }
 }
 
 spec fn furthest_reach(days: [Day]) -> Int {
@@ -458,7 +462,7 @@ spec fn fine_by_rule(days: [Day], pack: Int) -> Int {
   carried = scaled(
     fine_by_rule(days, pack - 1),
     days.count(day => day.reach >= pack),
-    days.count(day => not day.is_sold_out and day.sold == pack - 1),
+    days.count(day => not day.is_sold_out() and day.sold == pack - 1),
   )
   if days.any(day => day.sold >= pack - 1) { return carried }
   scaled(carried, furthest_reach(days) + 1 - pack, 1)
@@ -478,7 +482,9 @@ proof fn scaled_grows(
 
 // `worse` is the day that the sold-out one replaces, if there is one.
 proof fn rule_never_lowers(earlier: [Day], worse: [Day], sold_out: Day, later: [Day], pack: Int) {
-  require sold_out.is_sold_out and worse.size <= 1 and worse.all(day => day.reach <= sold_out.sold)
+  require sold_out.is_sold_out()
+    and worse.size <= 1
+    and worse.all(day => day.reach <= sold_out.sold)
   claim fine_by_rule(earlier + [sold_out] + later, pack)
     >= fine_by_rule(earlier + worse + later, pack)
 
@@ -489,8 +495,8 @@ proof fn rule_never_lowers(earlier: [Day], worse: [Day], sold_out: Day, later: [
     (chance, more_chance) = (fine_by_rule(days, pack - 1), fine_by_rule(more, pack - 1))
     wanted = days.count(day => day.reach >= pack)
     more_wanted = more.count(day => day.reach >= pack)
-    ended = days.count(day => not day.is_sold_out and day.sold == pack - 1)
-    less_ended = more.count(day => not day.is_sold_out and day.sold == pack - 1)
+    ended = days.count(day => not day.is_sold_out() and day.sold == pack - 1)
+    less_ended = more.count(day => not day.is_sold_out() and day.sold == pack - 1)
     prove less_ended <= ended and more_wanted >= wanted
     prove furthest_reach(more) >= furthest_reach(days)
     scaled_grows(chance, wanted, ended, more_chance, more_wanted, less_ended)
@@ -507,7 +513,7 @@ proof fn rule_never_lowers(earlier: [Day], worse: [Day], sold_out: Day, later: [
 
 proof fn larger_guess_never_lowers(smaller: [Day], larger: [Day], days: [Day], pack: Int) {
   require smaller.size <= larger.size <= 1
-  require larger.all(day => day.is_sold_out and smaller.all(other => other.reach <= day.sold))
+  require larger.all(day => day.is_sold_out() and smaller.all(other => other.reach <= day.sold))
   claim fine_by_rule(larger + days, pack) >= fine_by_rule(smaller + days, pack)
 
   if larger.first() is some(guess) { rule_never_lowers([], smaller, guess, days, pack) }
@@ -519,7 +525,7 @@ proof fn best_never_falls(
   sold_out: OlderDay,
   earlier: [OlderDay],
 ) {
-  require sold_out.is_sold_out and worse.size <= 1 and worse.all(day => day.sold <= sold_out.sold)
+  require sold_out.is_sold_out() and worse.size <= 1 and worse.all(day => day.sold <= sold_out.sold)
   claim best_by_rule(later + [sold_out] + earlier) >= best_by_rule(later + worse + earlier)
 
   if not later.is_empty() { best_never_falls(later[1..], worse, sold_out, earlier) }
@@ -527,7 +533,7 @@ proof fn best_never_falls(
 
 proof fn rule_is_certain(days: [Day], pack: Int) {
   require days.any(day => day.sold >= pack)
-  require days.all(day => day.is_sold_out or day.sold >= pack)
+  require days.all(day => day.is_sold_out() or day.sold >= pack)
   claim fine_by_rule(days, pack) == fine_certain
 
   if pack > 0 { rule_is_certain(days, pack - 1) }

@@ -5,7 +5,7 @@ fn left_over(sold: Packs) -> Day { observe(sold + 1, 1, none, seven_to_seven()) 
 fn ran_out(sold: Packs, when: Str) -> Day { observe(sold, 0, at(when), seven_to_seven()) }
 
 fn with_returns(sales: [Packs]) -> List<OlderDay> {
-  sales.map(sold => OlderDay { sold, is_sold_out: false })
+  sales.map(sold => OlderDay { sold, returned: 1 })
 }
 
 test "the earlier a shop ran out, the more it could have sold, up to twice as much" {
@@ -16,7 +16,7 @@ test "the earlier a shop ran out, the more it could have sold, up to twice as mu
 
 test "a shop that returned nothing could have sold at least one more" {
   expect ran_out(20, each("18:59", "19:00", "23:00")).reach == 21
-  expect observe(20, 0, none, seven_to_seven()) == Day { sold: 20, reach: 21, is_sold_out: true }
+  expect observe(20, 0, none, seven_to_seven()) == Day { sold: 20, reach: 21, returned: 0 }
   expect observe(0, 0, none, seven_to_seven()).reach == 1
   expect ran_out(max_packs, "08:00").reach == max_packs
 }
@@ -74,7 +74,7 @@ test "a chance is its exact fraction, rounded down just once" (drawn: [DrawnDay;
   days = drawn.map(day => Day {
     sold: day.sold,
     reach: day.sold + (day.missed else 0),
-    is_sold_out: day.missed is not none,
+    returned: if day.missed is none { 1 } else { 0 },
   })
 
   (best, furthest) =
@@ -82,7 +82,7 @@ test "a chance is its exact fraction, rounded down just once" (drawn: [DrawnDay;
   estimated = estimate(days)
   var above = 1, below = 1
   for pack in 1..=furthest {
-    ended = days.count(day => not day.is_sold_out and day.sold == pack - 1)
+    ended = days.count(day => not day.is_sold_out() and day.sold == pack - 1)
     if ended > 0 {
       went_on = days.count(day => day.reach >= pack)
       above *= went_on

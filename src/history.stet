@@ -77,7 +77,7 @@ pub fn before(lead: Staff<Text>, edit tx: Tx, day: Workday, shop_ids: [Int]) -> 
   History { days_by_shop, older_by_shop: older_days(lead, edit tx, oldest, shop_ids) }
 }
 
-data Sales is Row { shop_id: Int, sold: Packs, is_sold_out: Bool }
+data Sales is Row { shop_id: Int, sold: Packs, returned: Packs }
 
 // Each shop's last few days with returns on this weekday, however long ago, and the best day on
 // which it has sold out since the last of them. They come latest first, and none is marked. The
@@ -101,7 +101,7 @@ fn older_days(
     wanted as (
       select id, array_remove(array_agg(day), null) as marked from shop_days
       group by id order by id)
-    select shop_id, dropped - returned as sold, returned = 0 as is_sold_out
+    select shop_id, dropped - returned as sold, returned
     from wanted, lateral (
       with unmarked as not materialized (
         select shop_id, day, dropped, returned from {access.all_stops(lead)}
@@ -122,7 +122,7 @@ fn older_days(
 
   var by_shop = Map<Int, List<OlderDay>>()
   for row in rows {
-    older = OlderDay { sold: row.sold, is_sold_out: row.is_sold_out }
+    older = OlderDay { sold: row.sold, returned: row.returned }
     by_shop.get_or_insert(row.shop_id, []).push(older)
   }
 
@@ -131,8 +131,10 @@ fn older_days(
 
 type Fraction = Decimal(6)
 
+pub data PastDay { sold: Packs, reach: Packs, is_sold_out: Bool }
+
 // The first chance is that of selling one pack, the next of selling two, and so on.
-data Explained is Json { past_days: List<Day>, chances: List<Fraction> }
+data Explained is Json { past_days: List<PastDay>, chances: List<Fraction> }
 
 // It's of the shop's own trade, so it goes by the date's percent, and not by an order or a closing.
 fn show_forecast(lead: Staff<Text>, edit tx: Tx, id: Int, day: Workday) -> Explained {
@@ -141,8 +143,13 @@ fn show_forecast(lead: Staff<Text>, edit tx: Tx, id: Int, day: Workday) -> Expla
   marked = marks.on(lead, edit tx, day)
   percent = occasions.percent_for(marked.of_shop(id), marked.holiday_percent)
   forecast = history.forecast(id, shop.details.value.first_guess).at_percent(percent)
+  days = history.days_by_shop.get(id) else []
   Explained {
-    past_days: history.days_by_shop.get(id) else [],
+    past_days: days.map(past => PastDay {
+      sold: past.sold,
+      reach: past.reach,
+      is_sold_out: past.is_sold_out(),
+    }),
     chances: forecast.chances.map(chance => Fraction.units(chance)),
   }
 }

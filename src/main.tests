@@ -14,6 +14,7 @@ import server/two_worlds
 import ./demand { Day, certain }
 import ./factory { Answer, Factory, Step, View }
 import ./baking
+import ./history { PastDay }
 
 with scenarios
 
@@ -684,7 +685,7 @@ fn shop_that_ran_out() -> (Driver, Int) {
 
 fn expect_one_day_reaching(shop: Int, reach: Int) {
   expect json.decode<PastDays>(forecast_of(shop, "2026-01-12").body).past_days
-    == [Day { sold: 20, reach, is_sold_out: true }]
+    == [PastDay { sold: 20, reach, is_sold_out: true }]
 }
 
 test "a shop can't run out before it opens" {
@@ -1102,9 +1103,9 @@ fn DrawnShop.days_before(self, days_ago: Int, least: Int, most: Int) -> List<Day
     if earlier_by % 7 != 0 or not (least <= earlier_by / 7 <= most) { continue }
     match outcome {
       :missed | :no_returns_yet(_) => {}
-      :sold_out(sold) => days.push(Day { sold, reach: sold + 1, is_sold_out: true })
+      :sold_out(sold) => days.push(Day { sold, reach: sold + 1, returned: 0 })
       :one_returned_of(dropped) => {
-        days.push(Day { sold: dropped - 1, reach: dropped - 1, is_sold_out: false })
+        days.push(Day { sold: dropped - 1, reach: dropped - 1, returned: 1 })
       }
     }
   }
@@ -1114,12 +1115,12 @@ fn DrawnShop.days_before(self, days_ago: Int, least: Int, most: Int) -> List<Day
 
 // A shop is forecast like a new one that has just its last twelve weeks, and this first guess.
 fn DrawnShop.guess_on(self, days_ago: Int) -> demand.Packs {
-  is_outgrown = @days_before(days_ago, 1, 1000).count(day => not day.is_sold_out) >= 3
+  is_outgrown = @days_before(days_ago, 1, 1000).count(day => not day.is_sold_out()) >= 3
   guess = if is_outgrown { 0 } else { @first_guess }
-  if @days_before(days_ago, 1, 12).any(day => not day.is_sold_out) { return guess }
+  if @days_before(days_ago, 1, 12).any(day => not day.is_sold_out()) { return guess }
 
   older = @days_before(days_ago, 13, 1000)
-  from = older.find_last_where(day => not day.is_sold_out) else 0
+  from = older.find_last_where(day => not day.is_sold_out()) else 0
   max(guess, older[from..].map(day => day.sold).max() else 0)
 }
 
@@ -1809,7 +1810,7 @@ test "the new driver signs and answers for a stop, and its record counts as usua
     settled = beto.check_in(4, day)
     expect totals(settled) == [40, 36, 4, 0, 0] and settled.json_at("amount_due") == "792.00"
     expect json.decode<PastDays>(forecast_of(shop_b, "2026-01-12").body).past_days
-      == [Day { sold: 6, reach: 6, is_sold_out: false }]
+      == [PastDay { sold: 6, reach: 6, is_sold_out: false }]
     expect ana.load(20, day).status() == 204 and ana.drop(shop_b, 10, day).status() == 404
   })
 }
@@ -2061,7 +2062,7 @@ fn Fleet.play(self, edit model: Factory, steps: [Step]) {
   }
 }
 
-data PastDays is json.Json { past_days: List<Day> }
+data PastDays is json.Json { past_days: List<PastDay> }
 
 test "a day of marks, handovers, shortages, loads, visits and check-ins agrees with a plain model" (
   seed: u64,
@@ -2084,7 +2085,12 @@ test "a day of marks, handovers, shortages, loads, visits and check-ins agrees w
     for place, shop in model.shops {
       var days = copy shop.past
       if model.as_day(place) is some(day) { days.push(day) }
-      expect json.decode<PastDays>(forecast_of(place + 1, "2027-03-08").body).past_days == days
+      expect json.decode<PastDays>(forecast_of(place + 1, "2027-03-08").body).past_days
+        == days.map(day => PastDay {
+          sold: day.sold,
+          reach: day.reach,
+          is_sold_out: day.returned == 0,
+        })
     }
   })
 }

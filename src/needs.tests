@@ -4,7 +4,7 @@ import ./division { Need }
 
 // A shop that had packs left over each day, having sold these many.
 pub fn shop(standing: Packs, sales: [Packs]) -> Need {
-  days = sales.map(sold => Day { sold, reach: sold, is_sold_out: false })
+  days = sales.map(sold => Day { sold, reach: sold, returned: 1 })
   Need { standing, forecast: demand.forecast(days, [], 0) }
 }
 
@@ -17,7 +17,7 @@ pub fn SmallShop.need(self) -> Need {
   days = @days.map(day => Day {
     sold: day.sold,
     reach: day.sold + (day.missed else 0),
-    is_sold_out: day.missed is not none,
+    returned: if day.missed is none { 1 } else { 0 },
   })
 
   Need { standing: @standing, forecast: demand.forecast(days, [], @first_guess) }

@@ -23,7 +23,7 @@ fn Factory.deliveries(self) -> List<Packs> {
     recent = record.last_items(12)
     older = record[..record.size - recent.size].reversed()
       .filter_map(day => day)
-      .map(day => OlderDay { sold: day.sold, is_sold_out: day.is_sold_out })
+      .map(day => OlderDay { sold: day.sold, returned: day.returned })
     Need {
       standing: 0,
       forecast: demand.forecast(recent.filter_map(day => day), older, @first_guess),

@@ -65,7 +65,7 @@ fn latest_run(days: [Day]) -> [Day] {
   claim result == run_by_rule(days)
 
   var from = days.size
-  while from > 0 and days[from - 1].is_sold_out {
+  while from > 0 and days[from - 1].is_sold_out() {
     invariant run_by_rule(days) == run_by_rule(days[..from]) + days[from..]
 
     from -= 1
@@ -75,13 +75,13 @@ fn latest_run(days: [Day]) -> [Day] {
 }
 
 fn best_with_returns(days: [Day]) -> Packs? {
-  claim (result is none) == days.all(day => day.is_sold_out)
+  claim (result is none) == days.all(day => day.is_sold_out())
   claim if result is some(best) {
-    days.any(day => not day.is_sold_out and day.sold == best)
-      and days.all(day => day.is_sold_out or day.sold <= best)
+    days.any(day => not day.is_sold_out() and day.sold == best)
+      and days.all(day => day.is_sold_out() or day.sold <= best)
   }
 
-  days.filter(day => not day.is_sold_out).map(day => day.sold).max()
+  days.filter(day => not day.is_sold_out()).map(day => day.sold).max()
 }
 
 // Each day of the run adds a 24th of what was sold, or a pack if that's more. But a shop is only
@@ -110,22 +110,22 @@ spec fn chance_with(backers: Int) -> Int {
 
 spec fn run_by_rule(days: [Day]) -> [Day] {
   claim result.size <= days.size and result == days[days.size - result.size..]
-  claim result.all(day => day.is_sold_out)
-  claim result.size == days.size or not days[days.size - result.size - 1].is_sold_out
+  claim result.all(day => day.is_sold_out())
+  claim result.size == days.size or not days[days.size - result.size - 1].is_sold_out()
 
   last = days.last() else return []
-  if last.is_sold_out { run_by_rule(days[..days.size - 1]) + [last] } else { [] }
+  if last.is_sold_out() { run_by_rule(days[..days.size - 1]) + [last] } else { [] }
 }
 
 spec fn backs(day: Day, run: Int, days: [Day], pack: Int) -> Bool {
   beyond = pack - day.sold
   (pack <= day.reach or beyond <= min(run, 12) or 24 * beyond <= day.sold * min(run, 12))
-    and days.all(other => other.is_sold_out or beyond <= day.sold - other.sold)
+    and days.all(other => other.is_sold_out() or beyond <= day.sold - other.sold)
 }
 
 pub proof fn trial_is_bounded(days: [Day], pack: Int) {
   require days.size < 3
-    or days[days.size - 3..].any(day => not day.is_sold_out)
+    or days[days.size - 3..].any(day => not day.is_sold_out())
     or days.all(day => day.reach < pack and day.sold + max(day.sold / 2, 12) < pack)
   claim chance_by_rule(days, pack) == 0
 
@@ -141,7 +141,7 @@ pub proof fn selling_out_never_lowers(
   later: [Day],
   pack: Int,
 ) {
-  require sold_out.is_sold_out and worse.size <= 1 and worse.all(day => not day.is_sold_out)
+  require sold_out.is_sold_out() and worse.size <= 1 and worse.all(day => not day.is_sold_out())
   claim chance_by_rule(earlier + [sold_out] + later, pack)
     >= chance_by_rule(earlier + worse + later, pack)
 
@@ -163,7 +163,7 @@ pub proof fn selling_out_never_lowers(
 
 proof fn run_of_both(earlier: [Day], later: [Day]) {
   claim run_by_rule(earlier + later)
-    == if later.all(day => day.is_sold_out) {
+    == if later.all(day => day.is_sold_out()) {
       run_by_rule(earlier) + later
     } else {
       run_by_rule(later)

@@ -1,8 +1,8 @@
 fn sold_out(times: Size, sold: Packs, reach: Packs = 0) -> List<Day> {
-  List.filled(times, Day { sold, reach: max(reach, min(sold + 1, max_packs)), is_sold_out: true })
+  List.filled(times, Day { sold, reach: max(reach, min(sold + 1, max_packs)), returned: 0 })
 }
 
-fn left_over(sold: Packs) -> List<Day> { [Day { sold, reach: sold, is_sold_out: false }] }
+fn left_over(sold: Packs) -> List<Day> { [Day { sold, reach: sold, returned: 1 }] }
 
 test "a trial takes three sell-outs since the last day with returns" {
   expect chances([]).is_empty()
