@@ -278,6 +278,25 @@ pub proof fn steady_selling_out_is_not_a_ceiling(
   claim forecast(days, older, first_guess).chance_of(pack) > 900_000
 }
 
+// ## What came back mostly stale isn't sent again
+
+// If only one earlier day, or the first guess, spoke for a pack of that delivery, it has no chance
+// until the shop's later sales have come at least halfway back to it, or its pace reaches it.
+pub proof fn one_day_does_not_bring_back_a_stale_delivery(
+  earlier: [Day],
+  stale: Day,
+  later: [Day],
+  older: [OlderDay],
+  first_guess: Packs,
+  pack: Packs,
+) {
+  require stale.returned > stale.sold and stale.sold < pack <= stale.sold + stale.returned
+  require earlier.count(day => day.reach >= pack) <= if first_guess >= pack { 0 } else { 1 }
+  require later.all(day => day.reach < pack and day.sold - stale.sold < pack - day.sold)
+  require earlier.size + later.size < 1 << 40
+  claim forecast(earlier + [stale] + later, older, first_guess).chance_of(pack) == 0
+}
+
 // ## Selling out never counts against a shop
 
 // Whatever a shop's past, one more sold-out day lowers the chance of no pack, in whichever week it

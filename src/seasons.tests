@@ -2,7 +2,7 @@
 // deliveries find what the customers want.
 import random
 import time { TimeOfDay }
-import ./baking { BatchSize, Terms }
+import ./baking { BatchSize, PackPrice, Pesos, Terms }
 import ./demand { Day, Hours, OlderDay, Packs }
 import ./division { Need }
 
@@ -12,6 +12,7 @@ data Factory {
   first_guess: Packs,
   has_times: Bool,
   records: List<List<Day?>>,
+  price: PackPrice = 22,
 }
 
 fn open(shops: Size, packs_per_batch: BatchSize, first_guess: Packs, has_times: Bool) -> Factory {
@@ -31,7 +32,7 @@ fn Factory.deliveries(self) -> List<Packs> {
   })
 
   terms = Terms {
-    price: 22,
+    price: @price,
     cost: 14,
     stale_value: 2,
     packs_per_batch: @packs_per_batch,
@@ -108,6 +109,34 @@ test "after any break and any first day back, a shop is soon sent nine tenths of
   factory.shut(shut_for + 5)
   _ = factory.follow(mondays: 1, wanted: first_day)
   for sent in factory.follow(mondays: 26, wanted: wanted)[18..] { expect 10 * sent >= 9 * wanted }
+}
+
+type Price = Int where 15 <= it <= 100
+type Excess = Int where 50 <= it <= 400
+
+// The odd figure is either the first guess or one day's sales, which may have left a pack over.
+test "one odd figure brings at most one huge delivery, at any price and across any break" (
+  wanted: Trade,
+  excess: Excess,
+  is_guess: Bool,
+  is_sold_out: Bool,
+  price: Price,
+  packs_per_batch: BatchShare,
+  has_times: Bool,
+  weeks: [Weeks; 3],
+) {
+  odd = 2 * wanted + excess
+  var factory = open(1, packs_per_batch, if is_guess { odd } else { wanted }, has_times)
+  factory.price = Pesos.units(100 * price)
+  if not is_guess {
+    _ = factory.follow(weeks[0], wanted)
+    factory.record([if is_sold_out { odd } else { odd + 1 }], [odd])
+  }
+
+  var sent = factory.follow(weeks[1], wanted)
+  factory.shut(weeks[2])
+  sent += factory.follow(mondays: 16, wanted: wanted)
+  expect sent.count(packs => packs > 2 * wanted + 30) <= 1
 }
 
 // `before` is what these same Mondays earned when no shop was tried with more than its pace.
