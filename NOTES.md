@@ -18,6 +18,7 @@ Should a lead be able to hand over a stop once a van is loaded, as when a driver
 10. A handover changes no shop's packs, and leaves every stop on exactly one sheet.
 11. A handover changes neither the shop's own driver nor any other date's sheets.
 12. If my shop keeps selling out, or keeps being sent nothing, it's tried with more, within the bound that README.md gives, whether or not times are recorded.
+13. Once a delivery has come back mostly stale, one earlier day or the first guess doesn't bring it back.
 
 A day is marked for a shop if it's now a holiday, or now has that shop's own mark.
 

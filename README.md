@@ -89,7 +89,8 @@ Callers aren't rate limited. Each write with a new `idempotency-key` is kept for
   - If the twelve weeks have days with returns, a day only backs as far past its sales as those are past the most that was sold on one of them. Selling out of 33 after selling 30 with returns backs no more than 36. So a trial that finds no more trade isn't repeated for twelve weeks.
   - A pack that n days back has a chance of at least n ÷ (n + 1), provided that n is two or more.
 - **The first guess** (src/demand.stet, src/history.stet). The lead's `first_guess` counts as one more sold-out day, until the shop has had returns on three days of that weekday, however long ago. From then on it has no effect on that weekday's forecasts, plans or divisions. Only days before the one being planned count, as their records now stand.
-- **Older days** (the same two files). A shop may have no day with returns in its last twelve weeks on a weekday, because it was shut or always sold out. Then, and only then, what it sold on its older days counts.
+- **A delivery that comes back mostly stale** (src/demand.stet), meaning more than half of it. If only one earlier day, or the first guess, reaches a pack of that delivery, and no later day does, then that pack and all beyond it have no chance, unless a trial gives them one. Once that delivery is over twelve weeks old, it makes the first guess count as outgrown, provided that it was more than half of the guess.
+- **Older days** (src/demand.stet, src/history.stet). A shop may have no day with returns in its last twelve weeks on a weekday, because it was shut or always sold out. Then, and only then, what it sold on its older days counts.
   - They're taken from the latest one with returns onward, that one included, or all of them if none had returns. The most that it sold on any of them counts just as a first guess would, whatever the time of running out.
   - If the first guess isn't outgrown yet, only the larger of the two counts. Neither is listed in the forecast's `past_days`.
   - A plan that's already made stays as it is until it's made or divided again.
@@ -107,6 +108,8 @@ Callers aren't rate limited. Each write with a new `idempotency-key` is kept for
 
 - **A batch can be too large to be worth trying.** A trial is only baked if it's expected to pay, and its chance is at most 12 in 13. At a price of 22, a cost of 14 and a stale value of 2, the packs on trial have to fill about two thirds of a batch. So with 50 to a batch, two shops that are sent nothing stay that way, as does one that sells out of 50 with no times. Recording times, a smaller batch or a standing order can get past that.
 - **A very thin margin gets no trial,** once a pack needs better than 12 chances in 13 to pay. A shop that sells out is then only tried with one pack more.
+- **One huge day may still be sent once,** and two can be sent again and again until one is twelve weeks old. Mark such days to prevent that.
+- **A bad day can undo a good guess.** If a new shop's first delivery comes back mostly stale, or its first after a long break, it has to grow back by trials. From nothing to 40 takes about fifteen weeks with no times. Marking that day restores it at once.
 - **Trials cost something.** Shops that want exactly the whole batches that they're sent are tried about every thirteen weeks. That costs ten shops of 30 about 5% of their earnings, with 50 to a batch, and smaller shops a larger share.
 
 ## What's proved, and what's only tested
@@ -119,6 +122,7 @@ The proofs cover the calculations, for every input on which they give an answer.
 - A sold-out day, recent or older, never leaves any pack less likely to sell than if the shop had returned some of that drop, or than if the day had no record.
 - If a shop sold some number of packs on a recent day, it's taken as certain to sell that many again, unless it sold fewer on a recent day with returns. What it sold on an older day is taken as certain too, if no later day had returns.
 - After three days with returns, recent or older, the first guess changes nothing, and no pack beyond the demand in the shop's own record has any chance of selling, unless its last three recent days sold out. Even then, none has that's also more than half as much again as its best recent day sold, and more than twelve packs past that day.
+- A pack that came back in a recent, mostly stale delivery has no chance if only one earlier recent day or the first guess reached it, so long as no later day has reached it, or sold halfway from that delivery's sales to it.
 - A shop that sold out of at least some number on all twelve recent days has better than a 90% chance of selling half as much again, and of selling twelve more, within the limit of 1,000.
 
 **Marks.** It's only tested that the percent, order and closing in these rules are the ones that the lead had marked when the day was planned.
@@ -138,7 +142,7 @@ The proofs cover the calculations, for every input on which they give an answer.
 - The batch count is within the factory's limit. Unless it's at that limit, it covers the standing orders and is less than a batch away from the packs that are wanted. Those are the standing orders, and every other pack that's expected to make money.
 - No other count within that limit is expected to earn more, however its packs are handed out, unless it shorts standing orders that the factory could fill.
 
-"Expected" goes by the forecasts, with a standing order counted as a certain sale. Nothing proves that a forecast is close to what a shop will really sell, and one unusual day that isn't marked can throw it far off for months. REVIEWS.md has two examples.
+"Expected" goes by the forecasts, with a standing order counted as a certain sale. Nothing proves that a forecast is close to what a shop will really sell, and one unusual day that isn't marked can still throw it off for some weeks, as "Limits of these rules" says.
 
 **Settlements.** A drop only counts here once its returns are recorded.
 
@@ -164,7 +168,7 @@ These are only tested:
 - Finding each shop's mark and taking its percent, order and closing from it, adding its order to its standing order, which closed shops are on a sheet, that dividing again uses the marks that the plan kept, and `marks_changed`.
 - That a handover changes no shop's packs, leaves every stop on exactly one sheet, and changes neither the shop's own driver nor another date's sheets.
 - That each chance is its exact fraction rounded down to a millionth, on short drawn records, so shops with equal chances tie, and that those share in proportion.
-- That deliveries find simulated shops' demand, to within a batch, after slow spells, breaks and bad days, with times and without, and with batches of up to 15 packs for each shop. Also that shops whose trade varies lose under 2% by trials. Nothing has been tried on a real factory's records.
+- That deliveries find simulated shops' demand, to within a batch, after slow spells, breaks and bad days, with times and without, and with batches of up to 15 packs for each shop. Also that one odd day or first guess brings at most one huge delivery, and that ten simulated shops that each want 15 to 45 earn within 2% of what they did without the rules on trials and stale deliveries. Nothing has been tried on a real factory's records.
 - That requests which race act as if they came one at a time, so a loaded sheet and a final settlement don't change. A thorough run tries each race in about 200 orders, on one copy of the server.
 - That a time of running out is refused if it's before the shop opened on that day.
 - That no change to a shop or the terms shows on a loaded sheet or a final settlement.

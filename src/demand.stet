@@ -134,6 +134,11 @@ pub data OlderDay { sold: Packs, returned: Packs }
 
 fn OlderDay.is_sold_out(self) -> Bool { @returned == 0 }
 
+// Most of the guess was delivered, and most of that came back.
+fn OlderDay.disproves(self, guess: Packs) -> Bool {
+  @returned > @sold and 2 * (@sold + @returned) > guess
+}
+
 // `days` are the recent ones, and `older` are those before them, latest first. Of those, only the
 // latest `days_to_outgrow_guess` with returns are needed, and the best sold-out day after them.
 pub fn forecast(days: [Day], older: [OlderDay], first_guess: Packs) -> Forecast {
@@ -154,6 +159,7 @@ fn by_record(days: [Day], older: [OlderDay], first_guess: Packs) -> Forecast {
 
   with_returns = days.count(day => not day.is_sold_out())
   is_outgrown = with_returns + older.count(day => not day.is_sold_out()) >= days_to_outgrow_guess
+    or older.any(day => day.disproves(first_guess))
   if is_outgrown and with_returns > 0 { return estimate(days) }
 
   // If no recent day shows where demand ends, the older ones count as a guess too.
@@ -210,6 +216,15 @@ fn estimate(days: [Day]) -> Forecast {
     ended = days.count(day => not day.is_sold_out() and day.sold == pack - 1)
     chance = scale(chance, wanted, ended)
 
+    // Otherwise every ordinary sell-out would make one huge day's packs look likelier again.
+    if wanted == 1 and has_gone_stale(days, pack) {
+      prove every further in pack..max_packs + 1 { fine_by_rule(days, further) == 0 } by {
+        no_chance_after_none(days, pack, further)
+      }
+
+      break
+    }
+
     // Further than one pack past the shop's best day there's only its pace to go on, so the chance
     // fades in a straight line. That one pack is spared, so that a shop that keeps selling out is
     // sent more however thin the margin is.
@@ -218,6 +233,20 @@ fn estimate(days: [Day]) -> Forecast {
   }
 
   Forecast { chances }
+}
+
+// Whether the pack has been in a mostly stale delivery since the last day that reached it.
+fn has_gone_stale(days: [Day], pack: Int) -> Bool {
+  claim result == stale_by_rule(days, pack)
+
+  for at, day in reverse days {
+    invariant stale_by_rule(days[..at], pack) == stale_by_rule(days, pack)
+
+    if day.reach >= pack { return false }
+    if day.returned > day.sold and day.sold + day.returned >= pack { return true }
+  }
+
+  false
 }
 
 fn scale(chance: FineChance, kept: Size, lost: Size) -> FineChance {
@@ -242,9 +271,9 @@ pub proof fn outgrown_guess_is_ignored(
     == forecast(days, older, other_guess).chance_of(pack)
 }
 
-// Such a shop is given no chance of selling a pack that its own record doesn't reach. Only after
-// three sell-outs running is it tried with more, and then with at most half as much again as it
-// sold, or twelve packs more.
+// Such a shop is given no chance of selling a pack that its own record doesn't reach, and nor is
+// one whose guess came back mostly stale long ago. Only after three sell-outs running is it tried
+// with more, and then with at most half as much again as it sold, or twelve packs more.
 pub proof fn record_bounds_the_forecast(
   days: [Day],
   older: [OlderDay],
@@ -252,7 +281,8 @@ pub proof fn record_bounds_the_forecast(
   pack: Packs,
 ) {
   require days.count(day => not day.is_sold_out()) + older.count(day => not day.is_sold_out()) >= 3
-    and pack >= 1
+    or older.any(day => day.returned > day.sold and day.sold + day.returned > first_guess / 2)
+  require pack >= 1
   require days.all(day => day.reach < pack) and older.all(day => day.sold < pack)
   require days.size < 3
     or days[days.size - 3..].any(day => not day.is_sold_out())
@@ -295,6 +325,14 @@ pub proof fn one_day_does_not_bring_back_a_stale_delivery(
   require later.all(day => day.reach < pack and day.sold - stale.sold < pack - day.sold)
   require earlier.size + later.size < 1 << 40
   claim forecast(earlier + [stale] + later, older, first_guess).chance_of(pack) == 0
+
+  days = earlier + [stale] + later
+  guess = guess_for(days, older, first_guess)
+  stays_stale(guess + earlier, stale, later, pack)
+  prove evidence(days, older, first_guess) == guess + earlier + [stale] + later
+  prove (guess + earlier + [stale] + later).count(day => day.reach >= pack) <= 1
+  trials.run_of_both(earlier + [stale], later)
+  prove trials.chance_by_rule(days, pack) == 0
 }
 
 // ## Selling out never counts against a shop
@@ -439,6 +477,7 @@ spec fn evidence(days: [Day], older: [OlderDay], first_guess: Packs) -> [Day] {
 spec fn guess_for(days: [Day], older: [OlderDay], first_guess: Packs) -> [Day] {
   recent_returns = days.count(day => not day.is_sold_out())
   is_outgrown = recent_returns + older.count(day => not day.is_sold_out()) >= days_to_outgrow_guess
+    or older.any(day => day.sold < day.returned and first_guess < 2 * (day.sold + day.returned))
   match (is_outgrown, recent_returns > 0) {
     (true, true) => []
     (true, false) => [as_guess(best_by_rule(older))]
@@ -464,6 +503,16 @@ spec fn furthest_reach(days: [Day]) -> Int {
   max(furthest_reach(days[..days.size - 1]), last.reach)
 }
 
+spec fn stale_by_rule(days: [Day], pack: Int) -> Bool {
+  claim if result {
+    any day in days { day.returned > 0 and day.sold < pack }
+  }
+
+  last = days.last() else return false
+  is_stale = last.sold < last.returned and pack <= last.sold + last.returned
+  last.reach < pack and (is_stale or stale_by_rule(days[..days.size - 1], pack))
+}
+
 spec fn scaled(chance: Int, kept: Int, lost: Int) -> Int {
   if kept <= 0 or lost < 0 { 0 } else { chance * kept / (kept + lost) }
 }
@@ -477,6 +526,7 @@ spec fn fine_by_rule(days: [Day], pack: Int) -> Int {
 
   if pack <= 0 { return fine_certain }
   if pack > furthest_reach(days) { return 0 }
+  if days.count(day => day.reach >= pack) == 1 and stale_by_rule(days, pack) { return 0 }
 
   carried = scaled(
     fine_by_rule(days, pack - 1),
@@ -518,6 +568,7 @@ proof fn rule_never_lowers(earlier: [Day], worse: [Day], sold_out: Day, later: [
     less_ended = more.count(day => not day.is_sold_out() and day.sold == pack - 1)
     prove less_ended <= ended and more_wanted >= wanted
     prove furthest_reach(more) >= furthest_reach(days)
+    selling_out_is_never_stale(earlier, worse, sold_out, later, pack)
     scaled_grows(chance, wanted, ended, more_chance, more_wanted, less_ended)
     scaled_grows(
       scaled(chance, wanted, ended),
@@ -528,6 +579,40 @@ proof fn rule_never_lowers(earlier: [Day], worse: [Day], sold_out: Day, later: [
       1,
     )
   }
+}
+
+proof fn selling_out_is_never_stale(
+  earlier: [Day],
+  worse: [Day],
+  sold_out: Day,
+  later: [Day],
+  pack: Int,
+) {
+  require sold_out.is_sold_out()
+    and worse.size <= 1
+    and worse.all(day => day.reach <= sold_out.sold)
+  claim if stale_by_rule(earlier + [sold_out] + later, pack) {
+    stale_by_rule(earlier + worse + later, pack)
+  }
+
+  if not later.is_empty() {
+    selling_out_is_never_stale(earlier, worse, sold_out, later[..later.size - 1], pack)
+  }
+}
+
+proof fn stays_stale(earlier: [Day], stale: Day, later: [Day], pack: Int) {
+  require stale.returned > stale.sold and stale.sold < pack <= stale.sold + stale.returned
+  require later.all(day => day.reach < pack)
+  claim stale_by_rule(earlier + [stale] + later, pack)
+
+  if not later.is_empty() { stays_stale(earlier, stale, later[..later.size - 1], pack) }
+}
+
+proof fn no_chance_after_none(days: [Day], pack: Int, further: Int) {
+  require 1 <= pack <= further and fine_by_rule(days, pack) == 0
+  claim fine_by_rule(days, further) == 0
+
+  if further > pack { no_chance_after_none(days, pack, further - 1) }
 }
 
 proof fn larger_guess_never_lowers(smaller: [Day], larger: [Day], days: [Day], pack: Int) {

@@ -57,11 +57,37 @@ test "one slow day doesn't hold back a shop that usually runs out at noon" {
   expect forecast(days, [], 0).chance_of(21) == 875_000
 }
 
+fn came_back(returned: Packs, of: Packs) -> Day { observe(of, returned, none, seven_to_seven()) }
+
+test "a mostly stale delivery rules out what only one earlier day or the guess spoke for" {
+  (usual, huge) = (ran_out(30, "19:00"), ran_out(300, "19:00"))
+  expect forecast([came_back(70, of: 100), usual], [], 100).chances.size == 31
+  expect forecast([huge, came_back(271, of: 301), usual], [], 30).chances.size == 31
+
+  // Half isn't most, two days aren't one, and a later day isn't ruled out.
+  expect forecast([came_back(50, of: 100), usual], [], 100).chance_of(100) == 500_000
+  expect forecast([huge, huge, came_back(271, of: 301)], [], 30).chance_of(301) == 666_666
+  expect forecast([came_back(271, of: 301), huge], [], 30).chance_of(301) == 500_000
+}
+
+test "an older day drops the guess if most of it was delivered, and most of that came back" {
+  expect forecast([], [OlderDay { sold: 25, returned: 26 }], 101).chances.size == 25
+  expect forecast([], [OlderDay { sold: 25, returned: 26 }], 102).chances.size == 102
+  expect forecast([], [OlderDay { sold: 26, returned: 26 }], 100).chances.size == 100
+}
+
 type Few = Int where 0 <= it <= 30
 
 test "with no sold-out day, a pack's chance is the share of days that sold it" (sales: List<Few>) {
   if sales.size < 3 { return }
   estimated = forecast(sales.map(sold => left_over(sold)), [], 50)
+
+  // Only a day that sold nothing is mostly stale here, and it rules out a lone day before it.
+  if sales.count(sold => sold > 0) == 1 and sales.last() == 0 {
+    expect estimated.chances.is_empty()
+    return
+  }
+
   for pack in 1..=31 {
     expect estimated.chance_of(pack) == certain * sales.count(sold => sold >= pack) / sales.size
   }
@@ -81,6 +107,13 @@ test "a chance is its exact fraction, rounded down just once" (drawn: [DrawnDay;
     (days.map(day => day.sold).max() else 0, days.map(day => day.reach).max() else 0)
   estimated = estimate(days)
   var above = 1, below = 1
+
+  // Only a day that sold nothing is mostly stale here, and it rules out a lone day before it.
+  if days.count(day => day.reach > 0) == 1
+      and days.find_last_where(day => day.reach > 0) is some(lone) {
+    if days[lone + 1..].any(day => not day.is_sold_out()) { above = 0 }
+  }
+
   for pack in 1..=furthest {
     ended = days.count(day => not day.is_sold_out() and day.sold == pack - 1)
     if ended > 0 {

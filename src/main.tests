@@ -1087,7 +1087,13 @@ test "each weekday has its own standing order, closed shops, older days with ret
 // ## Any record
 
 type Few = Int where 1 <= it <= 30
-type Outcome = missed | no_returns_yet(Few) | sold_out(Few) | one_returned_of(Few)
+
+type Outcome =
+  | missed
+  | no_returns_yet(Few)
+  | sold_out(Few)
+  | one_returned_of(Few)
+  | most_returned_of(Few)
 
 // How many days before `monday` a shop's outcomes are, oldest first. All are Mondays but 99 and 90.
 const days_drawn = [3640, 700, 182, 105, 99, 98, 91, 90, 84, 7]
@@ -1107,6 +1113,9 @@ fn DrawnShop.days_before(self, days_ago: Int, least: Int, most: Int) -> List<Day
       :one_returned_of(dropped) => {
         days.push(Day { sold: dropped - 1, reach: dropped - 1, returned: 1 })
       }
+      :most_returned_of(dropped) => {
+        days.push(Day { sold: dropped / 3, reach: dropped / 3, returned: dropped - dropped / 3 })
+      }
     }
   }
 
@@ -1116,10 +1125,12 @@ fn DrawnShop.days_before(self, days_ago: Int, least: Int, most: Int) -> List<Day
 // A shop is forecast like a new one that has just its last twelve weeks, and this first guess.
 fn DrawnShop.guess_on(self, days_ago: Int) -> demand.Packs {
   is_outgrown = @days_before(days_ago, 1, 1000).count(day => not day.is_sold_out()) >= 3
-  guess = if is_outgrown { 0 } else { @first_guess }
+  older = @days_before(days_ago, 13, 1000)
+  went_stale =
+    older.any(day => day.returned > day.sold and day.sold + day.returned > @first_guess / 2)
+  guess = if is_outgrown or went_stale { 0 } else { @first_guess }
   if @days_before(days_ago, 1, 12).any(day => not day.is_sold_out()) { return guess }
 
-  older = @days_before(days_ago, 13, 1000)
   from = older.find_last_where(day => not day.is_sold_out()) else 0
   max(guess, older[from..].map(day => day.sold).max() else 0)
 }
@@ -1135,6 +1146,10 @@ fn Driver.record(self, day: Str, shop: Int, outcome: Outcome) {
     :no_returns_yet(packs) => [@drop(shop, packs, day)]
     :sold_out(packs) => [@drop(shop, packs, day), @collect(shop, 0, day: day)]
     :one_returned_of(packs) => [@drop(shop, packs, day), @collect(shop, 1, day: day)]
+    :most_returned_of(packs) => [
+      @drop(shop, packs, day),
+      @collect(shop, packs - packs / 3, day: day),
+    ]
   }
 
   expect replies.all(reply => reply.status() == 204)
@@ -1183,7 +1198,7 @@ test "forecasts, plans and divisions follow from a whole record" (drawn: [DrawnS
 
 type DayDrawn = Int where 0 <= it < 10
 
-// Three shops have the same record, apart from one day. This doesn't use the model above.
+// Four shops have the same record, apart from one day. This doesn't use the model above.
 test "however long ago a shop sold out, it's no worse off than with returns or no record" (
   shop: DrawnShop,
   changed: DayDrawn,
@@ -1191,7 +1206,12 @@ test "however long ago a shop sold out, it's no worse off than with returns or n
 ) {
   set_time_limit(5m)
   with_server(() => {
-    outcomes: List<Outcome> = [:sold_out(dropped), :one_returned_of(dropped), :missed]
+    outcomes: List<Outcome> = [
+      :sold_out(dropped),
+      :one_returned_of(dropped),
+      :most_returned_of(dropped),
+      :missed,
+    ]
     (_, ids) = enter_records(outcomes.map(outcome => {
       var other = copy shop
       other.outcomes[changed] = outcome

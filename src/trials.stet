@@ -161,7 +161,7 @@ pub proof fn selling_out_never_lowers(
     >= run.count(day => backs(day, run.size, days, pack))
 }
 
-proof fn run_of_both(earlier: [Day], later: [Day]) {
+pub proof fn run_of_both(earlier: [Day], later: [Day]) {
   claim run_by_rule(earlier + later)
     == if later.all(day => day.is_sold_out()) {
       run_by_rule(earlier) + later
