@@ -1923,6 +1923,64 @@ test "a driver whose last two stops are handed over at once is left with no shee
   })
 }
 
+// ## Withdrawing a report of production
+
+fn withdraw_report(day: Str = first_monday) -> Reply { lead().delete("/days/{day}/production") }
+
+test "withdrawing a report divides what the batches hold, and keeps the handovers" {
+  with_server(() => {
+    (ana, beto, _) = three_drivers()
+    planned = hand_over(shop_b, beto.id)
+    expect produce(5, first_monday).int_at("standing_short") == 3
+    for _ in 0..2 {
+      summary = withdraw_report()
+      expect summary.status() == 200 and summary.body == planned.body
+      expect summary.int_at("batches") == 60 and summary.int_at("standing_short") == 0
+      expect not summary.body.contains("produced")
+      expect loads_in(summary) == [(ana.id, 20), (beto.id, 40)]
+    }
+
+    expect plan(first_monday).int_at("packs") == 60
+  })
+}
+
+test "withdrawing a report goes by the marks that the plan kept, and takes back extra packs" {
+  with_server(() => {
+    (ana, _, _) = three_drivers()
+    set_mark(shop_a, `{"is_closed":true,"order":4}`)
+    _ = [plan(first_monday), produce(500, first_monday)]
+    remove_mark(shop_a)
+    summary = withdraw_report()
+    expect summary.int_at("packs") == 44 and summary.int_at("spare") == 0 and marks_changed()
+    expect ana.route() == [(shop_a, 4), (shop_b, 10)]
+  })
+}
+
+test "a report can't be withdrawn once a van is loaded, by a driver, or with no plan" {
+  with_server(() => {
+    (ana, beto, _) = three_drivers()
+    _ = [hand_over(shop_b, beto.id), produce(34, first_monday)]
+    expect ana.load(10, first_monday).status() == 204
+
+    before = plan_and_sheets([copy ana, copy beto])
+    refused = withdraw_report()
+    expect refused.status() == 409 and refused.text_at("code") == "already_loaded"
+    expect ana.client.delete("/days/{first_monday}/production").status() == 403
+    expect withdraw_report("2026-01-06").status() == 404
+    expect plan_and_sheets([ana, beto]) == before
+  })
+}
+
+test "with no report, withdrawing one divides nothing again, even once a van is loaded" {
+  with_server(() => {
+    (ana, beto, _) = three_drivers()
+    change_shop(shop_c, `{"first_guess":5}`)
+    expect loads_in(withdraw_report()) == [(ana.id, 30), (beto.id, 30)]
+    expect ana.load(30, first_monday).status() == 204
+    expect loads_in(withdraw_report()) == [(ana.id, 30), (beto.id, 30)]
+  })
+}
+
 // ## Any day
 
 // The drivers, by the numbers of their vans in the model.
