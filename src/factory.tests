@@ -45,6 +45,7 @@ pub data Factory {
 pub type Step =
   | plan
   | produce(Int)
+  | withdraw_report
   | set_price(Int)
   | change_shop(place: Int, van: Int, standing: Packs)
   | mark_holiday(Percent?)
@@ -83,6 +84,7 @@ pub fn Factory.apply(edit self, step: Step) -> Answer {
   match step {
     :plan => @plan()
     :produce(packs) => @produce(packs)
+    :withdraw_report => @withdraw_report()
     :set_price(pesos) => {
       @terms = Terms { ..@terms, price: Pesos.units(100 * pesos) }
       :done
@@ -169,6 +171,14 @@ fn Factory.plan(edit self) -> Answer {
 fn Factory.produce(edit self, packs: Int) -> Answer {
   if packs < @on_vans() { return :already_loaded }
   @produced = packs
+  @divide()
+  :done
+}
+
+fn Factory.withdraw_report(edit self) -> Answer {
+  if @produced is none { return :done }
+  if @trips.any(trip => trip.is_loaded) { return :already_loaded }
+  @produced = none
   @divide()
   :done
 }
@@ -272,6 +282,7 @@ pub data View { plan: PlanView, sheets: List<Sheet?>, settlements: List<Settleme
 
 pub data PlanView is Json {
   batches: Int,
+  produced: Int?,
   packs: Int,
   spare: Int,
   standing_short: Int,
@@ -313,6 +324,7 @@ pub fn Factory.view(self) -> View {
   sheets = List.filled_by(vans, van => @sheet(van))
   plan = PlanView {
     batches: @batches,
+    produced: @produced,
     packs: @supply(),
     spare: @supply() - @stops.sum(stop => Int(stop.planned)),
     standing_short: @stops.sum(stop => max(stop.standing - stop.planned, 0)),
@@ -431,7 +443,7 @@ pub fn draw_first_marks(edit rng: Rng) -> List<Step> {
 // The lead's and the loaders' work. Most counts leave too few packs for the vans that are waiting.
 pub fn Factory.draw_morning_step(self, edit rng: Rng) -> Step {
   van = rng.below(vans)
-  match rng.below(22) {
+  match rng.below(24) {
     0..=4 => :produce(max(@on_vans() - 1, 0) + rng.below(8 * @waiting().size + 2))
     5..=8 => :load(van, @packs_on(van))
     9 => :load(van, rng.below(12))
@@ -440,6 +452,7 @@ pub fn Factory.draw_morning_step(self, edit rng: Rng) -> Step {
     14 => :change_shop(rng.below(places), van, rng.below(9))
     15..=16 => draw_mark(edit rng)
     17..=20 => :hand_over(rng.below(places), van)
+    21..=22 => :withdraw_report
     else => :set_price(15 + rng.below(30))
   }
 }
@@ -463,13 +476,14 @@ pub fn Factory.draw_later_steps(self, edit rng: Rng) -> List<Step> {
 // Otherwise a change to the draws could leave the server's test with little but refusals.
 test "drawn days often divide a shortage around a loaded van, and reach a final settlement" {
   var shortages = 0, short_orders = 0, outdated = 0, settled = 0, answers = Set<Answer>()
-  var handed = 0, held_back = 0
+  var handed = 0, held_back = 0, withdrawn = 0, too_late = 0
   for seed in 0..50 {
     var rng = random.new(seed)
     var model = draw_factory(edit rng)
     for step in draw_first_marks(edit rng) + [Step.plan] { _ = model.apply(step) }
     for _ in 0..morning_steps {
       step = model.draw_morning_step(edit rng)
+      has_report = model.produced is not none
       answer = model.apply(step)
       answers.add(answer)
       is_short =
@@ -481,6 +495,10 @@ test "drawn days often divide a shortage around a loaded van, and reach a final 
       if step is :produce(_) and answer == :done {
         if model.stops.any(stop => stop.planned < stop.order) { short_orders += 1 }
         if model.marks != model.kept_marks { outdated += 1 }
+      }
+
+      if step is :withdraw_report and has_report {
+        if answer == :done { withdrawn += 1 } else { too_late += 1 }
       }
 
       if step is :hand_over(place, van) {
@@ -500,6 +518,7 @@ test "drawn days often divide a shortage around a loaded van, and reach a final 
   expect shortages >= 15 and settled >= 15
   expect short_orders >= 15 and outdated >= 15
   expect handed >= 15 and held_back >= 15
+  expect withdrawn >= 10 and too_late >= 10
   expect Answer.all.all(answer => answers.has(answer))
 }
 
@@ -513,6 +532,7 @@ pub fn Factory.draw_race(self, edit rng: Rng) -> List<Step> {
   var steps: List<Step> = [
     :plan,
     :produce(@on_vans() + rng.below(20)),
+    :withdraw_report,
     :mark_shop(place, Mark { order: rng.below(12) }),
     :hand_over(place, other),
     :hand_over(rng.below(places), van),

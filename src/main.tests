@@ -2003,6 +2003,7 @@ fn Fleet.send(self, step: Step, day: Str = monday) -> Answer {
   reply = match step {
     :plan => plan(day)
     :produce(packs) => produce(packs)
+    :withdraw_report => withdraw_report(day)
     :set_price(pesos) => {
       terms = json.decode<baking.Terms>(lead().get("/terms").body)
       lead().put("/terms", json.encode(baking.Terms {
@@ -2110,6 +2111,11 @@ fn expect_no_harm(before: View, step: Step, after: View) {
 
   if step is :hand_over(_, _) {
     expect all_lines(after) == all_lines(before) and after.plan.batches == before.plan.batches
+  }
+
+  // Until a van is loaded, a lead can always get back to what the batches hold.
+  if step is :withdraw_report and not sheets.any(sheet => sheet.is_loaded) {
+    expect after.plan.produced is none and after.plan.batches == before.plan.batches
   }
 
   for van in 0..factory.vans {
