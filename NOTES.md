@@ -19,6 +19,7 @@ Should a lead be able to hand over a stop once a van is loaded, as when a driver
 11. A handover changes neither the shop's own driver nor any other date's sheets.
 12. If my shop keeps selling out, or keeps being sent nothing, it's tried with more, within the bound that README.md gives, whether or not times are recorded.
 13. Once a delivery has come back mostly stale, one earlier day or the first guess doesn't bring it back.
+14. Withdrawing a report of production never changes a loaded sheet, or leaves the sheets promising more than the batches hold.
 
 A day is marked for a shop if it's now a holiday, or now has that shop's own mark.
 
@@ -35,7 +36,8 @@ A day is marked for a shop if it's now a holiday, or now has that shop's own mar
 - A loss's id is random, so that it says nothing of other drivers' losses. A settlement lists them oldest first.
 - A settlement shows a gap and declared losses, and charges neither. The amount due is for sales alone.
 - Any day from 1900 on can be planned, so paper records can be entered through the usual routes. A van can't be loaded before its day begins at the factory.
-- A day can't be planned again once a van is loaded. Until then, planning again takes up new terms and shops, and keeps any production that was reported.
+- A day can't be planned again once a van is loaded. Until then, planning again takes up new terms and shops, and keeps any production that was reported and not withdrawn.
+- Withdrawing a report divides again, so it keeps the plan's marks and handovers. Once any van is loaded it gets 409 `already_loaded`, unless there's no report.
 - A plan keeps the terms, and each shop's name, driver, place on the route, hours and standing order, as they were when it was made. Only a handover changes a stop's driver.
 - A lead can hand a stop to any account, for that date. Dividing again keeps the handover, and planning again starts from each shop's own driver. It isn't a mark.
 - A driver whose last stop is handed over has no sheet, settlement or place among the plan's `loads` that day.

@@ -67,6 +67,7 @@ Every route but `GET /healthz` needs a bearer token. TRIP stands for `/days/:day
 | Lead | `GET /days/:day/marks` | Any `holiday_percent`, and the marked `shops` by rising id |
 | Lead | `GET`, `PUT /days/:day/plan` | The batch count and each driver's load. `PUT` makes the plan, or makes it again. `marks_changed` is true while the date's marks differ from the ones that it kept |
 | Lead | `PUT /days/:day/production` | Says how many packs were made in all, and divides those |
+| Lead | `DELETE /days/:day/production` | Withdraws that report, divides what the plan's batches hold, and gives the plan. No van can be loaded. With no report, it changes nothing |
 | Lead | `PUT /days/:day/stops/:shop_id` | Hands that shop's stop to the account `driver_id`, for that date only, and gives the plan. Neither van can be loaded |
 | Driver or lead | `GET TRIP/sheet` | The load sheet, with what's been recorded at each shop. A line's `standing` includes its `order` |
 | Driver or lead | `PUT TRIP/load` | Signs for the sheet's total, which fixes the sheet |
@@ -162,7 +163,7 @@ These aren't proved, but the database checks them at each commit, and rolls back
 
 These are only tested:
 
-- That the right records reach the calculations, and their answers are saved and shown. Drawn days with three vans, marks, handovers, shortages around loaded ones, times of running out, losses and check-ins are compared with a plain model (src/factory.tests) after each request. That's also what shows that orders and standing orders come first among the vans that are still waiting.
+- That the right records reach the calculations, and their answers are saved and shown. Drawn days with three vans, marks, handovers, shortages around loaded ones, withdrawn reports, times of running out, losses and check-ins are compared with a plain model (src/factory.tests) after each request. That's also what shows that orders and standing orders come first among the vans that are still waiting.
 - Which twelve days count, and finding the few older days that matter. Drawn records of up to ten years are compared with a plain model, and with the same record but for one sold-out day. An estimate can still fall as a day grows older than twelve weeks.
 - That nothing recorded on a marked day changes a forecast. Drawn records that differ only on marked days get the same forecasts, which are those of the model without those days.
 - Finding each shop's mark and taking its percent, order and closing from it, adding its order to its standing order, which closed shops are on a sheet, that dividing again uses the marks that the plan kept, and `marks_changed`.

@@ -2417,7 +2417,7 @@ fn set_up_driver(name: Str) -> Customer {
   unloaded = days_before_monday(-driver.id)
   set_holiday(50, unloaded)
   set_mark(shop, `{"is_closed":true,"order":1}`, unloaded)
-  _ = plan(unloaded)
+  _ = [plan(unloaded), produce(1, unloaded), withdraw_report(unloaded)]
   _ = [hand_over(shop, access.admin_id, unloaded), hand_over(shop, driver.id, unloaded)]
   remove_holiday(unloaded)
   remove_mark(shop, unloaded)

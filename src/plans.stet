@@ -26,6 +26,7 @@ pub fn add_routes(edit router: http.Router<Text>) {
   router.with(dividing, group => {
     group.change("PUT /days/:day/plan", make_plan)
     group.change("PUT /days/:day/production", record_production)
+    group.change("DELETE /days/:day/production", withdraw_production)
   })
 }
 
@@ -77,10 +78,7 @@ fn with_deliveries(stops: [StopWithGuess], deliveries: [Packs]) -> List<Stop> {
 
 // Replaces any plan that the day already has, until the first van is loaded.
 fn make_plan(lead: Staff<Text>, edit tx: Tx, day: Workday) -> Summary {
-  if not loaded_vans(lead, edit tx, day).is_empty() {
-    fail error.conflict("a van is already loaded", code: "already_loaded")
-  }
-
+  check_no_van_is_loaded(lead, edit tx, day)
   terms = tx.one<Terms>("select * from {access.terms(lead)}")
     else fail error.conflict("set the terms first", code: "no_terms")
 
@@ -146,6 +144,17 @@ data Production is Json { packs: Supply }
 fn record_production(lead: Staff<Text>, edit tx: Tx, day: Workday, made: Production) -> Summary {
   tx.must_change("update {access.plans(lead)} set produced = {made.packs} where day = {day}")
   divide_again(lead, edit tx, day)
+  show_plan(lead, edit tx, day)
+}
+
+// For a count that was reported by mistake. The plan's batches stand for it again.
+fn withdraw_production(lead: Staff<Text>, edit tx: Tx, day: Workday) -> Summary {
+  if error.found(find_plan(lead, edit tx, day)).produced is not none {
+    check_no_van_is_loaded(lead, edit tx, day)
+    tx.must_change("update {access.plans(lead)} set produced = null where day = {day}")
+    divide_again(lead, edit tx, day)
+  }
+
   show_plan(lead, edit tx, day)
 }
 
@@ -248,6 +257,12 @@ fn loaded_vans(lead: Staff<Text>, edit tx: Tx, day: Date) -> Map<Int, Int> {
     select driver_id, loaded from {access.all_trips(lead)} where day = {day} and loaded is not null
     """)
   Map.of(vans, van => (van.driver_id, van.loaded))
+}
+
+fn check_no_van_is_loaded(lead: Staff<Text>, edit tx: Tx, day: Date) {
+  if not loaded_vans(lead, edit tx, day).is_empty() {
+    fail error.conflict("a van is already loaded", code: "already_loaded")
+  }
 }
 
 fn find_plan(lead: Staff<Text>, edit tx: Tx, day: Date) -> Plan? {

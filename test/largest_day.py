@@ -73,6 +73,8 @@ def run_the_day():
 
     plan = timed("PUT", f"/days/{DAY}/plan")
     assert plan["packs"] > 4_500_000 and plan["spare"] == plan["standing_short"] == 0, plan
+    call("PUT", f"/days/{DAY}/production", {"packs": 5})
+    assert timed("DELETE", f"/days/{DAY}/production") == plan
     short = timed("PUT", f"/days/{DAY}/production", {"packs": 1_000_001})
     assert sum(load["packs"] for load in short["loads"]) == 1_000_001, short
     assert short["standing_short"] == 0, short
