@@ -194,6 +194,40 @@ test "a shop that makes no sense is refused" {
   })
 }
 
+fn name_body(name: Str) -> Text { json.object().put("name", name).finish() }
+
+// Tries the name on a new account, on a new shop and on the shop that there is.
+fn give_name(name: Str, driver: Driver, shop: Int) -> List<Reply> {
+  [
+    lead().post("/accounts", json.object().put("name", name).put("role", "driver").finish()),
+    lead().post("/shops", shop_body(name, driver.id, 20)),
+    lead().patch("/shops/{shop}", name_body(name)),
+  ]
+}
+
+fn expect_name_to_be_refused(name: Str) {
+  ana = add_driver("ana")
+  shop = add_shop(ana, first_guess: 20)
+  before = (lead().get("/accounts").body, lead().get("/shops").body)
+  for reply in give_name(name, ana, shop) {
+    expect reply.status() == 400 and reply.text_at("field") == "name"
+  }
+
+  expect (lead().get("/accounts").body, lead().get("/shops").body) == before
+}
+
+test "a blank name is refused, as an empty one is" {
+  name = each("", "   ", "\t")
+  with_server(() => expect_name_to_be_refused(name))
+}
+
+test "a name keeps the spaces around it" {
+  with_server(() => {
+    shop = add_shop(add_driver("ana"), first_guess: 20, name: " La Güera ")
+    expect lead().get("/shops/{shop}").text_at("name") == " La Güera "
+  })
+}
+
 // ## Plans
 
 // A scene's clock starts on this day, at 03:00 in Mexico City.
@@ -2400,6 +2434,29 @@ test "a time before opening that's already stored still shows and counts, and ca
     expect ana.collect(1, 0, "14:00").status() == 204
     expect forecast_of(1, "2027-03-08").int_at("past_days.0.reach") == 34
   })
+}
+
+test "a shop or an account that was stored with a blank name can still be used" {
+  blank_names: Sql = "update shop set name = '   '; update account set name = '   ' where id = 2"
+  test_db.run(
+    main,
+    database.Migrations.steps[..18],
+    inserts: [day_in_progress, blank_names],
+    () => {
+      expect lead().get("/accounts").text_at("items.1.name") == "   "
+      token = lead().post("/accounts/2/token", "").text_at("token")
+      ana = Driver { id: 2, client: with_token("ana", token) }
+      expect ana.client.get("/me").text_at("name") == "   "
+
+      set_terms()
+      change_shop(1, `{"first_guess":40}`)
+      expect lead().get("/shops").text_at("items.0.name") == "   "
+      expect plan(tuesday).status() == 200 and ana.planned(tuesday) == [40]
+
+      change_shop(1, name_body("   "))  // This doesn't rename it.
+      change_shop(1, name_body("Lupita"))
+    },
+  )
 }
 
 // ## Every route
