@@ -221,6 +221,40 @@ test "a blank name is refused, as an empty one is" {
   with_server(() => expect_name_to_be_refused(name))
 }
 
+// Unicode's white space: controls, the plain and no-break spaces, and those of other widths.
+const spaces: [Str] = [
+  "\t",
+  "\n",
+  "\u{b}",
+  "\u{c}",
+  "\r",
+  " ",
+  "\u{85}",
+  "\u{a0}",
+  "\u{1680}",
+  "\u{2000}",
+  "\u{200a}",
+  "\u{2028}",
+  "\u{2029}",
+  "\u{202f}",
+  "\u{205f}",
+  "\u{3000}",
+]
+
+type Space = Int where 0 <= it < 16
+
+test "any white space is refused as a name, and accepted around a letter" (
+  first: Space,
+  others: List<Space>,
+) {
+  blank = spaces[first] + others.first_items(5).map(at => spaces[at]).join("")
+  with_server(() => {
+    expect_name_to_be_refused(blank)
+    replies = give_name("{blank}ñ{blank}", add_driver("beto"), shop: 1)
+    expect replies.map(reply => reply.status()) == [201, 201, 204]
+  })
+}
+
 test "a name keeps the spaces around it" {
   with_server(() => {
     shop = add_shop(add_driver("ana"), first_guess: 20, name: " La Güera ")
