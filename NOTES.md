@@ -51,6 +51,7 @@ A day is marked for a shop if it's now a holiday, or now has that shop's own mar
 - An order is on top of the shop's trade and its weekly standing order. It's added to that standing order, and the sum counts as one in every rule here.
 - A shop that's closed, by its mark or on that weekday, is on the sheet only if it has an order, and is sent no more than that. An inactive shop can be marked, but is never planned.
 - A shop's driver may be any account, even a lead's. Revoking a token doesn't reassign that driver's shops, and a lead can record a trip for its driver.
+- A new name for a shop or an account gets 400 if it's all white space, including Unicode's other spaces and zero-width ones. Any other name is kept as it's given. A blank one that's already stored still works, and sending it back unchanged isn't renaming.
 - A shop opens and closes within one calendar day, and can't have a standing order on a weekday when it's closed.
 - A van can only be unloaded if it has no drops and no losses.
 - A drop has to be at a shop on the driver's sheet, but needn't match the sheet or fit in the load. It's the day's total for that shop, and changing it clears the shop's returns.

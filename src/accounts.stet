@@ -31,11 +31,20 @@ fn list_accounts(lead: Staff<Text>, paging: owned.Wanted<100>) -> Page<Account> 
 }
 
 pub type Name = Text where 1 <= it.char_count() <= 100
+
+// A stored name may be blank and still has to be read, so only a new one has to be this.
+type NewName = Name where not it.is_blank()
+
+pub fn check_new_name(name: Name) {
+  _ = error.check_field("name", NewName.of(name), "can't be blank")
+}
+
 pub data Added is Json, Row { id: Int }
 
 data NewAccount is Json { name: Name, role: Role }
 
 fn add_account(lead: Staff<Text>, edit tx: Tx, new: NewAccount) -> Created<Added> {
+  check_new_name(new.name)
   Created(row.required(tx.execute_one<Added>("""
     insert into {access.all_accounts(lead)} (name, role) values ({new.name}, {new.role})
     returning *

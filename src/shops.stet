@@ -77,6 +77,7 @@ fn show_shop(lead: Staff<Text>, id: Int) -> Shop {
 }
 
 fn add_shop(lead: Staff<Text>, edit tx: Tx, details: Details) -> Created<Added> {
+  accounts.check_new_name(details.name)
   check_details(lead, edit tx, details)
   if details.is_active { check_room_for_another(lead, edit tx) }
 
@@ -89,6 +90,7 @@ fn add_shop(lead: Staff<Text>, edit tx: Tx, details: Details) -> Created<Added> 
 fn change_shop(lead: Staff<Text>, edit tx: Tx, id: Int, patch: http.Patch<Details>) {
   shop = error.found(tx.find<Shop>(access.shops(lead), id))
   details = patch.applied_to(shop.details.value)
+  if details.name != shop.details.value.name { accounts.check_new_name(details.name) }
   check_details(lead, edit tx, details)
   if details.is_active and not shop.details.value.is_active {
     check_room_for_another(lead, edit tx)
