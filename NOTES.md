@@ -1,9 +1,5 @@
 # Notes
 
-## Open question
-
-Should a lead be able to hand over a stop once a van is loaded, as when a driver falls ill on the road? The ticket on handovers doesn't mention loaded vans, and rule 6 says that their sheets don't change. So it's refused until the van is unloaded, and a van that has dropped packs can't be unloaded.
-
 ## Rules that must always hold
 
 1. Selling out never counts against my shop: a sold-out day that isn't marked is a minimum for demand, and can only raise the estimate. However long ago it was, a day on which my shop sold out never leaves any pack less likely to sell than if I'd returned some of that same drop, or than if the day had no record.
@@ -41,7 +37,7 @@ A day is marked for a shop if it's now a holiday, or now has that shop's own mar
 - A plan keeps the terms, and each shop's name, driver, place on the route, hours and standing order, as they were when it was made. Only a handover changes a stop's driver.
 - A lead can hand a stop to any account, for that date. Dividing again keeps the handover, and planning again starts from each shop's own driver. It isn't a mark.
 - A driver whose last stop is handed over has no sheet, settlement or place among the plan's `loads` that day.
-- A handover from or to a loaded van gets 409 `already_loaded`, even if the stop has no packs. One to the driver who already has the stop succeeds, even after loading or checking in.
+- A handover from or to a loaded van gets 409 `already_loaded`, even if the stop has no packs or its driver has fallen ill. A lead can record that trip. A handover to the driver who already has the stop succeeds, even after loading or checking in.
 - A handover of a stop that isn't on the plan gets 404 even if its `driver_id` isn't an account, and that 400 comes before the 409.
 - A plan also keeps the date's marks, and whether each shop was closed on that weekday. Dividing again uses those, but sets past days aside by their marks as they now stand.
 - A date can still be marked once a van is loaded, but that only reaches its sheets if the vans are unloaded and the day is planned again.

@@ -97,7 +97,7 @@ Callers aren't rate limited. Each write with a new `idempotency-key` is kept for
   - A plan that's already made stays as it is until it's made or divided again.
 - **Marked days** (src/history.stet). A holiday, or a date with the shop's own mark, counts as if that shop had no record on it: not in `past_days`, toward outgrowing the first guess or among the older days. The twelve weeks don't stretch to replace it. This goes by the marks as they now stand, so marking last week's storm sets it aside, and unmarking it brings it back.
 - **A percent** (src/occasions.stet, src/demand.stet). A shop's own replaces the holiday's, and with neither it's 100. Pack k gets the usual chance of pack k × 100 ÷ percent, rounded up.
-- **An order** (the same two files). Its packs are certain to sell, and come ahead of the shop's own scaled trade. It's added to that day's standing order, and the sum is baked for, filled and cut as one. Neither is scaled. A shop's chances, that sum and its delivery are each cut off at 1,000 packs.
+- **An order** (the same two files). Its packs are certain to sell, and come ahead of the shop's own scaled trade. It's added to that day's standing order, and the sum is baked for, filled and cut as one. Neither is scaled. A shop's chances, that sum and its delivery are each cut off at 1,000 packs. An order is a mark, so it sets its day aside, and a shop with one every week would never be learned. A weekly order belongs in the shop's `standing_orders`.
 - **A closing** (src/occasions.stet). A closed shop has no trade and no weekly standing order. It's on the sheet only if it has an order, and is sent no more than that. So is one that's always closed on that weekday.
 - **Changing a mark** (src/plans.stet). A plan keeps its date's marks, and dividing again uses those. Planning again takes up the new ones.
 - **Batches** (src/baking.stet). A pack is wanted if its chance × (price − cost) is more than its chance of going stale × (cost − stale value). A last batch that's only partly wanted is baked if it's expected to pay, or if a standing order needs it.
