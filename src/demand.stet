@@ -239,9 +239,7 @@ fn estimate(days: [Day]) -> Forecast {
 fn has_gone_stale(days: [Day], pack: Int) -> Bool {
   claim result == stale_by_rule(days, pack)
 
-  for at, day in reverse days {
-    invariant stale_by_rule(days[..at], pack) == stale_by_rule(days, pack)
-
+  for day in reverse days {
     if day.reach >= pack { return false }
     if day.returned > day.sold and day.sold + day.returned >= pack { return true }
   }

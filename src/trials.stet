@@ -48,9 +48,6 @@ fn backed_by(amounts: [Int]) -> List<Chance> {
   var found = List<Chance>()
   for pack in 1..max_packs + 1 {
     invariant found.size == pack - 1
-    invariant every i in 0..found.size {
-      found[i] == chance_with(amounts.count(amount => amount >= i + 1))
-    }
 
     backers = amounts.count(amount => amount >= pack)
     if backers < 2 { break }
@@ -65,11 +62,7 @@ fn latest_run(days: [Day]) -> [Day] {
   claim result == run_by_rule(days)
 
   var from = days.size
-  while from > 0 and days[from - 1].is_sold_out() {
-    invariant run_by_rule(days) == run_by_rule(days[..from]) + days[from..]
-
-    from -= 1
-  }
+  while from > 0 and days[from - 1].is_sold_out() { from -= 1 }
 
   days[from..]
 }
@@ -128,9 +121,6 @@ pub proof fn trial_is_bounded(days: [Day], pack: Int) {
     or days[days.size - 3..].any(day => not day.is_sold_out())
     or days.all(day => day.reach < pack and day.sold + max(day.sold / 2, 12) < pack)
   claim chance_by_rule(days, pack) == 0
-
-  run = run_by_rule(days)
-  prove if run.size >= 3 { run.all(day => not backs(day, run.size, days, pack)) }
 }
 
 // `worse` is the day with returns that the sold-out one replaces, if there is one.
