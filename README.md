@@ -88,7 +88,7 @@ Callers aren't rate limited. Each write with a new `idempotency-key` is kept for
 - **Trials** (src/trials.stet). A shop's run is its recorded days in those twelve weeks since the last one with returns. All of them sold out, and so did a day on which it was sent nothing. Once a run has three days, the shop is tried with more, with or without times.
   - Each day of the run backs what it sold, plus a 24th of that for every day in the run, or a pack for every day if that's more. That comes to at most half as much again, or twelve packs more. If its pace reaches further, it backs that.
   - If the twelve weeks have days with returns, a day only backs as far past its sales as those are past the most that was sold on one of them. Selling out of 33 after selling 30 with returns backs no more than 36. So a trial that finds no more trade isn't repeated for twelve weeks.
-  - A pack that n days back has a chance of at least n ÷ (n + 1), provided that n is two or more.
+  - If n days of the run back a pack, and n is two or more, its chance is at least n ÷ (n + 1).
 - **The first guess** (src/demand.stet, src/history.stet). The lead's `first_guess` counts as one more sold-out day, until the shop has had returns on three days of that weekday, however long ago. From then on it has no effect on that weekday's forecasts, plans or divisions. Only days before the one being planned count, as their records now stand.
 - **A delivery that comes back mostly stale** (src/demand.stet), meaning more than half of it. If only one earlier day, or the first guess, reaches a pack of that delivery, and no later day does, then that pack and all beyond it have no chance, unless a trial gives them one. Once that delivery is over twelve weeks old, it makes the first guess count as outgrown, provided that it was more than half of the guess.
 - **Older days** (src/demand.stet, src/history.stet). A shop may have no day with returns in its last twelve weeks on a weekday, because it was shut or always sold out. Then, and only then, what it sold on its older days counts.
@@ -109,8 +109,8 @@ Callers aren't rate limited. Each write with a new `idempotency-key` is kept for
 
 - **A batch can be too large to be worth trying.** A trial is only baked if it's expected to pay, and its chance is at most 12 in 13. At a price of 22, a cost of 14 and a stale value of 2, the packs on trial have to fill about two thirds of a batch. So with 50 to a batch, two shops that are sent nothing stay that way, as does one that sells out of 50 with no times. Recording times, a smaller batch or a standing order can get past that.
 - **A very thin margin gets no trial,** once a pack needs better than 12 chances in 13 to pay. A shop that sells out is then only tried with one pack more.
-- **One huge day may still be sent once,** and two can be sent again and again until one is twelve weeks old. Mark such days to prevent that.
-- **A bad day can undo a good guess.** If a new shop's first delivery comes back mostly stale, or its first after a long break, it has to grow back by trials. From nothing to 40 takes about fifteen weeks with no times. Marking that day restores it at once.
+- **One huge day may still be sent once,** and two can be sent again and again until one is twelve weeks old. So can one that's at most twice the usual, since no more than half of it comes back. Mark such days to prevent that.
+- **A bad day can undo a good guess.** If a new shop's first delivery comes back mostly stale, or its first after a long break, it has to grow back by trials. From nothing to 40 takes about fifteen weeks with no times. Marking that day restores it at once. This costs most where the margin is wide, trade swings wildly and no times are recorded.
 - **Trials cost something.** Shops that want exactly the whole batches that they're sent are tried about every thirteen weeks. That costs ten shops of 30 about 5% of their earnings, with 50 to a batch, and smaller shops a larger share.
 
 ## What's proved, and what's only tested
@@ -122,7 +122,7 @@ The proofs cover the calculations, for every input on which they give an answer.
 - A recent sold-out day counts as demand for what a whole day at that pace would sell, up to twice what it sold. It always counts for at least one pack more than it sold, within the limit of 1,000. Running out sooner never counts for less.
 - A sold-out day, recent or older, never leaves any pack less likely to sell than if the shop had returned some of that drop, or than if the day had no record.
 - If a shop sold some number of packs on a recent day, it's taken as certain to sell that many again, unless it sold fewer on a recent day with returns. What it sold on an older day is taken as certain too, if no later day had returns.
-- After three days with returns, recent or older, the first guess changes nothing, and no pack beyond the demand in the shop's own record has any chance of selling, unless its last three recent days sold out. Even then, none has that's also more than half as much again as its best recent day sold, and more than twelve packs past that day.
+- After three days with returns, recent or older, the first guess changes nothing, and no pack beyond the demand in the shop's own record has any chance of selling, unless its last three recent days sold out. Even then, such a pack is at most half as much again as its best recent day sold, or twelve packs past that day.
 - A pack that came back in a recent, mostly stale delivery has no chance if only one earlier recent day or the first guess reached it, so long as no later day has reached it, or sold halfway from that delivery's sales to it.
 - A shop that sold out of at least some number on all twelve recent days has better than a 90% chance of selling half as much again, and of selling twelve more, within the limit of 1,000.
 
