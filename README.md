@@ -174,5 +174,5 @@ These are only tested:
 - That a time of running out is refused if it's before the shop opened on that day.
 - That no change to a shop or the terms shows on a loaded sheet or a final settlement.
 - That a token signs in the right person until it's replaced or revoked, that a driver reaches only their own trips, and that nothing they're sent about a day shows what another has recorded on it. Their sheet does depend on what other vans have loaded, once a shortage is divided.
-- The largest day, of 5,000 shops that each want 1,000 packs and have two years of Mondays. Planning it takes about a second, even if every shop has always sold out, and about two if every shop is marked on all of those days.
+- The largest day, of 5,000 shops that each want 1,000 packs and have two years of Mondays. Planning it takes just over a second, and up to about two if every shop has always sold out, or is marked on all of those days.
 - That the rows a day's requests read don't grow with the number of vans, up to 5,000, and that a lead can plan, divide and hand over stops while drivers record. Each drop can make that start again, so with a large fleet at work it takes some seconds.

@@ -115,11 +115,12 @@ pub fn Forecast.after_order(take self, order: Packs) -> Forecast {
   }
 }
 
-fn Forecast.or_better(self, other: Forecast) -> Forecast {
+fn Forecast.or_better(take self, other: Forecast) -> Forecast {
   claim every pack in 1..max_packs + 1 {
-    result.chance_of(pack) == max(@chance_of(pack), other.chance_of(pack))
+    result.chance_of(pack) == max((old self).chance_of(pack), other.chance_of(pack))
   }
 
+  if other.chances.is_empty() { return self }
   size = max(@chances.size, other.chances.size)
   Forecast { chances: List.filled_by(size, at => max(@chance_of(at + 1), other.chance_of(at + 1))) }
 }
