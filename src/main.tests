@@ -264,9 +264,20 @@ test "a name keeps the spaces around it" {
 
 // ## Plans
 
+// Every helper that takes a day defaults to `monday`. It's long past, so a van can be loaded on it
+// and on the weeks after it.
+const monday: Str = "2026-01-05"
+const tuesday: Str = "2026-01-06"
+const next_monday: Str = "2026-01-12"
+
 // A scene's clock starts on this day, at 03:00 in Mexico City.
-const monday: Str = "2027-03-01"
-const tuesday: Str = "2027-03-02"
+const today: Str = "2027-03-01"
+
+fn days_after(day: Str, days: Int) -> Text {
+  "{time.Date.parse(day)?.plus_days(days) else panic("that's a date")}"
+}
+
+fn days_before_monday(days: Int) -> Text { days_after(monday, -days) }
 
 fn plan(day: Str = monday) -> Reply { lead().put("/days/{day}/plan", "") }
 
@@ -389,11 +400,12 @@ test "tomorrow's van can't be loaded until midnight at the factory" {
     set_terms()
     ana = add_driver("ana")
     _ = add_shop(ana, 20)
-    _ = plan(tuesday)
+    tomorrow = days_after(today, 1)
+    _ = plan(tomorrow)
     move_clock(20h + 50m)
-    expect ana.load(20, tuesday).text_at("code") == "too_early"
+    expect ana.load(20, tomorrow).text_at("code") == "too_early"
     move_clock(20m)
-    expect ana.load(20, tuesday).status() == 204
+    expect ana.load(20, tomorrow).status() == 204
   })
 }
 
@@ -502,10 +514,6 @@ test "a van can't be unloaded while any of its packs are at a shop" {
 
 // ## History
 
-fn days_before_monday(days: Int) -> Text {
-  "{time.Date.parse(monday)?.plus_days(-days) else panic("that's a date")}"
-}
-
 // Records a past day at the driver's only shop.
 fn Driver.work(self, shop: Int, days_ago: Int, dropped: Int, returned: Int?, at: Str? = none) {
   @work_on(days_before_monday(days_ago), shop, dropped, returned, at)
@@ -586,8 +594,7 @@ fn shop_with_record(first_guess: Int, record: [(Int, Int)]) -> (Driver, Int) {
   ana = add_driver("ana")
   shop = add_shop(ana, first_guess)
   for week, (dropped, returned) in record {
-    day = time.Date.parse("2026-01-05")?.plus_days(7 * week) else panic("that's a date")
-    ana.work_on("{day}", shop, dropped, returned)
+    ana.work_on(days_after(monday, 7 * week), shop, dropped, returned)
   }
 
   (ana, shop)
@@ -742,12 +749,10 @@ test "an old sell-out counts until a recent day has returns" {
 
 // ## The time of running out
 
-const first_monday: Str = "2026-01-05"
-
 // It's open from 07:00 to 19:00, and had sold its 20 packs by 14:00.
 fn shop_that_ran_out() -> (Driver, Int) {
   (ana, shop) = shop_with_record(first_guess: 10, [])
-  ana.work_on(first_monday, shop, 20, 0, "14:00")
+  ana.work_on(monday, shop, 20, 0, "14:00")
   (ana, shop)
 }
 
@@ -760,11 +765,11 @@ test "a shop can't run out before it opens" {
   with_server(() => {
     (ana, shop) = shop_that_ran_out()
     for when in ["02:00", "06:59", "06:59:59.999"] {
-      refused = ana.collect(shop, 0, when, first_monday)
+      refused = ana.collect(shop, 0, when)
       expect refused.status() == 400 and refused.text_at("error").contains("07:00")
     }
 
-    expect ana.sheet(first_monday).text_at("stops.0.ran_out_at") == "14:00:00"
+    expect ana.sheet().text_at("stops.0.ran_out_at") == "14:00:00"
     expect_one_day_reaching(shop, 34)
   })
 }
@@ -773,7 +778,7 @@ test "a shop can run out as it opens, or after it closes" {
   with_server(() => {
     (ana, shop) = shop_that_ran_out()
     for (when, reach) in [("07:00", 40), ("21:00", 21)] {
-      expect ana.collect(shop, 0, when, first_monday).status() == 204
+      expect ana.collect(shop, 0, when).status() == 204
       expect_one_day_reaching(shop, reach)
     }
   })
@@ -783,11 +788,11 @@ test "a time of running out goes by the hours that the day's plan kept" {
   with_server(() => {
     (ana, shop) = shop_that_ran_out()
     change_shop(shop, `{"opens":"05:00"}`)
-    refused = ana.collect(shop, 0, "06:00", first_monday)
+    refused = ana.collect(shop, 0, "06:00")
     expect refused.status() == 400 and refused.text_at("error").contains("07:00")
 
     change_shop(shop, `{"opens":"09:00"}`)
-    expect ana.collect(shop, 0, "08:00", first_monday).status() == 204
+    expect ana.collect(shop, 0, "08:00").status() == 204
   })
 }
 
@@ -803,24 +808,22 @@ fn shops_a_and_b() -> (Driver, Int, Int) {
   (ana, a, b)
 }
 
-fn set_holiday(percent: Int, day: Str = first_monday) {
+fn set_holiday(percent: Int, day: Str = monday) {
   body = json.object().put("percent", percent).finish()
   expect lead().put("/days/{day}/holiday", body).status() == 204
 }
 
-fn remove_holiday(day: Str = first_monday) {
-  expect lead().delete("/days/{day}/holiday").status() == 204
-}
+fn remove_holiday(day: Str = monday) { expect lead().delete("/days/{day}/holiday").status() == 204 }
 
-fn set_mark(shop: Int, body: Str, day: Str = first_monday) {
+fn set_mark(shop: Int, body: Str, day: Str = monday) {
   expect lead().put("/days/{day}/marks/{shop}", body).status() == 204
 }
 
-fn remove_mark(shop: Int, day: Str = first_monday) {
+fn remove_mark(shop: Int, day: Str = monday) {
   expect lead().delete("/days/{day}/marks/{shop}").status() == 204
 }
 
-fn marks_on(day: Str = first_monday) -> Reply { lead().get("/days/{day}/marks") }
+fn marks_on(day: Str = monday) -> Reply { lead().get("/days/{day}/marks") }
 
 test "a date's marks are listed by shop, and each replaces the last one whole" {
   with_server(() => {
@@ -835,26 +838,26 @@ test "a date's marks are listed by shop, and each replaces the last one whole" {
     expect listed.int_at("holiday_percent") == 500 and listed.int_at("shops.size") == 2
     expect listed.json_at("shops.0") == `{"shop_id":1,"is_closed":false,"order":0}`
     expect listed.json_at("shops.1") == `{"shop_id":2,"is_closed":true,"order":1000,"percent":150}`
-    expect marks_on("2026-01-12").body == `{"shops":[]}`
+    expect marks_on(next_monday).body == `{"shops":[]}`
   })
 }
 
 test "removing a mark leaves the others, and succeeds if there was none" {
   with_server(() => {
     (_, a, b) = shops_a_and_b()
-    for day in [first_monday, monday] {
+    for day in [monday, next_monday] {
       set_holiday(50, day)
       for shop in [a, b] { set_mark(shop, `{}`, day) }
     }
 
-    other_date = marks_on(monday).body
+    other_date = marks_on(next_monday).body
     for _ in 0..2 {
       remove_holiday()
       remove_mark(a)
       expect marks_on().body == `{"shops":[{"shop_id":2,"is_closed":false,"order":0}]}`
     }
 
-    expect marks_on(monday).body == other_date
+    expect marks_on(next_monday).body == other_date
   })
 }
 
@@ -865,7 +868,7 @@ test "a mark that's out of range, for an unknown shop or from a driver is refuse
     set_mark(b, `{"order":995}`)
     before = marks_on().body
 
-    day = "/days/{first_monday}"
+    day = "/days/{monday}"
     for body in [
       `{"percent":0}`,
       `{"percent":501}`,
@@ -916,7 +919,7 @@ test "a party isn't learned as usual trade, next week or months later, until it'
   with_server(() => {
     (ana, a, _) = shops_a_and_b()
     set_mark(a, `{"order":80}`)
-    ana.work_on(first_monday, a, 100, 0)
+    ana.work_on(monday, a, 100, 0)
     for day in ["2026-01-12", "2026-06-01"] {
       forecast = forecast_of(a, day)
       expect forecast.int_at("past_days.size") == 0
@@ -954,18 +957,18 @@ test "a forecast goes by a shop's own percent if it has one, and ignores orders 
     (_, a, b) = shops_a_and_b()
     set_holiday(50)
     set_mark(b, `{"is_closed":true,"order":30,"percent":150}`)
-    expect chances_in(forecast_of(a, first_monday)) == List.filled(10, certain)
-    expect chances_in(forecast_of(b, first_monday)) == List.filled(15, certain)
+    expect chances_in(forecast_of(a, monday)) == List.filled(10, certain)
+    expect chances_in(forecast_of(b, monday)) == List.filled(15, certain)
 
     set_mark(b, `{"is_closed":true,"order":30}`)
-    expect chances_in(forecast_of(b, first_monday)) == List.filled(5, certain)
+    expect chances_in(forecast_of(b, monday)) == List.filled(5, certain)
   })
 }
 
 // ## Planning a marked date
 
 // Each stop's `planned`, `standing` and `order`.
-fn Driver.lines(self, day: Str = first_monday) -> List<(Int, Int, Int)> {
+fn Driver.lines(self, day: Str = monday) -> List<(Int, Int, Int)> {
   sheet = @sheet(day)
   List.filled_by(
     sheet.int_at("stops.size"),
@@ -981,14 +984,14 @@ test "a holiday scales each shop's trade but no standing order, unless a shop ha
   with_server(() => {
     (ana, a, _) = shops_a_and_b()
     set_holiday(50)
-    expect wanted_on(first_monday) == 18 and ana.planned(first_monday) == [10, 8]
+    expect wanted_on(monday) == 18 and ana.planned() == [10, 8]
     set_holiday(33)
-    expect wanted_on(first_monday) == 14 and ana.planned(first_monday) == [6, 8]
+    expect wanted_on(monday) == 14 and ana.planned() == [6, 8]
     set_holiday(50)
     set_mark(a, `{"percent":150}`)
-    expect wanted_on(first_monday) == 38 and ana.planned(first_monday) == [30, 8]
+    expect wanted_on(monday) == 38 and ana.planned() == [30, 8]
     set_mark(a, `{"order":30}`)
-    expect wanted_on(first_monday) == 48 and ana.planned(first_monday) == [40, 8]
+    expect wanted_on(monday) == 48 and ana.planned() == [40, 8]
   })
 }
 
@@ -996,11 +999,11 @@ test "a closed shop is only on the sheet for its order, and is sent no more than
   with_server(() => {
     (ana, _, b) = shops_a_and_b()
     set_mark(b, `{"is_closed":true}`)
-    expect wanted_on(first_monday) == 20 and ana.lines() == [(20, 0, 0)]
+    expect wanted_on(monday) == 20 and ana.lines() == [(20, 0, 0)]
 
     set_mark(b, `{"is_closed":true,"order":15}`)
-    expect wanted_on(first_monday) == 35 and ana.lines() == [(20, 0, 0), (15, 15, 15)]
-    expect produce(100, first_monday).int_at("spare") == 65
+    expect wanted_on(monday) == 35 and ana.lines() == [(20, 0, 0), (15, 15, 15)]
+    expect produce(100).int_at("spare") == 65
   })
 }
 
@@ -1023,7 +1026,7 @@ test "an inactive shop isn't planned, even with an order" {
     (ana, _, b) = shops_a_and_b()
     change_shop(b, `{"is_active":false}`)
     set_mark(b, `{"order":12}`)
-    expect wanted_on(first_monday) == 20 and ana.planned(first_monday) == [20]
+    expect wanted_on(monday) == 20 and ana.planned() == [20]
   })
 }
 
@@ -1031,11 +1034,11 @@ test "an order comes on top of a shop's trade, and is filled and cut as a standi
   with_server(() => {
     (ana, a, _) = shops_a_and_b()
     set_mark(a, `{"order":30}`)
-    expect wanted_on(first_monday) == 60 and ana.lines() == [(50, 30, 30), (10, 8, 0)]
-    expect produce(49, first_monday).int_at("standing_short") == 0
-    expect ana.planned(first_monday) == [40, 9]
-    expect produce(19, first_monday).int_at("standing_short") == 19
-    expect ana.planned(first_monday) == [15, 4]
+    expect wanted_on(monday) == 60 and ana.lines() == [(50, 30, 30), (10, 8, 0)]
+    expect produce(49).int_at("standing_short") == 0
+    expect ana.planned() == [40, 9]
+    expect produce(19).int_at("standing_short") == 19
+    expect ana.planned() == [15, 4]
   })
 }
 
@@ -1044,7 +1047,7 @@ test "a shop's standing sum and its delivery are cut off at 1,000 packs" {
     (ana, a, b) = shops_a_and_b()
     set_mark(a, `{"order":990}`)
     set_mark(b, `{"order":995}`)
-    expect wanted_on(first_monday) == 2000
+    expect wanted_on(monday) == 2000
     expect ana.lines() == [(1000, 990, 990), (1000, 1000, 995)]
   })
 }
@@ -1052,7 +1055,7 @@ test "a shop's standing sum and its delivery are cut off at 1,000 packs" {
 test "dividing again goes by the marks that the plan kept, and by past days' marks as they stand" {
   with_server(() => {
     (ana, a, b) = shops_a_and_b()
-    ana.work_on(first_monday, a, 40, 0)
+    ana.work_on(monday, a, 40, 0)
     day = "2026-01-12"
     set_holiday(50, day)
     set_mark(b, `{"is_closed":true,"order":3}`, day)
@@ -1069,7 +1072,7 @@ test "dividing again goes by the marks that the plan kept, and by past days' mar
   })
 }
 
-fn marks_changed(day: Str = first_monday) -> Bool {
+fn marks_changed(day: Str = monday) -> Bool {
   json.decode<Bool>(lead().get("/days/{day}/plan").json_at("marks_changed"))
 }
 
@@ -1077,14 +1080,14 @@ test "a plan says that its marks have changed, and only takes them up when it's 
   with_server(() => {
     (ana, a, _) = shops_a_and_b()
     set_mark(a, `{"order":30}`)
-    expect plan(first_monday).json_at("marks_changed") == "false"
+    expect plan().json_at("marks_changed") == "false"
     set_mark(a, `{"order":5}`)
     expect marks_changed()
-    expect produce(60, first_monday).json_at("marks_changed") == "true"
-    expect ana.planned(first_monday) == [50, 10]
+    expect produce(60).json_at("marks_changed") == "true"
+    expect ana.planned() == [50, 10]
 
-    again = plan(first_monday)
-    expect again.int_at("packs_wanted") == 35 and ana.planned(first_monday) == [25, 10]
+    again = plan()
+    expect again.int_at("packs_wanted") == 35 and ana.planned() == [25, 10]
     expect again.int_at("spare") == 25 and again.json_at("marks_changed") == "false"
   })
 }
@@ -1095,8 +1098,8 @@ test "any difference in the date's marks counts as a change, but only while it l
     inactive = add_shop(ana, 5)
     change_shop(inactive, `{"is_active":false}`)
     set_mark(b, `{"is_closed":true}`)
-    _ = plan(first_monday)
-    set_holiday(50, monday)
+    _ = plan()
+    set_holiday(50, next_monday)
     expect not marks_changed()
 
     set_holiday(100)
@@ -1135,7 +1138,7 @@ test "each weekday has its own standing order, closed shops, older days with ret
     }
 
     for at, weekday in weekdays {
-      day = days_before_monday(-at)
+      day = days_after(monday, at)
       expect wanted_on(day) == 29 - at
 
       order = json.object().put(weekday, 40 + at)
@@ -1147,7 +1150,7 @@ test "each weekday has its own standing order, closed shops, older days with ret
     other = add_shop(ana, 7)
     for at, weekday in weekdays {
       change_shop(other, "\{\"closed_on\":[\"{weekday}\"]}")
-      expect wanted_on(days_before_monday(-at)) == 0
+      expect wanted_on(days_after(monday, at)) == 0
     }
   })
 }
@@ -1357,9 +1360,9 @@ fn open_route(packs_per_batch: Int, shops: Int, first_guess: Int, has_times: Boo
 }
 
 fn Route.next_monday(edit self) -> Text {
-  day = time.Date.parse("2024-01-01")?.plus_days(7 * @week) else panic("that's a date")
+  day = days_after("2024-01-01", 7 * @week)
   @week += 1
-  "{day}"
+  day
 }
 
 // Each Monday is planned, loaded and dropped as its sheet says, and each shop's customers come
@@ -1587,8 +1590,9 @@ test "vans that load while a shortage is reported never take more than was made"
 
 // ## Losses
 
-fn Driver.lose(self, packs: Int, reason: Str = "crushed") -> Reply {
-  @client.post(@path("losses"), json.object().put("packs", packs).put("reason", reason).finish())
+fn Driver.lose(self, packs: Int, reason: Str = "crushed", day: Str = monday) -> Reply {
+  body = json.object().put("packs", packs).put("reason", reason).finish()
+  @client.post(@path("losses", day), body)
 }
 
 fn losses_saved() -> Int { test_db.rows("select id from loss").size }
@@ -1756,7 +1760,7 @@ test "what's recorded during a check-in is either in the settlement or refused" 
 
 fn driver_body(driver_id: Int) -> Text { json.object().put("driver_id", driver_id).finish() }
 
-fn hand_over(shop: Int, driver_id: Int, day: Str = first_monday) -> Reply {
+fn hand_over(shop: Int, driver_id: Int, day: Str = monday) -> Reply {
   lead().put("/days/{day}/stops/{shop}", driver_body(driver_id))
 }
 
@@ -1773,7 +1777,7 @@ fn three_drivers() -> (Driver, Driver, Driver) {
   change_shop(add_shop(ana, 20, name: "A"), `{"position":1}`)
   change_shop(add_shop(ana, 10, standing: 8, name: "B"), `{"position":3}`)
   change_shop(add_shop(beto, 30, name: "C"), `{"position":2}`)
-  expect loads_in(plan(first_monday)) == [(ana.id, 30), (beto.id, 30)]
+  expect loads_in(plan()) == [(ana.id, 30), (beto.id, 30)]
   (ana, beto, caro)
 }
 
@@ -1785,14 +1789,14 @@ fn loads_in(summary: Reply) -> List<(Int, Int)> {
 }
 
 // Each stop's shop and packs.
-fn Driver.route(self, day: Str = first_monday) -> List<(Int, Int)> {
+fn Driver.route(self, day: Str = monday) -> List<(Int, Int)> {
   sheet = @sheet(day)
   List.filled_by(sheet.int_at("stops.size"), at => {
     (sheet.int_at("stops.{at}.shop_id"), sheet.int_at("stops.{at}.planned"))
   })
 }
 
-fn plan_and_sheets(drivers: [Driver], day: Str = first_monday) -> List<Text> {
+fn plan_and_sheets(drivers: [Driver], day: Str = monday) -> List<Text> {
   replies = drivers.map(driver => driver.sheet(day)) + [lead().get("/days/{day}/plan")]
   replies.map(reply => "{reply.status()} {reply.body}")
 }
@@ -1800,15 +1804,15 @@ fn plan_and_sheets(drivers: [Driver], day: Str = first_monday) -> List<Text> {
 test "a stop goes to another driver's sheet as it is, and can be handed back" {
   with_server(() => {
     (ana, beto, _) = three_drivers()
-    (at_first, line) = (plan_and_sheets([ana, beto]), ana.sheet(first_monday).json_at("stops.1"))
+    (at_first, line) = (plan_and_sheets([ana, beto]), ana.sheet().json_at("stops.1"))
 
     handed = hand_over(shop_b, beto.id)
-    expect handed.status() == 200 and handed.body == lead().get("/days/{first_monday}/plan").body
+    expect handed.status() == 200 and handed.body == lead().get("/days/{monday}/plan").body
     expect handed.int_at("batches") == 60 and handed.json_at("marks_changed") == "false"
     expect loads_in(handed) == [(ana.id, 20), (beto.id, 40)]
     expect beto.route() == [(shop_c, 30), (shop_b, 10)] and ana.route() == [(shop_a, 20)]
-    expect beto.sheet(first_monday).int_at("stops.1.standing") == 8
-    expect beto.sheet(first_monday).json_at("stops.1") == line
+    expect beto.sheet().int_at("stops.1.standing") == 8
+    expect beto.sheet().json_at("stops.1") == line
     expect hand_over(shop_b, beto.id).body == handed.body
 
     expect hand_over(shop_b, ana.id).status() == 200
@@ -1825,8 +1829,8 @@ test "a driver has a sheet from their first stop, until their last is handed ove
     _ = hand_over(shop_a, caro.id)
     expect loads_in(hand_over(shop_b, caro.id)) == [(beto.id, 30), (caro.id, 30)]
     expect caro.route() == [(shop_a, 20), (shop_b, 10)]
-    expect ana.sheet(first_monday).status() == 404 and ana.settlement(first_monday).status() == 404
-    expect ana.load(0, first_monday).status() == 404
+    expect ana.sheet().status() == 404 and ana.settlement(monday).status() == 404
+    expect ana.load(0).status() == 404
 
     // A lead's account will do too.
     expect loads_in(hand_over(shop_c, access.admin_id)) == [(access.admin_id, 30), (caro.id, 30)]
@@ -1840,7 +1844,7 @@ test "a stop that's handed over goes by the position that the plan kept, and the
     _ = hand_over(shop_b, beto.id)
     expect beto.route() == [(shop_c, 30), (shop_b, 10)]
 
-    _ = [plan(first_monday), hand_over(shop_b, beto.id)]
+    _ = [plan(), hand_over(shop_b, beto.id)]
     expect beto.route() == [(shop_b, 10), (shop_c, 30)]
   })
 }
@@ -1860,10 +1864,10 @@ test "dividing again keeps a handover" {
   with_server(() => {
     (ana, beto, _) = three_drivers()
     _ = hand_over(shop_b, beto.id)
-    expect loads_in(produce(34, first_monday)) == [(ana.id, 10), (beto.id, 24)]
+    expect loads_in(produce(34)) == [(ana.id, 10), (beto.id, 24)]
     expect beto.route() == [(shop_c, 15), (shop_b, 9)]
 
-    short = produce(5, first_monday)
+    short = produce(5)
     expect loads_in(short) == [(ana.id, 0), (beto.id, 5)]
     expect short.int_at("loads.1.standing_short") == 3
   })
@@ -1872,14 +1876,14 @@ test "dividing again keeps a handover" {
 test "a handover is for one date's plan, and leaves the shop its own driver" {
   with_server(() => {
     (ana, beto, _) = three_drivers()
-    _ = plan("2026-01-06")
-    next_day = plan_and_sheets([ana, beto], "2026-01-06")
+    _ = plan(tuesday)
+    next_day = plan_and_sheets([ana, beto], tuesday)
     _ = [hand_over(shop_a, beto.id), hand_over(shop_b, beto.id)]
     expect lead().get("/shops/{shop_b}").int_at("driver_id") == ana.id
-    expect plan_and_sheets([ana, beto], "2026-01-06") == next_day
-    expect ana.sheet(first_monday).status() == 404
+    expect plan_and_sheets([ana, beto], tuesday) == next_day
+    expect ana.sheet().status() == 404
 
-    for day in ["2026-01-12", first_monday] {
+    for day in [next_monday, monday] {
       _ = plan(day)
       expect ana.route(day) == [(shop_a, 20), (shop_b, 10)] and beto.route(day) == [(shop_c, 30)]
     }
@@ -1889,17 +1893,16 @@ test "a handover is for one date's plan, and leaves the shop its own driver" {
 test "the new driver signs and answers for a stop, and its record counts as usual" {
   with_server(() => {
     (ana, beto, _) = three_drivers()
-    day = first_monday
     _ = hand_over(shop_b, beto.id)
-    expect beto.load(30, day).text_at("code") == "wrong_load" and beto.load(40, day).status() == 204
-    _ = [beto.drop(shop_c, 30, day), beto.collect(shop_c, 0, day: day)]
-    _ = [beto.drop(shop_b, 10, day), beto.collect(shop_b, 4, day: day)]
+    expect beto.load(30).text_at("code") == "wrong_load" and beto.load(40).status() == 204
+    _ = [beto.drop(shop_c, 30), beto.collect(shop_c, 0)]
+    _ = [beto.drop(shop_b, 10), beto.collect(shop_b, 4)]
 
-    settled = beto.check_in(4, day)
+    settled = beto.check_in(4)
     expect totals(settled) == [40, 36, 4, 0, 0] and settled.json_at("amount_due") == "792.00"
-    expect json.decode<PastDays>(forecast_of(shop_b, "2026-01-12").body).past_days
+    expect json.decode<PastDays>(forecast_of(shop_b, next_monday).body).past_days
       == [PastDay { sold: 6, reach: 6, is_sold_out: false }]
-    expect ana.load(20, day).status() == 204 and ana.drop(shop_b, 10, day).status() == 404
+    expect ana.load(20).status() == 204 and ana.drop(shop_b, 10).status() == 404
   })
 }
 
@@ -1907,11 +1910,11 @@ test "a handover with no stop, to no account or by a driver is refused" {
   with_server(() => {
     (ana, beto, caro) = three_drivers()
     at_first = plan_and_sheets([ana, beto, caro])
-    expect hand_over(shop_b, beto.id, "2026-01-06").status() == 404
+    expect hand_over(shop_b, beto.id, tuesday).status() == 404
     expect hand_over(add_shop(ana, 5), beto.id).status() == 404
     expect hand_over(99, 999_999).status() == 404
 
-    path = "/days/{first_monday}/stops/{shop_b}"
+    path = "/days/{monday}/stops/{shop_b}"
     for body in [`{}`, `{"driver_id":null}`, `{"driver_id":999999}`] {
       expect lead().put(path, body).status() == 400
     }
@@ -1928,8 +1931,8 @@ test "a handover with no stop, to no account or by a driver is refused" {
 test "a loaded van neither loses nor gains a stop, even one with no packs, until it's unloaded" {
   with_server(() => {
     (ana, beto, caro) = three_drivers()
-    _ = produce(each(60, 5), first_monday)
-    expect ana.load(ana.sheet(first_monday).int_at("packs"), first_monday).status() == 204
+    _ = produce(each(60, 5))
+    expect ana.load(ana.sheet().int_at("packs")).status() == 204
     before = plan_and_sheets([ana, beto, caro])
     for (shop, driver_id) in [(shop_a, beto.id), (shop_a, caro.id), (shop_c, ana.id)] {
       refused = hand_over(shop, driver_id)
@@ -1940,7 +1943,7 @@ test "a loaded van neither loses nor gains a stop, even one with no packs, until
     expect plan_and_sheets([ana, beto, caro]) == before
     expect hand_over(shop_c, caro.id).status() == 200
 
-    expect lead().delete(ana.path("load", first_monday)).status() == 204
+    expect lead().delete(ana.path("load")).status() == 204
     expect hand_over(shop_a, caro.id).status() == 200
     expect caro.route().map(line => line.0) == [shop_a, shop_c]
   })
@@ -1949,10 +1952,10 @@ test "a loaded van neither loses nor gains a stop, even one with no packs, until
 test "handing a stop to the driver who has it succeeds, even after loading and checking in" {
   with_server(() => {
     (ana, first, _) = set_off()
-    expect hand_over(first, ana.id, monday).status() == 200
+    expect hand_over(first, ana.id).status() == 200
     settled = ana.check_in(30).body
-    expect hand_over(first, ana.id, monday).status() == 200
-    expect hand_over(first, access.admin_id, monday).text_at("code") == "already_loaded"
+    expect hand_over(first, ana.id).status() == 200
+    expect hand_over(first, access.admin_id).text_at("code") == "already_loaded"
     expect ana.settlement().body == settled
   })
 }
@@ -1965,7 +1968,7 @@ test "a van that's loaded during a handover has the sheet that was signed for" (
     (handed, loaded) = simulate(only: [], () => {
       tasks.all(
         () => after(delays[0], () => hand_over(shop_b, beto.id)),
-        () => after(delays[1], () => beto.load(30, first_monday)),
+        () => after(delays[1], () => beto.load(30)),
       )
     })
 
@@ -1987,19 +1990,19 @@ test "a driver whose last two stops are handed over at once is left with no shee
     })
 
     expect first.status() == 200 and second.status() == 200
-    expect ana.sheet(first_monday).status() == 404 and caro.route() == [(shop_a, 20), (shop_b, 10)]
+    expect ana.sheet().status() == 404 and caro.route() == [(shop_a, 20), (shop_b, 10)]
   })
 }
 
 // ## Withdrawing a report of production
 
-fn withdraw_report(day: Str = first_monday) -> Reply { lead().delete("/days/{day}/production") }
+fn withdraw_report(day: Str = monday) -> Reply { lead().delete("/days/{day}/production") }
 
 test "withdrawing a report divides what the batches hold, and keeps the handovers" {
   with_server(() => {
     (ana, beto, _) = three_drivers()
     planned = hand_over(shop_b, beto.id)
-    expect produce(5, first_monday).int_at("standing_short") == 3
+    expect produce(5).int_at("standing_short") == 3
     for _ in 0..2 {
       summary = withdraw_report()
       expect summary.status() == 200 and summary.body == planned.body
@@ -2008,7 +2011,7 @@ test "withdrawing a report divides what the batches hold, and keeps the handover
       expect loads_in(summary) == [(ana.id, 20), (beto.id, 40)]
     }
 
-    expect plan(first_monday).int_at("packs") == 60
+    expect plan().int_at("packs") == 60
   })
 }
 
@@ -2016,7 +2019,7 @@ test "withdrawing a report goes by the marks that the plan kept, and takes back 
   with_server(() => {
     (ana, _, _) = three_drivers()
     set_mark(shop_a, `{"is_closed":true,"order":4}`)
-    _ = [plan(first_monday), produce(500, first_monday)]
+    _ = [plan(), produce(500)]
     remove_mark(shop_a)
     summary = withdraw_report()
     expect summary.int_at("packs") == 44 and summary.int_at("spare") == 0 and marks_changed()
@@ -2027,14 +2030,14 @@ test "withdrawing a report goes by the marks that the plan kept, and takes back 
 test "a report can't be withdrawn once a van is loaded, by a driver, or with no plan" {
   with_server(() => {
     (ana, beto, _) = three_drivers()
-    _ = [hand_over(shop_b, beto.id), produce(34, first_monday)]
-    expect ana.load(10, first_monday).status() == 204
+    _ = [hand_over(shop_b, beto.id), produce(34)]
+    expect ana.load(10).status() == 204
 
     before = plan_and_sheets([copy ana, copy beto])
     refused = withdraw_report()
     expect refused.status() == 409 and refused.text_at("code") == "already_loaded"
-    expect ana.client.delete("/days/{first_monday}/production").status() == 403
-    expect withdraw_report("2026-01-06").status() == 404
+    expect ana.client.delete("/days/{monday}/production").status() == 403
+    expect withdraw_report(tuesday).status() == 404
     expect plan_and_sheets([ana, beto]) == before
   })
 }
@@ -2044,7 +2047,7 @@ test "with no report, withdrawing one divides nothing again, even once a van is 
     (ana, beto, _) = three_drivers()
     change_shop(shop_c, `{"first_guess":5}`)
     expect loads_in(withdraw_report()) == [(ana.id, 30), (beto.id, 30)]
-    expect ana.load(30, first_monday).status() == 204
+    expect ana.load(30).status() == 204
     expect loads_in(withdraw_report()) == [(ana.id, 30), (beto.id, 30)]
   })
 }
@@ -2070,7 +2073,7 @@ fn open_factory(model: Factory) -> Fleet {
 fn Fleet.send(self, step: Step, day: Str = monday) -> Answer {
   reply = match step {
     :plan => plan(day)
-    :produce(packs) => produce(packs)
+    :produce(packs) => produce(packs, day)
     :withdraw_report => withdraw_report(day)
     :set_price(pesos) => {
       terms = json.decode<baking.Terms>(lead().get("/terms").body)
@@ -2092,7 +2095,7 @@ fn Fleet.send(self, step: Step, day: Str = monday) -> Answer {
     :mark_shop(place, some(mark)) => lead().put("/days/{day}/marks/{place + 1}", json.encode(mark))
     :hand_over(place, van) => hand_over(place + 1, @drivers[van].id, day)
     :load(van, packs) => @drivers[van].load(packs, day)
-    :unload(van) => lead().delete(@drivers[van].path("load"))
+    :unload(van) => lead().delete(@drivers[van].path("load", day))
     :drop(van, place, packs) => @drivers[van].drop(place + 1, packs, day)
     :collect(van, place, packs, at) => {
       if at is some(when) {
@@ -2101,10 +2104,10 @@ fn Fleet.send(self, step: Step, day: Str = monday) -> Answer {
         @drivers[van].collect(place + 1, packs, day: day)
       }
     }
-    :lose(van, packs) => @drivers[van].lose(packs)
-    :withdraw_oldest(van) => @drivers[van].withdraw_oldest()
-    :check_in(van, packs) => @drivers[van].check_in(packs)
-    :reopen(van) => lead().delete(@drivers[van].path("check-in"))
+    :lose(van, packs) => @drivers[van].lose(packs, day: day)
+    :withdraw_oldest(van) => @drivers[van].withdraw_oldest(day)
+    :check_in(van, packs) => @drivers[van].check_in(packs, day)
+    :reopen(van) => lead().delete(@drivers[van].path("check-in", day))
   }
 
   match reply.status() {
@@ -2115,11 +2118,11 @@ fn Fleet.send(self, step: Step, day: Str = monday) -> Answer {
   }
 }
 
-fn Driver.withdraw_oldest(self) -> Reply {
-  shown = @settlement()
+fn Driver.withdraw_oldest(self, day: Str = monday) -> Reply {
+  shown = @settlement(day)
   has_one = shown.status() == 200 and shown.int_at("declared_losses.size") > 0
   id = if has_one { shown.int_at("declared_losses.0.id") } else { 0 }
-  @client.delete(@path("losses/{id}"))
+  @client.delete(@path("losses/{id}", day))
 }
 
 // What the lead and each driver are shown.
@@ -2237,7 +2240,7 @@ test "a day of marks, handovers, shortages, loads, visits and check-ins agrees w
     for place, shop in model.shops {
       var days = copy shop.past
       if model.as_day(place) is some(day) { days.push(day) }
-      expect json.decode<PastDays>(forecast_of(place + 1, "2027-03-08").body).past_days
+      expect json.decode<PastDays>(forecast_of(place + 1, next_monday).body).past_days
         == days.map(day => PastDay {
           sold: day.sold,
           reach: day.reach,
@@ -2370,11 +2373,11 @@ test "the database itself keeps a signed load equal to its sheet" {
 test "the database itself keeps a stop with no packs from leaving or joining a loaded van" {
   with_server(() => {
     (ana, beto, _) = three_drivers()
-    _ = produce(5, first_monday)
+    _ = produce(5)
     expect refusal("update stop set driver_id = {beto.id} where shop_id = {shop_a}") is none
     expect refusal("update stop set driver_id = {ana.id} where shop_id = {shop_a}") is none
 
-    expect ana.load(5, first_monday).status() == 204
+    expect ana.load(5).status() == 204
     rule = "loaded_van_keeps_its_stops"
     expect_to_break(rule, "update stop set driver_id = {beto.id} where shop_id = {shop_a}")
     expect_to_break(rule, "update stop set driver_id = {ana.id} where shop_id = {shop_c}")
@@ -2387,11 +2390,11 @@ const day_in_progress: Sql = """
   insert into shop values
     (1, 'Lupita', 2, 0, '07:00', '19:00', 20, 0, 0, 0, 0, 0, 0, 0, '\{}', true),
     (2, 'El Sol', 3, 0, '07:00', '19:00', 0, 15, 0, 0, 0, 0, 0, 0, '\{}', true);
-  insert into plan values ('2027-03-01', 22, 14, 2, 10, 50, 35, 4, 32);
-  insert into trip values ('2027-03-01', 2, 20, null), ('2027-03-01', 3, null, null);
+  insert into plan values ('2026-01-05', 22, 14, 2, 10, 50, 35, 4, 32);
+  insert into trip values ('2026-01-05', 2, 20, null), ('2026-01-05', 3, null, null);
   insert into stop values
-    ('2027-03-01', 1, 2, 0, '07:00', '19:00', 0, 20, 20, 3, null),
-    ('2027-03-01', 2, 3, 0, '07:00', '19:00', 15, 12, null, null, null);
+    ('2026-01-05', 1, 2, 0, '07:00', '19:00', 0, 20, 20, 3, null),
+    ('2026-01-05', 2, 3, 0, '07:00', '19:00', 15, 12, null, null, null);
   update trip set counted = 3 where driver_id = 2
   """
 
@@ -2415,17 +2418,17 @@ test "a sheet from before stops kept a name goes on showing the one that it did"
 test "a stop from before they kept a name can be handed over, and shows the same one" {
   test_db.run(main, database.Migrations.steps[..18], inserts: [day_in_progress], () => {
     change_shop(2, `{"name":"La Nueva"}`)
-    expect loads_in(hand_over(2, access.admin_id, monday)) == [(access.admin_id, 12), (2, 20)]
+    expect loads_in(hand_over(2, access.admin_id)) == [(access.admin_id, 12), (2, 20)]
     expect lead().get("/days/{monday}/drivers/1/sheet").text_at("stops.0.name") == "El Sol"
   })
 }
 
 test "a plan from before there were marks kept none, and is divided as an ordinary day" {
   test_db.run(main, database.Migrations.steps[..18], inserts: [day_in_progress], () => {
-    expect not marks_changed(monday)
-    set_mark(2, `{"is_closed":true,"order":3}`, monday)
-    expect marks_changed(monday) and produce(40).int_at("spare") == 5
-    expect Driver { id: 3, client: lead() }.lines(monday) == [(15, 15, 0)]
+    expect not marks_changed()
+    set_mark(2, `{"is_closed":true,"order":3}`)
+    expect marks_changed() and produce(40).int_at("spare") == 5
+    expect Driver { id: 3, client: lead() }.lines() == [(15, 15, 0)]
   })
 }
 
@@ -2442,7 +2445,7 @@ test "losses from before their ids were random keep those ids, and stay first" {
   old_losses: Sql = """
     update trip set counted = null;
     insert into loss (day, driver_id, packs, reason)
-      values ('2027-03-01', 2, 1, 'wet'), ('2027-03-01', 2, 2, 'torn')
+      values ('2026-01-05', 2, 1, 'wet'), ('2026-01-05', 2, 2, 'torn')
     """
   test_db.run(main, database.Migrations.steps[..18], inserts: [day_in_progress, old_losses], () => {
     ana = Driver { id: 2, client: lead() }
@@ -2463,10 +2466,10 @@ test "a time before opening that's already stored still shows and counts, and ca
     ana = Driver { id: 2, client: lead() }
     expect produce(34).status() == 200 and ana.drop(1, 20).status() == 204
     expect ana.sheet().text_at("stops.0.ran_out_at") == "02:00:00"
-    expect forecast_of(1, "2027-03-08").int_at("past_days.0.reach") == 40
+    expect forecast_of(1, next_monday).int_at("past_days.0.reach") == 40
 
     expect ana.collect(1, 0, "14:00").status() == 204
-    expect forecast_of(1, "2027-03-08").int_at("past_days.0.reach") == 34
+    expect forecast_of(1, next_monday).int_at("past_days.0.reach") == 34
   })
 }
 
@@ -2505,7 +2508,7 @@ fn set_up_driver(name: Str) -> Customer {
   change_shop(lead().post("/shops", other).int_at("id"), `{"closed_on":["sunday","monday"]}`)
 
   // No van is loaded on this one, so a search can still plan it again.
-  unloaded = days_before_monday(-driver.id)
+  unloaded = days_after(today, driver.id)
   set_holiday(50, unloaded)
   set_mark(shop, `{"is_closed":true,"order":1}`, unloaded)
   _ = [plan(unloaded), produce(1, unloaded), withdraw_report(unloaded)]
@@ -2514,7 +2517,7 @@ fn set_up_driver(name: Str) -> Customer {
   remove_mark(shop, unloaded)
 
   // On this one the van has dropped nothing, so a search can still unload it.
-  early = days_before_monday(10 + driver.id)
+  early = days_after(today, -10 - driver.id)
   _ = plan(early)
   packs = driver.sheet(early).int_at("packs")
   _ = [
@@ -2523,7 +2526,7 @@ fn set_up_driver(name: Str) -> Customer {
     driver.load(packs, early),
   ]
 
-  day = days_before_monday(driver.id)
+  day = days_after(today, -driver.id)
   set_holiday(150, day)
   set_mark(shop, `{"order":2,"percent":200}`, day)
   _ = [plan(day), lead().put("/days/{day}/production", packs_body(20))]
