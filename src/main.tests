@@ -127,22 +127,31 @@ test "a token works until a lead is told that it has ended, and never after" (
 
 // ## Terms
 
-// A sale earns 8 and a stale pack loses 12, so a pack needs better than a 60% chance.
-const usual_terms: Str =
-  `{"price":22.00,"cost":14.00,"stale_value":2.00,"packs_per_batch":10,"max_batches":50}`
+// At the usual price a sale earns 8 and a stale pack loses 12, so a pack needs better than a 60%
+// chance.
+fn set_terms(price: Int = 22, packs_per_batch: Int = 10, max_batches: Int = 50) {
+  terms = json.object()
+    .put("price", price)
+    .put("cost", 14)
+    .put("stale_value", 2)
+    .put("packs_per_batch", packs_per_batch)
+    .put("max_batches", max_batches)
+  put_terms(terms.finish())
+}
 
-fn set_terms(body: Str = usual_terms) { expect lead().put("/terms", body).status() == 200 }
+fn put_terms(body: Str) { expect lead().put("/terms", body).status() == 200 }
 
 test "the terms are replaced whole, and have to leave a profit" {
   with_server(() => {
+    terms = `{"price":22.00,"cost":14.00,"stale_value":2.00,"packs_per_batch":10,"max_batches":50}`
     expect lead().get("/terms").status() == 404
-    set_terms(usual_terms.replace("22.00", "30"))
-    set_terms()
+    set_terms(price: 30)
+    put_terms(terms)
     for (good, bad) in [("22.00", "14"), (":2.00", ":15"), ("22.00", "22.001"), (":10", ":0")] {
-      expect lead().put("/terms", usual_terms.replace(good, bad)).status() == 400
+      expect lead().put("/terms", terms.replace(good, bad)).status() == 400
     }
 
-    expect lead().get("/terms").body == usual_terms
+    expect lead().get("/terms").body == terms
   })
 }
 
@@ -324,6 +333,19 @@ test "a factory that can't fill the standing orders is told by how much" {
 
 fn Driver.path(self, rest: Str, day: Str = monday) -> Text { "/days/{day}/drivers/{@id}/{rest}" }
 fn Driver.sheet(self, day: Str = monday) -> Reply { @client.get(@path("sheet", day)) }
+
+data Line is json.Json { shop_id: Int, planned: Int, standing: Int, order: Int }
+
+fn line(shop_id: Int, planned: Int, standing: Int = 0, order: Int = 0) -> Line {
+  Line { shop_id, planned, standing, order }
+}
+
+// The sheet's stops, in the order of the route.
+fn Driver.lines(self, day: Str = monday) -> List<Line> {
+  json.decode<List<Line>>(@sheet(day).json_at("stops"))
+}
+
+fn Driver.planned(self, day: Str = monday) -> List<Int> { @lines(day).map(stop => stop.planned) }
 
 fn packs_body(packs: Int) -> Text { json.object().put("packs", packs).finish() }
 
@@ -525,11 +547,23 @@ fn Driver.work_on(self, day: Str, shop: Int, dropped: Int, returned: Int?, at: S
   if returned is some(packs) { expect @collect(shop, packs, at, day).status() == 204 }
 }
 
-// With batches of one pack, a plan sends just what's wanted.
-fn one_shop(first_guess: Int) -> (Driver, Int) {
-  set_terms(usual_terms.replace(":10", ":1"))
+// Ana drives to a shop for each first guess. With batches of one pack, a plan sends just what's
+// wanted.
+fn open_shops(first_guesses: [Int], packs_per_batch: Int = 1) -> (Driver, List<Int>) {
+  set_terms(packs_per_batch: packs_per_batch, max_batches: 500)
   ana = add_driver("ana")
-  (ana, add_shop(ana, first_guess))
+  ids = first_guesses.map(first_guess => add_shop(ana, first_guess))
+  (ana, ids)
+}
+
+// `record` has the shop's drops and returns on each Monday from `monday`.
+fn one_shop(first_guess: Int, record: [(Int, Int)] = []) -> (Driver, Int) {
+  (ana, ids) = open_shops([first_guess])
+  for week, (dropped, returned) in record {
+    ana.work_on(days_after(monday, 7 * week), ids[0], dropped, returned)
+  }
+
+  (ana, ids[0])
 }
 
 test "stale returns lower a shop's delivery on that weekday alone" {
@@ -588,21 +622,9 @@ test "a shop that was sent nothing is tried again" {
 
 // ## Outgrowing the first guess
 
-// A shop's drops and returns on each Monday from 2026-01-05.
-fn shop_with_record(first_guess: Int, record: [(Int, Int)]) -> (Driver, Int) {
-  set_terms(usual_terms.replace(":10", ":1").replace(":50", ":500"))
-  ana = add_driver("ana")
-  shop = add_shop(ana, first_guess)
-  for week, (dropped, returned) in record {
-    ana.work_on(days_after(monday, 7 * week), shop, dropped, returned)
-  }
-
-  (ana, shop)
-}
-
 // It's given 25 packs each time.
 fn shop_that_returned(returns: [Int]) -> (Driver, Int) {
-  shop_with_record(first_guess: 60, returns.map(returned => (25, returned)))
+  one_shop(first_guess: 60, record: returns.map(returned => (25, returned)))
 }
 
 // The last of them is 2026-03-30.
@@ -693,7 +715,7 @@ test "a corrected record counts as it now stands, once the day is planned or div
 
 // It sold 5 on each of three Mondays, and on the fourth it had sold out of 25 by eight o'clock.
 fn shop_that_sold_out_and_shut() -> (Driver, Int) {
-  (ana, shop) = shop_with_record(first_guess: 10, [(25, 20), (25, 20), (25, 20)])
+  (ana, shop) = one_shop(first_guess: 10, record: [(25, 20), (25, 20), (25, 20)])
   ana.work_on("2026-01-26", shop, 25, 0, "08:00")
   (ana, shop)
 }
@@ -714,7 +736,7 @@ test "a shop that sold out and then shut for a season reopens on what it sold" {
 
 test "until the first guess is outgrown, the larger of it and an old sell-out counts" {
   with_server(() => {
-    (_, shop) = shop_with_record(first_guess: 10, [(25, 20), (25, 20), (25, 0)])
+    (_, shop) = one_shop(first_guess: 10, record: [(25, 20), (25, 20), (25, 0)])
     expect wanted_on("2026-06-01") == 25
     change_shop(shop, `{"first_guess":60}`)
     expect wanted_on("2026-06-01") == 60
@@ -723,14 +745,14 @@ test "until the first guess is outgrown, the larger of it and an old sell-out co
 
 test "the best old day counts, but none from before the latest one with returns" {
   with_server(() => {
-    _ = shop_with_record(first_guess: 10, [(40, 0), (25, 20), (25, 20), (25, 20), (12, 0), (8, 0)])
+    _ = one_shop(first_guess: 10, record: [(40, 0), (25, 20), (25, 20), (25, 20), (12, 0), (8, 0)])
     expect wanted_on("2026-06-01") == 12
   })
 }
 
 test "every old day counts for a shop that never had returns" {
   with_server(() => {
-    _ = shop_with_record(first_guess: 10, [(18, 0), (14, 0)])
+    _ = one_shop(first_guess: 10, record: [(18, 0), (14, 0)])
     expect wanted_on("2026-06-01") == 18
   })
 }
@@ -751,7 +773,7 @@ test "an old sell-out counts until a recent day has returns" {
 
 // It's open from 07:00 to 19:00, and had sold its 20 packs by 14:00.
 fn shop_that_ran_out() -> (Driver, Int) {
-  (ana, shop) = shop_with_record(first_guess: 10, [])
+  (ana, shop) = one_shop(first_guess: 10)
   ana.work_on(monday, shop, 20, 0, "14:00")
   (ana, shop)
 }
@@ -801,7 +823,7 @@ test "a time of running out goes by the hours that the day's plan kept" {
 // Shop A has a first guess of 20. B has one of 10 and a Monday standing order of 8, and is closed
 // on Sundays.
 fn shops_a_and_b() -> (Driver, Int, Int) {
-  set_terms(usual_terms.replace(":10", ":1").replace(":50", ":5000"))
+  set_terms(packs_per_batch: 1, max_batches: 5000)
   ana = add_driver("ana")
   (a, b) = (add_shop(ana, 20), add_shop(ana, 10, standing: 8))
   change_shop(b, `{"closed_on":["sunday"]}`)
@@ -935,7 +957,7 @@ test "a party isn't learned as usual trade, next week or months later, until it'
 
 test "a holiday scales a forecast, and a settled day can be set aside without changing it" {
   with_server(() => {
-    (ana, shop) = shop_with_record(first_guess: 20, [(25, 5), (25, 5), (25, 5), (25, 20)])
+    (ana, shop) = one_shop(first_guess: 20, record: [(25, 5), (25, 5), (25, 5), (25, 20)])
     (storm, day) = ("2026-01-26", "2026-02-02")
     expect lead().put(ana.path("check-in", storm), packs_body(20)).status() == 200
     expect chances_in(forecast_of(shop, day)) == List.filled(5, certain) + List.filled(15, 750_000)
@@ -967,19 +989,6 @@ test "a forecast goes by a shop's own percent if it has one, and ignores orders 
 
 // ## Planning a marked date
 
-// Each stop's `planned`, `standing` and `order`.
-fn Driver.lines(self, day: Str = monday) -> List<(Int, Int, Int)> {
-  sheet = @sheet(day)
-  List.filled_by(
-    sheet.int_at("stops.size"),
-    at => (
-      sheet.int_at("stops.{at}.planned"),
-      sheet.int_at("stops.{at}.standing"),
-      sheet.int_at("stops.{at}.order"),
-    ),
-  )
-}
-
 test "a holiday scales each shop's trade but no standing order, unless a shop has its own percent" {
   with_server(() => {
     (ana, a, _) = shops_a_and_b()
@@ -997,12 +1006,13 @@ test "a holiday scales each shop's trade but no standing order, unless a shop ha
 
 test "a closed shop is only on the sheet for its order, and is sent no more than that" {
   with_server(() => {
-    (ana, _, b) = shops_a_and_b()
+    (ana, a, b) = shops_a_and_b()
     set_mark(b, `{"is_closed":true}`)
-    expect wanted_on(monday) == 20 and ana.lines() == [(20, 0, 0)]
+    expect wanted_on(monday) == 20 and ana.lines() == [line(a, 20)]
 
     set_mark(b, `{"is_closed":true,"order":15}`)
-    expect wanted_on(monday) == 35 and ana.lines() == [(20, 0, 0), (15, 15, 15)]
+    expect wanted_on(monday) == 35
+    expect ana.lines() == [line(a, 20), line(b, 15, standing: 15, order: 15)]
     expect produce(100).int_at("spare") == 65
   })
 }
@@ -1032,9 +1042,10 @@ test "an inactive shop isn't planned, even with an order" {
 
 test "an order comes on top of a shop's trade, and is filled and cut as a standing order is" {
   with_server(() => {
-    (ana, a, _) = shops_a_and_b()
+    (ana, a, b) = shops_a_and_b()
     set_mark(a, `{"order":30}`)
-    expect wanted_on(monday) == 60 and ana.lines() == [(50, 30, 30), (10, 8, 0)]
+    expect wanted_on(monday) == 60
+    expect ana.lines() == [line(a, 50, standing: 30, order: 30), line(b, 10, standing: 8)]
     expect produce(49).int_at("standing_short") == 0
     expect ana.planned() == [40, 9]
     expect produce(19).int_at("standing_short") == 19
@@ -1048,7 +1059,8 @@ test "a shop's standing sum and its delivery are cut off at 1,000 packs" {
     set_mark(a, `{"order":990}`)
     set_mark(b, `{"order":995}`)
     expect wanted_on(monday) == 2000
-    expect ana.lines() == [(1000, 990, 990), (1000, 1000, 995)]
+    expect ana.lines()
+      == [line(a, 1000, standing: 990, order: 990), line(b, 1000, standing: 1000, order: 995)]
   })
 }
 
@@ -1063,12 +1075,13 @@ test "dividing again goes by the marks that the plan kept, and by past days' mar
 
     remove_holiday(day)
     remove_mark(b, day)
-    expect produce(100, day).status() == 200 and ana.lines(day) == [(20, 0, 0), (3, 3, 3)]
+    expect produce(100, day).status() == 200
+    expect ana.lines(day) == [line(a, 20), line(b, 3, standing: 3, order: 3)]
 
     set_mark(a, `{}`)
     expect ana.load(23, day).status() == 204
     expect lead().delete(ana.path("load", day)).status() == 204
-    expect ana.lines(day) == [(10, 0, 0), (3, 3, 3)]
+    expect ana.lines(day) == [line(a, 10), line(b, 3, standing: 3, order: 3)]
   })
 }
 
@@ -1354,9 +1367,8 @@ data Route { driver: Driver, shops: List<Int>, has_times: Bool, week: Int = 0 }
 data Outturn { batches: Int, sent: Int, earned: Int, best: Int }
 
 fn open_route(packs_per_batch: Int, shops: Int, first_guess: Int, has_times: Bool) -> Route {
-  set_terms(usual_terms.replace(":50", ":500").replace(":10", ":{packs_per_batch}"))
-  driver = add_driver("ana")
-  Route { driver, shops: List.filled_by(shops, _ => add_shop(driver, first_guess)), has_times }
+  (driver, ids) = open_shops(List.filled(shops, first_guess), packs_per_batch)
+  Route { driver, shops: ids, has_times }
 }
 
 fn Route.next_monday(edit self) -> Text {
@@ -1486,7 +1498,7 @@ test "a first guess that came back mostly stale isn't sent again" {
 
 test "nor is it once that day is over twelve weeks old" {
   with_server(() => {
-    _ = shop_with_record(first_guess: 100, [(100, 70)])
+    _ = one_shop(first_guess: 100, record: [(100, 70)])
     expect wanted_on("2026-06-01") == 30
   })
 }
@@ -1495,11 +1507,6 @@ test "nor is it once that day is over twelve weeks old" {
 
 fn produce(packs: Int, day: Str = monday) -> Reply {
   lead().put("/days/{day}/production", packs_body(packs))
-}
-
-fn Driver.planned(self, day: Str = monday) -> List<Int> {
-  sheet = @sheet(day)
-  List.filled_by(sheet.int_at("stops.size"), at => sheet.int_at("stops.{at}.planned"))
 }
 
 // Ana's shop should sell 20. Beto has standing orders of 15 and 5, and the second should sell 15.
@@ -1658,7 +1665,7 @@ test "a settlement keeps its price and its shops when those change later" {
     (ana, first, _) = set_off()
     _ = [ana.drop(first, 20), ana.collect(first, 5)]
     before = ana.settlement().body
-    set_terms(usual_terms.replace("22.00", "30"))
+    set_terms(price: 30)
     change_shop(first, json.object().put("driver_id", add_driver("beto").id).finish())
     expect ana.settlement().body == before
   })
@@ -1730,7 +1737,7 @@ test "no change to a shop or the terms shows on a loaded sheet or a final settle
     }
 
     expect lead().get("/shops/{first}").int_at("driver_id") == details.driver_id
-    set_terms(json.encode(terms))
+    put_terms(json.encode(terms))
     expect produce(40).status() == 200
     expect (ana.sheet().body, ana.settlement().body) == before
   })
@@ -1772,7 +1779,7 @@ const shop_c = 3
 // The first Monday is planned. Ana has 20 packs for A and 10 for B, whose standing order is 8. Beto
 // has 30 for C, whose position is between theirs. Caro has no shops.
 fn three_drivers() -> (Driver, Driver, Driver) {
-  set_terms(usual_terms.replace(":10", ":1").replace(":50", ":500"))
+  set_terms(packs_per_batch: 1, max_batches: 500)
   (ana, beto, caro) = (add_driver("ana"), add_driver("beto"), add_driver("caro"))
   change_shop(add_shop(ana, 20, name: "A"), `{"position":1}`)
   change_shop(add_shop(ana, 10, standing: 8, name: "B"), `{"position":3}`)
@@ -1788,14 +1795,6 @@ fn loads_in(summary: Reply) -> List<(Int, Int)> {
   })
 }
 
-// Each stop's shop and packs.
-fn Driver.route(self, day: Str = monday) -> List<(Int, Int)> {
-  sheet = @sheet(day)
-  List.filled_by(sheet.int_at("stops.size"), at => {
-    (sheet.int_at("stops.{at}.shop_id"), sheet.int_at("stops.{at}.planned"))
-  })
-}
-
 fn plan_and_sheets(drivers: [Driver], day: Str = monday) -> List<Text> {
   replies = drivers.map(driver => driver.sheet(day)) + [lead().get("/days/{day}/plan")]
   replies.map(reply => "{reply.status()} {reply.body}")
@@ -1804,15 +1803,15 @@ fn plan_and_sheets(drivers: [Driver], day: Str = monday) -> List<Text> {
 test "a stop goes to another driver's sheet as it is, and can be handed back" {
   with_server(() => {
     (ana, beto, _) = three_drivers()
-    (at_first, line) = (plan_and_sheets([ana, beto]), ana.sheet().json_at("stops.1"))
+    (at_first, stop) = (plan_and_sheets([ana, beto]), ana.sheet().json_at("stops.1"))
 
     handed = hand_over(shop_b, beto.id)
     expect handed.status() == 200 and handed.body == lead().get("/days/{monday}/plan").body
     expect handed.int_at("batches") == 60 and handed.json_at("marks_changed") == "false"
     expect loads_in(handed) == [(ana.id, 20), (beto.id, 40)]
-    expect beto.route() == [(shop_c, 30), (shop_b, 10)] and ana.route() == [(shop_a, 20)]
-    expect beto.sheet().int_at("stops.1.standing") == 8
-    expect beto.sheet().json_at("stops.1") == line
+    expect beto.lines() == [line(shop_c, 30), line(shop_b, 10, standing: 8)]
+    expect ana.lines() == [line(shop_a, 20)]
+    expect beto.sheet().json_at("stops.1") == stop
     expect hand_over(shop_b, beto.id).body == handed.body
 
     expect hand_over(shop_b, ana.id).status() == 200
@@ -1824,11 +1823,11 @@ test "a driver has a sheet from their first stop, until their last is handed ove
   with_server(() => {
     (ana, beto, caro) = three_drivers()
     _ = hand_over(shop_a, beto.id)
-    expect beto.route() == [(shop_a, 20), (shop_c, 30)]
+    expect beto.lines() == [line(shop_a, 20), line(shop_c, 30)]
 
     _ = hand_over(shop_a, caro.id)
     expect loads_in(hand_over(shop_b, caro.id)) == [(beto.id, 30), (caro.id, 30)]
-    expect caro.route() == [(shop_a, 20), (shop_b, 10)]
+    expect caro.lines() == [line(shop_a, 20), line(shop_b, 10, standing: 8)]
     expect ana.sheet().status() == 404 and ana.settlement(monday).status() == 404
     expect ana.load(0).status() == 404
 
@@ -1842,10 +1841,10 @@ test "a stop that's handed over goes by the position that the plan kept, and the
     (_, beto, _) = three_drivers()
     change_shop(shop_b, `{"position":2}`)
     _ = hand_over(shop_b, beto.id)
-    expect beto.route() == [(shop_c, 30), (shop_b, 10)]
+    expect beto.lines() == [line(shop_c, 30), line(shop_b, 10, standing: 8)]
 
     _ = [plan(), hand_over(shop_b, beto.id)]
-    expect beto.route() == [(shop_b, 10), (shop_c, 30)]
+    expect beto.lines() == [line(shop_b, 10, standing: 8), line(shop_c, 30)]
   })
 }
 
@@ -1865,7 +1864,7 @@ test "dividing again keeps a handover" {
     (ana, beto, _) = three_drivers()
     _ = hand_over(shop_b, beto.id)
     expect loads_in(produce(34)) == [(ana.id, 10), (beto.id, 24)]
-    expect beto.route() == [(shop_c, 15), (shop_b, 9)]
+    expect beto.lines() == [line(shop_c, 15), line(shop_b, 9, standing: 8)]
 
     short = produce(5)
     expect loads_in(short) == [(ana.id, 0), (beto.id, 5)]
@@ -1885,7 +1884,8 @@ test "a handover is for one date's plan, and leaves the shop its own driver" {
 
     for day in [next_monday, monday] {
       _ = plan(day)
-      expect ana.route(day) == [(shop_a, 20), (shop_b, 10)] and beto.route(day) == [(shop_c, 30)]
+      expect ana.lines(day) == [line(shop_a, 20), line(shop_b, 10, standing: 8)]
+      expect beto.lines(day) == [line(shop_c, 30)]
     }
   })
 }
@@ -1945,7 +1945,7 @@ test "a loaded van neither loses nor gains a stop, even one with no packs, until
 
     expect lead().delete(ana.path("load")).status() == 204
     expect hand_over(shop_a, caro.id).status() == 200
-    expect caro.route().map(line => line.0) == [shop_a, shop_c]
+    expect caro.lines().map(stop => stop.shop_id) == [shop_a, shop_c]
   })
 }
 
@@ -1972,7 +1972,7 @@ test "a van that's loaded during a handover has the sheet that was signed for" (
       )
     })
 
-    outcome = (handed.status(), loaded.status(), ana.route().size, beto.route().size)
+    outcome = (handed.status(), loaded.status(), ana.lines().size, beto.lines().size)
     expect outcome == (200, 409, 1, 2) or outcome == (409, 204, 2, 1)
   })
 }
@@ -1990,7 +1990,8 @@ test "a driver whose last two stops are handed over at once is left with no shee
     })
 
     expect first.status() == 200 and second.status() == 200
-    expect ana.sheet().status() == 404 and caro.route() == [(shop_a, 20), (shop_b, 10)]
+    expect ana.sheet().status() == 404
+    expect caro.lines() == [line(shop_a, 20), line(shop_b, 10, standing: 8)]
   })
 }
 
@@ -2023,7 +2024,7 @@ test "withdrawing a report goes by the marks that the plan kept, and takes back 
     remove_mark(shop_a)
     summary = withdraw_report()
     expect summary.int_at("packs") == 44 and summary.int_at("spare") == 0 and marks_changed()
-    expect ana.route() == [(shop_a, 4), (shop_b, 10)]
+    expect ana.lines() == [line(shop_a, 4, standing: 4, order: 4), line(shop_b, 10, standing: 8)]
   })
 }
 
@@ -2059,7 +2060,7 @@ data Fleet { drivers: List<Driver> }
 
 // Gives the server the model's terms, drivers and shops.
 fn open_factory(model: Factory) -> Fleet {
-  set_terms(json.encode(model.terms))
+  put_terms(json.encode(model.terms))
   drivers = List.filled_by(factory.vans, van => add_driver("driver {van}"))
   for place, shop in model.shops {
     id = add_shop(drivers[shop.van], shop.first_guess, shop.standing)
@@ -2384,6 +2385,14 @@ test "the database itself keeps a stop with no packs from leaving or joining a l
   })
 }
 
+// The migrations up to index_days_with_returns, from before the rules on sheets and loads.
+const early_migrations = 18
+
+// The server starts on a database that has run only those, and has these rows.
+fn with_upgraded_server(rows: [Sql], scene: fn()) {
+  test_db.run(main, database.Migrations.steps[..early_migrations], inserts: rows, scene)
+}
+
 // A day with a final settlement, and a shortage that one van was loaded ahead of.
 const day_in_progress: Sql = """
   insert into account (name, role) values ('ana', 'driver'), ('beto', 'driver');
@@ -2399,7 +2408,7 @@ const day_in_progress: Sql = """
   """
 
 test "the rules on sheets and loads can be added to a database that's in use" {
-  test_db.run(main, database.Migrations.steps[..18], inserts: [day_in_progress], () => {
+  with_upgraded_server([day_in_progress], () => {
     expect totals(lead().get("/days/{monday}/drivers/2/settlement")) == [20, 17, 3, 0, 0]
     expect produce(34).int_at("standing_short") == 1
     expect_to_break("sheets_fit_what_was_made", "update plan set produced = 33")
@@ -2407,7 +2416,7 @@ test "the rules on sheets and loads can be added to a database that's in use" {
 }
 
 test "a sheet from before stops kept a name goes on showing the one that it did" {
-  test_db.run(main, database.Migrations.steps[..18], inserts: [day_in_progress], () => {
+  with_upgraded_server([day_in_progress], () => {
     for shop in [1, 2] { change_shop(shop, `{"name":"La Nueva"}`) }
     expect produce(34).status() == 200
     expect lead().get("/days/{monday}/drivers/2/sheet").text_at("stops.0.name") == "Lupita"
@@ -2416,7 +2425,7 @@ test "a sheet from before stops kept a name goes on showing the one that it did"
 }
 
 test "a stop from before they kept a name can be handed over, and shows the same one" {
-  test_db.run(main, database.Migrations.steps[..18], inserts: [day_in_progress], () => {
+  with_upgraded_server([day_in_progress], () => {
     change_shop(2, `{"name":"La Nueva"}`)
     expect loads_in(hand_over(2, access.admin_id)) == [(access.admin_id, 12), (2, 20)]
     expect lead().get("/days/{monday}/drivers/1/sheet").text_at("stops.0.name") == "El Sol"
@@ -2424,17 +2433,17 @@ test "a stop from before they kept a name can be handed over, and shows the same
 }
 
 test "a plan from before there were marks kept none, and is divided as an ordinary day" {
-  test_db.run(main, database.Migrations.steps[..18], inserts: [day_in_progress], () => {
+  with_upgraded_server([day_in_progress], () => {
     expect not marks_changed()
     set_mark(2, `{"is_closed":true,"order":3}`)
     expect marks_changed() and produce(40).int_at("spare") == 5
-    expect Driver { id: 3, client: lead() }.lines() == [(15, 15, 0)]
+    expect Driver { id: 3, client: lead() }.lines() == [line(2, 15, standing: 15)]
   })
 }
 
 test "a second token that was once stored for the admin is ended, and can't come back" {
   store_one: Sql = "update account set token_hash = sha256('a second token')"
-  test_db.run(main, database.Migrations.steps[..18], inserts: [store_one], () => {
+  with_upgraded_server([store_one], () => {
     expect test_db.rows("select id from account where token_hash is not null").is_empty()
     expect with_token("leaver", "a second token").get("/me").status() == 401
     expect_to_break("admin_has_no_stored_token", "update account set token_hash = sha256('more')")
@@ -2447,7 +2456,7 @@ test "losses from before their ids were random keep those ids, and stay first" {
     insert into loss (day, driver_id, packs, reason)
       values ('2026-01-05', 2, 1, 'wet'), ('2026-01-05', 2, 2, 'torn')
     """
-  test_db.run(main, database.Migrations.steps[..18], inserts: [day_in_progress, old_losses], () => {
+  with_upgraded_server([day_in_progress, old_losses], () => {
     ana = Driver { id: 2, client: lead() }
     for packs in 3..=8 { _ = ana.lose(packs) }
     expect lead().delete(ana.path("losses/2")).status() == 204
@@ -2462,7 +2471,7 @@ test "a time before opening that's already stored still shows and counts, and ca
     update trip set counted = null;
     update stop set returned = 0, ran_out_at = '02:00' where shop_id = 1
     """
-  test_db.run(main, database.Migrations.steps[..18], inserts: [day_in_progress, too_early], () => {
+  with_upgraded_server([day_in_progress, too_early], () => {
     ana = Driver { id: 2, client: lead() }
     expect produce(34).status() == 200 and ana.drop(1, 20).status() == 204
     expect ana.sheet().text_at("stops.0.ran_out_at") == "02:00:00"
@@ -2475,25 +2484,20 @@ test "a time before opening that's already stored still shows and counts, and ca
 
 test "a shop or an account that was stored with a blank name can still be used" {
   blank_names: Sql = "update shop set name = '   '; update account set name = '   ' where id = 2"
-  test_db.run(
-    main,
-    database.Migrations.steps[..18],
-    inserts: [day_in_progress, blank_names],
-    () => {
-      expect lead().get("/accounts").text_at("items.1.name") == "   "
-      token = lead().post("/accounts/2/token", "").text_at("token")
-      ana = Driver { id: 2, client: with_token("ana", token) }
-      expect ana.client.get("/me").text_at("name") == "   "
+  with_upgraded_server([day_in_progress, blank_names], () => {
+    expect lead().get("/accounts").text_at("items.1.name") == "   "
+    token = lead().post("/accounts/2/token", "").text_at("token")
+    ana = Driver { id: 2, client: with_token("ana", token) }
+    expect ana.client.get("/me").text_at("name") == "   "
 
-      set_terms()
-      change_shop(1, `{"first_guess":40}`)
-      expect lead().get("/shops").text_at("items.0.name") == "   "
-      expect plan(tuesday).status() == 200 and ana.planned(tuesday) == [40]
+    set_terms()
+    change_shop(1, `{"first_guess":40}`)
+    expect lead().get("/shops").text_at("items.0.name") == "   "
+    expect plan(tuesday).status() == 200 and ana.planned(tuesday) == [40]
 
-      change_shop(1, name_body("   "))  // This doesn't rename it.
-      change_shop(1, name_body("Lupita"))
-    },
-  )
+    change_shop(1, name_body("   "))  // This doesn't rename it.
+    change_shop(1, name_body("Lupita"))
+  })
 }
 
 // ## Every route
