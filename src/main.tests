@@ -1,6 +1,5 @@
 // These tests run the real server beside an empty database, on a simulated network and clock.
 import json
-import keys { FakeKeys }
 import random
 import sql
 import tasks
@@ -8,40 +7,25 @@ import time
 import server/access_test { Customer }
 import server/db { Schema }
 import server/request_search
-import server/scenarios { Reply, TestClient, anonymous, as_user, move_clock, wait }
+import server/scenarios { Reply, anonymous, move_clock }
 import server/test_db
 import server/two_worlds
+import ./baking
 import ./demand { Day, certain }
 import ./factory { Answer, Factory, Step, View }
-import ./baking
 import ./history { PastDay }
-
-with scenarios
-
-const admin_token: Str = "the admin's token for tests"
-
-// The test database accepts any client, so its password is empty.
-with Keys, KeyChecks =
-  FakeKeys.with_keys([("DATABASE_URL", "".bytes), ("ADMIN_TOKEN", admin_token.bytes)])
-
-fn with_server(scene: fn()) { test_db.run(main, database.Migrations.steps, scene) }
-
-fn with_token(name: Str, token: Str) -> TestClient {
-  as_user(name).with_header("authorization", "Bearer {token}")
+import ./scenes/helpers {
+  Delay, Driver, PastDays, add_driver, add_shop, admin_token, after, chances_in, change_shop,
+  days_after, days_before_monday, driver_body, expect_to_break, forecast_of, hand_over, lead, line,
+  loads_in, marks_changed, monday, name_body, next_monday, one_shop, open_shops, packs_body, plan,
+  plan_and_sheets, produce, put_terms, refusal, remove_holiday, remove_mark, set_holiday, set_mark,
+  set_off, set_terms, shop_a, shop_b, shop_body, shop_c, shops_a_and_b, three_drivers, today,
+  totals, tuesday, two_routes, usual_keys, wanted_on, with_server, with_token, withdraw_report,
 }
 
-fn lead() -> TestClient { with_token("admin", admin_token) }
+with scenarios, Keys, KeyChecks = usual_keys()
 
 // ## Accounts
-
-data Driver { id: Int, client: TestClient }
-
-fn add_driver(name: Str) -> Driver {
-  body = json.object().put("name", name).put("role", "driver").finish()
-  id = lead().post("/accounts", body).int_at("id")
-  token = lead().post("/accounts/{id}/token", "").text_at("token")
-  Driver { id, client: with_token(name, token) }
-}
 
 test "the admin's token signs in a lead, and no other token does" {
   with_server(() => {
@@ -90,7 +74,9 @@ test "a lead isn't told that the admin's token was revoked or replaced, since it
 
 // The admin, a driver and another lead.
 type AccountId = Int where 1 <= it <= 3
+
 data TokenChange { account: AccountId, is_replaced: Bool }
+
 data Issued { account: Int, token: Text, is_live: Bool = true }
 
 test "a token works until a lead is told that it has ended, and never after" (
@@ -127,20 +113,6 @@ test "a token works until a lead is told that it has ended, and never after" (
 
 // ## Terms
 
-// At the usual price a sale earns 8 and a stale pack loses 12, so a pack needs better than a 60%
-// chance.
-fn set_terms(price: Int = 22, packs_per_batch: Int = 10, max_batches: Int = 50) {
-  terms = json.object()
-    .put("price", price)
-    .put("cost", 14)
-    .put("stale_value", 2)
-    .put("packs_per_batch", packs_per_batch)
-    .put("max_batches", max_batches)
-  put_terms(terms.finish())
-}
-
-fn put_terms(body: Str) { expect lead().put("/terms", body).status() == 200 }
-
 test "the terms are replaced whole, and have to leave a profit" {
   with_server(() => {
     terms = `{"price":22.00,"cost":14.00,"stale_value":2.00,"packs_per_batch":10,"max_batches":50}`
@@ -156,24 +128,6 @@ test "the terms are replaced whole, and have to leave a profit" {
 }
 
 // ## Shops
-
-// It's open from 07:00 to 19:00, and has this standing order on Mondays.
-fn shop_body(name: Str, driver_id: Int, first_guess: Int, standing: Int = 0) -> Text {
-  json.object()
-    .put("name", name)
-    .put("driver_id", driver_id)
-    .put("opens", "07:00")
-    .put("closes", "19:00")
-    .put("first_guess", first_guess)
-    .object("standing_orders", json.object().put("monday", standing))
-    .finish()
-}
-
-fn add_shop(driver: Driver, first_guess: Int, standing: Int = 0, name: Str = "La Esquina") -> Int {
-  lead().post("/shops", shop_body(name, driver.id, first_guess, standing)).int_at("id")
-}
-
-fn change_shop(id: Int, body: Str) { expect lead().patch("/shops/{id}", body).status() == 204 }
 
 test "a change to a shop keeps the fields that it leaves out" {
   with_server(() => {
@@ -202,8 +156,6 @@ test "a shop that makes no sense is refused" {
     }
   })
 }
-
-fn name_body(name: Str) -> Text { json.object().put("name", name).finish() }
 
 // Tries the name on a new account, on a new shop and on the shop that there is.
 fn give_name(name: Str, driver: Driver, shop: Int) -> List<Reply> {
@@ -273,23 +225,6 @@ test "a name keeps the spaces around it" {
 
 // ## Plans
 
-// Every helper that takes a day defaults to `monday`. It's long past, so a van can be loaded on it
-// and on the weeks after it.
-const monday: Str = "2026-01-05"
-const tuesday: Str = "2026-01-06"
-const next_monday: Str = "2026-01-12"
-
-// A scene's clock starts on this day, at 03:00 in Mexico City.
-const today: Str = "2027-03-01"
-
-fn days_after(day: Str, days: Int) -> Text {
-  "{time.Date.parse(day)?.plus_days(days) else panic("that's a date")}"
-}
-
-fn days_before_monday(days: Int) -> Text { days_after(monday, -days) }
-
-fn plan(day: Str = monday) -> Reply { lead().put("/days/{day}/plan", "") }
-
 test "a plan gives the lead a batch count, and each driver's share of it" {
   with_server(() => {
     expect plan().text_at("code") == "no_terms"
@@ -330,28 +265,6 @@ test "a factory that can't fill the standing orders is told by how much" {
 }
 
 // ## Load sheets
-
-fn Driver.path(self, rest: Str, day: Str = monday) -> Text { "/days/{day}/drivers/{@id}/{rest}" }
-fn Driver.sheet(self, day: Str = monday) -> Reply { @client.get(@path("sheet", day)) }
-
-data Line is json.Json { shop_id: Int, planned: Int, standing: Int, order: Int }
-
-fn line(shop_id: Int, planned: Int, standing: Int = 0, order: Int = 0) -> Line {
-  Line { shop_id, planned, standing, order }
-}
-
-// The sheet's stops, in the order of the route.
-fn Driver.lines(self, day: Str = monday) -> List<Line> {
-  json.decode<List<Line>>(@sheet(day).json_at("stops"))
-}
-
-fn Driver.planned(self, day: Str = monday) -> List<Int> { @lines(day).map(stop => stop.planned) }
-
-fn packs_body(packs: Int) -> Text { json.object().put("packs", packs).finish() }
-
-fn Driver.load(self, packs: Int, day: Str = monday) -> Reply {
-  @client.put(@path("load", day), packs_body(packs))
-}
 
 test "a load sheet lists a driver's own shops, in the order of the route" {
   with_server(() => {
@@ -431,15 +344,6 @@ test "tomorrow's van can't be loaded until midnight at the factory" {
   })
 }
 
-// How many milliseconds late a racing request is sent, up to about as long as one takes. With these
-// as its input, a test gets a new order of tasks in each run, and not just a few in all.
-type Delay = Int where 0 <= it <= 80
-
-fn after<T>(delay: Delay, send: fn() -> T) -> T {
-  wait(Duration.from_ms(delay))
-  send()
-}
-
 test "when a van is loaded as the plan is replaced, only one of the two happens" (
   delays: [Delay; 2],
 ) {
@@ -460,32 +364,6 @@ test "when a van is loaded as the plan is replaced, only one of the two happens"
 }
 
 // ## Drops and returns
-
-fn Driver.drop(self, shop: Int, packs: Int, day: Str = monday) -> Reply {
-  @client.put(@path("drops/{shop}", day), packs_body(packs))
-}
-
-fn Driver.collect(
-  self,
-  shop: Int,
-  packs: Int,
-  ran_out_at: Str? = none,
-  day: Str = monday,
-) -> Reply {
-  var body = json.object().put("packs", packs)
-  if ran_out_at is some(when) { body = body.put("ran_out_at", when) }
-  @client.put(@path("returns/{shop}", day), body.finish())
-}
-
-// Ana's van is loaded with 30 packs, of which 20 are for the first shop and 10 for the second.
-fn set_off() -> (Driver, Int, Int) {
-  set_terms()
-  ana = add_driver("ana")
-  (first, second) = (add_shop(ana, 20), add_shop(ana, 10))
-  _ = plan()
-  expect ana.load(30).status() == 204
-  (ana, first, second)
-}
 
 test "drops, returns and the time a shop ran out are shown on the sheet" {
   with_server(() => {
@@ -535,36 +413,6 @@ test "a van can't be unloaded while any of its packs are at a shop" {
 }
 
 // ## History
-
-// Records a past day at the driver's only shop.
-fn Driver.work(self, shop: Int, days_ago: Int, dropped: Int, returned: Int?, at: Str? = none) {
-  @work_on(days_before_monday(days_ago), shop, dropped, returned, at)
-}
-
-fn Driver.work_on(self, day: Str, shop: Int, dropped: Int, returned: Int?, at: Str? = none) {
-  expect @load(plan(day).int_at("loads.0.packs"), day).status() == 204
-  expect @drop(shop, dropped, day).status() == 204
-  if returned is some(packs) { expect @collect(shop, packs, at, day).status() == 204 }
-}
-
-// Ana drives to a shop for each first guess. With batches of one pack, a plan sends just what's
-// wanted.
-fn open_shops(first_guesses: [Int], packs_per_batch: Int = 1) -> (Driver, List<Int>) {
-  set_terms(packs_per_batch: packs_per_batch, max_batches: 500)
-  ana = add_driver("ana")
-  ids = first_guesses.map(first_guess => add_shop(ana, first_guess))
-  (ana, ids)
-}
-
-// `record` has the shop's drops and returns on each Monday from `monday`.
-fn one_shop(first_guess: Int, record: [(Int, Int)] = []) -> (Driver, Int) {
-  (ana, ids) = open_shops([first_guess])
-  for week, (dropped, returned) in record {
-    ana.work_on(days_after(monday, 7 * week), ids[0], dropped, returned)
-  }
-
-  (ana, ids[0])
-}
 
 test "stale returns lower a shop's delivery on that weekday alone" {
   with_server(() => {
@@ -629,16 +477,6 @@ fn shop_that_returned(returns: [Int]) -> (Driver, Int) {
 
 // The last of them is 2026-03-30.
 const thirteen_mondays: List<Int> = [2, 2, 2, 0, 0, 0, 0, 0, 0, 0, 0, 0, 0]
-
-fn forecast_of(shop: Int, day: Str) -> Reply { lead().get("/shops/{shop}/forecast/{day}") }
-fn wanted_on(day: Str) -> Int { plan(day).int_at("packs_wanted") }
-
-type Fraction = Decimal(6)
-
-// In millionths.
-fn chances_in(forecast: Reply) -> List<Int> {
-  json.decode<List<Fraction>>(forecast.json_at("chances")).map(chance => chance.units)
-}
 
 test "the first guess doesn't come back when a day with returns is over twelve weeks old" {
   with_server(() => {
@@ -819,31 +657,6 @@ test "a time of running out goes by the hours that the day's plan kept" {
 }
 
 // ## Marks
-
-// Shop A has a first guess of 20. B has one of 10 and a Monday standing order of 8, and is closed
-// on Sundays.
-fn shops_a_and_b() -> (Driver, Int, Int) {
-  set_terms(packs_per_batch: 1, max_batches: 5000)
-  ana = add_driver("ana")
-  (a, b) = (add_shop(ana, 20), add_shop(ana, 10, standing: 8))
-  change_shop(b, `{"closed_on":["sunday"]}`)
-  (ana, a, b)
-}
-
-fn set_holiday(percent: Int, day: Str = monday) {
-  body = json.object().put("percent", percent).finish()
-  expect lead().put("/days/{day}/holiday", body).status() == 204
-}
-
-fn remove_holiday(day: Str = monday) { expect lead().delete("/days/{day}/holiday").status() == 204 }
-
-fn set_mark(shop: Int, body: Str, day: Str = monday) {
-  expect lead().put("/days/{day}/marks/{shop}", body).status() == 204
-}
-
-fn remove_mark(shop: Int, day: Str = monday) {
-  expect lead().delete("/days/{day}/marks/{shop}").status() == 204
-}
 
 fn marks_on(day: Str = monday) -> Reply { lead().get("/days/{day}/marks") }
 
@@ -1083,10 +896,6 @@ test "dividing again goes by the marks that the plan kept, and by past days' mar
     expect lead().delete(ana.path("load", day)).status() == 204
     expect ana.lines(day) == [line(a, 10), line(b, 3, standing: 3, order: 3)]
   })
-}
-
-fn marks_changed(day: Str = monday) -> Bool {
-  json.decode<Bool>(lead().get("/days/{day}/plan").json_at("marks_changed"))
 }
 
 test "a plan says that its marks have changed, and only takes them up when it's made again" {
@@ -1505,20 +1314,6 @@ test "nor is it once that day is over twelve weeks old" {
 
 // ## Short production
 
-fn produce(packs: Int, day: Str = monday) -> Reply {
-  lead().put("/days/{day}/production", packs_body(packs))
-}
-
-// Ana's shop should sell 20. Beto has standing orders of 15 and 5, and the second should sell 15.
-fn two_routes() -> (Driver, Driver) {
-  set_terms()
-  (ana, beto) = (add_driver("ana"), add_driver("beto"))
-  _ = [add_shop(ana, 20), add_shop(beto, 0, standing: 15), add_shop(beto, 15, standing: 5)]
-  expect produce(50).status() == 404
-  expect plan().int_at("packs") == 50
-  (ana, beto)
-}
-
 test "when production falls short, standing orders are filled first" {
   with_server(() => {
     (ana, beto) = two_routes()
@@ -1597,11 +1392,6 @@ test "vans that load while a shortage is reported never take more than was made"
 
 // ## Losses
 
-fn Driver.lose(self, packs: Int, reason: Str = "crushed", day: Str = monday) -> Reply {
-  body = json.object().put("packs", packs).put("reason", reason).finish()
-  @client.post(@path("losses", day), body)
-}
-
 fn losses_saved() -> Int { test_db.rows("select id from loss").size }
 
 test "a loss needs packs and a reason, and only its own driver can withdraw it" {
@@ -1630,14 +1420,6 @@ test "a retry doesn't declare a loss twice, even if a reply is lost" {
 }
 
 // ## Settlements
-
-fn Driver.settlement(self, day: Str = monday) -> Reply { @client.get(@path("settlement", day)) }
-
-// Its load, sales, returns, losses and gap.
-fn totals(settlement: Reply) -> List<Int> {
-  names: List<Text> = ["load", "sales", "returns", "losses", "gap"]
-  names.map(name => settlement.int_at(name))
-}
 
 test "a settlement accounts for the load as the day goes on" {
   with_server(() => {
@@ -1672,10 +1454,6 @@ test "a settlement keeps its price and its shops when those change later" {
 }
 
 // ## Checking in
-
-fn Driver.check_in(self, packs: Int, day: Str = monday) -> Reply {
-  lead().put(@path("check-in", day), packs_body(packs))
-}
 
 test "the lead's count includes undelivered packs, and shows up overstated returns" {
   with_server(() => {
@@ -1764,41 +1542,6 @@ test "what's recorded during a check-in is either in the settlement or refused" 
 }
 
 // ## Handovers
-
-fn driver_body(driver_id: Int) -> Text { json.object().put("driver_id", driver_id).finish() }
-
-fn hand_over(shop: Int, driver_id: Int, day: Str = monday) -> Reply {
-  lead().put("/days/{day}/stops/{shop}", driver_body(driver_id))
-}
-
-// The ids that `three_drivers` gives its shops.
-const shop_a = 1
-const shop_b = 2
-const shop_c = 3
-
-// The first Monday is planned. Ana has 20 packs for A and 10 for B, whose standing order is 8. Beto
-// has 30 for C, whose position is between theirs. Caro has no shops.
-fn three_drivers() -> (Driver, Driver, Driver) {
-  set_terms(packs_per_batch: 1, max_batches: 500)
-  (ana, beto, caro) = (add_driver("ana"), add_driver("beto"), add_driver("caro"))
-  change_shop(add_shop(ana, 20, name: "A"), `{"position":1}`)
-  change_shop(add_shop(ana, 10, standing: 8, name: "B"), `{"position":3}`)
-  change_shop(add_shop(beto, 30, name: "C"), `{"position":2}`)
-  expect loads_in(plan()) == [(ana.id, 30), (beto.id, 30)]
-  (ana, beto, caro)
-}
-
-// Each driver's id and packs.
-fn loads_in(summary: Reply) -> List<(Int, Int)> {
-  List.filled_by(summary.int_at("loads.size"), at => {
-    (summary.int_at("loads.{at}.driver_id"), summary.int_at("loads.{at}.packs"))
-  })
-}
-
-fn plan_and_sheets(drivers: [Driver], day: Str = monday) -> List<Text> {
-  replies = drivers.map(driver => driver.sheet(day)) + [lead().get("/days/{day}/plan")]
-  replies.map(reply => "{reply.status()} {reply.body}")
-}
 
 test "a stop goes to another driver's sheet as it is, and can be handed back" {
   with_server(() => {
@@ -1997,8 +1740,6 @@ test "a driver whose last two stops are handed over at once is left with no shee
 
 // ## Withdrawing a report of production
 
-fn withdraw_report(day: Str = monday) -> Reply { lead().delete("/days/{day}/production") }
-
 test "withdrawing a report divides what the batches hold, and keeps the handovers" {
   with_server(() => {
     (ana, beto, _) = three_drivers()
@@ -2119,13 +1860,6 @@ fn Fleet.send(self, step: Step, day: Str = monday) -> Answer {
   }
 }
 
-fn Driver.withdraw_oldest(self, day: Str = monday) -> Reply {
-  shown = @settlement(day)
-  has_one = shown.status() == 200 and shown.int_at("declared_losses.size") > 0
-  id = if has_one { shown.int_at("declared_losses.0.id") } else { 0 }
-  @client.delete(@path("losses/{id}", day))
-}
-
 // What the lead and each driver are shown.
 fn Fleet.view(self) -> View {
   var sheets = List<factory.Sheet?>(), settlements = List<factory.Settlement?>()
@@ -2218,8 +1952,6 @@ fn Fleet.play(self, edit model: Factory, steps: [Step]) {
   }
 }
 
-data PastDays is json.Json { past_days: List<PastDay> }
-
 test "a day of marks, handovers, shortages, loads, visits and check-ins agrees with a plain model" (
   seed: u64,
 ) {
@@ -2273,21 +2005,6 @@ test "requests that race act as if they came one at a time" (seed: u64) {
 }
 
 // ## The database's own rules
-
-// Why the database refused the statement, or none if it was committed.
-fn refusal(statement: sql.Statement) -> Text? {
-  with db.Pool = db.new_pool(), db.Db = test_db.of_scene() {
-    db.transaction(tx => tx.execute(statement)) catch e { return "{e.detail()}" }
-  }
-
-  none
-}
-
-// It names the rule, since a statement could be refused for some other reason.
-fn expect_to_break(rule: Str, statement: sql.Statement) {
-  why = refusal(statement) else "it was committed"
-  expect why.contains(rule)
-}
 
 test "the database itself keeps a loaded sheet and a final settlement as they are" {
   with_server(() => {
