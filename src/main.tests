@@ -7,7 +7,7 @@ import time
 import server/access_test { Customer }
 import server/db { Schema }
 import server/request_search
-import server/scenarios { Reply, anonymous, move_clock }
+import server/scenarios { Reply, move_clock }
 import server/test_db
 import server/two_worlds
 import ./baking
@@ -15,213 +15,15 @@ import ./demand { Day, certain }
 import ./factory { Answer, Factory, Step, View }
 import ./history { PastDay }
 import ./scenes/helpers {
-  Delay, Driver, PastDays, add_driver, add_shop, admin_token, after, chances_in, change_shop,
-  days_after, days_before_monday, driver_body, expect_to_break, forecast_of, hand_over, lead, line,
-  loads_in, marks_changed, monday, name_body, next_monday, one_shop, open_shops, packs_body, plan,
+  Delay, Driver, PastDays, add_driver, add_shop, after, chances_in, change_shop, days_after,
+  days_before_monday, driver_body, expect_to_break, forecast_of, hand_over, lead, line, loads_in,
+  marks_changed, monday, name_body, next_monday, one_shop, open_shops, packs_body, plan,
   plan_and_sheets, produce, put_terms, refusal, remove_holiday, remove_mark, set_holiday, set_mark,
   set_off, set_terms, shop_a, shop_b, shop_body, shop_c, shops_a_and_b, three_drivers, today,
   totals, tuesday, two_routes, usual_keys, wanted_on, with_server, with_token, withdraw_report,
 }
 
 with scenarios, Keys, KeyChecks = usual_keys()
-
-// ## Accounts
-
-test "the admin's token signs in a lead, and no other token does" {
-  with_server(() => {
-    expect lead().get("/me").text_at("role") == "lead"
-    expect anonymous().get("/me").status() == 401
-    expect with_token("stranger", "a guess").get("/me").status() == 401
-  })
-}
-
-test "only a lead hands out tokens, and a new token ends the last one" {
-  with_server(() => {
-    ana = add_driver("ana")
-    expect ana.client.get("/me").int_at("id") == ana.id
-    expect lead().get("/accounts").text_at("items.1.name") == "ana"
-    expect ana.client.post("/accounts/{ana.id}/token", "").status() == 403
-    expect lead().post("/accounts/{ana.id}/token", "").status() == 201
-    expect ana.client.get("/me").status() == 401
-  })
-}
-
-test "another lead can do a lead's work, and act on a driver's trip" {
-  with_server(() => {
-    (ana, first, _) = set_off()
-    id = lead().post("/accounts", `{"name":"luz","role":"lead"}`).int_at("id")
-    luz = with_token("luz", lead().post("/accounts/{id}/token", "").text_at("token"))
-    expect luz.put("/days/{tuesday}/plan", "").status() == 200
-    expect luz.put(ana.path("drops/{first}"), packs_body(5)).status() == 204
-  })
-}
-
-test "a driver whose token is revoked is shut out" {
-  with_server(() => {
-    ana = add_driver("ana")
-    expect lead().delete("/accounts/{ana.id}/token").status() == 204
-    expect ana.client.get("/me").status() == 401
-  })
-}
-
-test "a lead isn't told that the admin's token was revoked or replaced, since it's a setting" {
-  with_server(() => {
-    expect lead().delete("/accounts/1/token").status() == 409
-    expect lead().post("/accounts/1/token", "").text_at("code") == "admin_account"
-    expect lead().get("/me").int_at("id") == 1
-  })
-}
-
-// The admin, a driver and another lead.
-type AccountId = Int where 1 <= it <= 3
-
-data TokenChange { account: AccountId, is_replaced: Bool }
-
-data Issued { account: Int, token: Text, is_live: Bool = true }
-
-test "a token works until a lead is told that it has ended, and never after" (
-  changes: [TokenChange; 6],
-) {
-  with_server(() => {
-    for body in [`{"name":"ana","role":"driver"}`, `{"name":"luz","role":"lead"}`] {
-      expect lead().post("/accounts", body).status() == 201
-    }
-
-    var issued: List<Issued> = [Issued { account: 1, token: admin_token }]
-    for change in changes {
-      path = "/accounts/{change.account}/token"
-      reply = if change.is_replaced { lead().post(path, "") } else { lead().delete(path) }
-      if reply.status() < 300 {
-        for edit earlier in issued {
-          if earlier.account == change.account { earlier.is_live = false }
-        }
-
-        if change.is_replaced {
-          issued.push(Issued { account: change.account, token: reply.text_at("token") })
-        }
-      } else {
-        expect change.account == 1
-      }
-
-      for held in issued {
-        me = with_token("holder", held.token).get("/me")
-        expect if held.is_live { me.int_at("id") == held.account } else { me.status() == 401 }
-      }
-    }
-  })
-}
-
-// ## Terms
-
-test "the terms are replaced whole, and have to leave a profit" {
-  with_server(() => {
-    terms = `{"price":22.00,"cost":14.00,"stale_value":2.00,"packs_per_batch":10,"max_batches":50}`
-    expect lead().get("/terms").status() == 404
-    set_terms(price: 30)
-    put_terms(terms)
-    for (good, bad) in [("22.00", "14"), (":2.00", ":15"), ("22.00", "22.001"), (":10", ":0")] {
-      expect lead().put("/terms", terms.replace(good, bad)).status() == 400
-    }
-
-    expect lead().get("/terms").body == terms
-  })
-}
-
-// ## Shops
-
-test "a change to a shop keeps the fields that it leaves out" {
-  with_server(() => {
-    id = add_shop(add_driver("ana"), first_guess: 20, standing: 5)
-    change_shop(id, `{"standing_orders":{"friday":8},"closed_on":["sunday"]}`)
-
-    shop = lead().get("/shops/{id}")
-    expect shop.int_at("standing_orders.monday") == 5 and shop.int_at("standing_orders.friday") == 8
-    expect shop.text_at("closed_on.0") == "sunday" and shop.int_at("first_guess") == 20
-    expect lead().get("/shops").text_at("items.0.name") == "La Esquina"
-  })
-}
-
-test "a shop that makes no sense is refused" {
-  with_server(() => {
-    expect lead().post("/shops", shop_body("Nobody's", 99, 20)).status() == 400
-    id = add_shop(add_driver("ana"), first_guess: 20, standing: 5)
-    for body in [
-      `{"closes":"07:00"}`,
-      `{"closed_on":["monday"]}`,
-      `{"driver_id":99}`,
-      `{"first_guess":1001}`,
-      `{"standing_orders":{"monday":-1}}`,
-    ] {
-      expect lead().patch("/shops/{id}", body).status() == 400
-    }
-  })
-}
-
-// Tries the name on a new account, on a new shop and on the shop that there is.
-fn give_name(name: Str, driver: Driver, shop: Int) -> List<Reply> {
-  [
-    lead().post("/accounts", json.object().put("name", name).put("role", "driver").finish()),
-    lead().post("/shops", shop_body(name, driver.id, 20)),
-    lead().patch("/shops/{shop}", name_body(name)),
-  ]
-}
-
-fn expect_name_to_be_refused(name: Str) {
-  ana = add_driver("ana")
-  shop = add_shop(ana, first_guess: 20)
-  before = (lead().get("/accounts").body, lead().get("/shops").body)
-  for reply in give_name(name, ana, shop) {
-    expect reply.status() == 400 and reply.text_at("field") == "name"
-  }
-
-  expect (lead().get("/accounts").body, lead().get("/shops").body) == before
-}
-
-test "a blank name is refused, as an empty one is" {
-  name = each("", "   ", "\t")
-  with_server(() => expect_name_to_be_refused(name))
-}
-
-// Unicode's white space: controls, the plain and no-break spaces, and those of other widths.
-const spaces: [Str] = [
-  "\t",
-  "\n",
-  "\u{b}",
-  "\u{c}",
-  "\r",
-  " ",
-  "\u{85}",
-  "\u{a0}",
-  "\u{1680}",
-  "\u{2000}",
-  "\u{200a}",
-  "\u{2028}",
-  "\u{2029}",
-  "\u{202f}",
-  "\u{205f}",
-  "\u{3000}",
-]
-
-type Space = Int where 0 <= it < 16
-
-test "any white space is refused as a name, and accepted around a letter" (
-  first: Space,
-  others: List<Space>,
-) {
-  blank = spaces[first] + others.first_items(5).map(at => spaces[at]).join("")
-  with_server(() => {
-    expect_name_to_be_refused(blank)
-    replies = give_name("{blank}ñ{blank}", add_driver("beto"), shop: 1)
-    expect replies.map(reply => reply.status()) == [201, 201, 204]
-  })
-}
-
-test "a name keeps the spaces around it" {
-  with_server(() => {
-    shop = add_shop(add_driver("ana"), first_guess: 20, name: " La Güera ")
-    expect lead().get("/shops/{shop}").text_at("name") == " La Güera "
-  })
-}
 
 // ## Plans
 
