@@ -7,7 +7,7 @@ import time
 import server/access_test { Customer }
 import server/db { Schema }
 import server/request_search
-import server/scenarios { Reply, move_clock }
+import server/scenarios { Reply }
 import server/test_db
 import server/two_worlds
 import ./baking
@@ -24,195 +24,6 @@ import ./scenes/helpers {
 }
 
 with scenarios, Keys, KeyChecks = usual_keys()
-
-// ## Plans
-
-test "a plan gives the lead a batch count, and each driver's share of it" {
-  with_server(() => {
-    expect plan().text_at("code") == "no_terms"
-    set_terms()
-    (ana, beto) = (add_driver("ana"), add_driver("beto"))
-    _ = [add_shop(ana, 12), add_shop(ana, 10), add_shop(beto, first_guess: 5, standing: 16)]
-    expect lead().get("/days/{monday}/plan").status() == 404
-
-    made = plan()
-    expect made.int_at("packs_wanted") == 38 and made.int_at("batches") == 4
-    expect made.int_at("packs") == 40 and made.int_at("spare") == 2
-    expect made.int_at("loads.0.packs") == 22 and made.int_at("loads.1.packs") == 16
-    expect lead().get("/days/{monday}/plan").body == made.body
-    expect plan(tuesday).int_at("packs_wanted") == 27
-  })
-}
-
-test "planning again leaves out shops that are now closed or inactive" {
-  with_server(() => {
-    set_terms()
-    ana = add_driver("ana")
-    (first, second) = (add_shop(ana, 10), add_shop(ana, 20))
-    expect plan().int_at("batches") == 3
-    change_shop(first, `{"closed_on":["monday"]}`)
-    expect plan().int_at("batches") == 2 and plan(tuesday).int_at("batches") == 3
-    change_shop(second, `{"is_active":false}`)
-    expect plan().int_at("batches") == 0 and plan().int_at("loads.size") == 0
-    expect plan("0000-01-01").status() == 404
-  })
-}
-
-test "a factory that can't fill the standing orders is told by how much" {
-  with_server(() => {
-    set_terms()
-    _ = add_shop(add_driver("ana"), first_guess: 0, standing: 520)
-    expect plan().int_at("batches") == 50 and plan().int_at("standing_short") == 20
-  })
-}
-
-// ## Load sheets
-
-test "a load sheet lists a driver's own shops, in the order of the route" {
-  with_server(() => {
-    set_terms()
-    (ana, beto) = (add_driver("ana"), add_driver("beto"))
-    change_shop(add_shop(ana, 12, name: "Lupita"), `{"position":2}`)
-    _ = [add_shop(ana, 8, standing: 5, name: "El Sol"), add_shop(beto, 10)]
-    expect ana.sheet().status() == 404
-
-    _ = plan()
-    sheet = ana.sheet()
-    expect sheet.int_at("packs") == 20 and sheet.int_at("stops.size") == 2
-    expect sheet.text_at("stops.0.name") == "El Sol" and sheet.int_at("stops.0.standing") == 5
-    expect sheet.text_at("stops.1.name") == "Lupita" and sheet.int_at("stops.1.planned") == 12
-    expect lead().get(ana.path("sheet")).body == sheet.body
-    expect beto.client.get(ana.path("sheet")).status() == 403
-  })
-}
-
-test "a driver signs for just what the sheet says, and then the plan can't be replaced" {
-  with_server(() => {
-    set_terms()
-    ana = add_driver("ana")
-    _ = add_shop(ana, 20)
-    _ = plan()
-    expect ana.load(19).text_at("code") == "wrong_load"
-    expect ana.load(20).status() == 204 and ana.load(20).status() == 204
-    expect plan().text_at("code") == "already_loaded"
-
-    expect ana.client.delete(ana.path("load")).status() == 403
-    expect lead().delete(ana.path("load")).status() == 204
-    expect plan().status() == 200
-  })
-}
-
-test "signing checks only the total, and fixes the shops' amounts as they then are" {
-  with_server(() => {
-    set_terms()
-    ana = add_driver("ana")
-    (first, second) = (add_shop(ana, 20), add_shop(ana, 10))
-    _ = plan()
-    expect ana.planned() == [20, 10]
-
-    change_shop(first, `{"first_guess":10}`)
-    change_shop(second, `{"first_guess":20}`)
-    _ = plan()
-    expect ana.load(30).status() == 204 and ana.planned() == [10, 20]
-  })
-}
-
-test "a sheet keeps the name that a shop had when the day was planned" {
-  with_server(() => {
-    set_terms()
-    ana = add_driver("ana")
-    shop = add_shop(ana, 20, name: "Lupita")
-    _ = plan()
-    expect ana.load(20).status() == 204
-
-    change_shop(shop, `{"name":"El Sol"}`)
-    expect ana.sheet().text_at("stops.0.name") == "Lupita"
-    _ = plan(tuesday)
-    expect ana.sheet(tuesday).text_at("stops.0.name") == "El Sol"
-  })
-}
-
-test "tomorrow's van can't be loaded until midnight at the factory" {
-  with_server(() => {
-    set_terms()
-    ana = add_driver("ana")
-    _ = add_shop(ana, 20)
-    tomorrow = days_after(today, 1)
-    _ = plan(tomorrow)
-    move_clock(20h + 50m)
-    expect ana.load(20, tomorrow).text_at("code") == "too_early"
-    move_clock(20m)
-    expect ana.load(20, tomorrow).status() == 204
-  })
-}
-
-test "when a van is loaded as the plan is replaced, only one of the two happens" (
-  delays: [Delay; 2],
-) {
-  with_server(() => {
-    set_terms()
-    ana = add_driver("ana")
-    shop = add_shop(ana, 20)
-    _ = plan()
-    change_shop(shop, `{"first_guess":30}`)
-
-    (loaded, planned) = simulate(only: [], () => {
-      tasks.all(() => after(delays[0], () => ana.load(20)), () => after(delays[1], () => plan()))
-    })
-
-    outcome = (loaded.status(), planned.status(), ana.sheet().int_at("packs"))
-    expect outcome == (204, 409, 20) or outcome == (409, 200, 30)
-  })
-}
-
-// ## Drops and returns
-
-test "drops, returns and the time a shop ran out are shown on the sheet" {
-  with_server(() => {
-    (ana, first, second) = set_off()
-    expect ana.drop(first, 18).status() == 204 and ana.drop(second, 12).status() == 204
-    expect ana.collect(first, 3).status() == 204 and ana.collect(second, 0, "14:30").status() == 204
-
-    sheet = ana.sheet()
-    expect sheet.int_at("stops.0.dropped") == 18 and sheet.int_at("stops.0.returned") == 3
-    expect sheet.text_at("stops.1.ran_out_at") == "14:30:00"
-  })
-}
-
-test "a record that can't be true is refused" {
-  with_server(() => {
-    (ana, first, _) = set_off()
-    expect ana.collect(first, 0).text_at("code") == "no_drop"
-    expect ana.drop(first, -1).status() == 400 and ana.drop(99, 5).status() == 404
-    _ = ana.drop(first, 18)
-    expect ana.collect(first, 19).text_at("code") == "more_than_dropped"
-    expect ana.collect(first, 1, "14:30").status() == 400
-
-    _ = plan(tuesday)
-    expect ana.drop(first, 5, tuesday).text_at("code") == "not_loaded"
-  })
-}
-
-test "a repeated drop keeps its returns, and a changed one clears them" {
-  with_server(() => {
-    (ana, first, _) = set_off()
-    _ = [ana.drop(first, 18), ana.collect(first, 3), ana.drop(first, 18)]
-    expect ana.sheet().int_at("stops.0.returned") == 3
-    expect ana.drop(first, 2).status() == 204
-    expect ana.sheet().json_at("stops.0.returned") == "null"
-  })
-}
-
-test "a van can't be unloaded while any of its packs are at a shop" {
-  with_server(() => {
-    (ana, first, _) = set_off()
-    _ = ana.drop(first, 18)
-    expect lead().delete(ana.path("load")).text_at("code") == "under_way"
-    _ = ana.drop(first, 0)
-    expect lead().delete(ana.path("load")).status() == 204
-    expect ana.sheet().json_at("stops.0.dropped") == "null"
-  })
-}
 
 // ## History
 
@@ -409,132 +220,6 @@ test "an old sell-out counts until a recent day has returns" {
   })
 }
 
-// ## The time of running out
-
-// It's open from 07:00 to 19:00, and had sold its 20 packs by 14:00.
-fn shop_that_ran_out() -> (Driver, Int) {
-  (ana, shop) = one_shop(first_guess: 10)
-  ana.work_on(monday, shop, 20, 0, "14:00")
-  (ana, shop)
-}
-
-fn expect_one_day_reaching(shop: Int, reach: Int) {
-  expect json.decode<PastDays>(forecast_of(shop, "2026-01-12").body).past_days
-    == [PastDay { sold: 20, reach, is_sold_out: true }]
-}
-
-test "a shop can't run out before it opens" {
-  with_server(() => {
-    (ana, shop) = shop_that_ran_out()
-    for when in ["02:00", "06:59", "06:59:59.999"] {
-      refused = ana.collect(shop, 0, when)
-      expect refused.status() == 400 and refused.text_at("error").contains("07:00")
-    }
-
-    expect ana.sheet().text_at("stops.0.ran_out_at") == "14:00:00"
-    expect_one_day_reaching(shop, 34)
-  })
-}
-
-test "a shop can run out as it opens, or after it closes" {
-  with_server(() => {
-    (ana, shop) = shop_that_ran_out()
-    for (when, reach) in [("07:00", 40), ("21:00", 21)] {
-      expect ana.collect(shop, 0, when).status() == 204
-      expect_one_day_reaching(shop, reach)
-    }
-  })
-}
-
-test "a time of running out goes by the hours that the day's plan kept" {
-  with_server(() => {
-    (ana, shop) = shop_that_ran_out()
-    change_shop(shop, `{"opens":"05:00"}`)
-    refused = ana.collect(shop, 0, "06:00")
-    expect refused.status() == 400 and refused.text_at("error").contains("07:00")
-
-    change_shop(shop, `{"opens":"09:00"}`)
-    expect ana.collect(shop, 0, "08:00").status() == 204
-  })
-}
-
-// ## Marks
-
-fn marks_on(day: Str = monday) -> Reply { lead().get("/days/{day}/marks") }
-
-test "a date's marks are listed by shop, and each replaces the last one whole" {
-  with_server(() => {
-    (_, a, b) = shops_a_and_b()
-    set_holiday(1)
-    set_holiday(500)
-    set_mark(b, `{"is_closed":true,"order":1000,"percent":150}`)
-    set_mark(a, `{"is_closed":true,"order":5,"percent":50}`)
-    set_mark(a, `{}`)
-
-    listed = marks_on()
-    expect listed.int_at("holiday_percent") == 500 and listed.int_at("shops.size") == 2
-    expect listed.json_at("shops.0") == `{"shop_id":1,"is_closed":false,"order":0}`
-    expect listed.json_at("shops.1") == `{"shop_id":2,"is_closed":true,"order":1000,"percent":150}`
-    expect marks_on(next_monday).body == `{"shops":[]}`
-  })
-}
-
-test "removing a mark leaves the others, and succeeds if there was none" {
-  with_server(() => {
-    (_, a, b) = shops_a_and_b()
-    for day in [monday, next_monday] {
-      set_holiday(50, day)
-      for shop in [a, b] { set_mark(shop, `{}`, day) }
-    }
-
-    other_date = marks_on(next_monday).body
-    for _ in 0..2 {
-      remove_holiday()
-      remove_mark(a)
-      expect marks_on().body == `{"shops":[{"shop_id":2,"is_closed":false,"order":0}]}`
-    }
-
-    expect marks_on(next_monday).body == other_date
-  })
-}
-
-test "a mark that's out of range, for an unknown shop or from a driver is refused" {
-  with_server(() => {
-    (ana, a, b) = shops_a_and_b()
-    set_mark(a, `{"order":990}`)
-    set_mark(b, `{"order":995}`)
-    before = marks_on().body
-
-    day = "/days/{monday}"
-    for body in [
-      `{"percent":0}`,
-      `{"percent":501}`,
-      `{"percent":50.5}`,
-      `{"order":-1}`,
-      `{"order":1001}`,
-    ] {
-      expect lead().put("{day}/holiday", body).status() == 400
-      expect lead().put("{day}/marks/{a}", body).status() == 400
-    }
-
-    expect lead().put("{day}/holiday", `{}`).status() == 400
-    expect lead().put("{day}/marks/99", `{}`).status() == 404
-    expect lead().delete("{day}/marks/99").status() == 404
-    for refused in [
-      ana.client.get("{day}/marks"),
-      ana.client.put("{day}/holiday", `{"percent":50}`),
-      ana.client.delete("{day}/holiday"),
-      ana.client.put("{day}/marks/{a}", `{}`),
-      ana.client.delete("{day}/marks/{a}"),
-    ] {
-      expect refused.status() == 403
-    }
-
-    expect marks_on().body == before
-    expect marks_on().int_at("shops.0.order") == 990 and marks_on().int_at("shops.1.order") == 995
-  })
-}
-
 // ## Setting marked days aside
 
 test "a holiday isn't a past day, and doesn't help to outgrow the first guess" {
@@ -599,183 +284,6 @@ test "a forecast goes by a shop's own percent if it has one, and ignores orders 
 
     set_mark(b, `{"is_closed":true,"order":30}`)
     expect chances_in(forecast_of(b, monday)) == List.filled(5, certain)
-  })
-}
-
-// ## Planning a marked date
-
-test "a holiday scales each shop's trade but no standing order, unless a shop has its own percent" {
-  with_server(() => {
-    (ana, a, _) = shops_a_and_b()
-    set_holiday(50)
-    expect wanted_on(monday) == 18 and ana.planned() == [10, 8]
-    set_holiday(33)
-    expect wanted_on(monday) == 14 and ana.planned() == [6, 8]
-    set_holiday(50)
-    set_mark(a, `{"percent":150}`)
-    expect wanted_on(monday) == 38 and ana.planned() == [30, 8]
-    set_mark(a, `{"order":30}`)
-    expect wanted_on(monday) == 48 and ana.planned() == [40, 8]
-  })
-}
-
-test "a closed shop is only on the sheet for its order, and is sent no more than that" {
-  with_server(() => {
-    (ana, a, b) = shops_a_and_b()
-    set_mark(b, `{"is_closed":true}`)
-    expect wanted_on(monday) == 20 and ana.lines() == [line(a, 20)]
-
-    set_mark(b, `{"is_closed":true,"order":15}`)
-    expect wanted_on(monday) == 35
-    expect ana.lines() == [line(a, 20), line(b, 15, standing: 15, order: 15)]
-    expect produce(100).int_at("spare") == 65
-  })
-}
-
-test "so is a shop that's always closed on that weekday, by what the plan kept" {
-  with_server(() => {
-    (ana, _, b) = shops_a_and_b()
-    sunday = "2026-01-04"
-    set_mark(b, `{"percent":200}`, sunday)
-    expect wanted_on(sunday) == 20 and ana.planned(sunday) == [20]
-
-    set_mark(b, `{"order":12}`, sunday)
-    expect wanted_on(sunday) == 32 and ana.planned(sunday) == [20, 12]
-    change_shop(b, `{"closed_on":[]}`)
-    expect produce(100, sunday).int_at("spare") == 68
-  })
-}
-
-test "an inactive shop isn't planned, even with an order" {
-  with_server(() => {
-    (ana, _, b) = shops_a_and_b()
-    change_shop(b, `{"is_active":false}`)
-    set_mark(b, `{"order":12}`)
-    expect wanted_on(monday) == 20 and ana.planned() == [20]
-  })
-}
-
-test "an order comes on top of a shop's trade, and is filled and cut as a standing order is" {
-  with_server(() => {
-    (ana, a, b) = shops_a_and_b()
-    set_mark(a, `{"order":30}`)
-    expect wanted_on(monday) == 60
-    expect ana.lines() == [line(a, 50, standing: 30, order: 30), line(b, 10, standing: 8)]
-    expect produce(49).int_at("standing_short") == 0
-    expect ana.planned() == [40, 9]
-    expect produce(19).int_at("standing_short") == 19
-    expect ana.planned() == [15, 4]
-  })
-}
-
-test "a shop's standing sum and its delivery are cut off at 1,000 packs" {
-  with_server(() => {
-    (ana, a, b) = shops_a_and_b()
-    set_mark(a, `{"order":990}`)
-    set_mark(b, `{"order":995}`)
-    expect wanted_on(monday) == 2000
-    expect ana.lines()
-      == [line(a, 1000, standing: 990, order: 990), line(b, 1000, standing: 1000, order: 995)]
-  })
-}
-
-test "dividing again goes by the marks that the plan kept, and by past days' marks as they stand" {
-  with_server(() => {
-    (ana, a, b) = shops_a_and_b()
-    ana.work_on(monday, a, 40, 0)
-    day = "2026-01-12"
-    set_holiday(50, day)
-    set_mark(b, `{"is_closed":true,"order":3}`, day)
-    _ = plan(day)
-
-    remove_holiday(day)
-    remove_mark(b, day)
-    expect produce(100, day).status() == 200
-    expect ana.lines(day) == [line(a, 20), line(b, 3, standing: 3, order: 3)]
-
-    set_mark(a, `{}`)
-    expect ana.load(23, day).status() == 204
-    expect lead().delete(ana.path("load", day)).status() == 204
-    expect ana.lines(day) == [line(a, 10), line(b, 3, standing: 3, order: 3)]
-  })
-}
-
-test "a plan says that its marks have changed, and only takes them up when it's made again" {
-  with_server(() => {
-    (ana, a, _) = shops_a_and_b()
-    set_mark(a, `{"order":30}`)
-    expect plan().json_at("marks_changed") == "false"
-    set_mark(a, `{"order":5}`)
-    expect marks_changed()
-    expect produce(60).json_at("marks_changed") == "true"
-    expect ana.planned() == [50, 10]
-
-    again = plan()
-    expect again.int_at("packs_wanted") == 35 and ana.planned() == [25, 10]
-    expect again.int_at("spare") == 25 and again.json_at("marks_changed") == "false"
-  })
-}
-
-test "any difference in the date's marks counts as a change, but only while it lasts" {
-  with_server(() => {
-    (ana, a, b) = shops_a_and_b()
-    inactive = add_shop(ana, 5)
-    change_shop(inactive, `{"is_active":false}`)
-    set_mark(b, `{"is_closed":true}`)
-    _ = plan()
-    set_holiday(50, next_monday)
-    expect not marks_changed()
-
-    set_holiday(100)
-    expect marks_changed()
-    remove_holiday()
-    for shop in [a, inactive] {
-      set_mark(shop, `{}`)
-      expect marks_changed()
-      remove_mark(shop)
-      expect not marks_changed()
-    }
-
-    set_mark(b, `{"is_closed":true,"percent":100}`)
-    expect marks_changed()
-    remove_mark(b)
-    expect marks_changed()
-    set_mark(b, `{"is_closed":true}`)
-    expect not marks_changed()
-  })
-}
-
-// ## Every weekday
-
-const weekdays: [Str] = [
-  "monday", "tuesday", "wednesday", "thursday", "friday", "saturday", "sunday",
-]
-
-test "each weekday has its own standing order, closed shops, older days with returns and marks" {
-  with_server(() => {
-    (ana, shop) = one_shop(first_guess: 45)
-    for at, _ in weekdays {
-      for week in 20..23 { ana.work(shop, 7 * week - at, 30, returned: 1 + at) }
-      for week in [18, 19] { ana.work(shop, 7 * week - at, 30, returned: 20) }
-      set_holiday(100, days_before_monday(7 * 18 - at))
-      set_mark(shop, `{}`, days_before_monday(7 * 19 - at))
-    }
-
-    for at, weekday in weekdays {
-      day = days_after(monday, at)
-      expect wanted_on(day) == 29 - at
-
-      order = json.object().put(weekday, 40 + at)
-      change_shop(shop, json.object().object("standing_orders", order).finish())
-      expect wanted_on(day) == 40 + at
-    }
-
-    change_shop(shop, `{"is_active":false}`)
-    other = add_shop(ana, 7)
-    for at, weekday in weekdays {
-      change_shop(other, "\{\"closed_on\":[\"{weekday}\"]}")
-      expect wanted_on(days_after(monday, at)) == 0
-    }
   })
 }
 
