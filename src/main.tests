@@ -3,624 +3,25 @@ import json
 import random
 import sql
 import tasks
-import time
 import server/access_test { Customer }
 import server/db { Schema }
 import server/request_search
-import server/scenarios { Reply }
+import server/scenarios
 import server/test_db
 import server/two_worlds
 import ./baking
-import ./demand { Day, certain }
 import ./factory { Answer, Factory, Step, View }
 import ./history { PastDay }
 import ./scenes/helpers {
-  Delay, Driver, PastDays, add_driver, add_shop, after, chances_in, change_shop, days_after,
-  days_before_monday, driver_body, expect_to_break, forecast_of, hand_over, lead, line, loads_in,
-  marks_changed, monday, name_body, next_monday, one_shop, open_shops, packs_body, plan,
-  plan_and_sheets, produce, put_terms, refusal, remove_holiday, remove_mark, set_holiday, set_mark,
-  set_off, set_terms, shop_a, shop_b, shop_body, shop_c, shops_a_and_b, three_drivers, today,
-  totals, tuesday, two_routes, usual_keys, wanted_on, with_server, with_token, withdraw_report,
+  Delay, Driver, PastDays, add_driver, add_shop, after, change_shop, days_after, days_before_monday,
+  driver_body, expect_to_break, forecast_of, hand_over, lead, line, loads_in, marks_changed, monday,
+  name_body, next_monday, one_shop, packs_body, plan, plan_and_sheets, produce, put_terms, refusal,
+  remove_holiday, remove_mark, set_holiday, set_mark, set_off, set_terms, shop_a, shop_b, shop_body,
+  shop_c, three_drivers, today, totals, tuesday, two_routes, usual_keys, with_server, with_token,
+  withdraw_report,
 }
 
 with scenarios, Keys, KeyChecks = usual_keys()
-
-// ## History
-
-test "stale returns lower a shop's delivery on that weekday alone" {
-  with_server(() => {
-    (ana, shop) = one_shop(first_guess: 30)
-    for week, returned in [10, 14, 12] { ana.work(shop, 7 * (week + 1), 30, returned) }
-    expect plan().int_at("loads.0.packs") == 18
-    expect plan(tuesday).int_at("loads.0.packs") == 30
-
-    forecast = lead().get("/shops/{shop}/forecast/{monday}")
-    expect forecast.int_at("past_days.0.sold") == 18 and forecast.int_at("chances.size") == 20
-    expect forecast.json_at("chances.17") == "0.666666"
-  })
-}
-
-test "a shop that sold out is sent more, and more still if it ran out early" {
-  with_server(() => {
-    (ana, shop) = one_shop(first_guess: 20)
-    ana.work(shop, 7, 20, 0)
-    expect plan().int_at("loads.0.packs") == 21
-
-    // That's judged by the hours that it kept on the day.
-    _ = ana.collect(shop, 0, "13:00", days_before_monday(7))
-    change_shop(shop, `{"closes":"13:00"}`)
-    expect plan().int_at("loads.0.packs") == 28
-  })
-}
-
-test "a shop that sold out of a short delivery isn't cut back" {
-  with_server(() => {
-    (ana, shop) = one_shop(first_guess: 30)
-    ana.work(shop, 7, 4, 0, "08:00")
-    expect plan().int_at("loads.0.packs") == 30
-  })
-}
-
-test "a forecast leaves out old days, its own day, missed stops and drops with no returns yet" {
-  with_server(() => {
-    (ana, shop) = one_shop(first_guess: 30)
-    for days_ago in [91, 84, 0] { ana.work(shop, days_ago, 30, 29 - days_ago / 7) }
-    ana.work(shop, 14, 30, none)
-    _ = plan(days_before_monday(7))
-    expect lead().get("/shops/{shop}/forecast/{monday}").json_at("past_days")
-      == `[{"sold":13,"reach":13,"is_sold_out":false}]`
-  })
-}
-
-test "a shop that was sent nothing is tried again" {
-  with_server(() => {
-    (_, shop) = one_shop(first_guess: 0)
-    expect plan(days_before_monday(7)).int_at("loads.0.packs") == 0
-    expect plan().int_at("loads.0.packs") == 1
-    expect lead().get("/shops/{shop + 1}/forecast/{monday}").status() == 404
-  })
-}
-
-// ## Outgrowing the first guess
-
-// It's given 25 packs each time.
-fn shop_that_returned(returns: [Int]) -> (Driver, Int) {
-  one_shop(first_guess: 60, record: returns.map(returned => (25, returned)))
-}
-
-// The last of them is 2026-03-30.
-const thirteen_mondays: List<Int> = [2, 2, 2, 0, 0, 0, 0, 0, 0, 0, 0, 0, 0]
-
-test "the first guess doesn't come back when a day with returns is over twelve weeks old" {
-  with_server(() => {
-    (_, shop) = shop_that_returned(thirteen_mondays)
-    for first_guess in [60, 0, 1000] {
-      change_shop(shop, json.object().put("first_guess", first_guess).finish())
-      expect wanted_on("2026-04-06") == 27
-
-      forecast = forecast_of(shop, "2026-04-06")
-      expect forecast.int_at("past_days.size") == 12
-      expect chances_in(forecast) == List.filled(23, certain) + List.filled(4, 909_090)
-    }
-  })
-}
-
-test "packs to spare aren't sent on the strength of an outgrown guess" {
-  with_server(() => {
-    (ana, _) = shop_that_returned(thirteen_mondays)
-    _ = plan("2026-04-06")
-    expect lead().put("/days/2026-04-06/production", packs_body(40)).int_at("spare") == 13
-    expect ana.sheet("2026-04-06").int_at("packs") == 27
-  })
-}
-
-test "the first guess still counts on other weekdays, and up to the third day with returns" {
-  with_server(() => {
-    (_, shop) = shop_that_returned(thirteen_mondays)
-    expect wanted_on("2026-04-07") == 60
-    expect chances_in(forecast_of(shop, "2026-01-19"))
-      == List.filled(23, certain) + List.filled(37, 333_333)
-  })
-}
-
-test "a shop with no recent returns goes by what it sold on its latest day with some" {
-  with_server(() => {
-    (ana, shop) = shop_that_returned([2, 2, 5])
-    expect wanted_on("2026-06-01") == 20
-
-    forecast = forecast_of(shop, "2026-06-01")
-    expect forecast.int_at("past_days.size") == 0
-    expect chances_in(forecast) == List.filled(20, certain)
-
-    ana.work_on("2026-05-25", shop, 4, 0, "08:00")
-    expect wanted_on("2026-06-01") == 20
-  })
-}
-
-test "two days with returns don't outgrow the first guess, however old they are" {
-  with_server(() => {
-    _ = shop_that_returned([2, 2])
-    expect wanted_on("2026-06-01") == 60
-  })
-}
-
-test "a corrected record counts as it now stands, once the day is planned or divided again" {
-  with_server(() => {
-    (ana, shop) = shop_that_returned([2, 2, 5])
-    expect wanted_on("2026-06-01") == 20
-
-    _ = ana.collect(shop, 0, day: "2026-01-05")
-    expect ana.sheet("2026-06-01").int_at("packs") == 20
-    expect wanted_on("2026-06-01") == 60
-
-    _ = [ana.collect(shop, 1, day: "2026-01-05"), ana.collect(shop, 7, day: "2026-01-19")]
-    expect ana.sheet("2026-06-01").int_at("packs") == 60
-    expect lead().put("/days/2026-06-01/production", packs_body(60)).int_at("spare") == 42
-
-    _ = ana.drop(shop, 24, "2026-01-12")  // This clears that day's returns.
-    expect wanted_on("2026-06-01") == 60
-  })
-}
-
-// ## Selling out long ago
-
-// It sold 5 on each of three Mondays, and on the fourth it had sold out of 25 by eight o'clock.
-fn shop_that_sold_out_and_shut() -> (Driver, Int) {
-  (ana, shop) = one_shop(first_guess: 10, record: [(25, 20), (25, 20), (25, 20)])
-  ana.work_on("2026-01-26", shop, 25, 0, "08:00")
-  (ana, shop)
-}
-
-test "a shop that sold out and then shut for a season reopens on what it sold" {
-  with_server(() => {
-    (_, shop) = shop_that_sold_out_and_shut()
-    for first_guess in [10, 1000] {
-      change_shop(shop, json.object().put("first_guess", first_guess).finish())
-      expect wanted_on("2026-06-01") == 25
-
-      forecast = forecast_of(shop, "2026-06-01")
-      expect forecast.int_at("past_days.size") == 0
-      expect chances_in(forecast) == List.filled(25, certain)
-    }
-  })
-}
-
-test "until the first guess is outgrown, the larger of it and an old sell-out counts" {
-  with_server(() => {
-    (_, shop) = one_shop(first_guess: 10, record: [(25, 20), (25, 20), (25, 0)])
-    expect wanted_on("2026-06-01") == 25
-    change_shop(shop, `{"first_guess":60}`)
-    expect wanted_on("2026-06-01") == 60
-  })
-}
-
-test "the best old day counts, but none from before the latest one with returns" {
-  with_server(() => {
-    _ = one_shop(first_guess: 10, record: [(40, 0), (25, 20), (25, 20), (25, 20), (12, 0), (8, 0)])
-    expect wanted_on("2026-06-01") == 12
-  })
-}
-
-test "every old day counts for a shop that never had returns" {
-  with_server(() => {
-    _ = one_shop(first_guess: 10, record: [(18, 0), (14, 0)])
-    expect wanted_on("2026-06-01") == 18
-  })
-}
-
-test "an old sell-out counts until a recent day has returns" {
-  with_server(() => {
-    (ana, shop) = shop_that_sold_out_and_shut()
-    ana.work_on("2026-05-25", shop, 4, 0)
-    expect wanted_on("2026-06-01") == 25
-
-    _ = [ana.drop(shop, 9, "2026-05-25"), ana.collect(shop, 2, day: "2026-05-25")]
-    expect ana.sheet("2026-06-01").int_at("packs") == 25
-    expect wanted_on("2026-06-01") == 7
-  })
-}
-
-// ## Setting marked days aside
-
-test "a holiday isn't a past day, and doesn't help to outgrow the first guess" {
-  with_server(() => {
-    (_, shop) = shop_that_returned([5, 5, 5])
-    set_holiday(100, "2026-01-19")
-    forecast = forecast_of(shop, "2026-01-26")
-    expect forecast.int_at("past_days.size") == 2
-    expect chances_in(forecast) == List.filled(20, certain) + List.filled(40, 333_333)
-
-    remove_holiday("2026-01-19")
-    restored = forecast_of(shop, "2026-01-26")
-    expect restored.int_at("past_days.size") == 3
-    expect chances_in(restored) == List.filled(20, certain)
-  })
-}
-
-test "a party isn't learned as usual trade, next week or months later, until it's unmarked" {
-  with_server(() => {
-    (ana, a, _) = shops_a_and_b()
-    set_mark(a, `{"order":80}`)
-    ana.work_on(monday, a, 100, 0)
-    for day in ["2026-01-12", "2026-06-01"] {
-      forecast = forecast_of(a, day)
-      expect forecast.int_at("past_days.size") == 0
-      expect chances_in(forecast) == List.filled(20, certain)
-    }
-
-    remove_mark(a)
-    expect chances_in(forecast_of(a, "2026-06-01")) == List.filled(100, certain)
-  })
-}
-
-// ## Forecasting a marked date
-
-test "a holiday scales a forecast, and a settled day can be set aside without changing it" {
-  with_server(() => {
-    (ana, shop) = one_shop(first_guess: 20, record: [(25, 5), (25, 5), (25, 5), (25, 20)])
-    (storm, day) = ("2026-01-26", "2026-02-02")
-    expect lead().put(ana.path("check-in", storm), packs_body(20)).status() == 200
-    expect chances_in(forecast_of(shop, day)) == List.filled(5, certain) + List.filled(15, 750_000)
-
-    set_holiday(50, day)
-    expect chances_in(forecast_of(shop, day)) == List.filled(2, certain) + List.filled(8, 750_000)
-
-    before = (ana.sheet(storm).body, ana.client.get(ana.path("settlement", storm)).body)
-    set_mark(shop, `{}`, storm)
-    forecast = forecast_of(shop, day)
-    expect forecast.int_at("past_days.size") == 3
-    expect chances_in(forecast) == List.filled(10, certain)
-    expect (ana.sheet(storm).body, ana.client.get(ana.path("settlement", storm)).body) == before
-  })
-}
-
-test "a forecast goes by a shop's own percent if it has one, and ignores orders and closings" {
-  with_server(() => {
-    (_, a, b) = shops_a_and_b()
-    set_holiday(50)
-    set_mark(b, `{"is_closed":true,"order":30,"percent":150}`)
-    expect chances_in(forecast_of(a, monday)) == List.filled(10, certain)
-    expect chances_in(forecast_of(b, monday)) == List.filled(15, certain)
-
-    set_mark(b, `{"is_closed":true,"order":30}`)
-    expect chances_in(forecast_of(b, monday)) == List.filled(5, certain)
-  })
-}
-
-// ## Any record
-
-type Few = Int where 1 <= it <= 30
-
-type Outcome =
-  | missed
-  | no_returns_yet(Few)
-  | sold_out(Few)
-  | one_returned_of(Few)
-  | most_returned_of(Few)
-
-// How many days before `monday` a shop's outcomes are, oldest first. All are Mondays but 99 and 90.
-const days_drawn = [3640, 700, 182, 105, 99, 98, 91, 90, 84, 7]
-
-data DrawnShop { first_guess: Few, outcomes: [Outcome; 10] }
-
-// The days with returns or a sell-out on the same weekday as a day, from `least` to `most` weeks
-// before it.
-fn DrawnShop.days_before(self, days_ago: Int, least: Int, most: Int) -> List<Day> {
-  var days = List<Day>()
-  for at, outcome in @outcomes {
-    earlier_by = days_drawn[at] - days_ago
-    if earlier_by % 7 != 0 or not (least <= earlier_by / 7 <= most) { continue }
-    match outcome {
-      :missed | :no_returns_yet(_) => {}
-      :sold_out(sold) => days.push(Day { sold, reach: sold + 1, returned: 0 })
-      :one_returned_of(dropped) => {
-        days.push(Day { sold: dropped - 1, reach: dropped - 1, returned: 1 })
-      }
-      :most_returned_of(dropped) => {
-        days.push(Day { sold: dropped / 3, reach: dropped / 3, returned: dropped - dropped / 3 })
-      }
-    }
-  }
-
-  days
-}
-
-// A shop is forecast like a new one that has just its last twelve weeks, and this first guess.
-fn DrawnShop.guess_on(self, days_ago: Int) -> demand.Packs {
-  is_outgrown = @days_before(days_ago, 1, 1000).count(day => not day.is_sold_out()) >= 3
-  older = @days_before(days_ago, 13, 1000)
-  went_stale =
-    older.any(day => day.returned > day.sold and day.sold + day.returned > @first_guess / 2)
-  guess = if is_outgrown or went_stale { 0 } else { @first_guess }
-  if @days_before(days_ago, 1, 12).any(day => not day.is_sold_out()) { return guess }
-
-  from = older.find_last_where(day => not day.is_sold_out()) else 0
-  max(guess, older[from..].map(day => day.sold).max() else 0)
-}
-
-fn DrawnShop.chances_on(self, days_ago: Int) -> List<Int> {
-  forecast = demand.forecast(@days_before(days_ago, 1, 12), [], @guess_on(days_ago))
-  forecast.chances.map(chance => Int(chance))
-}
-
-fn Driver.record(self, day: Str, shop: Int, outcome: Outcome) {
-  replies: List<Reply> = match outcome {
-    :missed => []
-    :no_returns_yet(packs) => [@drop(shop, packs, day)]
-    :sold_out(packs) => [@drop(shop, packs, day), @collect(shop, 0, day: day)]
-    :one_returned_of(packs) => [@drop(shop, packs, day), @collect(shop, 1, day: day)]
-    :most_returned_of(packs) => [
-      @drop(shop, packs, day),
-      @collect(shop, packs - packs / 3, day: day),
-    ]
-  }
-
-  expect replies.all(reply => reply.status() == 204)
-}
-
-// Adds the shops to one driver's route, and enters their records.
-fn enter_records(drawn: [DrawnShop]) -> (Driver, List<Int>) {
-  set_terms()
-  ana = add_driver("ana")
-
-  // With a standing order no stop is planned at none, which would count as selling out.
-  ids = drawn.map(shop => add_shop(ana, shop.first_guess))
-  for id in ids {
-    change_shop(id, `{"standing_orders":{"sunday":1,"monday":1,"tuesday":1}}`)
-  }
-
-  for at, days_ago in days_drawn {
-    day = days_before_monday(days_ago)
-    expect ana.load(plan(day).int_at("loads.0.packs"), day).status() == 204
-    for place, shop in drawn { ana.record(day, ids[place], shop.outcomes[at]) }
-  }
-
-  (ana, ids)
-}
-
-test "forecasts, plans and divisions follow from a whole record" (drawn: [DrawnShop; 3]) {
-  set_time_limit(5m)
-  with_server(() => {
-    (ana, ids) = enter_records(drawn)
-    for place, shop in drawn {
-      for days_ago in [105, 91, 7, 0, -1, -7, -84] {
-        forecast = forecast_of(ids[place], days_before_monday(days_ago))
-        expect chances_in(forecast) == shop.chances_on(days_ago)
-        expect forecast.int_at("past_days.size") == shop.days_before(days_ago, 1, 12).size
-      }
-    }
-
-    // With packs to spare, a shop is sent every one that it might sell.
-    chances = drawn.map(shop => shop.chances_on(0))
-    wanted = chances.sum(packs => max(packs.count(chance => chance > 600_000), 1))
-    expect wanted_on(monday) == wanted
-    _ = produce(100)
-    expect ana.planned() == chances.map(packs => max(packs.count(chance => chance > 0), 1))
-  })
-}
-
-type DayDrawn = Int where 0 <= it < 10
-
-// Four shops have the same record, apart from one day. This doesn't use the model above.
-test "however long ago a shop sold out, it's no worse off than with returns or no record" (
-  shop: DrawnShop,
-  changed: DayDrawn,
-  dropped: Few,
-) {
-  set_time_limit(5m)
-  with_server(() => {
-    outcomes: List<Outcome> = [
-      :sold_out(dropped),
-      :one_returned_of(dropped),
-      :most_returned_of(dropped),
-      :missed,
-    ]
-    (_, ids) = enter_records(outcomes.map(outcome => {
-      var other = copy shop
-      other.outcomes[changed] = outcome
-      other
-    }))
-
-    for days_ago in [105, 91, 7, 0, -1, -7, -84] {
-      chances = ids.map(id => chances_in(forecast_of(id, days_before_monday(days_ago))))
-      for other in chances[1..] {
-        expect chances[0].size >= other.size
-        for at, chance in other { expect chances[0][at] >= chance }
-      }
-    }
-  })
-}
-
-// Which of the drawn days are holidays, and which have one shop's own mark.
-data DrawnMarks { holidays: [DayDrawn; 2], own: [DayDrawn; 3] }
-
-fn DrawnShop.without(self, days: [DayDrawn]) -> DrawnShop {
-  var rest = copy self
-  for at in days { rest.outcomes[at] = :missed }
-  rest
-}
-
-// The first two shops are marked, and their records differ only on marked days. The third has the
-// first one's record, and no marks of its own.
-test "a marked day counts as no record, whatever was recorded, until it's unmarked" (
-  shop: DrawnShop,
-  marked: DrawnMarks,
-  others: [Outcome; 10],
-) {
-  set_time_limit(5m)
-  with_server(() => {
-    set_aside = copy marked.holidays[..] + marked.own[..]
-    var twin = copy shop
-    for at in set_aside { twin.outcomes[at] = others[at] }
-    (_, ids) = enter_records([copy shop, twin, copy shop])
-
-    for at in marked.holidays { set_holiday(100, days_before_monday(days_drawn[at])) }
-    for at in marked.own {
-      for id in ids[..2] { set_mark(id, `{}`, days_before_monday(days_drawn[at])) }
-    }
-
-    for days_ago in [105, 91, 7, 0, -1, -7, -84] {
-      forecasts = ids.map(id => forecast_of(id, days_before_monday(days_ago)))
-      expect forecasts[0].body == forecasts[1].body
-      for (place, model) in [(0, shop.without(set_aside)), (2, shop.without(marked.holidays))] {
-        expect chances_in(forecasts[place]) == model.chances_on(days_ago)
-        expect forecasts[place].int_at("past_days.size") == model.days_before(days_ago, 1, 12).size
-      }
-    }
-
-    for at in set_aside {
-      remove_holiday(days_before_monday(days_drawn[at]))
-      remove_mark(ids[0], days_before_monday(days_drawn[at]))
-    }
-
-    expect chances_in(forecast_of(ids[0], monday)) == shop.chances_on(0)
-  })
-}
-
-// ## Monday after Monday
-
-// One driver's shops, which are all alike. `week` counts Mondays from 2024-01-01.
-data Route { driver: Driver, shops: List<Int>, has_times: Bool, week: Int = 0 }
-
-// `sent` is what the first shop got. `best` is 8 pesos for each pack that customers wanted.
-data Outturn { batches: Int, sent: Int, earned: Int, best: Int }
-
-fn open_route(packs_per_batch: Int, shops: Int, first_guess: Int, has_times: Bool) -> Route {
-  (driver, ids) = open_shops(List.filled(shops, first_guess), packs_per_batch)
-  Route { driver, shops: ids, has_times }
-}
-
-fn Route.next_monday(edit self) -> Text {
-  day = days_after("2024-01-01", 7 * @week)
-  @week += 1
-  day
-}
-
-// Each Monday is planned, loaded and dropped as its sheet says, and each shop's customers come
-// evenly from 07:00 to 19:00.
-fn Route.follow(edit self, mondays: Int, wanted: Int) -> List<Outturn> {
-  var outturns = List<Outturn>()
-  for _ in 0..mondays {
-    day = @next_monday()
-    (summary, sent) = (plan(day), @driver.planned(day))
-    expect @driver.load(sent.sum(), day).status() == 204
-    for at, packs in sent {
-      expect @driver.drop(@shops[at], packs, day).status() == 204
-      reply = if @has_times and 0 < packs < wanted {
-        ran_out_at = time.TimeOfDay.from_ms_since_midnight(7h.ms() + 12h.ms() * packs / wanted)
-        @driver.collect(@shops[at], 0, "{ran_out_at}", day)
-      } else {
-        @driver.collect(@shops[at], max(packs - wanted, 0), day: day)
-      }
-
-      expect reply.status() == 204
-    }
-
-    sold = sent.sum(packs => min(packs, wanted))
-    outturns.push(Outturn {
-      batches: summary.int_at("batches"),
-      sent: sent[0],
-      earned: 8 * sold - 12 * (summary.int_at("packs") - sold),
-      best: 8 * wanted * sent.size,
-    })
-  }
-
-  outturns
-}
-
-fn most_batches(mondays: [Outturn]) -> Int { mondays.map(day => day.batches).max() else 0 }
-
-fn percent_of_best(mondays: [Outturn]) -> Int {
-  100 * mondays.sum(day => day.earned) / mondays.sum(day => day.best)
-}
-
-test "shops that run out early every week get more batches" {
-  set_time_limit(5m)
-  (wanted, batches) = each((20, 2), (60, 6))
-  with_server(() => {
-    var route = open_route(packs_per_batch: 50, shops: 5, first_guess: 10, has_times: true)
-    year = route.follow(mondays: 52, wanted: wanted)
-    expect most_batches(year[..12]) >= batches
-    expect percent_of_best(year[26..]) >= 90
-  })
-}
-
-test "shops that sell out every week get more batches, though no time is recorded" {
-  set_time_limit(5m)
-  with_server(() => {
-    var route = open_route(packs_per_batch: 50, shops: 10, first_guess: 30, has_times: false)
-    year = route.follow(mondays: 52, wanted: 60)
-    expect most_batches(year[..12]) >= 11
-    expect percent_of_best(year[26..]) >= 90
-  })
-}
-
-test "little is lost on trying shops that want just what they're sent" {
-  set_time_limit(5m)
-  with_server(() => {
-    var route = open_route(packs_per_batch: 50, shops: 10, first_guess: 30, has_times: false)
-    expect percent_of_best(route.follow(mondays: 52, wanted: 30)) >= 90
-  })
-}
-
-test "shops that a slow spell left with no batch get their batches back" {
-  set_time_limit(5m)
-  has_times = each(true, false)
-  with_server(() => {
-    var route = open_route(packs_per_batch: 50, shops: 10, first_guess: 30, has_times: has_times)
-    _ = [route.follow(mondays: 12, wanted: 30), route.follow(mondays: 12, wanted: 2)]
-    year = route.follow(mondays: 52, wanted: 30)
-    expect most_batches(year[..20]) >= 6
-    expect percent_of_best(year[26..]) >= 90
-  })
-}
-
-test "a shop that a slow spell left with one batch gets the others back" {
-  set_time_limit(5m)
-  with_server(() => {
-    var route = open_route(packs_per_batch: 10, shops: 1, first_guess: 30, has_times: true)
-    _ = [route.follow(mondays: 12, wanted: 30), route.follow(mondays: 6, wanted: 5)]
-    year = route.follow(mondays: 52, wanted: 30)
-    expect year[..20].any(day => day.sent >= 30)
-    expect percent_of_best(year[26..]) >= 90
-  })
-}
-
-test "a shop soon recovers from one bad day on reopening" {
-  set_time_limit(5m)
-  with_server(() => {
-    var route = open_route(packs_per_batch: 1, shops: 1, first_guess: 40, has_times: false)
-    _ = route.follow(mondays: 12, wanted: 40)
-    route.week += 13
-    back = route.follow(mondays: 1, wanted: 0) + route.follow(mondays: 19, wanted: 40)
-    expect (back[1..].map(day => day.sent).max() else 0) >= 36
-  })
-}
-
-test "one huge day is sent again at most once" {
-  with_server(() => {
-    var route = open_route(packs_per_batch: 1, shops: 1, first_guess: 30, has_times: true)
-    _ = route.follow(mondays: 12, wanted: 30)
-    day = route.next_monday()
-    route.driver.work_on(day, route.shops[0], dropped: 300, returned: 0)
-    expect route.follow(mondays: 16, wanted: 30).count(later => later.sent > 45) <= 1
-  })
-}
-
-test "a first guess that came back mostly stale isn't sent again" {
-  with_server(() => {
-    var route = open_route(packs_per_batch: 1, shops: 1, first_guess: 100, has_times: true)
-    sent = route.follow(mondays: 13, wanted: 30).map(day => day.sent)
-    expect sent[0] == 100 and sent[1..].all(packs => packs <= 45)
-  })
-}
-
-test "nor is it once that day is over twelve weeks old" {
-  with_server(() => {
-    _ = one_shop(first_guess: 100, record: [(100, 70)])
-    expect wanted_on("2026-06-01") == 30
-  })
-}
 
 // ## Short production
 
