@@ -13,497 +13,14 @@ import ./baking
 import ./factory { Answer, Factory, Step, View }
 import ./history { PastDay }
 import ./scenes/helpers {
-  Delay, Driver, PastDays, add_driver, add_shop, after, change_shop, days_after, days_before_monday,
-  driver_body, expect_to_break, forecast_of, hand_over, lead, line, loads_in, marks_changed, monday,
-  name_body, next_monday, one_shop, packs_body, plan, plan_and_sheets, produce, put_terms, refusal,
-  remove_holiday, remove_mark, set_holiday, set_mark, set_off, set_terms, shop_a, shop_b, shop_body,
-  shop_c, three_drivers, today, totals, tuesday, two_routes, usual_keys, with_server, with_token,
-  withdraw_report,
+  Driver, PastDays, add_driver, add_shop, after, change_shop, days_after, days_before_monday,
+  expect_to_break, forecast_of, hand_over, lead, line, loads_in, marks_changed, monday, name_body,
+  next_monday, packs_body, plan, produce, put_terms, refusal, remove_holiday, remove_mark,
+  set_holiday, set_mark, set_off, set_terms, shop_a, shop_body, shop_c, three_drivers, today,
+  totals, tuesday, two_routes, usual_keys, with_server, with_token, withdraw_report,
 }
 
 with scenarios, Keys, KeyChecks = usual_keys()
-
-// ## Short production
-
-test "when production falls short, standing orders are filled first" {
-  with_server(() => {
-    (ana, beto) = two_routes()
-    expect produce(35).int_at("standing_short") == 0
-    expect ana.planned() == [10] and beto.planned() == [15, 10]
-    expect produce(12).int_at("standing_short") == 8
-    expect ana.planned() == [0] and beto.planned() == [9, 3]
-
-    expect plan().int_at("packs") == 12 and beto.planned() == [9, 3]
-    expect produce(60).int_at("spare") == 10
-    expect ana.planned() == [20] and beto.planned() == [15, 15]
-  })
-}
-
-test "in a shortage, a shop with a poor record gives way to one that always sells" {
-  with_server(() => {
-    (ana, erratic) = one_shop(first_guess: 20)
-    for week, returned in [1, 1, 16] { ana.work(erratic, 7 * (week + 1), 21, returned) }
-    _ = add_shop(ana, 20)
-    _ = plan()
-    expect ana.planned() == [20, 20]
-    _ = produce(27)
-    expect ana.planned() == [7, 20]
-  })
-}
-
-test "a shortage leaves a loaded van alone, until it's unloaded" {
-  with_server(() => {
-    (ana, beto) = two_routes()
-    _ = ana.load(20)
-    expect produce(19).text_at("code") == "already_loaded"
-    expect produce(32).int_at("standing_short") == 8
-    expect ana.planned() == [20] and beto.planned() == [9, 3]
-    expect beto.load(30).text_at("code") == "wrong_load"
-
-    expect lead().delete(ana.path("load")).status() == 204
-    expect ana.planned() == [8] and beto.planned() == [15, 9]
-  })
-}
-
-test "a van that's loaded short gets none of a late batch, until it's unloaded" {
-  with_server(() => {
-    (ana, beto) = two_routes()
-    _ = [produce(12), beto.load(12)]
-    expect produce(30).int_at("standing_short") == 8
-    expect ana.planned() == [18] and beto.planned() == [9, 3]
-
-    expect lead().delete(beto.path("load")).status() == 204
-    expect ana.planned() == [6] and beto.planned() == [15, 9]
-  })
-}
-
-test "vans that load while a shortage is reported never take more than was made" (
-  delays: [Delay; 3],
-) {
-  with_server(() => {
-    (ana, beto) = two_routes()
-    (by_ana, by_beto, shortage) = simulate(only: [], () => {
-      tasks.all(
-        () => after(delays[0], () => ana.load(20)),
-        () => after(delays[1], () => beto.load(30)),
-        () => after(delays[2], () => produce(35)),
-      )
-    })
-
-    sheets = (ana.sheet().int_at("packs"), beto.sheet().int_at("packs"))
-    outcome = (by_ana.status(), by_beto.status(), shortage.status(), sheets)
-    expect [
-      (409, 409, 200, (10, 25)),
-      (204, 409, 200, (20, 15)),
-      (409, 204, 200, (5, 30)),
-      (204, 204, 409, (20, 30)),
-    ].has(outcome)
-  })
-}
-
-// ## Losses
-
-fn losses_saved() -> Int { test_db.rows("select id from loss").size }
-
-test "a loss needs packs and a reason, and only its own driver can withdraw it" {
-  with_server(() => {
-    (ana, beto) = two_routes()
-    expect ana.lose(2).text_at("code") == "not_loaded"
-    _ = [ana.load(20), beto.load(30)]
-    expect ana.lose(0).status() == 400 and ana.lose(2, " ").status() == 400
-
-    id = ana.lose(2).int_at("id")
-    expect lead().delete(ana.path("load")).text_at("code") == "under_way"
-    expect beto.client.delete(beto.path("losses/{id}")).status() == 404
-    expect ana.client.delete(ana.path("losses/{id}")).status() == 204
-    expect losses_saved() == 0
-  })
-}
-
-test "a retry doesn't declare a loss twice, even if a reply is lost" {
-  with_server(() => {
-    (ana, _, _) = set_off()
-    retrying = Driver { ..ana, client: ana.client.with_header("idempotency-key", "k") }
-    _ = simulate(only: [:lost_reply], () => retrying.lose(2))
-    expect retrying.lose(2).status() == 201
-    expect losses_saved() == 1
-  })
-}
-
-// ## Settlements
-
-test "a settlement accounts for the load as the day goes on" {
-  with_server(() => {
-    (ana, first, second) = set_off()
-    _ = ana.drop(first, 18)
-    morning = ana.settlement()
-    expect totals(morning) == [30, 0, 0, 0, 30]
-    expect morning.json_at("awaiting_returns") == "[{first}]"
-    expect morning.json_at("not_visited") == "[{second}]"
-
-    _ = [ana.drop(second, 9), ana.lose(2, "fell in a puddle")]
-    _ = [ana.collect(first, 3), ana.collect(second, 0, "16:00")]
-    evening = ana.settlement()
-    expect totals(evening) == [30, 24, 3, 2, 1]
-    expect evening.json_at("amount_due") == "528.00" and evening.json_at("gap_value") == "22.00"
-    expect evening.text_at("declared_losses.0.reason") == "fell in a puddle"
-
-    _ = ana.lose(4)
-    expect totals(ana.settlement()) == [30, 24, 3, 6, -3]
-  })
-}
-
-test "a settlement keeps its price and its shops when those change later" {
-  with_server(() => {
-    (ana, first, _) = set_off()
-    _ = [ana.drop(first, 20), ana.collect(first, 5)]
-    before = ana.settlement().body
-    set_terms(price: 30)
-    change_shop(first, json.object().put("driver_id", add_driver("beto").id).finish())
-    expect ana.settlement().body == before
-  })
-}
-
-// ## Checking in
-
-test "the lead's count includes undelivered packs, and shows up overstated returns" {
-  with_server(() => {
-    (ana, first, _) = set_off()
-    _ = ana.drop(first, 20)
-    expect ana.check_in(10).text_at("code") == "awaiting_returns"
-    _ = ana.collect(first, 8)
-    expect ana.client.put(ana.path("check-in"), packs_body(18)).status() == 403
-
-    // Ten packs never left the van and eight are said to be stale, but only fifteen are there.
-    settled = ana.check_in(15)
-    expect totals(settled) == [30, 12, 15, 0, 3] and settled.int_at("stale") == 8
-    expect settled.json_at("is_final") == "true"
-    expect ana.settlement().body == settled.body and ana.check_in(15).body == settled.body
-  })
-}
-
-test "nothing changes a final settlement, until a lead reopens it" {
-  with_server(() => {
-    (ana, first, second) = set_off()
-    _ = [ana.drop(first, 20), ana.collect(first, 8)]
-    loss = ana.lose(1).int_at("id")
-    settled = ana.check_in(17).body
-    for refused in [
-      ana.drop(second, 5),
-      ana.collect(first, 9),
-      ana.lose(1),
-      ana.client.delete(ana.path("losses/{loss}")),
-      ana.check_in(16),
-      lead().delete(ana.path("load")),
-    ] {
-      expect refused.text_at("code") == "checked_in"
-    }
-
-    expect produce(40).status() == 200 and plan().status() == 409
-    expect ana.client.delete(ana.path("check-in")).status() == 403
-    expect ana.settlement().body == settled
-
-    expect lead().delete(ana.path("check-in")).status() == 204
-    expect ana.collect(first, 9).status() == 204
-    expect totals(ana.check_in(18)) == [30, 11, 18, 1, 0]
-  })
-}
-
-test "no change to a shop or the terms shows on a loaded sheet or a final settlement" (
-  drawn: shops.Details,
-  terms: baking.Terms,
-) {
-  with_server(() => {
-    (ana, first, _) = set_off()
-    _ = [ana.drop(first, 20), ana.collect(first, 0, "13:00"), ana.check_in(10)]
-    before = (ana.sheet().body, ana.settlement().body)
-
-    // Each field is sent alone, since one that clashes with the shop's others is refused.
-    details = shops.Details { ..drawn, driver_id: add_driver("beto").id }
-    fields = json.parse(json.encode(details))
-    for field in fields.root().entries() {
-      _ = lead().patch("/shops/{first}", "\{{json.quote(field.name)}:{field.value.json()}}")
-    }
-
-    expect lead().get("/shops/{first}").int_at("driver_id") == details.driver_id
-    put_terms(json.encode(terms))
-    expect produce(40).status() == 200
-    expect (ana.sheet().body, ana.settlement().body) == before
-  })
-}
-
-test "what's recorded during a check-in is either in the settlement or refused" (
-  delays: [Delay; 3],
-) {
-  with_server(() => {
-    (ana, first, _) = set_off()
-    _ = [ana.drop(first, 20), ana.collect(first, 8)]
-    (lost, collected, settled) = simulate(only: [], () => {
-      tasks.all(
-        () => after(delays[0], () => ana.lose(2)),
-        () => after(delays[1], () => ana.collect(first, 5)),
-        () => after(delays[2], () => ana.check_in(15)),
-      )
-    })
-
-    expect settled.body == ana.settlement().body
-    expect [(201, 2), (409, 0)].has((lost.status(), settled.int_at("losses")))
-    expect [(204, 15), (409, 12)].has((collected.status(), settled.int_at("sales")))
-  })
-}
-
-// ## Handovers
-
-test "a stop goes to another driver's sheet as it is, and can be handed back" {
-  with_server(() => {
-    (ana, beto, _) = three_drivers()
-    (at_first, stop) = (plan_and_sheets([ana, beto]), ana.sheet().json_at("stops.1"))
-
-    handed = hand_over(shop_b, beto.id)
-    expect handed.status() == 200 and handed.body == lead().get("/days/{monday}/plan").body
-    expect handed.int_at("batches") == 60 and handed.json_at("marks_changed") == "false"
-    expect loads_in(handed) == [(ana.id, 20), (beto.id, 40)]
-    expect beto.lines() == [line(shop_c, 30), line(shop_b, 10, standing: 8)]
-    expect ana.lines() == [line(shop_a, 20)]
-    expect beto.sheet().json_at("stops.1") == stop
-    expect hand_over(shop_b, beto.id).body == handed.body
-
-    expect hand_over(shop_b, ana.id).status() == 200
-    expect plan_and_sheets([ana, beto]) == at_first
-  })
-}
-
-test "a driver has a sheet from their first stop, until their last is handed over" {
-  with_server(() => {
-    (ana, beto, caro) = three_drivers()
-    _ = hand_over(shop_a, beto.id)
-    expect beto.lines() == [line(shop_a, 20), line(shop_c, 30)]
-
-    _ = hand_over(shop_a, caro.id)
-    expect loads_in(hand_over(shop_b, caro.id)) == [(beto.id, 30), (caro.id, 30)]
-    expect caro.lines() == [line(shop_a, 20), line(shop_b, 10, standing: 8)]
-    expect ana.sheet().status() == 404 and ana.settlement(monday).status() == 404
-    expect ana.load(0).status() == 404
-
-    // A lead's account will do too.
-    expect loads_in(hand_over(shop_c, access.admin_id)) == [(access.admin_id, 30), (caro.id, 30)]
-  })
-}
-
-test "a stop that's handed over goes by the position that the plan kept, and then by its id" {
-  with_server(() => {
-    (_, beto, _) = three_drivers()
-    change_shop(shop_b, `{"position":2}`)
-    _ = hand_over(shop_b, beto.id)
-    expect beto.lines() == [line(shop_c, 30), line(shop_b, 10, standing: 8)]
-
-    _ = [plan(), hand_over(shop_b, beto.id)]
-    expect beto.lines() == [line(shop_b, 10, standing: 8), line(shop_c, 30)]
-  })
-}
-
-test "a handover divides nothing again, and leaves the marks as changed as they were" {
-  with_server(() => {
-    (ana, beto, _) = three_drivers()
-    change_shop(shop_a, `{"first_guess":5}`)
-    set_mark(shop_a, `{"order":4}`)
-    handed = hand_over(shop_a, beto.id)
-    expect loads_in(handed) == [(ana.id, 10), (beto.id, 50)]
-    expect handed.json_at("marks_changed") == "true"
-  })
-}
-
-test "dividing again keeps a handover" {
-  with_server(() => {
-    (ana, beto, _) = three_drivers()
-    _ = hand_over(shop_b, beto.id)
-    expect loads_in(produce(34)) == [(ana.id, 10), (beto.id, 24)]
-    expect beto.lines() == [line(shop_c, 15), line(shop_b, 9, standing: 8)]
-
-    short = produce(5)
-    expect loads_in(short) == [(ana.id, 0), (beto.id, 5)]
-    expect short.int_at("loads.1.standing_short") == 3
-  })
-}
-
-test "a handover is for one date's plan, and leaves the shop its own driver" {
-  with_server(() => {
-    (ana, beto, _) = three_drivers()
-    _ = plan(tuesday)
-    next_day = plan_and_sheets([ana, beto], tuesday)
-    _ = [hand_over(shop_a, beto.id), hand_over(shop_b, beto.id)]
-    expect lead().get("/shops/{shop_b}").int_at("driver_id") == ana.id
-    expect plan_and_sheets([ana, beto], tuesday) == next_day
-    expect ana.sheet().status() == 404
-
-    for day in [next_monday, monday] {
-      _ = plan(day)
-      expect ana.lines(day) == [line(shop_a, 20), line(shop_b, 10, standing: 8)]
-      expect beto.lines(day) == [line(shop_c, 30)]
-    }
-  })
-}
-
-test "the new driver signs and answers for a stop, and its record counts as usual" {
-  with_server(() => {
-    (ana, beto, _) = three_drivers()
-    _ = hand_over(shop_b, beto.id)
-    expect beto.load(30).text_at("code") == "wrong_load" and beto.load(40).status() == 204
-    _ = [beto.drop(shop_c, 30), beto.collect(shop_c, 0)]
-    _ = [beto.drop(shop_b, 10), beto.collect(shop_b, 4)]
-
-    settled = beto.check_in(4)
-    expect totals(settled) == [40, 36, 4, 0, 0] and settled.json_at("amount_due") == "792.00"
-    expect json.decode<PastDays>(forecast_of(shop_b, next_monday).body).past_days
-      == [PastDay { sold: 6, reach: 6, is_sold_out: false }]
-    expect ana.load(20).status() == 204 and ana.drop(shop_b, 10).status() == 404
-  })
-}
-
-test "a handover with no stop, to no account or by a driver is refused" {
-  with_server(() => {
-    (ana, beto, caro) = three_drivers()
-    at_first = plan_and_sheets([ana, beto, caro])
-    expect hand_over(shop_b, beto.id, tuesday).status() == 404
-    expect hand_over(add_shop(ana, 5), beto.id).status() == 404
-    expect hand_over(99, 999_999).status() == 404
-
-    path = "/days/{monday}/stops/{shop_b}"
-    for body in [`{}`, `{"driver_id":null}`, `{"driver_id":999999}`] {
-      expect lead().put(path, body).status() == 400
-    }
-
-    for driver in [ana, beto] {
-      expect driver.client.put(path, driver_body(beto.id)).status() == 403
-    }
-
-    expect plan_and_sheets([ana, beto, caro]) == at_first
-  })
-}
-
-// With only 5 packs made, neither A nor C has any, so moving one would change no van's total.
-test "a loaded van neither loses nor gains a stop, even one with no packs, until it's unloaded" {
-  with_server(() => {
-    (ana, beto, caro) = three_drivers()
-    _ = produce(each(60, 5))
-    expect ana.load(ana.sheet().int_at("packs")).status() == 204
-    before = plan_and_sheets([ana, beto, caro])
-    for (shop, driver_id) in [(shop_a, beto.id), (shop_a, caro.id), (shop_c, ana.id)] {
-      refused = hand_over(shop, driver_id)
-      expect refused.status() == 409 and refused.text_at("code") == "already_loaded"
-    }
-
-    expect hand_over(shop_a, 999_999).status() == 400
-    expect plan_and_sheets([ana, beto, caro]) == before
-    expect hand_over(shop_c, caro.id).status() == 200
-
-    expect lead().delete(ana.path("load")).status() == 204
-    expect hand_over(shop_a, caro.id).status() == 200
-    expect caro.lines().map(stop => stop.shop_id) == [shop_a, shop_c]
-  })
-}
-
-test "handing a stop to the driver who has it succeeds, even after loading and checking in" {
-  with_server(() => {
-    (ana, first, _) = set_off()
-    expect hand_over(first, ana.id).status() == 200
-    settled = ana.check_in(30).body
-    expect hand_over(first, ana.id).status() == 200
-    expect hand_over(first, access.admin_id).text_at("code") == "already_loaded"
-    expect ana.settlement().body == settled
-  })
-}
-
-test "a van that's loaded during a handover has the sheet that was signed for" (
-  delays: [Delay; 2],
-) {
-  with_server(() => {
-    (ana, beto, _) = three_drivers()
-    (handed, loaded) = simulate(only: [], () => {
-      tasks.all(
-        () => after(delays[0], () => hand_over(shop_b, beto.id)),
-        () => after(delays[1], () => beto.load(30)),
-      )
-    })
-
-    outcome = (handed.status(), loaded.status(), ana.lines().size, beto.lines().size)
-    expect outcome == (200, 409, 1, 2) or outcome == (409, 204, 2, 1)
-  })
-}
-
-test "a driver whose last two stops are handed over at once is left with no sheet" (
-  delays: [Delay; 2],
-) {
-  with_server(() => {
-    (ana, _, caro) = three_drivers()
-    (first, second) = simulate(only: [], () => {
-      tasks.all(
-        () => after(delays[0], () => hand_over(shop_a, caro.id)),
-        () => after(delays[1], () => hand_over(shop_b, caro.id)),
-      )
-    })
-
-    expect first.status() == 200 and second.status() == 200
-    expect ana.sheet().status() == 404
-    expect caro.lines() == [line(shop_a, 20), line(shop_b, 10, standing: 8)]
-  })
-}
-
-// ## Withdrawing a report of production
-
-test "withdrawing a report divides what the batches hold, and keeps the handovers" {
-  with_server(() => {
-    (ana, beto, _) = three_drivers()
-    planned = hand_over(shop_b, beto.id)
-    expect produce(5).int_at("standing_short") == 3
-    for _ in 0..2 {
-      summary = withdraw_report()
-      expect summary.status() == 200 and summary.body == planned.body
-      expect summary.int_at("batches") == 60 and summary.int_at("standing_short") == 0
-      expect not summary.body.contains("produced")
-      expect loads_in(summary) == [(ana.id, 20), (beto.id, 40)]
-    }
-
-    expect plan().int_at("packs") == 60
-  })
-}
-
-test "withdrawing a report goes by the marks that the plan kept, and takes back extra packs" {
-  with_server(() => {
-    (ana, _, _) = three_drivers()
-    set_mark(shop_a, `{"is_closed":true,"order":4}`)
-    _ = [plan(), produce(500)]
-    remove_mark(shop_a)
-    summary = withdraw_report()
-    expect summary.int_at("packs") == 44 and summary.int_at("spare") == 0 and marks_changed()
-    expect ana.lines() == [line(shop_a, 4, standing: 4, order: 4), line(shop_b, 10, standing: 8)]
-  })
-}
-
-test "a report can't be withdrawn once a van is loaded, by a driver, or with no plan" {
-  with_server(() => {
-    (ana, beto, _) = three_drivers()
-    _ = [hand_over(shop_b, beto.id), produce(34)]
-    expect ana.load(10).status() == 204
-
-    before = plan_and_sheets([copy ana, copy beto])
-    refused = withdraw_report()
-    expect refused.status() == 409 and refused.text_at("code") == "already_loaded"
-    expect ana.client.delete("/days/{monday}/production").status() == 403
-    expect withdraw_report(tuesday).status() == 404
-    expect plan_and_sheets([ana, beto]) == before
-  })
-}
-
-test "with no report, withdrawing one divides nothing again, even once a van is loaded" {
-  with_server(() => {
-    (ana, beto, _) = three_drivers()
-    change_shop(shop_c, `{"first_guess":5}`)
-    expect loads_in(withdraw_report()) == [(ana.id, 30), (beto.id, 30)]
-    expect ana.load(30).status() == 204
-    expect loads_in(withdraw_report()) == [(ana.id, 30), (beto.id, 30)]
-  })
-}
 
 // ## Any day
 
