@@ -25,7 +25,7 @@ test "a batch is baked at a loss to fill a standing order" {
   expect batches_for([shop(21, [0, 0, 0])], usual(10)) == 3
 }
 
-test "the factory's limit comes before everything" {
+test "the factory's limit on batches comes before even a standing order" {
   expect batches_for([shop(500, [])], usual(10, max_batches: 4)) == 4
   expect batches_for([shop(500, [])], usual(10, max_batches: 0)) == 0
 }
@@ -107,7 +107,7 @@ fn earned(wanted: [Int], deliveries: [Int]) -> Int {
   pesos
 }
 
-test "with varying demand, it earns within 5% of the best fixed delivery in hindsight" {
+test "a shop with varying demand earns within 5% of the best fixed delivery in hindsight" {
   var rng = random.new(each(1, 2, 3))
   wanted = List.filled_by(150, _ => 25 + rng.below(16) + rng.below(16))
   best = List.filled_by(60, packs => earned(wanted, List.filled(150, packs))).max() else 0

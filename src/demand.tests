@@ -127,7 +127,7 @@ test "a chance is its exact fraction, rounded down just once" (drawn: [DrawnDay;
   }
 }
 
-test "selling out raises the estimate if anything" (
+test "a sold-out day leaves no chance lower than a day with returns or no record would" (
   days: List<Day>,
   older: List<OlderDay>,
   sold: Few,

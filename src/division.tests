@@ -9,7 +9,7 @@ test "standing orders that can't all be filled are cut in proportion" {
   expect divide([shop(30, []), shop(10, [])], 0) == [0, 0]
 }
 
-test "the rest go where they're likeliest to sell" {
+test "packs beyond the standing orders go where they're likeliest to sell" {
   (steady, erratic) = (shop(0, [10, 10, 10, 12]), shop(0, [2, 2, 20, 20]))
   expect divide([steady, erratic], 12) == [10, 2]
   expect divide([steady, erratic], 20) == [10, 10]

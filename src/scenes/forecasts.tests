@@ -12,6 +12,11 @@ import ./helpers {
 
 with scenarios, Keys, keys.KeyChecks = usual_keys()
 
+// It's given 25 packs each time.
+fn shop_that_returned(returns: [Int]) -> (Driver, Int) {
+  one_shop(first_guess: 60, record: returns.map(returned => (25, returned)))
+}
+
 // ## The last twelve weeks
 
 test "stale returns lower a shop's delivery on that weekday alone" {
@@ -69,11 +74,6 @@ test "a shop that was sent nothing is tried again" {
 }
 
 // ## Outgrowing the first guess
-
-// It's given 25 packs each time.
-fn shop_that_returned(returns: [Int]) -> (Driver, Int) {
-  one_shop(first_guess: 60, record: returns.map(returned => (25, returned)))
-}
 
 // The last of them is 2026-03-30.
 const thirteen_mondays: List<Int> = [2, 2, 2, 0, 0, 0, 0, 0, 0, 0, 0, 0, 0]
@@ -135,7 +135,7 @@ test "a corrected record counts as it now stands, once the day is planned or div
   })
 }
 
-test "nor is it once that day is over twelve weeks old" {
+test "a first guess that came back mostly stale over twelve weeks ago isn't sent again" {
   with_server(() => {
     _ = one_shop(first_guess: 100, record: [(100, 70)])
     expect wanted_on("2026-06-01") == 30
@@ -188,14 +188,14 @@ test "until the first guess is outgrown, the larger of it and an old sell-out co
   })
 }
 
-test "the best old day counts, but none from before the latest one with returns" {
+test "a shop's best older day counts, but none from before its latest one with returns" {
   with_server(() => {
     _ = one_shop(first_guess: 10, record: [(40, 0), (25, 20), (25, 20), (25, 20), (12, 0), (8, 0)])
     expect wanted_on("2026-06-01") == 12
   })
 }
 
-test "every old day counts for a shop that never had returns" {
+test "every older day counts for a shop that never had returns" {
   with_server(() => {
     _ = one_shop(first_guess: 10, record: [(18, 0), (14, 0)])
     expect wanted_on("2026-06-01") == 18

@@ -115,7 +115,7 @@ test "a closed shop is only on the sheet for its order, and is sent no more than
   })
 }
 
-test "so is a shop that's always closed on that weekday, by what the plan kept" {
+test "a shop that the plan had as closed on that weekday is only sent its order" {
   with_server(() => {
     (ana, _, b) = shops_a_and_b()
     sunday = "2026-01-04"

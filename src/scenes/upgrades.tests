@@ -56,7 +56,7 @@ test "a sheet from before stops kept a name goes on showing the one that it did"
   })
 }
 
-test "a stop from before they kept a name can be handed over, and shows the same one" {
+test "a stop from before stops kept a name can be handed over, and shows the same name" {
   with_upgraded_server([day_in_progress], () => {
     change_shop(2, `{"name":"La Nueva"}`)
     expect loads_in(hand_over(2, access.admin_id)) == [(access.admin_id, 12), (2, 20)]

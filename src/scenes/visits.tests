@@ -22,7 +22,7 @@ test "drops, returns and the time a shop ran out are shown on the sheet" {
   })
 }
 
-test "a record that can't be true is refused" {
+test "a drop or a return that can't be true is refused" {
   with_server(() => {
     (ana, first, _) = set_off()
     expect ana.collect(first, 0).text_at("code") == "no_drop"
