@@ -1,4 +1,5 @@
 // Accounts, and the tokens that sign them in.
+import json
 import keys
 import server/scenarios { anonymous }
 import ./helpers {
@@ -6,6 +7,43 @@ import ./helpers {
 }
 
 with scenarios, Keys, keys.KeyChecks = usual_keys()
+
+// ## Adding and listing accounts
+
+data Listed { id: Int }
+data Page is json.Json { items: List<Listed>, next: Text? }
+
+fn accounts_page(query: Str) -> Page { json.decode<Page>(lead().get("/accounts?{query}").body) }
+
+test "accounts are listed a page at a time, of up to 100" {
+  with_server(() => {
+    for name in ["ana", "beto", "caro"] { _ = add_driver(name) }
+    first = accounts_page("limit=3")
+    expect first.items.map(account => account.id) == [1, 2, 3]
+
+    next = first.next else panic("there's a fourth account")
+    expect accounts_page("limit=3&after={next}") == Page { items: [Listed { id: 4 }], next: none }
+    for (limit, status) in [(100, 200), (0, 400), (101, 400)] {
+      expect lead().get("/accounts?limit={limit}").status() == status
+    }
+  })
+}
+
+test "an idempotency key adds an account once, and can't be used for another" {
+  with_server(() => {
+    retrying = lead().with_header("idempotency-key", "k")
+    for _ in 0..2 {
+      added = retrying.post("/accounts", `{"name":"ana","role":"driver"}`)
+      expect added.status() == 201 and added.int_at("id") == 2
+    }
+
+    refused = retrying.post("/accounts", `{"name":"beto","role":"driver"}`)
+    expect refused.status() == 409 and refused.text_at("code") == "key_reused"
+    expect accounts_page("").items.size == 2
+  })
+}
+
+// ## Tokens
 
 test "the admin's token signs in a lead, and no other token does" {
   with_server(() => {

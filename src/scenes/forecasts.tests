@@ -5,9 +5,9 @@ import keys
 import server/scenarios
 import ../demand { certain }
 import ./helpers {
-  Driver, chances_in, change_shop, days_before_monday, forecast_of, lead, monday, one_shop,
-  packs_body, plan, remove_holiday, remove_mark, set_holiday, set_mark, shops_a_and_b, tuesday,
-  usual_keys, wanted_on, with_server,
+  Driver, add_shop, chances_in, change_shop, days_after, days_before_monday, forecast_of, lead,
+  monday, next_monday, one_shop, open_shops, packs_body, plan, produce, remove_holiday, remove_mark,
+  set_holiday, set_mark, set_terms, shops_a_and_b, tuesday, usual_keys, wanted_on, with_server,
 }
 
 with scenarios, Keys, keys.KeyChecks = usual_keys()
@@ -211,6 +211,83 @@ test "an old sell-out counts until a recent day has returns" {
     _ = [ana.drop(shop, 9, "2026-05-25"), ana.collect(shop, 2, day: "2026-05-25")]
     expect ana.sheet("2026-06-01").int_at("packs") == 25
     expect wanted_on("2026-06-01") == 7
+  })
+}
+
+// ## Trials
+
+fn shop_that_always_sold_out() -> (Driver, Int) {
+  one_shop(first_guess: 30, record: List.filled(12, (30, 0)))
+}
+
+const after_twelve_mondays: Str = "2026-03-30"
+
+test "twelve sell-outs bring a trial of half as much again, unless the margin is too thin" {
+  with_server(() => {
+    (_, shop) = shop_that_always_sold_out()
+    expect chances_in(forecast_of(shop, after_twelve_mondays))
+      == List.filled(31, certain) + List.filled(14, 923_076)
+
+    for (price, batches) in [(15, 31), (16, 45)] {
+      set_terms(price: price, packs_per_batch: 1, max_batches: 500)
+      expect plan(after_twelve_mondays).int_at("batches") == batches
+    }
+  })
+}
+
+test "a holiday scales a trial, and an order comes on top of it" {
+  with_server(() => {
+    (_, shop) = shop_that_always_sold_out()
+    set_holiday(50, after_twelve_mondays)
+    set_mark(shop, `{"order":10}`, after_twelve_mondays)
+    expect chances_in(forecast_of(shop, after_twelve_mondays))
+      == List.filled(15, certain) + List.filled(7, 923_076)
+    expect plan(after_twelve_mondays).int_at("batches") == 32
+  })
+}
+
+test "in a shortage, the packs on trial give way to a new shop's first guess" {
+  with_server(() => {
+    (ana, _) = shop_that_always_sold_out()
+    _ = add_shop(ana, first_guess: 20)
+    expect plan(after_twelve_mondays).int_at("batches") == 65
+    _ = produce(55, after_twelve_mondays)
+    expect ana.planned(after_twelve_mondays) == [35, 20]
+  })
+}
+
+test "a missed stop or a marked day doesn't end a run of sell-outs, as a day with returns does" {
+  with_server(() => {
+    (ana, shop) = one_shop(first_guess: 30, record: [(30, 0)])
+    expect ana.load(plan(next_monday).int_at("loads.0.packs"), next_monday).status() == 204
+    for (day, returned) in [("2026-01-19", 0), ("2026-01-26", 5), ("2026-02-02", 0)] {
+      ana.work_on(day, shop, 30, returned)
+    }
+
+    expect chances_in(forecast_of(shop, "2026-02-09"))
+      == List.filled(25, certain) + List.filled(6, 800_000)
+    set_mark(shop, `{}`, "2026-01-26")
+    expect chances_in(forecast_of(shop, "2026-02-09"))
+      == List.filled(31, certain) + List.filled(2, 750_000)
+  })
+}
+
+// Plans each Monday, for shops with a first guess of 0 and 50 packs to a batch, and records
+// nothing.
+fn batches_from_nothing(shops: Size, mondays: Size) -> List<Int> {
+  _ = open_shops(List.filled(shops, 0), packs_per_batch: 50)
+  List.filled_by(mondays, week => plan(days_after(monday, 7 * week)).int_at("batches"))
+}
+
+test "two shops that are sent nothing are too few to fill a batch of 50 with their trials" {
+  with_server(() => {
+    expect batches_from_nothing(shops: 2, mondays: 20) == List.filled(20, 0)
+  })
+}
+
+test "three shops that are sent nothing get a batch of 50 on their twelfth Monday" {
+  with_server(() => {
+    expect batches_from_nothing(shops: 3, mondays: 12) == List.filled(11, 0) + [1]
   })
 }
 

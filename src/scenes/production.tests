@@ -4,8 +4,8 @@ import tasks
 import server/scenarios
 import ./helpers {
   Delay, add_shop, after, change_shop, hand_over, lead, line, loads_in, marks_changed, monday,
-  one_shop, plan, plan_and_sheets, produce, remove_mark, set_mark, shop_a, shop_b, shop_c,
-  three_drivers, tuesday, two_routes, usual_keys, with_server, withdraw_report,
+  one_shop, open_shops, plan, plan_and_sheets, produce, remove_mark, set_mark, shop_a, shop_b,
+  shop_c, three_drivers, tuesday, two_routes, usual_keys, with_server, withdraw_report,
 }
 
 with scenarios, Keys, keys.KeyChecks = usual_keys()
@@ -139,5 +139,18 @@ test "with no report, withdrawing one divides nothing again, even once a van is 
     expect loads_in(withdraw_report()) == [(ana.id, 30), (beto.id, 30)]
     expect ana.load(30).status() == 204
     expect loads_in(withdraw_report()) == [(ana.id, 30), (beto.id, 30)]
+  })
+}
+
+test "a report can be withdrawn after unloading, and a shop that's now inactive keeps its stop" {
+  with_server(() => {
+    (ana, ids) = open_shops([20, 10])
+    _ = plan()
+    change_shop(ids[1], `{"is_active":false}`)
+    expect produce(15).status() == 200 and ana.planned() == [10, 5]
+
+    expect ana.load(15).status() == 204 and lead().delete(ana.path("load")).status() == 204
+    expect withdraw_report().status() == 200 and ana.planned() == [20, 10]
+    expect plan().status() == 200 and ana.lines() == [line(ids[0], 20)]
   })
 }
