@@ -1,6 +1,6 @@
 import random
 import time
-import ./needs { SmallShop, shop }
+import ./samples { SmallShop, UpTo, shop }
 
 // A sale earns 8 and a stale pack loses 12, so a pack needs better than a 60% chance.
 fn usual(packs_per_batch: BatchSize, max_batches: Batches = 100) -> Terms {
@@ -48,7 +48,7 @@ fn plain_profit(shops: [Need], terms: Terms, batches: Int) -> Int {
 }
 
 type Small = Int where 1 <= it <= 12
-data SmallTerms { profit: Small, loss: needs.Few, packs_per_batch: Small, max_batches: Small }
+data SmallTerms { profit: Small, loss: UpTo<8>, packs_per_batch: Small, max_batches: Small }
 
 test "no batch count that fills the standing orders earns more" (
   small_shops: List<SmallShop>,

@@ -1,8 +1,4 @@
-fn at(text: Str) -> TimeOfDay { TimeOfDay.parse(text) else panic("that's a time") }
-fn seven_to_seven() -> Hours { Hours { opens: at("07:00"), closes: at("19:00") } }
-
-fn left_over(sold: Packs) -> Day { observe(sold + 1, 1, none, seven_to_seven()) }
-fn ran_out(sold: Packs, when: Str) -> Day { observe(sold, 0, at(when), seven_to_seven()) }
+import ./samples { DrawnDay, UpTo, came_back, left_over, ran_out, seven_to_seven }
 
 fn with_returns(sales: [Packs]) -> List<OlderDay> {
   sales.map(sold => OlderDay { sold, returned: 1 })
@@ -57,8 +53,6 @@ test "one slow day doesn't hold back a shop that usually runs out at noon" {
   expect forecast(days, [], 0).chance_of(21) == 875_000
 }
 
-fn came_back(returned: Packs, of: Packs) -> Day { observe(of, returned, none, seven_to_seven()) }
-
 test "a mostly stale delivery rules out what only one earlier day or the guess spoke for" {
   (usual, huge) = (ran_out(30, "19:00"), ran_out(300, "19:00"))
   expect forecast([came_back(70, of: 100), usual], [], 100).chances.size == 31
@@ -76,9 +70,9 @@ test "an older day drops the guess if most of it was delivered, and most of that
   expect forecast([], [OlderDay { sold: 26, returned: 26 }], 100).chances.size == 100
 }
 
-type Few = Int where 0 <= it <= 30
-
-test "with no sold-out day, a pack's chance is the share of days that sold it" (sales: List<Few>) {
+test "with no sold-out day, a pack's chance is the share of days that sold it" (
+  sales: List<UpTo<30>>,
+) {
   if sales.size < 3 { return }
   estimated = forecast(sales.map(sold => left_over(sold)), [], 50)
 
@@ -93,16 +87,9 @@ test "with no sold-out day, a pack's chance is the share of days that sold it" (
   }
 }
 
-data DrawnDay { sold: Few, missed: Few? }
-
 // So shops whose chances are equal as fractions tie, however different their records are.
-test "a chance is its exact fraction, rounded down just once" (drawn: [DrawnDay; 6]) {
-  days = drawn.map(day => Day {
-    sold: day.sold,
-    reach: day.sold + (day.missed else 0),
-    returned: if day.missed is none { 1 } else { 0 },
-  })
-
+test "a chance is its exact fraction, rounded down just once" (drawn: [DrawnDay<30>; 6]) {
+  days = drawn.map(each_day => each_day.day())
   (best, furthest) =
     (days.map(day => day.sold).max() else 0, days.map(day => day.reach).max() else 0)
   estimated = estimate(days)
@@ -130,8 +117,8 @@ test "a chance is its exact fraction, rounded down just once" (drawn: [DrawnDay;
 test "a sold-out day leaves no chance lower than a day with returns or no record would" (
   days: List<Day>,
   older: List<OlderDay>,
-  sold: Few,
-  guess: Few,
+  sold: UpTo<30>,
+  guess: UpTo<30>,
 ) {
   sold_out = forecast(days + [ran_out(sold, "16:00")], older, guess)
   for other in [forecast(days, older, guess), forecast(days + [left_over(sold)], older, guess)] {
@@ -140,8 +127,8 @@ test "a sold-out day leaves no chance lower than a day with returns or no record
 }
 
 test "a shop that keeps selling out loses nothing when its last day with returns grows old" (
-  sell_outs: List<Few>,
-  sold: Few,
+  sell_outs: List<UpTo<30>>,
+  sold: UpTo<30>,
   older_sales: [Packs; 2],
   guess: Packs,
 ) {

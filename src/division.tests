@@ -1,4 +1,4 @@
-import ./needs { SmallShop, shop }
+import ./samples { SmallShop, shop }
 
 test "a standing order comes before a surer sale" {
   expect divide([shop(0, [30, 30, 30]), shop(10, [1, 1, 1])], 12) == [2, 10]

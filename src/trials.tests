@@ -1,13 +1,13 @@
+import ./samples { left_over }
+
 fn sold_out(times: Size, sold: Packs, reach: Packs = 0) -> List<Day> {
   List.filled(times, Day { sold, reach: max(reach, min(sold + 1, max_packs)), returned: 0 })
 }
 
-fn left_over(sold: Packs) -> List<Day> { [Day { sold, reach: sold, returned: 1 }] }
-
 test "a trial takes three sell-outs since the last day with returns" {
   expect chances([]).is_empty()
   expect chances(sold_out(2, 30)).is_empty()
-  expect chances(sold_out(9, 30) + left_over(5) + sold_out(2, 30)).is_empty()
+  expect chances(sold_out(9, 30) + [left_over(5)] + sold_out(2, 30)).is_empty()
   expect chances(sold_out(3, 30)) == List.filled(33, 750_000)
 }
 
@@ -27,8 +27,8 @@ test "a pace that reaches further is tried in full" {
 }
 
 test "a trial only goes as far past a day's sales as those are past any day with returns" {
-  expect chances(left_over(30) + left_over(5) + sold_out(10, 30, reach: 60)).size == 30
-  expect chances(left_over(27) + sold_out(11, 30)).size == 33
+  expect chances([left_over(30), left_over(5)] + sold_out(10, 30, reach: 60)).size == 30
+  expect chances([left_over(27)] + sold_out(11, 30)).size == 33
 }
 
 test "a pack needs two days of the run to back it" {

@@ -10,19 +10,19 @@ import ./helpers {
 
 with scenarios, Keys, keys.KeyChecks = usual_keys()
 
-type Few = Int where 1 <= it <= 30
+type SomePacks = Int where 1 <= it <= 30
 
 type Outcome =
   | missed
-  | no_returns_yet(Few)
-  | sold_out(Few)
-  | one_returned_of(Few)
-  | most_returned_of(Few)
+  | no_returns_yet(SomePacks)
+  | sold_out(SomePacks)
+  | one_returned_of(SomePacks)
+  | most_returned_of(SomePacks)
 
 // How many days before `monday` a shop's outcomes are, oldest first. All are Mondays but 99 and 90.
 const days_drawn = [3640, 700, 182, 105, 99, 98, 91, 90, 84, 7]
 
-data DrawnShop { first_guess: Few, outcomes: [Outcome; 10] }
+data DrawnShop { first_guess: SomePacks, outcomes: [Outcome; 10] }
 
 // The days with returns or a sell-out on the same weekday as a day, from `least` to `most` weeks
 // before it.
@@ -126,7 +126,7 @@ type DayDrawn = Int where 0 <= it < 10
 test "however long ago a shop sold out, it's no worse off than with returns or no record" (
   shop: DrawnShop,
   changed: DayDrawn,
-  dropped: Few,
+  dropped: SomePacks,
 ) {
   set_time_limit(5m)
   with_server(() => {
