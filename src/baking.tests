@@ -1,5 +1,3 @@
-import random
-import time
 import ./samples { SmallShop, UpTo, shop }
 
 // A sale earns 8 and a stale pack loses 12, so a pack needs better than a 60% chance.
@@ -69,47 +67,4 @@ test "no batch count that fills the standing orders earns more" (
       expect plain_profit(shops, terms, batches) <= chosen
     }
   }
-}
-
-// Plans each of a shop's Mondays from those before it, and returns the deliveries. Its
-// customers want `wanted[week]` packs, evenly from 07:00 to 19:00.
-fn deliveries_for(wanted: [Int], first_guess: Packs) -> List<Int> {
-  opens = time.TimeOfDay.from_ms_since_midnight(7h.ms())
-  hours = demand.Hours { opens, closes: opens.plus(12h) }
-  var days = List<demand.Day>(), deliveries = List<Int>()
-  for packs in wanted {
-    recent = days.last_items(12)
-    older = days[..days.size - recent.size].reversed()
-      .map(day => demand.OlderDay { sold: day.sold, returned: day.returned })
-    need = Need { standing: 0, forecast: demand.forecast(recent, older, first_guess) }
-    dropped = packs_wanted([need], usual(1))
-    ran_out_at = opens.plus(12h * min(dropped, packs) / packs)
-    days.push(demand.observe(dropped, max(dropped - packs, 0), ran_out_at, hours))
-    deliveries.push(dropped)
-  }
-
-  deliveries
-}
-
-// Selling exactly 40 of 40 is a sell-out, so now and then the shop is tried with one more.
-test "deliveries find a steady demand from a guess that's far too low or too high" {
-  deliveries = deliveries_for(List.filled(30, 40), first_guess: each(0, 10, 40, 200))
-  expect deliveries[15..].all(packs => packs == 40 or packs == 41)
-}
-
-fn earned(wanted: [Int], deliveries: [Int]) -> Int {
-  var pesos = 0
-  for week, dropped in deliveries {
-    sold = min(dropped, wanted[week])
-    pesos += 8 * sold - 12 * (dropped - sold)
-  }
-
-  pesos
-}
-
-test "a shop with varying demand earns within 5% of the best fixed delivery in hindsight" {
-  var rng = random.new(each(1, 2, 3))
-  wanted = List.filled_by(150, _ => 25 + rng.below(16) + rng.below(16))
-  best = List.filled_by(60, packs => earned(wanted, List.filled(150, packs))).max() else 0
-  expect earned(wanted, deliveries_for(wanted, first_guess: 30)) * 100 >= best * 95
 }

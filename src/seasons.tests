@@ -1,13 +1,14 @@
-// Follows drawn factories from one Monday to the next, with no server, to see whether their
+// Follows simulated shops from one Monday to the next, with no server, to see whether their
 // deliveries find what the customers want.
 import random
 import time { TimeOfDay }
 import ./baking { BatchSize, PackPrice, Pesos, Terms }
-import ./demand { Day, Hours, OlderDay, Packs }
+import ./demand { Day, OlderDay, Packs }
 import ./division { Need }
+import ./samples { seven_to_seven }
 
 // A shop's record has one entry for each Monday, oldest first, which is none if it was shut.
-data Factory {
+data Simulation {
   packs_per_batch: BatchSize,
   first_guess: Packs,
   has_times: Bool,
@@ -15,11 +16,16 @@ data Factory {
   price: PackPrice = 22,
 }
 
-fn open(shops: Size, packs_per_batch: BatchSize, first_guess: Packs, has_times: Bool) -> Factory {
-  Factory { packs_per_batch, first_guess, has_times, records: List.filled(shops, []) }
+fn open(
+  shops: Size,
+  packs_per_batch: BatchSize,
+  first_guess: Packs,
+  has_times: Bool,
+) -> Simulation {
+  Simulation { packs_per_batch, first_guess, has_times, records: List.filled(shops, []) }
 }
 
-fn Factory.deliveries(self) -> List<Packs> {
+fn Simulation.deliveries(self) -> List<Packs> {
   needs = @records.map(record => {
     recent = record.last_items(12)
     older = record[..record.size - recent.size].reversed()
@@ -43,13 +49,12 @@ fn Factory.deliveries(self) -> List<Packs> {
 }
 
 // Each shop's customers want its number of packs, evenly from 07:00 to 19:00.
-fn Factory.record(edit self, deliveries: [Packs], trade: [Packs]) {
-  opens = TimeOfDay.from_ms_since_midnight(7h.ms())
-  hours = Hours { opens, closes: opens.plus(12h) }
+fn Simulation.record(edit self, deliveries: [Packs], trade: [Packs]) {
+  hours = seven_to_seven()
   for at, dropped in deliveries {
     wanted = trade[at]
     ran_out_at: TimeOfDay? = if @has_times and 0 < dropped < wanted {
-      opens.plus(12h * dropped / wanted)
+      hours.opens.plus(12h * dropped / wanted)
     } else {
       none
     }
@@ -58,20 +63,36 @@ fn Factory.record(edit self, deliveries: [Packs], trade: [Packs]) {
   }
 }
 
-// Returns how many packs were sent in all, on each Monday.
-fn Factory.follow(edit self, mondays: Int, wanted: Packs) -> List<Int> {
+// `wanted` is each shop's trade on each Monday. Returns how many packs were sent in all, on each.
+fn Simulation.follow_trade(edit self, wanted: [Packs]) -> List<Int> {
   var sent = List<Int>()
-  for _ in 0..mondays {
+  for packs in wanted {
     deliveries = @deliveries()
-    @record(deliveries, List.filled(deliveries.size, wanted))
-    sent.push(deliveries.sum(packs => Int(packs)))
+    @record(deliveries, List.filled(deliveries.size, packs))
+    sent.push(deliveries.sum(dropped => Int(dropped)))
   }
 
   sent
 }
 
-fn Factory.shut(edit self, mondays: Size) {
+fn Simulation.follow(edit self, mondays: Size, wanted: Packs) -> List<Int> {
+  @follow_trade(List.filled(mondays, wanted))
+}
+
+fn Simulation.shut(edit self, mondays: Size) {
   for edit record in @records { record.grow_by(mondays, none) }
+}
+
+// In pesos, at the usual price.
+fn earnings(baked: Int, sold: Int) -> Int { 8 * sold - 12 * (baked - sold) }
+
+// ## Steady trade
+
+// Selling exactly 40 of 40 is a sell-out, so now and then the shop is tried with one more.
+test "deliveries find a steady demand from a guess that's far too low or too high" {
+  var simulation =
+    open(shops: 1, packs_per_batch: 1, first_guess: each(0, 10, 40, 200), has_times: true)
+  expect simulation.follow(mondays: 30, wanted: 40)[15..].all(packs => packs == 40 or packs == 41)
 }
 
 type Trade = Int where 0 <= it <= 60
@@ -91,9 +112,9 @@ test "whatever came before, steady trade is met to within a batch" (
   wanted: Trade,
 ) {
   packs_per_batch = shops * batch_share
-  var factory = open(shops, packs_per_batch, first_guess, has_times)
-  for spell in spells { _ = factory.follow(spell.mondays, spell.wanted) }
-  for sent in factory.follow(mondays: 52, wanted: wanted)[39..] {
+  var simulation = open(shops, packs_per_batch, first_guess, has_times)
+  for spell in spells { _ = simulation.follow(spell.mondays, spell.wanted) }
+  for sent in simulation.follow(mondays: 52, wanted: wanted)[39..] {
     expect sent > shops * wanted - packs_per_batch
   }
 }
@@ -104,11 +125,13 @@ test "after any break and any first day back, a shop is soon sent nine tenths of
   shut_for: Weeks,
   first_day: Trade,
 ) {
-  var factory = open(shops: 1, packs_per_batch: 1, first_guess: wanted, has_times: has_times)
-  _ = factory.follow(mondays: 12, wanted: wanted)
-  factory.shut(shut_for + 5)
-  _ = factory.follow(mondays: 1, wanted: first_day)
-  for sent in factory.follow(mondays: 26, wanted: wanted)[18..] { expect 10 * sent >= 9 * wanted }
+  var simulation = open(shops: 1, packs_per_batch: 1, first_guess: wanted, has_times: has_times)
+  _ = simulation.follow(mondays: 12, wanted: wanted)
+  simulation.shut(shut_for + 5)
+  _ = simulation.follow(mondays: 1, wanted: first_day)
+  for sent in simulation.follow(mondays: 26, wanted: wanted)[18..] {
+    expect 10 * sent >= 9 * wanted
+  }
 }
 
 type Price = Int where 15 <= it <= 100
@@ -126,33 +149,48 @@ test "one odd figure brings at most one huge delivery, at any price and across a
   weeks: [Weeks; 3],
 ) {
   odd = 2 * wanted + excess
-  var factory = open(1, packs_per_batch, if is_guess { odd } else { wanted }, has_times)
-  factory.price = Pesos.units(100 * price)
+  var simulation = open(1, packs_per_batch, if is_guess { odd } else { wanted }, has_times)
+  simulation.price = Pesos.units(100 * price)
   if not is_guess {
-    _ = factory.follow(weeks[0], wanted)
-    factory.record([if is_sold_out { odd } else { odd + 1 }], [odd])
+    _ = simulation.follow(weeks[0], wanted)
+    simulation.record([if is_sold_out { odd } else { odd + 1 }], [odd])
   }
 
-  var sent = factory.follow(weeks[1], wanted)
-  factory.shut(weeks[2])
-  sent += factory.follow(mondays: 16, wanted: wanted)
+  var sent = simulation.follow(weeks[1], wanted)
+  simulation.shut(weeks[2])
+  sent += simulation.follow(mondays: 16, wanted: wanted)
   expect sent.count(packs => packs > 2 * wanted + 30) <= 1
+}
+
+// ## Trade that varies
+
+fn earned_by_one_shop(wanted: [Packs], deliveries: [Int]) -> Int {
+  List.filled_by(wanted.size, at => earnings(deliveries[at], min(deliveries[at], wanted[at]))).sum()
+}
+
+test "a shop with varying demand earns within 5% of the best fixed delivery in hindsight" {
+  var rng = random.new(each(1, 2, 3))
+  wanted: List<Packs> = List.filled_by(150, _ => 25 + rng.below(16) + rng.below(16))
+  fixed = List.filled_by(60, packs => earned_by_one_shop(wanted, List.filled(150, packs)))
+  var simulation = open(shops: 1, packs_per_batch: 1, first_guess: 30, has_times: true)
+  sent = simulation.follow_trade(wanted)
+  expect earned_by_one_shop(wanted, sent) * 100 >= (fixed.max() else 0) * 95
 }
 
 // `before` is what these same Mondays earned when no shop was tried with more than its pace.
 test "shops whose trade varies lose under 2% by being tried with more" {
   (packs_per_batch, has_times, before) =
     each((1, true, 165_396), (1, false, 168_268), (50, true, 163_760), (50, false, 167_280))
-  var factory =
+  var simulation =
     open(shops: 10, packs_per_batch: packs_per_batch, first_guess: 30, has_times: has_times)
   var rng = random.new(1), earned = 0
   for _ in 0..104 {
     trade: List<Packs> = List.filled_by(10, _ => 15 + rng.below(31))
-    deliveries = factory.deliveries()
-    factory.record(deliveries, trade)
+    deliveries = simulation.deliveries()
+    simulation.record(deliveries, trade)
     sold = List.filled_by(10, at => Int(min(deliveries[at], trade[at]))).sum()
     baked = deliveries.sum(packs => Int(packs)).round_up(packs_per_batch)
-    earned += 8 * sold - 12 * (baked - sold)
+    earned += earnings(baked, sold)
   }
 
   expect 100 * earned >= 98 * before
