@@ -6,44 +6,8 @@ them, and the other drivers all work at once.
 """
 from concurrent.futures import ThreadPoolExecutor
 
-from api import add_driver, call, running_server, sql, timed
-
-DAY = "2024-06-03"
-SHOPS = 5000
-WEEKS = 104
-SMALL_ROUTES = 16
-SHOPS_PER_SMALL_ROUTE = 10
-TERMS = {"price": 10000, "cost": 6000, "stale_value": 0}
-
-
-def open_factory(dropped, returned):
-    """Takes each past visit's packs as SQL, and returns the big route's driver and the others.
-
-    The shops and visits go straight to the database, since they would take a million requests.
-    """
-    call("PUT", "/terms", {**TERMS, "packs_per_batch": 9999, "max_batches": 10000})
-    big, _ = add_driver("big")
-    small = [add_driver(f"driver {n}") for n in range(SMALL_ROUTES)]
-    first_small = small[0][0]
-    sql(f"""
-        insert into shop (name, driver_id, position, opens, closes, first_guess, monday, tuesday,
-            wednesday, thursday, friday, saturday, sunday, closed_on, is_active)
-          select repeat('ñ', 100),
-            case when n < {SMALL_ROUTES * SHOPS_PER_SMALL_ROUTE}
-              then {first_small} + n % {SMALL_ROUTES} else {big} end,
-            n, '07:00', '19:00', 1000, n % 3 * 50, 0, 0, 0, 0, 0, 0, '{{}}', true
-          from generate_series(0, {SHOPS - 1}) n;
-        insert into plan (day, price, cost, stale_value, packs_per_batch, max_batches,
-            packs_wanted, batches)
-          select date '{DAY}' - 7 * week, 22, 14, 2, 1000, {SHOPS}, {SHOPS * 1000}, {SHOPS}
-          from generate_series(1, {WEEKS}) week;
-        insert into trip (day, driver_id, loaded) select day, {big}, {SHOPS * 1000} from plan;
-        insert into stop (day, shop_id, driver_id, position, opens, closes, standing, planned,
-            dropped, returned)
-          select day, id, {big}, 0, opens, closes, 0, 1000, {dropped}, {returned}
-          from plan, shop;
-        """)
-    return big, small
+from api import call, running_server, timed
+from factories import DAY, SHOPS, SHOPS_PER_SMALL_ROUTE, SMALL_ROUTES, TERMS, open_largest_factory
 
 
 def work_the_route(driver, token):
@@ -64,7 +28,7 @@ def work_the_route(driver, token):
 
 def run_the_day():
     # One shop in forty has always sold out, so it has no day with returns to be found.
-    big, small = open_factory(1000, "(id + extract(doy from day)::int) % 5 * (id % 40)")
+    big, small = open_largest_factory(1000, "(id + extract(doy from day)::int) % 5 * (id % 40)")
 
     shop = {"name": "x", "driver_id": big, "opens": "07:00", "closes": "19:00", "first_guess": 1}
     assert call("POST", "/shops", shop, status=409)["code"] == "too_many_shops"
@@ -102,6 +66,5 @@ def run_the_day():
     assert settled["gap_value"] == settled["gap"] * TERMS["price"]
 
 
-if __name__ == "__main__":
-    with running_server():
-        run_the_day()
+with running_server():
+    run_the_day()

@@ -10,14 +10,14 @@ from concurrent.futures import ThreadPoolExecutor
 from contextlib import contextmanager
 
 from api import call, running_server, sql
+from factories import DAY, SHOPS, add_past_mondays, add_shops
 
-SHOPS = 5000
-LAST_WEEK, DAY, TOMORROW = "2024-05-27", "2024-06-03", "2024-06-04"
+TOMORROW = "2024-06-04"
 FIRST_DRIVER = 2
 MOST_ROWS_PER_SHOP = 500  # For all of a day's requests together.
 
 
-def open_factory(vans, shops=SHOPS):
+def open_fleet(vans, shops=SHOPS):
     """Shares the shops among the vans, with one past day that's all that the statistics know of."""
     terms = {"price": 22, "cost": 14, "stale_value": 2, "packs_per_batch": 100, "max_batches": 5000}
     call("PUT", "/terms", terms)
@@ -25,22 +25,10 @@ def open_factory(vans, shops=SHOPS):
         alter table trip set (autovacuum_enabled = false);
         alter table stop set (autovacuum_enabled = false);
         insert into account (name, role) select 'driver', 'driver' from generate_series(1, {vans});
-        insert into shop (name, driver_id, position, opens, closes, first_guess, monday, tuesday,
-            wednesday, thursday, friday, saturday, sunday, closed_on, is_active)
-          select 'shop', {FIRST_DRIVER} + n % {vans}, n, '07:00', '19:00', 30, n % 3 * 5,
-            0, 0, 0, 0, 0, 0, '{{}}', true
-          from generate_series(0, {shops - 1}) n;
-        insert into plan (day, price, cost, stale_value, packs_per_batch, max_batches,
-            packs_wanted, batches)
-          values ('{LAST_WEEK}', 22, 14, 2, 100, 5000, {30 * shops}, 5000);
-        insert into trip (day, driver_id, loaded)
-          select '{LAST_WEEK}', driver_id, 30 * count(*) from shop group by driver_id;
-        insert into stop (day, shop_id, driver_id, position, opens, closes, standing, planned,
-            dropped, returned)
-          select '{LAST_WEEK}', id, driver_id, position, opens, closes, monday, 30, 30, id % 4
-          from shop;
-        analyze account, shop, plan, trip, stop;
         """)
+    add_shops(shops, "'shop'", f"{FIRST_DRIVER} + n % {vans}", first_guess=30, standing="n % 3 * 5")
+    add_past_mondays(weeks=1, planned=30, dropped=30, returned="id % 4")
+    sql("analyze account, shop, plan, trip, stop")
 
 
 def load(driver):
@@ -75,7 +63,7 @@ def drivers_recording():
 
 
 def lead_works_while_drivers_record():
-    open_factory(vans=1000)
+    open_fleet(vans=1000)
     with drivers_recording():
         for packs in [60_000, 90_000]:
             short = call("PUT", f"/days/{DAY}/production", {"packs": packs})
@@ -92,7 +80,7 @@ def lead_works_while_drivers_record():
 
 def slow_division_gets_its_turn():
     """A sleep makes a small day take as long as the largest can, on any machine."""
-    open_factory(vans=500, shops=1000)
+    open_fleet(vans=500, shops=1000)
     sql("""
         create function dawdle() returns trigger language plpgsql
           as 'begin perform pg_sleep(2.5); return null; end';
@@ -103,7 +91,7 @@ def slow_division_gets_its_turn():
 
 
 def send_each_of_a_days_requests(vans):
-    open_factory(vans)
+    open_fleet(vans)
     day = f"/days/{DAY}"
     for method in ["PUT", "PUT", "GET"]:
         assert len(call(method, f"{day}/plan")["loads"]) == vans

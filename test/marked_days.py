@@ -4,7 +4,7 @@
 Every shop has always sold out, so the whole of its record has to be checked against the marks.
 """
 from api import running_server, sql, timed
-from largest_day import DAY, SHOPS, WEEKS, open_factory
+from factories import DAY, SHOPS, WEEKS, open_largest_factory
 
 
 def plan_and_divide(packs_each):
@@ -15,7 +15,7 @@ def plan_and_divide(packs_each):
 
 
 with running_server():
-    open_factory(900, 0)
+    open_largest_factory(900, 0)
 
     # The statistics then say that one shop has all the marks, so that an index looks useless.
     sql(f"""
