@@ -2,8 +2,8 @@
 // stale one.
 import json { Json }
 import sql { Row }
-import ./demand { Packs, certain }
 import ./division { Need, Supply, divide, sales }
+import ./units { Packs, certain }
 
 part proofs/baking
 

@@ -1,6 +1,7 @@
 // Divides the packs that there are among the shops: standing orders first, and then each pack
 // where it's likeliest to sell.
-import ./demand { Forecast, Packs, certain }
+import ./demand { Forecast }
+import ./units { Packs, certain }
 
 part proofs/division
 
@@ -20,7 +21,7 @@ pub fn Need.packs_from(self, rank: Int) -> Packs {
   claim if rank > standing_rank { result == 0 } else { result >= @standing }
   claim if rank == standing_rank { result == @standing }
   claim every pack in @standing + 1..result + 1 { @forecast.chance_of(pack) >= rank }
-  claim every pack in result + 1..demand.max_packs + 2 { @forecast.chance_of(pack) < rank }
+  claim every pack in result + 1..units.max_packs + 2 { @forecast.chance_of(pack) < rank }
 
   if rank > standing_rank { return 0 }
   max(@standing, @forecast.chances.partition_point(chance => chance >= rank))
@@ -178,7 +179,7 @@ spec fn is_cut_at(needs: [Need], supply: Int, deliveries: [Packs], rank: Int) ->
 // What a shop is expected to sell of these many packs, in millionths of a pack. A standing order is
 // taken to be a certain sale.
 pub spec fn Need.sales_of(self, packs: Int) -> Int {
-  if packs <= 0 or packs > demand.max_packs { return 0 }
+  if packs <= 0 or packs > units.max_packs { return 0 }
   @sales_of(packs - 1) + if packs <= @standing { certain } else { @forecast.chance_of(packs) }
 }
 

@@ -5,8 +5,9 @@ import json { Json }
 import random { Rng }
 import time { TimeOfDay }
 import ./baking { Pesos, Terms }
-import ./demand { Day, Hours, Packs, Percent }
+import ./demand { Day, Hours }
 import ./division { Need }
+import ./units { Packs, Percent }
 
 pub const vans = 3
 pub const places = 5

@@ -8,10 +8,11 @@ import server/http { Staff }
 import server/verbs { Verbs }
 import ./access
 import ./calendar { Workday }
-import ./demand { Day, Forecast, Hours, OlderDay, Packs }
+import ./demand { Day, Forecast, Hours, OlderDay }
 import ./marks
 import ./occasions
 import ./shops { Shop }
+import ./units { Packs }
 
 pub fn add_routes(edit router: http.Router<Text>) {
   router.query("GET /shops/:id/forecast/:day", show_forecast)

@@ -9,8 +9,8 @@ import server/verbs { Verbs }
 import ./access
 import ./accounts { Added }
 import ./calendar { Workday }
-import ./demand { Percent }
 import ./occasions { Mark }
+import ./units { Percent }
 
 pub fn add_routes(edit router: http.Router<Text>) {
   router.query("GET /days/:day/marks", on)

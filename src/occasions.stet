@@ -1,8 +1,9 @@
 // What a holiday, a closing or an order means for one shop's day.
 import json { Json }
 import sql { Row }
-import ./demand { Forecast, Packs, Percent, certain, max_packs }
+import ./demand { Forecast }
 import ./division { Need, Supply, divide }
+import ./units { Packs, Percent, certain, max_packs }
 
 // What the lead has said about one shop on one date. Even an empty one sets that day's record
 // aside.

@@ -10,12 +10,12 @@ import ./access
 import ./accounts
 import ./baking { Batches, Terms }
 import ./calendar { Workday }
-import ./demand { Packs }
 import ./division { Need, Supply }
 import ./history
 import ./marks { Marks }
 import ./occasions { Occasion }
 import ./shops { Shop }
+import ./units { Packs }
 
 // The largest plan weighs five million packs.
 pub const dividing = http.Options { cpu: 10s }

@@ -1,7 +1,8 @@
 // Builds days and shops for the tests of the calculations.
 import time { TimeOfDay }
-import ./demand { Day, Hours, Packs }
+import ./demand { Day, Hours }
 import ./division { Need }
+import ./units { Packs }
 
 // ## Days
 

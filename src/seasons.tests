@@ -3,9 +3,10 @@
 import random
 import time { TimeOfDay }
 import ./baking { BatchSize, PackPrice, Pesos, Terms }
-import ./demand { Day, OlderDay, Packs }
+import ./demand { Day, OlderDay }
 import ./division { Need }
 import ./samples { seven_to_seven }
+import ./units { Packs }
 
 // A shop's record has one entry for each Monday, oldest first, which is none if it was shut.
 data Simulation {

@@ -1,7 +1,7 @@
 // Accounts for every pack of a driver's load.
 import json { Json }
 import ./baking { PackPrice, Pesos }
-import ./demand { Packs }
+import ./units { Packs }
 
 // A shop whose drop and returns are both recorded.
 pub data Collected { dropped: Packs, returned: Packs } where returned <= dropped

@@ -11,7 +11,7 @@ import server/row
 import server/verbs { Verbs }
 import ./access
 import ./accounts { Added, Name }
-import ./demand { Packs }
+import ./units { Packs }
 
 pub fn add_routes(edit router: http.Router<Text>) {
   router.read("GET /shops", list_shops)

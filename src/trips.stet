@@ -8,9 +8,9 @@ import server/http { Staff }
 import server/verbs { Verbs }
 import ./access { OnTrip }
 import ./calendar { Workday }
-import ./demand { Packs }
 import ./losses
 import ./plans
+import ./units { Packs }
 
 pub fn add_routes(edit router: http.Router<Text>) {
   router.query("GET /days/:day/drivers/:driver_id/sheet", show_sheet)

@@ -7,8 +7,8 @@ import server/db { Tx }
 import server/http
 import server/verbs { Verbs }
 import ./access { OnTrip }
-import ./demand { Packs }
 import ./trips
+import ./units { Packs }
 
 pub fn add_routes(edit router: http.Router<Text>) {
   router.change("PUT /days/:day/drivers/:driver_id/drops/:shop_id", record_drop)

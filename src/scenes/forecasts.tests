@@ -3,7 +3,7 @@
 import json
 import keys
 import server/scenarios
-import ../demand { certain }
+import ../units { certain }
 import ./helpers {
   Driver, add_shop, chances_in, change_shop, days_after, days_before_monday, forecast_of, lead,
   monday, next_monday, one_shop, open_shops, packs_body, plan, produce, remove_holiday, remove_mark,

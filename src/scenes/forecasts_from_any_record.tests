@@ -2,6 +2,7 @@
 import keys
 import server/scenarios { Reply }
 import ../demand { Day }
+import ../units
 import ./helpers {
   Driver, add_driver, add_shop, chances_in, change_shop, days_before_monday, forecast_of, monday,
   plan, produce, remove_holiday, remove_mark, set_holiday, set_mark, set_terms, usual_keys,
@@ -47,7 +48,7 @@ fn DrawnShop.days_before(self, days_ago: Int, least: Int, most: Int) -> List<Day
 }
 
 // A shop is forecast like a new one that has just its last twelve weeks, and this first guess.
-fn DrawnShop.guess_on(self, days_ago: Int) -> demand.Packs {
+fn DrawnShop.guess_on(self, days_ago: Int) -> units.Packs {
   is_outgrown = @days_before(days_ago, 1, 1000).count(day => not day.is_sold_out()) >= 3
   older = @days_before(days_ago, 13, 1000)
   went_stale =
