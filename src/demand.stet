@@ -3,65 +3,9 @@
 // This is the Kaplan-Meier estimate, which is made for data in which some values are only minimums.
 // A day that left packs over says where demand ended. A sold-out day speaks for the packs that were
 // wanted, and says nothing against any further one.
-import time { TimeOfDay }
+import ./records { Day, OlderDay }
 import ./trials
 import ./units { Chance, Packs, Percent, certain, max_packs }
-
-// ## One day
-
-// `reach` is how many packs the shop could have sold, which only a sold-out day leaves open.
-pub data Day { sold: Packs, reach: Packs, returned: Packs }
-  where sold <= reach and (returned == 0 or reach == sold)
-
-// A shop that returns nothing has sold out, even if nobody noted when.
-pub fn Day.is_sold_out(self) -> Bool { @returned == 0 }
-
-pub data Hours { opens: TimeOfDay, closes: TimeOfDay }
-
-pub fn observe(dropped: Packs, returned: Packs, ran_out_at: TimeOfDay?, hours: Hours) -> Day {
-  require returned <= dropped
-  claim result.sold == dropped - returned and result.returned == returned
-  claim if returned > 0 { result.reach == result.sold } else { result.reach >= result.sold }
-  claim if returned == 0 and dropped < max_packs { result.reach > dropped }
-
-  // However early a shop ran out, it's never taken to want over twice what it sold, or one pack if
-  // it had none. With no time, or none of the day left, it's tried with just one more.
-  claim result.reach <= max(2 * dropped, 1)
-  claim if (ran_out_at else hours.closes) >= hours.closes { result.reach <= dropped + 1 }
-
-  // Within those limits, the reach is what a whole day at the same pace would sell.
-  claim if returned == 0 and ran_out_at is some(when) and when < hours.closes {
-    result.reach == min(max(whole_day_sales(dropped, when, hours), dropped + 1), max_packs)
-  }
-
-  sold = dropped - returned
-  if returned > 0 { return Day { sold, reach: sold, returned } }
-
-  missed = max(missed_sales(sold, ran_out_at else hours.closes, hours), 1)
-  Day { sold, reach: min(sold + missed, max_packs), returned: 0 }
-}
-
-// What the shop would have sold by closing time at the same pace. An early rush says little about
-// the rest of the day, so this is never more than it did sell.
-fn missed_sales(sold: Packs, ran_out_at: TimeOfDay, hours: Hours) -> Packs {
-  claim result <= sold
-  claim if ran_out_at >= hours.closes {
-    result == 0
-  } else {
-    sold + result == whole_day_sales(sold, ran_out_at, hours)
-  }
-
-  stocked = ran_out_at.ms_since_midnight() - hours.opens.ms_since_midnight()
-  empty = hours.closes.ms_since_midnight() - ran_out_at.ms_since_midnight()
-  if empty <= 0 { 0 } else if empty >= stocked { sold } else { sold * empty / stocked }
-}
-
-// A shop that ran out in the first half of its day counts as if it had lasted until the middle.
-spec fn whole_day_sales(sold: Int, ran_out_at: TimeOfDay, hours: Hours) -> Int {
-  open_for = hours.closes.ms_since_midnight() - hours.opens.ms_since_midnight()
-  lasted = ran_out_at.ms_since_midnight() - hours.opens.ms_since_midnight()
-  if lasted <= 0 or 2 * lasted <= open_for { 2 * sold } else { sold * open_for / lasted }
-}
 
 // ## The forecast
 
@@ -120,14 +64,9 @@ pub fn no_trade() -> Forecast { Forecast { chances: [] } }
 // The lead's first guess counts as one more day, until this many days have shown where demand ends.
 pub const days_to_outgrow_guess = 3
 
-// A day from before the recent ones, which goes by packs sold whatever the time of running out.
-pub data OlderDay { sold: Packs, returned: Packs }
-
-fn OlderDay.is_sold_out(self) -> Bool { @returned == 0 }
-
 // Most of the guess was delivered, and most of that came back.
-fn OlderDay.disproves(self, guess: Packs) -> Bool {
-  @returned > @sold and 2 * (@sold + @returned) > guess
+fn disproves(day: OlderDay, guess: Packs) -> Bool {
+  day.is_mostly_stale() and 2 * day.dropped() > guess
 }
 
 // `days` are the recent ones, and `older` are those before them, latest first. Of those, only the
@@ -150,7 +89,7 @@ fn by_record(days: [Day], older: [OlderDay], first_guess: Packs) -> Forecast {
 
   with_returns = days.count(day => not day.is_sold_out())
   is_outgrown = with_returns + older.count(day => not day.is_sold_out()) >= days_to_outgrow_guess
-    or older.any(day => day.disproves(first_guess))
+    or older.any(day => disproves(day, first_guess))
   if is_outgrown and with_returns > 0 { return estimate(days) }
 
   // If no recent day shows where demand ends, the older ones count as a guess too.
@@ -232,7 +171,7 @@ fn has_gone_stale(days: [Day], pack: Int) -> Bool {
 
   for day in reverse days {
     if day.reach >= pack { return false }
-    if day.returned > day.sold and day.sold + day.returned >= pack { return true }
+    if day.is_mostly_stale() and day.dropped() >= pack { return true }
   }
 
   false
@@ -416,17 +355,6 @@ pub proof fn selling_out_long_ago_is_no_worse_than_returns(
     days,
     pack,
   )
-}
-
-// Nor does it count against a shop that it ran out sooner.
-pub proof fn running_out_sooner_reaches_further(
-  dropped: Packs,
-  sooner: TimeOfDay,
-  later: TimeOfDay,
-  hours: Hours,
-) {
-  require sooner <= later
-  claim observe(dropped, 0, sooner, hours).reach >= observe(dropped, 0, later, hours).reach
 }
 
 // A shop that has had no returns since an older day is certain to sell what it sold then.

@@ -5,8 +5,9 @@ import json { Json }
 import random { Rng }
 import time { TimeOfDay }
 import ./baking { Pesos, Terms }
-import ./demand { Day, Hours }
+import ./demand
 import ./division { Need }
+import ./records { Day, Hours }
 import ./units { Packs, Percent }
 
 pub const vans = 3
@@ -390,8 +391,8 @@ pub fn Factory.as_day(self, place: Int) -> Day? {
     return none
   }
 
-  if (stop.dropped else stop.planned) == 0 { return demand.observe(0, 0, none, hours_at(place)) }
-  demand.observe(try stop.dropped, try stop.returned, stop.ran_out_at, hours_at(place))
+  if (stop.dropped else stop.planned) == 0 { return records.observe(0, 0, none, hours_at(place)) }
+  records.observe(try stop.dropped, try stop.returned, stop.ran_out_at, hours_at(place))
 }
 
 // ## Drawing a day

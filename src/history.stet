@@ -8,9 +8,10 @@ import server/http { Staff }
 import server/verbs { Verbs }
 import ./access
 import ./calendar { Workday }
-import ./demand { Day, Forecast, Hours, OlderDay }
+import ./demand { Forecast }
 import ./marks
 import ./occasions
+import ./records { Day, Hours, OlderDay }
 import ./shops { Shop }
 import ./units { Packs }
 
@@ -70,7 +71,7 @@ pub fn before(lead: Staff<Text>, edit tx: Tx, day: Workday, shop_ids: [Int]) -> 
   for visit in visits {
     if marked.has(MarkedDay { day: visit.day, shop_id: visit.shop_id }) { continue }
     hours = Hours { opens: visit.opens, closes: visit.closes }
-    observed = demand.observe(visit.dropped, visit.returned, visit.ran_out_at, hours)
+    observed = records.observe(visit.dropped, visit.returned, visit.ran_out_at, hours)
     days_by_shop.get_or_insert(visit.shop_id, []).push(observed)
   }
 

@@ -1,7 +1,8 @@
 // Builds days and shops for the tests of the calculations.
 import time { TimeOfDay }
-import ./demand { Day, Hours }
+import ./demand
 import ./division { Need }
+import ./records { Day, Hours }
 import ./units { Packs }
 
 // ## Days
@@ -11,14 +12,14 @@ fn at(text: Str) -> TimeOfDay { TimeOfDay.parse(text) else panic("that's a time"
 pub fn seven_to_seven() -> Hours { Hours { opens: at("07:00"), closes: at("19:00") } }
 
 pub fn came_back(returned: Packs, of: Packs) -> Day {
-  demand.observe(of, returned, none, seven_to_seven())
+  records.observe(of, returned, none, seven_to_seven())
 }
 
 // One pack came back.
 pub fn left_over(sold: Packs) -> Day { came_back(1, of: sold + 1) }
 
 pub fn ran_out(sold: Packs, when: Str) -> Day {
-  demand.observe(sold, 0, at(when), seven_to_seven())
+  records.observe(sold, 0, at(when), seven_to_seven())
 }
 
 pub type UpTo<most> = Int where 0 <= it <= most

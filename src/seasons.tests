@@ -3,8 +3,9 @@
 import random
 import time { TimeOfDay }
 import ./baking { BatchSize, PackPrice, Pesos, Terms }
-import ./demand { Day, OlderDay }
+import ./demand
 import ./division { Need }
+import ./records { Day, OlderDay }
 import ./samples { seven_to_seven }
 import ./units { Packs }
 
@@ -60,7 +61,7 @@ fn Simulation.record(edit self, deliveries: [Packs], trade: [Packs]) {
       none
     }
 
-    @records[at].push(demand.observe(dropped, max(dropped - wanted, 0), ran_out_at, hours))
+    @records[at].push(records.observe(dropped, max(dropped - wanted, 0), ran_out_at, hours))
   }
 }
 

@@ -2,7 +2,7 @@
 //
 // Such a record only ever shows what was sent, and one pack more is too little to pay for a batch.
 // So a run of sell-outs gives a chance to packs beyond it, until a day with returns ends the run.
-import ./demand { Day }
+import ./records { Day }
 import ./units { Chance, Packs, certain, max_packs }
 
 // A shop that's sent just enough often sells out twice running.

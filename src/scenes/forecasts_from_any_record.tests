@@ -1,7 +1,8 @@
 // Forecasts from drawn records of up to ten years, against a plain model of which days count.
 import keys
 import server/scenarios { Reply }
-import ../demand { Day }
+import ../demand
+import ../records { Day }
 import ../units
 import ./helpers {
   Driver, add_driver, add_shop, chances_in, change_shop, days_before_monday, forecast_of, monday,
