@@ -3,63 +3,10 @@
 // This is the Kaplan-Meier estimate, which is made for data in which some values are only minimums.
 // A day that left packs over says where demand ended. A sold-out day speaks for the packs that were
 // wanted, and says nothing against any further one.
+import ./forecasts { Forecast }
 import ./records { Day, OlderDay }
 import ./trials
-import ./units { Chance, Packs, Percent, certain, max_packs }
-
-// ## The forecast
-
-pub type Forecast { pub readonly chances: List<Chance> }
-  claim @chances.size <= max_packs
-
-  // A pack is never likelier to sell than one before it.
-  claim every i in 0..@chances.size {
-    every j in i..@chances.size { @chances[i] >= @chances[j] }
-  }
-
-// The chance that the shop sells at least this many packs.
-pub fn Forecast.chance_of(self, pack: Int) -> Chance {
-  require pack >= 1
-
-  if pack <= @chances.size { @chances[pack - 1] } else { 0 }
-}
-
-// The same shop on a day with this much of its usual trade.
-pub fn Forecast.at_percent(take self, percent: Percent) -> Forecast {
-  claim every pack in 1..max_packs + 1 {
-    result.chance_of(pack) == (old self).chance_of((pack * 100 + percent - 1) / percent)
-  }
-
-  if percent == 100 { return self }
-  size = min(@chances.size * percent / 100, max_packs)
-  Forecast { chances: List.filled_by(size, at => @chance_of(((at + 1) * 100).ceil_div(percent))) }
-}
-
-// The same shop with an order, whose packs are certain to sell and come ahead of its own trade.
-pub fn Forecast.after_order(take self, order: Packs) -> Forecast {
-  claim every pack in 1..max_packs + 1 {
-    result.chance_of(pack)
-      == if pack <= order { certain } else { (old self).chance_of(pack - order) }
-  }
-
-  if order == 0 { return self }
-  size = min(order + @chances.size, max_packs)
-  Forecast {
-    chances: List.filled_by(size, at => if at < order { certain } else { @chances[at - order] }),
-  }
-}
-
-fn Forecast.or_better(take self, other: Forecast) -> Forecast {
-  claim every pack in 1..max_packs + 1 {
-    result.chance_of(pack) == max((old self).chance_of(pack), other.chance_of(pack))
-  }
-
-  if other.chances.is_empty() { return self }
-  size = max(@chances.size, other.chances.size)
-  Forecast { chances: List.filled_by(size, at => max(@chance_of(at + 1), other.chance_of(at + 1))) }
-}
-
-pub fn no_trade() -> Forecast { Forecast { chances: [] } }
+import ./units { Chance, Packs, certain, max_packs }
 
 // The lead's first guess counts as one more day, until this many days have shown where demand ends.
 pub const days_to_outgrow_guess = 3
@@ -79,7 +26,7 @@ pub fn forecast(days: [Day], older: [OlderDay], first_guess: Packs) -> Forecast 
     )
   }
 
-  by_record(days, older, first_guess).or_better(Forecast { chances: trials.chances(days) })
+  by_record(days, older, first_guess).or_better(Forecast(trials.chances(days)))
 }
 
 fn by_record(days: [Day], older: [OlderDay], first_guess: Packs) -> Forecast {
@@ -162,7 +109,7 @@ fn estimate(days: [Day]) -> Forecast {
     chances.push((chance + most_rounded_off) / fine_per_millionth)
   }
 
-  Forecast { chances }
+  Forecast(chances)
 }
 
 // Whether the pack has been in a mostly stale delivery since the last day that reached it.

@@ -8,7 +8,8 @@ import server/http { Staff }
 import server/verbs { Verbs }
 import ./access
 import ./calendar { Workday }
-import ./demand { Forecast }
+import ./demand
+import ./forecasts { Forecast }
 import ./marks
 import ./occasions
 import ./records { Day, Hours, OlderDay }
