@@ -1,12 +1,9 @@
-// Estimates a shop's demand from its past days, as the chance that each successive pack will sell.
-//
-// This is the Kaplan-Meier estimate, which is made for data in which some values are only minimums.
-// A day that left packs over says where demand ended. A sold-out day speaks for the packs that were
-// wanted, and says nothing against any further one.
+// Makes a shop's forecast from its record.
+import ./estimate { estimate }
 import ./forecasts { Forecast }
 import ./records { Day, OlderDay }
 import ./trials
-import ./units { Chance, Packs, certain, max_packs }
+import ./units { Packs, certain, max_packs }
 
 // The lead's first guess counts as one more day, until this many days have shown where demand ends.
 pub const days_to_outgrow_guess = 3
@@ -21,7 +18,7 @@ fn disproves(day: OlderDay, guess: Packs) -> Bool {
 pub fn forecast(days: [Day], older: [OlderDay], first_guess: Packs) -> Forecast {
   claim every pack in 1..max_packs + 1 {
     result.chance_of(pack) == max(
-      chance_by_rule(evidence(days, older, first_guess), pack),
+      estimate.chance_by_rule(evidence(days, older, first_guess), pack),
       trials.chance_by_rule(days, pack),
     )
   }
@@ -31,7 +28,7 @@ pub fn forecast(days: [Day], older: [OlderDay], first_guess: Packs) -> Forecast 
 
 fn by_record(days: [Day], older: [OlderDay], first_guess: Packs) -> Forecast {
   claim every pack in 1..max_packs + 1 {
-    result.chance_of(pack) == chance_by_rule(evidence(days, older, first_guess), pack)
+    result.chance_of(pack) == estimate.chance_by_rule(evidence(days, older, first_guess), pack)
   }
 
   with_returns = days.count(day => not day.is_sold_out())
@@ -62,72 +59,6 @@ fn best_since_returns(older: [OlderDay]) -> Packs {
   }
 
   best
-}
-
-// Each pack's chance is worked out from the one before, so it's carried in much finer units.
-// Otherwise rounding would add up, and shops with the same chance wouldn't tie.
-const fine_per_millionth = 100_000_000
-const fine_certain = certain * fine_per_millionth
-type FineChance = Int where 0 <= it <= fine_certain
-
-// A pack is scaled twice at most, and each time loses less than one fine unit.
-const most_rounded_off = 2 * max_packs
-
-fn estimate(days: [Day]) -> Forecast {
-  claim every pack in 1..max_packs + 1 { result.chance_of(pack) == chance_by_rule(days, pack) }
-
-  var furthest = 0
-  for at, day in days {
-    invariant furthest == furthest_reach(days[..at])
-
-    furthest = max(furthest, day.reach)
-  }
-
-  var chances = List<Chance>(), chance: FineChance = fine_certain
-  for pack in 1..furthest + 1 {
-    invariant chances.size == pack - 1 and chance == fine_by_rule(days, pack - 1)
-    invariant every i in 0..chances.size { chances[i] == chance_by_rule(days, i + 1) }
-
-    // Of the days that got as far as the pack before, this share went on to want this one.
-    wanted = days.count(day => day.reach >= pack)
-    ended = days.count(day => not day.is_sold_out() and day.sold == pack - 1)
-    chance = scale(chance, wanted, ended)
-
-    // Otherwise every ordinary sell-out would make one huge day's packs look likelier again.
-    if wanted == 1 and has_gone_stale(days, pack) {
-      prove every further in pack..max_packs + 1 { fine_by_rule(days, further) == 0 } by {
-        no_chance_after_none(days, pack, further)
-      }
-
-      break
-    }
-
-    // Further than one pack past the shop's best day there's only its pace to go on, so the chance
-    // fades in a straight line. That one pack is spared, so that a shop that keeps selling out is
-    // sent more however thin the margin is.
-    if not days.any(day => day.sold >= pack - 1) { chance = scale(chance, furthest + 1 - pack, 1) }
-    chances.push((chance + most_rounded_off) / fine_per_millionth)
-  }
-
-  Forecast(chances)
-}
-
-// Whether the pack has been in a mostly stale delivery since the last day that reached it.
-fn has_gone_stale(days: [Day], pack: Int) -> Bool {
-  claim result == stale_by_rule(days, pack)
-
-  for day in reverse days {
-    if day.reach >= pack { return false }
-    if day.is_mostly_stale() and day.dropped() >= pack { return true }
-  }
-
-  false
-}
-
-fn scale(chance: FineChance, kept: Size, lost: Size) -> FineChance {
-  require kept > 0
-
-  chance * kept / (kept + lost)
 }
 
 // ## A shop outgrows its first guess
@@ -203,7 +134,7 @@ pub proof fn one_day_does_not_bring_back_a_stale_delivery(
 
   days = earlier + [stale] + later
   guess = guess_for(days, older, first_guess)
-  stays_stale(guess + earlier, stale, later, pack)
+  estimate.stays_stale(guess + earlier, stale, later, pack)
   prove evidence(days, older, first_guess) == guess + earlier + [stale] + later
   prove (guess + earlier + [stale] + later).count(day => day.reach >= pack) <= 1
   trials.run_of_both(earlier + [stale], later)
@@ -228,7 +159,7 @@ pub proof fn selling_out_never_lowers(
 
   guess = guess_for(earlier + later, older, first_guess)
   prove guess_for(earlier + [sold_out] + later, older, first_guess) == guess
-  rule_never_lowers(guess + earlier, [], sold_out, later, pack)
+  estimate.rule_never_lowers(guess + earlier, [], sold_out, later, pack)
   trials.selling_out_never_lowers(earlier, [], sold_out, later, pack)
 }
 
@@ -252,8 +183,8 @@ pub proof fn selling_out_is_no_worse_than_returns(
   (days, worse_days) = (earlier + [sold_out] + later, earlier + [with_returns] + later)
   (guess, worse_guess) =
     (guess_for(days, older, first_guess), guess_for(worse_days, older, first_guess))
-  rule_never_lowers(worse_guess + earlier, [with_returns], sold_out, later, pack)
-  larger_guess_never_lowers(worse_guess, guess, days, pack)
+  estimate.rule_never_lowers(worse_guess + earlier, [with_returns], sold_out, later, pack)
+  estimate.larger_guess_never_lowers(worse_guess, guess, days, pack)
   trials.selling_out_never_lowers(earlier, [with_returns], sold_out, later, pack)
 }
 
@@ -271,7 +202,7 @@ pub proof fn selling_out_long_ago_never_lowers(
     >= forecast(days, later + earlier, first_guess).chance_of(pack)
 
   best_never_falls(later, [], sold_out, earlier)
-  larger_guess_never_lowers(
+  estimate.larger_guess_never_lowers(
     guess_for(days, later + earlier, first_guess),
     guess_for(days, later + [sold_out] + earlier, first_guess),
     days,
@@ -296,7 +227,7 @@ pub proof fn selling_out_long_ago_is_no_worse_than_returns(
     >= forecast(days, later + [with_returns] + earlier, first_guess).chance_of(pack)
 
   best_never_falls(later, [with_returns], sold_out, earlier)
-  larger_guess_never_lowers(
+  estimate.larger_guess_never_lowers(
     guess_for(days, later + [with_returns] + earlier, first_guess),
     guess_for(days, later + [sold_out] + earlier, first_guess),
     days,
@@ -316,7 +247,7 @@ pub proof fn old_sales_stand_until_returns(
   require days.all(day => day.is_sold_out()) and older[..at].all(day => day.is_sold_out())
   claim forecast(days, older, first_guess).chance_of(pack) == certain
 
-  rule_is_certain(evidence(days, older, first_guess), pack)
+  estimate.rule_is_certain(evidence(days, older, first_guess), pack)
 }
 
 // A pack that has sold is only doubted once a day that had packs left over sold fewer.
@@ -330,7 +261,7 @@ pub proof fn only_leftovers_cast_doubt(
   require days.all(day => day.is_sold_out() or day.sold >= pack)
   claim forecast(days, older, first_guess).chance_of(pack) == certain
 
-  rule_is_certain(evidence(days, older, first_guess), pack)
+  estimate.rule_is_certain(evidence(days, older, first_guess), pack)
 }
 
 spec fn evidence(days: [Day], older: [OlderDay], first_guess: Packs) -> [Day] {
@@ -359,134 +290,6 @@ spec fn best_by_rule(older: [OlderDay]) -> Packs {
   if latest.is_sold_out() { max(latest.sold, best_by_rule(older[1..])) } else { latest.sold }
 }
 
-spec fn furthest_reach(days: [Day]) -> Int {
-  claim 0 <= result <= max_packs and every day in days { day.reach <= result }
-  claim result == 0 or any day in days { day.reach == result }
-
-  last = days.last() else return 0
-  max(furthest_reach(days[..days.size - 1]), last.reach)
-}
-
-spec fn stale_by_rule(days: [Day], pack: Int) -> Bool {
-  claim if result {
-    any day in days { day.returned > 0 and day.sold < pack }
-  }
-
-  last = days.last() else return false
-  is_stale = last.sold < last.returned and pack <= last.sold + last.returned
-  last.reach < pack and (is_stale or stale_by_rule(days[..days.size - 1], pack))
-}
-
-spec fn scaled(chance: Int, kept: Int, lost: Int) -> Int {
-  if kept <= 0 or lost < 0 { 0 } else { chance * kept / (kept + lost) }
-}
-
-spec fn chance_by_rule(days: [Day], pack: Int) -> Int {
-  (fine_by_rule(days, pack) + most_rounded_off) / fine_per_millionth
-}
-
-spec fn fine_by_rule(days: [Day], pack: Int) -> Int {
-  claim result >= 0
-
-  if pack <= 0 { return fine_certain }
-  if pack > furthest_reach(days) { return 0 }
-  if days.count(day => day.reach >= pack) == 1 and stale_by_rule(days, pack) { return 0 }
-
-  carried = scaled(
-    fine_by_rule(days, pack - 1),
-    days.count(day => day.reach >= pack),
-    days.count(day => not day.is_sold_out() and day.sold == pack - 1),
-  )
-  if days.any(day => day.sold >= pack - 1) { return carried }
-  scaled(carried, furthest_reach(days) + 1 - pack, 1)
-}
-
-proof fn scaled_grows(
-  chance: Int,
-  kept: Int,
-  lost: Int,
-  more_chance: Int,
-  more_kept: Int,
-  less_lost: Int,
-) {
-  require 0 <= chance <= more_chance and kept <= more_kept and 0 <= less_lost <= lost
-  claim 0 <= scaled(chance, kept, lost) <= scaled(more_chance, more_kept, less_lost) <= more_chance
-}
-
-// `worse` is the day that the sold-out one replaces, if there is one.
-proof fn rule_never_lowers(earlier: [Day], worse: [Day], sold_out: Day, later: [Day], pack: Int) {
-  require sold_out.is_sold_out()
-    and worse.size <= 1
-    and worse.all(day => day.reach <= sold_out.sold)
-  claim fine_by_rule(earlier + [sold_out] + later, pack)
-    >= fine_by_rule(earlier + worse + later, pack)
-
-  (days, more) = (earlier + worse + later, earlier + [sold_out] + later)
-  if 0 < pack <= furthest_reach(days) {
-    rule_never_lowers(earlier, worse, sold_out, later, pack - 1)
-
-    (chance, more_chance) = (fine_by_rule(days, pack - 1), fine_by_rule(more, pack - 1))
-    wanted = days.count(day => day.reach >= pack)
-    more_wanted = more.count(day => day.reach >= pack)
-    ended = days.count(day => not day.is_sold_out() and day.sold == pack - 1)
-    less_ended = more.count(day => not day.is_sold_out() and day.sold == pack - 1)
-    prove less_ended <= ended and more_wanted >= wanted
-    prove furthest_reach(more) >= furthest_reach(days)
-    selling_out_is_never_stale(earlier, worse, sold_out, later, pack)
-    scaled_grows(chance, wanted, ended, more_chance, more_wanted, less_ended)
-    scaled_grows(
-      scaled(chance, wanted, ended),
-      furthest_reach(days) + 1 - pack,
-      1,
-      scaled(more_chance, more_wanted, less_ended),
-      furthest_reach(more) + 1 - pack,
-      1,
-    )
-  }
-}
-
-proof fn selling_out_is_never_stale(
-  earlier: [Day],
-  worse: [Day],
-  sold_out: Day,
-  later: [Day],
-  pack: Int,
-) {
-  require sold_out.is_sold_out()
-    and worse.size <= 1
-    and worse.all(day => day.reach <= sold_out.sold)
-  claim if stale_by_rule(earlier + [sold_out] + later, pack) {
-    stale_by_rule(earlier + worse + later, pack)
-  }
-
-  if not later.is_empty() {
-    selling_out_is_never_stale(earlier, worse, sold_out, later[..later.size - 1], pack)
-  }
-}
-
-proof fn stays_stale(earlier: [Day], stale: Day, later: [Day], pack: Int) {
-  require stale.returned > stale.sold and stale.sold < pack <= stale.sold + stale.returned
-  require later.all(day => day.reach < pack)
-  claim stale_by_rule(earlier + [stale] + later, pack)
-
-  if not later.is_empty() { stays_stale(earlier, stale, later[..later.size - 1], pack) }
-}
-
-proof fn no_chance_after_none(days: [Day], pack: Int, further: Int) {
-  require 1 <= pack <= further and fine_by_rule(days, pack) == 0
-  claim fine_by_rule(days, further) == 0
-
-  if further > pack { no_chance_after_none(days, pack, further - 1) }
-}
-
-proof fn larger_guess_never_lowers(smaller: [Day], larger: [Day], days: [Day], pack: Int) {
-  require smaller.size <= larger.size <= 1
-  require larger.all(day => day.is_sold_out() and smaller.all(other => other.reach <= day.sold))
-  claim fine_by_rule(larger + days, pack) >= fine_by_rule(smaller + days, pack)
-
-  if larger.first() is some(guess) { rule_never_lowers([], smaller, guess, days, pack) }
-}
-
 proof fn best_never_falls(
   later: [OlderDay],
   worse: [OlderDay],
@@ -497,12 +300,4 @@ proof fn best_never_falls(
   claim best_by_rule(later + [sold_out] + earlier) >= best_by_rule(later + worse + earlier)
 
   if not later.is_empty() { best_never_falls(later[1..], worse, sold_out, earlier) }
-}
-
-proof fn rule_is_certain(days: [Day], pack: Int) {
-  require days.any(day => day.sold >= pack)
-  require days.all(day => day.is_sold_out() or day.sold >= pack)
-  claim fine_by_rule(days, pack) == fine_certain
-
-  if pack > 0 { rule_is_certain(days, pack - 1) }
 }
