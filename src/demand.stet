@@ -1,20 +1,14 @@
 // Makes a shop's forecast from its record.
 import ./estimate { estimate }
 import ./forecasts { Forecast }
+import ./guesses
 import ./records { Day, OlderDay }
 import ./trials
 import ./units { Packs, certain, max_packs }
 
-// The lead's first guess counts as one more day, until this many days have shown where demand ends.
-pub const days_to_outgrow_guess = 3
-
-// Most of the guess was delivered, and most of that came back.
-fn disproves(day: OlderDay, guess: Packs) -> Bool {
-  day.is_mostly_stale() and 2 * day.dropped() > guess
-}
-
-// `days` are the recent ones, and `older` are those before them, latest first. Of those, only the
-// latest `days_to_outgrow_guess` with returns are needed, and the best sold-out day after them.
+// `days` are the recent ones, oldest first, and `older` are those before them, latest first. Of
+// those, only the latest `days_to_outgrow_guess` with returns are needed, and the best sold-out day
+// after them.
 pub fn forecast(days: [Day], older: [OlderDay], first_guess: Packs) -> Forecast {
   claim every pack in 1..max_packs + 1 {
     result.chance_of(pack) == max(
@@ -23,42 +17,16 @@ pub fn forecast(days: [Day], older: [OlderDay], first_guess: Packs) -> Forecast 
     )
   }
 
-  by_record(days, older, first_guess).or_better(Forecast(trials.chances(days)))
-}
-
-fn by_record(days: [Day], older: [OlderDay], first_guess: Packs) -> Forecast {
-  claim every pack in 1..max_packs + 1 {
-    result.chance_of(pack) == estimate.chance_by_rule(evidence(days, older, first_guess), pack)
+  by_record = match guesses.stand_in(days, older, first_guess) {
+    some(stand_in) => estimate([stand_in] + days)
+    none => estimate(days)
   }
 
-  with_returns = days.count(day => not day.is_sold_out())
-  is_outgrown = with_returns + older.count(day => not day.is_sold_out()) >= days_to_outgrow_guess
-    or older.any(day => disproves(day, first_guess))
-  if is_outgrown and with_returns > 0 { return estimate(days) }
-
-  // If no recent day shows where demand ends, the older ones count as a guess too.
-  guess = max(
-    if is_outgrown { 0 } else { first_guess },
-    if with_returns > 0 { 0 } else { best_since_returns(older) },
-  )
-  var with_guess: List<Day> = [Day { sold: guess, reach: guess, returned: 0 }]
-  with_guess.extend(days)
-  estimate(with_guess)
+  by_record.or_better(Forecast(trials.chances(days)))
 }
 
-// The most that was sold from the latest day with returns onward, or on any day if none had some.
-fn best_since_returns(older: [OlderDay]) -> Packs {
-  claim result == best_by_rule(older)
-
-  var best: Packs = 0
-  for at, day in older {
-    invariant max(best, best_by_rule(older[at..])) == best_by_rule(older)
-
-    best = max(best, day.sold)
-    if not day.is_sold_out() { break }
-  }
-
-  best
+spec fn evidence(days: [Day], older: [OlderDay], first_guess: Packs) -> [Day] {
+  guesses.stand_in_by_rule(days, older, first_guess) + days
 }
 
 // ## A shop outgrows its first guess
@@ -133,7 +101,7 @@ pub proof fn one_day_does_not_bring_back_a_stale_delivery(
   claim forecast(earlier + [stale] + later, older, first_guess).chance_of(pack) == 0
 
   days = earlier + [stale] + later
-  guess = guess_for(days, older, first_guess)
+  guess = guesses.stand_in_by_rule(days, older, first_guess)
   estimate.stays_stale(guess + earlier, stale, later, pack)
   prove evidence(days, older, first_guess) == guess + earlier + [stale] + later
   prove (guess + earlier + [stale] + later).count(day => day.reach >= pack) <= 1
@@ -157,8 +125,8 @@ pub proof fn selling_out_never_lowers(
   claim forecast(earlier + [sold_out] + later, older, first_guess).chance_of(pack)
     >= forecast(earlier + later, older, first_guess).chance_of(pack)
 
-  guess = guess_for(earlier + later, older, first_guess)
-  prove guess_for(earlier + [sold_out] + later, older, first_guess) == guess
+  guess = guesses.stand_in_by_rule(earlier + later, older, first_guess)
+  prove guesses.stand_in_by_rule(earlier + [sold_out] + later, older, first_guess) == guess
   estimate.rule_never_lowers(guess + earlier, [], sold_out, later, pack)
   trials.selling_out_never_lowers(earlier, [], sold_out, later, pack)
 }
@@ -181,8 +149,10 @@ pub proof fn selling_out_is_no_worse_than_returns(
     >= forecast(earlier + [with_returns] + later, older, first_guess).chance_of(pack)
 
   (days, worse_days) = (earlier + [sold_out] + later, earlier + [with_returns] + later)
-  (guess, worse_guess) =
-    (guess_for(days, older, first_guess), guess_for(worse_days, older, first_guess))
+  (guess, worse_guess) = (
+    guesses.stand_in_by_rule(days, older, first_guess),
+    guesses.stand_in_by_rule(worse_days, older, first_guess),
+  )
   estimate.rule_never_lowers(worse_guess + earlier, [with_returns], sold_out, later, pack)
   estimate.larger_guess_never_lowers(worse_guess, guess, days, pack)
   trials.selling_out_never_lowers(earlier, [with_returns], sold_out, later, pack)
@@ -201,10 +171,10 @@ pub proof fn selling_out_long_ago_never_lowers(
   claim forecast(days, later + [sold_out] + earlier, first_guess).chance_of(pack)
     >= forecast(days, later + earlier, first_guess).chance_of(pack)
 
-  best_never_falls(later, [], sold_out, earlier)
+  guesses.best_never_falls(later, [], sold_out, earlier)
   estimate.larger_guess_never_lowers(
-    guess_for(days, later + earlier, first_guess),
-    guess_for(days, later + [sold_out] + earlier, first_guess),
+    guesses.stand_in_by_rule(days, later + earlier, first_guess),
+    guesses.stand_in_by_rule(days, later + [sold_out] + earlier, first_guess),
     days,
     pack,
   )
@@ -226,10 +196,10 @@ pub proof fn selling_out_long_ago_is_no_worse_than_returns(
   claim forecast(days, later + [sold_out] + earlier, first_guess).chance_of(pack)
     >= forecast(days, later + [with_returns] + earlier, first_guess).chance_of(pack)
 
-  best_never_falls(later, [with_returns], sold_out, earlier)
+  guesses.best_never_falls(later, [with_returns], sold_out, earlier)
   estimate.larger_guess_never_lowers(
-    guess_for(days, later + [with_returns] + earlier, first_guess),
-    guess_for(days, later + [sold_out] + earlier, first_guess),
+    guesses.stand_in_by_rule(days, later + [with_returns] + earlier, first_guess),
+    guesses.stand_in_by_rule(days, later + [sold_out] + earlier, first_guess),
     days,
     pack,
   )
@@ -262,42 +232,4 @@ pub proof fn only_leftovers_cast_doubt(
   claim forecast(days, older, first_guess).chance_of(pack) == certain
 
   estimate.rule_is_certain(evidence(days, older, first_guess), pack)
-}
-
-spec fn evidence(days: [Day], older: [OlderDay], first_guess: Packs) -> [Day] {
-  guess_for(days, older, first_guess) + days
-}
-
-// The day that stands for the first guess or the older days, if either counts.
-spec fn guess_for(days: [Day], older: [OlderDay], first_guess: Packs) -> [Day] {
-  recent_returns = days.count(day => not day.is_sold_out())
-  is_outgrown = recent_returns + older.count(day => not day.is_sold_out()) >= days_to_outgrow_guess
-    or older.any(day => day.sold < day.returned and first_guess < 2 * (day.sold + day.returned))
-  match (is_outgrown, recent_returns > 0) {
-    (true, true) => []
-    (true, false) => [as_guess(best_by_rule(older))]
-    (false, true) => [as_guess(first_guess)]
-    (false, false) => [as_guess(max(first_guess, best_by_rule(older)))]
-  }
-}
-
-spec fn as_guess(packs: Packs) -> Day { Day { sold: packs, reach: packs, returned: 0 } }
-
-spec fn best_by_rule(older: [OlderDay]) -> Packs {
-  claim result == 0 or any day in older { day.sold == result }
-
-  latest = older.first() else return 0
-  if latest.is_sold_out() { max(latest.sold, best_by_rule(older[1..])) } else { latest.sold }
-}
-
-proof fn best_never_falls(
-  later: [OlderDay],
-  worse: [OlderDay],
-  sold_out: OlderDay,
-  earlier: [OlderDay],
-) {
-  require sold_out.is_sold_out() and worse.size <= 1 and worse.all(day => day.sold <= sold_out.sold)
-  claim best_by_rule(later + [sold_out] + earlier) >= best_by_rule(later + worse + earlier)
-
-  if not later.is_empty() { best_never_falls(later[1..], worse, sold_out, earlier) }
 }

@@ -10,6 +10,7 @@ import ./access
 import ./calendar { Workday }
 import ./demand
 import ./forecasts { Forecast }
+import ./guesses
 import ./marks
 import ./occasions
 import ./records { Day, Hours, OlderDay }
@@ -114,7 +115,7 @@ fn older_days(
             select day from {access.holidays(lead)} where extract(isodow from day) = {day.weekday()})),
       with_returns as (
         select * from unmarked where returned > 0
-        order by day desc limit {demand.days_to_outgrow_guess})
+        order by day desc limit {guesses.days_to_outgrow_guess})
       select * from with_returns
       union all (
         select * from unmarked
