@@ -1,10 +1,11 @@
 // Makes a shop's forecast from its record.
-import ./estimate { estimate }
-import ./forecasts { Forecast }
+import ./estimate
 import ./guesses
 import ./records { Day, OlderDay }
 import ./trials
-import ./units { Packs, certain, max_packs }
+import ./units { Chance, Packs, Percent, certain, max_packs }
+
+part forecasts
 
 // `days` are the recent ones, oldest first, and `older` are those before them, latest first. Of
 // those, only the latest `days_to_outgrow_guess` with returns are needed, and the best sold-out day
@@ -18,11 +19,11 @@ pub fn forecast(days: [Day], older: [OlderDay], first_guess: Packs) -> Forecast 
   }
 
   by_record = match guesses.stand_in(days, older, first_guess) {
-    some(stand_in) => estimate([stand_in] + days)
-    none => estimate(days)
+    some(stand_in) => estimate.chances([stand_in] + days)
+    none => estimate.chances(days)
   }
 
-  by_record.or_better(Forecast(trials.chances(days)))
+  Forecast { chances: by_record }.or_better(Forecast { chances: trials.chances(days) })
 }
 
 spec fn evidence(days: [Day], older: [OlderDay], first_guess: Packs) -> [Day] {

@@ -1,6 +1,6 @@
 // Divides the packs that there are among the shops: standing orders first, and then each pack
 // where it's likeliest to sell.
-import ./forecasts { Forecast }
+import ./demand { Forecast }
 import ./units { Packs, certain }
 
 part proofs/division

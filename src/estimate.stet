@@ -3,7 +3,6 @@
 // This is the Kaplan-Meier estimate, which is made for data in which some values are only minimums.
 // A day that left packs over says where demand ended. A sold-out day speaks for the packs that were
 // wanted, and says nothing against any further one.
-import ./forecasts { Forecast }
 import ./records { Day }
 import ./units { Chance, certain, max_packs }
 
@@ -18,9 +17,16 @@ type FineChance = Int where 0 <= it <= fine_certain
 // A pack is scaled twice at most, and each time loses less than one fine unit.
 const most_rounded_off = 2 * max_packs
 
-// `days` are oldest first.
-pub fn estimate(days: [Day]) -> Forecast {
-  claim every pack in 1..max_packs + 1 { result.chance_of(pack) == chance_by_rule(days, pack) }
+// The chance that `days`, oldest first, give each successive pack.
+pub fn chances(days: [Day]) -> List<Chance> {
+  claim result.size <= max_packs
+  claim every pack in 1..max_packs + 1 {
+    chance_by_rule(days, pack) == (result.get(pack - 1) else 0)
+  }
+
+  claim every i in 0..result.size {
+    every j in i..result.size { result[i] >= result[j] }
+  }
 
   var furthest = 0
   for at, day in days {
@@ -29,10 +35,10 @@ pub fn estimate(days: [Day]) -> Forecast {
     furthest = max(furthest, day.reach)
   }
 
-  var chances = List<Chance>(), chance: FineChance = fine_certain
+  var found = List<Chance>(), chance: FineChance = fine_certain
   for pack in 1..furthest + 1 {
-    invariant chances.size == pack - 1 and chance == fine_by_rule(days, pack - 1)
-    invariant every i in 0..chances.size { chances[i] == chance_by_rule(days, i + 1) }
+    invariant found.size == pack - 1 and chance == fine_by_rule(days, pack - 1)
+    invariant every i in 0..found.size { found[i] == chance_by_rule(days, i + 1) }
 
     // Of the days that got as far as the pack before, this share went on to want this one.
     wanted = days.count(day => day.reach >= pack)
@@ -52,10 +58,10 @@ pub fn estimate(days: [Day]) -> Forecast {
     // fades in a straight line. That one pack is spared, so that a shop that keeps selling out is
     // sent more however thin the margin is.
     if not days.any(day => day.sold >= pack - 1) { chance = scale(chance, furthest + 1 - pack, 1) }
-    chances.push((chance + most_rounded_off) / fine_per_millionth)
+    found.push((chance + most_rounded_off) / fine_per_millionth)
   }
 
-  Forecast(chances)
+  found
 }
 
 // Whether the pack has been in a mostly stale delivery since the last day that reached it.

@@ -5,7 +5,7 @@ test "a chance is its exact fraction, rounded down just once" (drawn: [DrawnDay<
   days = drawn.map(each_day => each_day.day())
   (best, furthest) =
     (days.map(day => day.sold).max() else 0, days.map(day => day.reach).max() else 0)
-  estimated = estimate(days)
+  estimated = chances(days)
   var above = 1, below = 1
 
   // Only a day that sold nothing is mostly stale here, and it rules out a lone day before it.
@@ -23,6 +23,6 @@ test "a chance is its exact fraction, rounded down just once" (drawn: [DrawnDay<
     }
 
     (unfaded, span) = if pack > best { (furthest + 1 - pack, furthest - best) } else { (1, 1) }
-    expect estimated.chance_of(pack) == certain * above * unfaded / (below * span)
+    expect (estimated.get(pack - 1) else 0) == certain * above * unfaded / (below * span)
   }
 }

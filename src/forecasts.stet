@@ -1,6 +1,7 @@
-// A forecast is the chance that each successive pack will sell. src/demand.stet makes one from a
-// shop's record, and these methods fit it to a date.
-import ./units { Chance, Packs, Percent, certain, max_packs }
+// A forecast is the chance that each successive pack will sell. These methods fit one to a date.
+//
+// This has to be in the module that makes the promises about `forecast`, or they can't be proved.
+part of demand
 
 pub type Forecast { pub readonly chances: List<Chance> }
   claim @chances.size <= max_packs
@@ -9,17 +10,6 @@ pub type Forecast { pub readonly chances: List<Chance> }
   claim every i in 0..@chances.size {
     every j in i..@chances.size { @chances[i] >= @chances[j] }
   }
-
-pub fn Forecast.new(take chances: List<Chance>) -> Forecast {
-  proved require chances.size <= max_packs
-  proved require every i in 0..chances.size {
-    every j in i..chances.size { chances[i] >= chances[j] }
-  }
-
-  claim result.chances == old chances
-
-  Forecast { chances }
-}
 
 pub fn no_trade() -> Forecast { Forecast { chances: [] } }
 
@@ -56,7 +46,7 @@ pub fn Forecast.after_order(take self, order: Packs) -> Forecast {
 }
 
 // Each pack gets the higher of its two chances.
-pub fn Forecast.or_better(take self, other: Forecast) -> Forecast {
+fn Forecast.or_better(take self, other: Forecast) -> Forecast {
   claim every pack in 1..max_packs + 1 {
     result.chance_of(pack) == max((old self).chance_of(pack), other.chance_of(pack))
   }

@@ -1,4 +1,3 @@
-import ./demand { forecast }
 import ./samples { left_over }
 
 test "at a percent, a pack has the chance of the usual pack that it stands for, rounded up" {

@@ -8,8 +8,7 @@ import server/http { Staff }
 import server/verbs { Verbs }
 import ./access
 import ./calendar { Workday }
-import ./demand
-import ./forecasts { Forecast }
+import ./demand { Forecast }
 import ./guesses
 import ./marks
 import ./occasions

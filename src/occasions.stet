@@ -1,8 +1,8 @@
 // What a holiday, a closing or an order means for one shop's day.
 import json { Json }
 import sql { Row }
+import ./demand { Forecast }
 import ./division { Need, Supply, divide }
-import ./forecasts { Forecast }
 import ./units { Packs, Percent, certain, max_packs }
 
 // What the lead has said about one shop on one date. Even an empty one sets that day's record
@@ -55,7 +55,7 @@ pub fn Occasion.forecast(self, take usual: Forecast) -> Forecast {
       }
   }
 
-  trade = if @is_closed { forecasts.no_trade() } else { usual.at_percent(@percent) }
+  trade = if @is_closed { demand.no_trade() } else { usual.at_percent(@percent) }
   trade.after_order(@order)
 }
 
