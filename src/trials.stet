@@ -5,6 +5,8 @@
 import ./records { Day }
 import ./units { Chance, Packs, certain, max_packs }
 
+part proofs/trials
+
 // A shop that's sent just enough often sells out twice running.
 const shortest_run = 3
 
@@ -35,7 +37,8 @@ pub fn chances(days: [Day]) -> List<Chance> {
   backed_by(amounts)
 }
 
-// It takes two days to back a pack, so that one huge day brings no trial.
+// A day backs each pack up to its amount. It takes two to give a pack a chance, so that one huge
+// day brings no trial.
 fn backed_by(amounts: [Int]) -> List<Chance> {
   claim result.size <= max_packs
   claim every pack in 1..max_packs + 1 {
@@ -78,10 +81,17 @@ fn best_with_returns(days: [Day]) -> Packs? {
   days.filter(day => not day.is_sold_out()).map(day => day.sold).max()
 }
 
-// Each day of the run adds a 24th of what was sold, or a pack if that's more. But a shop is only
-// tried as far beyond its sales as those have passed `ceiling`, where its demand was seen to end.
+// Each day of a run adds one part in this many of what was sold, or a pack if that's more.
+const parts_of_sales = 24
+
+// So a trial stops growing at half as much again, or twelve packs more.
+const most_steps = 12
+
+// A shop is only tried as far beyond its sales as those have passed `ceiling`, where its demand was
+// seen to end.
 fn amount_to_try(day: Day, run: Size, ceiling: Packs?) -> Int {
-  amount = max(day.reach, day.sold + max(day.sold, 24) * min(run, 12) / 24)
+  steps = min(run, most_steps)
+  amount = max(day.reach, day.sold + max(day.sold, parts_of_sales) * steps / parts_of_sales)
   if ceiling is some(sold) { min(amount, 2 * day.sold - sold) } else { amount }
 }
 
@@ -115,50 +125,4 @@ spec fn backs(day: Day, run: Int, days: [Day], pack: Int) -> Bool {
   beyond = pack - day.sold
   (pack <= day.reach or beyond <= min(run, 12) or 24 * beyond <= day.sold * min(run, 12))
     and days.all(other => other.is_sold_out() or beyond <= day.sold - other.sold)
-}
-
-pub proof fn trial_is_bounded(days: [Day], pack: Int) {
-  require days.size < 3
-    or days[days.size - 3..].any(day => not day.is_sold_out())
-    or days.all(day => day.reach < pack and day.sold + max(day.sold / 2, 12) < pack)
-  claim chance_by_rule(days, pack) == 0
-}
-
-// `worse` is the day with returns that the sold-out one replaces, if there is one.
-pub proof fn selling_out_never_lowers(
-  earlier: [Day],
-  worse: [Day],
-  sold_out: Day,
-  later: [Day],
-  pack: Int,
-) {
-  require sold_out.is_sold_out() and worse.size <= 1 and worse.all(day => not day.is_sold_out())
-  claim chance_by_rule(earlier + [sold_out] + later, pack)
-    >= chance_by_rule(earlier + worse + later, pack)
-
-  (days, more) = (earlier + worse + later, earlier + [sold_out] + later)
-  (run, longer) = (run_by_rule(days), run_by_rule(more))
-  run_of_both(earlier + worse, later)
-  run_of_both(earlier + [sold_out], later)
-  run_of_both(earlier, worse)
-  prove longer.size >= run.size
-  prove longer.count(day => backs(day, longer.size, more, pack))
-    >= run.count(day => backs(day, longer.size, more, pack))
-  prove every day in run {
-    if backs(day, run.size, days, pack) { backs(day, longer.size, more, pack) }
-  }
-
-  prove run.count(day => backs(day, longer.size, more, pack))
-    >= run.count(day => backs(day, run.size, days, pack))
-}
-
-pub proof fn run_of_both(earlier: [Day], later: [Day]) {
-  claim run_by_rule(earlier + later)
-    == if later.all(day => day.is_sold_out()) {
-      run_by_rule(earlier) + later
-    } else {
-      run_by_rule(later)
-    }
-
-  if not later.is_empty() { run_of_both(earlier, later[..later.size - 1]) }
 }
