@@ -1,11 +1,15 @@
-// Makes a shop's forecast from its record.
+// Makes a shop's forecast from its record, and states what every forecast promises.
+//
+// Each past day is read as records.stet says. If those say too little, guesses.stet adds one that
+// stands in for the rest. estimate.stet turns the days into a chance for each pack, and trials.stet
+// raises the chances of a shop that keeps selling out.
 import ./estimate
 import ./guesses
 import ./records { Day, OlderDay }
 import ./trials
 import ./units { Chance, Packs, Percent, certain, max_packs }
 
-part forecasts
+part forecasts, proofs/demand
 
 // `days` are the recent ones, oldest first, and `older` are those before them, latest first. Of
 // those, only the latest `days_to_outgrow_guess` with returns are needed, and the best sold-out day
@@ -30,7 +34,7 @@ spec fn evidence(days: [Day], older: [OlderDay], first_guess: Packs) -> [Day] {
   guesses.stand_in_by_rule(days, older, first_guess) + days
 }
 
-// ## A shop outgrows its first guess
+// ## Promise: a shop outgrows its first guess
 
 // After three days with returns, whether recent or older, the first guess changes nothing.
 pub proof fn outgrown_guess_is_ignored(
@@ -67,7 +71,7 @@ pub proof fn record_bounds_the_forecast(
   trials.trial_is_bounded(days, pack)
 }
 
-// ## A shop that keeps selling out is tried with more
+// ## Promise: a shop that keeps selling out is tried with more
 
 // After twelve sell-outs running, it's all but sure to be thought to want half as much again, and
 // at least twelve packs more. That's so even if it was sent nothing, and with no times recorded.
@@ -83,7 +87,7 @@ pub proof fn steady_selling_out_is_not_a_ceiling(
   claim forecast(days, older, first_guess).chance_of(pack) > 900_000
 }
 
-// ## What came back mostly stale isn't sent again
+// ## Promise: what came back mostly stale isn't sent again
 
 // If only one earlier day, or the first guess, spoke for a pack of that delivery, it has no chance
 // until the shop's later sales have come at least halfway back to it, or its pace reaches it.
@@ -101,16 +105,10 @@ pub proof fn one_day_does_not_bring_back_a_stale_delivery(
   require earlier.size + later.size < 1 << 40
   claim forecast(earlier + [stale] + later, older, first_guess).chance_of(pack) == 0
 
-  days = earlier + [stale] + later
-  guess = guesses.stand_in_by_rule(days, older, first_guess)
-  estimate.stays_stale(guess + earlier, stale, later, pack)
-  prove evidence(days, older, first_guess) == guess + earlier + [stale] + later
-  prove (guess + earlier + [stale] + later).count(day => day.reach >= pack) <= 1
-  trials.run_of_both(earlier + [stale], later)
-  prove trials.chance_by_rule(days, pack) == 0
+  stale_pack_has_no_chance(earlier, stale, later, older, first_guess, pack)
 }
 
-// ## Selling out never counts against a shop
+// ## Promise: selling out never counts against a shop
 
 // Whatever a shop's past, one more sold-out day lowers the chance of no pack, in whichever week it
 // falls and however little the shop had to sell.
@@ -126,10 +124,7 @@ pub proof fn selling_out_never_lowers(
   claim forecast(earlier + [sold_out] + later, older, first_guess).chance_of(pack)
     >= forecast(earlier + later, older, first_guess).chance_of(pack)
 
-  guess = guesses.stand_in_by_rule(earlier + later, older, first_guess)
-  prove guesses.stand_in_by_rule(earlier + [sold_out] + later, older, first_guess) == guess
-  estimate.rule_never_lowers(guess + earlier, [], sold_out, later, pack)
-  trials.selling_out_never_lowers(earlier, [], sold_out, later, pack)
+  recent_sell_out_never_lowers(earlier, [], sold_out, later, older, first_guess, pack)
 }
 
 // Nor would any pack be likelier to sell if the shop had returned some of that drop.
@@ -149,14 +144,7 @@ pub proof fn selling_out_is_no_worse_than_returns(
   claim forecast(earlier + [sold_out] + later, older, first_guess).chance_of(pack)
     >= forecast(earlier + [with_returns] + later, older, first_guess).chance_of(pack)
 
-  (days, worse_days) = (earlier + [sold_out] + later, earlier + [with_returns] + later)
-  (guess, worse_guess) = (
-    guesses.stand_in_by_rule(days, older, first_guess),
-    guesses.stand_in_by_rule(worse_days, older, first_guess),
-  )
-  estimate.rule_never_lowers(worse_guess + earlier, [with_returns], sold_out, later, pack)
-  estimate.larger_guess_never_lowers(worse_guess, guess, days, pack)
-  trials.selling_out_never_lowers(earlier, [with_returns], sold_out, later, pack)
+  recent_sell_out_never_lowers(earlier, [with_returns], sold_out, later, older, first_guess, pack)
 }
 
 // Both of those hold however long ago the day was.
@@ -172,13 +160,7 @@ pub proof fn selling_out_long_ago_never_lowers(
   claim forecast(days, later + [sold_out] + earlier, first_guess).chance_of(pack)
     >= forecast(days, later + earlier, first_guess).chance_of(pack)
 
-  guesses.best_never_falls(later, [], sold_out, earlier)
-  estimate.larger_guess_never_lowers(
-    guesses.stand_in_by_rule(days, later + earlier, first_guess),
-    guesses.stand_in_by_rule(days, later + [sold_out] + earlier, first_guess),
-    days,
-    pack,
-  )
+  older_sell_out_never_lowers(days, later, [], sold_out, earlier, first_guess, pack)
 }
 
 pub proof fn selling_out_long_ago_is_no_worse_than_returns(
@@ -197,13 +179,7 @@ pub proof fn selling_out_long_ago_is_no_worse_than_returns(
   claim forecast(days, later + [sold_out] + earlier, first_guess).chance_of(pack)
     >= forecast(days, later + [with_returns] + earlier, first_guess).chance_of(pack)
 
-  guesses.best_never_falls(later, [with_returns], sold_out, earlier)
-  estimate.larger_guess_never_lowers(
-    guesses.stand_in_by_rule(days, later + [with_returns] + earlier, first_guess),
-    guesses.stand_in_by_rule(days, later + [sold_out] + earlier, first_guess),
-    days,
-    pack,
-  )
+  older_sell_out_never_lowers(days, later, [with_returns], sold_out, earlier, first_guess, pack)
 }
 
 // A shop that has had no returns since an older day is certain to sell what it sold then.
