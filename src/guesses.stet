@@ -9,9 +9,9 @@ part proofs/guesses
 pub fn stand_in(days: [Day], older: [OlderDay], first_guess: Packs) -> Day? {
   claim stand_in_by_rule(days, older, first_guess) == if result is some(day) { [day] } else { [] }
 
-  guess_counts = not is_outgrown(first_guess, days, older)
-  older_days_count = days.all(day => day.is_sold_out())
-  sold = match (guess_counts, older_days_count) {
+  uses_guess = not is_outgrown(first_guess, days, older)
+  uses_older_days = days.all(day => day.is_sold_out())
+  sold = match (uses_guess, uses_older_days) {
     (true, true) => max(first_guess, best_since_returns(older))
     (true, false) => first_guess
     (false, true) => best_since_returns(older)
@@ -28,9 +28,9 @@ pub const days_to_outgrow_guess = 3
 // A shop outgrows its first guess once enough days with returns, recent or older, have shown where
 // its demand ends. One older day is enough, if it disproves the guess.
 fn is_outgrown(guess: Packs, days: [Day], older: [OlderDay]) -> Bool {
-  days.count(day => not day.is_sold_out()) + older.count(day => not day.is_sold_out())
-      >= days_to_outgrow_guess
-    or older.any(day => disproves(day, guess))
+  with_returns =
+    days.count(day => not day.is_sold_out()) + older.count(day => not day.is_sold_out())
+  with_returns >= days_to_outgrow_guess or older.any(day => disproves(day, guess))
 }
 
 // Most of the guess was delivered, and most of that came back.
