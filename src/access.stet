@@ -141,10 +141,10 @@ pub fn stops(on: OnTrip) -> sql.Writable<Stops, sql.Everyone> {
   Stops.rows().restrict_to("day = {on.day} and driver_id = {on.driver_id}")
 }
 
-pub data SheetLine is Row { stop: trips.Stop, position: Int }
+pub data PlacedLine is Row { stop: trips.SheetLine, position: Int }
 
 // A trip's stops, each with a name. Only one from before stops kept their own needs its shop's.
-pub fn sheet_lines(on: OnTrip) -> sql.Rows<SheetLine> {
+pub fn sheet_lines(on: OnTrip) -> sql.Rows<PlacedLine> {
   """
     select shop_id, position, planned, standing, ordered, dropped, returned, ran_out_at,
       coalesce(shop_name, (

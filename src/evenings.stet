@@ -35,7 +35,7 @@ fn show_settlement(on: OnTrip, edit tx: Tx) -> Statement {
   declared_losses = losses.declared(on, edit tx)
 
   var collected = List<Collected>(), awaiting_returns = List<Int>(), not_visited = List<Int>()
-  for stop in trips.stops(on, edit tx) {
+  for stop in trips.sheet_lines(on, edit tx) {
     match (stop.dropped, stop.returned) {
       (some(dropped), some(returned)) => collected.push(Collected { dropped, returned })
       (some(dropped), none) => if dropped > 0 { awaiting_returns.push(stop.shop_id) }

@@ -32,7 +32,7 @@ pub fn History.forecast(self, shop_id: Int, first_guess: Packs) -> Forecast {
   demand.forecast(days, older, first_guess)
 }
 
-data Visit is Row {
+data PastStop is Row {
   day: Date,
   shop_id: Int,
   dropped: Packs,
@@ -52,7 +52,7 @@ pub fn before(lead: Staff<Text>, edit tx: Tx, day: Workday, shop_ids: [Int]) -> 
     day.plus_days(-7 * (week + 1)) else panic("a workday is long after the first date")
   })
 
-  visits = tx.all<Visit>("""
+  visits = tx.all<PastStop>("""
     select day, shop_id, coalesce(dropped, 0) as dropped, coalesce(returned, 0) as returned,
       ran_out_at, opens, closes
     from {access.all_stops(lead)}

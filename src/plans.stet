@@ -44,8 +44,8 @@ data Plan is Row {
 // How many packs there are to divide.
 fn Plan.supply(self) -> Supply { @produced else (@batches * @terms.packs_per_batch) }
 
-// One driver's route on one day.
-data Trip is Row { day: Date, driver_id: Int }
+// One driver's route on one day, before anything is recorded on it.
+data NewTrip is Row { day: Date, driver_id: Int }
 
 // A stop keeps its own copy of the shop's details and of what the date's marks meant for it, so
 // that changing those doesn't rewrite its past.
@@ -131,7 +131,7 @@ fn replace_plan(lead: Staff<Text>, edit tx: Tx, plan: Plan, stops: [Stop]) {
   tx.insert(access.plans(lead), plan)
 
   drivers = Set.of(stops.map(stop => stop.driver_id))
-  trips = drivers.map(driver_id => Trip { day: plan.day, driver_id })
+  trips = drivers.map(driver_id => NewTrip { day: plan.day, driver_id })
   _ = tx.insert_all(access.all_trips(lead), trips)
   _ = tx.insert_all(access.all_stops(lead), stops)
 }

@@ -45,10 +45,10 @@ pub fn check_under_way(on: OnTrip, edit tx: Tx) {
 
 // ## The load sheet
 
-data Sheet { packs: Int, is_loaded: Bool, stops: List<Stop> }
+data Sheet { packs: Int, is_loaded: Bool, stops: List<SheetLine> }
 Sheet is Json
 
-pub data Stop {
+pub data SheetLine {
   shop_id: Int,
   name: Text,
   planned: Packs,
@@ -59,17 +59,17 @@ pub data Stop {
   ran_out_at: TimeOfDay?,
 }
 
-pub Stop is Row { order as "ordered" }
-Stop is Json { writes_null = true }
+pub SheetLine is Row { order as "ordered" }
+SheetLine is Json { writes_null = true }
 
 // In the order of the route.
-pub fn stops(on: OnTrip, edit tx: Tx) -> List<Stop> {
-  tx.all<Stop>("select * from {access.sheet_lines(on)} line order by position, shop_id")
+pub fn sheet_lines(on: OnTrip, edit tx: Tx) -> List<SheetLine> {
+  tx.all<SheetLine>("select * from {access.sheet_lines(on)} line order by position, shop_id")
 }
 
 fn show_sheet(on: OnTrip, edit tx: Tx) -> Sheet {
   is_loaded = find(on, edit tx).loaded is not none
-  route = stops(on, edit tx)
+  route = sheet_lines(on, edit tx)
   Sheet { packs: route.sum(stop => stop.planned), is_loaded, stops: route }
 }
 
@@ -100,7 +100,7 @@ fn unload_van(lead: Staff<Text>, edit tx: Tx, day: Workday, driver_id: Int) {
   if find(on, edit tx).loaded is none { return }
   check_under_way(on, edit tx)
 
-  has_drops = stops(on, edit tx).any(stop => stop.dropped is some(packs) and packs > 0)
+  has_drops = sheet_lines(on, edit tx).any(stop => stop.dropped is some(packs) and packs > 0)
   if has_drops or not losses.declared(on, edit tx).is_empty() {
     fail error.conflict("packs have already left the van", code: "under_way")
   }
