@@ -9,6 +9,7 @@ import server/owned
 import server/row
 import server/verbs { Verbs }
 import ./access { Role }
+import ./replies { Added }
 
 pub fn add_routes(edit router: http.Router<Text>) {
   router.read("GET /me", show_me)
@@ -39,21 +40,20 @@ pub fn check_new_name(name: Name) {
   _ = error.check_field("name", NewName.of(name), "can't be blank")
 }
 
-pub data Added is Json, Row { id: Int }
-
 data NewAccount is Json { name: Name, role: Role }
 
 fn add_account(lead: Staff<Text>, edit tx: Tx, new: NewAccount) -> Created<Added> {
   check_new_name(new.name)
-  Created(row.required(tx.execute_one<Added>("""
+  id = row.required(tx.execute_one<Int>("""
     insert into {access.all_accounts(lead)} (name, role) values ({new.name}, {new.role})
-    returning *
-    """)))
+    returning id
+    """))
+  Created(Added { id })
 }
 
 // Any account can drive, even a lead's.
 pub fn check_driver_id(lead: Staff<Text>, edit tx: Tx, driver_id: Int) {
-  driver = tx.find<Added>(access.all_accounts(lead), driver_id)
+  driver = tx.one<Int>("select id from {access.all_accounts(lead)} where id = {driver_id}")
   _ = error.check_field("driver_id", driver, "isn't an account")
 }
 

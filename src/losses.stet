@@ -9,7 +9,7 @@ import server/row
 import server/row_ids { Id }
 import server/verbs { Verbs }
 import ./access { OnTrip }
-import ./accounts { Added }
+import ./replies { Added }
 import ./trips
 
 pub fn add_routes(edit router: http.Router<Text>) {
@@ -41,10 +41,11 @@ fn declare_loss(on: OnTrip, edit tx: Tx, new: NewLoss) -> Created<Added> {
     fail error.conflict("a trip can have {max_losses_per_trip} losses", code: "too_many_losses")
   }
 
-  Created(row.required(tx.execute_one<Added>("""
+  id = row.required(tx.execute_one<Int>("""
     insert into {access.losses(on)} (id, day, driver_id, packs, reason)
-    values ({new_id()}, {on.day}, {on.driver_id}, {new.packs}, {new.reason}) returning *
-    """)))
+    values ({new_id()}, {on.day}, {on.driver_id}, {new.packs}, {new.reason}) returning id
+    """))
+  Created(Added { id })
 }
 
 fn withdraw_loss(on: OnTrip, edit tx: Tx, id: Int) {

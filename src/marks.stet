@@ -1,5 +1,4 @@
 // The dates that a lead has marked as unusual, for every shop or for one.
-import error
 import format { Flat }
 import json { Json }
 import sql { Row }
@@ -7,9 +6,9 @@ import server/db { Tx }
 import server/http { Staff }
 import server/verbs { Verbs }
 import ./access
-import ./accounts { Added }
 import ./calendar { Workday }
 import ./occasions { Mark }
+import ./shops
 import ./units { Percent }
 
 pub fn add_routes(edit router: http.Router<Text>) {
@@ -55,7 +54,7 @@ fn remove_holiday(lead: Staff<Text>, edit tx: Tx, day: Workday) {
 }
 
 fn set_mark(lead: Staff<Text>, edit tx: Tx, day: Workday, shop_id: Int, mark: Mark) {
-  _ = error.found(tx.find<Added>(access.shops(lead), shop_id))
+  shops.check_exists(lead, edit tx, shop_id)
   tx.execute("""
     insert into {access.marks(lead)} (day, shop_id, is_closed, ordered, percent)
     values ({day}, {shop_id}, {mark.is_closed}, {mark.order}, {mark.percent})
@@ -65,6 +64,6 @@ fn set_mark(lead: Staff<Text>, edit tx: Tx, day: Workday, shop_id: Int, mark: Ma
 }
 
 fn remove_mark(lead: Staff<Text>, edit tx: Tx, day: Workday, shop_id: Int) {
-  _ = error.found(tx.find<Added>(access.shops(lead), shop_id))
+  shops.check_exists(lead, edit tx, shop_id)
   tx.execute("delete from {access.marks(lead)} where day = {day} and shop_id = {shop_id}")
 }

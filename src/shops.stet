@@ -10,7 +10,8 @@ import server/owned
 import server/row
 import server/verbs { Verbs }
 import ./access
-import ./accounts { Added, Name }
+import ./accounts { Name }
+import ./replies { Added }
 import ./units { Packs }
 
 pub fn add_routes(edit router: http.Router<Text>) {
@@ -74,6 +75,11 @@ fn list_shops(lead: Staff<Text>, paging: owned.Wanted<100>) -> Page<Shop> {
 
 fn show_shop(lead: Staff<Text>, id: Int) -> Shop {
   error.found(db.one<Shop>("select * from {access.shops(lead)} where id = {id}"))
+}
+
+// Fails with 404 if there's no such shop.
+pub fn check_exists(lead: Staff<Text>, edit tx: Tx, id: Int) {
+  _ = error.found(tx.one<Int>("select id from {access.shops(lead)} where id = {id}"))
 }
 
 fn add_shop(lead: Staff<Text>, edit tx: Tx, details: Details) -> Created<Added> {
