@@ -9,6 +9,7 @@ import server/owned
 import server/row
 import server/verbs { Verbs }
 import ./access { Role }
+import ./names { Name }
 import ./replies { Added }
 
 pub fn add_routes(edit router: http.Router<Text>) {
@@ -31,19 +32,10 @@ fn list_accounts(lead: Staff<Text>, paging: owned.Wanted<100>) -> Page<Account> 
   db.page<Account>(access.all_accounts(lead), "id", paging.page())
 }
 
-pub type Name = Text where 1 <= it.char_count() <= 100
-
-// A stored name may be blank and still has to be read, so only a new one has to be this.
-type NewName = Name where not it.is_blank()
-
-pub fn check_new_name(name: Name) {
-  _ = error.check_field("name", NewName.of(name), "can't be blank")
-}
-
 data NewAccount is Json { name: Name, role: Role }
 
 fn add_account(lead: Staff<Text>, edit tx: Tx, new: NewAccount) -> Created<Added> {
-  check_new_name(new.name)
+  names.check_new(new.name)
   id = row.required(tx.execute_one<Int>("""
     insert into {access.all_accounts(lead)} (name, role) values ({new.name}, {new.role})
     returning id

@@ -1,5 +1,7 @@
 // The factory's days.
+import json { Json }
 import settings
+import sql { Row }
 import time { Date }
 import tzdata
 import zone { Zone }
@@ -7,6 +9,11 @@ import server/config
 
 // A Date can be in the year 0, which Postgres doesn't have, and a plan looks back from its day.
 pub type Workday = Date where it.year >= 1900
+
+pub type Weekday = monday | tuesday | wednesday | thursday | friday | saturday | sunday
+pub Weekday is Json, Row
+
+pub fn weekday_of(day: Date) -> Weekday { Weekday.all[day.weekday() - 1] }
 
 pub fn zone_from_settings() -> Zone {
   name = settings.text("TIME_ZONE") else "America/Mexico_City"

@@ -102,7 +102,7 @@ fn make_plan(lead: Staff<Text>, edit tx: Tx, day: Workday) -> Summary {
 
 // It has no packs yet. A shop that's closed gets no stop, unless it has an order.
 fn new_stop(day: Date, shop: Shop, marked: Marks) -> StopWithGuess? {
-  (details, weekday) = (shop.details.value, shops.weekday_of(day))
+  (details, weekday) = (shop.details.value, calendar.weekday_of(day))
   occasion = occasions.occasion_for(
     marked.of_shop(shop.id),
     marked.holiday_percent,

@@ -3,14 +3,16 @@ import error
 import format { Flat }
 import json { Json }
 import sql { Row }
-import time { Date, TimeOfDay }
+import time { TimeOfDay }
 import server/db { Page, Tx }
 import server/http { Created, Staff }
 import server/owned
 import server/row
 import server/verbs { Verbs }
 import ./access
-import ./accounts { Name }
+import ./accounts
+import ./calendar { Weekday }
+import ./names { Name }
 import ./replies { Added }
 import ./units { Packs }
 
@@ -23,11 +25,6 @@ pub fn add_routes(edit router: http.Router<Text>) {
 
 // A day's plan is made in one request, so there's a limit to how many shops it can have.
 const max_active_shops = 5_000
-
-pub type Weekday = monday | tuesday | wednesday | thursday | friday | saturday | sunday
-pub Weekday is Json, Row
-
-pub fn weekday_of(day: Date) -> Weekday { Weekday.all[day.weekday() - 1] }
 
 pub data StandingOrders {
   monday: Packs = 0,
@@ -83,7 +80,7 @@ pub fn check_exists(lead: Staff<Text>, edit tx: Tx, id: Int) {
 }
 
 fn add_shop(lead: Staff<Text>, edit tx: Tx, details: Details) -> Created<Added> {
-  accounts.check_new_name(details.name)
+  names.check_new(details.name)
   check_details(lead, edit tx, details)
   if details.is_active { check_room_for_another(lead, edit tx) }
 
@@ -96,7 +93,7 @@ fn add_shop(lead: Staff<Text>, edit tx: Tx, details: Details) -> Created<Added> 
 fn change_shop(lead: Staff<Text>, edit tx: Tx, id: Int, patch: http.Patch<Details>) {
   shop = error.found(tx.find<Shop>(access.shops(lead), id))
   details = patch.applied_to(shop.details.value)
-  if details.name != shop.details.value.name { accounts.check_new_name(details.name) }
+  if details.name != shop.details.value.name { names.check_new(details.name) }
   check_details(lead, edit tx, details)
   if details.is_active and not shop.details.value.is_active {
     check_room_for_another(lead, edit tx)
