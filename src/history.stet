@@ -1,24 +1,14 @@
 // Feeds what the drivers recorded into each shop's forecast, by weekday.
-import error
-import json { Json }
 import sql { Row }
 import time { Date, TimeOfDay }
 import server/db { Tx }
 import server/http { Staff }
-import server/verbs { Verbs }
 import ./access
 import ./calendar { Workday }
 import ./demand { Forecast }
 import ./guesses
-import ./marks
-import ./occasions
 import ./records { Day, Hours, OlderDay }
-import ./shops { Shop }
 import ./units { Packs }
-
-pub fn add_routes(edit router: http.Router<Text>) {
-  router.query("GET /shops/:id/forecast/:day", show_forecast)
-}
 
 // Enough for a spread of good and bad days, and few enough to follow the seasons.
 const weeks_remembered = 12
@@ -26,10 +16,12 @@ const weeks_remembered = 12
 // Some shops' past days on one weekday.
 pub type History { days_by_shop: Map<Int, List<Day>>, older_by_shop: Map<Int, List<OlderDay>> }
 
+// Oldest first.
+pub fn History.recent_days(self, shop_id: Int) -> [Day] { @days_by_shop.get(shop_id) else [] }
+
 pub fn History.forecast(self, shop_id: Int, first_guess: Packs) -> Forecast {
-  days = @days_by_shop.get(shop_id) else []
   older = @older_by_shop.get(shop_id) else []
-  demand.forecast(days, older, first_guess)
+  demand.forecast(@recent_days(shop_id), older, first_guess)
 }
 
 data PastStop is Row {
@@ -130,29 +122,4 @@ fn older_days(
   }
 
   by_shop
-}
-
-type Fraction = Decimal(6)
-
-pub data PastDay { sold: Packs, reach: Packs, is_sold_out: Bool }
-
-// The first chance is that of selling one pack, the next of selling two, and so on.
-data Explained is Json { past_days: List<PastDay>, chances: List<Fraction> }
-
-// It's of the shop's own trade, so it goes by the date's percent, and not by an order or a closing.
-fn show_forecast(lead: Staff<Text>, edit tx: Tx, id: Int, day: Workday) -> Explained {
-  shop = error.found(tx.find<Shop>(access.shops(lead), id))
-  history = before(lead, edit tx, day, [id])
-  marked = marks.on(lead, edit tx, day)
-  percent = occasions.percent_for(marked.of_shop(id), marked.holiday_percent)
-  forecast = history.forecast(id, shop.details.value.first_guess).at_percent(percent)
-  days = history.days_by_shop.get(id) else []
-  Explained {
-    past_days: days.map(past => PastDay {
-      sold: past.sold,
-      reach: past.reach,
-      is_sold_out: past.is_sold_out(),
-    }),
-    chances: forecast.chances.map(chance => Fraction.units(chance)),
-  }
 }

@@ -14,7 +14,7 @@ import ./accounts
 import ./calendar
 import ./database
 import ./evenings
-import ./history
+import ./forecast_route
 import ./losses
 import ./marks
 import ./plans
@@ -31,7 +31,7 @@ fn add_routes(edit router: http.Router<Text>) {
   plans.add_routes(edit router)
   trips.add_routes(edit router)
   visits.add_routes(edit router)
-  history.add_routes(edit router)
+  forecast_route.add_routes(edit router)
   losses.add_routes(edit router)
   evenings.add_routes(edit router)
   router.health("/healthz", () => true)

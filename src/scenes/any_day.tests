@@ -6,7 +6,7 @@ import tasks
 import server/scenarios
 import ../baking
 import ../factory { Answer, Factory, Step, View }
-import ../history { PastDay }
+import ../forecast_route { PastDay }
 import ./helpers {
   Driver, PastDays, add_driver, add_shop, after, change_shop, days_before_monday, forecast_of,
   hand_over, lead, monday, next_monday, plan, produce, put_terms, usual_keys, with_server,

@@ -4,7 +4,7 @@ import keys
 import tasks
 import server/scenarios
 import ../access
-import ../history { PastDay }
+import ../forecast_route { PastDay }
 import ./helpers {
   Delay, PastDays, add_shop, after, change_shop, driver_body, forecast_of, hand_over, lead, line,
   loads_in, monday, next_monday, plan, plan_and_sheets, produce, set_mark, set_off, shop_a, shop_b,

@@ -8,7 +8,7 @@ import server/db { Schema }
 import server/scenarios { Reply, TestClient, as_user, wait }
 import server/test_db
 import ../database
-import ../history { PastDay }
+import ../forecast_route { PastDay }
 import ../main
 
 // ## The server

@@ -2,7 +2,7 @@
 import json
 import keys
 import server/scenarios
-import ../history { PastDay }
+import ../forecast_route { PastDay }
 import ./helpers {
   Driver, PastDays, change_shop, forecast_of, monday, one_shop, plan, set_off, tuesday, usual_keys,
   with_server,
