@@ -1,4 +1,7 @@
-// Feeds what the drivers recorded into each shop's forecast, by weekday.
+// Fetches the past days that go into each shop's forecast.
+//
+// A day counts if it's an earlier one on the same weekday, isn't a holiday, and doesn't have that
+// shop's own mark. It's recent if it's in the last twelve weeks, and otherwise it's an older day.
 import sql { Row }
 import time { Date, TimeOfDay }
 import server/db { Tx }
@@ -14,14 +17,59 @@ import ./units { Packs }
 const weeks_remembered = 12
 
 // Some shops' past days on one weekday.
-pub type History { days_by_shop: Map<Int, List<Day>>, older_by_shop: Map<Int, List<OlderDay>> }
+pub type History { recent_by_shop: Map<Int, List<Day>>, older_by_shop: Map<Int, List<OlderDay>> }
 
 // Oldest first.
-pub fn History.recent_days(self, shop_id: Int) -> [Day] { @days_by_shop.get(shop_id) else [] }
+pub fn History.recent_days(self, shop_id: Int) -> [Day] { @recent_by_shop.get(shop_id) else [] }
 
 pub fn History.forecast(self, shop_id: Int, first_guess: Packs) -> Forecast {
   older = @older_by_shop.get(shop_id) else []
   demand.forecast(@recent_days(shop_id), older, first_guess)
+}
+
+pub fn before(lead: Staff<Text>, edit tx: Tx, day: Workday, shop_ids: [Int]) -> History {
+  dates = List.filled_by(weeks_remembered, week => {
+    day.plus_days(-7 * (week + 1)) else panic("a workday is long after the first date")
+  })
+
+  History {
+    recent_by_shop: recent_days(lead, edit tx, dates, shop_ids),
+    older_by_shop: older_days(lead, edit tx, dates[weeks_remembered - 1], shop_ids),
+  }
+}
+
+// ## Recent days
+
+// The stops and the marks aren't joined in SQL, since with old statistics Postgres might read all
+// of the marks for every stop.
+fn recent_days(
+  lead: Staff<Text>,
+  edit tx: Tx,
+  dates: [Date],
+  shop_ids: [Int],
+) -> Map<Int, List<Day>> {
+  marked = marked_days(lead, edit tx, dates, shop_ids)
+  ordinary_dates = dates.filter(day => not marked.has(MarkedDay { day, shop_id: none }))
+
+  var by_shop = Map<Int, List<Day>>()
+  for stop in finished_stops(lead, edit tx, ordinary_dates, shop_ids) {
+    if marked.has(MarkedDay { day: stop.day, shop_id: stop.shop_id }) { continue }
+    by_shop.get_or_insert(stop.shop_id, []).push(stop.observed())
+  }
+
+  by_shop
+}
+
+// A holiday has no shop, since it's marked for them all.
+data MarkedDay is Row { day: Date, shop_id: Int? }
+
+fn marked_days(lead: Staff<Text>, edit tx: Tx, dates: [Date], shop_ids: [Int]) -> Set<MarkedDay> {
+  Set.of(tx.all<MarkedDay>("""
+    select day, shop_id from {access.marks(lead)}
+    where day = any({dates}::date[]) and shop_id = any({shop_ids})
+    union all
+    select day, null from {access.holidays(lead)} where day = any({dates}::date[])
+    """))
 }
 
 data PastStop is Row {
@@ -34,43 +82,30 @@ data PastStop is Row {
   closes: TimeOfDay,
 }
 
-data MarkedDay is Row { day: Date, shop_id: Int }
+fn PastStop.observed(self) -> Day {
+  records.observe(@dropped, @returned, @ran_out_at, Hours { opens: @opens, closes: @closes })
+}
 
-// A drop whose returns aren't in yet says nothing, and nor does a stop that was missed or a day
-// that's marked. A shop that was given no packs counts as sold out at none, so that it isn't
-// written off for good.
-pub fn before(lead: Staff<Text>, edit tx: Tx, day: Workday, shop_ids: [Int]) -> History {
-  days = List.filled_by(weeks_remembered, week => {
-    day.plus_days(-7 * (week + 1)) else panic("a workday is long after the first date")
-  })
-
-  visits = tx.all<PastStop>("""
+// Oldest first. A drop whose returns aren't in yet says nothing, and nor does a stop that was
+// missed. A shop that was given no packs counts as sold out at none, so that it isn't written off
+// for good.
+fn finished_stops(
+  lead: Staff<Text>,
+  edit tx: Tx,
+  dates: [Date],
+  shop_ids: [Int],
+) -> List<PastStop> {
+  tx.all<PastStop>("""
     select day, shop_id, coalesce(dropped, 0) as dropped, coalesce(returned, 0) as returned,
       ran_out_at, opens, closes
     from {access.all_stops(lead)}
-    where day = any({days}::date[]) and shop_id = any({shop_ids})
+    where day = any({dates}::date[]) and shop_id = any({shop_ids})
       and (returned is not null or coalesce(dropped, planned) = 0)
-      and day not in (select day from {access.holidays(lead)} where day = any({days}::date[]))
     order by day
     """)
-
-  // These aren't joined in SQL, since with old statistics Postgres might read them for every visit.
-  marked = Set.of(tx.all<MarkedDay>("""
-    select day, shop_id from {access.marks(lead)}
-    where day = any({days}::date[]) and shop_id = any({shop_ids})
-    """))
-
-  var days_by_shop = Map<Int, List<Day>>()
-  for visit in visits {
-    if marked.has(MarkedDay { day: visit.day, shop_id: visit.shop_id }) { continue }
-    hours = Hours { opens: visit.opens, closes: visit.closes }
-    observed = records.observe(visit.dropped, visit.returned, visit.ran_out_at, hours)
-    days_by_shop.get_or_insert(visit.shop_id, []).push(observed)
-  }
-
-  oldest = days[weeks_remembered - 1]
-  History { days_by_shop, older_by_shop: older_days(lead, edit tx, oldest, shop_ids) }
 }
+
+// ## Older days
 
 data Sales is Row { shop_id: Int, sold: Packs, returned: Packs }
 
