@@ -109,13 +109,12 @@ fn finished_stops(
 
 data Sales is Row { shop_id: Int, sold: Packs, returned: Packs }
 
-// Each shop's last few days with returns on this weekday, however long ago, and the best day on
-// which it has sold out since the last of them. They come latest first, and none is marked. The
-// conditions have to match the indexes stop_with_returns and stop_sold_out, or a long record is
-// slow.
+// Of the days before `day`, only those that can change a forecast, latest first. They're each
+// shop's last few with returns, and the best on which it has sold out since the last of those.
 //
-// The marks are read once and grouped by shop, with no join. Postgres might otherwise scan them all
-// for each shop or each stop, if its statistics say that few shops have any.
+// A record may be years long, so here the marked days are set aside in SQL, ahead of each `limit`.
+// `unmarked` isn't materialized, so that the half with returns can use the index stop_with_returns,
+// and the other half stop_sold_out. Their conditions have to match those, or all of it is read.
 fn older_days(
   lead: Staff<Text>,
   edit tx: Tx,
@@ -123,22 +122,11 @@ fn older_days(
   shop_ids: [Int],
 ) -> Map<Int, List<OlderDay>> {
   rows = tx.all<Sales>("""
-    with shop_days as (
-      select unnest({shop_ids}::bigint[]) as id, null::date as day
-      union all
-      select shop_id, day from {access.marks(lead)}
-      where shop_id = any({shop_ids}) and extract(isodow from day) = {day.weekday()} and day < {day}),
-    wanted as (
-      select id, array_remove(array_agg(day), null) as marked from shop_days
-      group by id order by id)
     select shop_id, dropped - returned as sold, returned
-    from wanted, lateral (
+    from {marks_by_shop(lead, day, shop_ids)} wanted, lateral (
       with unmarked as not materialized (
-        select shop_id, day, dropped, returned from {access.all_stops(lead)}
-        where shop_id = wanted.id and extract(isodow from day) = {day.weekday()} and day < {day}
-          and day not in (select unnest(wanted.marked))
-          and day not in (
-            select day from {access.holidays(lead)} where extract(isodow from day) = {day.weekday()})),
+        select * from {stops_off_holidays(lead, day)} past
+        where shop_id = wanted.id and day not in (select unnest(wanted.marked))),
       with_returns as (
         select * from unmarked where returned > 0
         order by day desc limit {guesses.days_to_outgrow_guess})
@@ -157,4 +145,35 @@ fn older_days(
   }
 
   by_shop
+}
+
+data ShopMarks is Row { id: Int, marked: List<Date> }
+
+// One row for each shop, with the earlier dates on this weekday that have its own mark.
+//
+// The marks are read once and grouped by shop, with no join. Postgres might otherwise scan them all
+// for each shop or each stop, if its statistics say that few shops have any. The rows with no day
+// keep the shops that have none.
+fn marks_by_shop(lead: Staff<Text>, day: Date, shop_ids: [Int]) -> sql.Rows<ShopMarks> {
+  """
+    select id, array_remove(array_agg(day), null) as marked
+    from (
+      select unnest({shop_ids}::bigint[]) as id, null::date as day
+      union all
+      select shop_id, day from {access.marks(lead)}
+      where shop_id = any({shop_ids}) and extract(isodow from day) = {day.weekday()} and day < {day}
+    ) shop_days
+    group by id order by id
+    """
+}
+
+data OlderStop is Row { shop_id: Int, day: Date, dropped: Packs?, returned: Packs? }
+
+// Every shop's stops on the earlier dates of this weekday, apart from holidays.
+fn stops_off_holidays(lead: Staff<Text>, day: Date) -> sql.Rows<OlderStop> {
+  """
+    select shop_id, day, dropped, returned from {access.all_stops(lead)}
+    where extract(isodow from day) = {day.weekday()} and day < {day} and day not in (
+      select day from {access.holidays(lead)} where extract(isodow from day) = {day.weekday()})
+    """
 }
