@@ -115,6 +115,7 @@ data Sales is Row { shop_id: Int, sold: Packs, returned: Packs }
 // A record may be years long, so here the marked days are set aside in SQL, ahead of each `limit`.
 // `unmarked` isn't materialized, so that the half with returns can use the index stop_with_returns,
 // and the other half stop_sold_out. Their conditions have to match those, or all of it is read.
+// The shop's own marks are tested before the holidays, which takes less time when both are many.
 fn older_days(
   lead: Staff<Text>,
   edit tx: Tx,
@@ -125,8 +126,10 @@ fn older_days(
     select shop_id, dropped - returned as sold, returned
     from {marks_by_shop(lead, day, shop_ids)} wanted, lateral (
       with unmarked as not materialized (
-        select * from {stops_off_holidays(lead, day)} past
-        where shop_id = wanted.id and day not in (select unnest(wanted.marked))),
+        select * from {earlier_stops(lead, day)} past
+        where shop_id = wanted.id
+          and day not in (select unnest(wanted.marked))
+          and day not in (select day from {holidays_on_weekday(lead, day)} holiday)),
       with_returns as (
         select * from unmarked where returned > 0
         order by day desc limit {guesses.days_to_outgrow_guess})
@@ -169,11 +172,16 @@ fn marks_by_shop(lead: Staff<Text>, day: Date, shop_ids: [Int]) -> sql.Rows<Shop
 
 data OlderStop is Row { shop_id: Int, day: Date, dropped: Packs?, returned: Packs? }
 
-// Every shop's stops on the earlier dates of this weekday, apart from holidays.
-fn stops_off_holidays(lead: Staff<Text>, day: Date) -> sql.Rows<OlderStop> {
+// Every shop's stops on the earlier dates of this weekday.
+fn earlier_stops(lead: Staff<Text>, day: Date) -> sql.Rows<OlderStop> {
   """
     select shop_id, day, dropped, returned from {access.all_stops(lead)}
-    where extract(isodow from day) = {day.weekday()} and day < {day} and day not in (
-      select day from {access.holidays(lead)} where extract(isodow from day) = {day.weekday()})
+    where extract(isodow from day) = {day.weekday()} and day < {day}
     """
+}
+
+data HolidayDate is Row { day: Date }
+
+fn holidays_on_weekday(lead: Staff<Text>, day: Date) -> sql.Rows<HolidayDate> {
+  "select day from {access.holidays(lead)} where extract(isodow from day) = {day.weekday()}"
 }
